@@ -1,0 +1,94 @@
+// Estimates how many species there are, from those that were seen on only one or two visits. This
+// is the bias-corrected Chao2 estimator (Chao 1987, as given by Colwell's EstimateS).
+import ./tally { Counts }
+
+// The true total is likely to be from `low` to `high`, which is a 95% confidence interval.
+pub type Estimate {
+  pub readonly counts: Counts,
+  pub readonly total: Int,
+  pub readonly low: Int,
+  pub readonly high: Int,
+}
+  // Neither the estimate nor either end of its range is ever below the number actually seen.
+  claim 0 < @counts.seen <= @low <= @total <= @high
+  claim @counts.visits >= 2
+
+// There's no estimate from one visit, where the formula would always say that nothing was missed,
+// nor until something has been found.
+pub fn Estimate.from(counts: Counts) -> Estimate? {
+  claim (result is none) == (counts.visits < 2 or counts.seen == 0)
+  claim if result is some(estimate) {
+    estimate.counts == counts and is_chao2_rounded_up(estimate.total - counts.seen, counts)
+  }
+
+  if counts.visits < 2 or counts.seen == 0 { return none }
+
+  // Rounding up means that rounding never makes a survey look finished.
+  Counts { visits, seen, once, twice } = counts
+  missed = ((visits - 1) * once * (once - 1)).ceil_div(2 * visits * (twice + 1))
+  (fewest, most) = range_of_missed(counts)
+  Estimate {
+    counts,
+    total: seen + missed,
+    low: seen + fewest.floor().to_int_clamped(0, missed),
+    high: seen + most.ceil().to_int_clamped(missed),
+  }
+}
+
+// Chao2 says that (m − 1) / m × Q1 (Q1 − 1) / (2 (Q2 + 1)) species were missed.
+spec fn is_chao2_rounded_up(missed: Int, counts: Counts) -> Bool {
+  above = (counts.visits - 1) * counts.once * (counts.once - 1)
+  below = counts.visits * 2 * (counts.twice + 1)
+  (missed - 1) * below < above <= missed * below
+}
+
+// Chao's log-normal interval.
+fn range_of_missed(counts: Counts) -> (F64, F64) {
+  if counts.once < 2 { return (0.0, 0.0) }
+
+  (once, twice) = (F64(counts.once), F64(counts.twice))
+  correction = F64(counts.visits - 1) / F64(counts.visits)
+  scale = correction / (2.0 * (twice + 1.0))
+  missed = scale * once * (once - 1.0)
+  variance =
+    missed + once * (scale * (2.0 * once - 1.0)).powi(2) + twice * (missed / (twice + 1.0)).powi(2)
+  spread = (1.96 * (variance / missed.powi(2)).log1p().sqrt()).exp()
+  (missed / spread, missed * spread)
+}
+
+pub fn Estimate.undiscovered(self) -> Int {
+  claim result >= 0 and @counts.seen + result == @total
+
+  @total - @counts.seen
+}
+
+// The share of the estimated total that has been seen, rounded down.
+pub fn Estimate.percent(self) -> Int {
+  claim result * @total <= 100 * @counts.seen < (result + 1) * @total
+  claim 0 <= result <= 100 and (result == 100) == (@total == @counts.seen)
+
+  100 * @counts.seen / @total
+}
+
+// How many new species to expect from this many more visits like the past ones (Colwell et al.
+// 2012).
+pub fn Estimate.gain_from(self, more_visits: Int) -> F64 {
+  if @undiscovered() == 0 { return 0.0 }
+
+  (missed, once) = (F64(@undiscovered()), F64(@counts.once))
+  chance_per_visit = once / (once + F64(@counts.visits) * missed)
+  missed * (1.0 - (1.0 - chance_per_visit).powi(more_visits))
+}
+
+// A forecast is little more than a guess beyond twice the effort so far.
+pub fn Estimate.horizon(self) -> Int { @counts.visits }
+
+// How many more visits should reach this percentage, or none if that's beyond the horizon.
+pub fn Estimate.visits_to_reach(self, percent: Int) -> Int? {
+  wanted = F64(percent * @total) / 100.0 - F64(@counts.seen)
+  for more_visits in 0..=@horizon() {
+    if @gain_from(more_visits) >= wanted { return more_visits }
+  }
+
+  none
+}

@@ -1,0 +1,45 @@
+fn estimate(visits: Int, seen: Int, once: Int, twice: Int) -> Estimate {
+  Estimate.from(Counts { visits, seen, once, twice }) else panic("there should be an estimate")
+}
+
+// These figures were worked out separately, from the formulas as EstimateS gives them.
+test "a worked example" {
+  found = estimate(10, 40, 12, 5)  // 9/10 × 12 × 11 / 12 is 9.9.
+  expect (found.total, found.undiscovered(), found.percent()) == (50, 10, 80)
+  expect (found.low, found.high) == (42, 79)
+  expect found.gain_from(0) == 0.0
+  expect found.gain_from(1).is_near(1.071, 0.001) and found.gain_from(10).is_near(6.780, 0.001)
+}
+
+test "an estimate needs no species to have been seen twice" {
+  found = estimate(4, 10, 6, 0)  // 3/4 × 6 × 5 / 2 is 11.25.
+  expect (found.total, found.low, found.high) == (22, 12, 64)
+}
+
+test "with no rare species, the estimate is the number seen" (once: u8) {
+  found = estimate(6, 9, once % 2, 3)
+  expect (found.low, found.total, found.high, found.percent()) == (9, 9, 9, 100)
+  expect found.gain_from(3) == 0.0
+}
+
+test "there's no estimate from one visit, or from visits that found nothing" {
+  expect Estimate.from(Counts { visits: 1, seen: 8, once: 8, twice: 0 }) is none
+  expect Estimate.from(Counts { visits: 7, seen: 0, once: 0, twice: 0 }) is none
+}
+
+test "the visits still needed are counted up to twice the effort so far" {
+  found = estimate(10, 40, 12, 5)
+  expect found.visits_to_reach(80) == 0
+  expect found.visits_to_reach(90) == 7  // Six more would add 4.9 species, and five are wanted.
+  expect found.visits_to_reach(95) is none
+}
+
+test "a forecast climbs, and never passes the estimate" (
+  visits: u8,
+  once: u8,
+  twice: u8,
+  more: u8,
+) {
+  found = estimate(2 + Int(visits), 1 + Int(once) + twice, once, twice)
+  expect 0.0 <= found.gain_from(more) <= found.gain_from(Int(more) + 1) <= F64(found.undiscovered())
+}
