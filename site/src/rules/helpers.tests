@@ -1,9 +1,33 @@
 // Short ways to write the values that the tests of the rules need.
+import time
 import ./groups { Ruling }
 import ./names { Name }
+import ./survey { Plan, Survey }
+import ./tally { Minutes }
+import ./visit { Conditions, Visit }
 
 pub fn name(written: Str) -> Name { Name.read(written) else panic("that isn't a name") }
 
 pub fn ruling(member: Str, group: Str, is_member: Bool = true) -> Ruling {
   Ruling { member: name(member), group: name(group).key, is_member }
+}
+
+pub fn day(written: Str) -> time.Date { time.Date.parse(written) else panic("that isn't a date") }
+
+// The names that were found are separated by commas. The visit's id is its habitat and its date.
+pub fn visit_to(habitat: Str, date: Str, found: Str, minutes: Minutes = 60) -> Visit {
+  Visit {
+    id: "{habitat} {date}",
+    date: day(date),
+    habitat,
+    minutes,
+    conditions: Conditions { sky: :sunny, wind: :calm },
+    found: found.split(',').list().map(part => Text(part)),
+  }
+}
+
+pub fn survey_of(visits: [Visit]) -> Survey {
+  var made = Survey(Plan { title: "Test site" })
+  for one in visits { made.save_visit(one) }
+  made
 }

@@ -1,0 +1,56 @@
+// What's written down after one visit.
+import json { Json }
+import time
+import ./names { Name }
+import ./tally { Minutes }
+
+pub table Sky | label: Str {
+  sunny       | "Sunny"
+  cloudy      | "Cloudy"
+  showers     | "Showers"
+  rain        | "Rain"
+  fog         | "Fog"
+  snow        | "Snow"
+}
+
+pub table Wind | label: Str {
+  calm         | "Calm"
+  breezy       | "Breezy"
+  windy        | "Windy"
+}
+
+pub type Celsius = Int where -90 <= it <= 60, "Enter from -90 to 60 °C."
+
+pub data Conditions { sky: Sky, wind: Wind, celsius: Celsius? = none }
+
+// `found` has the names as she wrote them, and may be empty.
+pub data Visit {
+  key id: Text,
+  date: time.Date,
+  habitat: Text,
+  minutes: Minutes,
+  conditions: Conditions,
+  found: List<Text>,
+  notes: Text = "",
+}
+
+pub Visit is Json
+
+// Species are easily missed in such weather. The visit counts as usual, and the report says so.
+pub fn Conditions.are_poor(self) -> Bool { @sky is :rain | :fog | :snow or @wind == :windy }
+
+pub fn Conditions.describe(self) -> Text {
+  weather = "{@sky.label}, {@wind.name}"
+  if @celsius is some(degrees) { "{weather}, {degrees} °C" } else { weather }
+}
+
+// Tidies a list of names, and leaves out repeats and anything that isn't a name.
+pub fn distinct_names(written: [Text]) -> List<Text> {
+  var first_spellings = Map<Name, Text>()
+  for text in written {
+    name = Name.read(text) else continue
+    if not first_spellings.has(name) { first_spellings[name] = names.tidy(text) }
+  }
+
+  first_spellings.values()
+}
