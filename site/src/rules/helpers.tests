@@ -31,3 +31,9 @@ pub fn survey_of(visits: [Visit]) -> Survey {
   for one in visits { made.save_visit(one) }
   made
 }
+
+// Five visits that take in every season, each of which found what's given for it.
+pub fn year_in(habitat: Str, found: [Str; 5]) -> List<Visit> {
+  dates = ["2026-01-10", "2026-04-10", "2026-05-10", "2026-07-10", "2026-10-10"]
+  List.filled_by(5, i => visit_to(habitat, dates[i], found[i]))
+}
