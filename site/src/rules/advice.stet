@@ -1,0 +1,63 @@
+// Suggests where the next visits should go.
+import ./analysis { Analysis, Coverage }
+import ./progress { Progress }
+import ./seasons { Season }
+import ./survey { Plan }
+import ./verdict { fewest_visits }
+
+pub data Suggestion { coverage: Coverage, season: Season }
+
+// Habitats with too few visits to judge are the weakest, and then those with the least share seen.
+fn strength(coverage: Coverage) -> Int {
+  visits = coverage.progress.tally.visits
+  if visits < fewest_visits { return visits - fewest_visits }
+  coverage.progress.estimate?.percent() else 100
+}
+
+// The habitats that need more visits, with the weakest first. If each is done and the pooled
+// estimate still falls short, a visit to any of them helps.
+pub fn weakest_habitats(analysis: Analysis) -> List<Coverage> {
+  spec has_open = analysis.habitats.any(coverage => not coverage.verdict.is_settled)
+  claim every coverage in analysis.habitats { coverage.verdict.is_settled or result.has(coverage) }
+  claim if has_open {
+    every coverage in result { not coverage.verdict.is_settled }
+  }
+
+  claim every i in 1..result.size { strength(result[i - 1]) <= strength(result[i]) }
+
+  open = analysis.habitats.filter(coverage => not coverage.verdict.is_settled)
+  if open.is_empty() and not analysis.site.verdict.is_settled {
+    return analysis.habitats.sorted_by(strength)
+  }
+
+  open.sorted_by(strength)
+}
+
+// The planned season in which the least time has been spent. A tie goes to the one that's soonest.
+pub fn weakest_season(progress: Progress, plan: Plan, current: Season) -> Season {
+  claim plan.seasons.has(result)
+  claim every season in plan.seasons { progress.minutes_in(result) <= progress.minutes_in(season) }
+
+  plan.seasons.min_by(season => (progress.minutes_in(season), season.wait_from(current)))
+    else panic("a plan has at least one season")
+}
+
+pub fn suggestions(analysis: Analysis, current: Season) -> List<Suggestion> {
+  weakest_habitats(analysis).map(coverage => Suggestion {
+    coverage,
+    season: weakest_season(coverage.progress, analysis.plan, current),
+  })
+}
+
+// Where to go without waiting for another season. A habitat that has had no visit in this season
+// comes first, and one that's only waiting for some other season is passed over.
+pub fn best_now(analysis: Analysis, current: Season) -> Coverage? {
+  if not analysis.plan.seasons.has(current) { return none }
+
+  weakest = weakest_habitats(analysis)
+  for coverage in weakest {
+    if coverage.progress.visits_in(current) == 0 { return coverage }
+  }
+
+  weakest.first_where(coverage => coverage.verdict != :seasons_missing)
+}

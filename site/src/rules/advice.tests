@@ -1,0 +1,52 @@
+import ./helpers { survey_of, visit_to, year_in }
+import ./visit { Visit }
+
+fn advice_for(visits: [Visit], current: Season) -> List<(Text, Season)> {
+  suggestions(Analysis.of(survey_of(visits)), current).map(it => (it.coverage.title(), it.season))
+}
+
+fn finished_wood() -> List<Visit> { year_in("Wood", ["Wren"; 5]) }
+
+test "a habitat that can't be judged comes first, then the least complete, and never a finished one" {
+  visits = finished_wood()
+    + year_in("Heath", ["A, B, C, D", "A, B, E", "A, B, F", "C", "A"])
+    + year_in("Marsh", ["A, B", "C, D", "E", "F", "G"])
+    + [visit_to("Pond", "2026-07-01", "Coot")]
+  expect advice_for(visits, :summer) == [("Pond", :autumn), ("Marsh", :summer), ("Heath", :summer)]
+}
+
+test "the weakest season goes by time spent, and an empty visit counts" {
+  visits = [
+    visit_to("Pond", "2026-01-01", "", minutes: 90),
+    visit_to("Pond", "2026-04-01", "Coot", minutes: 10),
+    visit_to("Pond", "2026-04-02", "Coot", minutes: 10),
+    visit_to("Pond", "2026-07-01", "Coot", minutes: 30),
+    visit_to("Pond", "2026-10-01", "Coot", minutes: 30),
+  ]
+  expect weakest_season(Analysis.of(survey_of(visits)).site.progress, Plan { title: "" }, :winter)
+    == :spring
+}
+
+test "nothing is suggested for a finished site, or one with no habitats" {
+  expect advice_for(finished_wood(), :spring).is_empty() and advice_for([], :spring).is_empty()
+}
+
+test "if the habitats are finished but the site isn't, they're all suggested" {
+  visits = year_in("Wood", ["Wren, Jay", "Wren", "Wren", "Wren", "Wren"])
+    + year_in("Pond", ["Coot, Teal", "Coot", "Coot", "Coot", "Coot"])
+  expect advice_for(visits, :winter) == [("Wood", :winter), ("Pond", :winter)]
+}
+
+test "for today, a habitat that lacks this season beats a weaker one that has had it" {
+  var site = survey_of(
+    [visit_to("Pond", "2026-01-05", "Coot"), visit_to("Wood", "2026-08-01", "Wren")]
+      + finished_wood()[1..]
+  )
+  expect best_now(Analysis.of(site), :winter)?.title() == "Wood"
+  expect best_now(Analysis.of(site), :spring)?.title() == "Pond"
+  site.remove_visit("Pond 2026-01-05")
+  site.remove_habitat("Pond")
+  expect best_now(Analysis.of(site), :spring) is none
+  site.plan.seasons = [:autumn]
+  expect best_now(Analysis.of(site), :winter) is none
+}
