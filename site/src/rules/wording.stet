@@ -1,0 +1,83 @@
+// Puts figures and verdicts into sentences, which the screens and the report share.
+import ./analysis { Analysis, Coverage }
+import ./estimate { Estimate }
+import ./survey { Plan }
+import ./verdict { fewest_visits }
+
+pub fn duration(minutes: Int) -> Text {
+  if minutes < 60 { return "{minutes} min" }
+  if minutes % 60 == 0 { "{minutes / 60} h" } else { "{minutes / 60} h {minutes % 60} min" }
+}
+
+pub fn visits(count: Int) -> Text { count.with_noun("visit", "visits") }
+
+fn more_visits(count: Int) -> Text { count.with_noun("more visit", "more visits") }
+
+pub fn listing(items: [Text]) -> Text {
+  if items.size < 2 { return items.join("") }
+  "{items[..items.size - 1].join(", ")} and {items[items.size - 1]}"
+}
+
+pub fn likely_range(found: Estimate) -> Text {
+  if found.low == found.high { "{found.low}" } else { "{found.low}–{found.high}" }
+}
+
+// Why a habitat or the site has its verdict.
+pub fn reason(coverage: Coverage, plan: Plan) -> Text {
+  made = coverage.progress
+  match coverage.verdict {
+    :unvisited => "No visit has been logged yet."
+    :too_early => "It takes {fewest_visits} visits to judge, and there {so_far(made.tally.visits)}."
+    :still_finding => shortfall(made.estimate else panic("that verdict has an estimate"), plan)
+    :seasons_missing => {
+      missing = verdict.missing_seasons(made, plan).map(season => Text(season.name))
+      "Few new species are expected, but {listing(missing)} {has(missing.size)} had no visit."
+    }
+    :habitats_open =>
+      "The site as a whole meets the {plan.target}% target, but not every habitat is finished."
+    :nothing_found =>
+      "Nothing was found on {visits(made.tally.visits)}, across every planned season."
+    :enough => "The {plan.target}% target is met, and every planned season has been visited."
+  }
+}
+
+fn so_far(count: Int) -> Text {
+  if count == 1 { "has been 1" } else { "have been {count}" }
+}
+
+fn has(count: Int) -> Str {
+  if count == 1 { "has" } else { "have" }
+}
+
+fn shortfall(found: Estimate, plan: Plan) -> Text {
+  if found.percent() >= plan.target {
+    return "Most species have been seen only once, so the estimate can't be trusted yet."
+  }
+
+  match found.visits_to_reach(plan.target) {
+    some(needed) => "About {more_visits(needed)} should reach the {plan.target}% target."
+    none =>
+      "Reaching the {plan.target}% target is likely to take over {more_visits(found.horizon())}."
+  }
+}
+
+// The answer to the page's question.
+pub fn answer(results: Analysis) -> Str {
+  match results.site.verdict {
+    :unvisited => "Not started."
+    :too_early => "Too early to say."
+    :still_finding => "Not yet."
+    :seasons_missing => "Not in every season."
+    :habitats_open => "Not in every habitat."
+    :nothing_found => "Nothing has turned up."
+    :enough => "Yes, that's enough."
+  }
+}
+
+pub fn findings(coverage: Coverage) -> Text {
+  made = coverage.progress
+  recorded = "{visits(made.tally.visits)} recorded {made.seen()} species."
+  found = made.estimate else return recorded
+  if found.undiscovered() == 0 { return "{recorded} The estimate is that none were missed." }
+  "{recorded} The estimate is that about {found.undiscovered()} more could be found."
+}

@@ -1,0 +1,33 @@
+import ./helpers { survey_of, visit_to, year_in }
+import ./visit { Visit }
+
+fn said_of(logged: [Visit]) -> Text {
+  results = Analysis.of(survey_of(logged))
+  "{answer(results)} {reason(results.site, results.plan)}"
+}
+
+expect [0, 45, 60, 135].map(duration) == ["0 min", "45 min", "1 h", "2 h 15 min"]
+expect listing(["a"]) == "a" and listing(["a", "b", "c"]) == "a, b and c"
+
+test "each verdict is explained" {
+  steady = year_in("Wood", ["Wren"; 5])
+  expect said_of([]) == "Not started. No visit has been logged yet."
+  expect said_of(steady[..1])
+    == "Too early to say. It takes 5 visits to judge, and there has been 1."
+  expect said_of(steady)
+    == "Yes, that's enough. The 90% target is met, and every planned season has been visited."
+  expect said_of(steady[1..] + [visit_to("Wood", "2026-08-01", "")])
+    .ends_with("but winter has had no visit.")
+  expect said_of(steady + [visit_to("Pond", "2026-08-01", "")]).starts_with("Not in every habitat.")
+  expect said_of(year_in("Yard", [""; 5]))
+    .starts_with("Nothing has turned up. Nothing was found on 5 visits")
+}
+
+test "a shortfall says how much more is needed, or that nobody can tell" {
+  // Six of an estimated eight are seen, and each visit finds 3/13 of what's left.
+  expect said_of(year_in("Wood", ["A, B, C, D", "A, B, E", "A, B, F", "C", "A"]))
+    == "Not yet. About 4 more visits should reach the 90% target."
+  expect said_of(year_in("Wood", ["A, B", "C, D", "E", "F", "G"]))
+    .ends_with("take over 5 more visits.")
+  expect said_of(year_in("Wood", ["A", "", "", "", ""])).ends_with("can't be trusted yet.")
+}

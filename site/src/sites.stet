@@ -1,0 +1,21 @@
+// The sites that are saved in this browser, and the one that's open in this tab.
+import json
+import storage
+import ./rules/analysis { Analysis }
+import ./rules/survey { Survey }
+
+const example_id = "example"
+const example_json: [u8] = embed "example.json"
+const last_open_key = "last-open-site"
+
+live saved = storage.records<Survey>("sites")
+live example = json.decode<Survey>(example_json) catch _ { panic("the example can't be read") }
+
+// Each tab has its own choice, so that another tab can't switch sites under a half-filled form.
+var chosen_id = Storage.get(:local, last_open_key) else example_id
+
+pub live is_loading = @saved.is_loading
+pub live open_id = if @saved.all.has(@chosen_id) { @chosen_id } else { Text(example_id) }
+pub live is_example = @open_id == example_id
+pub live open = @saved.all.get(@open_id) else @example
+pub live results = Analysis.of(@open)

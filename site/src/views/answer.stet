@@ -1,0 +1,42 @@
+// The answer to the page's question, with the figures behind it.
+import ../rules/analysis { Analysis }
+import ../rules/wording
+
+pub view Answer(results: Analysis) {
+  live made = results.site.progress
+
+  <section class="answer" aria-label="The answer">
+    <p class="eyebrow">"Have we surveyed {results.plan.title} enough?"</p>
+    <h1>{wording.answer(results)}</h1>
+    <p class="because">
+      if @made.tally.visits > 0 { "{wording.findings(results.site)} " }
+      {wording.reason(results.site, results.plan)}
+    </p>
+    <dl class="figures">
+      <Figure label="Species seen" figure="{@made.seen()}"/>
+      if @made.estimate is some(found) {
+        <Figure
+          label="Estimated total"
+          figure="{found.total}"
+          note="likely {wording.likely_range(found)}"
+        />
+        <Figure label="Complete" figure="{found.percent()}%" note="target {results.plan.target}%"/>
+      } else {
+        <Figure label="Estimated total" figure="–" note="needs 2 visits and a find"/>
+      }
+      <Figure
+        label="Visits"
+        figure="{@made.tally.visits}"
+        note={wording.duration(@made.tally.minutes)}
+      />
+    </dl>
+  </section>
+}
+
+view Figure(label: Str, figure: Str, note: Str = "") {
+  <div>
+    <dt>{label}</dt>
+    <dd class="figure">{figure}</dd>
+    if not note.is_empty() { <dd class="note">{note}</dd> }
+  </div>
+}
