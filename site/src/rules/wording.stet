@@ -1,6 +1,8 @@
 // Puts figures and verdicts into sentences, which the screens and the report share.
 import ./analysis { Analysis, Coverage }
 import ./estimate { Estimate }
+import ./progress { Step }
+import ./samples { Catalog }
 import ./survey { Plan }
 import ./verdict { fewest_visits }
 
@@ -80,4 +82,19 @@ pub fn findings(coverage: Coverage) -> Text {
   found = made.estimate else return recorded
   if found.undiscovered() == 0 { return "{recorded} The estimate is that none were missed." }
   "{recorded} The estimate is that about {found.undiscovered()} more could be found."
+}
+
+// What a visit added to the count.
+pub fn news(step: Step, catalog: Catalog) -> Text {
+  if step.sample.found.is_empty() {
+    return "Nothing was found. The {duration(step.sample.visit.minutes)} still counts as effort."
+  }
+
+  if step.firsts.is_empty() { return "Nothing new turned up." }
+  firsts = "New: {step.firsts.map(taxon => catalog.label(taxon)).join(", ")}"
+  if step.gained == step.firsts.size {
+    firsts
+  } else {
+    "{firsts} (a vague record no longer counts)"
+  }
 }
