@@ -15,6 +15,8 @@
 
 body { background: var(--paper) }
 
+h1, h2, h3, p { margin: 0 }
+
 h1, h2, h3 { font-family: var(--font-heading); letter-spacing: -0.01em }
 
 .panel {

@@ -2,8 +2,17 @@
 import ../sites
 import ./answer { Answer }
 import ./curve { Curve }
+import ./habitats { Habitats }
+import ./rarity { Rarity }
 
 pub view Overview() {
+  var chosen: Text? = none
+  live charted = sites.results.coverage_of(@chosen)
+
   <Answer results={sites.results}/>
-  <Curve coverage={sites.results.site} catalog={sites.results.catalog}/>
+  <Habitats results={sites.results} chosen={@charted.habitat} on.choose={@chosen = value}/>
+  <div class="pair">
+    <Curve key={@charted.title()} coverage={@charted} catalog={sites.results.catalog}/>
+    <Rarity coverage={@charted} plan={sites.results.plan}/>
+  </div>
 }

@@ -1,5 +1,7 @@
 // The example's figures in these tests were worked out from example.json by a separate program.
 import test_tabs { css, open_tab }
+import ../rules/helpers { visit_to, year_in }
+import ../steps { open_site }
 
 with test_tabs
 
@@ -13,4 +15,44 @@ test "the first screen answers the question for the example" {
   expect tab.texts(css(".because")) == [
     "32 visits recorded 83 species. The estimate is that about 12 more could be found. About 5 more visits should reach the 90% target.",
   ]
+}
+
+test "each habitat's card has its own figures and verdict" {
+  tab = open_tab("/")
+  expect tab.texts(css(".habitat strong"))
+    == ["Whole site", "Wet woodland", "Hay meadow", "Reedbed", "Mill pond"]
+  expect tab.texts(css(".habitat .percent")) == ["87%", "96%", "96%", "82%", "73%"]
+  expect tab.texts(css(".habitat .badge")) == [
+    "Still finding species",
+    "Enough",
+    "Season missing",
+    "Still finding species",
+    "Too early to say",
+  ]
+  expect tab.texts(css(".habitat .totals"))[3] == "23 species in 8 visits"
+}
+
+test "a card says what the latest visits added" {
+  tab = open_site(year_in("Wood", ["A, B, C, D", "E", "A, F, G", "", "H"]))
+  expect tab.texts(css(".pace")) == ["3 added by the last 3"; 2]
+}
+
+test "choosing a habitat charts it, and shows what its estimate rests on" {
+  tab = open_tab("/")
+  tab.click(css(".habitat strong", text: "Reedbed"))
+  expect tab.is_visible("Reedbed: species found so far") and tab.count(css(".chart .visit")) == 8
+  expect tab.texts(css(".ceiling-label")) == ["Estimated total 28, likely 24–45"]
+  expect tab.texts(css("[aria-label='Undiscovered species'] li")) == [
+    "6 seen on three or more visits",
+    "7 seen on two visits",
+    "10 seen on one visit",
+    "5 estimated undiscovered",
+  ]
+  expect (tab.count(css(".dots i")), tab.count(css(".dots [data-kind=unseen]"))) == (28, 5)
+}
+
+test "one visit gives no estimate, where the formula would say 100%" {
+  tab = open_site([visit_to("Wood", "2026-04-01", "Wren, Jay")])
+  expect tab.texts(css(".figure")) == ["2", "–", "1"]
+  expect tab.count(css(".percent")) == 0 and tab.count(css(".ceiling")) == 0
 }
