@@ -20,6 +20,7 @@ h1, h2, h3, p { margin: 0 }
 h1, h2, h3 { font-family: var(--font-heading); letter-spacing: -0.01em }
 
 .panel {
+  --background: var(--card);
   display: flex;
   flex-direction: column;
   gap: 1rem;

@@ -1,4 +1,5 @@
 // Puts figures and verdicts into sentences, which the screens and the report share.
+import ./advice { Suggestion }
 import ./analysis { Analysis, Coverage }
 import ./estimate { Estimate }
 import ./progress { Step }
@@ -84,6 +85,13 @@ pub fn findings(coverage: Coverage) -> Text {
   "{recorded} The estimate is that about {found.undiscovered()} more could be found."
 }
 
+// The site's own forecast pools its habitats, so this goes beside it.
+pub fn unfinished(results: Analysis) -> Text? {
+  open = results.habitats.count(coverage => not coverage.verdict.is_settled)
+  if open == 0 or results.habitats.size == 1 { return none }
+  "{open} of the {results.habitats.size} habitats {if open == 1 { "needs" } else { "need" }} more work."
+}
+
 // What a visit added to the count.
 pub fn news(step: Step, catalog: Catalog) -> Text {
   if step.sample.found.is_empty() {
@@ -96,5 +104,28 @@ pub fn news(step: Step, catalog: Catalog) -> Text {
     firsts
   } else {
     "{firsts} (a vague record no longer counts)"
+  }
+}
+
+// Why a habitat and a season were suggested.
+pub fn case_for(suggestion: Suggestion) -> Text {
+  made = suggestion.coverage.progress
+  if made.tally.visits == 0 { return "It hasn't been visited at all." }
+
+  minutes = made.minutes_in(suggestion.season)
+  season = suggestion.season.name
+  effort = if minutes == 0 { "no visit" } else { duration(minutes) }
+  standing = match made.estimate {
+    some(found) if made.tally.visits >= fewest_visits => "It's {found.percent()}% complete"
+    else => "It has had just {visits(made.tally.visits)}"
+  }
+
+  "{standing}, with {effort} in {season}."
+}
+
+pub fn prospect(found: Estimate) -> Text {
+  match found.gain_from(1).round().to_int_clamped(0) {
+    0 => "A typical visit there adds less than one species."
+    count => "A typical visit there should add about {count} species."
   }
 }

@@ -11,6 +11,7 @@ pub view Answer(results: Analysis) {
     <p class="because">
       if @made.tally.visits > 0 { "{wording.findings(results.site)} " }
       {wording.reason(results.site, results.plan)}
+      if wording.unfinished(results) is some(sentence) { " {sentence}" }
     </p>
     <dl class="figures">
       <Figure label="Species seen" figure="{@made.seen()}"/>

@@ -13,7 +13,7 @@ test "the first screen answers the question for the example" {
 
   // The target is 2.5 more species, and each visit finds 22/406 of the 12 that are left.
   expect tab.texts(css(".because")) == [
-    "32 visits recorded 83 species. The estimate is that about 12 more could be found. About 5 more visits should reach the 90% target.",
+    "32 visits recorded 83 species. The estimate is that about 12 more could be found. About 5 more visits should reach the 90% target. 3 of the 4 habitats need more work.",
   ]
 }
 
@@ -55,4 +55,32 @@ test "one visit gives no estimate, where the formula would say 100%" {
   tab = open_site([visit_to("Wood", "2026-04-01", "Wren, Jay")])
   expect tab.texts(css(".figure")) == ["2", "–", "1"]
   expect tab.count(css(".percent")) == 0 and tab.count(css(".ceiling")) == 0
+}
+
+test "the next visit goes to the weakest habitat, in its weakest season" {
+  tab = open_tab("/")
+  expect tab.texts(css(".next h2")) == ["Mill pond in autumn"]
+  expect tab.texts(css(".why")) == [
+    "It has had just 3 visits, with no visit in autumn. A typical visit there should add about 2 species.",
+  ]
+  expect tab.texts(css(".next dt")) == ["After that", "This spring"]
+  expect tab.texts(css(".next dd")) == ["Reedbed in autumn", "Hay meadow in winter", "Mill pond"]
+}
+
+test "a finished site is sent no further" {
+  tab = open_site(year_in("Wood", ["Wren"; 5]))
+  expect tab.texts(css("h1")) == ["Yes, that's enough."] and tab.is_visible("Back to the office")
+}
+
+test "the grid has each habitat's effort in each season, and each season's findings" {
+  tab = open_site([
+    visit_to("Wood", "2026-04-01", "Wren, Jay", minutes: 50),
+    visit_to("Wood", "2025-05-01", "", minutes: 25),
+    visit_to("Pond", "2026-12-01", "Coot", minutes: 30),
+  ])
+  expect tab.texts(css(".season-grid td")) == [
+    "Wood", "1 h 15 min 2 visits", "No visit", "No visit", "No visit",
+    "Pond", "No visit", "No visit", "No visit", "30 min 1 visit",
+    "Whole site", "2 species 66% complete", "0 species", "0 species", "1 species",
+  ]
 }
