@@ -1,0 +1,32 @@
+import ./helpers { survey_of, visit_to }
+import ./survey { Survey }
+
+fn site() -> Survey {
+  survey_of([
+    visit_to("Wood", "2026-04-01", "Wren, Warbler sp., Great tit"),
+    visit_to("Pond", "2026-04-02", "Coot, Herring gull"),
+  ])
+}
+
+test "each name is known, new here, new to the site, or covered" {
+  found: List<Text> = ["wren", "Coot", "Jay", "Tit sp.", "Gull sp.", "Reed warbler"]
+  seen = Preview.of(Analysis.of(site()), [], "new", "wood", found)
+  expect seen.standings.values()
+    == [:known, :new_to_habitat, :new_to_site, :covered("Great tit"), :new_to_site, :new_to_site]
+  expect seen.gained == 3  // The reed warbler only takes the place of "Warbler sp.".
+}
+
+test "a visit that's being edited isn't compared with itself" {
+  seen = Preview.of(Analysis.of(site()), [], "Wood 2026-04-01", "Wood", ["Wren"])
+  expect seen.standings.values() == [:new_to_site] and seen.gained == 1
+}
+
+type Find = wren | coot | tit_sp | blue_tit | warbler_sp | reed_warbler | gull_sp
+
+test "the preview's gain is what saving the visit then adds" (finds: List<Find>) {
+  var changed = site()
+  logged = visit_to("Wood", "2026-05-01", finds.map(it => it.name.replace("_", " ")).join(","))
+  promised = Preview.of(Analysis.of(changed), [], logged.id, "Wood", logged.found).gained
+  changed.save_visit(logged)
+  expect Analysis.of(changed).habitats[0].progress.gained_in_last(1) == promised
+}
