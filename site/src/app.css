@@ -19,3 +19,5 @@
 }
 
 main { display: grid; grid-template-columns: minmax(0, 1fr); gap: 1.25rem; padding-block: 0 4rem }
+
+.log { margin-inline-start: auto }

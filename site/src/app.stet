@@ -1,15 +1,35 @@
 import icons { Icon }
+import page
 import site
+import widgets/dialog
+import widgets/toasts
+import ./rules/draft { Draft }
 import ./sites
+import ./today
 import ./views/overview { Overview }
+import ./views/visit_form { VisitForm }
 
 const config = site.Config { base: "./" }
 
 view Page() {
+  // The key closes any form if its site goes away, so that nothing is saved to the wrong one.
+  if not sites.is_loading { <Workspace key={sites.open_id}/> }
+  <dialog.ConfirmDialog/>
+  <toasts.ToastList/>
+}
+
+view Workspace() {
+  var new_visit: Draft? = none
+
   <header class="bar">
     <span class="name"><Icon name={icons.sprout}/>"Have We Surveyed Enough?"</span>
+    <button class="primary log" on.click={@new_visit = Draft { id: page.uuid(), date: today.date }}>
+      <Icon name={icons.plus}/>
+      "Log a visit"
+    </button>
   </header>
-  <main>
-    if not sites.is_loading { <Overview/> }
-  </main>
+  <main><Overview/></main>
+  if @new_visit is some(blank) {
+    <VisitForm title="Log a visit" initial={blank} on.close={@new_visit = none}/>
+  }
 }

@@ -19,3 +19,12 @@ pub live open_id = if @saved.all.has(@chosen_id) { @chosen_id } else { Text(exam
 pub live is_example = @open_id == example_id
 pub live open = @saved.all.get(@open_id) else @example
 pub live results = Analysis.of(@open)
+
+// Changes a site and saves it. If the change fails, nothing is saved. The example is only saved
+// once it has been changed.
+pub fn change<E>(id: Str, make_change: fn(edit Survey) fails E) fails E {
+  if id != example_id and not @saved.all.has(id) { return }
+  var changed = copy (@saved.all.get(id) else @example)
+  make_change(edit changed)
+  @saved.set(id, changed)
+}

@@ -12,3 +12,19 @@ pub fn open_site(visits: [Visit]) -> BrowserTab {
   tab.reload()
   tab
 }
+
+// Enters names in the visit form, which have a comma between them.
+pub fn enter_species(tab: BrowserTab, found: Str) {
+  for name in found.split(',') {
+    tab.type("Species found", name)
+    tab.press_in("Species found", "enter")
+  }
+}
+
+pub fn log_visit(tab: BrowserTab, habitat: Str, date: Str, found: Str) {
+  tab.click("Log a visit")
+  tab.type("Habitat", habitat)
+  tab.type("Date", date)
+  if not found.is_empty() { enter_species(tab, found) }
+  tab.click("Save visit")
+}

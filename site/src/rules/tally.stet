@@ -2,7 +2,7 @@
 import ./groups { Taxon }
 
 // A visit's time is at most one whole day.
-pub type Minutes = Int where 1 <= it <= 24 * 60, "Enter from 1 to 1,440 minutes."
+pub type Minutes = Int where 1 <= it <= 24 * 60
 
 // A vague identification is covered once any member of its group is listed.
 pub spec fn is_covered(taxon: Taxon, listed: [Taxon]) -> Bool {

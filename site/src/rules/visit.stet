@@ -19,7 +19,7 @@ pub table Wind | label: Str {
   windy        | "Windy"
 }
 
-pub type Celsius = Int where -90 <= it <= 60, "Enter from -90 to 60 °C."
+pub type Celsius = Int where -90 <= it <= 60
 
 pub data Conditions { sky: Sky, wind: Wind, celsius: Celsius? = none }
 

@@ -1,0 +1,54 @@
+// A visit as it stands in the form, where any field may still be blank or wrong.
+import time
+import ./names
+import ./tally { Minutes }
+import ./visit { Celsius, Conditions, Sky, Visit, Wind }
+
+pub data Draft {
+  id: Text,
+  date: time.Date?,
+  habitat: Text = "",
+  minutes: Int? = 60,
+  sky: Sky = :cloudy,
+  wind: Wind = :calm,
+  celsius: Text = "",
+  found: List<Text> = [],
+  notes: Text = "",
+}
+
+pub table Problem | message: Str {
+  no_habitat      | "Name the habitat that you visited."
+  no_date         | "Give the date of the visit."
+  future_date     | "That date hasn't come yet. Log a visit once you've made it."
+  bad_minutes     | "Give the time spent in minutes, from 1 to 1,440."
+  bad_celsius     | "Give the temperature in whole degrees from -90 to 60, or leave it blank."
+}
+
+pub fn Draft.of(logged: Visit) -> Draft {
+  Draft {
+    id: logged.id,
+    date: logged.date,
+    habitat: logged.habitat,
+    minutes: logged.minutes,
+    sky: logged.conditions.sky,
+    wind: logged.conditions.wind,
+    celsius: logged.conditions.celsius.map(degrees => "{degrees}") else "",
+    found: logged.found,
+    notes: logged.notes,
+  }
+}
+
+pub fn Draft.finish(self, today: time.Date) -> Visit {
+  habitat = names.tidy(@habitat)
+  if habitat.is_empty() { fail Problem.no_habitat }
+  date = @date else fail Problem.no_date
+  if date > today { fail Problem.future_date }
+  minutes = Minutes.of(@minutes else 0) else fail Problem.bad_minutes
+  var conditions = Conditions { sky: @sky, wind: @wind }
+  if not @celsius.is_blank() {
+    degrees = @celsius.trim().to_int() else fail Problem.bad_celsius
+    conditions.celsius = Celsius.of(degrees) else fail Problem.bad_celsius
+  }
+
+  Visit { id: @id, date, habitat, minutes, conditions, found: @found, notes: @notes.trim() }
+}

@@ -1,0 +1,134 @@
+import test_tabs { BrowserTab, css, open_tab, role }
+import ../rules/helpers { visit_to }
+import ../steps { enter_species, log_visit, open_site }
+
+with test_tabs
+
+fn open_wood() -> BrowserTab {
+  open_site([visit_to("Wood", "2026-04-01", "Wren, Herring gull")])
+}
+
+fn figures(tab: BrowserTab) -> List<Text> { tab.texts(css(".figure")) }
+
+test "a logged visit changes the figures, and is still there after a reload" {
+  tab = open_wood()
+  log_visit(tab, "wood", "2026-05-01", "wren,Jay,Robin")
+  expect figures(tab) == ["4", "5", "80%", "2"]
+  tab.reload()
+  expect figures(tab) == ["4", "5", "80%", "2"]
+  expect tab.texts(css(".habitat strong")) == ["Whole site", "Wood"]
+}
+
+test "a visit that found nothing adds to the effort" {
+  tab = open_wood()
+  tab.click("Log a visit")
+  tab.type("Habitat", "Pond")
+  tab.type("Minutes spent", "35")
+  expect tab.has_text(css(".effect"), "still counts as effort")
+  tab.click("Save visit")
+  expect tab.texts(css(".habitat .totals"))
+    == ["2 species in 2 visits", "2 species in 1 visit", "0 species in 1 visit"]
+  expect tab.texts(css(".figures .note")).last() == "1 h 35 min"
+}
+
+test "the form says that a vague name is covered, and saving it adds no species" {
+  tab = open_wood()
+  tab.click("Log a visit")
+  tab.type("Habitat", "Wood")
+  enter_species(tab, "Gull sp.,Wren,wren")
+  expect tab.texts(css(".chip .tag")) == ["covered by Herring gull"]
+  expect tab.is_visible("2 records, adding no species to this habitat.")
+  tab.click("Save visit")
+  expect figures(tab)[0] == "2"
+}
+
+test "a pasted list, a picked name and a name that's left in the field are all saved" {
+  tab = open_wood()
+  tab.click("Log a visit")
+  tab.type("Habitat", "Pond")
+  tab.paste("Species found", "Coot\nTeal, Mallard\n")
+  tab.type("Species found", "herr")
+  tab.click(role(:option, "Herring gull"))
+  tab.type("Species found", "Otter")
+  tab.click("Save visit")
+  expect tab.texts(css(".habitat .totals"))[2] == "5 species in 1 visit"
+}
+
+test "Enter keeps the name as it was typed, though a longer one is offered" {
+  tab = open_wood()
+  tab.click("Log a visit")
+  enter_species(tab, "Herring")
+  expect tab.has_text(css(".chip"), "Herring") and not tab.has_text(css(".chip"), "gull")
+}
+
+test "entering a name again doesn't pick a longer one in its place" {
+  tab = open_site([visit_to("Wood", "2026-04-01", "Alpine swift")])
+  tab.click("Log a visit")
+  enter_species(tab, "Swift,Swift")
+  expect tab.count(css(".chip")) == 1
+}
+
+test "Enter once too often in the species field doesn't save a half-entered visit" {
+  tab = open_wood()
+  tab.click("Log a visit")
+  tab.type("Habitat", "Wood")
+  enter_species(tab, "Jay")
+  tab.press_in("Species found", "enter")
+  expect tab.is_visible("Save visit") and figures(tab).last() == "1"
+}
+
+test "each mistake is explained, and nothing is saved until it's mended" {
+  tab = open_wood()
+  tab.click("Log a visit")
+  for (field, wrong, right, told) in [
+    ("Habitat", " ", "Wood", "Name the habitat"),
+    ("Date", "", "2027-03-01", "Give the date"),
+    ("Date", "2027-03-02", "2027-03-01", "hasn't come yet"),
+    ("Minutes spent", "0", "60", "from 1 to 1,440"),
+    ("Minutes spent", "", "1440", "from 1 to 1,440"),
+    ("Temperature, °C", "61", "-3", "from -90 to 60"),
+  ] {
+    tab.type(field, wrong)
+    tab.click("Save visit")
+    expect tab.has_text(css("form [role=alert]"), told) and figures(tab).last() == "1"
+    tab.type(field, right)
+  }
+
+  tab.click("Save visit")
+  expect figures(tab).last() == "2"
+}
+
+test "a temperature that isn't a number isn't quietly dropped" {
+  tab = open_wood()
+  tab.click("Log a visit")
+  tab.type("Habitat", "Wood")
+  tab.type("Temperature, °C", "12.5")
+  tab.click("Save visit")
+  expect tab.is_visible("Save visit") and figures(tab).last() == "1"
+}
+
+test "a half-filled form asks before it's thrown away, and an untouched one doesn't" {
+  tab = open_wood()
+  tab.click("Log a visit")
+  tab.click("Cancel")
+  expect not tab.is_visible("Save visit")
+  tab.click("Log a visit")
+  enter_species(tab, "Jay")
+  tab.press_in("Notes", "escape")
+  tab.click("Keep editing")
+  expect tab.count(css(".chip")) == 1
+  tab.click("Cancel")
+  tab.click("Discard")
+  expect not tab.is_visible("Save visit") and figures(tab).last() == "1"
+}
+
+test "two tabs with a form open at once both keep their visits" {
+  set_time_limit(120s)
+  first = open_wood()
+  second = open_tab("/")
+  first.click("Log a visit")
+  first.type("Habitat", "Pond")
+  log_visit(second, "Heath", "2026-06-01", "Adder")
+  first.click("Save visit")
+  expect figures(first).last() == "3" and figures(second).last() == "3"
+}
