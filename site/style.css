@@ -31,6 +31,7 @@ h1, h2, h3 { font-family: var(--font-heading); letter-spacing: -0.01em }
   background: var(--card);
 }
 
+.panel h1 { font-size: 1.75rem }
 .panel h2 { font-size: 1.35rem }
 
 .eyebrow {

@@ -18,6 +18,8 @@
   font-weight: 700;
 }
 
-main { display: grid; grid-template-columns: minmax(0, 1fr); gap: 1.25rem; padding-block: 0 4rem }
+main { padding-block: 0 4rem }
+
+.screen { display: grid; grid-template-columns: minmax(0, 1fr); gap: 1.25rem; padding-top: 1.25rem }
 
 .log { margin-inline-start: auto }

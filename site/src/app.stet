@@ -2,14 +2,21 @@ import icons { Icon }
 import page
 import site
 import widgets/dialog
+import widgets/tabs
 import widgets/toasts
 import ./rules/draft { Draft }
 import ./sites
 import ./today
 import ./views/overview { Overview }
 import ./views/visit_form { VisitForm }
+import ./views/visit_log { VisitLog }
 
 const config = site.Config { base: "./" }
+
+table Screen | label: Str {
+  overview | "Overview"
+  visits | "Visits"
+}
 
 view Page() {
   // The key closes any form if its site goes away, so that nothing is saved to the wrong one.
@@ -19,6 +26,7 @@ view Page() {
 }
 
 view Workspace() {
+  var screen = Screen.overview
   var new_visit: Draft? = none
 
   <header class="bar">
@@ -28,7 +36,17 @@ view Workspace() {
       "Log a visit"
     </button>
   </header>
-  <main><Overview/></main>
+  <main>
+    <tabs.Tabs id="screens" aria-label="Screens" items={Screen.all} selected={@screen} on.select={@screen = value}>
+      view label(tab) { {tab.label} }
+    </tabs.Tabs>
+    <tabs.Panel id="screens" class="screen">
+      match @screen {
+        :overview => <Overview/>
+        :visits => <VisitLog/>
+      }
+    </tabs.Panel>
+  </main>
   if @new_visit is some(blank) {
     <VisitForm title="Log a visit" initial={blank} on.close={@new_visit = none}/>
   }

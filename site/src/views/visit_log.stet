@@ -1,0 +1,116 @@
+// The list of visits, where each can be corrected or deleted.
+import fields
+import icons { Icon }
+import locale
+import time
+import extra/data_table { DataTable }
+import widgets/toasts
+import ../rules/analysis { Analysis }
+import ../rules/draft { Draft }
+import ../rules/visit { Visit }
+import ../rules/wording
+import ../sites
+import ./visit_form { VisitForm }
+
+// `gained` is what the visit added to its habitat's count.
+data LogRow {
+  id: Text,
+  date: time.Date,
+  habitat: Text,
+  minutes: Int,
+  conditions: Text,
+  found: Text,
+  notes: Text,
+  gained: Int,
+}
+
+LogRow is fields.Fields
+
+fn rows_of(results: Analysis) -> List<LogRow> {
+  results.habitats.flat_map(coverage => coverage.progress.steps).map(step => {
+    logged = step.sample.visit
+    LogRow {
+      id: logged.id,
+      date: logged.date,
+      habitat: logged.habitat,
+      minutes: logged.minutes,
+      conditions: logged.conditions.describe(),
+      found: logged.found.join(", "),
+      notes: logged.notes,
+      gained: step.gained,
+    }
+  })
+}
+
+fn find_visit(id: Str) -> Visit? { sites.open.visits.first_where(one => one.id == id) }
+
+action delete(id: Text) {
+  overlap if running
+
+  removed = copy (find_visit(id) else return)
+  site_id = copy sites.open_id
+  sites.change(site_id, site => site.remove_visit(id))
+  if await toasts.show_with_button("The visit to {removed.habitat} is deleted.", "Undo") {
+    sites.change(site_id, site => site.save_visit(removed))
+  }
+}
+
+pub view VisitLog() {
+  var edited: Draft? = none
+  live columns = [
+    data_table.column("date", "Date"),
+    data_table.column("habitat", "Habitat", filter: true),
+    data_table.column("minutes", "Time"),
+    data_table.column("conditions", "Conditions"),
+    data_table.column("found", "Found", sortable: false, cell_class: "wrap", also_shows: ["notes"]),
+    data_table.column("gained", "Added to habitat"),
+    data_table.actions_column("Actions", width: 96),
+  ]
+  live table =
+    data_table.table(rows_of(sites.results), row => row.id, @columns, default_sort: "-date")
+
+  <section class="panel visit-log">
+    <h1>"Visits"</h1>
+    <DataTable
+      table={@table}
+      label="Visits"
+      empty="No visits yet. Press “Log a visit” after your first."
+    >
+      view cell(row, field) {
+        match field {
+          "date" => "{locale.date(row.date)}"
+          "minutes" => "{wording.duration(row.minutes)}"
+          "found" => <Found row={row}/>
+          "gained" => if row.gained > 0 { <b>"+{row.gained}"</b> } else { "{row.gained}" }
+          "actions" => <Actions row={row} on.edit={@edited = find_visit(row.id).map(Draft.of)}/>
+          else => "{@table.cell_text(row, field)}"
+        }
+      }
+    </DataTable>
+  </section>
+  if @edited is some(logged) {
+    <VisitForm title="Edit visit" initial={logged} on.close={@edited = none}/>
+  }
+}
+
+view Found(row: LogRow) {
+  <span class="found">
+    if row.found.is_empty() {
+      <span class="badge">"Nothing found"</span>
+    } else {
+      <span>{row.found}</span>
+    }
+    if not row.notes.is_empty() { <em class="muted">{row.notes}</em> }
+  </span>
+}
+
+view Actions(row: LogRow, on.edit) {
+  live which = "{row.habitat}, {locale.date(row.date)}"
+
+  <button class="ghost icon small" aria-label="Edit {@which}" on.click={on.edit()}>
+    <Icon name={icons.pencil}/>
+  </button>
+  <button class="ghost icon small" aria-label="Delete {@which}" on.click={delete(row.id)}>
+    <Icon name={icons.trash_2}/>
+  </button>
+}

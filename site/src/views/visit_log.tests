@@ -1,0 +1,56 @@
+import test_tabs { BrowserTab, css }
+import ../rules/helpers { visit_to }
+import ../steps { enter_species, open_site }
+
+with test_tabs
+
+fn open_log() -> BrowserTab {
+  tab = open_site([
+    visit_to("Wood", "2026-04-01", "Wren, Jay", minutes: 90),
+    visit_to("Pond", "2026-06-01", "Wren"),
+    visit_to("Wood", "2026-05-01", "", minutes: 20),
+  ])
+  tab.click("Visits")
+  tab
+}
+
+fn column(tab: BrowserTab, number: Int) -> List<Text> {
+  tab.texts(css("tbody td:nth-child({number})"))
+}
+
+test "the log lists the newest visit first, with what each added to its habitat" {
+  tab = open_log()
+  expect column(tab, 1) == ["Jun 1, 2026", "May 1, 2026", "Apr 1, 2026"]
+  expect column(tab, 2) == ["Pond", "Wood", "Wood"]
+  expect column(tab, 3) == ["1 h", "20 min", "1 h 30 min"]
+  expect column(tab, 5) == ["Wren", "Nothing found", "Wren, Jay"]
+  expect column(tab, 6) == ["+1", "0", "+2"]
+}
+
+test "editing a visit keeps what wasn't touched, and makes no second visit" {
+  tab = open_log()
+  tab.click("Edit Wood, Apr 1, 2026")
+  tab.type("Sky", "Rain")
+  tab.type("Wind", "Windy")
+  tab.type("Temperature, °C", "-2")
+  enter_species(tab, "Robin")
+  tab.click("Save visit")
+  expect column(tab, 3) == ["1 h", "20 min", "1 h 30 min"]
+  expect column(tab, 4)[2] == "Rain, windy, -2 °C" and column(tab, 5)[2] == "Wren, Jay, Robin"
+  tab.click("Edit Wood, Apr 1, 2026")
+  expect tab.value("Temperature, °C") == "-2"
+}
+
+test "a deleted visit comes back with Undo" {
+  tab = open_log()
+  tab.click("Delete Wood, Apr 1, 2026")
+  expect column(tab, 5) == ["Wren", "Nothing found"]
+  tab.click("Undo")
+  expect column(tab, 5) == ["Wren", "Nothing found", "Wren, Jay"]
+}
+
+test "an empty log says how to begin" {
+  tab = open_site([])
+  tab.click("Visits")
+  expect tab.is_visible("No visits yet. Press “Log a visit” after your first.")
+}
