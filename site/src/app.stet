@@ -8,6 +8,7 @@ import ./rules/draft { Draft }
 import ./sites
 import ./today
 import ./views/overview { Overview }
+import ./views/species_list { SpeciesList }
 import ./views/visit_form { VisitForm }
 import ./views/visit_log { VisitLog }
 
@@ -16,6 +17,7 @@ const config = site.Config { base: "./" }
 table Screen | label: Str {
   overview | "Overview"
   visits | "Visits"
+  species | "Species"
 }
 
 view Page() {
@@ -44,6 +46,7 @@ view Workspace() {
       match @screen {
         :overview => <Overview/>
         :visits => <VisitLog/>
+        :species => <SpeciesList/>
       }
     </tabs.Panel>
   </main>

@@ -1,6 +1,6 @@
 // Steps that the page tests share.
 import json
-import test_tabs { BrowserTab, open_tab }
+import test_tabs { BrowserTab, css, open_tab }
 import ./rules/helpers { survey_of }
 import ./rules/visit { Visit }
 
@@ -27,4 +27,9 @@ pub fn log_visit(tab: BrowserTab, habitat: Str, date: Str, found: Str) {
   tab.type("Date", date)
   if not found.is_empty() { enter_species(tab, found) }
   tab.click("Save visit")
+}
+
+// The cells in one column of a table, counting from 1.
+pub fn column(tab: BrowserTab, number: Int) -> List<Text> {
+  tab.texts(css("tbody td:nth-child({number})"))
 }

@@ -1,11 +1,12 @@
 // Reads a name as a surveyor writes it, and tells a species from a vague identification.
+import fields
 import json { Json }
 import text_search
 
 // Spellings that differ only in case, accents, hyphens or spacing have the same key. A vague name's
 // key is its group, so "Gull sp." and "unidentified gull" both have the key "gull".
 pub data Name { key: Text, is_vague: Bool }
-pub Name is Json
+pub Name is Json, fields.Fields
 
 // These make a name vague wherever they stand in it.
 const doubts: List<Text> = ["unidentified", "unknown", "unid", "indet", "cf", "agg"]

@@ -40,7 +40,7 @@ pub view SpeciesField(edit found: List<Text>, known: [Text], effect: Preview) {
   </div>
 }
 
-fn option(name: Text) -> combobox.Option { combobox.Option { value: name, label: name } }
+pub fn option(name: Text) -> combobox.Option { combobox.Option { value: name, label: name } }
 
 // Enter picks the first option, so that's always what was typed. Otherwise “Swift” could be saved
 // as “Alpine swift”. After it come the known names that have a word which starts the same way.

@@ -1,6 +1,6 @@
 import test_tabs { BrowserTab, css }
 import ../rules/helpers { visit_to }
-import ../steps { enter_species, open_site }
+import ../steps { column, enter_species, open_site }
 
 with test_tabs
 
@@ -12,10 +12,6 @@ fn open_log() -> BrowserTab {
   ])
   tab.click("Visits")
   tab
-}
-
-fn column(tab: BrowserTab, number: Int) -> List<Text> {
-  tab.texts(css("tbody td:nth-child({number})"))
 }
 
 test "the log lists the newest visit first, with what each added to its habitat" {

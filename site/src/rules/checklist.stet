@@ -1,0 +1,44 @@
+// The site's list of names, with how each one counts.
+import time
+import ./analysis { Analysis }
+import ./groups { Taxon }
+import ./names { Name }
+
+// `covered_by` is a listed member of a vague name's group, which stops it from counting.
+pub data Entry {
+  name: Name,
+  label: Text,
+  visits: Int,
+  habitats: List<Text>,
+  first_seen: time.Date,
+  covered_by: Text?,
+}
+
+// The entries are in alphabetical order.
+pub fn entries(results: Analysis) -> List<Entry> {
+  made = results.site.progress
+  listed = made.tally.recorded.keys().sorted_by(taxon => taxon.name.key[..])
+  listed.map(taxon => {
+    first = made.steps.first_where(step => step.sample.found.has(taxon)) else panic("it was recorded")
+    Entry {
+      name: taxon.name,
+      label: results.catalog.label(taxon),
+      visits: made.tally.visits_with(taxon),
+      habitats: results.habitats
+        .filter(coverage => coverage.progress.tally.recorded.has(taxon))
+        .map(coverage => coverage.title()),
+      first_seen: first.sample.visit.date,
+      covered_by: member_of(taxon, listed).map(member => results.catalog.label(member)),
+    }
+  })
+}
+
+fn member_of(taxon: Taxon, listed: [Taxon]) -> Taxon? {
+  if not taxon.name.is_vague { return none }
+  listed.first_where(other => other.groups.has(taxon.name.key))
+}
+
+pub fn Entry.counts_as(self) -> Text {
+  if @covered_by is some(member) { return "Not counted: covered by {member}" }
+  if @name.is_vague { "One species, not named exactly" } else { "One species" }
+}

@@ -1,0 +1,62 @@
+import test_tabs { BrowserTab, css, role }
+import ../rules/helpers { visit_to }
+import ../steps { column, open_site }
+
+with test_tabs
+
+fn open_list() -> BrowserTab {
+  tab = open_site([
+    visit_to("Pond", "2026-06-01", "wren, Herring gull, Noctule"),
+    visit_to("Wood", "2026-04-01", "Wren, Gull sp., Bat sp."),
+    visit_to("Wood", "2026-05-01", "Wern"),
+  ])
+  tab.click("Species")
+  tab
+}
+
+fn says(tab: BrowserTab, summary: Str) -> Bool {
+  tab.texts(css(".summary"))[0].starts_with(summary)
+}
+
+test "the list says where each name was recorded, and how it counts" {
+  tab = open_list()
+  expect says(tab, "6 names count as 5 species.")
+  expect column(tab, 1)
+    == ["Bat sp. vague", "Gull sp. vague", "Herring gull", "Noctule", "Wern", "Wren"]
+  expect column(tab, 2) == ["1", "1", "1", "1", "1", "2"]
+  expect column(tab, 3)[4..] == ["Wood", "Pond, Wood"]
+  expect column(tab, 4)[3..] == ["Jun 1, 2026", "May 1, 2026", "Apr 1, 2026"]
+  expect column(tab, 5)[..3]
+    == ["One species, not named exactly", "Not counted: covered by Herring gull", "One species"]
+}
+
+test "correcting a misspelling merges the two names, after a warning" {
+  tab = open_list()
+  tab.click("Edit Wern")
+  tab.type("Name", "sp.")
+  expect tab.is_disabled("Save")
+  tab.type("Name", "Wren")
+  expect tab.is_visible("This merges its records with those of Wren, and can't be undone.")
+  tab.click("Merge")
+  expect says(tab, "5 names count as 4 species.") and column(tab, 2).last() == "3"
+}
+
+test "giving a group a member stops it from counting" {
+  tab = open_list()
+  tab.click("Edit Bat sp.")
+  tab.type("Members of this group", "noc")
+  tab.click(role(:option, "Noctule"))
+  tab.click("Save")
+  expect says(tab, "6 names count as 4 species.")
+  expect column(tab, 5)[0] == "Not counted: covered by Noctule"
+}
+
+test "taking a group's only member away makes it count, unless that's canceled" {
+  tab = open_list()
+  for (button, summary) in [("Cancel", "6 names count as 5"), ("Save", "6 names count as 6")] {
+    tab.click("Edit Gull sp.")
+    tab.click(css(".chip-remove"))
+    tab.click(button)
+    expect says(tab, summary)
+  }
+}
