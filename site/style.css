@@ -6,6 +6,7 @@
 :root {
   --radius: 10px;
   --font-heading: "Iowan Old Style", "Palatino Linotype", Palatino, Georgia, "Liberation Serif", serif;
+  --background: var(--card);
   --paper: light-dark(#f6f3ea, #151816);
   --seen: light-dark(#2c6b4d, #6fbf95);
   --twice: light-dark(#8fa63b, #bcd062);
@@ -20,7 +21,6 @@ h1, h2, h3, p { margin: 0 }
 h1, h2, h3 { font-family: var(--font-heading); letter-spacing: -0.01em }
 
 .panel {
-  --background: var(--card);
   display: flex;
   flex-direction: column;
   gap: 1rem;
@@ -41,4 +41,8 @@ h1, h2, h3 { font-family: var(--font-heading); letter-spacing: -0.01em }
   font-weight: 600;
   letter-spacing: 0.09em;
   text-transform: uppercase;
+}
+
+@media print {
+  body { background: none; print-color-adjust: exact }
 }

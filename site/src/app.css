@@ -23,3 +23,8 @@ main { padding-block: 0 4rem }
 .screen { display: grid; grid-template-columns: minmax(0, 1fr); gap: 1.25rem; padding-top: 1.25rem }
 
 .log { margin-inline-start: auto }
+
+@media print {
+  .bar, main :global([role="tablist"]) { display: none }
+  main, .screen { padding: 0 }
+}

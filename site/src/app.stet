@@ -8,6 +8,7 @@ import ./rules/draft { Draft }
 import ./sites
 import ./today
 import ./views/overview { Overview }
+import ./views/report_page { ReportPage }
 import ./views/species_list { SpeciesList }
 import ./views/visit_form { VisitForm }
 import ./views/visit_log { VisitLog }
@@ -15,9 +16,10 @@ import ./views/visit_log { VisitLog }
 const config = site.Config { base: "./" }
 
 table Screen | label: Str {
-  overview | "Overview"
-  visits | "Visits"
-  species | "Species"
+  overview   | "Overview"
+  visits     | "Visits"
+  species    | "Species"
+  report     | "Report"
 }
 
 view Page() {
@@ -39,7 +41,13 @@ view Workspace() {
     </button>
   </header>
   <main>
-    <tabs.Tabs id="screens" aria-label="Screens" items={Screen.all} selected={@screen} on.select={@screen = value}>
+    <tabs.Tabs
+      id="screens"
+      aria-label="Screens"
+      items={Screen.all}
+      selected={@screen}
+      on.select={@screen = value}
+    >
       view label(tab) { {tab.label} }
     </tabs.Tabs>
     <tabs.Panel id="screens" class="screen">
@@ -47,6 +55,7 @@ view Workspace() {
         :overview => <Overview/>
         :visits => <VisitLog/>
         :species => <SpeciesList/>
+        :report => <ReportPage results={sites.results}/>
       }
     </tabs.Panel>
   </main>

@@ -28,11 +28,11 @@
     {"id": "example-08-15", "date": "2026-08-15", "habitat": "Hay meadow", "minutes": 90, "conditions": {"sky": "cloudy", "wind": "calm", "celsius": 22}, "found": ["Meadow pipit", "Goldfinch", "Carrion crow", "Yellowhammer", "Woodpigeon", "Swallow", "Meadow brown", "Common blue", "Peacock", "Red-tailed bumblebee"]},
     {"id": "example-08-22", "date": "2026-08-22", "habitat": "Wet woodland", "minutes": 90, "conditions": {"sky": "showers", "wind": "calm", "celsius": 21}, "found": ["Wren", "Robin", "Blue tit", "Great tit", "Blackbird", "Woodpigeon", "Treecreeper", "Great spotted woodpecker", "Marsh tit", "Chiffchaff", "Blackcap", "Speckled wood", "Bat sp."], "notes": "Stayed until dusk, without a detector."},
     {"id": "example-08-29", "date": "2026-08-29", "habitat": "Reedbed", "minutes": 60, "conditions": {"sky": "cloudy", "wind": "calm", "celsius": 21}, "found": ["Reed bunting", "Cetti's warbler", "Water rail", "Moorhen", "Reed warbler", "Sedge warbler", "Water vole", "Sand martin"]},
-    {"id": "example-09-12", "date": "2026-09-12", "habitat": "Hay meadow", "minutes": 60, "conditions": {"sky": "showers", "wind": "calm", "celsius": 16}, "found": ["Linnet", "Buff-tailed bumblebee", "Fieldfare"]},
+    {"id": "example-10-03", "date": "2026-10-03", "habitat": "Hay meadow", "minutes": 60, "conditions": {"sky": "showers", "wind": "calm", "celsius": 16}, "found": ["Linnet", "Buff-tailed bumblebee", "Fieldfare"]},
     {"id": "example-09-26", "date": "2026-09-26", "habitat": "Wet woodland", "minutes": 120, "conditions": {"sky": "cloudy", "wind": "breezy", "celsius": 18}, "found": ["Wren", "Blue tit", "Great tit", "Blackbird", "Woodpigeon", "Long-tailed tit", "Goldcrest", "Siskin", "Muntjac", "Bullfinch", "Warbler sp."]},
     {"id": "example-10-17", "date": "2026-10-17", "habitat": "Hay meadow", "minutes": 60, "conditions": {"sky": "cloudy", "wind": "calm", "celsius": 12}, "found": ["Carrion crow", "Yellowhammer", "Woodpigeon", "Small copper", "Peacock", "Buff-tailed bumblebee", "Fieldfare", "Starling"]},
-    {"id": "example-10-24", "date": "2026-10-24", "habitat": "Wet woodland", "minutes": 120, "conditions": {"sky": "sunny", "wind": "breezy", "celsius": 14}, "found": ["Wren", "Robin", "Blue tit", "Great tit", "Woodpigeon", "Song thrush", "Siskin", "Redwing", "Bullfinch", "Tawny owl"]},
-    {"id": "example-11-28", "date": "2026-11-28", "habitat": "Wet woodland", "minutes": 60, "conditions": {"sky": "fog", "wind": "calm", "celsius": 6}, "found": ["Wren", "Robin", "Blue tit", "Blackbird", "Long-tailed tit", "Song thrush", "Great spotted woodpecker", "Redwing", "Speckled wood"]},
+    {"id": "example-10-24", "date": "2026-10-24", "habitat": "Wet woodland", "minutes": 120, "conditions": {"sky": "sunny", "wind": "breezy", "celsius": 14}, "found": ["Wren", "Robin", "Blue tit", "Great tit", "Woodpigeon", "Song thrush", "Siskin", "Redwing", "Bullfinch", "Tawny owl", "Speckled wood"]},
+    {"id": "example-11-28", "date": "2026-11-28", "habitat": "Wet woodland", "minutes": 60, "conditions": {"sky": "fog", "wind": "calm", "celsius": 6}, "found": ["Wren", "Robin", "Blue tit", "Blackbird", "Long-tailed tit", "Song thrush", "Great spotted woodpecker", "Redwing"]},
     {"id": "example-12-12", "date": "2026-12-12", "habitat": "Reedbed", "minutes": 120, "conditions": {"sky": "sunny", "wind": "calm", "celsius": 3}, "found": ["Reed bunting", "Cetti's warbler", "Water rail", "Bearded tit", "Snipe"]}
   ]
 }

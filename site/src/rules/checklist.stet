@@ -19,7 +19,8 @@ pub fn entries(results: Analysis) -> List<Entry> {
   made = results.site.progress
   listed = made.tally.recorded.keys().sorted_by(taxon => taxon.name.key[..])
   listed.map(taxon => {
-    first = made.steps.first_where(step => step.sample.found.has(taxon)) else panic("it was recorded")
+    first =
+      made.steps.first_where(step => step.sample.found.has(taxon)) else panic("it was recorded")
     Entry {
       name: taxon.name,
       label: results.catalog.label(taxon),

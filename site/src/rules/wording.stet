@@ -16,9 +16,9 @@ pub fn visits(count: Int) -> Text { count.with_noun("visit", "visits") }
 
 fn more_visits(count: Int) -> Text { count.with_noun("more visit", "more visits") }
 
-pub fn listing(items: [Text]) -> Text {
+pub fn listing(items: [Text], joiner: Str = "and") -> Text {
   if items.size < 2 { return items.join("") }
-  "{items[..items.size - 1].join(", ")} and {items[items.size - 1]}"
+  "{items[..items.size - 1].join(", ")} {joiner} {items[items.size - 1]}"
 }
 
 pub fn likely_range(found: Estimate) -> Text {

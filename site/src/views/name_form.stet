@@ -11,7 +11,9 @@ const most_offered = 8
 
 fn members_of(group: Name) -> List<Text> {
   sites.results.catalog.labels
-    .filter((name, _) => group.is_vague and groups.is_direct_member(name, group.key, sites.open.rulings))
+    .filter(
+      (name, _) => group.is_vague and groups.is_direct_member(name, group.key, sites.open.rulings)
+    )
     .values()
 }
 
@@ -26,7 +28,9 @@ fn rulings_for(group: Name, before: [Text], after: [Text]) -> List<Ruling> {
 pub view NameForm(name: Name, label: Str, on.close) {
   var written = Text(label)
   var members = members_of(name)
-  live twin = Name.read(@written).map(read => if read == name { none } else { sites.results.catalog.labels.get(read) }) else none
+  live twin = Name.read(@written)
+      .map(read => if read == name { none } else { sites.results.catalog.labels.get(read) })
+    else none
 
   fn save() {
     rulings = rulings_for(name, members_of(name), @members)
@@ -34,7 +38,10 @@ pub view NameForm(name: Name, label: Str, on.close) {
     sites.change(sites.open_id, site => {
       for ruling in rulings { site.rule(ruling) }
       site.rename_species(name, respelled)
-    }) catch _ { return }
+    }) catch _ {
+      return
+    }
+
     on.close()
   }
 
@@ -64,9 +71,10 @@ pub view NameForm(name: Name, label: Str, on.close) {
 
 view Members(group: Str, edit members: List<Text>) {
   var search = ""
-  live offered = sites.results.catalog.labels
-    .values()
-    .filter(other => other != group and not @members.has(other) and text_search.contains(other, @search))
+  live offered = sites.results.catalog.labels.values()
+    .filter(
+      other => other != group and not @members.has(other) and text_search.contains(other, @search)
+    )
     .sorted()
 
   <div class="stack" style.gap="0.3rem">

@@ -1,0 +1,143 @@
+// The tables and the words of the report. The screen, the clipboard and a CSV file all get the same
+// cells.
+import csv
+import ./analysis { Analysis, Coverage }
+import ./checklist
+import ./progress { Progress }
+import ./verdict { fewest_visits }
+import ./wording
+
+pub data Heading { key label: Text, is_numeric: Bool = false }
+pub data Sheet { title: Text, headings: List<Heading>, rows: List<List<Text>> }
+
+table Column   | label: Str        | is_numeric: Bool {
+  habitat      | "Habitat"         | false
+  period       | "Period"          | false
+  visits       | "Visits"          | true
+  empty_visits | "Empty visits"    | true
+  hours        | "Hours"           | true
+  seen         | "Species seen"    | true
+  once         | "Seen once"       | true
+  twice        | "Seen twice"      | true
+  total        | "Estimated total" | true
+  range        | "95% range"       | true
+  complete     | "Complete"        | true
+  assessment   | "Assessment"      | false
+}
+
+const no_figure = "n/a"
+
+// A row for each habitat, and then one for the whole site.
+pub fn effort_and_findings(results: Analysis) -> Sheet {
+  Sheet {
+    title: "Effort and findings",
+    headings: Column.all.map(column => Heading {
+      label: column.label,
+      is_numeric: column.is_numeric,
+    }),
+    rows: (results.habitats + [results.site]).map(
+      coverage => Column.all.map(column => cell(coverage, column))
+    ),
+  }
+}
+
+fn cell(coverage: Coverage, column: Column) -> Text {
+  made = coverage.progress
+  match column {
+    :habitat => coverage.title()
+    :period => period(made)
+    :visits => "{made.tally.visits}"
+    :empty_visits => "{made.empty_visits()}"
+    :hours => (F64(made.tally.minutes) / 60.0).to_fixed(2)
+    :seen => "{made.seen()}"
+    :once => "{made.tally.counts().once}"
+    :twice => "{made.tally.counts().twice}"
+    :total => made.estimate.map(found => "{found.total}") else no_figure
+    // A spreadsheet would take a range with a dash in it for a date.
+    :range => made.estimate.map(found => "{found.low} to {found.high}") else no_figure
+    :complete => made.estimate.map(found => "{found.percent()}%") else no_figure
+    :assessment => coverage.verdict.label
+  }
+}
+
+fn period(made: Progress) -> Text {
+  first = made.steps.first()?.sample.visit.date else return no_figure
+  last = made.steps[made.steps.size - 1].sample.visit.date
+  if first == last { "{first}" } else { "{first} to {last}" }
+}
+
+pub fn species_recorded(results: Analysis) -> Sheet {
+  Sheet {
+    title: "Species recorded",
+    headings: [
+      Heading { label: "Name" },
+      Heading { label: "Visits", is_numeric: true },
+      Heading { label: "Habitats" },
+      Heading { label: "Counts as" },
+    ],
+    rows: checklist.entries(results).map(entry => {
+      [entry.label, "{entry.visits}", entry.habitats.join(", "), entry.counts_as()].list()
+    }),
+  }
+}
+
+pub fn Sheet.lines(self) -> List<List<Text>> { [@headings.map(heading => heading.label)] + @rows }
+
+pub fn Sheet.to_csv(self) -> Text {
+  var writer = csv.Writer.for_people(',')
+  for line in @lines() { writer.write_row(line) }
+  writer.take_text()
+}
+
+pub fn summary(results: Analysis) -> Text {
+  made = results.site.progress
+  effort = "{wording.visits(made.tally.visits)} totaling {wording.duration(made.tally.minutes)}"
+  recorded = "{results.plan.title} had {effort}, which recorded {made.seen()} species."
+  found = made.estimate else return recorded
+  "{recorded} That is {found.percent()}% of an estimated {found.total} (95% range {found.low} to {found.high}), against a target of {results.plan.target}%."
+}
+
+// What a reader should know before relying on the figures.
+pub fn limitations(results: Analysis) -> List<Text> {
+  var notes = List<Text>()
+  for coverage in results.habitats {
+    if coverage.verdict.is_settled { continue }
+    notes.push("{coverage.title()}: {shortcoming(coverage, results)}")
+  }
+
+  steps = results.site.progress.steps
+  poor = steps.count(step => step.sample.visit.conditions.are_poor())
+  if poor > 0 {
+    notes.push("Rain, fog, snow or strong wind affected {poor} of {wording.visits(steps.size)}.")
+  }
+
+  vague = results.site.progress.tally.species().filter(taxon => taxon.name.is_vague)
+  if not vague.is_empty() {
+    notes.push(
+      "Counted as one species, though not named exactly: {vague.map(taxon => results.catalog.label(taxon)).join(", ")}"
+    )
+  }
+
+  notes
+}
+
+fn shortcoming(coverage: Coverage, results: Analysis) -> Text {
+  reason = wording.reason(coverage, results.plan)
+  missing =
+    verdict.missing_seasons(coverage.progress, results.plan).map(season => Text(season.name))
+  if missing.is_empty() or coverage.verdict is :unvisited | :seasons_missing { return reason }
+  "{reason} It was not visited in {wording.listing(missing, joiner: "or")}."
+}
+
+pub fn method(results: Analysis) -> Text {
+  seasons = wording.listing(results.plan.seasons.map(season => Text(season.name)))
+  sentences: List<Text> = [
+    "Each visit was one sample, including those that found nothing.",
+    "A vague identification counted as a species only where no member of its group was recorded.",
+    "Totals were estimated by bias-corrected Chao2 and rounded up, with a log-normal 95% range (Chao 1987).",
+    "Chao2 assumes visits of similar effort, and is best read as a lower bound.",
+    "A habitat was judged to have had enough once it had {fewest_visits} visits that took in {seasons}, {results.plan.target}% of its estimated total had been seen, and no more than half its species had been seen just once.",
+    "Habitats share species, so their counts don't add up to the site's.",
+  ]
+  sentences.join(" ")
+}

@@ -1,0 +1,28 @@
+.report { --chart-height: 13rem; gap: 1.75rem; padding: clamp(1rem, 3.5vw, 2.5rem) }
+.report h1 { font-size: 2.25rem }
+
+section { display: grid; grid-template-columns: minmax(0, 1fr); align-content: start; gap: 0.5rem }
+
+header { display: flex; align-items: center; justify-content: space-between; gap: 0.5rem }
+div.tools { display: flex }
+
+.summary { max-width: 52rem; font-size: 1.1rem }
+.method { max-width: 52rem }
+
+.halves { display: grid; grid-template-columns: repeat(auto-fit, minmax(min(24rem, 100%), 1fr)); gap: 1.75rem 3rem }
+
+ul { margin: 0; padding-inline-start: 1.1rem }
+
+.report :global(th), .report :global(th *) { white-space: normal; vertical-align: bottom }
+.report :global(:is(th, td)) { padding-inline: 0.5rem }
+.effort :global(tbody tr:last-of-type td) { font-weight: 700 }
+.appendix :global(td) { height: auto; padding-block: 0.25rem; white-space: normal }
+
+@media print {
+  .report { padding: 0; border: 0 }
+  .report .tools { display: none }
+  .report :global(:is(th, td)) { padding-inline: 0.25rem; white-space: normal }
+  .report :global(:is(th, td, th *)) { font-size: 7.5pt }
+  .halves section { break-inside: avoid }
+  .appendix { break-before: page }
+}

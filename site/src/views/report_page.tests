@@ -1,0 +1,76 @@
+import csv
+import test_tabs { BrowserTab, TestFile, css, open_tab }
+import ../rules/helpers { visit_to }
+import ../steps { open_site }
+
+with test_tabs
+
+fn open_report() -> BrowserTab {
+  var wet = visit_to("Wood", "2026-05-01", "", minutes: 15)
+  wet.conditions.sky = :rain
+  tab = open_site([
+    visit_to("Wood", "2026-04-01", "Wren, Jay, Robin, Gull sp.", minutes: 90),
+    wet,
+    visit_to("=Pond, east", "2026-06-01", "Wren, Herring gull, Bat sp."),
+  ])
+  tab.click("Report")
+  tab
+}
+
+fn row(tab: BrowserTab, number: Int) -> Text {
+  tab.texts(css(".effort tbody tr:nth-of-type({number}) td")).join(" | ")
+}
+
+fn cells(file: TestFile, line: Int) -> List<Text> {
+  csv.rows(file.text().replace("\u{feff}", ""), ',')[line]
+}
+
+// These figures were worked out from example.json by a separate program.
+test "the table has the example's effort and findings" {
+  tab = open_tab("/")
+  tab.click("Report")
+  expect [1, 2, 3, 4, 5].map(number => row(tab, number)) == [
+    "Wet woodland | 2026-01-17 to 2026-11-28 | 11 | 0 | 17.00 | 24 | 2 | 5 | 25 | 24 to 28 | 96% | Enough",
+    "Hay meadow | 2026-03-28 to 2026-10-17 | 10 | 0 | 12.75 | 25 | 3 | 7 | 26 | 25 to 30 | 96% | Season missing",
+    "Reedbed | 2026-02-07 to 2026-12-12 | 8 | 1 | 11.00 | 23 | 10 | 7 | 28 | 24 to 45 | 82% | Still finding species",
+    "Mill pond | 2026-04-04 to 2026-08-08 | 3 | 0 | 4.50 | 14 | 7 | 2 | 19 | 14 to 40 | 73% | Too early to say",
+    "Whole site | 2026-01-17 to 2026-12-12 | 32 | 1 | 45.25 | 83 | 22 | 19 | 95 | 86 to 115 | 87% | Still finding species",
+  ]
+  expect tab.texts(css(".summary")) == [
+    "Alder Mill Fen had 32 visits totaling 45 h 15 min, which recorded 83 species. That is 87% of an estimated 95 (95% range 86 to 115), against a target of 90%.",
+  ]
+}
+
+test "the limitations name each gap, the poor weather and the vague records that count" {
+  expect open_report().texts(css(".halves li")) == [
+    "Wood: It takes 5 visits to judge, and there have been 2. It was not visited in summer, autumn or winter.",
+    "=Pond, east: It takes 5 visits to judge, and there has been 1. It was not visited in spring, autumn or winter.",
+    "Rain, fog, snow or strong wind affected 1 of 3 visits.",
+    "Counted as one species, though not named exactly: Bat sp.",
+  ]
+}
+
+test "the table is copied as it's shown" {
+  tab = open_report()
+  tab.click("Copy Effort and findings")
+  lines = (tab.copied() else "").lines()
+  expect lines.size == 4 and lines[0].starts_with("Habitat\tPeriod\tVisits\tEmpty visits\tHours\t")
+  expect lines[1].replace("\t", " | ") == row(tab, 1)
+}
+
+test "a CSV file has the same cells, and a name can't run as a formula" {
+  tab = open_report()
+  tab.click("Download Effort and findings as CSV")
+  tab.click("Download Species recorded as CSV")
+  files = tab.downloads()
+  expect files[0].name == "Test site - Effort and findings.csv"
+  expect cells(files[0], 1).join(" | ") == row(tab, 1) and cells(files[0], 2)[0] == "'=Pond, east"
+  expect cells(files[1], 2) == ["Gull sp.", "1", "Wood", "Not counted: covered by Herring gull"]
+}
+
+test "a site with no visits has a report too" {
+  tab = open_site([])
+  tab.click("Report")
+  expect row(tab, 1)
+    == "Whole site | n/a | 0 | 0 | 0.00 | 0 | 0 | 0 | n/a | n/a | n/a | Not visited"
+}
