@@ -9,6 +9,7 @@ import ./sites
 import ./today
 import ./views/overview { Overview }
 import ./views/report_page { ReportPage }
+import ./views/site_menu { NewSiteForm, SiteMenu }
 import ./views/species_list { SpeciesList }
 import ./views/visit_form { VisitForm }
 import ./views/visit_log { VisitLog }
@@ -22,6 +23,9 @@ table Screen | label: Str {
   report     | "Report"
 }
 
+// A site is never deleted without her saying yes.
+claim before sites.delete(_) { dialog.confirm returned true }
+
 view Page() {
   // The key closes any form if its site goes away, so that nothing is saved to the wrong one.
   if not sites.is_loading { <Workspace key={sites.open_id}/> }
@@ -32,15 +36,23 @@ view Page() {
 view Workspace() {
   var screen = Screen.overview
   var new_visit: Draft? = none
+  var is_starting_site = false
 
   <header class="bar">
     <span class="name"><Icon name={icons.sprout}/>"Have We Surveyed Enough?"</span>
-    <button class="primary log" on.click={@new_visit = Draft { id: page.uuid(), date: today.date }}>
+    <SiteMenu on.start={@is_starting_site = true}/>
+    <button class="primary" on.click={@new_visit = Draft { id: page.uuid(), date: today.date }}>
       <Icon name={icons.plus}/>
       "Log a visit"
     </button>
   </header>
   <main>
+    if sites.is_example {
+      <p class="example">
+        "This is an invented site to try things on. "
+        <button class="link" on.click={@is_starting_site = true}>"Start your own"</button>
+      </p>
+    }
     <tabs.Tabs
       id="screens"
       aria-label="Screens"
@@ -59,6 +71,7 @@ view Workspace() {
       }
     </tabs.Panel>
   </main>
+  if @is_starting_site { <NewSiteForm on.close={@is_starting_site = false}/> }
   if @new_visit is some(blank) {
     <VisitForm title="Log a visit" initial={blank} on.close={@new_visit = none}/>
   }

@@ -1,6 +1,8 @@
 // The sites that are saved in this browser, and the one that's open in this tab.
 import json
+import page
 import storage
+import text_search
 import ./rules/analysis { Analysis }
 import ./rules/survey { Survey }
 
@@ -20,6 +22,20 @@ pub live is_example = @open_id == example_id
 pub live open = @saved.all.get(@open_id) else @example
 pub live results = Analysis.of(@open)
 
+pub data Choice { key id: Text, title: Text }
+
+// Her own sites in alphabetical order, and then the example.
+pub live choices = @saved.all
+    .filter((id, _) => id != example_id)
+    .map((id, site) => Choice { id, title: site.plan.title })
+    .sorted_by(choice => text_search.fold(choice.title))
+  + [
+    Choice {
+      id: example_id,
+      title: "{(@saved.all.get(example_id) else @example).plan.title} (example)",
+    },
+  ]
+
 // Changes a site and saves it. If the change fails, nothing is saved. The example is only saved
 // once it has been changed.
 pub fn change<E>(id: Str, make_change: fn(edit Survey) fails E) fails E {
@@ -28,3 +44,20 @@ pub fn change<E>(id: Str, make_change: fn(edit Survey) fails E) fails E {
   make_change(edit changed)
   @saved.set(id, changed)
 }
+
+pub fn choose(id: Str) {
+  @chosen_id = id
+
+  // If this can't be saved, the only loss is that the page next opens on another site.
+  _ = Storage.set(:local, last_open_key, id)
+}
+
+// Saves a new site, and opens it.
+pub fn add(take site: Survey) {
+  id = page.uuid()
+  @saved.set(id, site)
+  choose(id)
+}
+
+// Deleting the example puts it back as it came.
+pub fn delete(id: Str) { @saved.remove(id) }

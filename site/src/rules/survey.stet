@@ -6,7 +6,7 @@ import ./seasons { Hemisphere, Season }
 import ./visit { Visit }
 
 // The percentage of the estimated total that she wants to have seen.
-pub type Target = Int where 50 <= it <= 99, "Enter from 50 to 99."
+pub type Target = Int where 50 <= it <= 99
 
 // `seasons` are those in which each habitat should be visited.
 pub data Plan {

@@ -1,0 +1,86 @@
+// A site's plan and habitats as they stand in the form.
+import ./names
+import ./seasons { Hemisphere, Season }
+import ./survey { Plan, Survey, Target }
+
+// `was` is the habitat's saved name, or none if it's being added.
+pub data HabitatLine { key id: Int, was: Text?, name: Text }
+
+pub data Setup {
+  title: Text,
+  target: Int,
+  hemisphere: Hemisphere,
+  seasons: List<Season>,
+  habitats: List<HabitatLine>,
+  removed: List<Text> = [],
+}
+
+pub table Problem | message: Str {
+  no_title        | "Give the site a name."
+  bad_target      | "Choose a target from 50% to 99%."
+  no_seasons      | "Choose at least one season."
+  blank_habitat   | "A habitat can't be left without a name."
+  same_habitat    | "Two habitats can't have the same name."
+  habitat_in_use  | "A habitat that has visits can't be removed."
+}
+
+pub fn Setup.of(site: Survey) -> Setup {
+  Setup {
+    title: site.plan.title,
+    target: site.plan.target,
+    hemisphere: site.plan.hemisphere,
+    seasons: site.plan.seasons,
+    habitats: List.filled_by(site.habitats.size, i => HabitatLine {
+      id: i,
+      was: site.habitats[i],
+      name: site.habitats[i],
+    }),
+  }
+}
+
+// Returns the id of the new, blank line.
+pub fn Setup.add_line(edit self) -> Int {
+  id = (@habitats.map(line => line.id).max() else -1) + 1
+  @habitats.push(HabitatLine { id, was: none, name: "" })
+  id
+}
+
+pub fn Setup.remove_line(edit self, line: HabitatLine) {
+  @habitats.retain(other => other.id != line.id)
+  if line.was is some(saved) { @removed.push(saved) }
+}
+
+pub fn Setup.choose_season(edit self, season: Season, is_chosen: Bool) {
+  @seasons =
+    Season.all.filter(other => if other == season { is_chosen } else { @seasons.has(other) })
+}
+
+// The site as it would be with this setup. A new line that's still blank is ignored.
+pub fn Setup.applied_to(self, take site: Survey) -> Survey {
+  title = names.tidy(@title)
+  if title.is_empty() { fail Problem.no_title }
+  target = Target.of(@target) else fail Problem.bad_target
+  if @seasons.is_empty() { fail Problem.no_seasons }
+  site.plan = Plan { title, target, hemisphere: @hemisphere, seasons: @seasons }
+
+  @change_habitats(edit site) catch refusal {
+    fail match refusal {
+      :blank => Problem.blank_habitat
+      :name_taken => Problem.same_habitat
+      :has_visits => Problem.habitat_in_use
+    }
+  }
+
+  site
+}
+
+fn Setup.change_habitats(self, edit site: Survey) {
+  for habitat in @removed { site.remove_habitat(habitat) }
+  for line in @habitats {
+    if line.was is some(saved) {
+      site.rename_habitat(saved, line.name)
+    } else if not line.name.is_blank() {
+      _ = site.add_habitat(line.name)
+    }
+  }
+}
