@@ -7,6 +7,7 @@ import widgets/toasts
 import ./rules/draft { Draft }
 import ./sites
 import ./today
+import ./views/backups { StorageWarning }
 import ./views/overview { Overview }
 import ./views/report_page { ReportPage }
 import ./views/site_menu { NewSiteForm, SiteMenu }
@@ -63,6 +64,7 @@ view Workspace() {
       view label(tab) { {tab.label} }
     </tabs.Tabs>
     <tabs.Panel id="screens" class="screen">
+      <StorageWarning/>
       match @screen {
         :overview => <Overview/>
         :visits => <VisitLog/>

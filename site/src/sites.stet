@@ -17,6 +17,8 @@ live example = json.decode<Survey>(example_json) catch _ { panic("the example ca
 var chosen_id = Storage.get(:local, last_open_key) else example_id
 
 pub live is_loading = @saved.is_loading
+pub live is_unavailable = @saved.is_unavailable
+pub live unreadable_count = @saved.unreadable.size
 pub live open_id = if @saved.all.has(@chosen_id) { @chosen_id } else { Text(example_id) }
 pub live is_example = @open_id == example_id
 pub live open = @saved.all.get(@open_id) else @example

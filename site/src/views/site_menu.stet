@@ -5,10 +5,12 @@ import widgets/menus
 import ../rules/survey { Plan, Survey }
 import ../rules/wording
 import ../sites
+import ./backups { Backups }
 import ./site_form { SiteForm }
 
 pub view SiteMenu(on.start) {
   var is_editing = false
+  var is_backing_up = false
 
   <menus.Menu aria-label="Sites" class="site">
     view label() {
@@ -26,11 +28,15 @@ pub view SiteMenu(on.start) {
     <menus.MenuItem on.click={@is_editing = true}>
       <Icon name={icons.settings_2}/>"Habitats and target"
     </menus.MenuItem>
+    <menus.MenuItem on.click={@is_backing_up = true}>
+      <Icon name={icons.archive}/>"Backups"
+    </menus.MenuItem>
     <menus.MenuItem on.click={ask_to_delete()}>
       <Icon name={icons.trash_2}/>
       if sites.is_example { "Reset the example" } else { "Delete this site" }
     </menus.MenuItem>
   </menus.Menu>
+  if @is_backing_up { <Backups on.close={@is_backing_up = false}/> }
   if @is_editing {
     <SiteForm
       title="Habitats and target"

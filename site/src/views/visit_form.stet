@@ -25,7 +25,7 @@ pub view VisitForm(title: Str, initial: Draft, on.close) {
     }
 
     sites.change(sites.open_id, site => site.save_visit(finished))
-    toasts.show("The visit to {finished.habitat} is saved.", kind: :success)
+    toasts.show("The visit to {finished.habitat} is logged.", kind: :success)
     on.close()
   }
 

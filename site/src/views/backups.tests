@@ -1,0 +1,49 @@
+import test_tabs { BrowserTab, css, open_tab }
+import ../rules/helpers { visit_to }
+import ../steps { log_visit, open_site }
+
+with test_tabs
+
+fn open_file(tab: BrowserTab, contents: [u8]) {
+  tab.click("Sites")
+  tab.click("Backups")
+  tab.add_file("site.json", "application/json", contents)
+  tab.drop_files(css(".drop-zone"), ["site.json"])
+}
+
+test "a downloaded site opens in another browser" {
+  tab = open_site([visit_to("Wood", "2026-04-01", "Wren, Jay"), visit_to("Wood", "2026-04-02", "")])
+  tab.click("Sites")
+  tab.click("Backups")
+  tab.click("Download this site")
+  file = tab.downloads()[0]
+  expect file.name == "Test site 2027-03-01.json"
+
+  phone = open_tab("/", browser: "phone")
+  open_file(phone, file.body)
+  expect phone.is_visible("Test site is restored.")
+  expect phone.texts(css(".figure")) == ["2", "3", "66%", "2"]
+}
+
+test "a file that isn't a backup changes nothing" {
+  tab = open_tab("/")
+  open_file(tab, "Wren, Jay")
+  expect tab.is_visible("site.json isn't a backup that can be read.")
+  expect tab.texts(css(".figure"))[0] == "83"
+}
+
+test "a saved site that can't be read is reported, and left as it is" {
+  tab = open_site([])
+  tab.store_file("sites/test", "damaged".bytes)
+  tab.reload()
+  expect tab.is_visible("1 saved site couldn't be read. Nothing has been erased.")
+  log_visit(tab, "Reedbed", "2027-01-05", "")
+  expect tab.stored_file("sites/test")?.text() == "damaged"
+}
+
+test "she's told when a visit couldn't be stored" {
+  tab = open_site([])
+  tab.set_storage_full(true)
+  log_visit(tab, "Wood", "2027-01-05", "")
+  expect tab.screen().contains("couldn't be saved")
+}
