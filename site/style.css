@@ -7,14 +7,14 @@
   --radius: 10px;
   --font-heading: "Iowan Old Style", "Palatino Linotype", Palatino, Georgia, "Liberation Serif", serif;
   --background: var(--card);
-  --paper: light-dark(#f6f3ea, #151816);
+  --paper: light-dark(#f6f3ea, #100e0b);
   --seen: light-dark(#2c6b4d, #6fbf95);
   --twice: light-dark(#8fa63b, #bcd062);
   --once: light-dark(#d9821f, #f0a64e);
   --estimate: light-dark(#7558a8, #b59be6);
 }
 
-body { background: var(--paper) }
+html, body { background: var(--paper) }
 
 h1, h2, h3, p { margin: 0 }
 
@@ -34,6 +34,8 @@ h1, h2, h3 { font-family: var(--font-heading); letter-spacing: -0.01em }
 .panel h1 { font-size: 1.75rem }
 .panel h2 { font-size: 1.35rem }
 
+dialog h2 { font-size: 1.5rem }
+
 .eyebrow {
   color: var(--muted-foreground);
   font-family: var(--font-sans);
@@ -44,5 +46,5 @@ h1, h2, h3 { font-family: var(--font-heading); letter-spacing: -0.01em }
 }
 
 @media print {
-  body { background: none; print-color-adjust: exact }
+  html, body { background: none; print-color-adjust: exact }
 }

@@ -20,7 +20,9 @@ pub view Overview() {
       current={Season.of(today.date, sites.results.plan.hemisphere)}
     />
   </div>
-  <Habitats results={sites.results} chosen={@charted.habitat} on.choose={@chosen = value}/>
+  if not sites.results.habitats.is_empty() {
+    <Habitats results={sites.results} chosen={@charted.habitat} on.choose={@chosen = value}/>
+  }
   <div class="pair">
     <Curve key={@charted.title()} coverage={@charted} catalog={sites.results.catalog}/>
     <Rarity coverage={@charted} plan={sites.results.plan}/>

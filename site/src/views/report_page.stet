@@ -124,6 +124,7 @@ view SheetTable(sheet: Sheet) {
     table={@table}
     label={sheet.title}
     cards={false}
+    class="pin-first"
     empty="Nothing has been recorded yet."
   >
     view cell(line, field) {

@@ -21,7 +21,7 @@
 .gap { border: 1.5px dashed var(--once); color: var(--warning); font-weight: 600 }
 
 @media (width < 40rem) {
-  .tile, strong, .season-grid :global(th) { font-size: 0.72rem }
+  .tile, small, strong, .season-grid :global(th) { font-size: 0.72rem }
   .tile { flex-direction: column; align-items: center }
   .season-grid :global(td) { padding: 0.1rem }
 }

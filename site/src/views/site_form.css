@@ -1,7 +1,5 @@
 .site-form { width: min(32rem, 100vw - 1.5rem); max-width: none }
 
-h2 { font-size: 1.5rem }
-
 fieldset { min-width: 0 }
 
 .lines { display: grid; justify-items: start; gap: 0.4rem; outline: none }

@@ -2,8 +2,6 @@
 
 form { max-width: none }
 
-h2 { font-size: 1.5rem }
-
 .fields { display: grid; grid-template-columns: 1.5fr 1fr 1fr; gap: 0.75rem }
 .fields > * { min-width: 0 }
 .fields :global(input), .fields select { width: 100%; min-width: 0 }

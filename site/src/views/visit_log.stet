@@ -107,10 +107,12 @@ view Found(row: LogRow) {
 view Actions(row: LogRow, on.edit) {
   live which = "{row.habitat}, {locale.date(row.date)}"
 
-  <button class="ghost icon small" aria-label="Edit {@which}" on.click={on.edit()}>
-    <Icon name={icons.pencil}/>
-  </button>
-  <button class="ghost icon small" aria-label="Delete {@which}" on.click={delete(row.id)}>
-    <Icon name={icons.trash_2}/>
-  </button>
+  <span class="buttons">
+    <button class="ghost icon small" aria-label="Edit {@which}" on.click={on.edit()}>
+      <Icon name={icons.pencil}/>
+    </button>
+    <button class="ghost icon small" aria-label="Delete {@which}" on.click={delete(row.id)}>
+      <Icon name={icons.trash_2}/>
+    </button>
+  </span>
 }
