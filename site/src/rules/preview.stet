@@ -30,7 +30,7 @@ pub fn Preview.of(
   after = in_habitat.union(Set.of(readings.map(pair => pair.1))).map(name => taxa[name])
 
   standings = Map.of(readings, ((written, name)) => {
-    member = after.first_where(other => name.is_vague and other.groups.has(name.key))
+    member: read Taxon? = after.first_where(other => name.is_vague and other.groups.has(name.key))
     (written, standing_of(name, member.map(it => labels[it.name]), in_habitat, on_site))
   })
 

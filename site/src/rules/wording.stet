@@ -37,7 +37,7 @@ pub fn reason(coverage: Coverage, plan: Plan) -> Text {
       "Few new species are expected, but {listing(missing)} {has(missing.size)} had no visit."
     }
     :habitats_open =>
-      "The site as a whole meets the {plan.target}% target, but not every habitat is finished."
+      "Taken as a whole the site looks finished, but not every habitat does."
     :nothing_found =>
       "Nothing was found on {visits(made.tally.visits)}, across every planned season."
     :enough => "The {plan.target}% target is met, and every planned season has been visited."

@@ -12,12 +12,7 @@ pub view SpeciesField(edit found: List<Text>, known: [Text], effect: Preview) {
   var search = ""
   live offered = matches(known, @search, @found)
 
-  // Enter ends a name, so one press too many mustn't send the form.
-  <div
-    class="species"
-    role="presentation"
-    on.keydown.enter={if event.in_text_field { event.prevent_default() }}
-  >
+  <div class="species">
     <label for="species">"Species found"</label>
     <combobox.MultiSelect
       id="species"

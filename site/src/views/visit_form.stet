@@ -38,13 +38,20 @@ pub view VisitForm(title: Str, initial: Draft, on.close) {
   <dialog.Dialog aria-label={title} class="visit-form" on.close={leave()}>
     <form novalidate on.submit={save()} on.input={@problem = none}>
       <h2>{title}</h2>
-      <Effort entry={edit @entry}/>
-      <Weather entry={edit @entry}/>
-      <SpeciesField
-        found={edit @entry.found}
-        known={known_names(sites.results, @entry.habitat)}
-        effect={@effect}
-      />
+      // Enter ends a name or a habitat, so one press too many mustn't log a half-entered visit.
+      <div
+        class="stack"
+        role="presentation"
+        on.keydown.enter={if event.in_text_field { event.prevent_default() }}
+      >
+        <Effort entry={edit @entry}/>
+        <Weather entry={edit @entry}/>
+        <SpeciesField
+          found={edit @entry.found}
+          known={known_names(sites.results, @entry.habitat)}
+          effect={@effect}
+        />
+      </div>
       <p class="effect" role="status">{describe(@entry.found.size, @effect.gained)}</p>
       <label>"Notes" <textarea value={edit @entry.notes}></textarea></label>
       if @problem is some(refusal) { <p class="alert danger" role="alert">{refusal.message}</p> }

@@ -68,10 +68,11 @@ test "entering a name again doesn't pick a longer one in its place" {
   expect tab.count(css(".chip")) == 1
 }
 
-test "Enter once too often in the species field doesn't save a half-entered visit" {
+test "Enter once too often doesn't save a half-entered visit" {
   tab = open_wood()
   tab.click("Log a visit")
   tab.type("Habitat", "Wood")
+  for field in ["Habitat", "Date", "Minutes spent"] { tab.press_in(field, "enter") }
   enter_species(tab, "Jay")
   tab.press_in("Species found", "enter")
   expect tab.is_visible("Save visit") and figures(tab).last() == "1"
