@@ -48,23 +48,23 @@ test "a season that isn't in the plan isn't waited for" {
 }
 
 // A small fauna for the plain model below, with each name's groups written out by hand.
-table Beast       | written: Str         | group: Str    | inside: Str {
-  wren            | "Wren"               | ""            | ""
-  herring_gull    | "Herring gull"       | ""            | "gull"
-  little_gull     | "little GULL"        | ""            | "gull"
-  sedge_warbler   | "Sedge warbler"      | ""            | ""
-  pipistrelle     | "Common pipistrelle" | ""            | "pipistrelle"
-  any_gull        | "Gull sp."           | "gull"        | ""
-  any_sedge       | "Sedge sp."          | "sedge"       | ""
-  any_pipistrelle | "Pipistrelle sp."    | "pipistrelle" | "bat"
-  any_bat         | "Unidentified bat"   | "bat"         | ""
+table Beast       | written: Str          | group: Str    | inside: Str {
+  wren            | "Wren"                | ""            | ""
+  herring_gull    | "Herring gull"        | ""            | "gull"
+  little_gull     | "little GULL"         | ""            | "gull"
+  sedge_warbler   | "Sedge warbler"       | ""            | ""
+  pipistrelle     | "Common pipistrelle"  | ""            | "pipistrelle"
+  any_gull        | "Gull sp."            | "gull"        | ""
+  any_sedge       | "Sedge sp."           | "sedge"       | ""
+  any_pipistrelle | "Pipistrelle sp."     | "pipistrelle" | "mammal"
+  any_mammal      | "Unidentified mammal" | "mammal"      | ""
 }
 
 fn plain_counts(visits: [List<Beast>], knows_pipistrelles: Bool) -> Counts {
   listed = Beast.all.filter(beast => visits.any(found => found.has(beast)))
   species = listed.filter(beast => {
     has_member = listed.any(other => other.inside == beast.group)
-      or (beast == :any_bat and knows_pipistrelles and listed.has(:pipistrelle))
+      or (beast == :any_mammal and knows_pipistrelles and listed.has(:pipistrelle))
     beast.group == "" or not has_member
   })
 
@@ -83,7 +83,7 @@ test "the counts and the curve match a plain model" (drawn: List<List<Beast>>) {
     visit_to("Wood", "2026-05-{10 + i}", visits[i].map(beast => Text(beast.written)).join(","))
   }))
 
-  site.rule(ruling("Pipistrelle sp.", "Bat sp."))
+  site.rule(ruling("Pipistrelle sp.", "Mammal sp."))
   has_link = visits.any(found => found.has(:any_pipistrelle))
 
   made = Analysis.of(site).site.progress

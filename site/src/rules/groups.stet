@@ -1,6 +1,7 @@
 // Works out which vague groups each name is a member of.
 import json { Json }
 import ./names { Name }
+import ./spelling
 
 // A name, with the keys of the vague groups that it's a member of.
 pub data Taxon { name: Name, groups: List<Text> = [] }
@@ -9,28 +10,11 @@ pub data Taxon { name: Name, groups: List<Text> = [] }
 pub data Ruling { member: Name, group: Text, is_member: Bool }
 pub Ruling is Json
 
-// A Latin name begins with its group and an English name ends with it. These English groups also
-// begin the names of unrelated things, and a sedge warbler is no sedge.
-const everyday_words = """
-  alder ant apple ash aspen barley bat bean bee beech beetle bell birch bird bracken bramble broom
-  buckthorn bulrush butterfly cabbage cherry clover crab crane cricket crow cuckoo deer dock dog
-  duck eagle eel elder elm fern fish fly fox frog fungus goat goose gorse grass grasshopper hare
-  hawk hawthorn hazel heath heather holly hornet horse ivy juniper larch lichen lily lime lizard
-  maple mint mole moss moth mouse nettle oak orchid owl pea pine plantain poplar poppy privet
-  ragwort rat reed rose rush sallow sedge shield snail snake snipe sorrel sparrow speedwell spider
-  spruce spurge swallow sycamore thistle toad tree turtle vetch violet wasp willow woodpecker worm
-  """
-
-fn spelling_suggests(key: Str, group: Str) -> Bool {
-  if key == group or key.ends_with(" {group}") { return true }
-  key.starts_with("{group} ") and not everyday_words.words().list().has(group)
-}
-
 // Whether a name is in a group itself, and not just by way of a smaller group.
 pub fn is_direct_member(name: Name, group: Str, rulings: [Ruling]) -> Bool {
   if name.is_vague and name.key == group { return false }
   ruling = rulings.last_where(ruling => ruling.member == name and ruling.group == group)
-  ruling?.is_member else spelling_suggests(name.key, group)
+  ruling?.is_member else spelling.suggests(name.key, group)
 }
 
 // Places each name among the vague ones in the list. A member of a group is also a member of every

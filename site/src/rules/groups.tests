@@ -19,13 +19,21 @@ test "a name that only shares letters or a first word with an English group isn'
   expect groups_of(["Poaceae", "Poa sp."]).is_empty()
 }
 
+test "common groups know the members whose names don't mention them" {
+  expect groups_of(["Common pipistrelle", "Bat sp.", "Duck sp."]) == ["bat"]
+  expect groups_of(["Mallard", "Bat sp.", "Duck sp."]) == ["duck"]
+  expect groups_of(["Carex nigra", "Sedge sp."]) == ["sedge"]
+  expect groups_of(["Magpie moth", "Corvid sp."]).is_empty()
+  expect groups_of(["Gull-billed tern", "Gull sp."]).is_empty()
+}
+
 test "a vague name can be in a wider group, but never in its own" {
   expect groups_of(["Large gull sp.", "Gull sp."]) == ["gull"]
   expect groups_of(["Gull sp.", "Large gull sp."]).is_empty()
 }
 
 test "a ruling overrides the spelling either way" {
-  expect groups_of(["Noctule", "Bat sp."], [ruling("Noctule", "Bat sp.")]) == ["bat"]
+  expect groups_of(["Kalong", "Bat sp."], [ruling("Kalong", "Bat sp.")]) == ["bat"]
   not_a_frog = ruling("Cuckoo spit frog", "Frog sp.", is_member: false)
   expect groups_of(["Cuckoo spit frog", "Frog sp."], [not_a_frog]).is_empty()
 }

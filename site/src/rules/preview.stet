@@ -60,3 +60,12 @@ fn standing_of(name: Name, member: Text?, in_habitat: Set<Name>, on_site: Set<Na
     :new_to_site
   }
 }
+
+// The vague names that will count, which is worth a second look if the page missed a member.
+pub fn Preview.vague_that_count(self) -> List<Text> {
+  @standings
+    .filter(
+      (written, standing) => Name.read(written)?.is_vague == true and standing is not :covered(_)
+    )
+    .keys()
+}

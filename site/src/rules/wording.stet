@@ -36,8 +36,7 @@ pub fn reason(coverage: Coverage, plan: Plan) -> Text {
       missing = verdict.missing_seasons(made, plan).map(season => Text(season.name))
       "Few new species are expected, but {listing(missing)} {has(missing.size)} had no visit."
     }
-    :habitats_open =>
-      "Taken as a whole the site looks finished, but not every habitat does."
+    :habitats_open => "Taken as a whole the site looks finished, but not every habitat does."
     :nothing_found =>
       "Nothing was found on {visits(made.tally.visits)}, across every planned season."
     :enough => "The {plan.target}% target is met, and every planned season has been visited."

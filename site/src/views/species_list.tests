@@ -6,7 +6,7 @@ with test_tabs
 
 fn open_list() -> BrowserTab {
   tab = open_site([
-    visit_to("Pond", "2026-06-01", "wren, Herring gull, Noctule"),
+    visit_to("Pond", "2026-06-01", "wren, Herring gull, Kalong"),
     visit_to("Wood", "2026-04-01", "Wren, Gull sp., Bat sp."),
     visit_to("Wood", "2026-05-01", "Wern"),
   ])
@@ -22,7 +22,7 @@ test "the list says where each name was recorded, and how it counts" {
   tab = open_list()
   expect says(tab, "6 names count as 5 species.")
   expect column(tab, 1)
-    == ["Bat sp. vague", "Gull sp. vague", "Herring gull", "Noctule", "Wern", "Wren"]
+    == ["Bat sp. vague", "Gull sp. vague", "Herring gull", "Kalong", "Wern", "Wren"]
   expect column(tab, 2) == ["1", "1", "1", "1", "1", "2"]
   expect column(tab, 3)[4..] == ["Wood", "Pond, Wood"]
   expect column(tab, 4)[3..] == ["Jun 1, 2026", "May 1, 2026", "Apr 1, 2026"]
@@ -44,11 +44,11 @@ test "correcting a misspelling merges the two names, after a warning" {
 test "giving a group a member stops it from counting" {
   tab = open_list()
   tab.click("Edit Bat sp.")
-  tab.type("Members of this group", "noc")
-  tab.click(role(:option, "Noctule"))
+  tab.type("Members of this group", "kal")
+  tab.click(role(:option, "Kalong"))
   tab.click("Save")
   expect says(tab, "6 names count as 4 species.")
-  expect column(tab, 5)[0] == "Not counted: covered by Noctule"
+  expect column(tab, 5)[0] == "Not counted: covered by Kalong"
 }
 
 test "taking a group's only member away makes it count, unless that's canceled" {

@@ -53,6 +53,11 @@ pub view VisitForm(title: Str, initial: Draft, on.close) {
         />
       </div>
       <p class="effect" role="status">{describe(@entry.found.size, @effect.gained)}</p>
+      for written in @effect.vague_that_count() {
+        <small class="muted">
+          "“{written}” counts as a species, since no member of its group is known to be in this habitat. If one is, say so under Species."
+        </small>
+      }
       <label>"Notes" <textarea value={edit @entry.notes}></textarea></label>
       if @problem is some(refusal) { <p class="alert danger" role="alert">{refusal.message}</p> }
       <footer>

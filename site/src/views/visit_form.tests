@@ -42,6 +42,15 @@ test "the form says that a vague name is covered, and saving it adds no species"
   expect figures(tab)[0] == "2"
 }
 
+test "the form warns of a vague name that will count" {
+  tab = open_wood()
+  tab.click("Log a visit")
+  tab.type("Habitat", "Wood")
+  enter_species(tab, "Gull sp.,Owl sp.,Jay")
+  expect tab.has_text(css("form"), "“Owl sp.” counts as a species")
+  expect tab.screen().split_text("counts as a species").list().size == 2
+}
+
 test "a pasted list, a picked name and a name that's left in the field are all saved" {
   tab = open_wood()
   tab.click("Log a visit")
