@@ -1,6 +1,7 @@
 import test_tabs { css, open_tab }
-import ./rules/helpers { visit_to }
-import ./steps { open_site }
+import ./rules/helpers { day, visit_to }
+import ./rules/visit { Visit }
+import ./steps { log_visit, open_site }
 
 with test_tabs
 
@@ -30,4 +31,21 @@ test "a printout has the report and none of the controls" {
 test "clicking and typing at random never breaks the page" {
   set_time_limit(180s)
   open_tab("/").run_random_steps(150)
+}
+
+// Each visit records 40 of 600 numbered species, and one of 30 genera vaguely.
+fn busy_visit(number: Int) -> Visit {
+  found = List.filled_by(40, i => (number * 40 + i) % 600).map(n => "Genus{n % 30} species{n}")
+  date = day("2025-01-01").plus_days(2 * number) else panic("that's a date")
+  visit_to("Habitat {number % 8}", "{date}", "{found.join(",")}, Genus{number % 30} sp.")
+}
+
+test "a large site can still be used" {
+  set_time_limit(180s)
+  tab = open_site(List.filled_by(300, busy_visit))
+  expect tab.texts(css(".figure")) == ["600", "600", "100%", "300"]
+  log_visit(tab, "Habitat 1", "2027-01-01", "Otter,Genus3 sp.")
+  expect tab.texts(css(".figure")) == ["601", "601", "100%", "301"]
+  tab.click("Report")
+  expect tab.count(css(".appendix tbody tr")) == 631
 }

@@ -25,9 +25,9 @@ pub fn entries(results: Analysis) -> List<Entry> {
       name: taxon.name,
       label: results.catalog.label(taxon),
       visits: made.tally.visits_with(taxon),
-      habitats: results.habitats
-        .filter(coverage => coverage.progress.tally.recorded.has(taxon))
-        .map(coverage => coverage.title()),
+      habitats: results.habitats.filter_map(coverage => {
+        if coverage.progress.tally.recorded.has(taxon) { coverage.habitat } else { none }
+      }),
       first_seen: first.sample.visit.date,
       covered_by: member_of(taxon, listed).map(member => results.catalog.label(member)),
     }
