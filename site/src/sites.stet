@@ -11,7 +11,8 @@ const example_json: [u8] = embed "example.json"
 const last_open_key = "last-open-site"
 
 live saved = storage.records<Survey>("sites")
-live example = json.decode<Survey>(example_json) catch _ { panic("the example can't be read") }
+live fresh_example = json.decode<Survey>(example_json) catch _ { panic("the example is damaged") }
+live example = @saved.all.get(example_id) else @fresh_example
 
 // Each tab has its own choice, so that another tab can't switch sites under a half-filled form.
 var chosen_id = Storage.get(:local, last_open_key) else example_id
@@ -27,16 +28,18 @@ pub live results = Analysis.of(@open)
 pub data Choice { key id: Text, title: Text }
 
 // Her own sites in alphabetical order, and then the example.
-pub live choices = @saved.all
-    .filter((id, _) => id != example_id)
-    .map((id, site) => Choice { id, title: site.plan.title })
+pub live choices =
+  own_choices(@saved.all) + [Choice { id: example_id, title: "{@example.plan.title} (example)" }]
+
+fn own_choices(all: Map<Text, Survey>) -> List<Choice> {
+  all
+    .filter_map((id, site) => if id == example_id {
+      none
+    } else {
+      Choice { id, title: site.plan.title }
+    })
     .sorted_by(choice => text_search.fold(choice.title))
-  + [
-    Choice {
-      id: example_id,
-      title: "{(@saved.all.get(example_id) else @example).plan.title} (example)",
-    },
-  ]
+}
 
 // Changes a site and saves it. If the change fails, nothing is saved. The example is only saved
 // once it has been changed.

@@ -25,12 +25,16 @@ fn rulings_for(group: Name, before: [Text], after: [Text]) -> List<Ruling> {
   })
 }
 
+// Another recorded name that this new spelling would be the same as.
+fn twin_of(name: Name, written: Str) -> Text? {
+  respelled = try Name.read(written)
+  if respelled == name { none } else { sites.results.catalog.labels.get(respelled) }
+}
+
 pub view NameForm(name: Name, label: Str, on.close) {
   var written = Text(label)
   var members = members_of(name)
-  live twin = Name.read(@written)
-      .map(read => if read == name { none } else { sites.results.catalog.labels.get(read) })
-    else none
+  live twin = twin_of(name, @written)
 
   fn save() {
     rulings = rulings_for(name, members_of(name), @members)
@@ -39,7 +43,7 @@ pub view NameForm(name: Name, label: Str, on.close) {
       for ruling in rulings { site.rule(ruling) }
       site.rename_species(name, respelled)
     }) catch _ {
-      return
+      panic("the button is disabled until the text is a name")
     }
 
     on.close()
