@@ -12,6 +12,14 @@ pub data Analysis { plan: Plan, catalog: Catalog, site: Coverage, habitats: List
 
 pub fn Coverage.title(self) -> Text { @habitat else "Whole site" }
 
+spec fn Coverage.is_estimate_sound(self) -> Bool {
+  if @progress.estimate is some(found) {
+    @progress.seen() <= found.low <= found.total
+  } else {
+    true
+  }
+}
+
 pub fn Analysis.of(site: Survey) -> Analysis {
   // Every visit that was logged is in the site's effort and in its habitat's, whatever it found.
   claim result.site.progress.tally.visits == site.visits.size
@@ -20,6 +28,10 @@ pub fn Analysis.of(site: Survey) -> Analysis {
   claim every i, habitat in site.habitats {
     result.habitats[i].progress.tally.visits == site.visits.count(one => one.habitat == habitat)
   }
+
+  // No estimate is below the number of species seen, for the site or for any habitat.
+  claim result.site.is_estimate_sound()
+  claim every coverage in result.habitats { coverage.is_estimate_sound() }
 
   // A well-known habitat can't hide a neglected one.
   claim if result.site.verdict.is_settled {

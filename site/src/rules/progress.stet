@@ -14,12 +14,28 @@ pub data Progress { tally: Tally, steps: List<Step>, estimate: Estimate? }
 pub fn Progress.of(samples: [Sample]) -> Progress {
   claim result.tally.visits == samples.size and result.steps.size == samples.size
   claim result.tally.minutes == samples.sum(sample => sample.visit.minutes)
-  claim if result.estimate is some(found) { found.total >= result.seen() }
+  claim every taxon: Taxon {
+    result.tally.visits_with(taxon) == samples.count(sample => sample.found.has(taxon))
+  }
+
+  claim every taxon: Taxon {
+    result.tally.recorded.has(taxon) == samples.any(sample => sample.found.has(taxon))
+  }
+
+  claim if result.estimate is some(found) { found.counts.seen == result.seen() }
 
   var tally = Tally(), steps = List<Step>()
   for done, sample in samples {
     invariant tally.visits == done and steps.size == done
     invariant tally.minutes == samples[..done].sum(earlier => earlier.visit.minutes)
+
+    invariant every taxon: Taxon {
+      tally.visits_with(taxon) == samples[..done].count(earlier => earlier.found.has(taxon))
+    }
+
+    invariant every taxon: Taxon {
+      tally.recorded.has(taxon) == samples[..done].any(earlier => earlier.found.has(taxon))
+    }
 
     tally.add_visit(sample.visit.minutes, sample.found)
     steps.push(step_after(sample, tally, steps.last()?.seen else 0))
