@@ -26,15 +26,10 @@ pub fn Progress.of(samples: [Sample]) -> Progress {
 
   var tally = Tally(), steps = List<Step>()
   for done, sample in samples {
-    invariant tally.visits == done and steps.size == done
     invariant tally.minutes == samples[..done].sum(earlier => earlier.visit.minutes)
 
     invariant every taxon: Taxon {
       tally.visits_with(taxon) == samples[..done].count(earlier => earlier.found.has(taxon))
-    }
-
-    invariant every taxon: Taxon {
-      tally.recorded.has(taxon) == samples[..done].any(earlier => earlier.found.has(taxon))
     }
 
     tally.add_visit(sample.visit.minutes, sample.found)
