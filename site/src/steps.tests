@@ -2,12 +2,15 @@
 import json
 import test_tabs { BrowserTab, css, open_tab }
 import ./rules/helpers { survey_of }
+import ./rules/survey { Plan }
 import ./rules/visit { Visit }
 
 // Opens the page on a site called "Test site" that has these visits. The day is 1 March 2027.
-pub fn open_site(visits: [Visit]) -> BrowserTab {
+pub fn open_site(visits: [Visit], plan: Plan = Plan { title: "Test site" }) -> BrowserTab {
+  var site = survey_of(visits)
+  site.plan = plan
   tab = open_tab("/")
-  tab.store_file("sites/test", json.encode(survey_of(visits)).bytes)
+  tab.store_file("sites/test", json.encode(site).bytes)
   tab.store(:local, "last-open-site", "test")
   tab.reload()
   tab

@@ -1,4 +1,4 @@
-import test_tabs { BrowserTab, css }
+import test_tabs { BrowserTab, css, open_tab }
 import ../steps { open_site }
 import ../rules/helpers { visit_to }
 
@@ -41,4 +41,12 @@ test "pointing at the chart picks the nearest visit" {
   tab = open_wood()
   tab.point_at(css(".chart"), 5, 20)
   expect tab.texts(css(".story strong")) == ["Visit 1 · Apr 1, 2026 · Wood · 2 species so far"]
+}
+
+test "the band covers the likely range, as far as the top of the chart" {
+  // The range is 24 to 28, on a chart that's 28 high.
+  tab = open_tab("/")
+  tab.click(css(".habitat strong", text: "Wet woodland"))
+  expect tab.attribute(css(".range"), "y") == "0%"
+  expect (tab.attribute(css(".range"), "height") else "").starts_with("14.28")
 }

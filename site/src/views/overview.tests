@@ -1,6 +1,7 @@
 // The example's figures in these tests were worked out from example.json by a separate program.
 import test_tabs { css, open_tab }
 import ../rules/helpers { visit_to, year_in }
+import ../rules/survey { Plan }
 import ../steps { open_site }
 
 with test_tabs
@@ -83,4 +84,15 @@ test "the grid has each habitat's effort in each season, and each season's findi
     "Pond", "No visit", "No visit", "No visit", "30 min 1 visit",
     "Whole site", "2 species 66% complete", "0 species", "0 species", "1 species",
   ]
+}
+
+test "the advice and the grid follow the plan's seasons and hemisphere" {
+  // In the south, the first of March is in autumn, and these visits were all in winter.
+  plan = Plan { title: "Cape", hemisphere: :southern, seasons: [:spring, :autumn, :winter] }
+  found = ["A, B, C, D", "A, B, E", "A, B, F", "C", "A"]
+  tab = open_site(List.filled_by(5, i => visit_to("Fynbos", "2026-07-1{i}", found[i])), plan: plan)
+  expect tab.texts(css(".next h2")) == ["Fynbos in autumn"]
+  expect tab.texts(css(".why"))[0].starts_with("It's 75% complete, with no visit in autumn.")
+  expect tab.texts(css(".season-grid td"))[1..5]
+    == ["No visit", "Not planned", "No visit", "5 h 5 visits"]
 }

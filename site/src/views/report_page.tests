@@ -1,6 +1,7 @@
 import csv
 import test_tabs { BrowserTab, TestFile, css, open_tab }
 import ../rules/helpers { visit_to }
+import ../rules/survey { Plan }
 import ../steps { open_site }
 
 with test_tabs
@@ -73,4 +74,15 @@ test "a site with no visits has a report too" {
   tab.click("Report")
   expect row(tab, 1)
     == "Whole site | n/a | 0 | 0 | 0.00 | 0 | 0 | 0 | n/a | n/a | n/a | Not visited"
+}
+
+test "the method gives the site's own target and seasons" {
+  tab = open_site([], plan: Plan { title: "Quarry", target: 80, seasons: [:spring, :summer] })
+  tab.click("Report")
+  tab.click("Copy the method")
+  expect tab.has_text(
+    css(".method"),
+    "5 visits that took in spring and summer, 80% of its estimated total",
+  )
+  expect tab.copied() == tab.texts(css(".method"))[0]
 }

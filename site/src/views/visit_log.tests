@@ -29,12 +29,14 @@ test "editing a visit keeps what wasn't touched, and makes no second visit" {
   tab.type("Sky", "Rain")
   tab.type("Wind", "Windy")
   tab.type("Temperature, °C", "-2")
+  tab.type("Notes", "Gate locked ")
   enter_species(tab, "Robin")
   tab.click("Save visit")
   expect column(tab, 3) == ["1 h", "20 min", "1 h 30 min"]
-  expect column(tab, 4)[2] == "Rain, windy, -2 °C" and column(tab, 5)[2] == "Wren, Jay, Robin"
+  expect column(tab, 4)[2] == "Rain, windy, -2 °C"
+  expect tab.texts(css("tbody tr:nth-of-type(3) .found > *")) == ["Wren, Jay, Robin", "Gate locked"]
   tab.click("Edit Wood, Apr 1, 2026")
-  expect tab.value("Temperature, °C") == "-2"
+  expect tab.value("Temperature, °C") == "-2" and tab.value("Notes") == "Gate locked"
 }
 
 test "a deleted visit comes back with Undo" {
@@ -49,4 +51,13 @@ test "an empty log says how to begin" {
   tab = open_site([])
   tab.click("Visits")
   expect tab.is_visible("No visits yet. Press “Log a visit” after your first.")
+}
+
+test "Undo puts a visit back on its own site, though another has been opened" {
+  tab = open_log()
+  tab.click("Delete Wood, Apr 1, 2026")
+  for step in ["Sites", "Alder Mill Fen (example)", "Undo"] { tab.click(step) }
+  expect tab.texts(css(".figure")).last() == "32"
+  for step in ["Sites", "Test site"] { tab.click(step) }
+  expect tab.texts(css(".figure")).last() == "3"
 }
