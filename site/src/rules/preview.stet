@@ -24,7 +24,12 @@ pub fn Preview.of(
   }
 
   taxa = groups.classify(labels.keys(), rulings)
-  on_site = recorded(results, id, none)
+
+  // A vague name isn't new to the site if a member of its group is in some other habitat.
+  elsewhere = recorded(results, id, none).keys()
+  filled = elsewhere.flat_map(name => taxa[name].groups).map(key => Name { key, is_vague: true })
+  on_site = Set.of(elsewhere + filled)
+
   in_habitat = recorded(results, id, habitat)
   before = in_habitat.map(name => taxa[name])
   after = in_habitat.union(Set.of(readings.map(pair => pair.1))).map(name => taxa[name])

@@ -12,7 +12,7 @@ test "each name is known, new here, new to the site, or covered" {
   found: List<Text> = ["wren", "Coot", "Jay", "Tit sp.", "Gull sp.", "Reed warbler"]
   seen = Preview.of(Analysis.of(site()), [], "new", "wood", found)
   expect seen.standings.values()
-    == [:known, :new_to_habitat, :new_to_site, :covered("Great tit"), :new_to_site, :new_to_site]
+    == [:known, :new_to_habitat, :new_to_site, :covered("Great tit"), :new_to_habitat, :new_to_site]
   expect seen.gained == 3  // The reed warbler only takes the place of "Warbler sp.".
 }
 
