@@ -33,6 +33,15 @@ pub fn Analysis.of(site: Survey) -> Analysis {
   claim result.site.is_estimate_sound()
   claim every coverage in result.habitats { coverage.is_estimate_sound() }
 
+  // Each verdict comes from its own visits, and from the site's plan.
+  claim every coverage in result.habitats {
+    coverage.verdict == verdict.judge(coverage.progress, site.plan)
+  }
+
+  claim if result.site.verdict.is_settled {
+    result.site.verdict == verdict.judge(result.site.progress, site.plan)
+  }
+
   // A well-known habitat can't hide a neglected one.
   claim if result.site.verdict.is_settled {
     every coverage in result.habitats { coverage.verdict.is_settled }

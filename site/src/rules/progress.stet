@@ -22,6 +22,7 @@ pub fn Progress.of(samples: [Sample]) -> Progress {
     result.tally.recorded.has(taxon) == samples.any(sample => sample.found.has(taxon))
   }
 
+  claim result.estimate == Estimate.from(result.tally.counts())
   claim if result.estimate is some(found) { found.counts.seen == result.seen() }
 
   var tally = Tally(), steps = List<Step>()
