@@ -70,7 +70,7 @@ The claims are in site/src/rules/, and hold for every input on which the code re
   unfinished habitat.
 - The ranking behind the advice has every unfinished habitat, weakest first, and no finished one
   while any is unfinished. The season chosen is a planned one with the least time spent. The measure
-  of weakness, and the tip for the current season, are only tested.
+  of weakness, adding up a season's time, and the tip for the current season are only tested.
 - The page's code for deleting a site runs only after a confirmation. This one relies on Stet's
   experimental model of a page.
 
