@@ -9,11 +9,23 @@ import ./rules/visit { Visit }
 pub fn open_site(visits: [Visit], plan: Plan = Plan { title: "Test site" }) -> BrowserTab {
   var site = survey_of(visits)
   site.plan = plan
+  open_saved(json.encode(site))
+}
+
+// Opens the page on a site that's stored as this JSON.
+pub fn open_saved(contents: [u8]) -> BrowserTab {
   tab = open_tab("/")
-  tab.store_file("sites/test", json.encode(site).bytes)
+  tab.store_file("sites/test", contents)
   tab.store(:local, "last-open-site", "test")
   tab.reload()
   tab
+}
+
+pub fn open_backup(tab: BrowserTab, contents: [u8]) {
+  tab.click("Sites")
+  tab.click("Backups")
+  tab.add_file("site.json", "application/json", contents)
+  tab.drop_files(css(".drop-zone"), ["site.json"])
 }
 
 // Enters names in the visit form, which have a comma between them.

@@ -1,15 +1,8 @@
-import test_tabs { BrowserTab, css, open_tab }
+import test_tabs { css, open_tab }
 import ../rules/helpers { visit_to }
-import ../steps { log_visit, open_site }
+import ../steps { log_visit, open_backup, open_site }
 
 with test_tabs
-
-fn open_file(tab: BrowserTab, contents: [u8]) {
-  tab.click("Sites")
-  tab.click("Backups")
-  tab.add_file("site.json", "application/json", contents)
-  tab.drop_files(css(".drop-zone"), ["site.json"])
-}
 
 test "a downloaded site opens in another browser" {
   tab = open_site([visit_to("Wood", "2026-04-01", "Wren, Jay"), visit_to("Wood", "2026-04-02", "")])
@@ -20,14 +13,14 @@ test "a downloaded site opens in another browser" {
   expect file.name == "Test site 2027-03-01.json"
 
   phone = open_tab("/", browser: "phone")
-  open_file(phone, file.body)
+  open_backup(phone, file.body)
   expect phone.is_visible("Test site is restored.")
   expect phone.texts(css(".figure")) == ["2", "3", "66%", "2"]
 }
 
 test "a file that isn't a backup changes nothing" {
   tab = open_tab("/")
-  open_file(tab, "Wren, Jay")
+  open_backup(tab, "Wren, Jay")
   expect tab.is_visible("site.json isn't a backup that can be read.")
   expect tab.texts(css(".figure"))[0] == "83"
 }
