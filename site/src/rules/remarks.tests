@@ -1,0 +1,115 @@
+// Whatever she writes after a vague name, the survey must count as if she had left it out.
+import ./analysis { Analysis }
+import ./backup
+import ./helpers { survey_of, visit_to }
+import ./preview { Preview }
+import ./report
+import ./survey { Survey }
+import ./visit { Visit }
+
+// Any text may follow a name that ends in "sp.", and only brackets may follow the other vague ones.
+type Follower = nothing | brackets | anything
+
+table Find    | written: Str            | takes: Follower {
+  herring     | "Herring gull"          | :nothing
+  nigra       | "Carex nigra"           | :nothing
+  numbered    | "Carex sp. 2"           | :nothing
+  lettered    | "Carex sp. A"           | :nothing
+  low_call    | "Pipistrelle (45 kHz)"  | :nothing
+  high_call   | "Pipistrelle (55 kHz)"  | :nothing
+  flycatcher  | "Sp. flycatcher"        | :nothing
+  great_tit   | "Great tit"             | :nothing
+  woodpecker  | "Great sp. woodpecker"  | :nothing
+  gull        | "Gull sp."              | :anything
+  large_gull  | "large gull SP"         | :anything
+  sedges      | "Carex spp."            | :anything
+  bat         | "Bat (sp.)"             | :anything
+  nameless    | "Unidentified gull"     | :brackets
+  queried     | "Gull?"                 | :brackets
+  spelled_out | "Tit species"           | :brackets
+  compared    | "Carex cf. nigra"       | :brackets
+  aggregate   | "Rubus fruticosus agg." | :brackets
+  family      | "Syrphidae"             | :brackets
+}
+
+// The parts of a remark, most of which would mean something in a name.
+table Part | written: Str {
+  stage    | "juvenile"
+  count    | "2"
+  letter   | "A"
+  sex      | "♀"
+  marker   | "sp."
+  doubt    | "cf."
+  query    | "?"
+  species  | "Herring gull"
+  aside    | "(dead)"
+  comma    | "wet, cold"
+}
+
+type Wrapping = bare | round | square | tight | doubled
+type Parts = List<Part> where it.size <= 3
+data Record { find: Find, parts: Parts, wrapping: Wrapping }
+type Records = List<Record> where it.size <= 5
+type Visits = List<Records> where it.size <= 6
+
+fn Record.plain(self) -> Text { @find.written }
+
+fn Record.remarked(self) -> Text {
+  if @find.takes == :nothing or @parts.is_empty() { return @plain() }
+  words = @parts.map(part => Text(part.written)).join(" ")
+  is_numbering = @parts is [:count] | [:letter]
+  match @wrapping {
+    :bare if @find.takes == :anything and not is_numbering => "{@plain()} {words}"
+    :bare | :round => "{@plain()} ({words})"
+    :square => "{@plain()} [{words}]"
+    :tight => "{@plain()}({words})"
+    :doubled => "{@plain()} ({words}) ({words})"
+  }
+}
+
+fn site_of(visits: [Records], write: fn(Record) -> Text) -> Survey {
+  survey_of(List.filled_by(visits.size, i => Visit {
+    ..visit_to(if i % 3 == 2 { "Wood" } else { "Pond" }, "2026-05-{10 + i}", ""),
+    found: visits[i].map(write),
+  }))
+}
+
+fn curves(results: Analysis) -> List<List<Int>> {
+  (results.habitats + [results.site]).map(it => it.progress.steps.map(step => step.seen))
+}
+
+test "remarks change no curve, estimate, species list or report" (visits: Visits) {
+  plain = Analysis.of(site_of(visits, record => record.plain()))
+  remarked = Analysis.of(site_of(visits, record => record.remarked()))
+  expect curves(remarked) == curves(plain)
+  expect report.effort_and_findings(remarked) == report.effort_and_findings(plain)
+  expect report.species_recorded(remarked) == report.species_recorded(plain)
+  expect report.limitations(remarked) == report.limitations(plain)
+}
+
+test "a remark changes nothing that the form says of a name" (visits: Visits, next: Record) {
+  results = Analysis.of(site_of(visits, record => record.remarked()))
+  plain = Preview.of(results, [], "next", "Pond", [next.plain()])
+  remarked = Preview.of(results, [], "next", "Pond", [next.remarked()])
+  expect remarked.gained == plain.gained and remarked.standings.values() == plain.standings.values()
+  expect remarked.vague_that_count().size == plain.vague_that_count().size
+}
+
+test "the proper species that count are just those that were written" (visits: Visits) {
+  results = Analysis.of(site_of(visits, record => record.remarked()))
+  counted = results.site.progress.tally.species().filter(taxon => not taxon.name.is_vague)
+  written = visits.flatten().filter(it => it.find.takes == :nothing).map(it => it.plain())
+  expect counted.map(taxon => results.catalog.label(taxon)).sorted()
+    == Set.of(written).keys().sorted()
+}
+
+test "a visit and its backup keep every remark as it was written" (visits: Visits) {
+  site = site_of(visits, record => record.remarked())
+  expect backup.restore(backup.write(site)) == site
+  for i, records in visits {
+    for record in records {
+      if record.remarked() == record.plain() { continue }
+      expect site.visits[i].found.has(record.remarked())
+    }
+  }
+}
