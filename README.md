@@ -46,6 +46,17 @@ The brief left the rest open, so these are choices.
   unfinished one, in the planned season that has had the least time there.
 - **A name is vague** if it has sp., spp., indet., agg., cf., "unidentified" or a question mark, or
   is a family or an order such as Syrphidae. A bare "Carex" isn't, so write "Carex sp.".
+- **A remark changes nothing in the counting.** It's whatever follows "sp." or "spp." after a group's
+  name, as in "Newt sp. eggs", or anything in brackets at the end of a name that's vague without it,
+  as in "Unidentified gull (juvenile)". The visit log and backups keep each remark. The species list
+  and the report have the name once, without it.
+  - The exception is "sp." followed by just a bare number or a single letter. "Carex sp. 2" and
+    "Carex sp. A" are each one particular species that has no name yet. "Carex sp. (2)",
+    "Carex spp. 2" and "Carex sp. 2 (vegetative)" are all vague.
+  - A name that isn't vague is read whole, so "Pipistrelle (45 kHz)" and "Pipistrelle (55 kHz)" are
+    two species. "sp." starts no remark in the middle of brackets, or after a number or one of a few
+    words that aren't groups, as in "Great sp. woodpecker" and "f. sp.". The page can't tell every
+    such abbreviation from a group, so write "Heath spotted-orchid" in full.
 - **A group's members are guessed from their spelling,** by the genus or the last word, and from a
   short list of common British groups such as bats and ducks. The page has no taxonomy, so it
   doesn't know that a wren is a bird, or that an English and a Latin name are one species. It warns

@@ -92,7 +92,7 @@ test "two remarks on one group are one sighting, and the log and a backup keep b
   for each_tab in [tab, phone] {
     each_tab.click("Species")
     expect column(each_tab, 1) == ["Gull sp. vague"] and column(each_tab, 2) == ["1"]
-    each_tab.click("Visits")
+    each_tab.click(role(:tab, "Visits"))
     expect column(each_tab, 5) == ["Gull sp. (adult), Gull sp. (juvenile)"]
   }
 }

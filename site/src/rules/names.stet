@@ -2,6 +2,7 @@
 import fields
 import json { Json }
 import text_search
+import unicode
 
 // Spellings that differ only in case, accents, hyphens or spacing have the same key. A vague name's
 // key is its group, so "Gull sp." and "unidentified gull" both have the key "gull".
@@ -17,8 +18,18 @@ const vague_endings: List<Text> = ["sp", "spp", "species"]
 // A single word that ends in one of these is a family or an order.
 const rank_endings: List<Text> = ["idae", "inae", "aceae", "oidea", "ptera", "formes"]
 
+// No group's name ends in one of these, or in a number. There "sp." is short for something else, as
+// in "Great sp. woodpecker", "Six-sp. burnet" and "Puccinia graminis f. sp. tritici".
+const qualifiers: List<Text> = [
+  "common", "great", "greater", "gt", "lesser", "middle", "two", "four", "five", "six", "seven",
+  "f", "sub",
+]
+
 // Returns none if the text names nothing, as when it's blank or only says "sp.".
-pub fn Name.read(written: Str) -> Name? {
+pub fn Name.read(written: Str) -> Name? { read_whole(cut_remark(written).0) }
+
+// Takes every word for a part of the name.
+fn read_whole(written: Str) -> Name? {
   all_words = words_of(written)
   var words = all_words.filter(word => not doubts.has(word))
   while words.last() is some(last) and vague_endings.has(last) { words.pop() }
@@ -29,10 +40,83 @@ pub fn Name.read(written: Str) -> Name? {
   Name { key: words.join(" "), is_vague: is_rank or is_doubted }
 }
 
+// Tidies a record, and cuts it into a name and the remark after it. Only a vague name has a remark,
+// so "Gull sp. (juvenile)" is cut before its space, and "Pipistrelle (45 kHz)" is all name.
+pub fn cut_remark(written: Str) -> (Text, Text) {
+  text = tidy(written)
+  head = text[..end_of_sp(text) else text.size]
+  end = final_brackets(head).first_where(start => read_whole(head[..start])?.is_vague == true)
+  name = head[..end else head.size].trim_end()
+  (name, text[name.size..])
+}
+
+// Where a group's name and its "sp." or "spp." end, unless they begin a name like "Carex sp. 2".
+fn end_of_sp(text: Str) -> Int? {
+  lower = text.lower_ascii()
+  for start in 0..lower.size {
+    if not lower.bytes[start..].starts_with("sp") { continue }
+    is_plural = lower[start..].starts_with("spp")
+    after = lower[start + (if is_plural { 3 } else { 2 })..]
+    if after.first_chars(1).char_list().any(unicode.is_word_char) { continue }
+
+    // In the middle of brackets it's about something else, as in "Wren (in Carex sp. tussock)".
+    rest = after.trim_prefix(".").trim_start_chars(closers)
+    head = lower[..lower.size - rest.size]
+    if has_open_bracket(head) or not names_a_group(lower[..lower.size - after.size]) { continue }
+    return if not is_plural and is_numbering(rest) { none } else { head.size }
+  }
+
+  none
+}
+
+// Whether the text is a group's name and then "sp" or "spp", as a word of its own.
+fn names_a_group(text: Str) -> Bool {
+  [.., last, "sp" | "spp"] = words_of(text) else return false
+  not qualifiers.has(last) and last.to_int() is none and read_whole(text) is not none
+}
+
+// Whether what follows "sp." is just a bare number or a single letter.
+fn is_numbering(rest: Str) -> Bool {
+  tag = rest.trim_prefix("-").trim().trim_suffix(".")
+  letters = text_search.fold(tag).char_list()
+  (letters.size == 1 and unicode.is_letter(letters[0]))
+    or (letters.size > 0 and letters.all(letter => letter.is_digit()))
+}
+
+const openers = ascii_set("([\{")
+const closers = ascii_set(")]}")
+
+fn has_open_bracket(text: Str) -> Bool {
+  text.bytes.count(byte => openers.has(byte)) > text.bytes.count(byte => closers.has(byte))
+}
+
+// Where each of the brackets at the end of the text opens. The last may have been left unclosed.
+fn final_brackets(text: Str) -> List<Int> {
+  var starts = List<Int>(), depth = 0
+  for position, byte in text.bytes {
+    if openers.has(byte) {
+      if depth == 0 { starts.push(position) }
+      depth += 1
+    } else if closers.has(byte) {
+      if depth > 0 { depth -= 1 }
+    } else if depth == 0 and byte is not ' ' | '.' | '?' {
+      starts.clear()
+    }
+  }
+
+  starts
+}
+
 fn words_of(written: Str) -> List<Text> {
   var plain = text_search.fold(written).replace("’", "").replace("'", "")
   for mark in ["-", "–", ".", "?", "(", ")", "\u{a0}"] { plain = plain.replace(mark, " ") }
   plain.words().list().map(word => Text(word))
+}
+
+// Two records on a visit are repeats if they have the same key. Each remark makes another record.
+pub fn record_key(written: Str) -> (Name, Text)? {
+  (name, remark) = cut_remark(written)
+  (try read_whole(name), if remark.is_empty() { "" } else { text_search.fold(name + remark) })
 }
 
 // Takes stray spaces out of a name, and leaves its spelling alone.

@@ -27,6 +27,73 @@ test "a numbered species is a particular one" {
   expect Name.read("Carex sp. 2") == exact("carex sp 2")
 }
 
+test "all that follows sp. is a remark, unless it's just a bare number or letter" {
+  for remark in [" juv", "juv", ", juv", " x3", " (2)", " 2 juv", " 2 (juv)", " - 2", " ♀", " 2?"] {
+    expect cut_remark("Gull sp.{remark}") == ("Gull sp.", remark)
+  }
+
+  for written in ["Gull sp: juv", "Gull sp—juv", "Gull spp. 2", "Gull (sp.) juv", "Gull-sp juv"] {
+    expect Name.read(written) == vague("gull")
+  }
+
+  for written in ["Carex sp 12", "Carex sp.12", "Carex sp. 12.", "Carex sp-12"] {
+    expect Name.read(written) == exact("carex sp 12")
+  }
+
+  expect Name.read("Carex sp. A") == exact("carex sp a")
+  expect Name.read("Carex sp. α") == exact("carex sp α")
+}
+
+test "brackets at the end are a remark if the name is vague without them" {
+  expect cut_remark("Unidentified gull (Larus sp.) [2].")
+    == ("Unidentified gull", " (Larus sp.) [2].")
+  expect cut_remark("Gull (unknown) (adult (wet))") == ("Gull (unknown)", " (adult (wet))")
+  expect cut_remark("Syrphidae (larva") == ("Syrphidae", " (larva")
+  expect Name.read("Unidentified (large) gull") == vague("large gull")
+  expect Name.read("Unidentified (gull)") == vague("gull")
+  expect Name.read("Pipistrelle (45 kHz)?") == vague("pipistrelle 45 khz")
+}
+
+test "sp. starts no remark unless it follows a group's name" {
+  expect Name.read("Sp. flycatcher") == exact("sp flycatcher")
+  expect Name.read("Lesser sp. woodpecker") == exact("lesser sp woodpecker")
+  expect Name.read("Six-sp. burnet") == exact("six sp burnet")
+  expect Name.read("7 sp. ladybird") == exact("7 sp ladybird")
+  expect Name.read("Puccinia graminis f. sp. tritici") == exact("puccinia graminis f sp tritici")
+  expect Name.read("Carex viridula ssp. oedocarpa") == exact("carex viridula ssp oedocarpa")
+  expect Name.read("Wren (in Carex sp. tussock)") == exact("wren in carex sp tussock")
+  expect Name.read("Picea spécial") == exact("picea special")
+}
+
+type Piece = Int where 0 <= it < pieces.size
+
+const pieces: List<Text> = [
+  "Gull",
+  " sp",
+  "p",
+  ".",
+  " ",
+  "(",
+  ")",
+  "[",
+  "?",
+  "2",
+  "é",
+  " cf",
+  "idae",
+  "-",
+  " great",
+  "\u{a0}",
+]
+
+// The species list shows the first part, and the form in which a name is edited reads it back.
+test "a record's parts lose nothing, and its first part is the same name" (drawn: List<Piece>) {
+  written = drawn.map(piece => pieces[piece]).join("")
+  (name, remark) = cut_remark(written)
+  expect name + remark == tidy(written) and cut_remark(name) == (name, "")
+  expect remark.is_empty() or Name.read(name)?.is_vague == true
+}
+
 test "text with no name in it isn't read" {
   for written in ["", "  ", "sp.", "?", "unknown species"] { expect Name.read(written) is none }
 }

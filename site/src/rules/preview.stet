@@ -20,7 +20,7 @@ pub fn Preview.of(
   var labels = copy results.catalog.labels
   readings = found.filter_map(written => Name.read(written).map(name => (written, name)))
   for (written, name) in readings {
-    if not labels.has(name) { labels[name] = written }
+    if not labels.has(name) { labels[name] = names.cut_remark(written).0 }
   }
 
   taxa = groups.classify(labels.keys(), rulings)
@@ -67,10 +67,14 @@ fn standing_of(name: Name, member: Text?, in_habitat: Set<Name>, on_site: Set<Na
 }
 
 // The vague names that will count, which is worth a second look if the page missed a member.
+// Each is given once, however many remarks it has.
 pub fn Preview.vague_that_count(self) -> List<Text> {
-  @standings
-    .filter(
-      (written, standing) => Name.read(written)?.is_vague == true and standing is not :covered(_)
-    )
-    .keys()
+  var first_records = Map<Name, Text>()
+  for written, standing in @standings {
+    name = Name.read(written) else continue
+    if not name.is_vague or standing is :covered(_) { continue }
+    if not first_records.has(name) { first_records[name] = written }
+  }
+
+  first_records.values()
 }

@@ -7,7 +7,8 @@ import ./visit { Visit }
 
 pub data Sample { visit: Visit, season: Season, found: Set<Taxon> }
 
-// Every name in a survey. `labels` has the spelling in which each was first recorded.
+// Every name in a survey. `labels` has the spelling in which each was first recorded, less any
+// remark.
 pub data Catalog { taxa: Map<Name, Taxon>, labels: Map<Name, Text>, readings: Map<Text, Name> }
 
 pub fn Catalog.of(site: Survey) -> Catalog {
@@ -15,7 +16,7 @@ pub fn Catalog.of(site: Survey) -> Catalog {
   for written in Set.of(site.visits_by_date().flat_map(one => one.found)) {
     name = Name.read(written) else continue
     readings[written] = name
-    if not labels.has(name) { labels[name] = written }
+    if not labels.has(name) { labels[name] = names.cut_remark(written).0 }
   }
 
   Catalog { taxa: groups.classify(labels.keys(), site.rulings), labels, readings }

@@ -23,7 +23,7 @@ pub type Celsius = Int where -90 <= it <= 60
 
 pub data Conditions { sky: Sky, wind: Wind, celsius: Celsius? = none }
 
-// `found` has the names as she wrote them, and may be empty.
+// `found` has the names as she wrote them, with any remarks, and may be empty.
 pub data Visit {
   key id: Text,
   date: time.Date,
@@ -44,12 +44,13 @@ pub fn Conditions.describe(self) -> Text {
   if @celsius is some(degrees) { "{weather}, {degrees} °C" } else { weather }
 }
 
-// Tidies a list of names, and leaves out repeats and anything that isn't a name.
+// Tidies a list of names, and leaves out repeats and anything that isn't a name. A vague name may
+// be there several times, with different remarks.
 pub fn distinct_names(written: [Text]) -> List<Text> {
-  var first_spellings = Map<Name, Text>()
+  var first_spellings = Map<(Name, Text), Text>()
   for text in written {
-    name = Name.read(text) else continue
-    if not first_spellings.has(name) { first_spellings[name] = names.tidy(text) }
+    record = names.record_key(text) else continue
+    if not first_spellings.has(record) { first_spellings[record] = names.tidy(text) }
   }
 
   first_spellings.values()

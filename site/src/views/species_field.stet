@@ -1,7 +1,7 @@
 // The field for the species that a visit found. Each chip says what it would do to the count.
 import text_search
 import widgets/combobox
-import ../rules/names { Name }
+import ../rules/names
 import ../rules/preview { Preview, Standing }
 import ../rules/visit
 
@@ -40,16 +40,17 @@ pub fn option(name: Text) -> combobox.Option { combobox.Option { value: name, la
 // Enter picks the first option, so that's always what was typed. Otherwise “Swift” could be saved
 // as “Alpine swift”. After it come the known names that have a word which starts the same way.
 fn matches(known: [Text], search: Str, found: [Text]) -> List<Text> {
-  taken = found.map(written => Name.read(written))
-  if taken.has(Name.read(search)) { return [] }
+  taken = found.map(written => names.record_key(written))
+  sought = names.record_key(search)
+  if taken.has(sought) { return [] }
 
   start = searchable(search)
   similar = known
     .filter(name => searchable(name).contains(start))
     .first_items(most_offered + found.size)
     .list()
-  typed = similar.first_where(name => Name.read(name) == Name.read(search)) else Text(search)
-  visit.distinct_names([typed] + similar.filter(name => not taken.has(Name.read(name))))
+  typed = similar.first_where(name => names.record_key(name) == sought) else Text(search)
+  visit.distinct_names([typed] + similar.filter(name => not taken.has(names.record_key(name))))
 }
 
 fn searchable(name: Str) -> Text { " {text_search.fold(names.tidy(name)).replace("-", " ")}" }
