@@ -130,6 +130,25 @@ test "a member that was set by hand covers its group's records that have remarks
   expect first_row(tab).starts_with("2 | 0 | 2.00 | 1 | 1 | 0 | ")
 }
 
+test "setting a group's members leaves its records alone, and respelling it keeps their remarks" {
+  tab = open_site([visit_to("Wood", "2026-05-01", "Wren, Unidentified bird (heard), Bird sp. x3")])
+  tab.click("Species")
+  tab.click("Edit Unidentified bird")
+  tab.type("Members of this group", "wren")
+  tab.click(role(:option, "Wren"))
+  tab.click("Save")
+  tab.click(role(:tab, "Visits"))
+  expect column(tab, 5) == ["Wren, Unidentified bird (heard), Bird sp. x3"]
+
+  tab.click("Species")
+  tab.click("Edit Unidentified bird")
+  tab.type("Name", "Passerine sp.")
+  tab.click("Save")
+  expect column(tab, 5) == ["Not counted: covered by Wren", "One species"]
+  tab.click(role(:tab, "Visits"))
+  expect column(tab, 5) == ["Wren, Passerine sp. (heard), Passerine sp. x3"]
+}
+
 test "a site that was saved earlier is counted without its remarks" {
   expect_four_species_in_pond(open_saved(saved_pond))
 }

@@ -50,6 +50,13 @@ pub fn cut_remark(written: Str) -> (Text, Text) {
   (name, text[name.size..])
 }
 
+// Puts a remark after a name, in brackets if it needs them. Returns none if that would make it
+// another name, as it does any that isn't vague.
+pub fn with_remark(name: Str, remark: Str) -> Text? {
+  ways: List<Text> = ["{name}{remark}", "{name} ({remark.trim()})"]
+  ways.first_where(record => cut_remark(record).0 == cut_remark(name).0)
+}
+
 // Where a group's name and its "sp." or "spp." end, unless they begin a name like "Carex sp. 2".
 fn end_of_sp(text: Str) -> Int? {
   lower = text.lower_ascii()

@@ -1,7 +1,7 @@
 // Whatever she writes after a vague name, the survey must count as if she had left it out.
 import ./analysis { Analysis }
 import ./backup
-import ./helpers { survey_of, visit_to }
+import ./helpers { name, survey_of, visit_to }
 import ./preview { Preview }
 import ./report
 import ./survey { Survey }
@@ -110,6 +110,25 @@ test "a visit and its backup keep every remark as it was written" (visits: Visit
     for record in records {
       if record.remarked() == record.plain() { continue }
       expect site.visits[i].found.has(record.remarked())
+    }
+  }
+}
+
+test "renaming counts as it would without remarks, and loses none" (
+  visits: Visits,
+  from: Find,
+  to: Find,
+) {
+  var plain = site_of(visits, record => record.plain())
+  var remarked = site_of(visits, record => record.remarked())
+  plain.rename_species(name(from.written), to.written)
+  remarked.rename_species(name(from.written), to.written)
+  expect report.species_recorded(Analysis.of(remarked))
+    == report.species_recorded(Analysis.of(plain))
+  for i, records in visits {
+    log = "{remarked.visits[i].found.join(", ")} {remarked.visits[i].notes}"
+    for record in records {
+      expect log.contains(record.remarked().trim_prefix(record.plain()).trim())
     }
   }
 }

@@ -93,7 +93,7 @@ pub fn Survey.remove_visit(edit self, id: Str) {
 // Respells a name on every visit. If the new name is already recorded, the two become one.
 pub fn Survey.rename_species(edit self, name: Name, written: Str) {
   renamed = Name.read(written) else fail Refusal.blank
-  @visits = @visits.map(one => Visit { ..one, found: respell(one.found, [name, renamed], written) })
+  @visits = @visits.map(one => respell(one, name, renamed, written))
   for edit ruling in @rulings {
     if ruling.member == name { ruling.member = renamed }
     if name.is_vague and renamed.is_vague and ruling.group == name.key {
@@ -102,10 +102,28 @@ pub fn Survey.rename_species(edit self, name: Name, written: Str) {
   }
 }
 
-fn respell(found: [Text], replaced: [Name], written: Str) -> List<Text> {
-  visit.distinct_names(found.map(text => {
-    if Name.read(text) is some(name) and replaced.has(name) { Text(written) } else { text }
-  }))
+// Each record keeps its remark. An exact name can't have one, so then the old record goes in the
+// visit's notes.
+fn respell(logged: Visit, name: Name, renamed: Name, written: Str) -> Visit {
+  var found = List<Text>(), notes = logged.notes
+  for record in logged.found {
+    reading = Name.read(record)
+    if reading != name and reading != renamed {
+      found.push(record)
+      continue
+    }
+
+    // A remark that comes with the new spelling is only about the records that are being renamed.
+    spelling = if reading == name { Text(written) } else { names.cut_remark(written).0 }
+    remarked = names.with_remark(spelling, names.cut_remark(record).1)
+    if remarked is none {
+      notes = "{notes} {spelling} was logged as “{record}”.".trim()
+    }
+
+    found.push(remarked else spelling)
+  }
+
+  Visit { ..logged, found: visit.distinct_names(found), notes }
 }
 
 // Says whether a name is a member of a vague group, whatever its spelling suggests.

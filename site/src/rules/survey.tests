@@ -40,6 +40,31 @@ test "correcting a misspelling merges it with the right name" {
   expect site.rename_species(name("Jay"), "sp.") fails Refusal.blank
 }
 
+test "respelling a vague name keeps each remark, in brackets if it needs them" {
+  var site =
+    survey_of([visit_to("Pond", "2026-05-01", "Gul sp. (adult), Gul sp. juv, gull spp. 2")])
+  site.rename_species(name("Gul sp."), "Gull sp.")
+  expect site.visits[0].found == ["Gull sp. (adult)", "Gull sp. juv", "Gull sp. (2)"]
+  site.rename_species(name("Gull sp."), "Laridae")
+  expect site.visits[0].found == ["Laridae (adult)", "Laridae (juv)", "Laridae (2)"]
+  expect site.visits[0].notes.is_empty()
+}
+
+test "naming a vague record exactly moves its remark to the notes" {
+  var logged = visit_to("Pond", "2026-05-01", "Gull sp. (adult), Gull sp., Herring gull")
+  logged.notes = "Gate locked."
+  var site = survey_of([logged])
+  site.rename_species(name("Gull sp."), "Herring gull")
+  expect site.visits[0].found == ["Herring gull"]
+  expect site.visits[0].notes == "Gate locked. Herring gull was logged as “Gull sp. (adult)”."
+}
+
+test "a remark in the new spelling isn't put on the group's other records" {
+  var site = survey_of([visit_to("Pond", "2026-05-01", "Young gull, Gull sp., Gull sp. (adult)")])
+  site.rename_species(name("Young gull"), "Gull sp. (young)")
+  expect site.visits[0].found == ["Gull sp. (young)", "Gull sp.", "Gull sp. (adult)"]
+}
+
 test "rulings follow a renamed member or group, and a later one replaces an earlier" {
   var site = survey_of([visit_to("Wood", "2026-05-01", "Noctle, Bta sp.")])
   site.rule(ruling("Noctle", "Bta sp.", is_member: false))

@@ -39,9 +39,12 @@ pub view NameForm(name: Name, label: Str, on.close) {
   fn save() {
     rulings = rulings_for(name, members_of(name), @members)
     respelled = copy @written
+
+    // Choosing a group's members leaves its records as she wrote them.
+    is_only_members = name.is_vague and respelled == label
     sites.change(sites.open_id, site => {
       for ruling in rulings { site.rule(ruling) }
-      site.rename_species(name, respelled)
+      if not is_only_members { site.rename_species(name, respelled) }
     }) catch _ {
       panic("the button is disabled until the text is a name")
     }
