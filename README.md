@@ -59,6 +59,8 @@ The brief left the rest open, so these are choices.
     such abbreviation from a group, so write "Heath spotted-orchid" in full.
   - Respelling a vague name under Species keeps its remarks. If you give it an exact name, each record
     that had a remark is quoted in its visit's notes.
+  - A group's members are the same whatever the remark. If an older site has members that were set for
+    a name with a remark, they now belong to the group, unless you said otherwise for the group itself.
 - **A group's members are guessed from their spelling,** by the genus or the last word, and from a
   short list of common British groups such as bats and ducks. The page has no taxonomy, so it
   doesn't know that a wren is a bird, or that an English and a Latin name are one species. It warns

@@ -159,3 +159,22 @@ test "an earlier backup is counted without its remarks" {
   expect tab.is_visible("Test site is restored.")
   expect_four_species_in_pond(tab)
 }
+
+test "a member that was set earlier for a name with a remark is still a member" {
+  ruling =
+    `{"member": {"key": "mallard", "is_vague": false}, "group": "bird heard", "is_member": true}`
+  saved = saved_pond.utf8_lossy()
+    .replace("Gull sp. (juvenile)", "Unidentified bird (heard)")
+    .replace(`"rulings": []`, `"rulings": [` + ruling + "]")
+  phone = open_tab("/", browser: "phone")
+  open_backup(phone, saved)
+  tab = open_saved(saved)
+  expect figures(tab) == ["4", "4", "100%", "5"] and figures(phone) == figures(tab)
+
+  // It outlasts the record that it was made for.
+  log_visit(tab, "Pond", "2026-11-10", "Bird sp.")
+  tab.click(role(:tab, "Visits"))
+  tab.click("Delete Pond, Apr 10, 2026")
+  tab.click("Species")
+  expect column(tab, 5)[0] == "Not counted: covered by Mallard"
+}

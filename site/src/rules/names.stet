@@ -28,8 +28,8 @@ const qualifiers: List<Text> = [
 // Returns none if the text names nothing, as when it's blank or only says "sp.".
 pub fn Name.read(written: Str) -> Name? { read_whole(cut_remark(written).0) }
 
-// Takes every word for a part of the name.
-fn read_whole(written: Str) -> Name? {
+// Takes every word for a part of the name, even a remark.
+pub fn read_whole(written: Str) -> Name? {
   all_words = words_of(written)
   var words = all_words.filter(word => not doubts.has(word))
   while words.last() is some(last) and vague_endings.has(last) { words.pop() }

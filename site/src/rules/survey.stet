@@ -131,3 +131,31 @@ pub fn Survey.rule(edit self, take ruling: Ruling) {
   @rulings.retain(other => other.member != ruling.member or other.group != ruling.group)
   @rulings.push(ruling)
 }
+
+// A saved ruling may be about a name that was read whole, remark and all, and that no record has
+// now. This moves it to the record's name. One that was made for that name itself outranks it.
+pub fn Survey.with_current_rulings(take self) -> Survey {
+  claim identical(result.visits, old @visits)
+
+  if @rulings.is_empty() { return self }
+  records = Set.of(@visits.flat_map(one => one.found)).keys()
+  listed = Set.of(records.filter_map(record => Name.read(record)))
+  var successors = Map<Name, Name>()
+  for record in records {
+    whole = names.read_whole(record) else continue
+    if not listed.has(whole) { successors[whole] = Name.read(record) else continue }
+  }
+
+  var moved = List<Ruling>(), kept = List<Ruling>()
+  for ruling in @rulings {
+    group = successors.get(Name { key: ruling.group, is_vague: true })
+
+    // Such a group began with no members, so taking one out only undid putting it in.
+    if group is not none and not ruling.is_member { continue }
+    member = successors.get(ruling.member) else ruling.member
+    current = Ruling { ..ruling, member, group: group?.key else ruling.group }
+    if current == ruling { kept.push(current) } else { moved.push(current) }
+  }
+
+  Survey { ..self, rulings: moved + kept }
+}

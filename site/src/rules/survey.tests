@@ -74,6 +74,35 @@ test "rulings follow a renamed member or group, and a later one replaces an earl
   expect site.rulings == [ruling("Noctule", "Bat sp.")]
 }
 
+// A ruling as it was saved when a remark was read as part of the name.
+fn whole_ruling(member: Str, group: Str, is_member: Bool = true) -> Ruling {
+  whole = [member, group].map(written => names.read_whole(written) else panic("that isn't a name"))
+  Ruling { member: whole[0], group: whole[1].key, is_member }
+}
+
+test "a ruling on a name with a remark moves to the name without it" {
+  var site = survey_of([visit_to("Wood", "2026-05-01", "Wren, Jay, Tit sp. juv, Bird? (heard)")])
+  site.rule(ruling("Jay", "Bird sp.", is_member: false))
+  for member in ["Wren", "Jay", "Tit sp. juv"] { site.rule(whole_ruling(member, "Bird? (heard)")) }
+  current = site.with_current_rulings()
+  expect ["Wren", "Jay", "Tit sp."].map(
+    member => groups.is_direct_member(name(member), "bird", current.rulings)
+  ) == [true, false, true]
+  expect current.with_current_rulings() == current
+}
+
+test "a member that was taken out of a name with a remark stays in the group itself" {
+  var site = survey_of([visit_to("Pond", "2026-05-01", "Herring gull, Unidentified gull (juv)")])
+  site.rule(whole_ruling("Herring gull", "Unidentified gull (juv)", is_member: false))
+  expect site.with_current_rulings().rulings.is_empty()
+}
+
+test "a numbered species keeps its ruling, though a remark is spelled like its number" {
+  var site = survey_of([visit_to("Fen", "2026-05-01", "Carex sp. 2, Carex sp. (2), Plant sp.")])
+  site.rule(ruling("Carex sp. 2", "Plant sp."))
+  expect site.with_current_rulings() == site
+}
+
 test "a survey reads back, unless a visit's habitat isn't listed" {
   site = survey_of([visit_to("Wood", "2026-05-01", "Wren")])
   saved = json.encode(site)
