@@ -178,3 +178,15 @@ test "a member that was set earlier for a name with a remark is still a member" 
   tab.click("Species")
   expect column(tab, 5)[0] == "Not counted: covered by Mallard"
 }
+
+test "a comma inside a remark's brackets doesn't start another species" {
+  tab = open_saved(saved_pond)
+  tab.click("Log a visit")
+  tab.type("Habitat", "Pond")
+  tab.type("Species found", "Gull sp. (adult, winter)")
+  tab.press_in("Species found", "enter")
+  expect tab.texts(css(".effect")) == ["1 record, adding no species to this habitat."]
+  tab.click("Save visit")
+  tab.click(role(:tab, "Visits"))
+  expect column(tab, 5)[0] == "Gull sp. (adult, winter)"
+}
