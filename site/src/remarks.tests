@@ -190,3 +190,29 @@ test "a comma inside a remark's brackets doesn't start another species" {
   tab.click(role(:tab, "Visits"))
   expect column(tab, 5)[0] == "Gull sp. (adult, winter)"
 }
+
+table Entry  | written: Str {
+  wren       | "Wren"
+  low_call   | "Pipistrelle (45 kHz)"
+  unclosed   | "Duck sp. (female"
+  two_parts  | "Gull sp. (adult, winter)"
+  many_parts | "Unidentified newt [larva, dead (one, dry), x2]"
+  two_asides | "Carex spp. (wet, shaded) (no fruit, 3)"
+}
+
+type Entries = List<Entry> where 1 <= it.size <= 4
+
+test "a list is logged as the records that she meant" (entries: Entries, is_pasted: Bool) {
+  set_time_limit(120s)
+  meant = Set.of(entries).keys().map(entry => Text(entry.written)).join(", ")
+  tab = open_site([])
+  tab.click("Log a visit")
+  tab.type("Habitat", "Pond")
+  if is_pasted { tab.paste("Species found", "{meant}\n") } else { enter_species(tab, meant) }
+  records = Set.of(entries).size
+  expect tab.texts(css(".effect"))
+    == ["{records.with_noun("record", "records")}, adding {records} species to this habitat."]
+  tab.click("Save visit")
+  tab.click(role(:tab, "Visits"))
+  expect column(tab, 5) == [meant]
+}
