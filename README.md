@@ -57,6 +57,8 @@ The brief left the rest open, so these are choices.
     two species. "sp." starts no remark in the middle of brackets, or after a number or one of a few
     words that aren't groups, as in "Great sp. woodpecker" and "f. sp.". The page can't tell every
     such abbreviation from a group, so write "Heath spotted-orchid" in full.
+  - In the form a comma or a semicolon ends a name, so put a remark that has one in brackets, as in
+    "Gull sp. (adult, winter)". Either is kept as a comma.
   - Respelling a vague name under Species keeps its remarks. If you give it an exact name, each record
     that had a remark is quoted in its visit's notes.
   - A group's members are the same whatever the remark. If an older site has members that were set for
@@ -74,7 +76,7 @@ The claims are in site/src/rules/, and hold for every input on which the code re
 
 - The species counted are exactly the names listed, less the vague ones that have a member listed.
   So a properly identified species is never lost, and listing a covered name never raises the count.
-  Reading a name, and deciding which groups it's in, are only tested.
+  Reading a name, telling it from its remark, and deciding which groups it's in, are only tested.
 - The site's visits and minutes, and each habitat's visits, are those in the log, whatever they
   found. Every visit belongs to a listed habitat.
 - The estimate is Chao2 rounded up, for the numbers of species recorded on one and two visits. For
@@ -93,8 +95,9 @@ The claims are in site/src/rules/, and hold for every input on which the code re
 
 All that's drawn, worded, saved or exported. Page tests read back the figures, curves, tables and
 files, and compare them with answers that were worked out separately. The counts and the curve are
-compared with a plain model on generated surveys. Other tests cover mistakes in forms, two tabs,
-full or damaged storage, a phone's width, printing, random clicking, and a site with 300 visits.
+compared with a plain model on generated surveys, and such surveys are also counted with and without
+remarks. Other tests cover mistakes in forms, two tabs, full or damaged storage, a phone's width,
+printing, random clicking, and a site with 300 visits.
 
 If two tabs save the same site at the very same moment, the later save wins.
 

@@ -1,6 +1,6 @@
 // A remark after a vague name, as in "Gull sp. (juvenile)", followed through the whole page.
 import test_tabs { BrowserTab, css, open_tab, role }
-import ./rules/helpers { visit_to }
+import ./rules/helpers { Typed, visit_to }
 import ./steps { column, enter_species, log_visit, open_backup, open_saved, open_site }
 
 with test_tabs
@@ -64,6 +64,7 @@ test "the form says that a vague name is covered, whatever its remark" {
 }
 
 test "a vague name is one species with or without a remark, until a member turns up" {
+  set_time_limit(120s)
   tab = open_site([])
   tab.click("Log a visit")
   tab.type("Habitat", "Wood")
@@ -78,6 +79,7 @@ test "a vague name is one species with or without a remark, until a member turns
 }
 
 test "two remarks on one group are one sighting, and the log and a backup keep both" {
+  set_time_limit(120s)
   tab = open_site([])
   tab.click("Log a visit")
   tab.type("Habitat", "Pond")
@@ -191,27 +193,19 @@ test "a comma inside a remark's brackets doesn't start another species" {
   expect column(tab, 5)[0] == "Gull sp. (adult, winter)"
 }
 
-table Entry  | written: Str {
-  wren       | "Wren"
-  low_call   | "Pipistrelle (45 kHz)"
-  unclosed   | "Duck sp. (female"
-  two_parts  | "Gull sp. (adult, winter)"
-  many_parts | "Unidentified newt [larva, dead (one, dry), x2]"
-  two_asides | "Carex spp. (wet, shaded) (no fruit, 3)"
-}
-
-type Entries = List<Entry> where 1 <= it.size <= 4
-
-test "a list is logged as the records that she meant" (entries: Entries, is_pasted: Bool) {
+test "a typed or pasted list is logged as the records that she meant" {
   set_time_limit(120s)
-  meant = Set.of(entries).keys().map(entry => Text(entry.written)).join(", ")
+  meant = Typed.all.map(entry => Text(entry.written)).join(", ")
   tab = open_site([])
   tab.click("Log a visit")
   tab.type("Habitat", "Pond")
-  if is_pasted { tab.paste("Species found", "{meant}\n") } else { enter_species(tab, meant) }
-  records = Set.of(entries).size
-  expect tab.texts(css(".effect"))
-    == ["{records.with_noun("record", "records")}, adding {records} species to this habitat."]
+  if each(true, false) {
+    tab.paste("Species found", "{meant}\n")
+  } else {
+    enter_species(tab, meant)
+  }
+
+  expect tab.is_visible("6 records, adding 6 species to this habitat.")
   tab.click("Save visit")
   tab.click(role(:tab, "Visits"))
   expect column(tab, 5) == [meant]

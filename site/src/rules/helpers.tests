@@ -37,3 +37,13 @@ pub fn year_in(habitat: Str, found: [Str; 5]) -> List<Visit> {
   dates = ["2026-01-10", "2026-04-10", "2026-05-10", "2026-07-10", "2026-10-10"]
   List.filled_by(5, i => visit_to(habitat, dates[i], found[i]))
 }
+
+// Records with commas and brackets, as they might be typed in one list.
+pub table Typed | written: Str {
+  wren          | "Wren"
+  low_call      | "Pipistrelle (45 kHz)"
+  unclosed      | "Duck sp. (female"
+  two_parts     | "Gull sp. (adult, winter)"
+  many_parts    | "Unidentified newt [larva, dead (one, dry), x2]"
+  two_asides    | "Carex spp. (wet, shaded) (no fruit, 3)"
+}

@@ -69,7 +69,7 @@ fn end_of_sp(text: Str) -> Int? {
     // In the middle of brackets it's about something else, as in "Wren (in Carex sp. tussock)".
     rest = after.trim_prefix(".").trim_start_chars(closers)
     head = lower[..lower.size - rest.size]
-    if has_open_bracket(head) or not names_a_group(lower[..lower.size - after.size]) { continue }
+    if open_brackets(head) > 0 or not names_a_group(lower[..lower.size - after.size]) { continue }
     return if not is_plural and is_numbering(rest) { none } else { head.size }
   }
 
@@ -93,8 +93,8 @@ fn is_numbering(rest: Str) -> Bool {
 const openers = ascii_set("([\{")
 const closers = ascii_set(")]}")
 
-fn has_open_bracket(text: Str) -> Bool {
-  text.bytes.count(byte => openers.has(byte)) > text.bytes.count(byte => closers.has(byte))
+fn open_brackets(text: [u8]) -> Int {
+  text.count(byte => openers.has(byte)) - text.count(byte => closers.has(byte))
 }
 
 // Where each of the brackets at the end of the text opens. The last may have been left unclosed.
@@ -112,6 +112,37 @@ fn final_brackets(text: Str) -> List<Int> {
   }
 
   starts
+}
+
+// A list is cut at each comma, even in "Gull sp. (adult, winter)". This puts such a remark together
+// again once its bracket is closed, so one that's left open takes in none of the later names.
+pub fn rejoin_remarks(pieces: [Text]) -> List<Text> {
+  var records = pieces.list(), first = 0
+  while first < records.size {
+    if pieces_to_close(records[first..]) is some(count) {
+      records[first] = records[first..first + count].join(", ")
+      records.remove_range(first + 1, first + count)
+    } else {
+      first += 1
+    }
+  }
+
+  records
+}
+
+// How many pieces it takes to close a bracket that the first one's remark leaves open.
+fn pieces_to_close(pieces: [Text]) -> Int? {
+  remark = cut_remark(pieces[0]).1
+  var depth = open_brackets(remark)
+  if depth <= 0 { return none }
+  for i in 1..pieces.size {
+    for byte in pieces[i].bytes {
+      depth += open_brackets([byte])
+      if depth == 0 { return i + 1 }
+    }
+  }
+
+  none
 }
 
 fn words_of(written: Str) -> List<Text> {

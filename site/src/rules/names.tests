@@ -65,6 +65,13 @@ test "sp. starts no remark unless it follows a group's name" {
   expect Name.read("Picea spécial") == exact("picea special")
 }
 
+test "only a remark whose bracket is closed is put together again" {
+  expect rejoin_remarks(["Wren", "Gull sp. (adult", "winter)", "Jay"])
+    == ["Wren", "Gull sp. (adult, winter)", "Jay"]
+  apart: List<Text> = ["Gull sp. (adult", "Wren", "Pipistrelle (45 kHz", "faint)"]
+  expect rejoin_remarks(apart) == apart
+}
+
 type Piece = Int where 0 <= it < pieces.size
 
 const pieces: List<Text> = [

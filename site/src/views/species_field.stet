@@ -22,7 +22,9 @@ pub view SpeciesField(edit found: List<Text>, known: [Text], effect: Preview) {
       chosen={@found.map(option)}
       options={@offered.map(option)}
       on.search={@search = value}
-      on.change={@found = visit.distinct_names(value.map(choice => choice.value))}
+      on.change={
+        @found = visit.distinct_names(names.rejoin_remarks(value.map(choice => choice.value)))
+      }
     >
       view chip(choice) {
         {choice.label}
