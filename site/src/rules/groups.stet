@@ -1,5 +1,6 @@
 // Works out which vague groups each name is a member of.
 import json { Json }
+import ./membership { covers, is_directly_in, is_inside }
 import ./names { Name }
 import ./spelling
 
@@ -17,27 +18,137 @@ pub fn is_direct_member(name: Name, group: Str, rulings: [Ruling]) -> Bool {
   ruling?.is_member else spelling.suggests(name.key, group)
 }
 
+// A taxon has just the groups that it stops from counting.
+pub spec fn is_placed(taxon: Taxon, listed: [Name], rulings: [Ruling]) -> Bool {
+  every key: Text {
+    taxon.groups.has(key) == covers(taxon.name, vague(key), listed, rulings)
+  }
+}
+
+pub spec fn is_classified(taxa: Map<Name, Taxon>, listed: [Name], rulings: [Ruling]) -> Bool {
+  (every name: Name { taxa.has(name) == listed.has(name) })
+    and every name, taxon in taxa { taxon.name == name and is_placed(taxon, listed, rulings) }
+}
+
 // Places each name among the vague ones in the list. A member of a group is also a member of every
 // group that that one is in.
 pub fn classify(listed: [Name], rulings: [Ruling]) -> Map<Name, Taxon> {
-  groups = listed.filter(name => name.is_vague).map(name => name.key)
-  direct = Map.of(listed, name => {
-    (name, groups.filter(group => is_direct_member(name, group, rulings)))
-  })
+  claim is_classified(result, listed, rulings)
 
-  reached = Map.of(listed, name => (name, groups_above(name, direct)))
-  Map.of(listed, name => {
-    (name, Taxon { name, groups: reached[name].filter(group => not leads(name, group, reached)) })
-  })
+  reached = groups_reached(listed, rulings)
+  var taxa = Map<Name, Taxon>()
+  for done, name in listed {
+    invariant every other: Name { taxa.has(other) == listed[..done].has(other) }
+    invariant every other, taxon in taxa {
+      taxon.name == other and is_placed(taxon, listed, rulings)
+    }
+
+    taxon = Taxon { name, groups: reached[name].filter(group => not leads(name, group, reached)) }
+    prove every key: Text {
+      taxon.groups.has(key)
+        == (reached[name].has(key)
+          and not (name.is_vague and name.key <= key and reached[vague(key)].has(name.key)))
+    }
+
+    prove is_placed(taxon, listed, rulings)
+    taxa[name] = taxon
+  }
+
+  taxa
 }
 
-fn groups_above(name: Name, direct: Map<Name, List<Text>>) -> List<Text> {
+spec fn are_above(keys: [Text], name: Name, listed: [Name], rulings: [Ruling]) -> Bool {
+  every key: Text {
+    keys.has(key) == is_inside(name, vague(key), listed, rulings)
+  }
+}
+
+fn groups_reached(listed: [Name], rulings: [Ruling]) -> Map<Name, List<Text>> {
+  claim every name in listed { result.has(name) }
+  claim every name, keys in result { are_above(keys, name, listed, rulings) }
+
+  direct = direct_groups(listed, rulings)
+  var reached = Map<Name, List<Text>>()
+  for name in listed { reached[name] = groups_above(name, direct, listed, rulings) }
+  reached
+}
+
+spec fn are_just_above(keys: [Text], name: Name, listed: [Name], rulings: [Ruling]) -> Bool {
+  every key: Text {
+    keys.has(key) == (listed.has(vague(key)) and is_directly_in(name, vague(key), rulings))
+  }
+}
+
+spec fn are_direct(direct: Map<Name, List<Text>>, listed: [Name], rulings: [Ruling]) -> Bool {
+  every name in listed {
+    direct.has(name) and are_just_above(direct[name], name, listed, rulings)
+  }
+}
+
+fn direct_groups(listed: [Name], rulings: [Ruling]) -> Map<Name, List<Text>> {
+  claim are_direct(result, listed, rulings)
+
+  groups = listed.filter(name => name.is_vague)
+  var direct = Map<Name, List<Text>>()
+  for done, name in listed {
+    invariant every earlier in listed[..done] { direct.has(earlier) }
+    invariant every other, keys in direct { are_just_above(keys, other, listed, rulings) }
+
+    var keys = List<Text>()
+    for at, group in groups {
+      invariant every key: Text {
+        keys.has(key)
+          == (groups[..at].has(vague(key)) and is_directly_in(name, vague(key), rulings))
+      }
+
+      if is_direct_member(name, group.key, rulings) { keys.push(group.key) }
+    }
+
+    prove are_just_above(keys, name, listed, rulings)
+    direct[name] = keys
+  }
+
+  direct
+}
+
+// `listed` and `rulings` are what `direct` was made from, and only the proof reads them.
+fn groups_above(
+  name: Name,
+  direct: Map<Name, List<Text>>,
+  listed: [Name],
+  rulings: [Ruling],
+) -> List<Text> {
+  proved require listed.has(name) and are_direct(direct, listed, rulings)
+  claim are_above(result, name, listed, rulings)
+
   var found = copy direct[name], next = 0
+  prove every key in found { is_inside(name, vague(key), listed, rulings) } by {
+    membership.direct_member_is_inside(name, vague(key), listed, rulings)
+  }
+
   while next < found.size {
-    for group in direct[vague(found[next])] { found.push_unique(group) }
+    invariant 0 <= next <= found.size
+    invariant every key in found { is_inside(name, vague(key), listed, rulings) }
+    invariant every key in direct[name] { found.has(key) }
+    invariant every i in 0..next {
+      every key in direct[vague(found[i])] { found.has(key) }
+    }
+
+    spec before = found
+    between = vague(found[next])
+    for done, group in direct[between] {
+      invariant before.size <= found.size and found[..before.size] == before
+      invariant every key in found { is_inside(name, vague(key), listed, rulings) }
+      invariant every key in direct[between][..done] { found.has(key) }
+
+      proof membership.inside_goes_up(name, between, vague(group), listed, rulings)
+      found.push_unique(group)
+    }
+
     next += 1
   }
 
+  proof membership.nothing_more_is_above(name, listed, rulings, group => found.has(group.key))
   found
 }
 

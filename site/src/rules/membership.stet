@@ -1,0 +1,129 @@
+// What it means for a name to be in a vague group. Only claims use this, and it's kept apart from
+// the code in groups.stet that it judges. `listed` is always every name on the site.
+import ./groups { Ruling, is_direct_member }
+import ./names { Name }
+
+pub spec fn is_directly_in(name: Name, group: Name, rulings: [Ruling]) -> Bool {
+  group.is_vague
+    and is_direct_member(name, group.key, rulings) returns _
+    and is_direct_member(name, group.key, rulings)
+}
+
+// Whether a name is in a listed group, directly or by way of up to `links` other listed groups.
+spec fn is_linked(name: Name, group: Name, listed: [Name], rulings: [Ruling], links: Int) -> Bool {
+  decreases links
+
+  if not listed.has(group) { return false }
+  if is_directly_in(name, group, rulings) { return true }
+  links > 0 and any between in listed {
+    is_linked(name, between, listed, rulings, links - 1) and is_directly_in(between, group, rulings)
+  }
+}
+
+// Unlike a plain Int, this has no limit.
+spec data Links { count: Int }
+
+pub spec fn is_inside(name: Name, group: Name, listed: [Name], rulings: [Ruling]) -> Bool {
+  opaque
+  any links: Links { is_linked(name, group, listed, rulings, links.count) }
+}
+
+// Whether recording `member` stops `group` from counting. Groups that are inside each other are one
+// group by two names, and the last by key stands for it.
+pub spec fn covers(member: Name, group: Name, listed: [Name], rulings: [Ruling]) -> Bool {
+  is_inside(member, group, listed, rulings)
+    and (not is_inside(group, member, listed, rulings) or member.key > group.key)
+}
+
+pub proof fn only_listed_groups_have_members(
+  name: Name,
+  group: Name,
+  listed: [Name],
+  rulings: [Ruling],
+) {
+  about is_inside(name, group, listed, rulings)
+  claim if is_inside(name, group, listed, rulings) { group.is_vague and listed.has(group) }
+}
+
+pub proof fn direct_member_is_inside(name: Name, group: Name, listed: [Name], rulings: [Ruling]) {
+  require listed.has(group), is_directly_in(name, group, rulings)
+  claim is_inside(name, group, listed, rulings)
+
+  links = Links { count: 0 }
+  prove is_linked(name, group, listed, rulings, links.count)
+}
+
+pub proof fn inside_goes_up(
+  name: Name,
+  between: Name,
+  group: Name,
+  listed: [Name],
+  rulings: [Ruling],
+) {
+  require is_inside(name, between, listed, rulings)
+  require listed.has(group), is_directly_in(between, group, rulings)
+  claim is_inside(name, group, listed, rulings)
+
+  prove every links: Links {
+    if is_linked(name, between, listed, rulings, links.count) {
+      is_inside(name, group, listed, rulings)
+    }
+  } by {
+    more = Links { count: max(links.count, 0) + 1 }
+    prove is_linked(name, group, listed, rulings, more.count)
+  }
+}
+
+// Whether `is_above` takes in a name's own groups, and each group that one of its groups is in.
+spec fn is_closed_above(
+  name: Name,
+  listed: [Name],
+  rulings: [Ruling],
+  is_above: fn(Name) -> Bool,
+) -> Bool {
+  every group in listed {
+    (if is_directly_in(name, group, rulings) { is_above(group) }) and every between in listed {
+      if between.is_vague and is_above(between) and is_directly_in(between, group, rulings) {
+        is_above(group)
+      }
+    }
+  }
+}
+
+pub proof fn nothing_more_is_above(
+  name: Name,
+  listed: [Name],
+  rulings: [Ruling],
+  is_above: fn(Name) -> Bool,
+) {
+  require is_closed_above(name, listed, rulings, is_above)
+  claim every group in listed {
+    if is_inside(name, group, listed, rulings) { is_above(group) }
+  }
+
+  prove every links: Links {
+    every group in listed {
+      if is_linked(name, group, listed, rulings, links.count) { is_above(group) }
+    }
+  } by {
+    nothing_more_is_linked(name, listed, rulings, is_above, links.count)
+  }
+}
+
+proof fn nothing_more_is_linked(
+  name: Name,
+  listed: [Name],
+  rulings: [Ruling],
+  is_above: fn(Name) -> Bool,
+  links: Int,
+) {
+  require is_closed_above(name, listed, rulings, is_above)
+  decreases links
+  claim every group in listed {
+    if is_linked(name, group, listed, rulings, links) { is_above(group) }
+  }
+
+  if links > 0 {
+    nothing_more_is_linked(name, listed, rulings, is_above, links - 1)
+  }
+}
