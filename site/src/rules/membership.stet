@@ -127,3 +127,97 @@ proof fn nothing_more_is_linked(
     nothing_more_is_linked(name, listed, rulings, is_above, links - 1)
   }
 }
+
+pub proof fn inside_is_transitive(
+  name: Name,
+  between: Name,
+  group: Name,
+  listed: [Name],
+  rulings: [Ruling],
+) {
+  claim if is_inside(name, between, listed, rulings)
+      and is_inside(between, group, listed, rulings) {
+    is_inside(name, group, listed, rulings)
+  }
+
+  if is_inside(name, between, listed, rulings) {
+    inside_is_closed(name, listed, rulings)
+    nothing_more_is_above(
+      between,
+      listed,
+      rulings,
+      above => is_inside(name, above, listed, rulings),
+    )
+  }
+}
+
+proof fn inside_is_closed(name: Name, listed: [Name], rulings: [Ruling]) {
+  claim is_closed_above(name, listed, rulings, group => is_inside(name, group, listed, rulings))
+
+  prove every group in listed {
+    if is_directly_in(name, group, rulings) { is_inside(name, group, listed, rulings) }
+  } by {
+    direct_member_is_inside(name, group, listed, rulings)
+  }
+
+  prove every group in listed {
+    every between in listed {
+      if is_inside(name, between, listed, rulings) and is_directly_in(between, group, rulings) {
+        is_inside(name, group, listed, rulings)
+      }
+    }
+  } by {
+    inside_goes_up(name, between, group, listed, rulings)
+  }
+}
+
+pub proof fn covering_is_transitive(
+  name: Name,
+  between: Name,
+  group: Name,
+  listed: [Name],
+  rulings: [Ruling],
+) {
+  claim if covers(name, between, listed, rulings) and covers(between, group, listed, rulings) {
+    covers(name, group, listed, rulings)
+  }
+
+  inside_is_transitive(name, between, group, listed, rulings)
+  inside_is_transitive(between, group, name, listed, rulings)
+  inside_is_transitive(group, name, between, listed, rulings)
+}
+
+// Listing more names never takes a name out of a group.
+pub proof fn more_names_keep_members(
+  name: Name,
+  listed: [Name],
+  longer: [Name],
+  rulings: [Ruling],
+) {
+  require every other in listed { longer.has(other) }
+  claim every group: Name {
+    if is_inside(name, group, listed, rulings) { is_inside(name, group, longer, rulings) }
+  }
+
+  inside_is_closed(name, longer, rulings)
+  nothing_more_is_above(name, listed, rulings, group => is_inside(name, group, longer, rulings))
+}
+
+// Neither the order of the site's names nor any repeats make a difference.
+pub proof fn same_names_cover_alike(listed: [Name], others: [Name], rulings: [Ruling]) {
+  require every name: Name { listed.has(name) == others.has(name) }
+  claim every member: Name {
+    every group: Name {
+      covers(member, group, listed, rulings) == covers(member, group, others, rulings)
+    }
+  }
+
+  prove every name: Name {
+    every group: Name {
+      is_inside(name, group, listed, rulings) == is_inside(name, group, others, rulings)
+    }
+  } by {
+    more_names_keep_members(name, listed, others, rulings)
+    more_names_keep_members(name, others, listed, rulings)
+  }
+}
