@@ -6,6 +6,12 @@ import ./names { Name }
 import ./visit { Visit }
 
 pub spec fn names_in(records: [Text]) -> [Name] {
+  opaque
+
+  claim every name: Name {
+    result.has(name) == records.any(written => Name.read(written) == name)
+  }
+
   records.filter_map(written => Name.read(written))
 }
 
