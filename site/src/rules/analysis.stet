@@ -1,4 +1,6 @@
 // Everything that's worked out from a survey, for the whole site and for each habitat.
+import ./estimate { Estimate }
+import ./fidelity { are_samples_of, is_true_to }
 import ./progress { Progress }
 import ./samples { Catalog, Sample }
 import ./seasons { Season }
@@ -20,13 +22,27 @@ spec fn Coverage.is_estimate_sound(self) -> Bool {
   }
 }
 
+// Whether these are the figures for this habitat's visits, or for all of them if it's none.
+pub spec fn Coverage.is_of(self, habitat: Text?, site: Survey) -> Bool {
+  opaque
+  @habitat == habitat
+    and is_true_to(@progress, fidelity.visits_to(habitat, site), site)
+    and @progress.estimate == Estimate.from(@progress.tally.counts())
+}
+
 pub fn Analysis.of(site: Survey) -> Analysis {
+  // The effort, the species, the curve and the estimate all come from what was written in the log.
+  claim result.plan == site.plan and result.catalog.is_of(site)
+  claim result.site.is_of(none, site) and result.habitats.size == site.habitats.size
+  claim every i, habitat in site.habitats { result.habitats[i].is_of(habitat, site) }
+
   // Every visit that was logged is in the site's effort and in its habitat's, whatever it found.
   claim result.site.progress.tally.visits == site.visits.size
   claim result.site.progress.tally.minutes == site.visits.sum(one => one.minutes)
-  claim result.habitats.size == site.habitats.size
   claim every i, habitat in site.habitats {
     result.habitats[i].progress.tally.visits == site.visits.count(one => one.habitat == habitat)
+      and result.habitats[i].progress.tally.minutes
+        == site.visits.filter(one => one.habitat == habitat).sum(one => one.minutes)
   }
 
   // No estimate is below the number of species seen, for the site or for any habitat.
@@ -38,9 +54,13 @@ pub fn Analysis.of(site: Survey) -> Analysis {
     coverage.verdict == verdict.judge(coverage.progress, site.plan)
   }
 
-  claim if result.site.verdict.is_settled {
+  claim if result.site.verdict != :habitats_open {
     result.site.verdict == verdict.judge(result.site.progress, site.plan)
   }
+
+  claim (result.site.verdict == :habitats_open)
+    == (verdict.judge(result.site.progress, site.plan).is_settled
+      and result.habitats.any(coverage => not coverage.verdict.is_settled))
 
   // A well-known habitat can't hide a neglected one.
   claim if result.site.verdict.is_settled {
@@ -49,30 +69,71 @@ pub fn Analysis.of(site: Survey) -> Analysis {
 
   catalog = Catalog.of(site)
   all_samples = samples.samples_of(site, catalog)
-  prove every habitat in site.habitats {
-    all_samples.count(sample => sample.visit.habitat == habitat)
-      == site.visits.count(one => one.habitat == habitat)
+  prove are_samples_of(all_samples, site.visits_by_date(), site, catalog.taxa)
+
+  var habitats = List<Coverage>()
+  for done, habitat in site.habitats {
+    invariant habitats.size == done
+    invariant every i, coverage in habitats { coverage.is_for_habitat(site.habitats[i], site) }
+
+    habitats.push(cover_habitat(habitat, all_samples, site, catalog))
   }
 
-  habitats = site.habitats.map(habitat => cover_habitat(habitat, all_samples, site.plan))
   Analysis {
     plan: site.plan,
+    site: cover_site(all_samples, habitats, site, catalog),
     catalog,
-    site: cover_site(all_samples, habitats, site.plan),
     habitats,
   }
 }
 
-fn cover_habitat(habitat: Str, all_samples: [Sample], plan: Plan) -> Coverage {
-  claim result.progress.tally.visits == all_samples.count(sample => sample.visit.habitat == habitat)
-
-  made = Progress.of(all_samples.filter(sample => sample.visit.habitat == habitat))
-  Coverage { habitat, verdict: verdict.judge(made, plan), progress: made }
+spec fn Coverage.is_for_habitat(self, habitat: Text, site: Survey) -> Bool {
+  @is_of(habitat, site)
+    and @is_estimate_sound()
+    and @verdict == verdict.judge(@progress, site.plan)
+    and @progress.tally.visits == site.visits.count(one => one.habitat == habitat)
+    and @progress.tally.minutes
+      == site.visits.filter(one => one.habitat == habitat).sum(one => one.minutes)
 }
 
-fn cover_site(all_samples: [Sample], habitats: [Coverage], plan: Plan) -> Coverage {
+fn cover_habitat(habitat: Str, all_samples: [Sample], site: Survey, catalog: Catalog) -> Coverage {
+  proved require are_samples_of(all_samples, site.visits_by_date(), site, catalog.taxa)
+  claim result.is_for_habitat(habitat, site)
+
+  own = all_samples.filter(sample => sample.visit.habitat == habitat)
+  proof fidelity.habitat_has_its_samples(all_samples, habitat, site, catalog.taxa)
+  proof fidelity.samples_give_true_progress(
+    own,
+    fidelity.visits_to(habitat, site),
+    site,
+    catalog.taxa,
+  )
+  made = Progress.of(own)
+  Coverage { habitat, verdict: verdict.judge(made, site.plan), progress: made }
+}
+
+fn cover_site(
+  all_samples: [Sample],
+  habitats: [Coverage],
+  site: Survey,
+  catalog: Catalog,
+) -> Coverage {
+  proved require are_samples_of(all_samples, site.visits_by_date(), site, catalog.taxa)
+  spec pooled_verdict = verdict.judge(result.progress, site.plan)
+  claim result.is_of(none, site) and result.is_estimate_sound()
+  claim result.progress.tally.visits == site.visits.size
+  claim result.progress.tally.minutes == site.visits.sum(one => one.minutes)
+  claim result.verdict
+    == if pooled_verdict.is_settled and habitats.any(coverage => not coverage.verdict.is_settled) {
+      :habitats_open
+    } else {
+      pooled_verdict
+    }
+
+  proof fidelity.samples_give_true_progress(all_samples, site.visits_by_date(), site, catalog.taxa)
+  prove site.visits_by_date() == all_samples.map(sample => sample.visit)
   made = Progress.of(all_samples)
-  pooled = verdict.judge(made, plan)
+  pooled = verdict.judge(made, site.plan)
   is_held_up = pooled.is_settled and habitats.any(coverage => not coverage.verdict.is_settled)
   Coverage {
     habitat: none,
@@ -83,6 +144,12 @@ fn cover_site(all_samples: [Sample], habitats: [Coverage], plan: Plan) -> Covera
 
 // A habitat's coverage, or the whole site's if there's no such habitat.
 pub fn Analysis.coverage_of(self, habitat: Text?) -> Coverage {
+  claim if @habitats.any(coverage => coverage.habitat == habitat) {
+    result.habitat == habitat and @habitats.any(coverage => identical(coverage, result))
+  } else {
+    identical(result, @site)
+  }
+
   @habitats.first_where(coverage => coverage.habitat == habitat) else @site
 }
 

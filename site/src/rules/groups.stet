@@ -30,6 +30,13 @@ pub spec fn is_classified(taxa: Map<Name, Taxon>, listed: [Name], rulings: [Ruli
     and every name, taxon in taxa { taxon.name == name and is_placed(taxon, listed, rulings) }
 }
 
+// Whether `found` has the taxon of each of these names, and no other.
+pub spec fn are_taxa_for(found: [Taxon], here: [Name], taxa: Map<Name, Taxon>) -> Bool {
+  every taxon: Taxon {
+    found.has(taxon) == (here.has(taxon.name) and taxa.get(taxon.name) == taxon)
+  }
+}
+
 // Places each name among the vague ones in the list. A member of a group is also a member of every
 // group that that one is in.
 pub fn classify(listed: [Name], rulings: [Ruling]) -> Map<Name, Taxon> {

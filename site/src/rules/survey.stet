@@ -35,6 +35,7 @@ pub fn Survey.new(take plan: Plan) -> Survey { Survey { plan } }
 // Visits on the same day stay in the order in which they were logged.
 pub fn Survey.visits_by_date(self) -> List<Visit> {
   claim is_permutation(result, @visits)
+  claim every i in 1..result.size { result[i - 1].date <= result[i].date }
 
   @visits.sorted_by(one => one.date)
 }

@@ -28,6 +28,8 @@ pub fn judge(progress: Progress, plan: Plan) -> Verdict {
     and 100 * found.counts.seen >= plan.target * found.total
     and 2 * found.counts.once <= found.counts.seen
   claim (result == :enough) == (has_effort and has_leveled_off)
+  claim (result == :nothing_found) == (has_effort and progress.estimate is none)
+  claim result != :habitats_open
 
   // She's never told to stop after a few visits, or with a planned season left out.
   claim if result.is_settled { has_effort }

@@ -1,0 +1,304 @@
+// What it means for the figures to be true to the log of visits. Only claims use this.
+import ./counting { names_in, names_on, species_in }
+import ./groups { Taxon, is_classified }
+import ./membership
+import ./names { Name }
+import ./progress { Progress, Step, species_found, taxa_found }
+import ./samples { Sample, are_taxa_of }
+import ./seasons { Season }
+import ./survey { Survey }
+import ./tally
+import ./visit { Visit }
+
+// A habitat's visits in order of date, or the whole site's if it's none.
+pub spec fn visits_to(habitat: Text?, site: Survey) -> [Visit] {
+  wanted = habitat else return site.visits_by_date()
+  site.visits_by_date().filter(one => one.habitat == wanted)
+}
+
+// The species that some of a site's visits have found between them.
+pub spec fn species_on(visits: [Visit], site: Survey) -> [Name] {
+  species_in(names_on(visits), names_on(site.visits), site.rulings)
+}
+
+// Whether the effort, the species and the curve are those of these visits, in this order.
+pub spec fn is_true_to(made: Progress, visits: [Visit], site: Survey) -> Bool {
+  has_effort_of(made, visits, site)
+    and has_species_of(made, visits, site)
+    and has_curve_of(made, visits, site)
+}
+
+pub spec fn has_effort_of(made: Progress, visits: [Visit], site: Survey) -> Bool {
+  opaque
+  made.tally.visits == visits.size
+    and made.tally.minutes == visits.sum(one => one.minutes)
+    and every season: Season {
+      made.visits_in(season)
+          == visits.count(one => Season.of(one.date, site.plan.hemisphere) == season)
+        and made.minutes_in(season)
+          == visits.sum(one => if Season.of(one.date, site.plan.hemisphere) == season {
+            one.minutes
+          } else {
+            0
+          })
+    }
+}
+
+pub spec fn has_species_of(made: Progress, visits: [Visit], site: Survey) -> Bool {
+  opaque
+  made.seen() == species_on(visits, site).size
+    and (every name: Name {
+      made.tally.species().any(taxon => taxon.name == name) == species_on(visits, site).has(name)
+    })
+    and every taxon in made.tally.species() {
+      made.tally.visits_with(taxon) == visits.count(one => names_in(one.found).has(taxon.name))
+    }
+}
+
+pub spec fn has_curve_of(made: Progress, visits: [Visit], site: Survey) -> Bool {
+  opaque
+  made.steps.size == visits.size and every i, step in made.steps {
+    step.sample.visit == visits[i]
+      and step.minutes == visits[..i + 1].sum(one => one.minutes)
+      and step.seen == species_on(visits[..i + 1], site).size
+      and step.gained == step.seen - species_on(visits[..i], site).size
+  }
+}
+
+// Whether there's a sample for each of these visits, with its names as `taxa` places them.
+pub spec fn are_samples_of(
+  samples: [Sample],
+  visits: [Visit],
+  site: Survey,
+  taxa: Map<Name, Taxon>,
+) -> Bool {
+  is_classified(taxa, names_on(site.visits), site.rulings)
+    and samples.size == visits.size
+    and every i, sample in samples {
+      sample.visit == visits[i]
+        and site.visits.has(sample.visit)
+        and sample.season == Season.of(sample.visit.date, site.plan.hemisphere)
+        and are_taxa_of(sample.found, sample.visit.found, taxa)
+    }
+}
+
+pub proof fn habitat_has_its_samples(
+  samples: [Sample],
+  habitat: Text,
+  site: Survey,
+  taxa: Map<Name, Taxon>,
+) {
+  require are_samples_of(samples, site.visits_by_date(), site, taxa)
+
+  spec own = samples.filter(sample => sample.visit.habitat == habitat)
+  claim are_samples_of(own, visits_to(habitat, site), site, taxa)
+  claim own.size == site.visits.count(one => one.habitat == habitat)
+  claim own.sum(sample => sample.visit.minutes)
+    == site.visits.filter(one => one.habitat == habitat).sum(one => one.minutes)
+
+  prove site.visits_by_date() == samples.map(sample => sample.visit)
+  prove visits_to(habitat, site)
+    == samples.filter(sample => sample.visit.habitat == habitat).map(sample => sample.visit)
+  permutation_filter(site.visits_by_date(), site.visits, one => one.habitat == habitat)
+  permutation_sum(
+    visits_to(habitat, site),
+    site.visits.filter(one => one.habitat == habitat),
+    one => one.minutes,
+  )
+  prove samples
+      .filter(sample => sample.visit.habitat == habitat)
+      .sum(sample => sample.visit.minutes)
+    == visits_to(habitat, site).sum(one => one.minutes)
+}
+
+pub proof fn samples_give_true_progress(
+  samples: [Sample],
+  visits: [Visit],
+  site: Survey,
+  taxa: Map<Name, Taxon>,
+) {
+  require are_samples_of(samples, visits, site, taxa)
+  claim is_true_to(Progress.of(samples), visits, site)
+
+  samples_give_effort(samples, visits, site, taxa)
+  samples_give_species(samples, visits, site, taxa)
+  samples_give_curve(samples, visits, site, taxa)
+}
+
+proof fn samples_give_effort(
+  samples: [Sample],
+  visits: [Visit],
+  site: Survey,
+  taxa: Map<Name, Taxon>,
+) {
+  require are_samples_of(samples, visits, site, taxa)
+  claim has_effort_of(Progress.of(samples), visits, site)
+
+  made = Progress.of(samples)
+  prove visits == samples.map(sample => sample.visit)
+  prove samples == made.steps.map(step => step.sample)
+  unfold has_effort_of(made, visits, site)
+}
+
+proof fn samples_give_species(
+  samples: [Sample],
+  visits: [Visit],
+  site: Survey,
+  taxa: Map<Name, Taxon>,
+) {
+  require are_samples_of(samples, visits, site, taxa)
+  claim has_species_of(Progress.of(samples), visits, site)
+
+  made = Progress.of(samples)
+  samples_have_the_taxa(samples, visits, site, taxa)
+  samples_have_the_species(samples, visits, site, taxa)
+  prove visits == samples.map(sample => sample.visit)
+  prove every name: Name {
+    made.tally.species().any(taxon => taxon.name == name) == species_on(visits, site).has(name)
+  }
+
+  prove every taxon in made.tally.species() {
+    made.tally.visits_with(taxon) == visits.count(one => names_in(one.found).has(taxon.name))
+  } by {
+    prove taxa.get(taxon.name) == taxon
+    prove every sample in samples {
+      sample.found.has(taxon) == names_in(sample.visit.found).has(taxon.name)
+    }
+  }
+
+  unfold has_species_of(made, visits, site)
+}
+
+proof fn samples_give_curve(
+  samples: [Sample],
+  visits: [Visit],
+  site: Survey,
+  taxa: Map<Name, Taxon>,
+) {
+  require are_samples_of(samples, visits, site, taxa)
+  claim has_curve_of(Progress.of(samples), visits, site)
+
+  prove every done in 0..=samples.size {
+    species_found(samples[..done]).size == species_on(visits[..done], site).size
+  } by {
+    samples_have_the_species(samples[..done], visits[..done], site, taxa)
+  }
+
+  prove every done in 0..=samples.size {
+    samples[..done].sum(sample => sample.visit.minutes) == visits[..done].sum(one => one.minutes)
+  } by {
+    prove visits[..done] == samples[..done].map(sample => sample.visit)
+  }
+
+  unfold has_curve_of(Progress.of(samples), visits, site)
+}
+
+proof fn samples_have_the_taxa(
+  samples: [Sample],
+  visits: [Visit],
+  site: Survey,
+  taxa: Map<Name, Taxon>,
+) {
+  require are_samples_of(samples, visits, site, taxa)
+  claim groups.are_taxa_for(taxa_found(samples), names_on(visits), taxa)
+  claim every name in names_on(visits) { names_on(site.visits).has(name) }
+
+  prove every sample in samples {
+    every taxon: Taxon {
+      sample.found.has(taxon)
+        == (names_in(sample.visit.found).has(taxon.name) and taxa.get(taxon.name) == taxon)
+    }
+  } by {
+    unfold are_taxa_of(sample.found, sample.visit.found, taxa)
+  }
+
+  prove every name: Name {
+    names_on(visits).has(name) == samples.any(sample => names_in(sample.visit.found).has(name))
+  }
+}
+
+proof fn samples_have_the_species(
+  samples: [Sample],
+  visits: [Visit],
+  site: Survey,
+  taxa: Map<Name, Taxon>,
+) {
+  require are_samples_of(samples, visits, site, taxa)
+  claim species_found(samples).size == species_on(visits, site).size
+  claim every name: Name {
+    species_found(samples).any(taxon => taxon.name == name) == species_on(visits, site).has(name)
+  }
+
+  samples_have_the_taxa(samples, visits, site, taxa)
+  taxa_count_as_names_do(
+    species_found(samples),
+    taxa_found(samples),
+    names_on(visits),
+    taxa,
+    names_on(site.visits),
+    site.rulings,
+  )
+}
+
+// Counting taxa by their groups, as the tally does, finds the species that counting.stet defines.
+pub proof fn taxa_count_as_names_do(
+  species: [Taxon],
+  found: [Taxon],
+  here: [Name],
+  taxa: Map<Name, Taxon>,
+  listed: [Name],
+  rulings: [groups.Ruling],
+) {
+  require is_classified(taxa, listed, rulings), groups.are_taxa_for(found, here, taxa)
+  require every name in here { listed.has(name) }
+  require species.all_distinct(taxon => taxon)
+  require every taxon: Taxon {
+    species.has(taxon) == (found.has(taxon) and not tally.is_covered(taxon, found))
+  }
+
+  claim every name: Name {
+    species.any(taxon => taxon.name == name) == species_in(here, listed, rulings).has(name)
+  }
+
+  claim species.size == species_in(here, listed, rulings).size
+
+  prove every name in here { found.has(taxa[name]) and taxa[name].name == name }
+  prove every taxon in found {
+    tally.is_covered(taxon, found)
+      == here.any(member => membership.covers(member, taxon.name, listed, rulings))
+  } by {
+    taxa_cover_as_names_do(taxon, found, here, taxa, listed, rulings)
+  }
+
+  counted = species_in(here, listed, rulings)
+  prove every taxon in species { counted.has(taxon.name) and taxa[taxon.name] == taxon }
+  prove every name in counted {
+    here.has(name) and species.has(taxa[name]) and taxa[name].name == name
+  }
+
+  pigeonhole(species, taxon => taxon.name, counted)
+  pigeonhole(counted, name => name, species.map(taxon => taxon.name))
+}
+
+proof fn taxa_cover_as_names_do(
+  taxon: Taxon,
+  found: [Taxon],
+  here: [Name],
+  taxa: Map<Name, Taxon>,
+  listed: [Name],
+  rulings: [groups.Ruling],
+) {
+  require is_classified(taxa, listed, rulings), groups.are_taxa_for(found, here, taxa)
+  require every name in here { listed.has(name) }
+  claim tally.is_covered(taxon, found)
+    == here.any(member => membership.covers(member, taxon.name, listed, rulings))
+
+  prove every name in here { found.has(taxa[name]) and taxa[name].name == name }
+  prove every member in found {
+    here.has(member.name)
+      and (taxon.name.is_vague and member.groups.has(taxon.name.key))
+        == membership.covers(member.name, taxon.name, listed, rulings)
+  } by {
+    prove groups.is_placed(member, listed, rulings)
+  }
+}
