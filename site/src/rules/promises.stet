@@ -1,0 +1,174 @@
+// The README's rules about species, from what's written in the log to the figures on the page.
+// Analysis.of claims that each of its coverages `is_of` the site, so these hold for all of them.
+import ./analysis { Coverage }
+import ./counting { names_on }
+import ./fidelity { has_species_of, species_on, visits_to }
+import ./membership { is_inside }
+import ./names { Name }
+import ./survey { Survey }
+
+// Whether the name is written on a visit to this habitat, or to any if that's none.
+pub spec fn is_recorded(name: Name, habitat: Text?, site: Survey) -> Bool {
+  opaque
+  site.visits.any(one => {
+    (habitat is none or habitat == one.habitat)
+      and one.found.any(written => Name.read(written) == name)
+  })
+}
+
+pub spec fn is_counted(name: Name, shown: Coverage) -> Bool {
+  shown.progress.tally.species().any(taxon => taxon.name == name)
+}
+
+// A properly identified species counts just where it's recorded, whatever else is there.
+pub proof fn no_species_is_lost_or_invented(
+  shown: Coverage,
+  habitat: Text?,
+  site: Survey,
+  name: Name,
+) {
+  require shown.is_of(habitat, site)
+  claim if is_counted(name, shown) { is_recorded(name, habitat, site) }
+  claim if is_recorded(name, habitat, site) and not name.is_vague { is_counted(name, shown) }
+
+  shown_is_the_log(shown, habitat, site)
+}
+
+// Until a member of its group is recorded there too, a vague name counts.
+pub proof fn vague_alone_counts(shown: Coverage, habitat: Text?, site: Survey, name: Name) {
+  require shown.is_of(habitat, site), is_recorded(name, habitat, site)
+  require every member: Name {
+    if is_recorded(member, habitat, site) {
+      not is_inside(member, name, names_on(site.visits), site.rulings)
+    }
+  }
+
+  claim is_counted(name, shown)
+
+  shown_is_the_log(shown, habitat, site)
+  prove every member in names_on(visits_to(habitat, site)) {
+    not is_inside(member, name, names_on(site.visits), site.rulings)
+  }
+
+  prove species_on(visits_to(habitat, site), site).has(name)
+}
+
+// Once a properly identified member is, it doesn't.
+pub proof fn vague_with_member_is_not_counted(
+  shown: Coverage,
+  habitat: Text?,
+  site: Survey,
+  name: Name,
+  member: Name,
+) {
+  require shown.is_of(habitat, site), is_recorded(member, habitat, site), not member.is_vague
+  require is_inside(member, name, names_on(site.visits), site.rulings)
+  claim not is_counted(name, shown)
+
+  shown_is_the_log(shown, habitat, site)
+  membership.only_listed_groups_have_members(name, member, names_on(site.visits), site.rulings)
+  prove membership.covers(member, name, names_on(site.visits), site.rulings)
+  prove names_on(visits_to(habitat, site)).has(member)
+  prove not species_on(visits_to(habitat, site), site).has(name)
+}
+
+// Say that records are added to a site, on any visits, and that each name that's new to a habitat
+// is vague and has a member there already. Then the count that's shown for the habitat doesn't
+// rise.
+pub proof fn vague_never_raises_the_count(
+  shown: Coverage,
+  now_shown: Coverage,
+  habitat: Text?,
+  site: Survey,
+  changed: Survey,
+) {
+  require shown.is_of(habitat, site),
+    now_shown.is_of(habitat, changed),
+    changed.rulings == site.rulings
+  require every name: Name {
+    if is_recorded(name, none, site) { is_recorded(name, none, changed) }
+  }
+
+  require every name: Name {
+    if is_recorded(name, habitat, site) { is_recorded(name, habitat, changed) }
+  }
+
+  require every name: Name {
+    if is_recorded(name, habitat, changed) and not is_recorded(name, habitat, site) {
+      any member: Name {
+        is_recorded(member, habitat, site)
+          and is_inside(member, name, names_on(changed.visits), site.rulings)
+      }
+    }
+  }
+
+  claim now_shown.progress.seen() <= shown.progress.seen()
+
+  shown_is_the_log(shown, habitat, site)
+  shown_is_the_log(now_shown, habitat, changed)
+  counting.covered_names_add_no_species(
+    names_on(visits_to(habitat, site)),
+    names_on(site.visits),
+    names_on(visits_to(habitat, changed)),
+    names_on(changed.visits),
+    site.rulings,
+  )
+}
+
+// A place is never shown with no species, and so never as "Nothing found", if it has any record.
+pub proof fn any_record_is_a_find(shown: Coverage, habitat: Text?, site: Survey, name: Name) {
+  require shown.is_of(habitat, site), is_recorded(name, habitat, site)
+  claim shown.progress.seen() > 0
+
+  shown_is_the_log(shown, habitat, site)
+  counting.a_record_makes_a_species(
+    names_on(visits_to(habitat, site)),
+    names_on(site.visits),
+    site.rulings,
+  )
+}
+
+proof fn shown_is_the_log(shown: Coverage, habitat: Text?, site: Survey) {
+  require shown.is_of(habitat, site)
+
+  spec visits = visits_to(habitat, site)
+  claim shown.progress.seen() == species_on(visits, site).size
+  claim every name: Name {
+    is_counted(name, shown) == species_on(visits, site).has(name)
+  }
+
+  claim every name: Name {
+    names_on(visits).has(name) == is_recorded(name, habitat, site)
+  }
+
+  claim every name: Name {
+    names_on(site.visits).has(name) == is_recorded(name, none, site)
+  }
+
+  unfold shown.is_of(habitat, site)
+  unfold has_species_of(shown.progress, visits_to(habitat, site), site)
+  prove every name: Name {
+    names_on(visits_to(habitat, site)).has(name) == is_recorded(name, habitat, site)
+  } by {
+    names_are_recorded(name, habitat, site)
+  }
+
+  prove every name: Name {
+    names_on(site.visits).has(name) == is_recorded(name, none, site)
+  } by {
+    unfold is_recorded(name, none, site)
+  }
+}
+
+proof fn names_are_recorded(name: Name, habitat: Text?, site: Survey) {
+  claim names_on(visits_to(habitat, site)).has(name) == is_recorded(name, habitat, site)
+
+  unfold is_recorded(name, habitat, site)
+  prove every one in site.visits {
+    if habitat is none or habitat == one.habitat { visits_to(habitat, site).has(one) }
+  }
+
+  prove every one in visits_to(habitat, site) {
+    site.visits.has(one) and (habitat is none or habitat == one.habitat)
+  }
+}
