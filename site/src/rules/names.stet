@@ -153,6 +153,8 @@ fn words_of(written: Str) -> List<Text> {
 
 // Two records on a visit are repeats if they have the same key. Each remark makes another record.
 pub fn record_key(written: Str) -> (Name, Text)? {
+  claim if result is some(key) { Name.read(written) == key.0 } else { Name.read(written) is none }
+
   (name, remark) = cut_remark(written)
   (try read_whole(name), if remark.is_empty() { "" } else { text_search.fold(name + remark) })
 }

@@ -25,10 +25,18 @@ pub type Survey {
   // No visit's effort goes missing from the habitats' figures.
   // allow(slow-guard): A site has only a handful of habitats.
   claim every one in @visits { @habitats.has(one.habitat) }
+  // No change can make a visit count twice, by a second copy of it or of its habitat.
+  claim every method {
+    if has_no_repeats(old @visits, old @habitats) { has_no_repeats(@visits, @habitats) }
+  }
 
 pub Survey is Json
 
 pub type Refusal = blank | name_taken | has_visits
+
+pub spec fn has_no_repeats(visits: [Visit], habitats: [Text]) -> Bool {
+  visits.all_distinct(one => one.id) and habitats.all_distinct(habitat => habitat)
+}
 
 pub fn Survey.new(take plan: Plan) -> Survey { Survey { plan } }
 
@@ -40,20 +48,49 @@ pub fn Survey.visits_by_date(self) -> List<Visit> {
   @visits.sorted_by(one => one.date)
 }
 
-// Adds the habitat unless one is spelled much like it, and returns the survey's own spelling.
-pub fn Survey.add_habitat(edit self, written: Str) -> Text {
-  claim @habitats.has(result) and identical(@visits, old @visits)
-
-  if @habitats.first_where(habitat => names.are_alike(habitat, written)) is some(known) {
-    return known
+// The survey's own spelling of a habitat, which is a new one unless one is spelled much like it.
+pub fn Survey.habitat_named(self, written: Str) -> Text {
+  claim if @habitats.any(habitat => names.are_alike(habitat, written)) {
+    @habitats.has(result) and names.are_alike(result, written)
+  } else {
+    result == names.tidy(written)
   }
 
-  habitat = names.tidy(written)
-  @habitats.push(habitat)
+  @habitats.first_where(habitat => names.are_alike(habitat, written)) else names.tidy(written)
+}
+
+// Adds the habitat if it's new, and returns the survey's own spelling.
+pub fn Survey.add_habitat(edit self, written: Str) -> Text {
+  claim result == (old self).habitat_named(written)
+  claim @habitats
+    == if (old @habitats).has(result) { old @habitats } else { old @habitats + [result] }
+  claim @habitats.has(result) and identical(self, Survey { ..old self, habitats: @habitats })
+
+  habitat = @habitat_named(written)
+  @habitats.push_unique(habitat)
   habitat
 }
 
 pub fn Survey.rename_habitat(edit self, habitat: Str, written: Str) {
+  spec spelling = names.tidy(written)
+  claim fails
+    == (spelling.is_empty()
+      or (old @habitats).any(other => other != habitat and names.are_alike(other, spelling)))
+  claim if fails { identical(self, old self) }
+  claim identical(self, Survey { ..old self, habitats: @habitats, visits: @visits })
+
+  // Each visit is kept whole, and those to this habitat go with it.
+  claim @visits.size == old @visits.size
+  claim if succeeds {
+    every i, was in old @visits {
+      @visits[i] == if was.habitat == habitat { Visit { ..was, habitat: spelling } } else { was }
+    }
+  }
+
+  claim if succeeds {
+    @habitats == (old @habitats).map(other => if other == habitat { spelling } else { other })
+  }
+
   renamed = names.tidy(written)
   if renamed.is_empty() { fail Refusal.blank }
   if @habitats.any(other => other != habitat and names.are_alike(other, renamed)) {
@@ -67,15 +104,38 @@ pub fn Survey.rename_habitat(edit self, habitat: Str, written: Str) {
 
 pub fn Survey.remove_habitat(edit self, habitat: Str) {
   claim fails == (old @visits).any(one => one.habitat == habitat)
+  claim identical(self, Survey { ..old self, habitats: @habitats })
+  claim @habitats
+    == if fails { old @habitats } else { (old @habitats).filter(other => other != habitat) }
 
   if @visits.any(one => one.habitat == habitat) { fail Refusal.has_visits }
   @habitats.retain(other => other != habitat)
+}
+
+// A visit as it's kept. All but the spelling of its habitat and its records is as it was given.
+pub spec fn Survey.as_kept(self, given: Visit) -> Visit {
+  Visit {
+    ..given,
+    habitat: @habitat_named(given.habitat),
+    found: visit.distinct_names(given.found),
+  }
+}
+
+// Whether these are the visits after one has been saved. Every other stays as and where it was.
+pub spec fn are_saved(now: [Visit], was: [Visit], kept: Visit) -> Bool {
+  match was.find_where(one => one.id == kept.id) {
+    some(position) => now == was.with_item_at(position, kept)
+    none => now == was + [kept]
+  }
 }
 
 // Adds the visit, or replaces the one that has its id.
 pub fn Survey.save_visit(edit self, take saved: Visit) {
   claim @visits.any(one => one.id == old saved.id and one.minutes == old saved.minutes)
   claim every other in old @visits { other.id == old saved.id or @visits.has(other) }
+  claim are_saved(@visits, old @visits, (old self).as_kept(old saved))
+  claim identical(self, Survey { ..old self, habitats: @habitats, visits: @visits })
+  claim every habitat in old @habitats { @habitats.has(habitat) }
 
   saved.habitat = @add_habitat(saved.habitat)
   saved.found = visit.distinct_names(saved.found)
@@ -87,14 +147,31 @@ pub fn Survey.save_visit(edit self, take saved: Visit) {
 
 pub fn Survey.remove_visit(edit self, id: Str) {
   claim @visits == (old @visits).filter(one => one.id != id)
+  claim identical(self, Survey { ..old self, visits: @visits })
 
   @visits.retain(one => one.id != id)
 }
 
 // Respells a name on every visit. If the new name is already recorded, the two become one.
 pub fn Survey.rename_species(edit self, name: Name, written: Str) {
+  claim fails == (Name.read(written) is none)
+  claim if fails { identical(self, old self) }
+  claim identical(self, Survey { ..old self, visits: @visits, rulings: @rulings })
+  claim @visits.size == old @visits.size
+  claim if succeeds {
+    every i, was in old @visits { is_respelled(@visits[i], was, name, Name.read(written)) }
+  }
+
   renamed = Name.read(written) else fail Refusal.blank
-  @visits = @visits.map(one => respell(one, name, renamed, written))
+  var respelled = List<Visit>()
+  for done, one in @visits {
+    invariant respelled.size == done
+      and every i, now in respelled { is_respelled(now, @visits[i], name, renamed) }
+
+    respelled.push(respell(one, name, renamed, written))
+  }
+
+  @visits = respelled
   for edit ruling in @rulings {
     if ruling.member == name { ruling.member = renamed }
     if name.is_vague and renamed.is_vague and ruling.group == name.key {
@@ -103,11 +180,25 @@ pub fn Survey.rename_species(edit self, name: Name, written: Str) {
   }
 }
 
+// Respelling a name leaves a visit's date, habitat, effort and weather alone, and its other
+// species.
+spec fn is_respelled(now: Visit, was: Visit, name: Name, renamed: Name?) -> Bool {
+  now == Visit { ..was, found: now.found, notes: now.notes } and every record in was.found {
+    Name.read(record) == name or Name.read(record) == renamed or visit.is_kept(record, now.found)
+  }
+}
+
 // Each record keeps its remark. An exact name can't have one, so then the old record goes in the
 // visit's notes.
 fn respell(logged: Visit, name: Name, renamed: Name, written: Str) -> Visit {
+  claim is_respelled(result, logged, name, renamed)
+
   var found = List<Text>(), notes = logged.notes
-  for record in logged.found {
+  for done, record in logged.found {
+    invariant every earlier in logged.found[..done] {
+      Name.read(earlier) == name or Name.read(earlier) == renamed or found.has(earlier)
+    }
+
     reading = Name.read(record)
     if reading != name and reading != renamed {
       found.push(record)
@@ -129,6 +220,12 @@ fn respell(logged: Visit, name: Name, renamed: Name, written: Str) -> Visit {
 
 // Says whether a name is a member of a vague group, whatever its spelling suggests.
 pub fn Survey.rule(edit self, take ruling: Ruling) {
+  claim identical(self, Survey { ..old self, rulings: @rulings })
+  claim @rulings.last() == old ruling
+  claim every other in old @rulings {
+    (other.member == old ruling.member and other.group == old ruling.group) or @rulings.has(other)
+  }
+
   @rulings.retain(other => other.member != ruling.member or other.group != ruling.group)
   @rulings.push(ruling)
 }

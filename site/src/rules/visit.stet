@@ -44,14 +44,29 @@ pub fn Conditions.describe(self) -> Text {
   if @celsius is some(degrees) { "{weather}, {degrees} °C" } else { weather }
 }
 
+// Whether a record is among those that are kept, or one with the same name and remark is. It
+// needn't be if it names nothing.
+pub spec fn is_kept(written: Text, kept: [Text]) -> Bool {
+  key = names.record_key(names.tidy(written))
+  key is none or kept.any(record => names.record_key(record) == key)
+}
+
 // Tidies a list of names, and leaves out repeats and anything that isn't a name. A vague name may
 // be there several times, with different remarks.
 pub fn distinct_names(written: [Text]) -> List<Text> {
-  var first_spellings = Map<(Name, Text), Text>()
-  for text in written {
-    record = names.record_key(text) else continue
-    if not first_spellings.has(record) { first_spellings[record] = names.tidy(text) }
+  claim every text in written { is_kept(text, result) }
+  claim every record in result { written.any(text => names.tidy(text) == record) }
+
+  var kept = List<Text>(), keys = Set<(Name, Text)>()
+  for done, text in written {
+    invariant every earlier in written[..done] { is_kept(earlier, kept) }
+    invariant every key in keys { kept.any(record => names.record_key(record) == key) }
+    invariant every record in kept { written.any(other => names.tidy(other) == record) }
+
+    record = names.tidy(text)
+    key = names.record_key(record) else continue
+    if keys.add(key) { kept.push(record) }
   }
 
-  first_spellings.values()
+  kept
 }
