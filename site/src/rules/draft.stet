@@ -25,6 +25,13 @@ pub table Problem | message: Str {
 }
 
 pub fn Draft.of(logged: Visit) -> Draft {
+  // Opening a visit in the form changes none of it.
+  claim result.id == logged.id and result.date == logged.date and result.habitat == logged.habitat
+  claim result.minutes == logged.minutes
+    and result.found == logged.found
+    and result.notes == logged.notes
+  claim result.sky == logged.conditions.sky and result.wind == logged.conditions.wind
+
   Draft {
     id: logged.id,
     date: logged.date,
@@ -39,6 +46,24 @@ pub fn Draft.of(logged: Visit) -> Draft {
 }
 
 pub fn Draft.finish(self, today: time.Date) -> Visit {
+  spec is_complete = not names.tidy(@habitat).is_empty()
+    and @date is some(given)
+    and given <= today
+    and 1 <= (@minutes else 0) <= 1440
+  claim if succeeds { is_complete }
+
+  // What it found is never a reason to refuse a visit, even if that's nothing.
+  claim if is_complete and @celsius.is_blank() { succeeds }
+  claim if succeeds {
+    result.id == @id
+      and @date == result.date
+      and @minutes == result.minutes
+      and result.found == @found
+      and result.habitat == names.tidy(@habitat)
+      and result.conditions.sky == @sky
+      and result.conditions.wind == @wind
+  }
+
   habitat = names.tidy(@habitat)
   if habitat.is_empty() { fail Problem.no_habitat }
   date = @date else fail Problem.no_date

@@ -2,6 +2,7 @@
 import ./names
 import ./seasons { Hemisphere, Season }
 import ./survey { Plan, Survey, Target }
+import ./visit { Visit }
 
 // `was` is the habitat's saved name, or none if it's being added.
 pub data HabitatLine { key id: Int, was: Text?, name: Text }
@@ -57,6 +58,14 @@ pub fn Setup.choose_season(edit self, season: Season, is_chosen: Bool) {
 
 // The site as it would be with this setup. A new line that's still blank is ignored.
 pub fn Setup.applied_to(self, take site: Survey) -> Survey {
+  claim if succeeds { are_same_but_for_habitats(result.visits, old site.visits) }
+  claim if succeeds { result.rulings == old site.rulings }
+  claim if succeeds {
+    result.plan.target == @target
+      and result.plan.hemisphere == @hemisphere
+      and result.plan.seasons == @seasons
+  }
+
   title = names.tidy(@title)
   if title.is_empty() { fail Problem.no_title }
   target = Target.of(@target) else fail Problem.bad_target
@@ -74,9 +83,18 @@ pub fn Setup.applied_to(self, take site: Survey) -> Survey {
   site
 }
 
+spec fn are_same_but_for_habitats(now: [Visit], was: [Visit]) -> Bool {
+  now.size == was.size and every i, one in now { one == Visit { ..was[i], habitat: one.habitat } }
+}
+
 fn Setup.change_habitats(self, edit site: Survey) {
+  claim if succeeds { are_same_but_for_habitats(site.visits, old site.visits) }
+  claim site.plan == old site.plan and site.rulings == old site.rulings
+
   for habitat in @removed { site.remove_habitat(habitat) }
   for line in @habitats {
+    invariant are_same_but_for_habitats(site.visits, old site.visits)
+
     if line.was is some(saved) {
       site.rename_habitat(saved, line.name)
     } else if not line.name.is_blank() {
