@@ -1,16 +1,49 @@
 // A site as a file, which can be kept safe or moved to another device.
 import json
 import ./survey { Survey }
+import ./visit { Visit }
 
 pub fn write(site: Survey) -> Text { json.encode(site) }
 
 // A file may have been edited by hand, so its site is built afresh as the page would have built it.
 // Returns none if it isn't a backup, or if that would lose a visit because two have the same id.
 pub fn restore(text: Str) -> Survey? {
-  found = try json.try_decode<Survey>(text)
+  rebuilt((try json.try_decode<Survey>(text)).with_current_rulings())
+}
+
+fn rebuilt(found: Survey) -> Survey? {
+  claim (result is none) == not found.visits.all_distinct(one => one.id)
+  claim if result is some(site) {
+    site.plan == found.plan
+      and site.visits.size == found.visits.size
+      and every i, one in site.visits { is_restored(one, found.visits[i]) }
+  }
+
   var site = Survey(found.plan)
   for habitat in found.habitats { _ = site.add_habitat(habitat) }
-  for one in found.visits { site.save_visit(one) }
+  for done, one in found.visits {
+    invariant site.plan == found.plan
+    invariant site.visits.size <= done
+    invariant every earlier in found.visits[..done] {
+      site.visits.any(kept => kept.id == earlier.id)
+    }
+
+    invariant every kept in site.visits {
+      found.visits[..done].any(earlier => kept.id == earlier.id)
+    }
+
+    invariant (site.visits.size == done) == found.visits[..done].all_distinct(earlier => earlier.id)
+    invariant if site.visits.size == done {
+      every i, kept in site.visits { is_restored(kept, found.visits[i]) }
+    }
+
+    site.save_visit(one)
+  }
+
   for ruling in found.rulings { site.rule(ruling) }
   if site.visits.size == found.visits.size { site } else { none }
+}
+
+spec fn is_restored(now: Visit, was: Visit) -> Bool {
+  now == Visit { ..was, habitat: now.habitat, found: visit.distinct_names(was.found) }
 }

@@ -1,5 +1,6 @@
 // All that's known about one site, and the ways in which it can be changed.
 import json { Json }
+import ./counting { names_on }
 import ./groups { Ruling }
 import ./names { Name }
 import ./seasons { Hemisphere, Season }
@@ -21,6 +22,8 @@ pub type Survey {
   pub readonly habitats: List<Text> = [],
   pub readonly visits: List<Visit> = [],
   pub readonly rulings: List<Ruling> = [],
+  // This is false in a site that was saved before it was added. See `with_current_rulings`.
+  pub readonly has_current_rulings: Bool = false,
 }
   // No visit's effort goes missing from the habitats' figures.
   // allow(slow-guard): A site has only a handful of habitats.
@@ -38,7 +41,11 @@ pub spec fn has_no_repeats(visits: [Visit], habitats: [Text]) -> Bool {
   visits.all_distinct(one => one.id) and habitats.all_distinct(habitat => habitat)
 }
 
-pub fn Survey.new(take plan: Plan) -> Survey { Survey { plan } }
+pub fn Survey.new(take plan: Plan) -> Survey {
+  claim identical(result, Survey { plan: old plan, has_current_rulings: true })
+
+  Survey { plan, has_current_rulings: true }
+}
 
 // Visits on the same day stay in the order in which they were logged.
 pub fn Survey.visits_by_date(self) -> List<Visit> {
@@ -230,22 +237,72 @@ pub fn Survey.rule(edit self, take ruling: Ruling) {
   @rulings.push(ruling)
 }
 
-// A saved ruling may be about a name that was read whole, remark and all, and that no record has
-// now. This moves it to the record's name. One that was made for that name itself outranks it.
+// An older site's ruling may be about a name that was read whole, remark and all, and that no
+// record has now. This moves it to the record's name. One that was made for that name itself
+// outranks it. It's only done once, since a ruling made today looks just the same while its visit
+// is deleted.
 pub fn Survey.with_current_rulings(take self) -> Survey {
-  claim identical(result.visits, old @visits)
+  claim identical(result, Survey { ..old self, rulings: result.rulings, has_current_rulings: true })
 
-  if @rulings.is_empty() { return self }
-  records = Set.of(@visits.flat_map(one => one.found)).keys()
+  // So running this again changes nothing, and nor does it change a site that was started today.
+  claim if old @has_current_rulings { identical(result, old self) }
+
+  // Even on an older site, a ruling stays if its member and its group are both recorded.
+  claim every ruling in old @rulings {
+    if is_about(ruling, names_on(old @visits)) { result.rulings.has(ruling) }
+  }
+
+  if not @has_current_rulings and not @rulings.is_empty() {
+    @rulings = moved_on(@rulings, successors_in(@visits))
+  }
+
+  @has_current_rulings = true
+  self
+}
+
+spec fn is_about(ruling: Ruling, recorded: [Name]) -> Bool {
+  recorded.has(ruling.member) and recorded.has(Name { key: ruling.group, is_vague: true })
+}
+
+// The name that each record has now, by the name that it had when it was read whole.
+fn successors_in(visits: [Visit]) -> Map<Name, Name> {
+  claim every name in names_on(visits) { not result.has(name) }
+
+  records = Set.of(visits.flat_map(one => one.found)).keys()
+  prove every one in visits {
+    every record in one.found {
+      visits.flat_map(other => other.found).has(record) and records.has(record)
+    }
+  }
+
   listed = Set.of(records.filter_map(record => Name.read(record)))
+  prove every name in names_on(visits) { listed.has(name) }
   var successors = Map<Name, Name>()
   for record in records {
+    invariant every whole, _ in successors { not listed.has(whole) }
+
     whole = names.read_whole(record) else continue
     if not listed.has(whole) { successors[whole] = Name.read(record) else continue }
   }
 
+  successors
+}
+
+fn moved_on(rulings: [Ruling], successors: Map<Name, Name>) -> List<Ruling> {
+  claim every ruling in rulings {
+    successors.has(ruling.member)
+      or successors.has(Name { key: ruling.group, is_vague: true })
+      or result.has(ruling)
+  }
+
   var moved = List<Ruling>(), kept = List<Ruling>()
-  for ruling in @rulings {
+  for done, ruling in rulings {
+    invariant every earlier in rulings[..done] {
+      successors.has(earlier.member)
+        or successors.has(Name { key: earlier.group, is_vague: true })
+        or kept.has(earlier)
+    }
+
     group = successors.get(Name { key: ruling.group, is_vague: true })
 
     // Such a group began with no members, so taking one out only undid putting it in.
@@ -255,5 +312,5 @@ pub fn Survey.with_current_rulings(take self) -> Survey {
     if current == ruling { kept.push(current) } else { moved.push(current) }
   }
 
-  Survey { ..self, rulings: moved + kept }
+  moved + kept
 }
