@@ -13,9 +13,27 @@ pub Ruling is Json
 
 // Whether a name is in a group itself, and not just by way of a smaller group.
 pub fn is_direct_member(name: Name, group: Str, rulings: [Ruling]) -> Bool {
+  // Her latest word on a name stands, and its spelling only decides if she has said nothing.
+  claim if name == vague(group) { not result }
+  claim if name != vague(group) {
+    every i, said in rulings {
+      if is_on(said, name, group) and not rulings[i + 1..].any(later => is_on(later, name, group)) {
+        result == said.is_member
+      }
+    }
+  }
+
+  claim if name != vague(group) and not rulings.any(said => is_on(said, name, group)) {
+    result == spelling.suggests(name.key, group)
+  }
+
   if name.is_vague and name.key == group { return false }
   ruling = rulings.last_where(ruling => ruling.member == name and ruling.group == group)
   ruling?.is_member else spelling.suggests(name.key, group)
+}
+
+spec fn is_on(ruling: Ruling, name: Name, group: Str) -> Bool {
+  ruling.member == name and ruling.group == group
 }
 
 // A taxon has just the groups that it stops from counting.

@@ -1,0 +1,149 @@
+// Runs generated changes on a survey and on a plain model of one, and compares what they count.
+import ./analysis { Analysis, Coverage }
+import ./backup
+import ./helpers { name, ruling, survey_of, visit_to }
+import ./survey { Survey }
+import ./tally { Counts }
+import ./visit { Visit }
+
+// Each name's own group is written out by hand. The pipistrelle is only a bat by way of its group.
+table Beast       | written: Str           | is_vague: Bool | group: Str {
+  wren            | "Wren"                 | false          | ""
+  low_call        | "Pipistrelle (45 kHz)" | false          | "Pipistrelle sp."
+  any_pipistrelle | "Pipistrelle sp."      | true           | "Bat sp."
+  any_bat         | "Bat sp."              | true           | ""
+  any_mammal      | "Mammal sp."           | true           | ""
+}
+
+table Place | written: Str {
+  wood      | "Wood"
+  pond      | "Pond"
+}
+
+type Slot = first | second | third
+type Finds = List<Beast> where it.size <= 4
+data Outing { slot: Slot, place: Place, is_long: Bool, finds: Finds }
+
+type Change =
+  | save(Outing)
+  | delete(Slot)
+  | respell(from: Beast, to: Beast)
+  | rule(member: Beast, group: Beast, is_member: Bool)
+  | restore
+
+// There are always some visits to begin with, so that the changes have something to act on.
+data History { start: [Outing; 3], changes: Changes }
+type Changes = List<Change> where it.size <= 8
+
+data Model { outings: List<Outing> = [], rulings: List<(Beast, Beast, Bool)> = [] }
+
+fn Outing.minutes(self) -> Int {
+  if @is_long { 90 } else { 20 }
+}
+
+fn Outing.records(self) -> Text { @finds.map(beast => Text(beast.written)).join(",") }
+
+fn Outing.logged(self) -> Visit {
+  Visit {
+    ..visit_to(@place.written, "2026-05-1{Int(@slot)}", @records(), minutes: @minutes()),
+    id: @slot.name,
+  }
+}
+
+fn change_site(edit site: Survey, change: Change) {
+  match change {
+    :save(outing) => site.save_visit(outing.logged())
+    :delete(slot) => site.remove_visit(slot.name)
+    :respell(from, to) => site.rename_species(name(from.written), to.written)
+    :rule(member, group, is_member) => if group.is_vague {
+      site.rule(ruling(member.written, group.written, is_member: is_member))
+    }
+    :restore => site = backup.restore(backup.write(site)) else panic("a backup can be restored")
+  }
+
+  // The page does this after every change.
+  site = site.with_current_rulings()
+}
+
+fn Model.change(edit self, change: Change) {
+  match change {
+    :save(outing) => {
+      @outings.retain(other => other.slot != outing.slot)
+      @outings.push(outing)
+    }
+    :delete(slot) => @outings.retain(other => other.slot != slot)
+    :respell(from, to) => {
+      for edit outing in @outings {
+        outing.finds = outing.finds.map(it => if it == from { to } else { it })
+      }
+
+      @rulings = @rulings.map(((member, group, is_member)) => {
+        (
+          if member == from { to } else { member },
+          if group == from and to.is_vague { to } else { group },
+          is_member,
+        )
+      })
+    }
+    :rule(member, group, is_member) => if group.is_vague {
+      @rulings.push((member, group, is_member))
+    }
+    :restore => {}
+  }
+}
+
+fn Model.is_inside(self, beast: Beast, group: Beast, links: Int = 3) -> Bool {
+  if not group.is_vague or not @outings.any(outing => outing.finds.has(group)) { return false }
+  @is_directly_in(beast, group)
+    or (links > 0
+      and Beast.all.any(
+        it => @is_directly_in(it, group) and @is_inside(beast, it, links: links - 1)
+      ))
+}
+
+fn Model.is_directly_in(self, beast: Beast, group: Beast) -> Bool {
+  @rulings.last_where(said => said.0 == beast and said.1 == group)?.2
+    else (beast.group == group.written)
+}
+
+// Of groups that are inside each other, the last in the alphabet is the one that counts.
+fn Model.covers(self, member: Beast, group: Beast) -> Bool {
+  @is_inside(member, group) and (not @is_inside(group, member) or member.written > group.written)
+}
+
+fn Model.counts(self, outings: [Outing]) -> Counts {
+  listed = Beast.all.filter(beast => outings.any(outing => outing.finds.has(beast)))
+  times = listed
+    .filter(beast => not listed.any(member => @covers(member, beast)))
+    .map(beast => outings.count(outing => outing.finds.has(beast)))
+  Counts {
+    visits: outings.size,
+    seen: times.size,
+    once: times.count(n => n == 1),
+    twice: times.count(n => n == 2),
+  }
+}
+
+fn expect_same_figures(shown: Coverage, model: Model) {
+  outings = model.outings
+    .filter(outing => shown.habitat is none or shown.habitat == outing.place.written)
+    .sorted_by(outing => Int(outing.slot))
+  expect shown.progress.tally.counts() == model.counts(outings)
+  expect shown.progress.tally.minutes == outings.sum(outing => outing.minutes())
+  expect shown.progress.steps.map(step => step.seen)
+    == List.filled_by(outings.size, i => model.counts(outings[..i + 1]).seen)
+}
+
+fn History.steps(self) -> List<Change> {
+  @start.map(outing => Change.save(outing)).list() + @changes
+}
+
+test "after any changes, each habitat's figures are those of a plain model" (history: History) {
+  var site = survey_of([]), model = Model {}
+  for change in history.steps() {
+    change_site(edit site, change)
+    model.change(change)
+    results = Analysis.of(site)
+    for shown in results.habitats + [results.site] { expect_same_figures(shown, model) }
+  }
+}
