@@ -58,6 +58,31 @@ pub proof fn same_items_same_size<T: Exact>(first: [T], second: [T]) {
   pigeonhole(second, item => item, first)
 }
 
+pub proof fn same_names_same_species(
+  here: [Name],
+  listed: [Name],
+  other_here: [Name],
+  other_listed: [Name],
+  rulings: [Ruling],
+) {
+  require every name: Name { here.has(name) == other_here.has(name) }
+  require every name: Name {
+    if name.is_vague { listed.has(name) == other_listed.has(name) }
+  }
+
+  claim species_in(here, listed, rulings).size == species_in(other_here, other_listed, rulings).size
+
+  membership.same_names_cover_alike(listed, other_listed, rulings)
+  prove every name: Name {
+    is_species(name, here, listed, rulings) == is_species(name, other_here, other_listed, rulings)
+  }
+
+  same_items_same_size(
+    species_in(here, listed, rulings),
+    species_in(other_here, other_listed, rulings),
+  )
+}
+
 // The count never rises if each name that's added here is vague, and has a member that was here
 // already. The rest of the site may gain any names at all.
 pub proof fn covered_names_add_no_species(

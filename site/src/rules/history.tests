@@ -2,6 +2,7 @@
 import ./analysis { Analysis, Coverage }
 import ./backup
 import ./helpers { name, ruling, survey_of, visit_to }
+import ./preview { Preview }
 import ./survey { Survey }
 import ./tally { Counts }
 import ./visit { Visit }
@@ -145,5 +146,28 @@ test "after any changes, each habitat's figures are those of a plain model" (his
     model.change(change)
     results = Analysis.of(site)
     for shown in results.habitats + [results.site] { expect_same_figures(shown, model) }
+  }
+}
+
+test "the form's gain is what the visit adds to its habitat's count" (
+  history: History,
+  next: Outing,
+) {
+  var site = survey_of([]), model = Model {}
+  for change in history.steps() {
+    change_site(edit site, change)
+    model.change(change)
+  }
+
+  logged = next.logged()
+  promised = Preview.of(Analysis.of(site), site, logged.id, next.place.name, logged.found)
+  model.change(:delete(next.slot))
+  without = model.counts(model.outings.filter(outing => outing.place == next.place)).seen
+  model.change(:save(next))
+  here = model.outings.filter(outing => outing.place == next.place)
+  expect promised.gained == model.counts(here).seen - without
+  for beast in next.finds {
+    is_covered = here.any(outing => outing.finds.any(member => model.covers(member, beast)))
+    expect (promised.standings[beast.written] is :covered(_)) == is_covered
   }
 }

@@ -194,7 +194,10 @@ pub proof fn more_names_keep_members(
   longer: [Name],
   rulings: [Ruling],
 ) {
-  require every other in listed { longer.has(other) }
+  require every other in listed {
+    if other.is_vague { longer.has(other) }
+  }
+
   claim every group: Name {
     if is_inside(name, group, listed, rulings) { is_inside(name, group, longer, rulings) }
   }
@@ -203,9 +206,12 @@ pub proof fn more_names_keep_members(
   nothing_more_is_above(name, listed, rulings, group => is_inside(name, group, longer, rulings))
 }
 
-// Neither the order of the site's names nor any repeats make a difference.
+// Of the site's names only the vague ones make a difference, and not their order or any repeats.
 pub proof fn same_names_cover_alike(listed: [Name], others: [Name], rulings: [Ruling]) {
-  require every name: Name { listed.has(name) == others.has(name) }
+  require every name: Name {
+    if name.is_vague { listed.has(name) == others.has(name) }
+  }
+
   claim every member: Name {
     every group: Name {
       covers(member, group, listed, rulings) == covers(member, group, others, rulings)

@@ -1,8 +1,13 @@
 // Tells what each name on a visit would do to its habitat's count, before the visit is saved.
 import ./analysis { Analysis }
-import ./groups { Ruling, Taxon }
+import ./counting { names_in, names_on, species_in }
+import ./fidelity
+import ./groups { Ruling, Taxon, is_classified }
 import ./names { Name }
+import ./samples { Catalog }
+import ./survey { Survey }
 import ./tally
+import ./visit { Visit }
 
 // `covered` is a vague identification whose group has a member listed in the habitat.
 pub type Standing = known | new_to_habitat | new_to_site | covered(by: Text)
@@ -12,47 +17,217 @@ pub data Preview { standings: Map<Text, Standing>, gained: Int }
 // A visit that's being edited has an `id` that's already in use, and its old records are left out.
 pub fn Preview.of(
   results: Analysis,
-  rulings: [Ruling],
+  site: Survey,
   id: Str,
   habitat: Str,
   found: [Text],
 ) -> Preview {
-  var labels = copy results.catalog.labels
-  readings = found.filter_map(written => Name.read(written).map(name => (written, name)))
-  for (written, name) in readings {
-    if not labels.has(name) { labels[name] = names.cut_remark(written).0 }
+  // promises.stet shows that this is the difference that saving the visit makes.
+  claim if results.catalog.is_of(site) {
+    result.gained == gain_of(visit.distinct_names(found), site, id, site.habitat_named(habitat))
   }
 
-  taxa = groups.classify(labels.keys(), rulings)
+  records = visit.distinct_names(found)
+  new = Set.of(records.filter_map(record => Name.read(record)))
+  elsewhere = recorded(site, results.catalog, id, none)
+  in_habitat = recorded(site, results.catalog, id, site.habitat_named(habitat))
+  change = Change.of(in_habitat, elsewhere, new, site.rulings)
+  proof if results.catalog.is_of(site) {
+    own = names_on(other_visits(site, id, site.habitat_named(habitat)))
+    all = names_on(other_visits(site, id, none))
+    more = names_in(records)
+    unfold gain_of(records, site, id, site.habitat_named(habitat))
+    prove every name: Name { new.has(name) == more.has(name) }
+    keys_are_members(in_habitat)
+    keys_are_members(elsewhere)
+    keys_are_members(new)
+    prove every name: Name { in_habitat.has(name) == own.has(name) }
+    prove every name: Name { elsewhere.has(name) == all.has(name) }
+    counting.same_names_same_species(in_habitat.keys(), elsewhere.keys(), own, all, site.rulings)
+    counting.same_names_same_species(
+      in_habitat.keys() + new.keys(),
+      elsewhere.keys() + new.keys(),
+      own + more,
+      all + more,
+      site.rulings,
+    )
+  }
 
-  // A vague name isn't new to the site if a member of its group is in some other habitat.
-  elsewhere = recorded(results, id, none).keys()
-  filled = elsewhere.flat_map(name => taxa[name].groups).map(key => Name { key, is_vague: true })
-  on_site = Set.of(elsewhere + filled)
-
-  in_habitat = recorded(results, id, habitat)
-  before = in_habitat.map(name => taxa[name])
-  after = in_habitat.union(Set.of(readings.map(pair => pair.1))).map(name => taxa[name])
-
-  standings = Map.of(readings, ((written, name)) => {
-    member: read Taxon? = after.first_where(other => name.is_vague and other.groups.has(name.key))
-    (written, standing_of(name, member.map(it => labels[it.name]), in_habitat, on_site))
-  })
-
-  Preview { standings, gained: tally.species_among(after).size - tally.species_among(before).size }
+  labels = labels_with(records, results.catalog)
+  Preview {
+    standings: standings_of(found, labels, in_habitat, elsewhere, change),
+    gained: change.gained,
+  }
 }
 
-// The names on every visit but one, in a habitat or else on the whole site.
-fn recorded(results: Analysis, left_out: Str, habitat: Str?) -> Set<Name> {
+proof fn keys_are_members(listed: Set<Name>) {
+  claim every name: Name { listed.keys().has(name) == listed.has(name) }
+}
+
+// What these records add to the species on a habitat's other visits.
+pub spec fn gain_of(records: [Text], site: Survey, id: Str, habitat: Text) -> Int {
+  opaque
+  here = names_on(other_visits(site, id, habitat))
+  listed = names_on(other_visits(site, id, none))
+  added = names_in(records)
+  species_in(here + added, listed + added, site.rulings).size
+    - species_in(here, listed, site.rulings).size
+}
+
+// Every visit but one, in a habitat or else on the whole site.
+pub spec fn other_visits(site: Survey, left_out: Str, habitat: Text?) -> [Visit] {
+  site.visits.filter(one => one.id != left_out and (habitat is none or habitat == one.habitat))
+}
+
+fn recorded(site: Survey, catalog: Catalog, left_out: Str, habitat: Text?) -> Set<Name> {
+  claim if catalog.is_of(site) {
+    every name: Name {
+      result.has(name) == names_on(other_visits(site, left_out, habitat)).has(name)
+    }
+  }
+
+  claim every name: Name {
+    result.has(name) == site.visits.any(
+      one => one.id != left_out
+        and (habitat is none or habitat == one.habitat)
+        and one.found.any(record => catalog.readings.get(record) == name)
+    )
+  }
+
   var listed = Set<Name>()
-  for step in results.site.progress.steps {
-    logged = step.sample.visit
-    if logged.id == left_out { continue }
-    if habitat is some(wanted) and not names.are_alike(logged.habitat, wanted) { continue }
-    for taxon in step.sample.found { listed.add(taxon.name) }
+  for done, logged in site.visits {
+    invariant every name: Name {
+      listed.has(name) == site.visits[..done].any(
+        one => one.id != left_out
+          and (habitat is none or habitat == one.habitat)
+          and one.found.any(record => catalog.readings.get(record) == name)
+      )
+    }
+
+    if logged.id == left_out or (habitat is not none and habitat != logged.habitat) { continue }
+    add_names(edit listed, logged.found, catalog)
   }
 
   listed
+}
+
+fn add_names(edit listed: Set<Name>, records: [Text], catalog: Catalog) {
+  claim every name: Name {
+    listed.has(name)
+      == ((old listed).has(name) or records.any(record => catalog.readings.get(record) == name))
+  }
+
+  for record in records {
+    if catalog.readings.get(record) is some(name) { listed.add(name) }
+  }
+}
+
+// How things will stand once the new names are saved. `after` has the habitat's taxa.
+data Change { taxa: Map<Name, Taxon>, after: List<Taxon>, gained: Int }
+
+fn Change.of(
+  in_habitat: Set<Name>,
+  elsewhere: Set<Name>,
+  new: Set<Name>,
+  rulings: [Ruling],
+) -> Change {
+  proved require every name in in_habitat { elsewhere.has(name) }
+  claim result.gained
+    == species_in(in_habitat.keys() + new.keys(), elsewhere.keys() + new.keys(), rulings).size
+      - species_in(in_habitat.keys(), elsewhere.keys(), rulings).size
+
+  listed = elsewhere.union(new).keys()
+  here = in_habitat.union(new).keys()
+  proof {
+    keys_are_members(in_habitat)
+    keys_are_members(elsewhere)
+    keys_are_members(new)
+  }
+
+  proof {
+    keys_are_members(elsewhere.union(new))
+    keys_are_members(in_habitat.union(new))
+  }
+
+  prove every name: Name { listed.has(name) == (elsewhere.has(name) or new.has(name)) }
+  prove every name: Name { here.has(name) == (in_habitat.has(name) or new.has(name)) }
+  prove every name in here { listed.has(name) }
+  taxa = groups.classify(listed, rulings)
+  proof counting.same_names_same_species(
+    here,
+    listed,
+    in_habitat.keys() + new.keys(),
+    elsewhere.keys() + new.keys(),
+    rulings,
+  )
+
+  // A group that's new to the site may link names that were apart, so they're placed without it.
+  before = if new.any(name => name.is_vague and not elsewhere.has(name)) {
+    count_species(
+      in_habitat.keys(),
+      groups.classify(elsewhere.keys(), rulings),
+      elsewhere.keys(),
+      rulings,
+    )
+  } else {
+    proof counting.same_names_same_species(
+      in_habitat.keys(),
+      listed,
+      in_habitat.keys(),
+      elsewhere.keys(),
+      rulings,
+    )
+    count_species(in_habitat.keys(), taxa, listed, rulings)
+  }
+
+  gained = count_species(here, taxa, listed, rulings) - before
+  Change { after: here.map(name => taxa[name]), taxa, gained }
+}
+
+// `listed` and `rulings` are what `taxa` was made from, and only the proof reads them.
+fn count_species(here: [Name], taxa: Map<Name, Taxon>, listed: [Name], rulings: [Ruling]) -> Int {
+  proved require is_classified(taxa, listed, rulings) and here.all_distinct(name => name)
+  proved require every name in here { listed.has(name) }
+  claim result == species_in(here, listed, rulings).size
+
+  found = here.map(name => taxa[name])
+  prove every i, taxon in found { taxon.name == here[i] and taxa.get(taxon.name) == taxon }
+  prove found.all_distinct(taxon => taxon)
+  prove groups.are_taxa_for(found, here, taxa)
+  species = tally.species_among(found)
+  proof fidelity.taxa_count_as_names_do(species, found, here, taxa, listed, rulings)
+  species.size
+}
+
+fn labels_with(records: [Text], catalog: Catalog) -> Map<Name, Text> {
+  var labels = copy catalog.labels
+  for record in records {
+    name = Name.read(record) else continue
+    if not labels.has(name) { labels[name] = names.cut_remark(record).0 }
+  }
+
+  labels
+}
+
+fn standings_of(
+  found: [Text],
+  labels: Map<Name, Text>,
+  in_habitat: Set<Name>,
+  elsewhere: Set<Name>,
+  change: Change,
+) -> Map<Text, Standing> {
+  // A vague name isn't new to the site if a member of its group is in some other habitat.
+  filled = elsewhere.keys()
+    .flat_map(name => change.taxa[name].groups)
+    .map(key => Name { key, is_vague: true })
+  on_site = Set.of(elsewhere.keys() + filled)
+
+  readings = found.filter_map(written => Name.read(written).map(name => (written, name)))
+  Map.of(readings, ((written, name)) => {
+    member: read Taxon? =
+      change.after.first_where(other => name.is_vague and other.groups.has(name.key))
+    (written, standing_of(name, member.map(it => labels[it.name]), in_habitat, on_site))
+  })
 }
 
 fn standing_of(name: Name, member: Text?, in_habitat: Set<Name>, on_site: Set<Name>) -> Standing {

@@ -1,5 +1,6 @@
 import ./helpers { survey_of, visit_to }
 import ./survey { Survey }
+import ./visit { Visit }
 
 fn site() -> Survey {
   survey_of([
@@ -10,14 +11,14 @@ fn site() -> Survey {
 
 test "each name is known, new here, new to the site, or covered" {
   found: List<Text> = ["wren", "Coot", "Jay", "Tit sp.", "Gull sp.", "Reed warbler"]
-  seen = Preview.of(Analysis.of(site()), [], "new", "wood", found)
+  seen = Preview.of(Analysis.of(site()), site(), "new", "wood", found)
   expect seen.standings.values()
     == [:known, :new_to_habitat, :new_to_site, :covered("Great tit"), :new_to_habitat, :new_to_site]
   expect seen.gained == 3  // The reed warbler only takes the place of "Warbler sp.".
 }
 
 test "a visit that's being edited isn't compared with itself" {
-  seen = Preview.of(Analysis.of(site()), [], "Wood 2026-04-01", "Wood", ["Wren"])
+  seen = Preview.of(Analysis.of(site()), site(), "Wood 2026-04-01", "Wood", ["Wren"])
   expect seen.standings.values() == [:new_to_site] and seen.gained == 1
 }
 
@@ -26,7 +27,27 @@ type Find = wren | coot | tit_sp | blue_tit | warbler_sp | reed_warbler | gull_s
 test "the preview's gain is what saving the visit then adds" (finds: List<Find>) {
   var changed = site()
   logged = visit_to("Wood", "2026-05-01", finds.map(it => it.name.replace("_", " ")).join(","))
-  promised = Preview.of(Analysis.of(changed), [], logged.id, "Wood", logged.found).gained
+  promised = Preview.of(Analysis.of(changed), changed, logged.id, "Wood", logged.found).gained
   changed.save_visit(logged)
   expect Analysis.of(changed).habitats[0].progress.gained_in_last(1) == promised
+}
+
+fn pipistrelle_and_bat() -> Visit {
+  visit_to("Wood", "2026-04-01", "Pipistrelle (45 kHz),Bat sp.")
+}
+
+test "a vague name that links a species to a wider group offsets another find" {
+  var wood = survey_of([pipistrelle_and_bat()])
+  logged = visit_to("Wood", "2026-05-01", "Pipistrelle sp., Wren")
+  expect Preview.of(Analysis.of(wood), wood, logged.id, "Wood", logged.found).gained == 0
+  expect Analysis.of(wood).site.progress.seen() == 2
+  wood.save_visit(logged)
+  expect Analysis.of(wood).site.progress.seen() == 2
+}
+
+test "a vague name that's being edited out no longer links a species to a wider group" {
+  edited = pipistrelle_and_bat()
+  wood = survey_of([Visit { ..edited, found: edited.found + ["Pipistrelle sp."] }])
+  seen = Preview.of(Analysis.of(wood), wood, edited.id, "Wood", edited.found)
+  expect seen.gained == 2 and seen.vague_that_count() == ["Bat sp."]
 }

@@ -1,11 +1,13 @@
 // The README's rules about species, from what's written in the log to the figures on the page.
 // Analysis.of claims that each of its coverages `is_of` the site, so these hold for all of them.
-import ./analysis { Coverage }
-import ./counting { names_on }
+import ./analysis { Analysis, Coverage }
+import ./counting { names_in, names_on }
 import ./fidelity { has_species_of, species_on, visits_to }
 import ./membership { is_inside }
 import ./names { Name }
-import ./survey { Survey }
+import ./preview { Preview, other_visits }
+import ./survey { Survey, are_saved }
+import ./visit { Visit }
 
 // Whether the name is written on a visit to this habitat, or to any if that's none.
 pub spec fn is_recorded(name: Name, habitat: Text?, site: Survey) -> Bool {
@@ -126,6 +128,106 @@ pub proof fn any_record_is_a_find(shown: Coverage, habitat: Text?, site: Survey,
     names_on(site.visits),
     site.rulings,
   )
+}
+
+// The form says that a visit adds just the difference between its habitat's count once it's
+// `saved`, and the count `without` it. Those two sites are as save_visit and remove_visit claim to
+// leave them.
+pub proof fn form_foretells_the_count(
+  results: Analysis,
+  site: Survey,
+  given: Visit,
+  saved: Survey,
+  without: Survey,
+  shown: Coverage,
+) {
+  spec habitat = site.habitat_named(given.habitat)
+
+  require results.catalog.is_of(site), site.visits.all_distinct(one => one.id)
+  require are_saved(saved.visits, site.visits, site.as_kept(given)), saved.rulings == site.rulings
+  require without.visits == site.visits.filter(one => one.id != given.id),
+    without.rulings == site.rulings
+  require shown.is_of(habitat, saved)
+
+  claim if Preview.of(results, site, given.id, given.habitat, given.found) returns said {
+    shown.progress.seen() == species_on(visits_to(habitat, without), without).size + said.gained
+  }
+
+  gain_is_the_difference(site, site.as_kept(given), saved, without, shown)
+}
+
+proof fn gain_is_the_difference(
+  site: Survey,
+  kept: Visit,
+  saved: Survey,
+  without: Survey,
+  shown: Coverage,
+) {
+  require site.visits.all_distinct(one => one.id), shown.is_of(kept.habitat, saved)
+  require are_saved(saved.visits, site.visits, kept), saved.rulings == site.rulings
+  require without.visits == site.visits.filter(one => one.id != kept.id),
+    without.rulings == site.rulings
+  claim shown.progress.seen()
+    == species_on(visits_to(kept.habitat, without), without).size
+      + preview.gain_of(kept.found, site, kept.id, kept.habitat)
+
+  added = names_in(kept.found)
+  here = names_on(other_visits(site, kept.id, kept.habitat))
+  listed = names_on(other_visits(site, kept.id, none))
+  unfold preview.gain_of(kept.found, site, kept.id, kept.habitat)
+  shown_is_the_log(shown, kept.habitat, saved)
+  saving_adds_its_names(site, kept, saved, kept.habitat)
+  saving_adds_its_names(site, kept, saved, none)
+  counting.same_names_same_species(
+    names_on(visits_to(kept.habitat, saved)),
+    names_on(saved.visits),
+    here + added,
+    listed + added,
+    site.rulings,
+  )
+  prove shown.progress.seen()
+    == counting.species_in(here + added, listed + added, site.rulings).size
+  deleting_leaves_the_others(site, kept.id, without, kept.habitat)
+  counting.same_names_same_species(
+    names_on(visits_to(kept.habitat, without)),
+    names_on(without.visits),
+    here,
+    listed,
+    site.rulings,
+  )
+  prove species_on(visits_to(kept.habitat, without), without).size
+    == counting.species_in(here, listed, site.rulings).size
+}
+
+proof fn saving_adds_its_names(site: Survey, kept: Visit, saved: Survey, habitat: Text?) {
+  require site.visits.all_distinct(one => one.id), are_saved(saved.visits, site.visits, kept)
+  require habitat is none or habitat == kept.habitat
+  claim every name: Name {
+    is_recorded(name, habitat, saved)
+      == (names_on(other_visits(site, kept.id, habitat)).has(name)
+        or names_in(kept.found).has(name))
+  }
+
+  prove saved.visits.has(kept)
+  prove every one in saved.visits { one == kept or (site.visits.has(one) and one.id != kept.id) }
+  prove every one in site.visits { one.id == kept.id or saved.visits.has(one) }
+  prove every name: Name {
+    is_recorded(name, habitat, saved)
+      == (names_on(other_visits(site, kept.id, habitat)).has(name)
+        or names_in(kept.found).has(name))
+  } by {
+    unfold is_recorded(name, habitat, saved)
+  }
+}
+
+proof fn deleting_leaves_the_others(site: Survey, id: Text, without: Survey, habitat: Text?) {
+  require without.visits == site.visits.filter(one => one.id != id)
+  claim every name: Name {
+    names_on(visits_to(habitat, without)).has(name)
+      == names_on(other_visits(site, id, habitat)).has(name)
+  }
+
+  claim without.visits == other_visits(site, id, none)
 }
 
 proof fn shown_is_the_log(shown: Coverage, habitat: Text?, site: Survey) {

@@ -89,9 +89,10 @@ test "remarks change no curve, estimate, species list or report" (visits: Visits
 }
 
 test "a remark changes nothing that the form says of a name" (visits: Visits, next: Record) {
-  results = Analysis.of(site_of(visits, record => record.remarked()))
-  plain = Preview.of(results, [], "next", "Pond", [next.plain()])
-  remarked = Preview.of(results, [], "next", "Pond", [next.remarked()])
+  site = site_of(visits, record => record.remarked())
+  results = Analysis.of(site)
+  plain = Preview.of(results, site, "next", "Pond", [next.plain()])
+  remarked = Preview.of(results, site, "next", "Pond", [next.remarked()])
   expect remarked.gained == plain.gained and remarked.standings.values() == plain.standings.values()
   expect remarked.vague_that_count().size == plain.vague_that_count().size
 }

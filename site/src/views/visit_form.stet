@@ -15,8 +15,7 @@ import ./species_field { SpeciesField }
 pub view VisitForm(title: Str, initial: Draft, on.close) {
   var entry = initial
   var problem: Problem? = none
-  live effect =
-    Preview.of(sites.results, sites.open.rulings, @entry.id, @entry.habitat, @entry.found)
+  live effect = Preview.of(sites.results, sites.open, @entry.id, @entry.habitat, @entry.found)
 
   fn save() {
     finished = @entry.finish(today.date) catch refusal {
