@@ -31,33 +31,62 @@ pub fn Preview.of(
   new = Set.of(records.filter_map(record => Name.read(record)))
   elsewhere = recorded(site, results.catalog, id, none)
   in_habitat = recorded(site, results.catalog, id, site.habitat_named(habitat))
-  change = Change.of(in_habitat, elsewhere, new, site.rulings)
   proof if results.catalog.is_of(site) {
-    own = names_on(other_visits(site, id, site.habitat_named(habitat)))
-    all = names_on(other_visits(site, id, none))
-    more = names_in(records)
-    unfold gain_of(records, site, id, site.habitat_named(habitat))
-    prove every name: Name { new.has(name) == more.has(name) }
-    keys_are_members(in_habitat)
-    keys_are_members(elsewhere)
-    keys_are_members(new)
-    prove every name: Name { in_habitat.has(name) == own.has(name) }
-    prove every name: Name { elsewhere.has(name) == all.has(name) }
-    counting.same_names_same_species(in_habitat.keys(), elsewhere.keys(), own, all, site.rulings)
-    counting.same_names_same_species(
-      in_habitat.keys() + new.keys(),
-      elsewhere.keys() + new.keys(),
-      own + more,
-      all + more,
-      site.rulings,
-    )
+    prove every name: Name { new.has(name) == names_in(records).has(name) }
+    sets_give_gain(in_habitat, elsewhere, new, records, site, id, site.habitat_named(habitat))
+    prove every name in elsewhere { names_on(site.visits).has(name) }
   }
 
-  labels = labels_with(records, results.catalog)
+  after = Saved.of(in_habitat, elsewhere, new, site.rulings)
   Preview {
-    standings: standings_of(found, labels, in_habitat, elsewhere, change),
-    gained: change.gained,
+    standings: standings_of(
+      found,
+      labels_with(records, results.catalog),
+      in_habitat,
+      elsewhere,
+      after,
+    ),
+    gained: after.seen - seen_without(in_habitat, elsewhere, site, results.catalog),
   }
+}
+
+proof fn sets_give_gain(
+  in_habitat: Set<Name>,
+  elsewhere: Set<Name>,
+  new: Set<Name>,
+  records: [Text],
+  site: Survey,
+  id: Str,
+  habitat: Text,
+) {
+  require every name: Name {
+    in_habitat.has(name) == names_on(other_visits(site, id, habitat)).has(name)
+  }
+
+  require every name: Name {
+    elsewhere.has(name) == names_on(other_visits(site, id, none)).has(name)
+  }
+
+  require every name: Name { new.has(name) == names_in(records).has(name) }
+  claim gain_of(records, site, id, habitat)
+    == species_in(in_habitat.keys() + new.keys(), elsewhere.keys() + new.keys(), site.rulings).size
+      - species_in(in_habitat.keys(), elsewhere.keys(), site.rulings).size
+
+  here = names_on(other_visits(site, id, habitat))
+  listed = names_on(other_visits(site, id, none))
+  added = names_in(records)
+  unfold gain_of(records, site, id, habitat)
+  keys_are_members(in_habitat)
+  keys_are_members(elsewhere)
+  keys_are_members(new)
+  counting.same_names_same_species(in_habitat.keys(), elsewhere.keys(), here, listed, site.rulings)
+  counting.same_names_same_species(
+    in_habitat.keys() + new.keys(),
+    elsewhere.keys() + new.keys(),
+    here + added,
+    listed + added,
+    site.rulings,
+  )
 }
 
 proof fn keys_are_members(listed: Set<Name>) {
@@ -122,19 +151,18 @@ fn add_names(edit listed: Set<Name>, records: [Text], catalog: Catalog) {
   }
 }
 
-// How things will stand once the new names are saved. `after` has the habitat's taxa.
-data Change { taxa: Map<Name, Taxon>, after: List<Taxon>, gained: Int }
+// How things will stand once the new names are saved. `here` and `seen` are for the habitat.
+data Saved { taxa: Map<Name, Taxon>, here: List<Taxon>, seen: Int }
 
-fn Change.of(
+fn Saved.of(
   in_habitat: Set<Name>,
   elsewhere: Set<Name>,
   new: Set<Name>,
   rulings: [Ruling],
-) -> Change {
+) -> Saved {
   proved require every name in in_habitat { elsewhere.has(name) }
-  claim result.gained
+  claim result.seen
     == species_in(in_habitat.keys() + new.keys(), elsewhere.keys() + new.keys(), rulings).size
-      - species_in(in_habitat.keys(), elsewhere.keys(), rulings).size
 
   listed = elsewhere.union(new).keys()
   here = in_habitat.union(new).keys()
@@ -142,9 +170,6 @@ fn Change.of(
     keys_are_members(in_habitat)
     keys_are_members(elsewhere)
     keys_are_members(new)
-  }
-
-  proof {
     keys_are_members(elsewhere.union(new))
     keys_are_members(in_habitat.union(new))
   }
@@ -161,41 +186,65 @@ fn Change.of(
     rulings,
   )
 
-  // A group that's new to the site may link names that were apart, so they're placed without it.
-  before = if new.any(name => name.is_vague and not elsewhere.has(name)) {
-    count_species(
-      in_habitat.keys(),
-      groups.classify(elsewhere.keys(), rulings),
-      elsewhere.keys(),
-      rulings,
-    )
-  } else {
-    proof counting.same_names_same_species(
-      in_habitat.keys(),
-      listed,
-      in_habitat.keys(),
-      elsewhere.keys(),
-      rulings,
-    )
-    count_species(in_habitat.keys(), taxa, listed, rulings)
+  seen = count_species(here, taxa, proof_only(listed), rulings)
+  Saved { here: here.map(name => taxa[name]), taxa, seen }
+}
+
+// The habitat's count without the visit. A group that only this visit has may be linking other
+// names, and then they have to be placed again.
+fn seen_without(
+  in_habitat: Set<Name>,
+  elsewhere: Set<Name>,
+  site: Survey,
+  catalog: Catalog,
+) -> Int {
+  proved require every name in in_habitat { elsewhere.has(name) }
+  claim if catalog.is_of(site) and every name in elsewhere { names_on(site.visits).has(name) } {
+    result == species_in(in_habitat.keys(), elsewhere.keys(), site.rulings).size
   }
 
-  gained = count_species(here, taxa, listed, rulings) - before
-  Change { after: here.map(name => taxa[name]), taxa, gained }
+  (here, listed) = (in_habitat.keys(), elsewhere.keys())
+  proof {
+    keys_are_members(in_habitat)
+    keys_are_members(elsewhere)
+  }
+
+  if catalog.taxa.any((name, _) => name.is_vague and not elsewhere.has(name)) {
+    return count_species(
+      here,
+      groups.classify(listed, site.rulings),
+      proof_only(listed),
+      site.rulings,
+    )
+  }
+
+  proof if catalog.is_of(site) and every name in elsewhere { names_on(site.visits).has(name) } {
+    counting.same_names_same_species(here, names_on(site.visits), here, listed, site.rulings)
+  }
+
+  count_species(here, catalog.taxa, proof_only(names_on(site.visits)), site.rulings)
 }
 
 // `listed` and `rulings` are what `taxa` was made from, and only the proof reads them.
-fn count_species(here: [Name], taxa: Map<Name, Taxon>, listed: [Name], rulings: [Ruling]) -> Int {
-  proved require is_classified(taxa, listed, rulings) and here.all_distinct(name => name)
-  proved require every name in here { listed.has(name) }
-  claim result == species_in(here, listed, rulings).size
+fn count_species(
+  here: [Name],
+  taxa: Map<Name, Taxon>,
+  listed: ProofOnly<List<Name>>,
+  rulings: [Ruling],
+) -> Int {
+  proved require here.all_distinct(name => name)
+  claim if is_classified(taxa, listed, rulings) { result == species_in(here, listed, rulings).size }
 
   found = here.map(name => taxa[name])
-  prove every i, taxon in found { taxon.name == here[i] and taxa.get(taxon.name) == taxon }
-  prove found.all_distinct(taxon => taxon)
-  prove groups.are_taxa_for(found, here, taxa)
   species = tally.species_among(found)
-  proof fidelity.taxa_count_as_names_do(species, found, here, taxa, listed, rulings)
+  proof if is_classified(taxa, listed, rulings) {
+    prove every name in here { taxa.has(name) }
+    prove every i, taxon in found { taxon.name == here[i] and taxa.get(taxon.name) == taxon }
+    prove found.all_distinct(taxon => taxon)
+    prove groups.are_taxa_for(found, here, taxa)
+    fidelity.taxa_count_as_names_do(species, found, here, taxa, listed, rulings)
+  }
+
   species.size
 }
 
@@ -214,18 +263,18 @@ fn standings_of(
   labels: Map<Name, Text>,
   in_habitat: Set<Name>,
   elsewhere: Set<Name>,
-  change: Change,
+  after: Saved,
 ) -> Map<Text, Standing> {
   // A vague name isn't new to the site if a member of its group is in some other habitat.
   filled = elsewhere.keys()
-    .flat_map(name => change.taxa[name].groups)
+    .flat_map(name => after.taxa[name].groups)
     .map(key => Name { key, is_vague: true })
   on_site = Set.of(elsewhere.keys() + filled)
 
   readings = found.filter_map(written => Name.read(written).map(name => (written, name)))
   Map.of(readings, ((written, name)) => {
     member: read Taxon? =
-      change.after.first_where(other => name.is_vague and other.groups.has(name.key))
+      after.here.first_where(other => name.is_vague and other.groups.has(name.key))
     (written, standing_of(name, member.map(it => labels[it.name]), in_habitat, on_site))
   })
 }
