@@ -32,3 +32,10 @@ test "the nearest visit is found, if there is one" {
 
 expect ticks(1.0) == [0, 1] and ticks(13.5) == [0, 2, 4, 6, 8, 10, 12]
 expect ticks(108.0) == [0, 20, 40, 60, 80, 100]
+
+test "a longer survey is forecast for half as many visits again, and the ticks reach that far" {
+  plot = plot_of(List.filled_by(10, i => visit_to("Wood", "2026-04-1{i}", "Wren")), :visits)
+  expect plot.forecast.size == 1 + 5
+  expect plot.effort_ticks.map(tick => (tick.value, tick.at.round()))
+    == [(0, 0.0), (5, 33.0), (10, 67.0), (15, 100.0)]
+}

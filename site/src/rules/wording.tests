@@ -31,3 +31,24 @@ test "a shortfall says how much more is needed, or that nobody can tell" {
     .ends_with("take over 5 more visits.")
   expect said_of(year_in("Wood", ["A", "", "", "", ""])).ends_with("can't be trusted yet.")
 }
+
+fn site_of(logged: [Visit]) -> Coverage { Analysis.of(survey_of(logged)).site }
+
+test "the findings say whether any species are thought to have been missed" {
+  expect findings(site_of(year_in("Wood", ["Wren"; 5])))
+    == "5 visits recorded 1 species. The estimate is that none were missed."
+  expect findings(site_of(year_in("Wood", ["Wren, Jay", "", "", "", ""])))
+    == "5 visits recorded 2 species. The estimate is that about 1 more could be found."
+}
+
+test "unfinished habitats are only counted if there are some" {
+  finished = year_in("Wood", ["Wren"; 5]) + year_in("Pond", ["Coot"; 5])
+  expect unfinished(Analysis.of(survey_of(finished))) is none
+  expect unfinished(Analysis.of(survey_of(finished[1..]))) == "1 of the 2 habitats needs more work."
+}
+
+test "the case for an outing gives the time already spent in its season" {
+  wood = site_of(year_in("Wood", ["Wren"; 5]))
+  expect case_for(Suggestion { coverage: wood, season: :spring })
+    == "It's 100% complete, with 2 h in spring."
+}

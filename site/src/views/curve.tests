@@ -50,3 +50,46 @@ test "the band covers the likely range, as far as the top of the chart" {
   expect tab.attribute(css(".range"), "y") == "0%"
   expect (tab.attribute(css(".range"), "height") else "").starts_with("14.28")
 }
+
+test "the forecast carries on from the last visit, and halves what's left each time" {
+  expect open_wood().attribute(css(".chart .forecast"), "points")
+    == "50,42.86 66.67,35.71 83.33,32.14 100,30.36"
+}
+
+test "the axes and the chart's description give the scale" {
+  tab = open_wood()
+  expect tab.attribute(css(".chart"), "aria-label")
+    == "The count has reached 4 species after 3 visits."
+  expect tab.attribute(css(".effort-tick", text: "3"), "x") == "50%"
+  expect (tab.attribute(css(".species-tick", text: "2"), "y") else "").starts_with("71.42")
+  for (axis, caption) in [("By hours", "Hours in the field"), ("By visits", "Visits")] {
+    tab.click(axis)
+    expect tab.texts(css(".segmented [aria-pressed=true]")) == [axis]
+    expect tab.texts(css("figcaption strong")) == [caption]
+  }
+}
+
+test "the marked dot is that of the visit whose story is told" {
+  tab = open_wood()
+  for (step, number, x) in [
+    ("Earlier visit", 2, "33.33%"),
+    ("Earlier visit", 1, "16.67%"),
+    ("Later visit", 2, "33.33%"),
+    ("Later visit", 3, "50%"),
+  ] {
+    tab.click(step)
+    expect tab.texts(css(".story strong"))[0].starts_with("Visit {number} ")
+    expect tab.attribute(css(".visit.marked"), "cx") == x
+  }
+}
+
+test "another habitat's curve opens at its own latest visit" {
+  tab = open_site([
+    visit_to("Wood", "2026-04-01", "Wren"),
+    visit_to("Wood", "2026-05-01", "Wren"),
+  ])
+  tab.click("Earlier visit")
+  tab.click(css(".habitat strong", text: "Wood"))
+  expect tab.texts(css(".story p > *"))
+    == ["Visit 2 · May 1, 2026 · Wood · 1 species so far", "Nothing new turned up."]
+}

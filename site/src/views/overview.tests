@@ -2,7 +2,7 @@
 import test_tabs { css, open_tab }
 import ../rules/helpers { visit_to, year_in }
 import ../rules/survey { Plan }
-import ../steps { open_site }
+import ../steps { log_visit, open_site }
 
 with test_tabs
 
@@ -95,4 +95,73 @@ test "the advice and the grid follow the plan's seasons and hemisphere" {
   expect tab.texts(css(".why"))[0].starts_with("It's 75% complete, with no visit in autumn.")
   expect tab.texts(css(".season-grid td"))[1..5]
     == ["No visit", "Not planned", "No visit", "5 h 5 visits"]
+}
+
+test "the answer names the site, and gives its own target" {
+  tab = open_site(year_in("Wood", ["Wren"; 5]), plan: Plan { title: "Quarry", target: 80 })
+  expect tab.texts(css(".answer .eyebrow")) == ["Have we surveyed Quarry enough?"]
+  expect tab.texts(css(".figures .note")) == ["likely 1", "target 80%", "5 h"]
+  expect tab.texts(css(".reason"))
+    == ["The 80% target is met, and every planned season has been visited."]
+}
+
+test "a site with no visits is told to start anywhere, and one visit is enough to be summed up" {
+  tab = open_site([])
+  expect tab.texts(css(".next h2")) == ["Anywhere you like"]
+  expect tab.texts(css(".because")) == ["No visit has been logged yet."]
+  log_visit(tab, "Wood", "2026-04-01", "Wren")
+  expect tab.texts(css(".because"))
+    == ["1 visit recorded 1 species. It takes 5 visits to judge, and there has been 1."]
+}
+
+test "the card that's pressed is the one that's charted, and the whole site can be chosen again" {
+  tab = open_tab("/")
+  for title in ["Reedbed", "Whole site"] {
+    tab.click(css(".habitat strong", text: title))
+    expect tab.texts(css(".habitat[aria-pressed=true] strong")) == [title]
+    expect tab.is_visible("{title}: species found so far")
+  }
+
+  expect tab.count(css(".dots i")) == 95
+}
+
+test "only a habitat that has had enough gets the color of success" {
+  tab = open_tab("/")
+  expect tab.texts(css(".habitat .badge.success")) == ["Enough"]
+  expect tab.texts(css(".habitat .badge.warning")) == ["Season missing"]
+  expect tab.texts(css(".habitat .badge.danger")) == ["Still finding species"; 2]
+}
+
+test "a card's small chart is by visits, and has a line at the estimate" {
+  // Five of an estimated six are seen, so the chart is eight species high and six visits wide.
+  tab = open_site([
+    visit_to("Wood", "2026-04-01", "A, B, C, D", minutes: 10),
+    visit_to("Wood", "2026-04-02", "A, B"),
+    visit_to("Wood", "2026-04-03", "E"),
+  ])
+  expect tab.attribute(css(".habitat:first-child .count"), "points")
+    == "0,100 16.67,50 33.33,50 50,37.5"
+  expect tab.attribute(css(".habitat:first-child .spark > line"), "y1") == "25%"
+
+  // With so few visits, the last three are all of them.
+  expect tab.count(css(".pace")) == 0
+}
+
+test "three more outings are listed, and no tip for today if the first can be made now" {
+  tab = open_site(["A", "B", "C", "D", "E"].map(habitat => visit_to(habitat, "2026-07-01", "")))
+  expect tab.texts(css(".next h2")) == ["A in spring"]
+    and tab.texts(css(".next dt")) == ["After that"]
+  expect tab.texts(css(".next dd")) == ["B in spring", "C in spring", "D in spring"]
+}
+
+test "the grid counts each season's visits, and shades it by its time" {
+  tab = open_site([
+    visit_to("Wood", "2026-04-01", "", minutes: 90),
+    visit_to("Wood", "2026-07-01", "", minutes: 10),
+    visit_to("Wood", "2026-07-02", "", minutes: 20),
+  ])
+  expect tab.texts(css(".tile.spent")) == ["1 h 30 min 1 visit", "30 min 2 visits"]
+  for (cell, strength) in [(2, "0.55)"), (3, "0.25)")] {
+    expect (tab.attribute(css("td:nth-child({cell}) .spent"), "style") else "").contains(strength)
+  }
 }
