@@ -60,3 +60,40 @@ test "taking a group's only member away makes it count, unless that's canceled" 
     expect says(tab, summary)
   }
 }
+
+test "names that were seen once or twice are picked out" {
+  tab = open_list()
+  expect tab.texts(css(".times.once")) == ["1"; 5] and tab.texts(css(".times.twice")) == ["2"]
+}
+
+test "only a vague name has members, and it's offered the names that aren't yet" {
+  tab = open_list()
+  tab.click("Edit Wren")
+  expect not tab.is_visible("Members of this group")
+  tab.click("Cancel")
+  tab.click("Edit Gull sp.")
+  expect tab.is_visible("Members of this group")
+  tab.type("Members of this group", "l")
+  expect tab.texts(css("[role=option]")) == ["Kalong"]
+}
+
+test "a member that she added can be taken out again" {
+  set_time_limit(120s)
+  tab = open_list()
+  tab.click("Edit Bat sp.")
+  tab.type("Members of this group", "kal")
+  tab.click(role(:option, "Kalong"))
+  tab.click("Save")
+  tab.click("Edit Bat sp.")
+  tab.click(css(".chip-remove"))
+  tab.click("Save")
+  expect says(tab, "6 names count as 5 species.")
+}
+
+test "a vague name can be given an exact one" {
+  tab = open_list()
+  tab.click("Edit Bat sp.")
+  tab.type("Name", "Noctule")
+  tab.click("Save")
+  expect column(tab, 1) == ["Gull sp. vague", "Herring gull", "Kalong", "Noctule", "Wern", "Wren"]
+}

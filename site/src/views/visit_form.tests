@@ -1,6 +1,7 @@
-import test_tabs { BrowserTab, css, open_tab, role }
-import ../rules/helpers { visit_to }
-import ../steps { enter_species, log_visit, open_site }
+import json
+import test_tabs { BrowserTab, css, open_tab, role, wait }
+import ../rules/helpers { ruling, survey_of, visit_to }
+import ../steps { enter_species, log_visit, open_saved, open_site }
 
 with test_tabs
 
@@ -141,4 +142,42 @@ test "two tabs with a form open at once both keep their visits" {
   log_visit(second, "Heath", "2026-06-01", "Adder")
   first.click("Save visit")
   expect figures(first).last() == "3" and figures(second).last() == "3"
+}
+
+test "the chips and the gain are for this habitat, and follow her own rulings" {
+  var site =
+    survey_of([visit_to("Wood", "2026-04-01", "Wren"), visit_to("Pond", "2026-04-02", "Coot")])
+  site.rule(ruling("Wren", "Bird sp."))
+  tab = open_saved(json.encode(site))
+  tab.click("Log a visit")
+  tab.type("Habitat", "wood")
+  enter_species(tab, "Wren,Coot,Jay,Bird sp.")
+  expect tab.texts(css(".chip .tag")) == ["new here", "new to site", "covered by Wren"]
+  expect tab.texts(css(".effect")) == ["4 records, adding 2 species to this habitat."]
+  tab.click("Save visit")
+  expect tab.is_visible("The visit to wood is logged.")
+  expect tab.texts(css(".habitat .totals"))[1] == "3 species in 2 visits"
+}
+
+test "habitats are offered as she types, and then the names most often recorded there" {
+  tab = open_site([
+    visit_to("Wood", "2026-04-01", "Blue tit, Great tit, Stitchwort"),
+    visit_to("Wood", "2026-04-02", "Great tit"),
+    visit_to("Pond", "2026-04-03", "Bearded tit"),
+  ])
+  tab.click("Log a visit")
+  tab.type("Habitat", "wo")
+  expect tab.texts(css("[role=option]")) == ["Wood"]
+  tab.click(role(:option, "Wood"))
+  expect tab.value("Habitat") == "Wood"
+  tab.type("Species found", "TIT")
+  expect tab.texts(css("[role=option]")) == ["TIT", "Great tit", "Blue tit", "Bearded tit"]
+}
+
+test "a tab that's left open overnight logs a visit on the new day" {
+  set_time_limit(120s)
+  tab = open_wood()
+  wait(24h)
+  tab.click("Log a visit")
+  expect tab.value("Date") == "2027-03-02"
 }

@@ -1,5 +1,8 @@
-import test_tabs { BrowserTab, css }
-import ../rules/helpers { visit_to }
+import json
+import test_tabs { BrowserTab, css, role }
+import ../rules/helpers { survey_of, visit_to }
+import ../rules/survey { Survey }
+import ../rules/visit { Conditions }
 import ../steps { column, enter_species, open_site }
 
 with test_tabs
@@ -60,4 +63,32 @@ test "Undo puts a visit back on its own site, though another has been opened" {
   expect tab.texts(css(".figure")).last() == "32"
   for step in ["Sites", "Test site"] { tab.click(step) }
   expect tab.texts(css(".figure")).last() == "3"
+}
+
+test "a visit that's opened and saved untouched is the same, and isn't compared with itself" {
+  var logged = visit_to("Wood", "2026-04-01", "Wren, Gull sp. (adult)", minutes: 35)
+  logged.conditions = Conditions { sky: :fog, wind: :breezy, celsius: 4 }
+  logged.notes = "Gate locked"
+  tab = open_site([logged])
+  tab.click("Visits")
+  tab.click("Edit Wood, Apr 1, 2026")
+  expect tab.texts(css(".effect")) == ["2 records, adding 2 species to this habitat."]
+  tab.click("Save visit")
+  expect json.decode<Survey>(tab.stored_file("sites/test")?.text() else "") == survey_of([logged])
+}
+
+test "a visit that added nothing still lists what it found" {
+  tab = open_site([visit_to("Wood", "2026-04-01", "Wren"), visit_to("Wood", "2026-04-02", "Wren")])
+  tab.click("Visits")
+  expect column(tab, 5) == ["Wren", "Wren"] and column(tab, 6) == ["0", "+1"]
+}
+
+test "Undo doesn't bring back a site that has been deleted" {
+  set_time_limit(120s)
+  tab = open_log()
+  tab.click("Delete Wood, Apr 1, 2026")
+  for step in ["Sites", "Delete this site"] { tab.click(step) }
+  tab.click(role(:button, "Delete"))
+  tab.click("Undo")
+  expect tab.is_visible("Start your own") and tab.stored_file("sites/test") is none
 }
