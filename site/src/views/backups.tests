@@ -1,5 +1,6 @@
 import test_tabs { css, open_tab }
 import ../rules/helpers { visit_to }
+import ../rules/survey { Plan, Survey }
 import ../steps { log_visit, open_backup, open_site }
 
 with test_tabs
@@ -39,4 +40,16 @@ test "she's told when a visit couldn't be stored" {
   tab.set_storage_full(true)
   log_visit(tab, "Wood", "2027-01-05", "")
   expect tab.screen().contains("couldn't be saved")
+}
+
+test "each of several backups is restored" {
+  tab = open_tab("/")
+  for step in ["Sites", "Backups"] { tab.click(step) }
+  for title in ["Quarry", "Weir"] {
+    tab.add_file("{title}.json", "application/json", backup.write(Survey(Plan { title })).bytes)
+  }
+
+  tab.drop_files(css(".drop-zone"), ["Quarry.json", "Weir.json"])
+  tab.click("Sites")
+  expect tab.texts(css("[role=menuitemradio]")) == ["Quarry", "Weir", "Alder Mill Fen (example)"]
 }

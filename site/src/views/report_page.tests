@@ -2,6 +2,7 @@ import csv
 import test_tabs { BrowserTab, TestFile, css, open_tab }
 import ../rules/helpers { visit_to }
 import ../rules/survey { Plan }
+import ../rules/visit { Visit }
 import ../steps { open_site }
 
 with test_tabs
@@ -85,4 +86,31 @@ test "the method gives the site's own target and seasons" {
     "5 visits that took in spring and summer, 80% of its estimated total",
   )
   expect tab.copied() == tab.texts(css(".method"))[0]
+}
+
+test "the report has the site's name, its one day, its own target, and no needless limitation" {
+  visits = List.filled_by(5, i => Visit { ..visit_to("Wood", "2026-04-01", "Wren"), id: "{i}" })
+  tab = open_site(visits, plan: Plan { title: "Quarry", target: 80, seasons: [:spring] })
+  tab.click("Report")
+  expect tab.texts(css("h1")) == ["Quarry"] and row(tab, 1).starts_with("Wood | 2026-04-01 | 5 | ")
+  expect tab.texts(css(".summary"))[0].ends_with("against a target of 80%.")
+  expect tab.texts(css(".halves h2")) == ["Species accumulation"]
+}
+
+test "the report charts the whole site, and lists all of its names" {
+  tab = open_tab("/")
+  tab.click("Report")
+  expect tab.count(css(".chart .visit")) == 32
+  tab.click("Download Species recorded as CSV")
+  file = tab.downloads()[0]
+  expect tab.count(css(".appendix tbody tr")) + 1 == file.text().lines().size > 83
+
+  // Without this mark a spreadsheet would garble any accents.
+  expect file.body.starts_with("\u{feff}Name,")
+}
+
+test "she's told that a table was copied" {
+  tab = open_report()
+  tab.click("Copy Species recorded")
+  expect tab.is_visible("Copied.")
 }

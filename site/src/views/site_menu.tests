@@ -1,5 +1,7 @@
+import json
 import test_tabs { BrowserTab, css, open_tab, role }
 import ../rules/helpers { visit_to, year_in }
+import ../rules/survey { Plan, Survey }
 import ../steps { log_visit, open_site }
 
 with test_tabs
@@ -100,4 +102,59 @@ test "changes to the example are kept until it's reset" {
   pick(tab, "Reset the example")
   tab.click("Reset")
   expect tab.texts(css(".figure")).last() == "32"
+}
+
+// Stores another site, as another tab would.
+fn store_site(tab: BrowserTab, id: Str, title: Str) {
+  tab.store_file("sites/{id}", json.encode(Survey(Plan { title })).bytes)
+}
+
+fn listed_sites(tab: BrowserTab) -> List<Text> {
+  tab.click("Sites")
+  tab.texts(css("[role=menuitemradio]"))
+}
+
+test "sites are listed by name with the open one ticked, and only the open one is deleted" {
+  set_time_limit(120s)
+  tab = open_site([visit_to("Wood", "2026-04-01", "Wren"), visit_to("Wood", "2026-04-02", "")])
+  store_site(tab, "a", "Weir")
+  store_site(tab, "z", "quarry")
+  tab.reload()
+  expect listed_sites(tab) == ["quarry", "Test site", "Weir", "Alder Mill Fen (example)"]
+  expect tab.texts(css("[role=menuitemradio][aria-checked=true]")) == ["Test site"]
+  tab.click("Delete this site")
+  expect tab.is_visible("This erases 2 visits, and can't be undone.")
+  tab.click(role(:button, "Delete"))
+  expect listed_sites(tab) == ["quarry", "Weir", "Alder Mill Fen (example)"]
+}
+
+test "a site that's opened in the form and saved untouched is the same" {
+  plan = Plan { title: "Cape", target: 75, hemisphere: :southern, seasons: [:summer] }
+  tab = open_site([visit_to("Fynbos", "2026-04-01", "Protea sp.")], plan: plan)
+  before = tab.stored_file("sites/test")?.text() else panic("it was stored")
+  pick(tab, "Habitats and target")
+  tab.click("Save site")
+  expect not tab.is_visible("Save site") and tab.stored_file("sites/test")?.text() == before
+}
+
+test "the form follows what she types, but a habitat that has visits stays in use" {
+  tab = open_site([visit_to("Wood", "2026-04-01", "Wren")])
+  pick(tab, "Habitats and target")
+  tab.type("Habitat 1", " ")
+  expect tab.is_disabled("Remove habitat 1")
+  expect refusal(tab) == ["A habitat can't be left without a name."]
+  tab.type("Target", "75")
+  expect tab.count(css("form [role=alert]")) == 0 and tab.texts(css("form label strong")) == ["75%"]
+}
+
+test "saving the site's form keeps a visit that another tab logged meanwhile" {
+  set_time_limit(120s)
+  tab = open_site([visit_to("Wood", "2026-04-01", "Wren")])
+  other = open_tab("/")
+  pick(tab, "Habitats and target")
+  tab.type("Habitat 1", "Copse")
+  log_visit(other, "Wood", "2026-05-01", "Jay")
+  tab.click("Save site")
+  expect other.texts(css(".habitat .totals")) == ["2 species in 2 visits"; 2]
+  expect cards(other) == ["Whole site", "Copse"]
 }
