@@ -14,6 +14,14 @@ fn strength(coverage: Coverage) -> Int {
   coverage.progress.estimate?.percent() else 100
 }
 
+// A habitat with under five visits comes before any that has more. After those, the less complete
+// comes first.
+spec fn may_come_before(first: Progress, second: Progress) -> Bool {
+  if second.tally.visits < 5 { return first.tally.visits <= second.tally.visits }
+  if first.tally.visits < 5 { return true }
+  (first.estimate?.percent() else 100) <= (second.estimate?.percent() else 100)
+}
+
 // The habitats that need more visits, with the weakest first. If each is done and the pooled
 // estimate still falls short, a visit to any of them helps.
 pub fn weakest_habitats(analysis: Analysis) -> List<Coverage> {
@@ -24,6 +32,11 @@ pub fn weakest_habitats(analysis: Analysis) -> List<Coverage> {
   }
 
   claim every i in 1..result.size { strength(result[i - 1]) <= strength(result[i]) }
+  claim every i in 1..result.size { may_come_before(result[i - 1].progress, result[i].progress) }
+
+  // She's never left with nowhere to go while the site is unfinished, or sent out once it's done.
+  claim result.is_empty()
+    == (analysis.habitats.is_empty() or (analysis.site.verdict.is_settled and not has_open))
 
   open = analysis.habitats.filter(coverage => not coverage.verdict.is_settled)
   if open.is_empty() and not analysis.site.verdict.is_settled {

@@ -1,6 +1,7 @@
 // Runs generated changes on a survey and on a plain model of one, and compares what they count.
 import ./analysis { Analysis, Coverage }
 import ./backup
+import ./checklist
 import ./helpers { name, ruling, survey_of, visit_to }
 import ./preview { Preview }
 import ./survey { Survey }
@@ -146,6 +147,10 @@ test "after any changes, each habitat's figures are those of a plain model" (his
     model.change(change)
     results = Analysis.of(site)
     for shown in results.habitats + [results.site] { expect_same_figures(shown, model) }
+
+    // The list of species works out for itself which names count.
+    counted = checklist.entries(results).count(entry => entry.covered_by is none)
+    expect counted == model.counts(model.outings).seen
   }
 }
 

@@ -22,7 +22,7 @@ pub fn missing_seasons(progress: Progress, plan: Plan) -> List<Season> {
 }
 
 pub fn judge(progress: Progress, plan: Plan) -> Verdict {
-  spec has_effort = progress.tally.visits >= fewest_visits
+  spec has_effort = progress.tally.visits >= 5
     and plan.seasons.all(season => progress.steps.any(step => step.sample.season == season))
   spec has_leveled_off = progress.estimate is some(found)
     and 100 * found.counts.seen >= plan.target * found.total
