@@ -1,0 +1,143 @@
+# Mistakes for plant_mistakes.py. A heading has a file in site/src, and then the tests that must notice.
+# Each line below it is "right --> wrong". A line with no arrow is text to leave out.
+
+app.stet views/visit_form.tests views/site_menu.tests
+  date: today.date } --> date: none }
+  <Workspace key={sites.open_id}/> --> <Workspace/>
+
+sites.stet views/site_menu.tests views/visit_log.tests remarks.tests
+  if id != example_id and not @saved.all.has(id) { return }
+  text_search.fold(choice.title) --> text_search.fold(choice.id)
+  (@saved.all.get(id) else @example).with_current_rulings() --> (@saved.all.get(id) else @example)
+  _ = Storage.set(:local, last_open_key, id)
+
+today.stet views/visit_form.tests
+  await sleep(1m) --> await sleep(1000h)
+
+views/answer.stet views/overview.tests
+  note="target {results.plan.target}%" --> note="target 90%"
+  Have we surveyed {results.plan.title} enough? --> Have we surveyed {results.site.title()} enough?
+  if @made.tally.visits > 0 { --> if @made.tally.visits > 1 {
+
+views/backups.stet views/backups.tests
+  for file in files { --> for file in files.first_items(1) {
+  sites.unreadable_count > 0 --> sites.unreadable_count > 1
+
+views/curve.stet views/curve.tests
+  aria-pressed={choice == @axis} --> aria-pressed={choice != @axis}
+  on.click={@pointed = @shown + 1} --> on.click={@pointed = @shown + 2}
+  class.marked={marked == i} --> class.marked={marked == i + 1}
+  @layout.curve.get(i + 1) --> @layout.curve.get(i)
+  has reached {made.seen()} species --> has reached {made.steps.size} species
+  points={plot.line_through(layout.forecast)} --> points={plot.line_through(layout.curve)}
+  <strong>{axis.caption}</strong> --> <strong>{Axis.visits.caption}</strong>
+  x="{tick.at}%" y="100%" --> x="{tick.value}%" y="100%"
+  x="-8" y="{tick.at}%" --> x="-8" y="{100.0 - tick.at}%"
+  layout.y_of(found.high) --> layout.y_of(found.total)
+
+views/habitats.stet views/overview.tests
+  is_chosen={chosen == coverage.habitat} --> is_chosen={chosen != coverage.habitat}
+  on.choose={on.choose(none)} --> on.choose={on.choose(chosen)}
+  @layout.y_of(found.total) --> @layout.y_of(found.low)
+  Plot.of(@made, :visits) --> Plot.of(@made, :hours)
+  @made.tally.visits > recent_visits --> @made.tally.visits >= recent_visits
+  class.success={verdict == :enough} --> class.success={verdict != :enough}
+
+views/name_form.stet views/species_list.tests
+  is_member: after.has(label) --> is_member: true
+  if respelled == name { none } --> if false { none }
+  name.is_vague and respelled == label --> name.is_vague
+  group.key, sites.open.rulings) --> group.key, [])
+  other != group and not @members.has(other) --> not @members.has(other)
+  if name.is_vague { <Members --> if true { <Members
+
+views/next_visit.stet views/overview.tests
+  const most_runners_up = 3 --> const most_runners_up = 2
+  first.season != current and advice --> advice
+  } else if results.habitats.is_empty() { --> } else if false {
+  first.coverage.progress.estimate is some(found) --> results.site.progress.estimate is some(found)
+
+views/overview.stet views/overview.tests views/curve.tests
+  Season.of(today.date, sites.results.plan.hemisphere) --> Season.of(today.date, :northern)
+  <Curve key={@charted.title()} --> <Curve
+  <Rarity coverage={@charted} --> <Rarity coverage={sites.results.site}
+
+views/rarity.stet views/overview.tests
+  wording.reason(coverage, plan) --> wording.reason(coverage, Plan { title: "" })
+  const most_dots = 300 --> const most_dots = 30
+
+views/report_page.stet views/report_page.tests
+  "\u{feff}{sheet.to_csv()}" --> "{sheet.to_csv()}"
+  made={results.site.progress} --> made={results.habitats.first()?.progress else results.site.progress}
+  <h1>{results.plan.title}</h1> --> <h1>{results.site.title()}</h1>
+  max(1, @lines.size) --> 25
+  if await Clipboard.write(text) { --> if not await Clipboard.write(text) {
+
+views/season_grid.stet views/overview.tests
+  results.plan.seasons.has(season) --> true
+  made.visits_in(season) --> made.tally.visits
+  45 * @minutes / --> 45 * made.tally.minutes /
+
+views/site_form.stet views/site_menu.tests
+  one.habitat == line.was --> one.habitat == line.name
+  on.input={@problem = none}
+  "{@entry.target}%" --> "{site.plan.target}%"
+
+views/site_menu.stet views/site_menu.tests
+  choice.id == sites.open_id --> choice.id != sites.open_id
+  wording.visits(sites.open.visits.size) --> wording.visits(sites.open.habitats.size)
+  sites.delete(id) --> sites.delete(sites.choices[0].id)
+
+views/species_field.stet views/visit_form.tests
+  " new here" --> " new to site"
+  " new to site" --> " new here"
+  if taken.has(sought) { return [] }
+  .contains(start) --> .contains(search)
+
+views/species_list.stet views/species_list.tests
+  class.once={row.visits == 1} --> class.once={row.visits == 2}
+  first_seen: entry.first_seen --> first_seen: sites.results.site.progress.steps[0].sample.visit.date
+
+views/visit_form.stet views/visit_form.tests views/visit_log.tests
+  @entry.habitat, @entry.found) --> "", @entry.found)
+  @entry.id, @entry.habitat --> "", @entry.habitat
+  on.pick={@entry.habitat = value}
+  -here.visits_with(taxon) --> here.visits_with(taxon)
+  The visit to {finished.habitat} is --> The visit to {finished.date} is
+  text_search.contains(habitat, @entry.habitat.trim()) --> not habitat.is_empty()
+
+views/visit_log.stet views/visit_log.tests
+  sites.change(site_id, site => site.save_visit(removed)) --> sites.change(sites.open_id, site => site.save_visit(removed))
+  results.habitats.flat_map(coverage => coverage.progress.steps) --> results.site.progress.steps
+  notes: logged.notes --> notes: ""
+  if row.found.is_empty() { --> if row.gained == 0 {
+
+rules/draft.stet views/visit_log.tests
+  sky: logged.conditions.sky,
+  wind: logged.conditions.wind,
+  notes: logged.notes,
+
+rules/setup.stet views/site_menu.tests
+  target: site.plan.target --> target: 90
+  hemisphere: site.plan.hemisphere --> hemisphere: :northern
+  seasons: site.plan.seasons --> seasons: Season.all.list()
+  :blank => Problem.blank_habitat --> :blank => Problem.same_habitat
+
+rules/report.stet views/report_page.tests
+  if first == last { "{first}" } --> if false { "{first}" }
+  target of {results.plan.target}% --> target of 90%
+  if coverage.verdict.is_settled { continue }
+  if poor > 0 { --> if poor >= 0 {
+
+rules/wording.stet rules/wording.tests views/overview.tests views/curve.tests
+  if found.low == found.high { --> if found.low != found.high {
+  if found.undiscovered() == 0 { --> if found.undiscovered() <= 1 {
+  open == 0 or results.habitats.size == 1 --> results.habitats.size == 1
+  made.minutes_in(suggestion.season) --> made.minutes_in(suggestion.season) / 2
+  found.gain_from(1).round() --> found.gain_from(1).floor()
+  "Nothing new turned up." --> "Nothing was found."
+  "The {plan.target}% target is met --> "The 90% target is met
+
+rules/plot.stet rules/plot.tests views/curve.tests
+  max(fewest_forecast_visits, visits / 2) --> fewest_forecast_visits
+  100.0 * F64(value) / most_effort --> 90.0 * F64(value) / most_effort
