@@ -50,10 +50,11 @@ pub fn Draft.finish(self, today: time.Date) -> Visit {
     and @date is some(given)
     and given <= today
     and 1 <= (@minutes else 0) <= 1440
-  claim if succeeds { is_complete }
+  spec has_fair_celsius =
+    @celsius.is_blank() or (@celsius.trim().to_int() is some(degrees) and -90 <= degrees <= 60)
 
   // What it found is never a reason to refuse a visit, even if that's nothing.
-  claim if is_complete and @celsius.is_blank() { succeeds }
+  claim succeeds == (is_complete and has_fair_celsius)
   claim if succeeds {
     result.id == @id
       and @date == result.date

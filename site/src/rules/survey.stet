@@ -28,6 +28,7 @@ pub type Survey {
   // No visit's effort goes missing from the habitats' figures.
   // allow(slow-guard): A site has only a handful of habitats.
   claim every one in @visits { @habitats.has(one.habitat) }
+  claim every method { @has_current_rulings == old @has_current_rulings }
   // No change can make a visit count twice, by a second copy of it or of its habitat.
   claim every method {
     if has_no_repeats(old @visits, old @habitats) { has_no_repeats(@visits, @habitats) }
