@@ -67,37 +67,91 @@ The brief left the rest open, so these are choices.
   short list of common British groups such as bats and ducks. The page has no taxonomy, so it
   doesn't know that a wren is a bird, or that an English and a Latin name are one species. It warns
   when a vague name will count, and you can set its members under Species.
+- **The form says what a visit adds** to its habitat's count without that visit. The log and the curve
+  go by date, and by the groups that the site has now, so their figure for it can differ.
 - **Seasons** are three whole months, in either hemisphere. A visit lasts from a minute to a day,
   and can't be dated in the future.
 
 ## What's proved
 
-The claims are in site/src/rules/, and hold for every input on which the code returns.
+The claims are in site/src/rules/, and hold for every input on which the code returns. They stop at
+the figures that the screens are given, since no claim says what's drawn. They also take three things
+as given, which are only tested: which name a record's text is, what a name's spelling suggests about
+its groups, and which spellings are one habitat.
 
-- The species counted are exactly the names listed, less the vague ones that have a member listed.
-  So a properly identified species is never lost, and listing a covered name never raises the count.
-  Reading a name, telling it from its remark, and deciding which groups it's in, are only tested.
-- The site's visits and minutes, and each habitat's visits, are those in the log, whatever they
-  found. Every visit belongs to a listed habitat.
-- The estimate is Chao2 rounded up, for the numbers of species recorded on one and two visits. For
-  the site and each habitat, neither it nor the low end of its range is below the number seen.
+**Species**
+
+- For the site and each habitat, the species counted are exactly the names written on its visits,
+  less the vague ones that have a member there. So a properly identified species is never lost, and
+  none is counted that wasn't recorded. A place that has any record has at least one species.
+- Adding a vague name where a member is already recorded never raises the count, even if it changes
+  which groups other names are in.
+- A name is in a group if your latest word or else its spelling says so, or if it's in a smaller group
+  that is. That smaller group has to be recorded somewhere on the site. Groups that are inside each
+  other count as one.
+- The number of species that the form says a visit adds is its habitat's count once it's saved, less
+  the count without it. This supposes that no two visits have the same id, which no change can bring
+  about. The labels on the form's names, such as "new here", are only tested.
+
+**Effort**
+
+- For the site and each habitat, the visits and minutes are those in the log, whatever they found, and
+  so are each season's. Every visit belongs to a listed habitat.
+- Each point of a curve has the time and the species of the visits up to it, in order of date, and
+  what it gained is the difference from the point before.
+- The form never refuses a visit for having found nothing. It does refuse one that's dated after today,
+  or lasts under a minute or over a day.
+
+**Estimates and advice**
+
+- The estimate is Chao2 rounded up, for the numbers of species that the log has on one and two visits.
+  For the site and each habitat, neither it nor the low end of its range is below the number seen.
   The width of the range, and the forecast, are only tested.
-- A habitat is judged to have had enough exactly when the rule above says so. Nothing is called
-  finished with under five visits or a planned season left out, and nor is a site that has an
-  unfinished habitat.
-- The ranking behind the advice has every unfinished habitat, weakest first, and no finished one
-  while any is unfinished. The season chosen is a planned one with the least time spent. The measure
-  of weakness, adding up a season's time, and the tip for the current season are only tested.
+- A habitat or the site is judged to have had enough, or marked "Nothing found", exactly when the rule
+  above says so. Nothing is called finished with under five visits or a planned season left out, and
+  nor is a site that has an unfinished habitat.
+- The ranking behind the advice has every unfinished habitat, in the order given above, and no finished
+  one while any is unfinished. It's empty only if the site is finished or has no habitats. The season
+  chosen is a planned one with the least time spent. The tip for the current season is only tested.
+
+**Changes**
+
+- Saving a visit keeps its date, time, weather and notes, its habitat in the site's own spelling, and
+  each record but for repeats and text that names nothing. No other visit changes. Deleting a visit
+  removes only that one.
+- Renaming a habitat takes its visits with it, and changes nothing else about any visit. Saving the
+  site's form changes nothing about a visit but its habitat's name.
+- Respelling a name keeps every visit's date, habitat, time and weather, and its records of other
+  names. What becomes of the respelled records, their remarks and their groups is only tested.
+- Once a backup has been read, all of its visits are restored with their dates, time, weather, notes
+  and records, unless two have the same id and it's refused. Writing and reading the file, and
+  restoring its habitats and groups, are only tested.
+- An older site's members are brought up to date just once, and a new site's are never touched. That
+  changes no visit, and keeps each choice whose member and group are both recorded. Where the other
+  choices go, and which wins if two then disagree, are only tested.
 - The page's code for deleting a site runs only after a confirmation. This one relies on Stet's
   experimental model of a page.
 
+## What's checked as it runs
+
+A saved site or a backup is refused if a visit's habitat isn't listed, if it has no planned season, or
+if a time, a temperature or its target is out of range.
+
 ## What's only tested
 
-All that's drawn, worded, saved or exported. Page tests read back the figures, curves, tables and
-files, and compare them with answers that were worked out separately. The counts and the curve are
-compared with a plain model on generated surveys, and such surveys are also counted with and without
-remarks. Other tests cover mistakes in forms, two tabs, full or damaged storage, a phone's width,
-printing, random clicking, and a site with 300 visits.
+All that's drawn, worded, saved or exported, and that each screen passes the right values to the rules.
+Page tests read back the figures, curves, tables and files, and compare them with answers that were
+worked out separately. Generated runs of saves, edits, deletions, respellings, choices of members and
+backups are compared with a plain model, and generated surveys are counted with and without remarks.
+Other tests cover mistakes in forms, two tabs, full or damaged storage, a phone's width, printing,
+random clicking, and a site with 300 visits.
+
+slow/plant_mistakes.py plants each mistake in slow/mistakes.txt in a copy of the page, and fails unless
+a test notices. They're in the displays, the handlers and the wording. It takes about a quarter of an
+hour, so run it by hand after changing those.
+
+Nothing tests the warnings for a browser that forbids storage or copying altogether, since the test
+browser can't do that.
 
 If two tabs save the same site at the very same moment, the later save wins.
 
@@ -105,6 +159,8 @@ If two tabs save the same site at the very same moment, the later save wins.
 
 - site/src/rules/ has plain functions and their claims. A `survey` becomes `samples`, which are
   counted by `tally` and `progress`, and lead to an `estimate`, a `verdict` and `advice`.
+- Four files there are only for the proofs. `membership` and `counting` say what a group and a species
+  are, `fidelity` ties the figures to the log, and `promises` states the rules for a whole site.
 - site/src/sites.stet has the saved state, and site/src/views/ has the screens.
 - saved/ records the layout of what's stored, and proofs/ has proofs that took a long search.
 
