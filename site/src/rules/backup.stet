@@ -22,15 +22,7 @@ fn rebuilt(found: Survey) -> Survey? {
   var site = Survey(found.plan)
   for habitat in found.habitats { _ = site.add_habitat(habitat) }
   for done, one in found.visits {
-    invariant site.plan == found.plan
     invariant site.visits.size <= done
-    invariant every earlier in found.visits[..done] {
-      site.visits.any(kept => kept.id == earlier.id)
-    }
-
-    invariant every kept in site.visits {
-      found.visits[..done].any(earlier => kept.id == earlier.id)
-    }
 
     invariant (site.visits.size == done) == found.visits[..done].all_distinct(earlier => earlier.id)
     invariant if site.visits.size == done {

@@ -73,9 +73,6 @@ pub proof fn same_names_same_species(
   claim species_in(here, listed, rulings).size == species_in(other_here, other_listed, rulings).size
 
   membership.same_names_cover_alike(listed, other_listed, rulings)
-  prove every name: Name {
-    is_species(name, here, listed, rulings) == is_species(name, other_here, other_listed, rulings)
-  }
 
   same_items_same_size(
     species_in(here, listed, rulings),
@@ -103,7 +100,6 @@ pub proof fn covered_names_add_no_species(
   // Each species is traced to one that counted before, and no two are traced to the same one.
   before = species_in(here, listed, rulings)
   prove every name in now_here { has_source(name, before, now_listed, rulings) } by {
-    prove has_source(name, here, now_listed, rulings)
     source_can_be_a_species(name, here, listed, now_listed, rulings)
   }
 
@@ -128,10 +124,8 @@ proof fn source_can_be_a_species(
   start = source_of(name, here, now_listed, rulings)
   source = narrowest(start, here, listed, rulings)
   narrowest_is_uncovered(start, here, listed, rulings)
-  prove species_in(here, listed, rulings).has(source)
   membership.more_names_keep_members(source, listed, now_listed, rulings)
   membership.inside_is_transitive(source, start, name, now_listed, rulings)
-  prove is_at_or_inside(source, name, now_listed, rulings)
 }
 
 proof fn no_more_species_than_sources(
@@ -145,9 +139,6 @@ proof fn no_more_species_than_sources(
   claim species_in(here, listed, rulings).size <= sources.size
 
   species = species_in(here, listed, rulings)
-  prove every name in species {
-    is_species(name, here, listed, rulings) and has_source(name, sources, listed, rulings)
-  }
 
   prove every first in species {
     every second in species {
@@ -198,8 +189,9 @@ proof fn species_share_no_member(
     is_at_or_inside(member, second, listed, rulings)
   claim first == second
 
+  // Since the member covers neither, each is inside it in turn. So they're inside each other, and
+  // if they were two names then one would cover the other.
   prove not covers(member, first, listed, rulings) and not covers(member, second, listed, rulings)
-  prove not covers(second, first, listed, rulings) and not covers(first, second, listed, rulings)
 
   membership.inside_is_transitive(first, member, second, listed, rulings)
   membership.inside_is_transitive(second, member, first, listed, rulings)
@@ -222,9 +214,6 @@ proof fn narrowest_is_uncovered(start: Name, others: [Name], listed: [Name], rul
     narrowest_is_uncovered(start, earlier, listed, rulings)
     so_far = narrowest(start, earlier, listed, rulings)
     membership.covering_is_transitive(last, so_far, start, listed, rulings)
-    prove every other in earlier { not covers(other, found, listed, rulings) } by {
-      membership.covering_is_transitive(other, last, so_far, listed, rulings)
-    }
   }
 }
 
@@ -232,8 +221,5 @@ proof fn narrowest_is_uncovered(start: Name, others: [Name], listed: [Name], rul
 pub proof fn a_record_makes_a_species(here: [Name], listed: [Name], rulings: [Ruling]) {
   claim (species_in(here, listed, rulings).size > 0) == (here.size > 0)
 
-  if here.first() is some(first) {
-    narrowest_is_uncovered(first, here, listed, rulings)
-    prove species_in(here, listed, rulings).has(narrowest(first, here, listed, rulings))
-  }
+  if here.first() is some(first) { narrowest_is_uncovered(first, here, listed, rulings) }
 }

@@ -99,16 +99,11 @@ pub proof fn habitat_has_its_samples(
   prove site.visits_by_date() == samples.map(sample => sample.visit)
   prove visits_to(habitat, site)
     == samples.filter(sample => sample.visit.habitat == habitat).map(sample => sample.visit)
-  permutation_filter(site.visits_by_date(), site.visits, one => one.habitat == habitat)
   permutation_sum(
     visits_to(habitat, site),
     site.visits.filter(one => one.habitat == habitat),
     one => one.minutes,
   )
-  prove samples
-      .filter(sample => sample.visit.habitat == habitat)
-      .sum(sample => sample.visit.minutes)
-    == visits_to(habitat, site).sum(one => one.minutes)
 }
 
 pub proof fn samples_give_true_progress(
@@ -186,11 +181,7 @@ proof fn samples_give_curve(
 
   prove every done in 0..=samples.size {
     samples[..done].sum(sample => sample.visit.minutes) == visits[..done].sum(one => one.minutes)
-  } by {
-    prove visits[..done] == samples[..done].map(sample => sample.visit)
   }
-
-  unfold has_curve_of(Progress.of(samples), visits, site)
 }
 
 proof fn samples_have_the_taxa(
@@ -202,19 +193,6 @@ proof fn samples_have_the_taxa(
   require are_samples_of(samples, visits, site, taxa)
   claim groups.are_taxa_for(taxa_found(samples), names_on(visits), taxa)
   claim every name in names_on(visits) { names_on(site.visits).has(name) }
-
-  prove every sample in samples {
-    every taxon: Taxon {
-      sample.found.has(taxon)
-        == (names_in(sample.visit.found).has(taxon.name) and taxa.get(taxon.name) == taxon)
-    }
-  } by {
-    unfold are_taxa_of(sample.found, sample.visit.found, taxa)
-  }
-
-  prove every name: Name {
-    names_on(visits).has(name) == samples.any(sample => names_in(sample.visit.found).has(name))
-  }
 }
 
 proof fn samples_have_the_species(
@@ -229,7 +207,6 @@ proof fn samples_have_the_species(
     species_found(samples).any(taxon => taxon.name == name) == species_on(visits, site).has(name)
   }
 
-  samples_have_the_taxa(samples, visits, site, taxa)
   taxa_count_as_names_do(
     species_found(samples),
     taxa_found(samples),
@@ -266,39 +243,10 @@ pub proof fn taxa_count_as_names_do(
   prove every taxon in found {
     tally.is_covered(taxon, found)
       == here.any(member => membership.covers(member, taxon.name, listed, rulings))
-  } by {
-    taxa_cover_as_names_do(taxon, found, here, taxa, listed, rulings)
   }
 
   counted = species_in(here, listed, rulings)
-  prove every taxon in species { counted.has(taxon.name) and taxa[taxon.name] == taxon }
-  prove every name in counted {
-    here.has(name) and species.has(taxa[name]) and taxa[name].name == name
-  }
 
   pigeonhole(species, taxon => taxon.name, counted)
   pigeonhole(counted, name => name, species.map(taxon => taxon.name))
-}
-
-proof fn taxa_cover_as_names_do(
-  taxon: Taxon,
-  found: [Taxon],
-  here: [Name],
-  taxa: Map<Name, Taxon>,
-  listed: [Name],
-  rulings: [groups.Ruling],
-) {
-  require is_classified(taxa, listed, rulings), groups.are_taxa_for(found, here, taxa)
-  require every name in here { listed.has(name) }
-  claim tally.is_covered(taxon, found)
-    == here.any(member => membership.covers(member, taxon.name, listed, rulings))
-
-  prove every name in here { found.has(taxa[name]) and taxa[name].name == name }
-  prove every member in found {
-    here.has(member.name)
-      and (taxon.name.is_vague and member.groups.has(taxon.name.key))
-        == membership.covers(member.name, taxon.name, listed, rulings)
-  } by {
-    prove groups.is_placed(member, listed, rulings)
-  }
 }

@@ -129,7 +129,6 @@ fn direct_groups(listed: [Name], rulings: [Ruling]) -> Map<Name, List<Text>> {
       if is_direct_member(name, group.key, rulings) { keys.push(group.key) }
     }
 
-    prove are_just_above(keys, name, listed, rulings)
     direct[name] = keys
   }
 
@@ -152,18 +151,14 @@ fn groups_above(
   }
 
   while next < found.size {
-    invariant 0 <= next <= found.size
     invariant every key in found { is_inside(name, vague(key), listed, rulings) }
     invariant every key in direct[name] { found.has(key) }
     invariant every i in 0..next {
       every key in direct[vague(found[i])] { found.has(key) }
     }
 
-    spec before = found
     between = vague(found[next])
     for done, group in direct[between] {
-      invariant before.size <= found.size and found[..before.size] == before
-      invariant every key in found { is_inside(name, vague(key), listed, rulings) }
       invariant every key in direct[between][..done] { found.has(key) }
 
       proof membership.inside_goes_up(name, between, vague(group), listed, rulings)

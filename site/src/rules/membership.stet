@@ -48,9 +48,6 @@ pub proof fn only_listed_groups_have_members(
 pub proof fn direct_member_is_inside(name: Name, group: Name, listed: [Name], rulings: [Ruling]) {
   require listed.has(group), is_directly_in(name, group, rulings)
   claim is_inside(name, group, listed, rulings)
-
-  links = Links { count: 0 }
-  prove is_linked(name, group, listed, rulings, links.count)
 }
 
 pub proof fn inside_goes_up(
@@ -155,12 +152,6 @@ proof fn inside_is_closed(name: Name, listed: [Name], rulings: [Ruling]) {
   claim is_closed_above(name, listed, rulings, group => is_inside(name, group, listed, rulings))
 
   prove every group in listed {
-    if is_directly_in(name, group, rulings) { is_inside(name, group, listed, rulings) }
-  } by {
-    direct_member_is_inside(name, group, listed, rulings)
-  }
-
-  prove every group in listed {
     every between in listed {
       if is_inside(name, between, listed, rulings) and is_directly_in(between, group, rulings) {
         is_inside(name, group, listed, rulings)
@@ -183,8 +174,6 @@ pub proof fn covering_is_transitive(
   }
 
   inside_is_transitive(name, between, group, listed, rulings)
-  inside_is_transitive(between, group, name, listed, rulings)
-  inside_is_transitive(group, name, between, listed, rulings)
 }
 
 // Listing more names never takes a name out of a group.

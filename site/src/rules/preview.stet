@@ -50,49 +50,6 @@ pub fn Preview.of(
   }
 }
 
-proof fn sets_give_gain(
-  in_habitat: Set<Name>,
-  elsewhere: Set<Name>,
-  new: Set<Name>,
-  records: [Text],
-  site: Survey,
-  id: Str,
-  habitat: Text,
-) {
-  require every name: Name {
-    in_habitat.has(name) == names_on(other_visits(site, id, habitat)).has(name)
-  }
-
-  require every name: Name {
-    elsewhere.has(name) == names_on(other_visits(site, id, none)).has(name)
-  }
-
-  require every name: Name { new.has(name) == names_in(records).has(name) }
-  claim gain_of(records, site, id, habitat)
-    == species_in(in_habitat.keys() + new.keys(), elsewhere.keys() + new.keys(), site.rulings).size
-      - species_in(in_habitat.keys(), elsewhere.keys(), site.rulings).size
-
-  here = names_on(other_visits(site, id, habitat))
-  listed = names_on(other_visits(site, id, none))
-  added = names_in(records)
-  unfold gain_of(records, site, id, habitat)
-  keys_are_members(in_habitat)
-  keys_are_members(elsewhere)
-  keys_are_members(new)
-  counting.same_names_same_species(in_habitat.keys(), elsewhere.keys(), here, listed, site.rulings)
-  counting.same_names_same_species(
-    in_habitat.keys() + new.keys(),
-    elsewhere.keys() + new.keys(),
-    here + added,
-    listed + added,
-    site.rulings,
-  )
-}
-
-proof fn keys_are_members(listed: Set<Name>) {
-  claim every name: Name { listed.keys().has(name) == listed.has(name) }
-}
-
 // What these records add to the species on a habitat's other visits.
 pub spec fn gain_of(records: [Text], site: Survey, id: Str, habitat: Text) -> Int {
   opaque
@@ -174,9 +131,6 @@ fn Saved.of(
     keys_are_members(in_habitat.union(new))
   }
 
-  prove every name: Name { listed.has(name) == (elsewhere.has(name) or new.has(name)) }
-  prove every name: Name { here.has(name) == (in_habitat.has(name) or new.has(name)) }
-  prove every name in here { listed.has(name) }
   taxa = groups.classify(listed, rulings)
   proof counting.same_names_same_species(
     here,
@@ -204,10 +158,7 @@ fn seen_without(
   }
 
   (here, listed) = (in_habitat.keys(), elsewhere.keys())
-  proof {
-    keys_are_members(in_habitat)
-    keys_are_members(elsewhere)
-  }
+  proof { keys_are_members(elsewhere) }
 
   if catalog.taxa.any((name, _) => name.is_vague and not elsewhere.has(name)) {
     return count_species(
@@ -238,10 +189,7 @@ fn count_species(
   found = here.map(name => taxa[name])
   species = tally.species_among(found)
   proof if is_classified(taxa, listed, rulings) {
-    prove every name in here { taxa.has(name) }
-    prove every i, taxon in found { taxon.name == here[i] and taxa.get(taxon.name) == taxon }
     prove found.all_distinct(taxon => taxon)
-    prove groups.are_taxa_for(found, here, taxa)
     fidelity.taxa_count_as_names_do(species, found, here, taxa, listed, rulings)
   }
 
@@ -301,4 +249,46 @@ pub fn Preview.vague_that_count(self) -> List<Text> {
   }
 
   first_records.values()
+}
+
+proof fn sets_give_gain(
+  in_habitat: Set<Name>,
+  elsewhere: Set<Name>,
+  new: Set<Name>,
+  records: [Text],
+  site: Survey,
+  id: Str,
+  habitat: Text,
+) {
+  require every name: Name {
+    in_habitat.has(name) == names_on(other_visits(site, id, habitat)).has(name)
+  }
+
+  require every name: Name {
+    elsewhere.has(name) == names_on(other_visits(site, id, none)).has(name)
+  }
+
+  require every name: Name { new.has(name) == names_in(records).has(name) }
+  claim gain_of(records, site, id, habitat)
+    == species_in(in_habitat.keys() + new.keys(), elsewhere.keys() + new.keys(), site.rulings).size
+      - species_in(in_habitat.keys(), elsewhere.keys(), site.rulings).size
+
+  here = names_on(other_visits(site, id, habitat))
+  listed = names_on(other_visits(site, id, none))
+  added = names_in(records)
+  keys_are_members(in_habitat)
+  keys_are_members(elsewhere)
+  keys_are_members(new)
+  counting.same_names_same_species(in_habitat.keys(), elsewhere.keys(), here, listed, site.rulings)
+  counting.same_names_same_species(
+    in_habitat.keys() + new.keys(),
+    elsewhere.keys() + new.keys(),
+    here + added,
+    listed + added,
+    site.rulings,
+  )
+}
+
+proof fn keys_are_members(listed: Set<Name>) {
+  claim every name: Name { listed.keys().has(name) == listed.has(name) }
 }

@@ -51,8 +51,6 @@ pub proof fn vague_alone_counts(shown: Coverage, habitat: Text?, site: Survey, n
   prove every member in names_on(visits_to(habitat, site)) {
     not is_inside(member, name, names_on(site.visits), site.rulings)
   }
-
-  prove species_on(visits_to(habitat, site), site).has(name)
 }
 
 // Once a properly identified member is, it doesn't.
@@ -69,9 +67,6 @@ pub proof fn vague_with_member_is_not_counted(
 
   shown_is_the_log(shown, habitat, site)
   membership.only_listed_groups_have_members(name, member, names_on(site.visits), site.rulings)
-  prove membership.covers(member, name, names_on(site.visits), site.rulings)
-  prove names_on(visits_to(habitat, site)).has(member)
-  prove not species_on(visits_to(habitat, site), site).has(name)
 }
 
 // Say that records are added to a site, on any visits, and that each name that's new to a habitat
@@ -174,7 +169,6 @@ proof fn gain_is_the_difference(
   added = names_in(kept.found)
   here = names_on(other_visits(site, kept.id, kept.habitat))
   listed = names_on(other_visits(site, kept.id, none))
-  unfold preview.gain_of(kept.found, site, kept.id, kept.habitat)
   shown_is_the_log(shown, kept.habitat, saved)
   saving_adds_its_names(site, kept, saved, kept.habitat)
   saving_adds_its_names(site, kept, saved, none)
@@ -185,8 +179,6 @@ proof fn gain_is_the_difference(
     listed + added,
     site.rulings,
   )
-  prove shown.progress.seen()
-    == counting.species_in(here + added, listed + added, site.rulings).size
   deleting_leaves_the_others(site, kept.id, without, kept.habitat)
   counting.same_names_same_species(
     names_on(visits_to(kept.habitat, without)),
@@ -195,8 +187,6 @@ proof fn gain_is_the_difference(
     listed,
     site.rulings,
   )
-  prove species_on(visits_to(kept.habitat, without), without).size
-    == counting.species_in(here, listed, site.rulings).size
 }
 
 proof fn saving_adds_its_names(site: Survey, kept: Visit, saved: Survey, habitat: Text?) {
@@ -210,14 +200,6 @@ proof fn saving_adds_its_names(site: Survey, kept: Visit, saved: Survey, habitat
 
   prove saved.visits.has(kept)
   prove every one in saved.visits { one == kept or (site.visits.has(one) and one.id != kept.id) }
-  prove every one in site.visits { one.id == kept.id or saved.visits.has(one) }
-  prove every name: Name {
-    is_recorded(name, habitat, saved)
-      == (names_on(other_visits(site, kept.id, habitat)).has(name)
-        or names_in(kept.found).has(name))
-  } by {
-    unfold is_recorded(name, habitat, saved)
-  }
 }
 
 proof fn deleting_leaves_the_others(site: Survey, id: Text, without: Survey, habitat: Text?) {
@@ -247,25 +229,16 @@ proof fn shown_is_the_log(shown: Coverage, habitat: Text?, site: Survey) {
     names_on(site.visits).has(name) == is_recorded(name, none, site)
   }
 
-  unfold shown.is_of(habitat, site)
-  unfold has_species_of(shown.progress, visits_to(habitat, site), site)
   prove every name: Name {
     names_on(visits_to(habitat, site)).has(name) == is_recorded(name, habitat, site)
   } by {
     names_are_recorded(name, habitat, site)
-  }
-
-  prove every name: Name {
-    names_on(site.visits).has(name) == is_recorded(name, none, site)
-  } by {
-    unfold is_recorded(name, none, site)
   }
 }
 
 proof fn names_are_recorded(name: Name, habitat: Text?, site: Survey) {
   claim names_on(visits_to(habitat, site)).has(name) == is_recorded(name, habitat, site)
 
-  unfold is_recorded(name, habitat, site)
   prove every one in site.visits {
     if habitat is none or habitat == one.habitat { visits_to(habitat, site).has(one) }
   }

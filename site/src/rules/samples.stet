@@ -27,10 +27,7 @@ pub fn Catalog.of(site: Survey) -> Catalog {
   claim result.is_of(site)
 
   (labels, readings) = read_all(records_of(site))
-  prove every name: Name { labels.has(name) == names_on(site.visits).has(name) } by {
-    prove names_in(records_of(site)).has(name)
-      == site.visits.any(one => names_in(one.found).has(name))
-  }
+  prove every name: Name { labels.has(name) == names_on(site.visits).has(name) }
 
   proof membership.same_names_cover_alike(labels.keys(), names_on(site.visits), site.rulings)
   Catalog { taxa: groups.classify(labels.keys(), site.rulings), labels, readings }
@@ -45,18 +42,13 @@ fn records_of(site: Survey) -> List<Text> {
   claim every written in result { site.visits.any(one => one.found.has(written)) }
 
   visits = site.visits_by_date()
-  prove every one in site.visits { visits.has(one) }
   records = visits.flat_map(one => one.found)
-  prove every one in visits {
-    every written in one.found { records.has(written) }
-  }
 
   prove every one in site.visits {
     every written in one.found { records.has(written) }
   }
 
   distinct = Set.of(records).keys()
-  prove every written in records { distinct.has(written) }
   distinct
 }
 
@@ -109,8 +101,7 @@ pub fn samples_of(site: Survey, catalog: Catalog) -> List<Sample> {
   visits = site.visits_by_date()
   prove every one in visits { catalog.has_read(one.found) }
   var made = List<Sample>()
-  for done, one in visits {
-    invariant made.map(sample => sample.visit) == visits[..done]
+  for one in visits {
     invariant every sample in made {
       are_taxa_of(sample.found, sample.visit.found, catalog.taxa)
         and sample.season == Season.of(sample.visit.date, site.plan.hemisphere)

@@ -93,8 +93,6 @@ fn Setup.change_habitats(self, edit site: Survey) {
 
   for habitat in @removed { site.remove_habitat(habitat) }
   for line in @habitats {
-    invariant are_same_but_for_habitats(site.visits, old site.visits)
-
     if line.was is some(saved) {
       site.rename_habitat(saved, line.name)
     } else if not line.name.is_blank() {

@@ -28,6 +28,7 @@ pub type Survey {
   // No visit's effort goes missing from the habitats' figures.
   // allow(slow-guard): A site has only a handful of habitats.
   claim every one in @visits { @habitats.has(one.habitat) }
+  // No change can have the rulings moved a second time, or spare an older site's from being moved.
   claim every method { @has_current_rulings == old @has_current_rulings }
   // No change can make a visit count twice, by a second copy of it or of its habitat.
   claim every method {
@@ -280,8 +281,6 @@ fn successors_in(visits: [Visit]) -> Map<Name, Name> {
   prove every name in names_on(visits) { listed.has(name) }
   var successors = Map<Name, Name>()
   for record in records {
-    invariant every whole, _ in successors { not listed.has(whole) }
-
     whole = names.read_whole(record) else continue
     if not listed.has(whole) { successors[whole] = Name.read(record) else continue }
   }

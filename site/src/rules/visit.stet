@@ -58,10 +58,8 @@ pub fn distinct_names(written: [Text]) -> List<Text> {
   claim every record in result { written.any(text => names.tidy(text) == record) }
 
   var kept = List<Text>(), keys = Set<(Name, Text)>()
-  for done, text in written {
-    invariant every earlier in written[..done] { is_kept(earlier, kept) }
+  for text in written {
     invariant every key in keys { kept.any(record => names.record_key(record) == key) }
-    invariant every record in kept { written.any(other => names.tidy(other) == record) }
 
     record = names.tidy(text)
     key = names.record_key(record) else continue
