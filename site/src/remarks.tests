@@ -107,6 +107,24 @@ test "a bare number or letter after sp. is a particular species" {
   expect column(tab, 1).sorted() == ["Carex nigra", "Carex sp. 2", "Carex sp. A", "Carex sp. vague"]
 }
 
+test "a numbered species with a remark is that species, and only the log has the remark" {
+  set_time_limit(120s)
+  tab = open_site([])
+  log_visit(tab, "Fen", "2026-05-01", "Carex nigra,Carex sp. 2 (vegetative)")
+  expect figures(tab)[0] == "2"
+  log_visit(tab, "Fen", "2026-06-01", "Carex sp. 2,Carex spp. 2")
+  expect first_row(tab).starts_with("2 | 0 | 2.00 | 2 | 1 | 1 | ")
+  expect tab.texts(css(".appendix tbody td")).chunks(4).map(row => row.join(" | ")) == [
+    "Carex spp. | 1 | Fen | Not counted: covered by Carex nigra",
+    "Carex nigra | 1 | Fen | One species",
+    "Carex sp. 2 | 2 | Fen | One species",
+  ]
+  tab.click("Species")
+  expect column(tab, 1).sorted() == ["Carex nigra", "Carex sp. 2", "Carex spp. vague"]
+  tab.click(role(:tab, "Visits"))
+  expect column(tab, 5) == ["Carex sp. 2, Carex spp. 2", "Carex nigra, Carex sp. 2 (vegetative)"]
+}
+
 test "a name that isn't vague keeps its brackets" {
   found: List<Text> = [
     "Dactylorhiza incarnata ssp. pulchella",
