@@ -223,7 +223,7 @@ test "a typed or pasted list is logged as the records that she meant" {
     enter_species(tab, meant)
   }
 
-  expect tab.is_visible("6 records, adding 6 species to this habitat.")
+  expect tab.is_visible("7 records, adding 6 species to this habitat.")
   tab.click("Save visit")
   tab.click(role(:tab, "Visits"))
   expect column(tab, 5) == [meant]

@@ -46,4 +46,5 @@ pub table Typed | written: Str {
   two_parts     | "Gull sp. (adult, winter)"
   many_parts    | "Unidentified newt [larva, dead (one, dry), x2]"
   two_asides    | "Carex spp. (wet, shaded) (no fruit, 3)"
+  numbered | "Carex sp. 2 (wet, shaded)"
 }

@@ -1,4 +1,4 @@
-// Whatever she writes after a vague name, the survey must count as if she had left it out.
+// Whatever remark she writes after a name, the survey must count as if she had left it out.
 import ./analysis { Analysis }
 import ./backup
 import ./helpers { Typed, name, survey_of, visit_to }
@@ -8,29 +8,31 @@ import ./report
 import ./survey { Survey }
 import ./visit { Visit }
 
-// Any text may follow a name that ends in "sp.", and only brackets may follow the other vague ones.
+// Any text may follow a name that ends in "sp.". Only brackets may follow the other vague ones, or
+// a numbered species.
 type Follower = nothing | brackets | anything
 
-table Find    | written: Str            | takes: Follower {
-  herring     | "Herring gull"          | :nothing
-  nigra       | "Carex nigra"           | :nothing
-  numbered    | "Carex sp. 2"           | :nothing
-  lettered    | "Carex sp. A"           | :nothing
-  low_call    | "Pipistrelle (45 kHz)"  | :nothing
-  high_call   | "Pipistrelle (55 kHz)"  | :nothing
-  flycatcher  | "Sp. flycatcher"        | :nothing
-  great_tit   | "Great tit"             | :nothing
-  woodpecker  | "Great sp. woodpecker"  | :nothing
-  gull        | "Gull sp."              | :anything
-  large_gull  | "large gull SP"         | :anything
-  sedges      | "Carex spp."            | :anything
-  bat         | "Bat (sp.)"             | :anything
-  nameless    | "Unidentified gull"     | :brackets
-  queried     | "Gull?"                 | :brackets
-  spelled_out | "Tit species"           | :brackets
-  compared    | "Carex cf. nigra"       | :brackets
-  aggregate   | "Rubus fruticosus agg." | :brackets
-  family      | "Syrphidae"             | :brackets
+table Find    | written: Str            | is_vague: Bool | takes: Follower {
+  herring     | "Herring gull"          | false          | :nothing
+  nigra       | "Carex nigra"           | false          | :nothing
+  numbered    | "Carex sp. 2"           | false          | :brackets
+  lettered    | "Carex sp. A"           | false          | :brackets
+  tight_tag   | "Gull sp.12"            | false          | :brackets
+  low_call    | "Pipistrelle (45 kHz)"  | false          | :nothing
+  high_call   | "Pipistrelle (55 kHz)"  | false          | :nothing
+  flycatcher  | "Sp. flycatcher"        | false          | :nothing
+  great_tit   | "Great tit"             | false          | :nothing
+  woodpecker  | "Great sp. woodpecker"  | false          | :nothing
+  gull        | "Gull sp."              | true           | :anything
+  large_gull  | "large gull SP"         | true           | :anything
+  sedges      | "Carex spp."            | true           | :anything
+  bat         | "Bat (sp.)"             | true           | :anything
+  nameless    | "Unidentified gull"     | true           | :brackets
+  queried     | "Gull?"                 | true           | :brackets
+  spelled_out | "Tit species"           | true           | :brackets
+  compared    | "Carex cf. nigra"       | true           | :brackets
+  aggregate   | "Rubus fruticosus agg." | true           | :brackets
+  family      | "Syrphidae"             | true           | :brackets
 }
 
 // The parts of a remark, most of which would mean something in a name.
@@ -58,7 +60,7 @@ fn Record.plain(self) -> Text { @find.written }
 fn Record.remarked(self) -> Text {
   if @find.takes == :nothing or @parts.is_empty() { return @plain() }
   words = @parts.map(part => Text(part.written)).join(" ")
-  is_numbering = @parts is [:count] | [:letter]
+  is_numbering = @parts[0] is :count | :letter and @parts[1..].all(part => part == :aside)
   match @wrapping {
     :bare if @find.takes == :anything and not is_numbering => "{@plain()} {words}"
     :bare | :round => "{@plain()} ({words})"
@@ -100,7 +102,7 @@ test "a remark changes nothing that the form says of a name" (visits: Visits, ne
 test "the proper species that count are just those that were written" (visits: Visits) {
   results = Analysis.of(site_of(visits, record => record.remarked()))
   counted = results.site.progress.tally.species().filter(taxon => not taxon.name.is_vague)
-  written = visits.flatten().filter(it => it.find.takes == :nothing).map(it => it.plain())
+  written = visits.flatten().filter(it => not it.find.is_vague).map(it => it.plain())
   expect counted.map(taxon => results.catalog.label(taxon)).sorted()
     == Set.of(written).keys().sorted()
 }
