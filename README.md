@@ -51,15 +51,16 @@ The brief left the rest open, so these are choices.
   as in "Unidentified gull (juvenile)". The visit log and backups keep each remark. The species list
   and the report have the name once, without it.
   - The exception is "sp." followed by just a bare number or a single letter. "Carex sp. 2" and
-    "Carex sp. A" are each one particular species that has no name yet. "Carex sp. (2)",
-    "Carex spp. 2" and "Carex sp. 2 (vegetative)" are all vague.
-  - A name that isn't vague is read whole, so "Pipistrelle (45 kHz)" and "Pipistrelle (55 kHz)" are
-    two species. "sp." starts no remark in the middle of brackets, or after a number or one of a few
-    words that aren't groups, as in "Great sp. woodpecker" and "f. sp.". The page can't tell every
-    such abbreviation from a group, so write "Heath spotted-orchid" in full.
+    "Carex sp. A" are each one particular species that has no name yet. Brackets at the end of one
+    are a remark, so "Carex sp. 2 (vegetative)" is the species "Carex sp. 2". "Carex sp. (2)",
+    "Carex spp. 2" and "Carex sp. 2 (vegetative)?" are all vague.
+  - Any other name that isn't vague is read whole, so "Pipistrelle (45 kHz)" and "Pipistrelle
+    (55 kHz)" are two species. "sp." starts no remark in the middle of brackets, or after a number or
+    one of a few words that aren't groups, as in "Great sp. woodpecker" and "f. sp.". The page can't
+    tell every such abbreviation from a group, so write "Heath spotted-orchid" in full.
   - In the form a comma or a semicolon ends a name, so put a remark that has one in brackets, as in
     "Gull sp. (adult, winter)". Either is kept as a comma.
-  - Respelling a vague name under Species keeps its remarks. If you give it an exact name, each record
+  - Respelling a name under Species keeps its remarks. If the new name can't have one, each record
     that had a remark is quoted in its visit's notes.
   - A group's members are the same whatever the remark. If an older site has members that were set for
     a name with a remark, they now belong to the group, unless you said otherwise for the group itself.

@@ -40,24 +40,25 @@ pub fn read_whole(written: Str) -> Name? {
   Name { key: words.join(" "), is_vague: is_rank or is_doubted }
 }
 
-// Tidies a record, and cuts it into a name and the remark after it. Only a vague name has a remark,
-// so "Gull sp. (juvenile)" is cut before its space, and "Pipistrelle (45 kHz)" is all name.
+// Tidies a record, and cuts it into a name and the remark after it. Only a vague name or a numbered
+// species has a remark, so "Gull sp. (juvenile)" and "Carex sp. 2 (vegetative)" are cut before
+// their brackets, and "Pipistrelle (45 kHz)" is all name.
 pub fn cut_remark(written: Str) -> (Text, Text) {
   text = tidy(written)
   head = text[..end_of_sp(text) else text.size]
-  end = final_brackets(head).first_where(start => read_whole(head[..start])?.is_vague == true)
-  name = head[..end else head.size].trim_end()
+  remark = final_brackets(head).first_where(it => read_whole(head[..it.start])?.is_vague == true)
+  name = head[..remark?.start else head.size].trim_end()
   (name, text[name.size..])
 }
 
 // Puts a remark after a name, in brackets if it needs them. Returns none if that would make it
-// another name, as it does any that isn't vague.
+// another name, as it does any that can't have a remark.
 pub fn with_remark(name: Str, remark: Str) -> Text? {
   ways: List<Text> = ["{name}{remark}", "{name} ({remark.trim()})"]
   ways.first_where(record => cut_remark(record).0 == cut_remark(name).0)
 }
 
-// Where a group's name and its "sp." or "spp." end, unless they begin a name like "Carex sp. 2".
+// Where a group's name and its "sp." or "spp." end, with the number of a name like "Carex sp. 2".
 fn end_of_sp(text: Str) -> Int? {
   lower = text.lower_ascii()
   for start in 0..lower.size {
@@ -70,7 +71,7 @@ fn end_of_sp(text: Str) -> Int? {
     rest = after.trim_prefix(".").trim_start_chars(closers)
     head = lower[..lower.size - rest.size]
     if open_brackets(head) > 0 or not names_a_group(lower[..lower.size - after.size]) { continue }
-    return if not is_plural and is_numbering(rest) { none } else { head.size }
+    return if is_plural { head.size } else { head.size + numbering_in(rest).size }
   }
 
   none
@@ -82,9 +83,17 @@ fn names_a_group(text: Str) -> Bool {
   not qualifiers.has(last) and last.to_int() is none and read_whole(text) is not none
 }
 
-// Whether what follows "sp." is just a bare number or a single letter.
-fn is_numbering(rest: Str) -> Bool {
-  tag = rest.trim_prefix("-").trim().trim_suffix(".")
+// The number or letter in what follows "sp.", which is empty if more than brackets comes after it.
+fn numbering_in(rest: Str) -> Str {
+  brackets = final_brackets(rest)
+  is_queried = brackets.last() is some(last) and rest[last.end..].has('?')
+  before = rest[..brackets.first()?.start else rest.size]
+  if is_numbering(before) and not is_queried { before } else { "" }
+}
+
+// Whether the text is just a bare number or a single letter.
+fn is_numbering(text: Str) -> Bool {
+  tag = text.trim_prefix("-").trim().trim_suffix(".")
   letters = text_search.fold(tag).char_list()
   (letters.size == 1 and unicode.is_letter(letters[0]))
     or (letters.size > 0 and letters.all(letter => letter.is_digit()))
@@ -97,21 +106,25 @@ fn open_brackets(text: [u8]) -> Int {
   text.count(byte => openers.has(byte)) - text.count(byte => closers.has(byte))
 }
 
-// Where each of the brackets at the end of the text opens. The last may have been left unclosed.
-fn final_brackets(text: Str) -> List<Int> {
-  var starts = List<Int>(), depth = 0
+// Where a pair of brackets opens and closes. One that was left unclosed ends where its text does.
+data Brackets { start: Int, end: Int }
+
+// Each of the outermost pairs at the end of the text.
+fn final_brackets(text: Str) -> List<Brackets> {
+  var pairs = List<Brackets>(), depth = 0
   for position, byte in text.bytes {
     if openers.has(byte) {
-      if depth == 0 { starts.push(position) }
+      if depth == 0 { pairs.push(Brackets { start: position, end: text.size }) }
       depth += 1
     } else if closers.has(byte) {
+      if depth == 1 { pairs[pairs.size - 1].end = position }
       if depth > 0 { depth -= 1 }
     } else if depth == 0 and byte is not ' ' | '.' | '?' {
-      starts.clear()
+      pairs.clear()
     }
   }
 
-  starts
+  pairs
 }
 
 // A list is cut at each comma, even in "Gull sp. (adult, winter)". This puts such a remark together

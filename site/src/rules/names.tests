@@ -28,7 +28,9 @@ test "a numbered species is a particular one" {
 }
 
 test "all that follows sp. is a remark, unless it's just a bare number or letter" {
-  for remark in [" juv", "juv", ", juv", " x3", " (2)", " 2 juv", " 2 (juv)", " - 2", " ♀", " 2?"] {
+  for remark in [
+    " juv", "juv", ", juv", " x3", " (2)", " 2 juv", " (2) (juv)", " - 2", " ♀", " 2?",
+  ] {
     expect cut_remark("Gull sp.{remark}") == ("Gull sp.", remark)
   }
 
@@ -42,6 +44,23 @@ test "all that follows sp. is a remark, unless it's just a bare number or letter
 
   expect Name.read("Carex sp. A") == exact("carex sp a")
   expect Name.read("Carex sp. α") == exact("carex sp α")
+}
+
+test "brackets at the end of a numbered or lettered species are a remark" {
+  for name in ["Carex sp. 2", "Carex sp.12.", "Carex sp A", "Carex (sp.) 2"] {
+    for remark in [" (vegetative)", "(wet)", " [wet] (dry).", " (cf. nigra?)", " (wet", " (3)"] {
+      expect cut_remark("{name}{remark}") == (name, remark)
+      expect Name.read("{name}{remark}")?.is_vague == false
+    }
+  }
+
+  for rest in [
+    "sp. (2)", "spp. 2", "spp. 2 (wet)", "sp. 2 (wet) x3", "sp. 2? (wet)", "sp. 2 (a)?",
+  ] {
+    expect Name.read("Carex {rest}") == vague("carex")
+  }
+
+  expect Name.read("Heath sp. orchid") == vague("heath")
 }
 
 test "brackets at the end are a remark if the name is vague without them" {
@@ -98,7 +117,8 @@ test "a record's parts lose nothing, and its first part is the same name" (drawn
   written = drawn.map(piece => pieces[piece]).join("")
   (name, remark) = cut_remark(written)
   expect name + remark == tidy(written) and cut_remark(name) == (name, "")
-  expect remark.is_empty() or Name.read(name)?.is_vague == true
+  is_numbered = words_of(name) is [_, .., "sp", tag] and is_numbering(tag)
+  expect remark.is_empty() or Name.read(name)?.is_vague == true or is_numbered
 }
 
 test "text with no name in it isn't read" {

@@ -197,8 +197,8 @@ spec fn is_respelled(now: Visit, was: Visit, name: Name, renamed: Name?) -> Bool
   }
 }
 
-// Each record keeps its remark. An exact name can't have one, so then the old record goes in the
-// visit's notes.
+// Each record keeps its remark. If the new name can't have one, the old record goes in the visit's
+// notes.
 fn respell(logged: Visit, name: Name, renamed: Name, written: Str) -> Visit {
   claim is_respelled(result, logged, name, renamed)
 

@@ -59,6 +59,15 @@ test "naming a vague record exactly moves its remark to the notes" {
   expect site.visits[0].notes == "Gate locked. Herring gull was logged as “Gull sp. (adult)”."
 }
 
+test "a remark stays on a record that's given a number, until the species is named" {
+  var site = survey_of([visit_to("Fen", "2026-05-01", "Carex sp. wet")])
+  site.rename_species(name("Carex sp."), "Carex sp. 2")
+  expect site.visits[0].found == ["Carex sp. 2 (wet)"] and site.visits[0].notes.is_empty()
+  site.rename_species(name("Carex sp. 2"), "Carex nigra")
+  expect site.visits[0].found == ["Carex nigra"]
+  expect site.visits[0].notes == "Carex nigra was logged as “Carex sp. 2 (wet)”."
+}
+
 test "a remark in the new spelling isn't put on the group's other records" {
   var site = survey_of([visit_to("Pond", "2026-05-01", "Young gull, Gull sp., Gull sp. (adult)")])
   site.rename_species(name("Young gull"), "Gull sp. (young)")
