@@ -1,7 +1,7 @@
 // A remark after a vague name, as in "Gull sp. (juvenile)", followed through the whole page.
 import test_tabs { BrowserTab, css, open_tab, role }
 import ./rules/helpers { Typed, visit_to }
-import ./steps { column, enter_species, log_visit, open_backup, open_saved, open_site }
+import ./steps { column, enter_species, figures, first_row, log_visit, open_backup, open_saved, open_site }
 
 with test_tabs
 
@@ -9,14 +9,6 @@ with test_tabs
 const saved_pond: [u8] = embed "saved_pond.json"
 
 const residents = "Herring gull,Smooth newt,Mallard,Carex nigra"
-
-fn figures(tab: BrowserTab) -> List<Text> { tab.texts(css(".figure")) }
-
-// The report's cells for the first habitat, from its visits onward.
-fn first_row(tab: BrowserTab) -> Text {
-  tab.click("Report")
-  tab.texts(css(".effort tbody tr:nth-of-type(1) td"))[2..].join(" | ")
-}
 
 fn expect_four_species_in_pond(tab: BrowserTab) {
   expect tab.texts(css(".answer h1")) == ["Yes, that's enough."]

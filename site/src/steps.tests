@@ -48,3 +48,11 @@ pub fn log_visit(tab: BrowserTab, habitat: Str, date: Str, found: Str) {
 pub fn column(tab: BrowserTab, number: Int) -> List<Text> {
   tab.texts(css("tbody td:nth-child({number})"))
 }
+
+pub fn figures(tab: BrowserTab) -> List<Text> { tab.texts(css(".figure")) }
+
+// The report's cells for the first habitat, from its visits onward.
+pub fn first_row(tab: BrowserTab) -> Text {
+  tab.click("Report")
+  tab.texts(css(".effort tbody tr:nth-of-type(1) td"))[2..].join(" | ")
+}

@@ -1,7 +1,7 @@
 import json
 import test_tabs { BrowserTab, css, open_tab, role, wait }
 import ../rules/helpers { ruling, survey_of, visit_to }
-import ../steps { enter_species, log_visit, open_saved, open_site }
+import ../steps { enter_species, figures, log_visit, open_saved, open_site }
 
 with test_tabs
 
@@ -9,7 +9,6 @@ fn open_wood() -> BrowserTab {
   open_site([visit_to("Wood", "2026-04-01", "Wren, Herring gull")])
 }
 
-fn figures(tab: BrowserTab) -> List<Text> { tab.texts(css(".figure")) }
 
 test "a logged visit changes the figures, and is still there after a reload" {
   tab = open_wood()

@@ -1,0 +1,143 @@
+// A name that ends in brackets, as in "Herring gull (Larus argentatus)", followed through the page.
+import test_tabs { BrowserTab, css, open_tab }
+import ./rules/helpers { visit_to }
+import ./steps {
+  column, enter_species, figures, first_row, log_visit, open_backup, open_saved, open_site,
+}
+
+with test_tabs
+
+// This was saved when a name's groups were only guessed from the whole of it.
+const saved_pond: [u8] = embed "saved_latin_pond.json"
+
+const gull = "Herring gull (Larus argentatus)"
+const newt = "Smooth newt (Lissotriton vulgaris)"
+const mallard = "Mallard (Anas platyrhynchos)"
+const sedge = "Common sedge (Carex nigra)"
+
+fn expect_four_species_in_pond(tab: BrowserTab) {
+  expect tab.texts(css(".answer h1")) == ["Yes, that's enough."]
+  expect figures(tab) == ["4", "4", "100%", "5"]
+  expect first_row(tab) == "5 | 0 | 5.00 | 4 | 0 | 0 | 4 | 4 to 4 | 100% | Enough"
+  expect tab.texts(css(".appendix tbody td")).chunks(4).map(row => "{row[0]}: {row[3]}") == [
+    "{sedge}: One species",
+    "Duck sp.: Not counted: covered by {mallard}",
+    "Gull sp.: Not counted: covered by {gull}",
+    "{gull}: One species",
+    "{mallard}: One species",
+    "Newt sp.: Not counted: covered by {newt}",
+    "{newt}: One species",
+  ]
+}
+
+fn open_visit(found: Str) -> BrowserTab { open_site([visit_to("Pond", "2026-05-01", found)]) }
+
+// The names that the species list says are not counted.
+fn uncounted(tab: BrowserTab) -> List<Text> {
+  tab.click("Species")
+  counts_as = column(tab, 5)
+  var names = List<Text>()
+  for i, name in column(tab, 1) {
+    if counts_as[i].starts_with("Not counted") { names.push(name.trim_suffix(" vague")) }
+  }
+
+  names
+}
+
+test "species that are written with their Latin names cover a pond's vague records" {
+  set_time_limit(180s)
+  residents = "{gull},{newt},{mallard},{sedge}"
+  tab = open_site([])
+  log_visit(tab, "Pond", "2026-01-10", residents)
+  log_visit(tab, "Pond", "2026-04-10", "{residents},Gull sp.")
+  log_visit(tab, "Pond", "2026-05-10", "{residents},Newt sp.")
+  log_visit(tab, "Pond", "2026-07-10", "{residents},Duck sp.")
+  log_visit(tab, "Pond", "2026-10-10", residents)
+  expect_four_species_in_pond(tab)
+}
+
+test "a site that was saved earlier is counted by the parts of its names" {
+  expect_four_species_in_pond(open_saved(saved_pond))
+}
+
+test "an earlier backup is counted by the parts of its names" {
+  tab = open_tab("/")
+  open_backup(tab, saved_pond)
+  expect tab.is_visible("Test site is restored.")
+  expect_four_species_in_pond(tab)
+}
+
+test "the form says that either part of a name covers a vague one" {
+  set_time_limit(120s)
+  tab = open_saved(saved_pond)
+  tab.click("Log a visit")
+  tab.type("Habitat", "Pond")
+  for (written, member) in [
+    ("Larus sp.", gull),
+    ("Lissotriton sp. eggs", newt),
+    ("Sedge sp.", sedge),
+    ("Carex sp.", sedge),
+    ("Sedge (Carex sp.)", sedge),
+  ] {
+    enter_species(tab, written)
+    expect tab.has_text(css(".chip"), "{written} covered by {member}")
+    expect tab.is_visible("1 record, adding no species to this habitat.")
+    tab.click(css(".chip-remove"))
+  }
+}
+
+test "a note in brackets, or an English name, leaves a species in its group" {
+  species =
+    "Pipistrelle (45 kHz),Pipistrelle (55 kHz),Mallard (female),Lissotriton vulgaris (Smooth newt)"
+  tab = open_visit("{species},Bat sp.,Duck sp.,Newt sp.")
+  expect figures(tab)[0] == "4"
+  expect uncounted(tab) == ["Bat sp.", "Duck sp.", "Newt sp."]
+}
+
+test "a sedge warbler is a warbler and no sedge, until she takes it out" {
+  tab = open_visit("Sedge warbler (Acrocephalus schoenobaenus),Warbler sp.,Sedge sp.")
+  expect figures(tab)[0] == "2"
+  expect uncounted(tab) == ["Warbler sp."]
+  tab.click("Edit Warbler sp.")
+  tab.click(css(".chip-remove"))
+  tab.click("Save")
+  expect tab.has_text(css(".summary"), "3 names count as 3 species.")
+}
+
+test "a name with a vague one in its brackets is covered by just that group's members" {
+  set_time_limit(120s)
+  tab = open_site([
+    visit_to(
+      "Wood",
+      "2026-05-01",
+      "Common pipistrelle (Pipistrellus pipistrellus),Bat (Myotis sp.)",
+    ),
+  ])
+  expect figures(tab)[0] == "2"
+  log_visit(tab, "Wood", "2026-06-01", "Natterer's bat (Myotis nattereri)")
+  expect first_row(tab).starts_with("2 | 0 | 2.00 | 2 | 2 | 0 | ")
+  expect uncounted(tab) == ["Bat (Myotis sp.)"]
+}
+
+test "spellings with and without brackets are one name, in the groups that either gives" {
+  set_time_limit(120s)
+  (unbracketed, warning) =
+    ("Herring gull Larus argentatus,Gull sp.", "“Gull sp.” counts as a species")
+  is_swapped = each(false, true)
+  tab = open_site([])
+  tab.click("Log a visit")
+  tab.type("Habitat", "Pond")
+  tab.type("Date", "2026-05-01")
+  enter_species(tab, if is_swapped { gull } else { unbracketed })
+  expect tab.screen().contains(warning) == not is_swapped
+  tab.click("Save visit")
+  expect figures(tab)[0] == if is_swapped { "1" } else { "2" }
+  log_visit(tab, "Pond", "2026-06-01", if is_swapped { unbracketed } else { gull })
+  expect first_row(tab).starts_with("2 | 0 | 2.00 | 1 | 0 | 1 | ")
+}
+
+test "names that share a note about a host don't cover each other, and nor does the host" {
+  tab = open_visit("Mistletoe (on Malus sp.),Woolly aphid (on Malus sp.),Malus sylvestris")
+  expect figures(tab)[0] == "3"
+  expect uncounted(tab).is_empty()
+}
