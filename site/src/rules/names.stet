@@ -9,6 +9,11 @@ import unicode
 pub data Name { key: Text, is_vague: Bool }
 pub Name is Json, fields.Fields
 
+// What one spelling of a name says. If it ends in brackets, `parts` has the keys of the words
+// before them and of those inside each pair. Another spelling of the same name may have other
+// parts.
+pub data Reading { name: Name, parts: List<Text> }
+
 // These make a name vague wherever they stand in it.
 const doubts: List<Text> = ["unidentified", "unknown", "unid", "indet", "cf", "agg"]
 
@@ -28,7 +33,35 @@ const qualifiers: List<Text> = [
 // Returns none if the text names nothing, as when it's blank or only says "sp.".
 pub fn Name.read(written: Str) -> Name? { read_whole(cut_remark(written).0) }
 
-// Takes every word for a part of the name, even a remark.
+pub fn Reading.of(written: Str) -> Reading? {
+  claim result?.name == Name.read(written)
+
+  read_parts(cut_remark(written).0)
+}
+
+// The text has no remark.
+fn read_parts(text: Str) -> Reading? {
+  name = try read_whole(text)
+  var parts = cut_at_brackets(text), next = 0
+
+  // A part may itself end in brackets.
+  while next < parts.size {
+    parts.append(cut_at_brackets(parts[next]))
+    next += 1
+  }
+
+  keys = parts.filter_map(part => read_whole(part)?.key)
+  Reading { name, parts: keys.filter(key => key != name.key) }
+}
+
+// What comes before the brackets at the end, and what's inside each pair, less any remark.
+fn cut_at_brackets(text: Str) -> List<Text> {
+  pairs = final_brackets(text)
+  first = pairs.first() else return []
+  [cut_remark(text[..first.start]).0] + pairs.map(it => cut_remark(text[it.start + 1..it.end]).0)
+}
+
+// Takes every word as belonging to the name, even a remark.
 pub fn read_whole(written: Str) -> Name? {
   all_words = words_of(written)
   var words = all_words.filter(word => not doubts.has(word))
@@ -164,12 +197,13 @@ fn words_of(written: Str) -> List<Text> {
   plain.words().list().map(word => Text(word))
 }
 
-// Two records on a visit are repeats if they have the same key. Each remark makes another record.
-pub fn record_key(written: Str) -> (Name, Text)? {
-  claim if result is some(key) { Name.read(written) == key.0 } else { Name.read(written) is none }
+// Two records on a visit are repeats if they have the same key. Each remark makes another record,
+// and so does a spelling with other parts, since it may put the name in other groups.
+pub fn record_key(written: Str) -> (Reading, Text)? {
+  claim if result is some(key) { Reading.of(written) == key.0 } else { Reading.of(written) is none }
 
   (name, remark) = cut_remark(written)
-  (try read_whole(name), if remark.is_empty() { "" } else { text_search.fold(name + remark) })
+  (try read_parts(name), if remark.is_empty() { "" } else { text_search.fold(name + remark) })
 }
 
 // Takes stray spaces out of a name, and leaves its spelling alone.

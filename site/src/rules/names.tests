@@ -84,6 +84,27 @@ test "sp. starts no remark unless it follows a group's name" {
   expect Name.read("Picea spécial") == exact("picea special")
 }
 
+fn parts(written: Str) -> List<Text> { Reading.of(written)?.parts else panic("that isn't a name") }
+
+test "a name's parts are the words before its last brackets, and those inside each pair" {
+  expect parts("Herring gull (Larus argentatus) [adult].")
+    == ["herring gull", "larus argentatus", "adult"]
+  expect parts("Bombus (Pyrobombus) pratorum (worker") == ["bombus pyrobombus pratorum", "worker"]
+  expect parts("Wren (on oak (dead))") == ["wren", "on oak dead", "on oak", "dead"]
+  expect parts("Pipistrelle (45 kHz)?") == ["pipistrelle", "45 khz"]
+  for written in ["Herring gull Larus argentatus", "Wren (heard) twice", "Wren ()", "Gull (sp.)"] {
+    expect parts(written).is_empty()
+  }
+}
+
+test "a remark is no part" {
+  expect parts("Bat (Myotis sp.) (on oak)") == ["bat", "myotis"]
+  expect parts("Wren (in Carex sp. near oak)") == ["wren", "in carex"]
+  for written in ["Gull sp. (on oak)", "Unidentified gull (Larus sp.)", "Carex sp. 2 (on oak)"] {
+    expect parts(written).is_empty()
+  }
+}
+
 test "only a remark whose bracket is closed is put together again" {
   expect rejoin_remarks(["Wren", "Gull sp. (adult", "winter)", "Jay"])
     == ["Wren", "Gull sp. (adult, winter)", "Jay"]
@@ -117,6 +138,7 @@ test "a record's parts lose nothing, and its first part is the same name" (drawn
   written = drawn.map(piece => pieces[piece]).join("")
   (name, remark) = cut_remark(written)
   expect name + remark == tidy(written) and cut_remark(name) == (name, "")
+  expect Reading.of(name) == Reading.of(written)
   is_numbered = words_of(name) is [_, .., "sp", tag] and is_numbering(tag)
   expect remark.is_empty() or Name.read(name)?.is_vague == true or is_numbered
 }
@@ -127,6 +149,7 @@ test "text with no name in it isn't read" {
 
 test "tidying never changes which name it is" (written: Text) {
   expect Name.read(tidy(written)) == Name.read(written)
+  expect Reading.of(tidy(written)) == Reading.of(written)
 }
 
 expect tidy("  Reed   bunting ") == "Reed bunting"

@@ -14,6 +14,14 @@ test "a visit keeps each name once, and saving it again replaces it" {
   expect site.visits.map(one => one.found) == [["Robin"]]
 }
 
+test "a visit keeps a name's spellings with and without brackets, whichever came first" {
+  (plain, bracketed) = ("Mallard female", "Mallard (female)")
+  for found in [[plain, bracketed], [bracketed, plain]] {
+    site = survey_of([visit_to("Pond", "2026-05-01", "{found.join(",")}, mallard(Female)")])
+    expect site.visits[0].found.join(",") == found.join(",")
+  }
+}
+
 test "a habitat is renamed on its visits, but not to a name that's blank or taken" {
   var site = survey_of([visit_to("Wood", "2026-05-01", ""), visit_to("Pond", "2026-05-02", "")])
   expect site.rename_habitat("Wood", " pond") fails Refusal.name_taken

@@ -1,7 +1,7 @@
 // What's written down after one visit.
 import json { Json }
 import time
-import ./names { Name }
+import ./names { Reading }
 import ./tally { Minutes }
 
 pub table Sky | label: Str {
@@ -44,20 +44,20 @@ pub fn Conditions.describe(self) -> Text {
   if @celsius is some(degrees) { "{weather}, {degrees} °C" } else { weather }
 }
 
-// Whether a record is among those that are kept, or one with the same name and remark is. It
-// needn't be if it names nothing.
+// Whether a record is among those that are kept, or one with the same name, parts and remark is.
+// It needn't be if it names nothing.
 pub spec fn is_kept(written: Text, kept: [Text]) -> Bool {
   key = names.record_key(names.tidy(written))
   key is none or kept.any(record => names.record_key(record) == key)
 }
 
-// Tidies a list of names, and leaves out repeats and anything that isn't a name. A vague name may
-// be there several times, with different remarks.
+// Tidies a list of names, and leaves out repeats and anything that isn't a name. A name may be
+// there several times, with different remarks or brackets.
 pub fn distinct_names(written: [Text]) -> List<Text> {
   claim every text in written { is_kept(text, result) }
   claim every record in result { written.any(text => names.tidy(text) == record) }
 
-  var kept = List<Text>(), keys = Set<(Name, Text)>()
+  var kept = List<Text>(), keys = Set<(Reading, Text)>()
   for text in written {
     invariant every key in keys { kept.any(record => names.record_key(record) == key) }
 
