@@ -47,7 +47,7 @@ views/name_form.stet views/species_list.tests
   is_member: after.has(label) --> is_member: true
   if respelled == name { none } --> if false { none }
   name.is_vague and respelled == label --> name.is_vague
-  group.key, sites.open.rulings) --> group.key, [])
+  group, sites.open.rulings) --> group, [])
   other != group and not @members.has(other) --> not @members.has(other)
   if name.is_vague { <Members --> if true { <Members
 

@@ -1,7 +1,9 @@
 // A remark after a vague name, as in "Gull sp. (juvenile)", followed through the whole page.
 import test_tabs { BrowserTab, css, open_tab, role }
 import ./rules/helpers { Typed, visit_to }
-import ./steps { column, enter_species, figures, first_row, log_visit, open_backup, open_saved, open_site }
+import ./steps {
+  column, enter_species, figures, first_row, log_visit, open_backup, open_saved, open_site,
+}
 
 with test_tabs
 

@@ -1,8 +1,8 @@
 // How many species a log of visits has, said as plainly as it can be. Only claims use this, and
 // it's kept apart from the code that it judges.
 import ./groups { Ruling }
-import ./membership { covers }
-import ./names { Name }
+import ./membership { covers, is_listed }
+import ./names { Name, Reading }
 import ./visit { Visit }
 
 pub spec fn names_in(records: [Text]) -> [Name] {
@@ -25,12 +25,37 @@ pub spec fn names_on(visits: [Visit]) -> [Name] {
   visits.flat_map(one => names_in(one.found))
 }
 
-// `here` has the names in the part of the log that's being counted, and `listed` all of the site's.
-pub spec fn is_species(name: Name, here: [Name], listed: [Name], rulings: [Ruling]) -> Bool {
+pub spec fn readings_in(records: [Text]) -> [Reading] {
+  opaque
+
+  claim every reading: Reading {
+    result.has(reading) == records.any(written => Reading.of(written) == reading)
+  }
+
+  claim every name: Name { is_listed(name, result) == names_in(records).has(name) }
+
+  records.filter_map(written => Reading.of(written))
+}
+
+pub spec fn readings_on(visits: [Visit]) -> [Reading] {
+  opaque
+
+  claim every reading: Reading {
+    result.has(reading) == visits.any(one => readings_in(one.found).has(reading))
+  }
+
+  claim every name: Name { is_listed(name, result) == names_on(visits).has(name) }
+
+  visits.flat_map(one => readings_in(one.found))
+}
+
+// `here` has the names in the part of the log that's being counted, and `listed` has every spelling
+// on the site.
+pub spec fn is_species(name: Name, here: [Name], listed: [Reading], rulings: [Ruling]) -> Bool {
   here.has(name) and not here.any(member => covers(member, name, listed, rulings))
 }
 
-pub spec fn species_in(here: [Name], listed: [Name], rulings: [Ruling]) -> [Name] {
+pub spec fn species_in(here: [Name], listed: [Reading], rulings: [Ruling]) -> [Name] {
   opaque
 
   claim result.all_distinct(name => name)
@@ -60,19 +85,27 @@ pub proof fn same_items_same_size<T: Exact>(first: [T], second: [T]) {
 
 pub proof fn same_names_same_species(
   here: [Name],
-  listed: [Name],
+  listed: [Reading],
   other_here: [Name],
-  other_listed: [Name],
+  other_listed: [Reading],
   rulings: [Ruling],
 ) {
   require every name: Name { here.has(name) == other_here.has(name) }
-  require every name: Name {
-    if name.is_vague { listed.has(name) == other_listed.has(name) }
+  require every reading: Reading {
+    if reading.name.is_vague or here.has(reading.name) {
+      listed.has(reading) == other_listed.has(reading)
+    }
   }
 
   claim species_in(here, listed, rulings).size == species_in(other_here, other_listed, rulings).size
 
-  membership.same_names_cover_alike(listed, other_listed, rulings)
+  prove every member in here {
+    every group: Name {
+      covers(member, group, listed, rulings) == covers(member, group, other_listed, rulings)
+    }
+  } by {
+    membership.same_names_cover_alike(member, listed, other_listed, rulings)
+  }
 
   same_items_same_size(
     species_in(here, listed, rulings),
@@ -81,16 +114,16 @@ pub proof fn same_names_same_species(
 }
 
 // The count never rises if each name that's added here is vague, and has a member that was here
-// already. The rest of the site may gain any names at all.
+// already. The rest of the site may gain any names or spellings at all.
 pub proof fn covered_names_add_no_species(
   here: [Name],
-  listed: [Name],
+  listed: [Reading],
   now_here: [Name],
-  now_listed: [Name],
+  now_listed: [Reading],
   rulings: [Ruling],
 ) {
   require every name in here { now_here.has(name) }
-  require every name in listed { now_listed.has(name) }
+  require every reading in listed { now_listed.has(reading) }
   require every name in now_here {
     here.has(name) or here.any(member => membership.is_inside(member, name, now_listed, rulings))
   }
@@ -106,15 +139,15 @@ pub proof fn covered_names_add_no_species(
   no_more_species_than_sources(before, now_here, now_listed, rulings)
 }
 
-spec fn has_source(name: Name, sources: [Name], listed: [Name], rulings: [Ruling]) -> Bool {
+spec fn has_source(name: Name, sources: [Name], listed: [Reading], rulings: [Ruling]) -> Bool {
   sources.any(source => is_at_or_inside(source, name, listed, rulings))
 }
 
 proof fn source_can_be_a_species(
   name: Name,
   here: [Name],
-  listed: [Name],
-  now_listed: [Name],
+  listed: [Reading],
+  now_listed: [Reading],
   rulings: [Ruling],
 ) {
   require every other in listed { now_listed.has(other) }
@@ -131,7 +164,7 @@ proof fn source_can_be_a_species(
 proof fn no_more_species_than_sources(
   sources: [Name],
   here: [Name],
-  listed: [Name],
+  listed: [Reading],
   rulings: [Ruling],
 ) {
   require every source in sources { here.has(source) }
@@ -160,11 +193,11 @@ proof fn no_more_species_than_sources(
   pigeonhole(species, name => source_of(name, sources, listed, rulings), sources)
 }
 
-spec fn is_at_or_inside(name: Name, group: Name, listed: [Name], rulings: [Ruling]) -> Bool {
+spec fn is_at_or_inside(name: Name, group: Name, listed: [Reading], rulings: [Ruling]) -> Bool {
   name == group or membership.is_inside(name, group, listed, rulings)
 }
 
-spec fn source_of(name: Name, sources: [Name], listed: [Name], rulings: [Ruling]) -> Name {
+spec fn source_of(name: Name, sources: [Name], listed: [Reading], rulings: [Ruling]) -> Name {
   opaque
 
   claim if has_source(name, sources, listed, rulings) {
@@ -179,7 +212,7 @@ proof fn species_share_no_member(
   first: Name,
   second: Name,
   here: [Name],
-  listed: [Name],
+  listed: [Reading],
   rulings: [Ruling],
 ) {
   require here.has(member),
@@ -198,13 +231,13 @@ proof fn species_share_no_member(
 }
 
 // Goes down from a name to whichever of the others covers it, and on to whichever covers that.
-spec fn narrowest(start: Name, others: [Name], listed: [Name], rulings: [Ruling]) -> Name {
+spec fn narrowest(start: Name, others: [Name], listed: [Reading], rulings: [Ruling]) -> Name {
   last = others.last() else return start
   so_far = narrowest(start, others[..others.size - 1], listed, rulings)
   if covers(last, so_far, listed, rulings) { last } else { so_far }
 }
 
-proof fn narrowest_is_uncovered(start: Name, others: [Name], listed: [Name], rulings: [Ruling]) {
+proof fn narrowest_is_uncovered(start: Name, others: [Name], listed: [Reading], rulings: [Ruling]) {
   spec found = narrowest(start, others, listed, rulings)
   claim found == start or (others.has(found) and covers(found, start, listed, rulings))
   claim every other in others { not covers(other, found, listed, rulings) }
@@ -218,7 +251,7 @@ proof fn narrowest_is_uncovered(start: Name, others: [Name], listed: [Name], rul
 }
 
 // Vague names can never all hide each other, so any record at all makes at least one species.
-pub proof fn a_record_makes_a_species(here: [Name], listed: [Name], rulings: [Ruling]) {
+pub proof fn a_record_makes_a_species(here: [Name], listed: [Reading], rulings: [Ruling]) {
   claim (species_in(here, listed, rulings).size > 0) == (here.size > 0)
 
   if here.first() is some(first) { narrowest_is_uncovered(first, here, listed, rulings) }

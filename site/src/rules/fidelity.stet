@@ -1,8 +1,8 @@
 // What it means for the figures to be true to the log of visits. Only claims use this.
-import ./counting { names_in, names_on, species_in }
+import ./counting { names_in, names_on, readings_on, species_in }
 import ./groups { Taxon, is_classified }
 import ./membership
-import ./names { Name }
+import ./names { Name, Reading }
 import ./progress { Progress, Step, species_found, taxa_found }
 import ./samples { Sample, are_taxa_of }
 import ./seasons { Season }
@@ -18,7 +18,7 @@ pub spec fn visits_to(habitat: Text?, site: Survey) -> [Visit] {
 
 // The species that some of a site's visits have found between them.
 pub spec fn species_on(visits: [Visit], site: Survey) -> [Name] {
-  species_in(names_on(visits), names_on(site.visits), site.rulings)
+  species_in(names_on(visits), readings_on(site.visits), site.rulings)
 }
 
 // Whether the effort, the species and the curve are those of these visits, in this order.
@@ -72,7 +72,7 @@ pub spec fn are_samples_of(
   site: Survey,
   taxa: Map<Name, Taxon>,
 ) -> Bool {
-  is_classified(taxa, names_on(site.visits), site.rulings)
+  is_classified(taxa, readings_on(site.visits), site.rulings)
     and samples.size == visits.size
     and every i, sample in samples {
       sample.visit == visits[i]
@@ -212,7 +212,7 @@ proof fn samples_have_the_species(
     taxa_found(samples),
     names_on(visits),
     taxa,
-    names_on(site.visits),
+    readings_on(site.visits),
     site.rulings,
   )
 }
@@ -223,11 +223,11 @@ pub proof fn taxa_count_as_names_do(
   found: [Taxon],
   here: [Name],
   taxa: Map<Name, Taxon>,
-  listed: [Name],
+  listed: [Reading],
   rulings: [groups.Ruling],
 ) {
   require is_classified(taxa, listed, rulings), groups.are_taxa_for(found, here, taxa)
-  require every name in here { listed.has(name) }
+  require every name in here { membership.is_listed(name, listed) }
   require species.all_distinct(taxon => taxon)
   require every taxon: Taxon {
     species.has(taxon) == (found.has(taxon) and not tally.is_covered(taxon, found))

@@ -1,7 +1,7 @@
 // Works out which vague groups each name is a member of.
 import json { Json }
-import ./membership { covers, is_directly_in, is_inside }
-import ./names { Name }
+import ./membership { covers, is_directly_in, is_inside, is_listed }
+import ./names { Name, Reading }
 import ./spelling
 
 // A name, with the keys of the vague groups that it's a member of.
@@ -11,25 +11,32 @@ pub data Taxon { name: Name, groups: List<Text> = [] }
 pub data Ruling { member: Name, group: Text, is_member: Bool }
 pub Ruling is Json
 
-// Whether a name is in a group itself, and not just by way of a smaller group.
-pub fn is_direct_member(name: Name, group: Str, rulings: [Ruling]) -> Bool {
+// Whether this spelling puts a name in a group itself, and not just by way of a smaller group.
+pub fn is_direct_member(reading: Reading, group: Str, rulings: [Ruling]) -> Bool {
   // Her latest word on a name stands, and its spelling only decides if she has said nothing.
-  claim if name == vague(group) { not result }
-  claim if name != vague(group) {
+  claim if reading.name == vague(group) { not result }
+  claim if reading.name != vague(group) {
     every i, said in rulings {
-      if is_on(said, name, group) and not rulings[i + 1..].any(later => is_on(later, name, group)) {
+      if is_on(said, reading.name, group)
+          and not rulings[i + 1..].any(later => is_on(later, reading.name, group)) {
         result == said.is_member
       }
     }
   }
 
-  claim if name != vague(group) and not rulings.any(said => is_on(said, name, group)) {
-    result == spelling.suggests(name.key, group)
+  claim if reading.name != vague(group)
+      and not rulings.any(said => is_on(said, reading.name, group)) {
+    result
+      == (spelling.suggests(reading.name.key, group)
+        or any part in reading.parts { spelling.suggests(part, group) })
   }
 
+  name = reading.name
   if name.is_vague and name.key == group { return false }
   ruling = rulings.last_where(ruling => ruling.member == name and ruling.group == group)
-  ruling?.is_member else spelling.suggests(name.key, group)
+  ruling?.is_member
+    else (spelling.suggests(name.key, group)
+      or reading.parts.any(part => spelling.suggests(part, group)))
 }
 
 spec fn is_on(ruling: Ruling, name: Name, group: Str) -> Bool {
@@ -37,14 +44,14 @@ spec fn is_on(ruling: Ruling, name: Name, group: Str) -> Bool {
 }
 
 // A taxon has just the groups that it stops from counting.
-pub spec fn is_placed(taxon: Taxon, listed: [Name], rulings: [Ruling]) -> Bool {
+pub spec fn is_placed(taxon: Taxon, listed: [Reading], rulings: [Ruling]) -> Bool {
   every key: Text {
     taxon.groups.has(key) == covers(taxon.name, vague(key), listed, rulings)
   }
 }
 
-pub spec fn is_classified(taxa: Map<Name, Taxon>, listed: [Name], rulings: [Ruling]) -> Bool {
-  (every name: Name { taxa.has(name) == listed.has(name) })
+pub spec fn is_classified(taxa: Map<Name, Taxon>, listed: [Reading], rulings: [Ruling]) -> Bool {
+  (every name: Name { taxa.has(name) == is_listed(name, listed) })
     and every name, taxon in taxa { taxon.name == name and is_placed(taxon, listed, rulings) }
 }
 
@@ -55,19 +62,20 @@ pub spec fn are_taxa_for(found: [Taxon], here: [Name], taxa: Map<Name, Taxon>) -
   }
 }
 
-// Places each name among the vague ones in the list. A member of a group is also a member of every
-// group that that one is in.
-pub fn classify(listed: [Name], rulings: [Ruling]) -> Map<Name, Taxon> {
+// Places each name among the vague ones in the list, by all of its spellings there. A member of a
+// group is also a member of every group that that one is in.
+pub fn classify(listed: [Reading], rulings: [Ruling]) -> Map<Name, Taxon> {
   claim is_classified(result, listed, rulings)
 
   reached = groups_reached(listed, rulings)
   var taxa = Map<Name, Taxon>()
-  for done, name in listed {
-    invariant every other: Name { taxa.has(other) == listed[..done].has(other) }
+  for done, reading in listed {
+    invariant every other: Name { taxa.has(other) == is_listed(other, listed[..done]) }
     invariant every other, taxon in taxa {
       taxon.name == other and is_placed(taxon, listed, rulings)
     }
 
+    name = reading.name
     taxon = Taxon { name, groups: reached[name].filter(group => not leads(name, group, reached)) }
     prove every key: Text {
       taxon.groups.has(key)
@@ -82,54 +90,47 @@ pub fn classify(listed: [Name], rulings: [Ruling]) -> Map<Name, Taxon> {
   taxa
 }
 
-spec fn are_above(keys: [Text], name: Name, listed: [Name], rulings: [Ruling]) -> Bool {
+spec fn are_above(keys: [Text], name: Name, listed: [Reading], rulings: [Ruling]) -> Bool {
   every key: Text {
     keys.has(key) == is_inside(name, vague(key), listed, rulings)
   }
 }
 
-fn groups_reached(listed: [Name], rulings: [Ruling]) -> Map<Name, List<Text>> {
-  claim every name in listed { result.has(name) }
+fn groups_reached(listed: [Reading], rulings: [Ruling]) -> Map<Name, List<Text>> {
+  claim every reading in listed { result.has(reading.name) }
   claim every name, keys in result { are_above(keys, name, listed, rulings) }
 
   direct = direct_groups(listed, rulings)
   var reached = Map<Name, List<Text>>()
-  for name in listed { reached[name] = groups_above(name, direct, listed, rulings) }
+  for reading in listed {
+    reached[reading.name] = groups_above(reading.name, direct, listed, rulings)
+  }
+
   reached
 }
 
-spec fn are_just_above(keys: [Text], name: Name, listed: [Name], rulings: [Ruling]) -> Bool {
+spec fn are_just_above(keys: [Text], name: Name, listed: [Reading], rulings: [Ruling]) -> Bool {
   every key: Text {
-    keys.has(key) == (listed.has(vague(key)) and is_directly_in(name, vague(key), rulings))
+    keys.has(key) == is_directly_in(name, vague(key), listed, rulings)
   }
 }
 
-spec fn are_direct(direct: Map<Name, List<Text>>, listed: [Name], rulings: [Ruling]) -> Bool {
-  every name in listed {
-    direct.has(name) and are_just_above(direct[name], name, listed, rulings)
+spec fn are_direct(direct: Map<Name, List<Text>>, listed: [Reading], rulings: [Ruling]) -> Bool {
+  every reading in listed {
+    direct.has(reading.name) and are_just_above(direct[reading.name], reading.name, listed, rulings)
   }
 }
 
-fn direct_groups(listed: [Name], rulings: [Ruling]) -> Map<Name, List<Text>> {
+fn direct_groups(listed: [Reading], rulings: [Ruling]) -> Map<Name, List<Text>> {
   claim are_direct(result, listed, rulings)
 
-  groups = listed.filter(name => name.is_vague)
+  groups = listed.filter(reading => reading.name.is_vague)
   var direct = Map<Name, List<Text>>()
-  for done, name in listed {
-    invariant every earlier in listed[..done] { direct.has(earlier) }
-    invariant every other, keys in direct { are_just_above(keys, other, listed, rulings) }
-
-    var keys = List<Text>()
-    for at, group in groups {
-      invariant every key: Text {
-        keys.has(key)
-          == (groups[..at].has(vague(key)) and is_directly_in(name, vague(key), rulings))
-      }
-
-      if is_direct_member(name, group.key, rulings) { keys.push(group.key) }
+  for reading in listed {
+    edit keys = direct.get_or_insert(reading.name, [])
+    for group in groups {
+      if is_direct_member(reading, group.name.key, rulings) { keys.push_unique(group.name.key) }
     }
-
-    direct[name] = keys
   }
 
   direct
@@ -139,10 +140,10 @@ fn direct_groups(listed: [Name], rulings: [Ruling]) -> Map<Name, List<Text>> {
 fn groups_above(
   name: Name,
   direct: Map<Name, List<Text>>,
-  listed: [Name],
+  listed: [Reading],
   rulings: [Ruling],
 ) -> List<Text> {
-  proved require listed.has(name) and are_direct(direct, listed, rulings)
+  proved require is_listed(name, listed) and are_direct(direct, listed, rulings)
   claim are_above(result, name, listed, rulings)
 
   var found = copy direct[name], next = 0

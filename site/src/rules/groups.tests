@@ -1,8 +1,8 @@
-import ./helpers { name, ruling }
+import ./helpers { name, reading, ruling }
 
 // The groups of the first name, in a survey that has all of them.
 fn groups_of(written: [Str], rulings: [Ruling] = []) -> List<Text> {
-  classify(written.map(name), rulings)[name(written[0])].groups.sorted()
+  classify(written.map(reading), rulings)[name(written[0])].groups.sorted()
 }
 
 test "a Latin name is in its genus, and an English name in the group that it ends with" {
@@ -25,6 +25,29 @@ test "common groups know the members whose names don't mention them" {
   expect groups_of(["Carex nigra", "Sedge sp."]) == ["sedge"]
   expect groups_of(["Magpie moth", "Corvid sp."]).is_empty()
   expect groups_of(["Gull-billed tern", "Gull sp."]).is_empty()
+}
+
+test "a name that ends in brackets is in its parts' groups, and in those of the whole" {
+  expect groups_of(["Herring gull (Larus argentatus)", "Gull sp.", "Larus sp."])
+    == ["gull", "larus"]
+  expect groups_of(["Grass snake (Natrix helvetica)", "Grass sp.", "Snake sp."]) == ["snake"]
+  expect groups_of(["Carex (nigra)", "Carex nigra agg."]) == ["carex nigra"]
+  expect groups_of(["Mistletoe (on oak)", "Oak sp."]) == ["oak"]
+  expect groups_of(["Bat (Myotis sp.)", "Bat sp.", "Myotis sp."]) == ["bat", "myotis"]
+}
+
+test "a name is in the groups that any of its spellings gives" {
+  spellings = ["Mallard female", "Mallard (female)"]
+  expect groups_of([spellings[0], "Duck sp."]).is_empty()
+  expect groups_of([spellings[0], spellings[1], "Duck sp."]) == ["duck"]
+  expect groups_of([spellings[1], spellings[0], "Duck sp."]) == ["duck"]
+}
+
+test "a ruling is about every spelling of its name, and about no other name" {
+  no_oak = [ruling("Mistletoe on oak", "Oak sp.", is_member: false)]
+  expect groups_of(["Mistletoe (on oak)", "Oak sp."], no_oak).is_empty()
+  no_duck = [ruling("Mallard", "Duck sp.", is_member: false)]
+  expect groups_of(["Mallard (female)", "Mallard", "Duck sp."], no_duck) == ["duck"]
 }
 
 test "a vague name can be in a wider group, but never in its own" {

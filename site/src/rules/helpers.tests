@@ -1,12 +1,14 @@
 // Short ways to write the values that the tests of the rules need.
 import time
 import ./groups { Ruling }
-import ./names { Name }
+import ./names { Name, Reading }
 import ./survey { Plan, Survey }
 import ./tally { Minutes }
 import ./visit { Conditions, Visit }
 
 pub fn name(written: Str) -> Name { Name.read(written) else panic("that isn't a name") }
+
+pub fn reading(written: Str) -> Reading { Reading.of(written) else panic("that isn't a name") }
 
 pub fn ruling(member: Str, group: Str, is_member: Bool = true) -> Ruling {
   Ruling { member: name(member), group: name(group).key, is_member }
@@ -46,5 +48,5 @@ pub table Typed | written: Str {
   two_parts     | "Gull sp. (adult, winter)"
   many_parts    | "Unidentified newt [larva, dead (one, dry), x2]"
   two_asides    | "Carex spp. (wet, shaded) (no fruit, 3)"
-  numbered | "Carex sp. 2 (wet, shaded)"
+  numbered      | "Carex sp. 2 (wet, shaded)"
 }

@@ -9,12 +9,12 @@ import ./tally { Counts }
 import ./visit { Visit }
 
 // Each name's own group is written out by hand. The pipistrelle is only a bat by way of its group.
-table Beast       | written: Str           | is_vague: Bool | group: Str {
-  wren            | "Wren"                 | false          | ""
-  low_call        | "Pipistrelle (45 kHz)" | false          | "Pipistrelle sp."
-  any_pipistrelle | "Pipistrelle sp."      | true           | "Bat sp."
-  any_bat         | "Bat sp."              | true           | ""
-  any_mammal      | "Mammal sp."           | true           | ""
+table Beast       | written: Str         | is_vague: Bool | group: Str {
+  wren            | "Wren"               | false          | ""
+  low_call        | "Pipistrelle 45 kHz" | false          | "Pipistrelle sp."
+  any_pipistrelle | "Pipistrelle sp."    | true           | "Bat sp."
+  any_bat         | "Bat sp."            | true           | ""
+  any_mammal      | "Mammal sp."         | true           | ""
 }
 
 table Place | written: Str {

@@ -1,36 +1,49 @@
 // What it means for a name to be in a vague group. Only claims use this, and it's kept apart from
-// the code in groups.stet that it judges. `listed` is always every name on the site.
+// the code in groups.stet that it judges. `listed` is always every spelling on the site.
 import ./groups { Ruling, is_direct_member }
-import ./names { Name }
+import ./names { Name, Reading }
 
-pub spec fn is_directly_in(name: Name, group: Name, rulings: [Ruling]) -> Bool {
-  group.is_vague
-    and is_direct_member(name, group.key, rulings) returns _
-    and is_direct_member(name, group.key, rulings)
+pub spec fn is_listed(name: Name, listed: [Reading]) -> Bool {
+  listed.any(reading => reading.name == name)
+}
+
+// Whether any of a name's spellings puts it in a listed group.
+pub spec fn is_directly_in(name: Name, group: Name, listed: [Reading], rulings: [Ruling]) -> Bool {
+  group.is_vague and is_listed(group, listed) and any reading in listed {
+    reading.name == name
+      and is_direct_member(reading, group.key, rulings) returns _
+      and is_direct_member(reading, group.key, rulings)
+  }
 }
 
 // Whether a name is in a listed group, directly or by way of up to `links` other listed groups.
-spec fn is_linked(name: Name, group: Name, listed: [Name], rulings: [Ruling], links: Int) -> Bool {
+spec fn is_linked(
+  name: Name,
+  group: Name,
+  listed: [Reading],
+  rulings: [Ruling],
+  links: Int,
+) -> Bool {
   decreases links
 
-  if not listed.has(group) { return false }
-  if is_directly_in(name, group, rulings) { return true }
+  if is_directly_in(name, group, listed, rulings) { return true }
   links > 0 and any between in listed {
-    is_linked(name, between, listed, rulings, links - 1) and is_directly_in(between, group, rulings)
+    is_linked(name, between.name, listed, rulings, links - 1)
+      and is_directly_in(between.name, group, listed, rulings)
   }
 }
 
 // Unlike a plain Int, this has no limit.
 spec data Links { count: Int }
 
-pub spec fn is_inside(name: Name, group: Name, listed: [Name], rulings: [Ruling]) -> Bool {
+pub spec fn is_inside(name: Name, group: Name, listed: [Reading], rulings: [Ruling]) -> Bool {
   opaque
   any links: Links { is_linked(name, group, listed, rulings, links.count) }
 }
 
 // Whether recording `member` stops `group` from counting. Groups that are inside each other are one
 // group by two names, and the last by key stands for it.
-pub spec fn covers(member: Name, group: Name, listed: [Name], rulings: [Ruling]) -> Bool {
+pub spec fn covers(member: Name, group: Name, listed: [Reading], rulings: [Ruling]) -> Bool {
   is_inside(member, group, listed, rulings)
     and (not is_inside(group, member, listed, rulings) or member.key > group.key)
 }
@@ -38,15 +51,20 @@ pub spec fn covers(member: Name, group: Name, listed: [Name], rulings: [Ruling])
 pub proof fn only_listed_groups_have_members(
   name: Name,
   group: Name,
-  listed: [Name],
+  listed: [Reading],
   rulings: [Ruling],
 ) {
   about is_inside(name, group, listed, rulings)
-  claim if is_inside(name, group, listed, rulings) { group.is_vague and listed.has(group) }
+  claim if is_inside(name, group, listed, rulings) { group.is_vague and is_listed(group, listed) }
 }
 
-pub proof fn direct_member_is_inside(name: Name, group: Name, listed: [Name], rulings: [Ruling]) {
-  require listed.has(group), is_directly_in(name, group, rulings)
+pub proof fn direct_member_is_inside(
+  name: Name,
+  group: Name,
+  listed: [Reading],
+  rulings: [Ruling],
+) {
+  require is_directly_in(name, group, listed, rulings)
   claim is_inside(name, group, listed, rulings)
 }
 
@@ -54,11 +72,11 @@ pub proof fn inside_goes_up(
   name: Name,
   between: Name,
   group: Name,
-  listed: [Name],
+  listed: [Reading],
   rulings: [Ruling],
 ) {
   require is_inside(name, between, listed, rulings)
-  require listed.has(group), is_directly_in(between, group, rulings)
+  require is_directly_in(between, group, listed, rulings)
   claim is_inside(name, group, listed, rulings)
 
   prove every links: Links {
@@ -74,13 +92,15 @@ pub proof fn inside_goes_up(
 // Whether `is_above` takes in a name's own groups, and each group that one of its groups is in.
 spec fn is_closed_above(
   name: Name,
-  listed: [Name],
+  listed: [Reading],
   rulings: [Ruling],
   is_above: fn(Name) -> Bool,
 ) -> Bool {
-  every group in listed {
-    (if is_directly_in(name, group, rulings) { is_above(group) }) and every between in listed {
-      if between.is_vague and is_above(between) and is_directly_in(between, group, rulings) {
+  every group: Name {
+    (if is_directly_in(name, group, listed, rulings) { is_above(group) }) and every between: Name {
+      if between.is_vague
+          and is_above(between)
+          and is_directly_in(between, group, listed, rulings) {
         is_above(group)
       }
     }
@@ -89,17 +109,17 @@ spec fn is_closed_above(
 
 pub proof fn nothing_more_is_above(
   name: Name,
-  listed: [Name],
+  listed: [Reading],
   rulings: [Ruling],
   is_above: fn(Name) -> Bool,
 ) {
   require is_closed_above(name, listed, rulings, is_above)
-  claim every group in listed {
+  claim every group: Name {
     if is_inside(name, group, listed, rulings) { is_above(group) }
   }
 
   prove every links: Links {
-    every group in listed {
+    every group: Name {
       if is_linked(name, group, listed, rulings, links.count) { is_above(group) }
     }
   } by {
@@ -109,14 +129,14 @@ pub proof fn nothing_more_is_above(
 
 proof fn nothing_more_is_linked(
   name: Name,
-  listed: [Name],
+  listed: [Reading],
   rulings: [Ruling],
   is_above: fn(Name) -> Bool,
   links: Int,
 ) {
   require is_closed_above(name, listed, rulings, is_above)
   decreases links
-  claim every group in listed {
+  claim every group: Name {
     if is_linked(name, group, listed, rulings, links) { is_above(group) }
   }
 
@@ -129,7 +149,7 @@ pub proof fn inside_is_transitive(
   name: Name,
   between: Name,
   group: Name,
-  listed: [Name],
+  listed: [Reading],
   rulings: [Ruling],
 ) {
   claim if is_inside(name, between, listed, rulings)
@@ -148,12 +168,13 @@ pub proof fn inside_is_transitive(
   }
 }
 
-proof fn inside_is_closed(name: Name, listed: [Name], rulings: [Ruling]) {
+proof fn inside_is_closed(name: Name, listed: [Reading], rulings: [Ruling]) {
   claim is_closed_above(name, listed, rulings, group => is_inside(name, group, listed, rulings))
 
-  prove every group in listed {
-    every between in listed {
-      if is_inside(name, between, listed, rulings) and is_directly_in(between, group, rulings) {
+  prove every group: Name {
+    every between: Name {
+      if is_inside(name, between, listed, rulings)
+          and is_directly_in(between, group, listed, rulings) {
         is_inside(name, group, listed, rulings)
       }
     }
@@ -166,7 +187,7 @@ pub proof fn covering_is_transitive(
   name: Name,
   between: Name,
   group: Name,
-  listed: [Name],
+  listed: [Reading],
   rulings: [Ruling],
 ) {
   claim if covers(name, between, listed, rulings) and covers(between, group, listed, rulings) {
@@ -176,15 +197,15 @@ pub proof fn covering_is_transitive(
   inside_is_transitive(name, between, group, listed, rulings)
 }
 
-// Listing more names never takes a name out of a group.
+// Listing more names or spellings never takes a name out of a group.
 pub proof fn more_names_keep_members(
   name: Name,
-  listed: [Name],
-  longer: [Name],
+  listed: [Reading],
+  longer: [Reading],
   rulings: [Ruling],
 ) {
   require every other in listed {
-    if other.is_vague { longer.has(other) }
+    if other.name.is_vague or other.name == name { longer.has(other) }
   }
 
   claim every group: Name {
@@ -195,21 +216,29 @@ pub proof fn more_names_keep_members(
   nothing_more_is_above(name, listed, rulings, group => is_inside(name, group, longer, rulings))
 }
 
-// Of the site's names only the vague ones make a difference, and not their order or any repeats.
-pub proof fn same_names_cover_alike(listed: [Name], others: [Name], rulings: [Ruling]) {
-  require every name: Name {
-    if name.is_vague { listed.has(name) == others.has(name) }
-  }
-
-  claim every member: Name {
-    every group: Name {
-      covers(member, group, listed, rulings) == covers(member, group, others, rulings)
+// Only the spellings of a member and of the vague names make a difference to what it covers, and
+// not their order or any repeats.
+pub proof fn same_names_cover_alike(
+  member: Name,
+  listed: [Reading],
+  others: [Reading],
+  rulings: [Ruling],
+) {
+  require every reading: Reading {
+    if reading.name.is_vague or reading.name == member {
+      listed.has(reading) == others.has(reading)
     }
   }
 
+  claim every group: Name {
+    covers(member, group, listed, rulings) == covers(member, group, others, rulings)
+  }
+
   prove every name: Name {
-    every group: Name {
-      is_inside(name, group, listed, rulings) == is_inside(name, group, others, rulings)
+    if name.is_vague or name == member {
+      every group: Name {
+        is_inside(name, group, listed, rulings) == is_inside(name, group, others, rulings)
+      }
     }
   } by {
     more_names_keep_members(name, listed, others, rulings)

@@ -1,9 +1,10 @@
 // Tells what each name on a visit would do to its habitat's count, before the visit is saved.
 import ./analysis { Analysis }
-import ./counting { names_in, names_on, species_in }
+import ./counting { names_in, names_on, readings_in, readings_on, species_in }
 import ./fidelity
 import ./groups { Ruling, Taxon, is_classified }
-import ./names { Name }
+import ./membership { is_listed }
+import ./names { Name, Reading }
 import ./samples { Catalog }
 import ./survey { Survey }
 import ./tally
@@ -28,13 +29,13 @@ pub fn Preview.of(
   }
 
   records = visit.distinct_names(found)
-  new = Set.of(records.filter_map(record => Name.read(record)))
+  new = Set.of(records.filter_map(record => Reading.of(record)))
   elsewhere = recorded(site, results.catalog, id, none)
-  in_habitat = recorded(site, results.catalog, id, site.habitat_named(habitat))
+  in_habitat = names_of(recorded(site, results.catalog, id, site.habitat_named(habitat)))
   proof if results.catalog.is_of(site) {
-    prove every name: Name { new.has(name) == names_in(records).has(name) }
+    prove every reading: Reading { new.has(reading) == readings_in(records).has(reading) }
     sets_give_gain(in_habitat, elsewhere, new, records, site, id, site.habitat_named(habitat))
-    prove every name in elsewhere { names_on(site.visits).has(name) }
+    prove every reading in elsewhere { readings_on(site.visits).has(reading) }
   }
 
   after = Saved.of(in_habitat, elsewhere, new, site.rulings)
@@ -43,7 +44,7 @@ pub fn Preview.of(
       found,
       labels_with(records, results.catalog),
       in_habitat,
-      elsewhere,
+      names_of(elsewhere),
       after,
     ),
     gained: after.seen - seen_without(in_habitat, elsewhere, site, results.catalog),
@@ -54,9 +55,8 @@ pub fn Preview.of(
 pub spec fn gain_of(records: [Text], site: Survey, id: Str, habitat: Text) -> Int {
   opaque
   here = names_on(other_visits(site, id, habitat))
-  listed = names_on(other_visits(site, id, none))
-  added = names_in(records)
-  species_in(here + added, listed + added, site.rulings).size
+  listed = readings_on(other_visits(site, id, none))
+  species_in(here + names_in(records), listed + readings_in(records), site.rulings).size
     - species_in(here, listed, site.rulings).size
 }
 
@@ -65,47 +65,54 @@ pub spec fn other_visits(site: Survey, left_out: Str, habitat: Text?) -> [Visit]
   site.visits.filter(one => one.id != left_out and (habitat is none or habitat == one.habitat))
 }
 
-fn recorded(site: Survey, catalog: Catalog, left_out: Str, habitat: Text?) -> Set<Name> {
+fn recorded(site: Survey, catalog: Catalog, left_out: Str, habitat: Text?) -> Set<Reading> {
   claim if catalog.is_of(site) {
-    every name: Name {
-      result.has(name) == names_on(other_visits(site, left_out, habitat)).has(name)
+    every reading: Reading {
+      result.has(reading) == readings_on(other_visits(site, left_out, habitat)).has(reading)
     }
   }
 
-  claim every name: Name {
-    result.has(name) == site.visits.any(
+  claim every reading: Reading {
+    result.has(reading) == site.visits.any(
       one => one.id != left_out
         and (habitat is none or habitat == one.habitat)
-        and one.found.any(record => catalog.readings.get(record) == name)
+        and one.found.any(record => catalog.readings.get(record) == reading)
     )
   }
 
-  var listed = Set<Name>()
+  var listed = Set<Reading>()
   for done, logged in site.visits {
-    invariant every name: Name {
-      listed.has(name) == site.visits[..done].any(
+    invariant every reading: Reading {
+      listed.has(reading) == site.visits[..done].any(
         one => one.id != left_out
           and (habitat is none or habitat == one.habitat)
-          and one.found.any(record => catalog.readings.get(record) == name)
+          and one.found.any(record => catalog.readings.get(record) == reading)
       )
     }
 
     if logged.id == left_out or (habitat is not none and habitat != logged.habitat) { continue }
-    add_names(edit listed, logged.found, catalog)
+    add_readings(edit listed, logged.found, catalog)
   }
 
   listed
 }
 
-fn add_names(edit listed: Set<Name>, records: [Text], catalog: Catalog) {
-  claim every name: Name {
-    listed.has(name)
-      == ((old listed).has(name) or records.any(record => catalog.readings.get(record) == name))
+fn add_readings(edit listed: Set<Reading>, records: [Text], catalog: Catalog) {
+  claim every reading: Reading {
+    listed.has(reading)
+      == ((old listed).has(reading)
+        or records.any(record => catalog.readings.get(record) == reading))
   }
 
   for record in records {
-    if catalog.readings.get(record) is some(name) { listed.add(name) }
+    if catalog.readings.get(record) is some(reading) { listed.add(reading) }
   }
+}
+
+fn names_of(readings: Set<Reading>) -> Set<Name> {
+  claim every name: Name { result.has(name) == is_listed(name, readings.keys()) }
+
+  Set.of(readings.keys().map(reading => reading.name))
 }
 
 // How things will stand once the new names are saved. `here` and `seen` are for the habitat.
@@ -113,29 +120,34 @@ data Saved { taxa: Map<Name, Taxon>, here: List<Taxon>, seen: Int }
 
 fn Saved.of(
   in_habitat: Set<Name>,
-  elsewhere: Set<Name>,
-  new: Set<Name>,
+  elsewhere: Set<Reading>,
+  new: Set<Reading>,
   rulings: [Ruling],
 ) -> Saved {
-  proved require every name in in_habitat { elsewhere.has(name) }
+  proved require every name in in_habitat { is_listed(name, elsewhere.keys()) }
   claim result.seen
-    == species_in(in_habitat.keys() + new.keys(), elsewhere.keys() + new.keys(), rulings).size
+    == species_in(
+      in_habitat.keys() + names_of(new).keys(),
+      elsewhere.keys() + new.keys(),
+      rulings,
+    ).size
 
   listed = elsewhere.union(new).keys()
-  here = in_habitat.union(new).keys()
+  here = in_habitat.union(names_of(new)).keys()
   proof {
     keys_are_members(in_habitat)
     keys_are_members(elsewhere)
     keys_are_members(new)
+    keys_are_members(names_of(new))
     keys_are_members(elsewhere.union(new))
-    keys_are_members(in_habitat.union(new))
+    keys_are_members(in_habitat.union(names_of(new)))
   }
 
   taxa = groups.classify(listed, rulings)
   proof counting.same_names_same_species(
     here,
     listed,
-    in_habitat.keys() + new.keys(),
+    in_habitat.keys() + names_of(new).keys(),
     elsewhere.keys() + new.keys(),
     rulings,
   )
@@ -144,23 +156,25 @@ fn Saved.of(
   Saved { here: here.map(name => taxa[name]), taxa, seen }
 }
 
-// The habitat's count without the visit. A group that only this visit has may be linking other
-// names, and then they have to be placed again.
+// The habitat's count without the visit. A group or a spelling that only this visit has may be
+// what puts another record in a group, and then the names have to be placed again.
 fn seen_without(
   in_habitat: Set<Name>,
-  elsewhere: Set<Name>,
+  elsewhere: Set<Reading>,
   site: Survey,
   catalog: Catalog,
 ) -> Int {
-  proved require every name in in_habitat { elsewhere.has(name) }
-  claim if catalog.is_of(site) and every name in elsewhere { names_on(site.visits).has(name) } {
+  proved require every name in in_habitat { is_listed(name, elsewhere.keys()) }
+  claim if catalog.is_of(site)
+      and every reading in elsewhere { readings_on(site.visits).has(reading) } {
     result == species_in(in_habitat.keys(), elsewhere.keys(), site.rulings).size
   }
 
   (here, listed) = (in_habitat.keys(), elsewhere.keys())
   proof { keys_are_members(elsewhere) }
 
-  if catalog.taxa.any((name, _) => name.is_vague and not elsewhere.has(name)) {
+  left_out = catalog.readings.values().filter(reading => not elsewhere.has(reading))
+  if left_out.any(reading => reading.name.is_vague or in_habitat.has(reading.name)) {
     return count_species(
       here,
       groups.classify(listed, site.rulings),
@@ -169,18 +183,19 @@ fn seen_without(
     )
   }
 
-  proof if catalog.is_of(site) and every name in elsewhere { names_on(site.visits).has(name) } {
-    counting.same_names_same_species(here, names_on(site.visits), here, listed, site.rulings)
+  proof if catalog.is_of(site)
+      and every reading in elsewhere { readings_on(site.visits).has(reading) } {
+    counting.same_names_same_species(here, readings_on(site.visits), here, listed, site.rulings)
   }
 
-  count_species(here, catalog.taxa, proof_only(names_on(site.visits)), site.rulings)
+  count_species(here, catalog.taxa, proof_only(readings_on(site.visits)), site.rulings)
 }
 
 // `listed` and `rulings` are what `taxa` was made from, and only the proof reads them.
 fn count_species(
   here: [Name],
   taxa: Map<Name, Taxon>,
-  listed: ProofOnly<List<Name>>,
+  listed: ProofOnly<List<Reading>>,
   rulings: [Ruling],
 ) -> Int {
   proved require here.all_distinct(name => name)
@@ -253,8 +268,8 @@ pub fn Preview.vague_that_count(self) -> List<Text> {
 
 proof fn sets_give_gain(
   in_habitat: Set<Name>,
-  elsewhere: Set<Name>,
-  new: Set<Name>,
+  elsewhere: Set<Reading>,
+  new: Set<Reading>,
   records: [Text],
   site: Survey,
   id: Str,
@@ -264,31 +279,34 @@ proof fn sets_give_gain(
     in_habitat.has(name) == names_on(other_visits(site, id, habitat)).has(name)
   }
 
-  require every name: Name {
-    elsewhere.has(name) == names_on(other_visits(site, id, none)).has(name)
+  require every reading: Reading {
+    elsewhere.has(reading) == readings_on(other_visits(site, id, none)).has(reading)
   }
 
-  require every name: Name { new.has(name) == names_in(records).has(name) }
+  require every reading: Reading { new.has(reading) == readings_in(records).has(reading) }
   claim gain_of(records, site, id, habitat)
-    == species_in(in_habitat.keys() + new.keys(), elsewhere.keys() + new.keys(), site.rulings).size
-      - species_in(in_habitat.keys(), elsewhere.keys(), site.rulings).size
+    == species_in(
+      in_habitat.keys() + names_of(new).keys(),
+      elsewhere.keys() + new.keys(),
+      site.rulings,
+    ).size - species_in(in_habitat.keys(), elsewhere.keys(), site.rulings).size
 
   here = names_on(other_visits(site, id, habitat))
-  listed = names_on(other_visits(site, id, none))
-  added = names_in(records)
+  listed = readings_on(other_visits(site, id, none))
   keys_are_members(in_habitat)
   keys_are_members(elsewhere)
   keys_are_members(new)
+  keys_are_members(names_of(new))
   counting.same_names_same_species(in_habitat.keys(), elsewhere.keys(), here, listed, site.rulings)
   counting.same_names_same_species(
-    in_habitat.keys() + new.keys(),
+    in_habitat.keys() + names_of(new).keys(),
     elsewhere.keys() + new.keys(),
-    here + added,
-    listed + added,
+    here + names_in(records),
+    listed + readings_in(records),
     site.rulings,
   )
 }
 
-proof fn keys_are_members(listed: Set<Name>) {
-  claim every name: Name { listed.keys().has(name) == listed.has(name) }
+proof fn keys_are_members<T: Key + Copy>(listed: Set<T>) {
+  claim every item: T { listed.keys().has(item) == listed.has(item) }
 }

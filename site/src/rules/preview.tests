@@ -32,9 +32,7 @@ test "the preview's gain is what saving the visit then adds" (finds: List<Find>)
   expect Analysis.of(changed).habitats[0].progress.gained_in_last(1) == promised
 }
 
-fn pipistrelle_and_bat() -> Visit {
-  visit_to("Wood", "2026-04-01", "Pipistrelle (45 kHz),Bat sp.")
-}
+fn pipistrelle_and_bat() -> Visit { visit_to("Wood", "2026-04-01", "Pipistrelle 45 kHz,Bat sp.") }
 
 test "a vague name that links a species to a wider group offsets another find" {
   var wood = survey_of([pipistrelle_and_bat()])
@@ -50,4 +48,11 @@ test "a vague name that's being edited out no longer links a species to a wider 
   wood = survey_of([Visit { ..edited, found: edited.found + ["Pipistrelle sp."] }])
   seen = Preview.of(Analysis.of(wood), wood, edited.id, "Wood", edited.found)
   expect seen.gained == 2 and seen.vague_that_count() == ["Bat sp."]
+}
+
+test "a spelling that's being edited out no longer puts its name in a group" {
+  edited = visit_to("Wood", "2026-05-01", "Pipistrelle (45 kHz)")
+  wood = survey_of([pipistrelle_and_bat(), edited])
+  seen = Preview.of(Analysis.of(wood), wood, edited.id, "Wood", ["Bat sp."])
+  expect seen.gained == 0 and seen.vague_that_count() == ["Bat sp."]
 }

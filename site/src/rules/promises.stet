@@ -1,10 +1,10 @@
 // The README's rules about species, from what's written in the log to the figures on the page.
 // Analysis.of claims that each of its coverages `is_of` the site, so these hold for all of them.
 import ./analysis { Analysis, Coverage }
-import ./counting { names_in, names_on }
+import ./counting { names_in, names_on, readings_in, readings_on }
 import ./fidelity { has_species_of, species_on, visits_to }
 import ./membership { is_inside }
-import ./names { Name }
+import ./names { Name, Reading }
 import ./preview { Preview, other_visits }
 import ./survey { Survey, are_saved }
 import ./visit { Visit }
@@ -41,7 +41,7 @@ pub proof fn vague_alone_counts(shown: Coverage, habitat: Text?, site: Survey, n
   require shown.is_of(habitat, site), is_recorded(name, habitat, site)
   require every member: Name {
     if is_recorded(member, habitat, site) {
-      not is_inside(member, name, names_on(site.visits), site.rulings)
+      not is_inside(member, name, readings_on(site.visits), site.rulings)
     }
   }
 
@@ -49,7 +49,7 @@ pub proof fn vague_alone_counts(shown: Coverage, habitat: Text?, site: Survey, n
 
   shown_is_the_log(shown, habitat, site)
   prove every member in names_on(visits_to(habitat, site)) {
-    not is_inside(member, name, names_on(site.visits), site.rulings)
+    not is_inside(member, name, readings_on(site.visits), site.rulings)
   }
 }
 
@@ -62,11 +62,11 @@ pub proof fn vague_with_member_is_not_counted(
   member: Name,
 ) {
   require shown.is_of(habitat, site), is_recorded(member, habitat, site), not member.is_vague
-  require is_inside(member, name, names_on(site.visits), site.rulings)
+  require is_inside(member, name, readings_on(site.visits), site.rulings)
   claim not is_counted(name, shown)
 
   shown_is_the_log(shown, habitat, site)
-  membership.only_listed_groups_have_members(name, member, names_on(site.visits), site.rulings)
+  membership.only_listed_groups_have_members(name, member, readings_on(site.visits), site.rulings)
 }
 
 // Say that records are added to a site, on any visits, and that each name that's new to a habitat
@@ -82,9 +82,7 @@ pub proof fn vague_never_raises_the_count(
   require shown.is_of(habitat, site),
     now_shown.is_of(habitat, changed),
     changed.rulings == site.rulings
-  require every name: Name {
-    if is_recorded(name, none, site) { is_recorded(name, none, changed) }
-  }
+  require every reading in readings_on(site.visits) { readings_on(changed.visits).has(reading) }
 
   require every name: Name {
     if is_recorded(name, habitat, site) { is_recorded(name, habitat, changed) }
@@ -94,7 +92,7 @@ pub proof fn vague_never_raises_the_count(
     if is_recorded(name, habitat, changed) and not is_recorded(name, habitat, site) {
       any member: Name {
         is_recorded(member, habitat, site)
-          and is_inside(member, name, names_on(changed.visits), site.rulings)
+          and is_inside(member, name, readings_on(changed.visits), site.rulings)
       }
     }
   }
@@ -105,9 +103,9 @@ pub proof fn vague_never_raises_the_count(
   shown_is_the_log(now_shown, habitat, changed)
   counting.covered_names_add_no_species(
     names_on(visits_to(habitat, site)),
-    names_on(site.visits),
+    readings_on(site.visits),
     names_on(visits_to(habitat, changed)),
-    names_on(changed.visits),
+    readings_on(changed.visits),
     site.rulings,
   )
 }
@@ -120,7 +118,7 @@ pub proof fn any_record_is_a_find(shown: Coverage, habitat: Text?, site: Survey,
   shown_is_the_log(shown, habitat, site)
   counting.a_record_makes_a_species(
     names_on(visits_to(habitat, site)),
-    names_on(site.visits),
+    readings_on(site.visits),
     site.rulings,
   )
 }
@@ -166,23 +164,21 @@ proof fn gain_is_the_difference(
     == species_on(visits_to(kept.habitat, without), without).size
       + preview.gain_of(kept.found, site, kept.id, kept.habitat)
 
-  added = names_in(kept.found)
   here = names_on(other_visits(site, kept.id, kept.habitat))
-  listed = names_on(other_visits(site, kept.id, none))
+  listed = readings_on(other_visits(site, kept.id, none))
   shown_is_the_log(shown, kept.habitat, saved)
   saving_adds_its_names(site, kept, saved, kept.habitat)
-  saving_adds_its_names(site, kept, saved, none)
   counting.same_names_same_species(
     names_on(visits_to(kept.habitat, saved)),
-    names_on(saved.visits),
-    here + added,
-    listed + added,
+    readings_on(saved.visits),
+    here + names_in(kept.found),
+    listed + readings_in(kept.found),
     site.rulings,
   )
   deleting_leaves_the_others(site, kept.id, without, kept.habitat)
   counting.same_names_same_species(
     names_on(visits_to(kept.habitat, without)),
-    names_on(without.visits),
+    readings_on(without.visits),
     here,
     listed,
     site.rulings,
@@ -196,6 +192,12 @@ proof fn saving_adds_its_names(site: Survey, kept: Visit, saved: Survey, habitat
     is_recorded(name, habitat, saved)
       == (names_on(other_visits(site, kept.id, habitat)).has(name)
         or names_in(kept.found).has(name))
+  }
+
+  claim every reading: Reading {
+    readings_on(saved.visits).has(reading)
+      == (readings_on(other_visits(site, kept.id, none)).has(reading)
+        or readings_in(kept.found).has(reading))
   }
 
   prove saved.visits.has(kept)

@@ -1,8 +1,8 @@
 // Turns the visits as they were written into samples that can be counted.
-import ./counting { names_in, names_on }
-import ./groups { Taxon, is_classified }
+import ./counting { names_in, readings_in, readings_on }
+import ./groups { Ruling, Taxon, is_classified }
 import ./membership
-import ./names { Name }
+import ./names { Name, Reading }
 import ./seasons { Season }
 import ./survey { Survey }
 import ./visit { Visit }
@@ -11,26 +11,33 @@ pub data Sample { visit: Visit, season: Season, found: Set<Taxon> }
 
 // Every name in a survey. `labels` has the spelling in which each was first recorded, less any
 // remark.
-pub data Catalog { taxa: Map<Name, Taxon>, labels: Map<Name, Text>, readings: Map<Text, Name> }
+pub data Catalog { taxa: Map<Name, Taxon>, labels: Map<Name, Text>, readings: Map<Text, Reading> }
 
 // Every record on the site has been read, and every name has been placed among its groups.
 pub spec fn Catalog.is_of(self, site: Survey) -> Bool {
-  is_classified(@taxa, names_on(site.visits), site.rulings)
+  is_classified(@taxa, readings_on(site.visits), site.rulings)
     and every one in site.visits { @has_read(one.found) }
 }
 
 spec fn Catalog.has_read(self, records: [Text]) -> Bool {
-  every written in records { @readings.get(written) == Name.read(written) }
+  every written in records { @readings.get(written) == Reading.of(written) }
 }
 
 pub fn Catalog.of(site: Survey) -> Catalog {
   claim result.is_of(site)
 
   (labels, readings) = read_all(records_of(site))
-  prove every name: Name { labels.has(name) == names_on(site.visits).has(name) }
+  listed = readings.values()
+  prove every member: Name {
+    every group: Name {
+      membership.covers(member, group, listed, site.rulings)
+        == membership.covers(member, group, readings_on(site.visits), site.rulings)
+    }
+  } by {
+    membership.same_names_cover_alike(member, listed, readings_on(site.visits), site.rulings)
+  }
 
-  proof membership.same_names_cover_alike(labels.keys(), names_on(site.visits), site.rulings)
-  Catalog { taxa: groups.classify(labels.keys(), site.rulings), labels, readings }
+  Catalog { taxa: groups.classify(listed, site.rulings), labels, readings }
 }
 
 // Each way in which a name was written, in order of date.
@@ -52,27 +59,40 @@ fn records_of(site: Survey) -> List<Text> {
   distinct
 }
 
-fn read_all(records: [Text]) -> (Map<Name, Text>, Map<Text, Name>) {
+fn read_all(records: [Text]) -> (Map<Name, Text>, Map<Text, Reading>) {
   claim every name: Name { result.0.has(name) == names_in(records).has(name) }
-  claim every written in records { result.1.get(written) == Name.read(written) }
+  claim every written in records { result.1.get(written) == Reading.of(written) }
+  claim every _, reading in result.1 { readings_in(records).has(reading) }
 
-  var labels = Map<Name, Text>(), readings = Map<Text, Name>()
+  var labels = Map<Name, Text>(), readings = Map<Text, Reading>()
   for done, written in records {
-    invariant every earlier in records[..done] { readings.get(earlier) == Name.read(earlier) }
-    invariant every other, name in readings { Name.read(other) == name }
+    invariant every earlier in records[..done] { readings.get(earlier) == Reading.of(earlier) }
+    invariant every other, reading in readings {
+      Reading.of(other) == reading and records.has(other)
+    }
+
     invariant every name: Name {
       labels.has(name) == records[..done].any(earlier => Name.read(earlier) == name)
     }
 
-    name = Name.read(written) else continue
-    readings[written] = name
-    if not labels.has(name) { labels[name] = names.cut_remark(written).0 }
+    reading = Reading.of(written) else continue
+    readings[written] = reading
+    if not labels.has(reading.name) { labels[reading.name] = names.cut_remark(written).0 }
   }
 
   (labels, readings)
 }
 
 pub fn Catalog.label(self, taxon: Taxon) -> Text { @labels[taxon.name] }
+
+// The labels of the names that she's shown as a group's members.
+pub fn Catalog.members_of(self, group: Name, rulings: [Ruling]) -> List<Text> {
+  if not group.is_vague { return [] }
+  direct =
+    @readings.values().filter(reading => groups.is_direct_member(reading, group.key, rulings))
+  members = Set.of(direct.map(reading => reading.name))
+  @labels.filter((name, _) => members.has(name)).values()
+}
 
 // A sample has the taxon of each name that was written on its visit, and nothing else.
 pub spec fn are_taxa_of(found: Set<Taxon>, records: [Text], taxa: Map<Name, Taxon>) -> Bool {
@@ -86,7 +106,7 @@ fn Catalog.taxa_in(self, found: [Text]) -> Set<Taxon> {
   proved require @has_read(found) and every name, taxon in @taxa { taxon.name == name }
   claim are_taxa_of(result, found, @taxa)
 
-  Set.of(found.filter_map(written => @readings.get(written).map(name => @taxa[name])))
+  Set.of(found.filter_map(written => @readings.get(written).map(reading => @taxa[reading.name])))
 }
 
 // There's a sample for every visit, in order of date.

@@ -1,4 +1,4 @@
-import ./helpers { name, ruling, survey_of, visit_to }
+import ./helpers { name, reading, ruling, survey_of, visit_to }
 
 test "a habitat is added by its first visit, and found again however it's typed" {
   site =
@@ -108,7 +108,7 @@ test "a ruling on a name with a remark moves to the name without it" {
   for member in ["Wren", "Jay", "Tit sp. juv"] { site.rule(whole_ruling(member, "Bird? (heard)")) }
   current = reopened(site)
   expect ["Wren", "Jay", "Tit sp."].map(
-    member => groups.is_direct_member(name(member), "bird", current.rulings)
+    member => groups.is_direct_member(reading(member), "bird", current.rulings)
   ) == [true, false, true]
   expect current.with_current_rulings() == current and reopened(current) == current
 }

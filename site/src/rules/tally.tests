@@ -1,12 +1,16 @@
 import ./groups
-import ./helpers { name }
+import ./helpers { reading }
 
 // Each visit is an hour long, and its names are separated by commas.
 fn tally_of(visits: [Str]) -> Tally {
-  found = visits.map(line => line.split(',').list().filter(part => not part.is_blank()).map(name))
-  taxa = groups.classify(Set.of(found.flatten()).keys(), [])
+  found =
+    visits.map(line => line.split(',').list().filter(part => not part.is_blank()).map(reading))
+  taxa = groups.classify(found.flatten(), [])
   var tally = Tally()
-  for names in found { tally.add_visit(60, Set.of(names.map(one => taxa[one]))) }
+  for readings in found {
+    tally.add_visit(60, Set.of(readings.map(one => taxa[one.name])))
+  }
+
   tally
 }
 

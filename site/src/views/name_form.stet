@@ -10,11 +10,7 @@ import ./species_field { option }
 const most_offered = 8
 
 fn members_of(group: Name) -> List<Text> {
-  sites.results.catalog.labels
-    .filter(
-      (name, _) => group.is_vague and groups.is_direct_member(name, group.key, sites.open.rulings)
-    )
-    .values()
+  sites.results.catalog.members_of(group, sites.open.rulings)
 }
 
 // Only what she changed becomes a ruling, so the spelling still decides for names that come later.

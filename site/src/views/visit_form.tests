@@ -9,7 +9,6 @@ fn open_wood() -> BrowserTab {
   open_site([visit_to("Wood", "2026-04-01", "Wren, Herring gull")])
 }
 
-
 test "a logged visit changes the figures, and is still there after a reload" {
   tab = open_wood()
   log_visit(tab, "wood", "2026-05-01", "wren,Jay,Robin")
