@@ -119,6 +119,18 @@ test "a name with a vague one in its brackets is covered by just that group's me
   expect uncounted(tab) == ["Bat (Myotis sp.)"]
 }
 
+test "the members of a group in brackets are shown as the name's own, and can be taken out" {
+  tab = open_visit("Myotis nattereri,Myotis sp.,Noctule,Bat (Myotis sp.)")
+  expect uncounted(tab) == ["Bat (Myotis sp.)", "Myotis sp."]
+  tab.click("Edit Bat (Myotis sp.)")
+  expect tab.count(css(".chip")) == 1 and tab.has_text(css(".chip"), "Myotis nattereri")
+  tab.click(css(".chip-remove"))
+  tab.click("Save")
+  expect uncounted(tab) == ["Myotis sp."]
+  tab.click("Edit Bat (Myotis sp.)")
+  expect tab.count(css(".chip")) == 0
+}
+
 test "spellings with and without brackets are one name, in the groups that either gives" {
   set_time_limit(120s)
   (unbracketed, warning) =

@@ -1,6 +1,6 @@
 // Works out which vague groups each name is a member of.
 import json { Json }
-import ./membership { covers, is_directly_in, is_inside, is_listed }
+import ./membership { covers, is_directly_in, is_held_by, is_inside, is_listed, is_step }
 import ./names { Name, Reading }
 import ./spelling
 
@@ -33,10 +33,18 @@ pub fn is_direct_member(reading: Reading, group: Str, rulings: [Ruling]) -> Bool
 
   name = reading.name
   if name.is_vague and name.key == group { return false }
-  ruling = rulings.last_where(ruling => ruling.member == name and ruling.group == group)
-  ruling?.is_member
+  word_on(name, group, rulings)
     else (spelling.suggests(name.key, group)
       or reading.parts.any(part => spelling.suggests(part, group)))
+}
+
+// Whether a name may be in a group for being a member of the one in that group's brackets.
+pub fn can_be_held(name: Name, group: Str, rulings: [Ruling]) -> Bool {
+  not name.is_vague and word_on(name, group, rulings) != false
+}
+
+fn word_on(name: Name, group: Str, rulings: [Ruling]) -> Bool? {
+  rulings.last_where(ruling => ruling.member == name and ruling.group == group)?.is_member
 }
 
 spec fn is_on(ruling: Ruling, name: Name, group: Str) -> Bool {
@@ -100,67 +108,97 @@ fn groups_reached(listed: [Reading], rulings: [Ruling]) -> Map<Name, List<Text>>
   claim every reading in listed { result.has(reading.name) }
   claim every name, keys in result { are_above(keys, name, listed, rulings) }
 
-  direct = direct_groups(listed, rulings)
+  steps = steps_among(listed, rulings)
   var reached = Map<Name, List<Text>>()
   for reading in listed {
-    reached[reading.name] = groups_above(reading.name, direct, listed, rulings)
+    reached[reading.name] = groups_above(reading.name, steps, listed, rulings)
   }
 
   reached
 }
 
-spec fn are_just_above(keys: [Text], name: Name, listed: [Reading], rulings: [Ruling]) -> Bool {
-  every key: Text {
-    keys.has(key) == is_directly_in(name, vague(key), listed, rulings)
+// A way up from a name to a group. If `is_held`, it's by way of the group in that one's brackets.
+data Step { group: Text, is_held: Bool }
+
+spec fn are_steps(steps: Map<Name, List<Step>>, listed: [Reading], rulings: [Ruling]) -> Bool {
+  (every reading in listed { steps.has(reading.name) }) and every name, own in steps {
+    every step: Step {
+      own.has(step)
+        == if step.is_held {
+          is_held_by(name, vague(step.group), listed, rulings)
+        } else {
+          is_directly_in(name, vague(step.group), listed, rulings)
+        }
+    }
   }
 }
 
-spec fn are_direct(direct: Map<Name, List<Text>>, listed: [Reading], rulings: [Ruling]) -> Bool {
-  every reading in listed {
-    direct.has(reading.name) and are_just_above(direct[reading.name], reading.name, listed, rulings)
-  }
-}
-
-fn direct_groups(listed: [Reading], rulings: [Ruling]) -> Map<Name, List<Text>> {
-  claim are_direct(result, listed, rulings)
+fn steps_among(listed: [Reading], rulings: [Ruling]) -> Map<Name, List<Step>> {
+  claim are_steps(result, listed, rulings)
 
   groups = listed.filter(reading => reading.name.is_vague)
-  var direct = Map<Name, List<Text>>()
+  var steps = Map<Name, List<Step>>()
   for reading in listed {
-    edit keys = direct.get_or_insert(reading.name, [])
-    for group in groups {
-      if is_direct_member(reading, group.name.key, rulings) { keys.push_unique(group.name.key) }
+    steps.get_or_insert(reading.name, []).append(steps_from(reading, groups, rulings))
+  }
+
+  steps
+}
+
+fn steps_from(reading: Reading, groups: [Reading], rulings: [Ruling]) -> List<Step> {
+  var steps = List<Step>()
+  for group in groups {
+    if is_direct_member(reading, group.name.key, rulings) {
+      steps.push(Step { group: group.name.key, is_held: false })
+    }
+
+    held = group.held else continue
+    if reading.name == vague(held) or is_direct_member(reading, held, rulings) {
+      steps.push(Step { group: group.name.key, is_held: true })
     }
   }
 
-  direct
+  steps
 }
 
-// `listed` and `rulings` are what `direct` was made from, and only the proof reads them.
+// The groups that a name reaches by those of these steps that are open to it.
+fn groups_by(name: Name, steps: [Step], rulings: [Ruling]) -> List<Text> {
+  steps
+    .filter(step => not step.is_held or can_be_held(name, step.group, rulings))
+    .map(step => step.group)
+}
+
+// `listed` is what `steps` was made from, and only the proof reads it.
 fn groups_above(
   name: Name,
-  direct: Map<Name, List<Text>>,
+  steps: Map<Name, List<Step>>,
   listed: [Reading],
   rulings: [Ruling],
 ) -> List<Text> {
-  proved require is_listed(name, listed) and are_direct(direct, listed, rulings)
+  proved require is_listed(name, listed) and are_steps(steps, listed, rulings)
   claim are_above(result, name, listed, rulings)
 
-  var found = copy direct[name], next = 0
+  var found = Set.of(groups_by(name, steps[name], rulings)).keys(), next = 0
   prove every key in found { is_inside(name, vague(key), listed, rulings) } by {
     membership.direct_member_is_inside(name, vague(key), listed, rulings)
   }
 
   while next < found.size {
     invariant every key in found { is_inside(name, vague(key), listed, rulings) }
-    invariant every key in direct[name] { found.has(key) }
+    invariant every key: Text {
+      if is_step(name, name, vague(key), listed, rulings) { found.has(key) }
+    }
+
     invariant every i in 0..next {
-      every key in direct[vague(found[i])] { found.has(key) }
+      every key: Text {
+        if is_step(name, vague(found[i]), vague(key), listed, rulings) { found.has(key) }
+      }
     }
 
     between = vague(found[next])
-    for done, group in direct[between] {
-      invariant every key in direct[between][..done] { found.has(key) }
+    above = groups_by(name, steps[between], rulings)
+    for done, group in above {
+      invariant every key in above[..done] { found.has(key) }
 
       proof membership.inside_goes_up(name, between, vague(group), listed, rulings)
       found.push_unique(group)

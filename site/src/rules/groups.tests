@@ -50,6 +50,27 @@ test "a ruling is about every spelling of its name, and about no other name" {
   expect groups_of(["Mallard (female)", "Mallard", "Duck sp."], no_duck) == ["duck"]
 }
 
+test "a name that holds a group has that group's properly identified members" {
+  sedge = "Sedge (Carex sp.)"
+  expect groups_of(["Carex nigra", sedge]) == ["sedge carex"]
+  expect groups_of(["Carex sp. 2 (wet)", sedge]) == ["sedge carex"]
+  for other in ["Common sedge", "Carex sp.", "Carex cf. nigra"] {
+    expect groups_of([other, sedge]).is_empty()
+  }
+
+  expect groups_of(["Pipistrelle 45 kHz", "Pipistrelle sp.", "Mammal (Bat sp.)"])
+    == ["mammal bat", "pipistrelle"]
+}
+
+test "a ruling on a held group or on its holder overrides the spelling either way" {
+  sedge = "Sedge (Carex sp.)"
+  for group in [sedge, "Carex sp."] {
+    expect groups_of(["Common sedge", sedge], [ruling("Common sedge", group)]) == ["sedge carex"]
+    taken_out = [ruling("Carex nigra", group, is_member: false)]
+    expect not groups_of(["Carex nigra", sedge, "Carex sp."], taken_out).has("sedge carex")
+  }
+}
+
 test "a vague name can be in a wider group, but never in its own" {
   expect groups_of(["Large gull sp.", "Gull sp."]) == ["gull"]
   expect groups_of(["Gull sp.", "Large gull sp."]).is_empty()

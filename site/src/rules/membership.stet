@@ -7,16 +7,50 @@ pub spec fn is_listed(name: Name, listed: [Reading]) -> Bool {
   listed.any(reading => reading.name == name)
 }
 
-// Whether any of a name's spellings puts it in a listed group.
-pub spec fn is_directly_in(name: Name, group: Name, listed: [Reading], rulings: [Ruling]) -> Bool {
-  group.is_vague and is_listed(group, listed) and any reading in listed {
+// Whether any of a name's spellings puts it in a group, which needn't be listed.
+pub spec fn is_member(name: Name, group: Str, listed: [Reading], rulings: [Ruling]) -> Bool {
+  any reading in listed {
     reading.name == name
-      and is_direct_member(reading, group.key, rulings) returns _
-      and is_direct_member(reading, group.key, rulings)
+      and is_direct_member(reading, group, rulings) returns _
+      and is_direct_member(reading, group, rulings)
   }
 }
 
-// Whether a name is in a listed group, directly or by way of up to `links` other listed groups.
+pub spec fn is_directly_in(name: Name, group: Name, listed: [Reading], rulings: [Ruling]) -> Bool {
+  group.is_vague and is_listed(group, listed) and is_member(name, group.key, listed, rulings)
+}
+
+// Whether a name is the group in this one's brackets, or a member of it. "Carex sp." and "Carex
+// nigra" are both held by "Sedge (Carex sp.)".
+pub spec fn is_held_by(name: Name, group: Name, listed: [Reading], rulings: [Ruling]) -> Bool {
+  group.is_vague and any holder in listed {
+    holder.name == group
+      and holder.held is some(key)
+      and ((name.is_vague and name.key == key) or is_member(name, key, listed, rulings))
+  }
+}
+
+// Whether her latest word on a name is that it isn't in the group.
+pub spec fn is_taken_out(name: Name, group: Str, rulings: [Ruling]) -> Bool {
+  rulings.last_where(said => said.member == name and said.group == group)?.is_member == false
+}
+
+// Whether a name that's at or inside `from` is thereby in the group. Only a properly identified one
+// gets there by being held.
+pub spec fn is_step(
+  name: Name,
+  from: Name,
+  group: Name,
+  listed: [Reading],
+  rulings: [Ruling],
+) -> Bool {
+  is_directly_in(from, group, listed, rulings)
+    or (not name.is_vague
+      and is_held_by(from, group, listed, rulings)
+      and not is_taken_out(name, group.key, rulings))
+}
+
+// Whether a name is in a listed group, in one step or by way of up to `links` other listed groups.
 spec fn is_linked(
   name: Name,
   group: Name,
@@ -26,10 +60,10 @@ spec fn is_linked(
 ) -> Bool {
   decreases links
 
-  if is_directly_in(name, group, listed, rulings) { return true }
+  if is_step(name, name, group, listed, rulings) { return true }
   links > 0 and any between in listed {
     is_linked(name, between.name, listed, rulings, links - 1)
-      and is_directly_in(between.name, group, listed, rulings)
+      and is_step(name, between.name, group, listed, rulings)
   }
 }
 
@@ -64,7 +98,7 @@ pub proof fn direct_member_is_inside(
   listed: [Reading],
   rulings: [Ruling],
 ) {
-  require is_directly_in(name, group, listed, rulings)
+  require is_step(name, name, group, listed, rulings)
   claim is_inside(name, group, listed, rulings)
 }
 
@@ -76,7 +110,7 @@ pub proof fn inside_goes_up(
   rulings: [Ruling],
 ) {
   require is_inside(name, between, listed, rulings)
-  require is_directly_in(between, group, listed, rulings)
+  require is_step(name, between, group, listed, rulings)
   claim is_inside(name, group, listed, rulings)
 
   prove every links: Links {
@@ -97,10 +131,8 @@ spec fn is_closed_above(
   is_above: fn(Name) -> Bool,
 ) -> Bool {
   every group: Name {
-    (if is_directly_in(name, group, listed, rulings) { is_above(group) }) and every between: Name {
-      if between.is_vague
-          and is_above(between)
-          and is_directly_in(between, group, listed, rulings) {
+    (if is_step(name, name, group, listed, rulings) { is_above(group) }) and every between: Name {
+      if between.is_vague and is_above(between) and is_step(name, between, group, listed, rulings) {
         is_above(group)
       }
     }
@@ -174,7 +206,7 @@ proof fn inside_is_closed(name: Name, listed: [Reading], rulings: [Ruling]) {
   prove every group: Name {
     every between: Name {
       if is_inside(name, between, listed, rulings)
-          and is_directly_in(between, group, listed, rulings) {
+          and is_step(name, between, group, listed, rulings) {
         is_inside(name, group, listed, rulings)
       }
     }

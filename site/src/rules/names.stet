@@ -9,10 +9,14 @@ import unicode
 pub data Name { key: Text, is_vague: Bool }
 pub Name is Json, fields.Fields
 
-// What one spelling of a name says. If it ends in brackets, `parts` has the keys of the words
-// before them and of those inside each pair. Another spelling of the same name may have other
-// parts.
-pub data Reading { name: Name, parts: List<Text> }
+// What one spelling of a name says. Another spelling of the same name may say something else.
+pub data Reading {
+  name: Name,
+  // If it ends in brackets, the keys of the words before them and of those inside each pair.
+  parts: List<Text>,
+  // The key of the group in its brackets, if that's why it's vague, as in "Sedge (Carex sp.)".
+  held: Text?,
+}
 
 // These make a name vague wherever they stand in it.
 const doubts: List<Text> = ["unidentified", "unknown", "unid", "indet", "cf", "agg"]
@@ -51,7 +55,16 @@ fn read_parts(text: Str) -> Reading? {
   }
 
   keys = parts.filter_map(part => read_whole(part)?.key)
-  Reading { name, parts: keys.filter(key => key != name.key) }
+  Reading { name, parts: keys.filter(key => key != name.key), held: group_held(name, text) }
+}
+
+// Only the last brackets can be why a name is vague, since any that followed would be a remark.
+fn group_held(name: Name, text: Str) -> Text? {
+  if not name.is_vague { return none }
+  last = try final_brackets(text).last()
+  inside = try Name.read(text[last.start + 1..last.end])
+  is_cause = inside.is_vague and read_whole(text[..last.end])?.is_vague == true
+  if is_cause and inside != name { inside.key } else { none }
 }
 
 // What comes before the brackets at the end, and what's inside each pair, less any remark.

@@ -105,6 +105,18 @@ test "a remark is no part" {
   }
 }
 
+test "a name holds a group only if that's what makes it vague" {
+  for written in ["Sedge (Carex sp.)", "Sedge (wet) (Carex?) (dry)", "Sedge (unidentified Carex"] {
+    expect Reading.of(written)?.held == "carex"
+  }
+
+  for written in ["Sedge sp. (Carex sp.)", "Sedge (Carex)?", "Sedge (Cyperaceae)?", "Sedge (sp.)"] {
+    expect Name.read(written)?.is_vague == true and Reading.of(written)?.held is none
+  }
+
+  expect Reading.of("Sedge (Carex sp. 2)")?.held is none
+}
+
 test "only a remark whose bracket is closed is put together again" {
   expect rejoin_remarks(["Wren", "Gull sp. (adult", "winter)", "Jay"])
     == ["Wren", "Gull sp. (adult, winter)", "Jay"]

@@ -85,12 +85,19 @@ fn read_all(records: [Text]) -> (Map<Name, Text>, Map<Text, Reading>) {
 
 pub fn Catalog.label(self, taxon: Taxon) -> Text { @labels[taxon.name] }
 
-// The labels of the names that she's shown as a group's members.
+// The labels of the names that she's shown as a group's members, and can take out of it.
 pub fn Catalog.members_of(self, group: Name, rulings: [Ruling]) -> List<Text> {
   if not group.is_vague { return [] }
-  direct =
-    @readings.values().filter(reading => groups.is_direct_member(reading, group.key, rulings))
-  members = Set.of(direct.map(reading => reading.name))
+  holds_a_group = @readings.any((_, reading) => reading.name == group and reading.held is not none)
+  var members = Set<Name>()
+  for _, reading in @readings {
+    name = reading.name
+    is_held = holds_a_group
+      and groups.can_be_held(name, group.key, rulings)
+      and @taxa[name].groups.has(group.key)
+    if is_held or groups.is_direct_member(reading, group.key, rulings) { members.add(name) }
+  }
+
   @labels.filter((name, _) => members.has(name)).values()
 }
 
