@@ -46,7 +46,8 @@ views/habitats.stet views/overview.tests
 views/name_form.stet views/species_list.tests
   is_member: after.has(label) --> is_member: true
   if respelled == name { none } --> if false { none }
-  name.is_vague and respelled == label --> name.is_vague
+  respelled == label and (name.is_vague --> (name.is_vague
+  name.is_vague or has_parts(name) --> name.is_vague
   group, sites.open.rulings) --> group, [])
   other != group and not @members.has(other) --> not @members.has(other)
   if name.is_vague { <Members --> if true { <Members

@@ -2,7 +2,7 @@
 import json { Json }
 import ./counting { names_on }
 import ./groups { Ruling }
-import ./names { Name }
+import ./names { Name, Reading }
 import ./seasons { Hemisphere, Season }
 import ./visit { Visit }
 
@@ -209,7 +209,7 @@ fn respell(logged: Visit, name: Name, renamed: Name, written: Str) -> Visit {
     }
 
     reading = Name.read(record)
-    if reading != name and reading != renamed {
+    if reading != name and (reading != renamed or has_other_parts(record, written)) {
       found.push(record)
       continue
     }
@@ -225,6 +225,12 @@ fn respell(logged: Visit, name: Name, renamed: Name, written: Str) -> Visit {
   }
 
   Visit { ..logged, found: visit.distinct_names(found), notes }
+}
+
+// Such a record may be what puts its name in a group, so merging another name into it leaves it be.
+fn has_other_parts(record: Str, spelling: Str) -> Bool {
+  reading = Reading.of(record) else return false
+  not reading.parts.is_empty() and reading != Reading.of(spelling)
 }
 
 // Says whether a name is a member of a vague group, whatever its spelling suggests.

@@ -76,6 +76,18 @@ test "a remark stays on a record that's given a number, until the species is nam
   expect site.visits[0].notes == "Carex nigra was logged as “Carex sp. 2 (wet)”."
 }
 
+test "a name keeps its brackets when another is merged into it, until it's respelled itself" {
+  var site = survey_of([
+    visit_to("Pond", "2026-05-01", "Malard"),
+    visit_to("Pond", "2026-05-02", "mallard female, Mallard (female)"),
+  ])
+  site.rename_species(name("Malard"), "Mallard female")
+  expect site.visits.map(one => one.found)
+    == [["Mallard female"], ["Mallard female", "Mallard (female)"]]
+  site.rename_species(name("Mallard female"), "Mallard female")
+  expect site.visits.map(one => one.found) == [["Mallard female"], ["Mallard female"]]
+}
+
 test "a remark in the new spelling isn't put on the group's other records" {
   var site = survey_of([visit_to("Pond", "2026-05-01", "Young gull, Gull sp., Gull sp. (adult)")])
   site.rename_species(name("Young gull"), "Gull sp. (young)")

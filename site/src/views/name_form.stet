@@ -21,6 +21,10 @@ fn rulings_for(group: Name, before: [Text], after: [Text]) -> List<Ruling> {
   })
 }
 
+fn has_parts(name: Name) -> Bool {
+  sites.results.catalog.readings.any((_, it) => it.name == name and not it.parts.is_empty())
+}
+
 // Another recorded name that this new spelling would be the same as.
 fn twin_of(name: Name, written: Str) -> Text? {
   respelled = try Name.read(written)
@@ -36,11 +40,12 @@ pub view NameForm(name: Name, label: Str, on.close) {
     rulings = rulings_for(name, members_of(name), @members)
     respelled = copy @written
 
-    // Choosing a group's members leaves its records as she wrote them.
-    is_only_members = name.is_vague and respelled == label
+    // Choosing a group's members leaves its records as she wrote them. So does saving a name as it
+    // stands, if that could take away the brackets that put it in a group.
+    keeps_records = respelled == label and (name.is_vague or has_parts(name))
     sites.change(sites.open_id, site => {
       for ruling in rulings { site.rule(ruling) }
-      if not is_only_members { site.rename_species(name, respelled) }
+      if not keeps_records { site.rename_species(name, respelled) }
     }) catch _ {
       panic("the button is disabled until the text is a name")
     }

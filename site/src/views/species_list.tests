@@ -97,3 +97,24 @@ test "a vague name can be given an exact one" {
   tab.click("Save")
   expect column(tab, 1) == ["Gull sp. vague", "Herring gull", "Kalong", "Noctule", "Wern", "Wren"]
 }
+
+test "saving a name as it stands keeps the spelling that puts it in a group" {
+  tab = open_site([
+    visit_to("Pond", "2026-05-01", "Herring gull Larus argentatus, Gull sp."),
+    visit_to("Pond", "2026-06-01", "Herring gull (Larus argentatus)"),
+  ])
+  tab.click("Species")
+  tab.click("Edit Herring gull Larus argentatus")
+  tab.click("Save")
+  expect says(tab, "2 names count as 1 species.")
+}
+
+test "a name with and without its Latin name is two species until they're merged" {
+  tab = open_site([visit_to("Pond", "2026-05-01", "Herring gull, Herring gull (Larus argentatus)")])
+  tab.click("Species")
+  expect says(tab, "2 names count as 2 species.")
+  tab.click("Edit Herring gull")
+  tab.type("Name", "Herring gull (Larus argentatus)")
+  tab.click("Merge")
+  expect column(tab, 1) == ["Herring gull (Larus argentatus)"]
+}
