@@ -9,10 +9,10 @@ pub spec fn names_in(records: [Text]) -> [Name] {
   opaque
 
   claim every name: Name {
-    result.has(name) == records.any(written => Name.read(written) == name)
+    result.has(name) == records.any(written => Reading.of(written)?.name == name)
   }
 
-  records.filter_map(written => Name.read(written))
+  records.filter_map(written => Reading.of(written)?.name)
 }
 
 pub spec fn names_on(visits: [Visit]) -> [Name] {

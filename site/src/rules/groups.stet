@@ -40,6 +40,8 @@ pub fn is_direct_member(reading: Reading, group: Str, rulings: [Ruling]) -> Bool
 
 // Whether a name may be in a group for being a member of the one in that group's brackets.
 pub fn can_be_held(name: Name, group: Str, rulings: [Ruling]) -> Bool {
+  claim result == (not name.is_vague and not membership.is_taken_out(name, group, rulings))
+
   not name.is_vague and word_on(name, group, rulings) != false
 }
 
@@ -61,6 +63,22 @@ pub spec fn is_placed(taxon: Taxon, listed: [Reading], rulings: [Ruling]) -> Boo
 pub spec fn is_classified(taxa: Map<Name, Taxon>, listed: [Reading], rulings: [Ruling]) -> Bool {
   (every name: Name { taxa.has(name) == is_listed(name, listed) })
     and every name, taxon in taxa { taxon.name == name and is_placed(taxon, listed, rulings) }
+}
+
+pub proof fn same_readings_classify_alike(
+  taxa: Map<Name, Taxon>,
+  listed: [Reading],
+  others: [Reading],
+  rulings: [Ruling],
+) {
+  require is_classified(taxa, listed, rulings)
+  require every reading in listed { others.has(reading) },
+    every reading in others { listed.has(reading) }
+  claim is_classified(taxa, others, rulings)
+
+  prove every _, taxon in taxa { is_placed(taxon, others, rulings) } by {
+    membership.same_names_cover_alike(taxon.name, listed, others, rulings)
+  }
 }
 
 // Whether `found` has the taxon of each of these names, and no other.
@@ -120,16 +138,15 @@ fn groups_reached(listed: [Reading], rulings: [Ruling]) -> Map<Name, List<Text>>
 // A way up from a name to a group. If `is_held`, it's by way of the group in that one's brackets.
 data Step { group: Text, is_held: Bool }
 
+spec fn is_step_from(name: Name, step: Step, listed: [Reading], rulings: [Ruling]) -> Bool {
+  if step.is_held { return is_held_by(name, vague(step.group), listed, rulings) }
+  is_directly_in(name, vague(step.group), listed, rulings)
+}
+
 spec fn are_steps(steps: Map<Name, List<Step>>, listed: [Reading], rulings: [Ruling]) -> Bool {
+  opaque
   (every reading in listed { steps.has(reading.name) }) and every name, own in steps {
-    every step: Step {
-      own.has(step)
-        == if step.is_held {
-          is_held_by(name, vague(step.group), listed, rulings)
-        } else {
-          is_directly_in(name, vague(step.group), listed, rulings)
-        }
-    }
+    every step: Step { own.has(step) == is_step_from(name, step, listed, rulings) }
   }
 }
 
@@ -138,16 +155,69 @@ fn steps_among(listed: [Reading], rulings: [Ruling]) -> Map<Name, List<Step>> {
 
   groups = listed.filter(reading => reading.name.is_vague)
   var steps = Map<Name, List<Step>>()
-  for reading in listed {
+  for done, reading in listed {
+    invariant every name: Name { steps.has(name) == is_listed(name, listed[..done]) }
+    invariant every name, own in steps {
+      every step: Step {
+        own.has(step) == listed[..done].any(
+          earlier => earlier.name == name and is_offered(step, earlier, groups, rulings)
+        )
+      }
+    }
+
     steps.get_or_insert(reading.name, []).append(steps_from(reading, groups, rulings))
+  }
+
+  prove every name, own in steps {
+    every step: Step { own.has(step) == is_step_from(name, step, listed, rulings) }
+  } by {
+    offered_steps_are_all(name, step, groups, listed, rulings)
   }
 
   steps
 }
 
+proof fn offered_steps_are_all(
+  name: Name,
+  step: Step,
+  groups: [Reading],
+  listed: [Reading],
+  rulings: [Ruling],
+) {
+  require is_listed(name, listed)
+  require every reading: Reading {
+    groups.has(reading) == (listed.has(reading) and reading.name.is_vague)
+  }
+
+  claim is_step_from(name, step, listed, rulings)
+    == listed.any(reading => reading.name == name and is_offered(step, reading, groups, rulings))
+}
+
+// Whether one spelling of a name has this step to one of these groups.
+spec fn is_offered(step: Step, reading: Reading, groups: [Reading], rulings: [Ruling]) -> Bool {
+  opaque
+  any group in groups {
+    group.name.key == step.group
+      and if step.is_held {
+        group.held is some(key)
+          and (reading.name == vague(key) or membership.puts_in(reading, key, rulings))
+      } else {
+        membership.puts_in(reading, step.group, rulings)
+      }
+  }
+}
+
 fn steps_from(reading: Reading, groups: [Reading], rulings: [Ruling]) -> List<Step> {
+  claim every step: Step {
+    result.has(step) == is_offered(step, reading, groups, rulings)
+  }
+
   var steps = List<Step>()
-  for group in groups {
+  for done, group in groups {
+    invariant every step: Step {
+      steps.has(step) == is_offered(step, reading, groups[..done], rulings)
+    }
+
     if is_direct_member(reading, group.name.key, rulings) {
       steps.push(Step { group: group.name.key, is_held: false })
     }
@@ -161,11 +231,33 @@ fn steps_from(reading: Reading, groups: [Reading], rulings: [Ruling]) -> List<St
   steps
 }
 
-// The groups that a name reaches by those of these steps that are open to it.
-fn groups_by(name: Name, steps: [Step], rulings: [Ruling]) -> List<Text> {
-  steps
-    .filter(step => not step.is_held or can_be_held(name, step.group, rulings))
-    .map(step => step.group)
+// The groups that a name is in for being at or inside `from`, which is one step below each.
+fn groups_from(
+  name: Name,
+  from: Name,
+  steps: Map<Name, List<Step>>,
+  listed: [Reading],
+  rulings: [Ruling],
+) -> List<Text> {
+  proved require is_listed(from, listed) and are_steps(steps, listed, rulings)
+  claim every key: Text {
+    result.has(key) == is_step(name, from, vague(key), listed, rulings)
+  }
+
+  var keys = List<Text>()
+  for done, step in steps[from] {
+    invariant every key: Text {
+      keys.has(key)
+        == (steps[from][..done].has(Step { group: key, is_held: false })
+          or (steps[from][..done].has(Step { group: key, is_held: true })
+            and not name.is_vague
+            and not membership.is_taken_out(name, key, rulings)))
+    }
+
+    if not step.is_held or can_be_held(name, step.group, rulings) { keys.push_unique(step.group) }
+  }
+
+  keys
 }
 
 // `listed` is what `steps` was made from, and only the proof reads it.
@@ -178,7 +270,7 @@ fn groups_above(
   proved require is_listed(name, listed) and are_steps(steps, listed, rulings)
   claim are_above(result, name, listed, rulings)
 
-  var found = Set.of(groups_by(name, steps[name], rulings)).keys(), next = 0
+  var found = groups_from(name, name, steps, listed, rulings), next = 0
   prove every key in found { is_inside(name, vague(key), listed, rulings) } by {
     membership.direct_member_is_inside(name, vague(key), listed, rulings)
   }
@@ -196,7 +288,7 @@ fn groups_above(
     }
 
     between = vague(found[next])
-    above = groups_by(name, steps[between], rulings)
+    above = groups_from(name, between, steps, listed, rulings)
     for done, group in above {
       invariant every key in above[..done] { found.has(key) }
 

@@ -7,13 +7,13 @@ pub spec fn is_listed(name: Name, listed: [Reading]) -> Bool {
   listed.any(reading => reading.name == name)
 }
 
+pub spec fn puts_in(reading: Reading, group: Str, rulings: [Ruling]) -> Bool {
+  is_direct_member(reading, group, rulings) returns _ and is_direct_member(reading, group, rulings)
+}
+
 // Whether any of a name's spellings puts it in a group, which needn't be listed.
 pub spec fn is_member(name: Name, group: Str, listed: [Reading], rulings: [Ruling]) -> Bool {
-  any reading in listed {
-    reading.name == name
-      and is_direct_member(reading, group, rulings) returns _
-      and is_direct_member(reading, group, rulings)
-  }
+  listed.any(reading => reading.name == name and puts_in(reading, group, rulings))
 }
 
 pub spec fn is_directly_in(name: Name, group: Name, listed: [Reading], rulings: [Ruling]) -> Bool {
@@ -44,6 +44,7 @@ pub spec fn is_step(
   listed: [Reading],
   rulings: [Ruling],
 ) -> Bool {
+  opaque
   is_directly_in(from, group, listed, rulings)
     or (not name.is_vague
       and is_held_by(from, group, listed, rulings)

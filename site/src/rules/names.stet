@@ -46,6 +46,10 @@ pub fn Reading.of(written: Str) -> Reading? {
 // The text has no remark.
 fn read_parts(text: Str) -> Reading? {
   name = try read_whole(text)
+  Reading { name, parts: parts_of(name, text), held: group_held(name, text) }
+}
+
+fn parts_of(name: Name, text: Str) -> List<Text> {
   var parts = cut_at_brackets(text), next = 0
 
   // A part may itself end in brackets.
@@ -54,8 +58,7 @@ fn read_parts(text: Str) -> Reading? {
     next += 1
   }
 
-  keys = parts.filter_map(part => read_whole(part)?.key)
-  Reading { name, parts: keys.filter(key => key != name.key), held: group_held(name, text) }
+  parts.filter_map(part => read_whole(part)?.key).filter(key => key != name.key)
 }
 
 // Only the last brackets can be why a name is vague, since any that followed would be a remark.

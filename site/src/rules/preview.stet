@@ -31,11 +31,11 @@ pub fn Preview.of(
   records = visit.distinct_names(found)
   new = Set.of(records.filter_map(record => Reading.of(record)))
   elsewhere = recorded(site, results.catalog, id, none)
-  in_habitat = names_of(recorded(site, results.catalog, id, site.habitat_named(habitat)))
+  in_habitat = names_recorded(site, results.catalog, id, site.habitat_named(habitat))
   proof if results.catalog.is_of(site) {
     prove every reading: Reading { new.has(reading) == readings_in(records).has(reading) }
     sets_give_gain(in_habitat, elsewhere, new, records, site, id, site.habitat_named(habitat))
-    prove every reading in elsewhere { readings_on(site.visits).has(reading) }
+    others_are_on_the_site(site, id)
   }
 
   after = Saved.of(in_habitat, elsewhere, new, site.rulings)
@@ -107,6 +107,32 @@ fn add_readings(edit listed: Set<Reading>, records: [Text], catalog: Catalog) {
   for record in records {
     if catalog.readings.get(record) is some(reading) { listed.add(reading) }
   }
+}
+
+fn names_recorded(site: Survey, catalog: Catalog, left_out: Str, habitat: Text) -> Set<Name> {
+  claim if catalog.is_of(site) {
+    every name: Name {
+      result.has(name) == names_on(other_visits(site, left_out, habitat)).has(name)
+    }
+  }
+
+  claim every name in result {
+    site.visits.any(
+      one => one.id != left_out
+        and one.found.any(record => catalog.readings.get(record)?.name == name)
+    )
+  }
+
+  readings = recorded(site, catalog, left_out, habitat)
+  proof keys_are_members(readings)
+  proof if catalog.is_of(site) {
+    prove every name: Name {
+      is_listed(name, readings.keys())
+        == is_listed(name, readings_on(other_visits(site, left_out, habitat)))
+    }
+  }
+
+  names_of(readings)
 }
 
 fn names_of(readings: Set<Reading>) -> Set<Name> {
@@ -185,6 +211,7 @@ fn seen_without(
 
   proof if catalog.is_of(site)
       and every reading in elsewhere { readings_on(site.visits).has(reading) } {
+    samples.has_every_reading(catalog.readings, site)
     counting.same_names_same_species(here, readings_on(site.visits), here, listed, site.rulings)
   }
 
@@ -305,6 +332,12 @@ proof fn sets_give_gain(
     listed + readings_in(records),
     site.rulings,
   )
+}
+
+proof fn others_are_on_the_site(site: Survey, left_out: Str) {
+  claim every reading in readings_on(other_visits(site, left_out, none)) {
+    readings_on(site.visits).has(reading)
+  }
 }
 
 proof fn keys_are_members<T: Key + Copy>(listed: Set<T>) {

@@ -3,9 +3,11 @@
 import ./analysis { Analysis, Coverage }
 import ./counting { names_in, names_on, readings_in, readings_on }
 import ./fidelity { has_species_of, species_on, visits_to }
+import ./groups
 import ./membership { is_inside }
 import ./names { Name, Reading }
 import ./preview { Preview, other_visits }
+import ./spelling
 import ./survey { Survey, are_saved }
 import ./visit { Visit }
 
@@ -14,7 +16,7 @@ pub spec fn is_recorded(name: Name, habitat: Text?, site: Survey) -> Bool {
   opaque
   site.visits.any(one => {
     (habitat is none or habitat == one.habitat)
-      and one.found.any(written => Name.read(written) == name)
+      and one.found.any(written => Reading.of(written)?.name == name)
   })
 }
 
@@ -67,6 +69,95 @@ pub proof fn vague_with_member_is_not_counted(
 
   shown_is_the_log(shown, habitat, site)
   membership.only_listed_groups_have_members(name, member, readings_on(site.visits), site.rulings)
+}
+
+// A species covers a group that any part of its name would be in, in any of the ways that it's
+// spelled on the site, unless she has said that it isn't a member.
+pub proof fn a_part_of_a_name_covers_its_group(
+  shown: Coverage,
+  habitat: Text?,
+  site: Survey,
+  group: Name,
+  spelled: Reading,
+  part: Text,
+) {
+  require shown.is_of(habitat, site), is_recorded(spelled.name, habitat, site)
+  require readings_on(site.visits).has(spelled), not spelled.name.is_vague
+  require part == spelled.name.key or spelled.parts.has(part)
+  require group.is_vague, spelling.suggests(part, group.key)
+  require not membership.is_taken_out(spelled.name, group.key, site.rulings)
+  claim if groups.is_direct_member(spelled, group.key, site.rulings) returns _ {
+    not is_counted(group, shown)
+  }
+
+  shown_is_the_log(shown, habitat, site)
+  if is_counted(group, shown)
+      and groups.is_direct_member(spelled, group.key, site.rulings) returns _ {
+    membership.direct_member_is_inside(spelled.name, group, readings_on(site.visits), site.rulings)
+    vague_with_member_is_not_counted(shown, habitat, site, group, spelled.name)
+  }
+}
+
+// A name like "Sedge (Carex sp.)" is covered by any species that's a member of "Carex sp.", whether
+// or not that's recorded, unless she has taken the species out of it.
+pub proof fn a_held_member_covers_its_holder(
+  shown: Coverage,
+  habitat: Text?,
+  site: Survey,
+  holder: Reading,
+  held: Name,
+  member: Name,
+) {
+  spec listed = readings_on(site.visits)
+
+  require shown.is_of(habitat, site), is_recorded(member, habitat, site), not member.is_vague
+  require listed.has(holder), holder.name.is_vague, holder.held == held.key
+  require membership.is_member(member, held.key, listed, site.rulings)
+    or is_inside(member, held, listed, site.rulings)
+  require not membership.is_taken_out(member, holder.name.key, site.rulings)
+
+  claim not is_counted(holder.name, shown)
+
+  if is_inside(member, held, listed, site.rulings) {
+    membership.inside_goes_up(member, held, holder.name, listed, site.rulings)
+  } else {
+    membership.direct_member_is_inside(member, holder.name, listed, site.rulings)
+  }
+
+  vague_with_member_is_not_counted(shown, habitat, site, holder.name, member)
+}
+
+// Two logs have the same count in a habitat if they have the same records there and on the whole
+// site, in any order and on any visits.
+pub proof fn order_changes_no_count(
+  shown: Coverage,
+  other_shown: Coverage,
+  habitat: Text?,
+  site: Survey,
+  other: Survey,
+) {
+  require shown.is_of(habitat, site),
+    other_shown.is_of(habitat, other),
+    other.rulings == site.rulings
+  require every name: Name {
+    is_recorded(name, habitat, site) == is_recorded(name, habitat, other)
+  }
+
+  require every reading: Reading {
+    readings_on(site.visits).has(reading) == readings_on(other.visits).has(reading)
+  }
+
+  claim other_shown.progress.seen() == shown.progress.seen()
+
+  shown_is_the_log(shown, habitat, site)
+  shown_is_the_log(other_shown, habitat, other)
+  counting.same_names_same_species(
+    names_on(visits_to(habitat, site)),
+    readings_on(site.visits),
+    names_on(visits_to(habitat, other)),
+    readings_on(other.visits),
+    site.rulings,
+  )
 }
 
 // Say that records are added to a site, on any visits, and that each name that's new to a habitat

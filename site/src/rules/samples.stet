@@ -1,7 +1,6 @@
 // Turns the visits as they were written into samples that can be counted.
 import ./counting { names_in, readings_in, readings_on }
 import ./groups { Ruling, Taxon, is_classified }
-import ./membership
 import ./names { Name, Reading }
 import ./seasons { Season }
 import ./survey { Survey }
@@ -26,18 +25,23 @@ spec fn Catalog.has_read(self, records: [Text]) -> Bool {
 pub fn Catalog.of(site: Survey) -> Catalog {
   claim result.is_of(site)
 
-  (labels, readings) = read_all(records_of(site))
+  records = records_of(site)
+  (labels, readings) = read_all(records)
   listed = readings.values()
-  prove every member: Name {
-    every group: Name {
-      membership.covers(member, group, listed, site.rulings)
-        == membership.covers(member, group, readings_on(site.visits), site.rulings)
-    }
-  } by {
-    membership.same_names_cover_alike(member, listed, readings_on(site.visits), site.rulings)
+  proof has_every_reading(readings, site)
+  prove every reading in listed { readings_on(site.visits).has(reading) }
+
+  taxa = groups.classify(listed, site.rulings)
+  proof groups.same_readings_classify_alike(taxa, listed, readings_on(site.visits), site.rulings)
+  Catalog { taxa, labels, readings }
+}
+
+pub proof fn has_every_reading(readings: Map<Text, Reading>, site: Survey) {
+  require every one in site.visits {
+    every written in one.found { readings.get(written) == Reading.of(written) }
   }
 
-  Catalog { taxa: groups.classify(listed, site.rulings), labels, readings }
+  claim every reading in readings_on(site.visits) { readings.values().has(reading) }
 }
 
 // Each way in which a name was written, in order of date.
@@ -72,7 +76,7 @@ fn read_all(records: [Text]) -> (Map<Name, Text>, Map<Text, Reading>) {
     }
 
     invariant every name: Name {
-      labels.has(name) == records[..done].any(earlier => Name.read(earlier) == name)
+      labels.has(name) == records[..done].any(earlier => Reading.of(earlier)?.name == name)
     }
 
     reading = Reading.of(written) else continue
@@ -113,7 +117,7 @@ fn Catalog.taxa_in(self, found: [Text]) -> Set<Taxon> {
   proved require @has_read(found) and every name, taxon in @taxa { taxon.name == name }
   claim are_taxa_of(result, found, @taxa)
 
-  Set.of(found.filter_map(written => @readings.get(written).map(reading => @taxa[reading.name])))
+  Set.of(found.filter_map(written => (@readings.get(written)?.name).map(name => @taxa[name])))
 }
 
 // There's a sample for every visit, in order of date.

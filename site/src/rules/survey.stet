@@ -283,7 +283,7 @@ fn successors_in(visits: [Visit]) -> Map<Name, Name> {
     }
   }
 
-  listed = Set.of(records.filter_map(record => Name.read(record)))
+  listed = Set.of(records.filter_map(record => Reading.of(record)?.name))
   prove every name in names_on(visits) { listed.has(name) }
   var successors = Map<Name, Name>()
   for record in records {

@@ -57,6 +57,13 @@ pub fn distinct_names(written: [Text]) -> List<Text> {
   claim every text in written { is_kept(text, result) }
   claim every record in result { written.any(text => names.tidy(text) == record) }
 
+  // Whichever of two spellings comes first, all that either says about the name's groups is kept.
+  claim every text in written {
+    if Reading.of(names.tidy(text)) is some(reading) {
+      result.any(record => Reading.of(record) == reading)
+    }
+  }
+
   var kept = List<Text>(), keys = Set<(Reading, Text)>()
   for text in written {
     invariant every key in keys { kept.any(record => names.record_key(record) == key) }
