@@ -227,6 +227,8 @@ proof fn species_share_no_member(
   prove not covers(member, first, listed, rulings) and not covers(member, second, listed, rulings)
 
   membership.inside_is_transitive(first, member, second, listed, rulings)
+
+  // And so is the second inside the first.
   membership.inside_is_transitive(second, member, first, listed, rulings)
 }
 

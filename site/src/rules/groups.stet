@@ -213,11 +213,7 @@ fn steps_from(reading: Reading, groups: [Reading], rulings: [Ruling]) -> List<St
   }
 
   var steps = List<Step>()
-  for done, group in groups {
-    invariant every step: Step {
-      steps.has(step) == is_offered(step, reading, groups[..done], rulings)
-    }
-
+  for group in groups {
     if is_direct_member(reading, group.name.key, rulings) {
       steps.push(Step { group: group.name.key, is_held: false })
     }
@@ -271,9 +267,6 @@ fn groups_above(
   claim are_above(result, name, listed, rulings)
 
   var found = groups_from(name, name, steps, listed, rulings), next = 0
-  prove every key in found { is_inside(name, vague(key), listed, rulings) } by {
-    membership.direct_member_is_inside(name, vague(key), listed, rulings)
-  }
 
   while next < found.size {
     invariant every key in found { is_inside(name, vague(key), listed, rulings) }

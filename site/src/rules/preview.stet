@@ -33,7 +33,6 @@ pub fn Preview.of(
   elsewhere = recorded(site, results.catalog, id, none)
   in_habitat = names_recorded(site, results.catalog, id, site.habitat_named(habitat))
   proof if results.catalog.is_of(site) {
-    prove every reading: Reading { new.has(reading) == readings_in(records).has(reading) }
     sets_give_gain(in_habitat, elsewhere, new, records, site, id, site.habitat_named(habitat))
     others_are_on_the_site(site, id)
   }

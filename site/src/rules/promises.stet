@@ -68,7 +68,6 @@ pub proof fn vague_with_member_is_not_counted(
   claim not is_counted(name, shown)
 
   shown_is_the_log(shown, habitat, site)
-  membership.only_listed_groups_have_members(name, member, readings_on(site.visits), site.rulings)
 }
 
 // A species covers a group that any part of its name would be in, in any of the ways that it's
@@ -150,6 +149,8 @@ pub proof fn order_changes_no_count(
   claim other_shown.progress.seen() == shown.progress.seen()
 
   shown_is_the_log(shown, habitat, site)
+
+  // So is the other count that of its log, and a log's count only depends on which records it has.
   shown_is_the_log(other_shown, habitat, other)
   counting.same_names_same_species(
     names_on(visits_to(habitat, site)),
@@ -191,6 +192,8 @@ pub proof fn vague_never_raises_the_count(
   claim now_shown.progress.seen() <= shown.progress.seen()
 
   shown_is_the_log(shown, habitat, site)
+
+  // The later count is that of its log too, so it's enough to compare the logs.
   shown_is_the_log(now_shown, habitat, changed)
   counting.covered_names_add_no_species(
     names_on(visits_to(habitat, site)),
@@ -331,10 +334,6 @@ proof fn shown_is_the_log(shown: Coverage, habitat: Text?, site: Survey) {
 
 proof fn names_are_recorded(name: Name, habitat: Text?, site: Survey) {
   claim names_on(visits_to(habitat, site)).has(name) == is_recorded(name, habitat, site)
-
-  prove every one in site.visits {
-    if habitat is none or habitat == one.habitat { visits_to(habitat, site).has(one) }
-  }
 
   prove every one in visits_to(habitat, site) {
     site.visits.has(one) and (habitat is none or habitat == one.habitat)
