@@ -59,15 +59,31 @@ The brief left the rest open, so these are choices.
     one of a few words that aren't groups, as in "Great sp. woodpecker" and "f. sp.". The page can't
     tell every such abbreviation from a group, so write "Heath spotted-orchid" in full.
   - In the form a comma or a semicolon ends a name, so put a remark that has one in brackets, as in
-    "Gull sp. (adult, winter)". Either is kept as a comma.
+    "Gull sp. (adult, winter)". Either is kept as a comma. Brackets that aren't a remark can't hold one.
   - Respelling a name under Species keeps its remarks. If the new name can't have one, each record
     that had a remark is quoted in its visit's notes.
   - A group's members are the same whatever the remark. If an older site has members that were set for
     a name with a remark, they now belong to the group, unless you said otherwise for the group itself.
+    What you set for "Carex sp." stays with it, even if its record is now read as "Carex sp. 2".
 - **A group's members are guessed from their spelling,** by the genus or the last word, and from a
   short list of common British groups such as bats and ducks. The page has no taxonomy, so it
   doesn't know that a wren is a bird, or that an English and a Latin name are one species. It warns
-  when a vague name will count, and you can set its members under Species.
+  when a vague name will count, and you can set its members under Species, which overrides the guess
+  either way. What you set for "Mallard" says nothing about "Mallard (female)", which is another name.
+- **A name that ends in brackets is also in the groups of its parts.** Those are the words before the
+  brackets, and the words inside each pair. So "Herring gull (Larus argentatus)" covers both "Gull sp."
+  and "Larus sp.", and "Mallard (female)" covers "Duck sp.". A remark is no part.
+  - If a name is vague because its brackets hold a vague name, as in "Sedge (Carex sp.)", each properly
+    identified member of "Carex sp." is a member of it too. That includes any that you set, and those
+    of a smaller group.
+  - This merges and splits no species. "Herring gull" and "Herring gull (Larus argentatus)" are two
+    until you merge them. "Herring gull Larus argentatus" is the same name as the second, and a name is
+    in the groups that any of its spellings on the site gives. So a visit keeps both spellings, and
+    they're only rewritten if you respell that name itself.
+  - The page can't tell a second name from a note, so "Mistletoe (on oak)" is taken for an oak until
+    you take it out. In the same way "Mallard (female?)" is covered by "Teal (female)".
+  - Nor can it find a Latin name that has no brackets round it, so "Herring gull Larus argentatus" alone
+    covers neither "Gull sp." nor "Larus sp.".
 - **The form says what a visit adds** to its habitat's count without that visit. The log and the curve
   go by date, and by the groups that the site has now, so their figure for it can differ.
 - **Seasons** are three whole months, in either hemisphere. A visit lasts from a minute to a day,
@@ -77,8 +93,8 @@ The brief left the rest open, so these are choices.
 
 The claims are in site/src/rules/, and hold for every input on which the code returns. They stop at
 the figures that the screens are given, since no claim says what's drawn. They also take three things
-as given, which are only tested: which name a record's text is, what a name's spelling suggests about
-its groups, and which spellings are one habitat.
+as given, which are only tested: which name a record's text is, with its parts and any group in its
+brackets; what a name or a part suggests about its groups; and which spellings are one habitat.
 
 **Species**
 
@@ -87,9 +103,13 @@ its groups, and which spellings are one habitat.
   none is counted that wasn't recorded. A place that has any record has at least one species.
 - Adding a vague name where a member is already recorded never raises the count, even if it changes
   which groups other names are in.
-- A name is in a group if your latest word or else its spelling says so, or if it's in a smaller group
-  that is. That smaller group has to be recorded somewhere on the site. Groups that are inside each
-  other count as one.
+- A name is in a group if your latest word says so, or else any of its spellings on the site or one of
+  their parts, or if it's in a smaller group that is. That smaller group has to be recorded somewhere
+  on the site. Groups that are inside each other count as one. A properly identified member of the
+  group in a vague name's brackets is in that name too, unless you took it out. Nothing else puts a
+  name in a group. The list of members under Species is only tested.
+- Two logs with the same records in a habitat and on the site, and the same choices of members, have
+  the same count there, whatever order they're in.
 - The number of species that the form says a visit adds is its habitat's count once it's saved, less
   the count without it. This supposes that no two visits have the same id, which no change can bring
   about. The labels on the form's names, such as "new here", are only tested.
@@ -118,8 +138,8 @@ its groups, and which spellings are one habitat.
 **Changes**
 
 - Saving a visit keeps its date, time, weather and notes, its habitat in the site's own spelling, and
-  each record but for repeats and text that names nothing. No other visit changes. Deleting a visit
-  removes only that one.
+  each record but for repeats and text that names nothing. A spelling with other parts is no repeat.
+  No other visit changes. Deleting a visit removes only that one.
 - Renaming a habitat takes its visits with it, and changes nothing else about any visit. Saving the
   site's form changes nothing about a visit but its habitat's name.
 - Respelling a name keeps every visit's date, habitat, time and weather, and its records of other
@@ -143,7 +163,8 @@ if a time, a temperature or its target is out of range.
 All that's drawn, worded, saved or exported, and that each screen passes the right values to the rules.
 Page tests read back the figures, curves, tables and files, and compare them with answers that were
 worked out separately. Generated runs of saves, edits, deletions, respellings, choices of members and
-backups are compared with a plain model, and generated surveys are counted with and without remarks.
+backups are compared with a plain model, and so are generated surveys whose names have brackets.
+Generated surveys are also counted with and without remarks, and in another order.
 Other tests cover mistakes in forms, two tabs, full or damaged storage, a phone's width, printing,
 random clicking, and a site with 300 visits.
 

@@ -118,6 +118,10 @@ rules/draft.stet views/visit_log.tests
   wind: logged.conditions.wind,
   notes: logged.notes,
 
+rules/samples.stet brackets.tests
+  if is_held or groups --> if groups
+  is_held = holds_a_group --> is_held = not holds_a_group
+
 rules/setup.stet views/site_menu.tests
   target: site.plan.target --> target: 90
   hemisphere: site.plan.hemisphere --> hemisphere: :northern
