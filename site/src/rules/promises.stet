@@ -306,6 +306,12 @@ proof fn deleting_leaves_the_others(site: Survey, id: Text, without: Survey, hab
   }
 
   claim without.visits == other_visits(site, id, none)
+
+  prove every name: Name {
+    names_on(visits_to(habitat, without)).has(name) == is_recorded(name, habitat, without)
+  } by {
+    names_are_recorded(name, habitat, without)
+  }
 }
 
 proof fn shown_is_the_log(shown: Coverage, habitat: Text?, site: Survey) {
