@@ -222,3 +222,10 @@ test "a typed or pasted list is logged as the records that she meant" {
   tab.click(role(:tab, "Visits"))
   expect column(tab, 5) == [meant]
 }
+
+test "a numbered species covers its own group, in English as in Latin" {
+  tab = open_site([visit_to("Bog", "2026-05-01", "Moss sp. 1, Moss sp.")])
+  expect figures(tab)[0] == "1"
+  tab.click("Species")
+  expect column(tab, 5) == ["Not counted: covered by Moss sp. 1", "One species"]
+}
