@@ -53,7 +53,8 @@ The brief left the rest open, so these are choices.
   - The exception is "sp." followed by just a bare number or a single letter. "Carex sp. 2" and
     "Carex sp. A" are each one particular species that has no name yet. Brackets at the end of one
     are a remark, so "Carex sp. 2 (vegetative)" is the species "Carex sp. 2". "Carex sp. (2)",
-    "Carex spp. 2" and "Carex sp. 2 (vegetative)?" are all vague.
+    "Carex spp. 2" and "Carex sp. 2 (vegetative)?" are all vague. Such a species is a member of the
+    group that it's named after, so "Moss sp. 1" covers "Moss sp.".
   - Any other name that isn't vague is read whole, so "Pipistrelle (45 kHz)" and "Pipistrelle
     (55 kHz)" are two species. "sp." starts no remark in the middle of brackets, or after a number or
     one of a few words that aren't groups, as in "Great sp. woodpecker" and "f. sp.". The page can't

@@ -141,7 +141,7 @@ fn numbering_in(rest: Str) -> Str {
 }
 
 // Whether the text is just a bare number or a single letter.
-fn is_numbering(text: Str) -> Bool {
+pub fn is_numbering(text: Str) -> Bool {
   tag = text.trim_prefix("-").trim().trim_suffix(".")
   letters = text_search.fold(tag).char_list()
   (letters.size == 1 and unicode.is_letter(letters[0]))

@@ -1,4 +1,5 @@
 // Guesses from its spelling whether a name is in a group. Both are given as keys (see names.stet).
+import ./names
 
 // A Latin name begins with its group and an English name ends with it. These English groups also
 // begin the names of unrelated things, and a sedge warbler is no sedge.
@@ -39,6 +40,17 @@ table kin_of(group: Str) -> (Str, Str) {
 }
 
 pub fn suggests(key: Str, group: Str) -> Bool {
+  is_worded_as(key, group) or (without_number(key) is some(own) and is_worded_as(own, group))
+}
+
+// The group that a numbered species is named after, which is "moss" for "moss sp 1".
+fn without_number(key: Str) -> Str? {
+  (rest, tag) = key.cut_last(' ')
+  own = rest.strip_suffix(" sp") else try rest.strip_suffix(" species")
+  if names.is_numbering(try tag) { own } else { none }
+}
+
+fn is_worded_as(key: Str, group: Str) -> Bool {
   if key == group or key.ends_with(" {group}") { return true }
   if key.starts_with("{group} ") and not has_word(everyday_words, group) { return true }
 
