@@ -153,3 +153,14 @@ test "names that share a note about a host don't cover each other, and nor does 
   expect figures(tab)[0] == "3"
   expect uncounted(tab).is_empty()
 }
+
+test "a species isn't lost because another has the note that it has a doubt about" {
+  tab = open_visit(
+    each(
+      "Mallard (female?),Teal (female)",
+      "Woolly aphid (on Malus sp.),Mistletoe (on Malus sylvestris)",
+    )
+  )
+  expect figures(tab)[0] == "2"
+  expect uncounted(tab).is_empty()
+}
