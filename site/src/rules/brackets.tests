@@ -172,3 +172,27 @@ test "a member covers its group whatever brackets follow it, or are put round it
     expect counted[0] == [name(written).key]
   }
 }
+
+// What she may note of a species, when she's sure of it and when she isn't.
+table Note | sure: Str                | unsure: Str {
+  sex      | "female"                 | "female?"
+  age      | "Juv."                   | "juv.?"
+  both     | "2 adult males"          | "2 adult males?"
+  stage    | "larvae"                 | "cf. larvae"
+  sign     | "heard"                  | "heard?"
+  host     | "on Malus sylvestris"    | "on Malus sp."
+  food     | "larva on Urtica dioica" | "larva on Urtica sp."
+  place    | "Under bark"             | "Under bark?"
+}
+
+data Noted { note: Note, is_sure: Bool, wrapping: Wrapping }
+
+test "species are as many as they were, whatever she notes of each" (notes: [Noted; 3]) {
+  found = List.filled_by(3, i => {
+    Noted { note, is_sure, wrapping } = notes[i]
+    said = if is_sure { note.sure } else { note.unsure }
+    "{["Peacock", "Red admiral", "Comma (Polygonia c-album)"][i]}{wrapping.open}{said}{wrapping.close}"
+  })
+
+  expect species_of(survey_of([visit_to("Wood", "2026-05-01", found.join(","))]))[0].size == 3
+}
