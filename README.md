@@ -82,7 +82,10 @@ The brief left the rest open, so these are choices.
     in the groups that any of its spellings on the site gives. So a visit keeps both spellings, and
     they're only rewritten if you respell that name itself.
   - The page can't tell a second name from a note, so "Mistletoe (on oak)" is taken for an oak until
-    you take it out. In the same way "Mallard (female?)" is covered by "Teal (female)".
+    you take it out.
+  - A doubt in a note makes the name vague, as in "Mallard (female?)". The note isn't taken for a group
+    if it has a word such as "on" or "in", or ends in a common word for a sex, an age or a sign, so
+    "Teal (female)" doesn't cover that one. Any other is, so Carex nigra covers "Wren (Carex sp.)".
   - Nor can it find a Latin name that has no brackets round it, so "Herring gull Larus argentatus" alone
     covers neither "Gull sp." nor "Larus sp.".
 - **The form says what a visit adds** to its habitat's count without that visit. The log and the curve

@@ -34,6 +34,19 @@ const qualifiers: List<Text> = [
   "f", "sub",
 ]
 
+// Brackets that have one of these say where something was, as in "Woolly aphid (on Malus sp.)".
+const prepositions: List<Text> = [
+  "among", "at", "by", "from", "in", "near", "on", "over", "under", "with",
+]
+
+// Brackets that end in one of these, or its plural, say what was found of it.
+const states: List<Text> = [
+  "adult", "call", "calling", "chick", "dead", "dropping", "egg", "female", "flowering", "heard",
+  "imm", "immature", "juv", "juvenile", "larva", "larvae", "male", "nest", "nymph", "pair", "pupa",
+  "pupae", "queen", "sapling", "seedling", "singing", "song", "spawn", "tadpole", "track",
+  "vegetative", "worker", "young", "♀", "♂",
+]
+
 // Returns none if the text names nothing, as when it's blank or only says "sp.".
 pub fn Name.read(written: Str) -> Name? { read_whole(cut_remark(written).0) }
 
@@ -65,9 +78,19 @@ fn parts_of(name: Name, text: Str) -> List<Text> {
 fn group_held(name: Name, text: Str) -> Text? {
   if not name.is_vague { return none }
   last = try final_brackets(text).last()
-  inside = try Name.read(text[last.start + 1..last.end])
+  bracketed = cut_remark(text[last.start + 1..last.end]).0
+  if is_note(bracketed) { return none }
+  inside = try read_whole(bracketed)
   is_cause = inside.is_vague and read_whole(text[..last.end])?.is_vague == true
   if is_cause and inside != name { inside.key } else { none }
+}
+
+// A note is no group, even with a doubt in it, or "Teal (female)" would cover "Mallard (female?)".
+fn is_note(text: Str) -> Bool {
+  // Hyphens are left in here, since "love-in-a-mist" is a name.
+  if text.lower_ascii().words().list().any(word => prepositions.has(word)) { return true }
+  [.., last] = words_of(text).filter(word => not doubts.has(word)) else return false
+  states.has(last.trim_suffix("s"))
 }
 
 // What comes before the brackets at the end, and what's inside each pair, less any remark.

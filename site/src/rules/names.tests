@@ -115,6 +115,8 @@ test "a name holds a group only if that's what makes it vague" {
   }
 
   expect Reading.of("Sedge (Carex sp. 2)")?.held is none
+  expect Reading.of("Mallard (female?)")?.held is none
+  expect Reading.of("Nigella (love-in-a-mist?)")?.held == "love in a mist"
 }
 
 test "only a remark whose bracket is closed is put together again" {
