@@ -164,3 +164,8 @@ test "a species isn't lost because another has the note that it has a doubt abou
   expect figures(tab)[0] == "2"
   expect uncounted(tab).is_empty()
 }
+
+test "a vague name is vague with any kind of bracket or space" {
+  tab = open_visit("Carex nigra,Sedge [Carex sp.],Herring gull,Gull [unknown],Gull\u{2009}sp.")
+  expect figures(tab)[0] == "2"
+}
