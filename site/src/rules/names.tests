@@ -168,3 +168,29 @@ test "tidying never changes which name it is" (written: Text) {
 
 expect tidy("  Reed   bunting ") == "Reed bunting"
 expect are_alike("Mill pond", " mill  POND") and not are_alike("Mill pond", "Mill ponds")
+
+test "a name reads the same whatever brackets, spaces or unseen marks it's written with" {
+  plain = each(
+    "Sedge (Carex sp.)",
+    "Gull (unknown)",
+    "Gull (sp.) juv",
+    "Bramble (Rubus fruticosus agg.)",
+    "Herring gull (Larus argentatus)",
+    "Unidentified gull",
+    "Carex sp. 2",
+  )
+  (open, close) = each(("(", ")"), ("[", "]"), ("\{", "}"))
+  space = each(" ", "\u{a0}", "\u{2009}", "\u{3000}")
+  unseen = each("", "\u{200b}", "\u{feff}", "\u{200e}")
+  written = plain.replace("(", open).replace(")", close).replace(" ", space)
+  expect Reading.of("{unseen}{written}{unseen}") == Reading.of(plain)
+}
+
+test "punctuation doesn't hide a doubt" {
+  for doubt in doubts {
+    for mark in [":", ",", ";"] {
+      expect Name.read("{doubt}{mark} gull") == vague("gull")
+      expect Name.read("Gull{mark} {doubt}") == vague("gull")
+    }
+  }
+}
