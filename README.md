@@ -45,7 +45,10 @@ The brief left the rest open, so these are choices.
 - **The next visit** goes to a habitat with under five visits, or else to the least complete
   unfinished one, in the planned season that has had the least time there.
 - **A name is vague** if it has sp., spp., indet., agg., cf., "unidentified" or a question mark, or
-  is a family or an order such as Syrphidae. A bare "Carex" isn't, so write "Carex sp.".
+  is one word with the ending of a family or an order, such as Syrphidae or Diptera. A bare "Carex" or
+  "Odonata" isn't, so write "Carex sp.".
+- **Spellings are one name** if they differ only in case, accents, spaces, hyphens, apostrophes, full
+  stops, commas, colons, semicolons or the shape of their brackets.
 - **A remark changes nothing in the counting.** It's whatever follows "sp." or "spp." after a group's
   name, as in "Newt sp. eggs", or anything in brackets at the end of a name that's vague without it,
   as in "Unidentified gull (juvenile)". The visit log and backups keep each remark. The species list
@@ -151,9 +154,10 @@ brackets; what a name or a part suggests about its groups; and which spellings a
 - Once a backup has been read, all of its visits are restored with their dates, time, weather, notes
   and records, unless two have the same id and it's refused. Writing and reading the file, and
   restoring its habitats and groups, are only tested.
-- An older site's members are brought up to date just once, and a new site's are never touched. That
-  changes no visit, and keeps each choice whose member and group are both recorded. Where the other
-  choices go, and which wins if two then disagree, are only tested.
+- Members that an older site set for a name with a remark are moved just once, and a new site's never
+  are. That changes no visit, and keeps each choice whose member and group are both recorded. Where the
+  other choices go, and which wins if two then disagree, are only tested. So is reading each choice's
+  names afresh as a site opens.
 - The page's code for deleting a site runs only after a confirmation. This one relies on Stet's
   experimental model of a page.
 

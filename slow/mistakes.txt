@@ -8,7 +8,7 @@ app.stet views/visit_form.tests views/site_menu.tests
 sites.stet views/site_menu.tests views/visit_log.tests remarks.tests
   if id != example_id and not @saved.all.has(id) { return }
   text_search.fold(choice.title) --> text_search.fold(choice.id)
-  (@saved.all.get(id) else @example).with_current_rulings() --> (@saved.all.get(id) else @example)
+  (@saved.all.get(id) else @example).up_to_date() --> (@saved.all.get(id) else @example)
   _ = Storage.set(:local, last_open_key, id)
 
 today.stet views/visit_form.tests

@@ -22,7 +22,7 @@ pub live is_unavailable = @saved.is_unavailable
 pub live unreadable_count = @saved.unreadable.size
 pub live open_id = if @saved.all.has(@chosen_id) { @chosen_id } else { Text(example_id) }
 pub live is_example = @open_id == example_id
-pub live open = (@saved.all.get(@open_id) else @example).with_current_rulings()
+pub live open = (@saved.all.get(@open_id) else @example).up_to_date()
 pub live results = Analysis.of(@open)
 
 pub data Choice { key id: Text, title: Text }
@@ -45,7 +45,7 @@ fn own_choices(all: Map<Text, Survey>) -> List<Choice> {
 // once it has been changed.
 pub fn change<E>(id: Str, make_change: fn(edit Survey) fails E) fails E {
   if id != example_id and not @saved.all.has(id) { return }
-  var changed = (@saved.all.get(id) else @example).with_current_rulings()
+  var changed = (@saved.all.get(id) else @example).up_to_date()
   make_change(edit changed)
   @saved.set(id, changed)
 }

@@ -7,9 +7,7 @@ pub fn write(site: Survey) -> Text { json.encode(site) }
 
 // A file may have been edited by hand, so its site is built afresh as the page would have built it.
 // Returns none if it isn't a backup, or if that would lose a visit because two have the same id.
-pub fn restore(text: Str) -> Survey? {
-  rebuilt((try json.try_decode<Survey>(text)).with_current_rulings())
-}
+pub fn restore(text: Str) -> Survey? { rebuilt((try json.try_decode<Survey>(text)).up_to_date()) }
 
 fn rebuilt(found: Survey) -> Survey? {
   claim (result is none) == not found.visits.all_distinct(one => one.id)

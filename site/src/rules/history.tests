@@ -64,7 +64,7 @@ fn change_site(edit site: Survey, change: Change) {
   }
 
   // The page does this after every change.
-  site = site.with_current_rulings()
+  site = site.up_to_date()
 }
 
 fn Model.change(edit self, change: Change) {

@@ -50,6 +50,13 @@ const states: List<Text> = [
 // Returns none if the text names nothing, as when it's blank or only says "sp.".
 pub fn Name.read(written: Str) -> Name? { read_whole(cut_remark(written).0) }
 
+// A saved key may have marks in it that were once taken for letters, such as square brackets. This
+// gives the name as it's read today.
+pub fn Name.read_again(self) -> Name {
+  current = read_whole(@key) else return self
+  Name { key: current.key, is_vague: @is_vague or current.is_vague }
+}
+
 pub fn Reading.of(written: Str) -> Reading? {
   claim result?.name == Name.read(written)
 
@@ -231,9 +238,14 @@ fn pieces_to_close(pieces: [Text]) -> Int? {
 }
 
 fn words_of(written: Str) -> List<Text> {
-  var plain = text_search.fold(written).replace("’", "").replace("'", "")
-  for mark in ["-", "–", ".", "?", "(", ")", "\u{a0}"] { plain = plain.replace(mark, " ") }
-  plain.words().list().map(word => Text(word))
+  plain = text_search.fold(tidy(written)).replace("’", "").replace("'", "")
+  unicode.split_where(plain, ends_a_word)
+    .filter(word => not word.is_empty())
+    .map(word => Text(word))
+}
+
+fn ends_a_word(mark: Char) -> Bool {
+  mark.is_space() or mark is '-' | '.' | ',' | ';' | ':' | '?' | '(' | ')' | '[' | ']' | '{' | '}'
 }
 
 // Two records on a visit are repeats if they have the same key. Each remark makes another record,
@@ -245,9 +257,15 @@ pub fn record_key(written: Str) -> (Reading, Text)? {
   (try read_parts(name), if remark.is_empty() { "" } else { text_search.fold(name + remark) })
 }
 
-// Takes stray spaces out of a name, and leaves its spelling alone.
+// Takes stray spaces and unseen marks out of a name, and leaves its spelling alone.
 pub fn tidy(written: Str) -> Text {
-  written.replace("\u{a0}", " ").words().list().map(word => Text(word)).join(" ")
+  seen = unicode.split_where(written, is_unseen).map(piece => Text(piece)).join("")
+  unicode.words(seen).map(word => Text(word)).join(" ")
+}
+
+// These come with pasted text. The joiners aren't among them, since some scripts spell with those.
+fn is_unseen(mark: Char) -> Bool {
+  mark is '\u{200b}' | '\u{200e}' | '\u{200f}' | '\u{2060}' | '\u{feff}'
 }
 
 // Whether two names of habitats or sites would be taken for the same one.

@@ -157,6 +157,12 @@ test "a record's parts lose nothing, and its first part is the same name" (drawn
   expect remark.is_empty() or Name.read(name)?.is_vague == true or is_numbered
 }
 
+test "a name that's read today is the same when it's read again" (drawn: List<Piece>, more: Text) {
+  for written in [drawn.map(piece => pieces[piece]).join(""), more] {
+    expect Name.read(written)?.read_again() == Name.read(written)
+  }
+}
+
 test "text with no name in it isn't read" {
   for written in ["", "  ", "sp.", "?", "unknown species"] { expect Name.read(written) is none }
 }

@@ -245,11 +245,23 @@ pub fn Survey.rule(edit self, take ruling: Ruling) {
   @rulings.push(ruling)
 }
 
+// A site that has come from storage or a backup, made ready for use.
+pub fn Survey.up_to_date(take self) -> Survey {
+  claim identical(result, Survey { ..old self, rulings: result.rulings, has_current_rulings: true })
+
+  for edit ruling in @rulings {
+    ruling.member = ruling.member.read_again()
+    ruling.group = Name { key: ruling.group, is_vague: true }.read_again().key
+  }
+
+  @with_current_rulings()
+}
+
 // An older site's ruling may be about a name that was read whole, remark and all, and that no
 // record has now. This moves it to the record's name. One that was made for that name itself
 // outranks it. It's only done once, since a ruling made today looks just the same while its visit
 // is deleted.
-pub fn Survey.with_current_rulings(take self) -> Survey {
+fn Survey.with_current_rulings(take self) -> Survey {
   claim identical(result, Survey { ..old self, rulings: result.rulings, has_current_rulings: true })
 
   // So running this again changes nothing, and nor does it change a site that was started today.

@@ -137,6 +137,18 @@ test "a numbered species keeps its ruling, though a remark is spelled like its n
   expect reopened(site) == site
 }
 
+test "a ruling that was saved with square brackets in its keys is still about the same names" {
+  (bramble, gull) = ("Bramble [Rubus agg.]", "Herring gull [adult]")
+  var site = survey_of([visit_to("Wood", "2026-05-01", "{bramble}, {gull}")])
+  site.rule(Ruling {
+    member: Name { key: "herring gull [adult]", is_vague: false },
+    group: "bramble [rubus ]",
+    is_member: true,
+  })
+
+  expect site.up_to_date().rulings == [ruling(gull, bramble)]
+}
+
 test "a survey reads back, unless a visit's habitat isn't listed" {
   site = survey_of([visit_to("Wood", "2026-05-01", "Wren")])
   saved = json.encode(site)
