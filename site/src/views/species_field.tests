@@ -1,5 +1,7 @@
-import test_tabs { BrowserTab, css, role }
-import ../steps { column, enter_species, figures, open_site }
+import json
+import test_tabs { BrowserTab, css }
+import ../rules/survey { Survey }
+import ../steps { enter_species, figures, open_site }
 
 with test_tabs
 
@@ -10,10 +12,9 @@ fn open_form() -> BrowserTab {
   tab
 }
 
-fn saved_records(tab: BrowserTab) -> Text {
+fn saved_records(tab: BrowserTab) -> List<Text> {
   tab.click("Save visit")
-  tab.click(role(:tab, "Visits"))
-  column(tab, 5)[0]
+  json.decode<Survey>(tab.stored_file("sites/test")?.text() else "").visits[0].found
 }
 
 test "a comma in a species' brackets makes no second species" {
@@ -27,7 +28,7 @@ test "two pasted remarks that begin alike make no second species" {
   tab = open_form()
   tab.paste("Species found", "Gull sp. (adult, winter), Gull sp. (adult, summer)")
   expect tab.texts(css(".effect")) == ["2 records, adding 1 species to this habitat."]
-  expect saved_records(tab) == "Gull sp. (adult, winter), Gull sp. (adult, summer)"
+  expect saved_records(tab) == ["Gull sp. (adult, winter)", "Gull sp. (adult, summer)"]
 }
 
 test "a mark for inches doesn't run the next species into one" {
@@ -35,4 +36,34 @@ test "a mark for inches doesn't run the next species into one" {
   tab.paste("Species found", "Pike (12\"), Perch, Roach\n")
   tab.click("Save visit")
   expect figures(tab)[0] == "3"
+}
+
+// Cut at their commas, these share their first, middle and last pieces. Some pieces name nothing.
+const awkward: List<Text> = [
+  "Jay",
+  "Owl sp. (by Wren, Jay, x2)",
+  "Gull sp. (adult, unknown, x2)",
+  "Gull sp. (adult, winter)",
+  "Teal [Anas crecca, winter]",
+  "Duck sp. (female",
+  "Coot (Linnaeus, 1758) (wet, x2)",
+]
+
+const measured: List<Text> = ["Pike (12\")", "Rudd", "Perch (6\", dead)"]
+
+test "a list is saved as the records that she meant, however it's ordered, divided and entered" {
+  set_time_limit(240s)
+  meant = each(awkward, awkward.reversed(), measured)
+  text = meant.join(each(", ", ";"))
+  tab = open_form()
+  match each("type", "paste", "both") {
+    "type" => tab.type("Species found", text)
+    "paste" => tab.paste("Species found", text)
+    else => {
+      tab.type("Species found", text[..meant[0].size + 4])
+      tab.paste("Species found", text[meant[0].size + 4..])
+    }
+  }
+
+  expect saved_records(tab) == meant
 }
