@@ -62,8 +62,8 @@ The brief left the rest open, so these are choices.
     (55 kHz)" are two species. "sp." starts no remark in the middle of brackets, or after a number or
     one of a few words that aren't groups, as in "Great sp. woodpecker" and "f. sp.". The page can't
     tell every such abbreviation from a group, so write "Heath spotted-orchid" in full.
-  - In the form a comma or a semicolon ends a name, so put a remark that has one in brackets, as in
-    "Gull sp. (adult, winter)". Either is kept as a comma. Brackets that aren't a remark can't hold one.
+  - In the form a comma or a semicolon ends a name unless it's in brackets, as in "Gull sp. (adult,
+    winter)" or "Herring gull (Larus argentatus, adult)". There either is kept as a comma.
   - Respelling a name under Species keeps its remarks. If the new name can't have one, each record
     that had a remark is quoted in its visit's notes.
   - A group's members are the same whatever the remark. If an older site has members that were set for
@@ -75,8 +75,9 @@ The brief left the rest open, so these are choices.
   when a vague name will count, and you can set its members under Species, which overrides the guess
   either way. What you set for "Mallard" says nothing about "Mallard (female)", which is another name.
 - **A name that ends in brackets is also in the groups of its parts.** Those are the words before the
-  brackets, and the words inside each pair. So "Herring gull (Larus argentatus)" covers both "Gull sp."
-  and "Larus sp.", and "Mallard (female)" covers "Duck sp.". A remark is no part.
+  brackets, and the words inside each pair, both whole and up to any comma. So "Herring gull (Larus
+  argentatus)" covers both "Gull sp." and "Larus sp.", and "Mallard (female)" covers "Duck sp.". A
+  remark is no part.
   - If a name is vague because its brackets hold a vague name, as in "Sedge (Carex sp.)", each properly
     identified member of "Carex sp." is a member of it too. That includes any that you set, and those
     of a smaller group.

@@ -100,11 +100,14 @@ fn is_note(text: Str) -> Bool {
   states.has(last.trim_suffix("s"))
 }
 
-// What comes before the brackets at the end, and what's inside each pair, less any remark.
+// What comes before the brackets at the end, and what's inside each pair, less any remark. A pair
+// that has a comma also gives what's before that, as in "Lissotriton vulgaris (Smooth newt, male)".
 fn cut_at_brackets(text: Str) -> List<Text> {
   pairs = final_brackets(text)
   first = pairs.first() else return []
-  [cut_remark(text[..first.start]).0] + pairs.map(it => cut_remark(text[it.start + 1..it.end]).0)
+  inside = pairs.map(it => cut_remark(text[it.start + 1..it.end]).0)
+  before_commas = inside.filter(part => part.has(',')).map(part => Text(part.cut(',').0))
+  [cut_remark(text[..first.start]).0] + inside + before_commas
 }
 
 // Takes every word as belonging to the name, even a remark.
@@ -181,7 +184,7 @@ pub fn is_numbering(text: Str) -> Bool {
 const openers = ascii_set("([\{")
 const closers = ascii_set(")]}")
 
-fn open_brackets(text: [u8]) -> Int {
+pub fn open_brackets(text: [u8]) -> Int {
   text.count(byte => openers.has(byte)) - text.count(byte => closers.has(byte))
 }
 
@@ -204,37 +207,6 @@ fn final_brackets(text: Str) -> List<Brackets> {
   }
 
   pairs
-}
-
-// A list is cut at each comma, even in "Gull sp. (adult, winter)". This puts such a remark together
-// again once its bracket is closed, so one that's left open takes in none of the later names.
-pub fn rejoin_remarks(pieces: [Text]) -> List<Text> {
-  var records = pieces.list(), first = 0
-  while first < records.size {
-    if pieces_to_close(records[first..]) is some(count) {
-      records[first] = records[first..first + count].join(", ")
-      records.remove_range(first + 1, first + count)
-    } else {
-      first += 1
-    }
-  }
-
-  records
-}
-
-// How many pieces it takes to close a bracket that the first one's remark leaves open.
-fn pieces_to_close(pieces: [Text]) -> Int? {
-  remark = cut_remark(pieces[0]).1
-  var depth = open_brackets(remark)
-  if depth <= 0 { return none }
-  for i in 1..pieces.size {
-    for byte in pieces[i].bytes {
-      depth += open_brackets([byte])
-      if depth == 0 { return i + 1 }
-    }
-  }
-
-  none
 }
 
 fn words_of(written: Str) -> List<Text> {

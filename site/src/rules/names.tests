@@ -91,6 +91,8 @@ test "a name's parts are the words before its last brackets, and those inside ea
     == ["herring gull", "larus argentatus", "adult"]
   expect parts("Bombus (Pyrobombus) pratorum (worker") == ["bombus pyrobombus pratorum", "worker"]
   expect parts("Wren (on oak (dead))") == ["wren", "on oak dead", "on oak", "dead"]
+  expect parts("Lissotriton vulgaris (Smooth newt, male)")
+    == ["lissotriton vulgaris", "smooth newt male", "smooth newt"]
   expect parts("Pipistrelle (45 kHz)?") == ["pipistrelle", "45 khz"]
   for written in ["Herring gull Larus argentatus", "Wren (heard) twice", "Wren ()", "Gull (sp.)"] {
     expect parts(written).is_empty()
@@ -117,13 +119,6 @@ test "a name holds a group only if that's what makes it vague" {
   expect Reading.of("Sedge (Carex sp. 2)")?.held is none
   expect Reading.of("Mallard (female?)")?.held is none
   expect Reading.of("Nigella (love-in-a-mist?)")?.held == "love in a mist"
-}
-
-test "only a remark whose bracket is closed is put together again" {
-  expect rejoin_remarks(["Wren", "Gull sp. (adult", "winter)", "Jay"])
-    == ["Wren", "Gull sp. (adult, winter)", "Jay"]
-  apart: List<Text> = ["Gull sp. (adult", "Wren", "Pipistrelle (45 kHz", "faint)"]
-  expect rejoin_remarks(apart) == apart
 }
 
 type Piece = Int where 0 <= it < pieces.size

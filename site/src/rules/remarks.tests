@@ -1,8 +1,7 @@
 // Whatever remark she writes after a name, the survey must count as if she had left it out.
 import ./analysis { Analysis }
 import ./backup
-import ./helpers { Typed, name, survey_of, visit_to }
-import ./names
+import ./helpers { name, survey_of, visit_to }
 import ./preview { Preview }
 import ./report
 import ./survey { Survey }
@@ -135,16 +134,4 @@ test "renaming counts as it would without remarks, and loses none" (
       expect log.contains(record.remarked().trim_prefix(record.plain()).trim())
     }
   }
-}
-
-test "a list that's cut at its commas gives the records that she meant" (entries: List<Typed>) {
-  set_time_limit(120s)
-  meant = entries.map(entry => Text(entry.written))
-  pieces = meant.flat_map(record => record.split_text(", ").map(piece => Text(piece)))
-  expect names.rejoin_remarks(pieces) == meant
-
-  // When she types the list, the pieces come one at a time.
-  var typed = List<Text>()
-  for piece in pieces { typed = names.rejoin_remarks(typed + [piece]) }
-  expect typed == meant
 }
