@@ -1,5 +1,6 @@
 import json
 import test_tabs { BrowserTab, css }
+import ../rules/helpers { visit_to }
 import ../rules/survey { Survey }
 import ../steps { enter_species, figures, open_site }
 
@@ -66,4 +67,11 @@ test "a list is saved as the records that she meant, however it's ordered, divid
   }
 
   expect saved_records(tab) == meant
+}
+
+test "Enter after text that names nothing logs no species" {
+  tab = open_site([visit_to("Wood", "2026-04-01", "Sparrowhawk")])
+  tab.click("Log a visit")
+  enter_species(tab, "Wren,sp")
+  expect tab.count(css(".chip")) == 1
 }
