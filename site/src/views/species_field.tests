@@ -75,3 +75,16 @@ test "Enter after text that names nothing logs no species" {
   enter_species(tab, "Wren,sp")
   expect tab.count(css(".chip")) == 1
 }
+
+test "the first option, which Enter picks, is never another record than the one that was typed" {
+  known: List<Text> = ["Sparrowhawk", "Unknown moth", "Gull sp.", "Carex cf. nigra", "Alpine swift"]
+  for name in known {
+    for start in 0..name.size {
+      for end in start + 1..=name.size {
+        typed = name[start..end]
+        if typed.is_blank() { continue }
+        expect names.record_key(matches(known, typed, [])[0]) == names.record_key(typed)
+      }
+    }
+  }
+}
