@@ -4,7 +4,6 @@ import widgets/combobox
 import ../rules/lists
 import ../rules/names
 import ../rules/preview { Preview, Standing }
-import ../rules/visit
 
 const most_offered = 6
 
@@ -90,8 +89,9 @@ fn matches(known: [Text], search: Str, found: [Text]) -> List<Text> {
     .filter(name => searchable(name).contains(start))
     .first_items(most_offered + found.size)
     .list()
-  typed = similar.first_where(name => names.record_key(name) == sought) else Text(search)
-  visit.distinct_names([typed] + similar.filter(name => not taken.has(names.record_key(name))))
+  typed = similar.first_where(name => names.record_key(name) == sought) else names.tidy(search)
+  others = similar.filter(name => name != typed and not taken.has(names.record_key(name)))
+  if typed.is_empty() { others } else { [typed] + others }
 }
 
 fn searchable(name: Str) -> Text { " {text_search.fold(names.tidy(name)).replace("-", " ")}" }
