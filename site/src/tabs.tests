@@ -33,3 +33,49 @@ test "saving a group keeps a member that another tab logged meanwhile" {
   tab.click("Save")
   expect column(tab, 5)[0] == "Not counted: covered by Herring gull"
 }
+
+table Form | opened_by: Str                  | saved_by: Str {
+  visit    | "Visits|Edit Pond, May 1, 2026" | "Save visit"
+  group    | "Species|Edit Gull sp."         | "Save"
+  site     | "Sites|Habitats and target"     | "Save site"
+}
+
+// Changes every field of the visit, the group's members, and every field of the site.
+fn change_everything(tab: BrowserTab) {
+  edit_visit(tab)
+  for (field, text) in [
+    ("Date", "2026-05-02"),
+    ("Minutes spent", "5"),
+    ("Sky", "Fog"),
+    ("Wind", "Windy"),
+    ("Temperature, °C", "4"),
+    ("Notes", "Icy"),
+  ] {
+    tab.type(field, text)
+  }
+
+  tab.click(css(".chip:first-child .chip-remove"))
+  enter_species(tab, "Herring gull")
+  for step in ["Save visit", "Sites", "Habitats and target", "Winter"] { tab.click(step) }
+  for (field, text) in [
+    ("Site name", "Cape"),
+    ("Habitat 1", "Lake"),
+    ("Target", "99"),
+    ("Hemisphere", "Southern hemisphere: spring is September to November"),
+  ] {
+    tab.type(field, text)
+  }
+
+  tab.click("Save site")
+}
+
+test "a form that's saved untouched undoes nothing that another tab did" {
+  set_time_limit(180s)
+  form = each(Form.visit, Form.group, Form.site)
+  (tab, other) = (open_pond(), open_tab("/"))
+  for step in form.opened_by.split('|') { tab.click(step) }
+  change_everything(other)
+  changed = other.stored_file("sites/test")?.text() else panic("it was stored")
+  tab.click(form.saved_by)
+  expect not tab.is_visible(form.saved_by) and tab.stored_file("sites/test")?.text() == changed
+}
