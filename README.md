@@ -184,7 +184,9 @@ hour, so run it by hand after changing those.
 Nothing tests the warnings for a browser that forbids storage or copying altogether, since the test
 browser can't do that.
 
-If two tabs save the same site at the very same moment, the later save wins.
+A form saves only what you changed in it, so it keeps what another tab did meanwhile. If both changed
+the same field, such as a visit's notes, or they save the same site at the very same moment, the later
+save wins.
 
 ## The code
 

@@ -1,5 +1,6 @@
 // A visit as it stands in the form, where any field may still be blank or wrong.
 import time
+import ./edits
 import ./names
 import ./tally { Minutes }
 import ./visit { Celsius, Conditions, Sky, Visit, Wind }
@@ -42,6 +43,22 @@ pub fn Draft.of(logged: Visit) -> Draft {
     celsius: logged.conditions.celsius.map(degrees => "{degrees}") else "",
     found: logged.found,
     notes: logged.notes,
+  }
+}
+
+// Takes in whatever another tab has saved of this visit since the form was opened.
+pub fn Draft.caught_up(self, opened: Draft, visits: [Visit]) -> Draft {
+  saved = Draft.of(visits.first_where(one => one.id == @id) else return self)
+  Draft {
+    id: @id,
+    date: edits.value(opened.date, @date, saved.date),
+    habitat: edits.value(opened.habitat, @habitat, saved.habitat),
+    minutes: edits.value(opened.minutes, @minutes, saved.minutes),
+    sky: edits.value(opened.sky, @sky, saved.sky),
+    wind: edits.value(opened.wind, @wind, saved.wind),
+    celsius: edits.value(opened.celsius, @celsius, saved.celsius),
+    found: edits.records(opened.found, @found, saved.found),
+    notes: edits.value(opened.notes, @notes, saved.notes),
   }
 }
 

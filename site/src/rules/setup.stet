@@ -1,4 +1,5 @@
 // A site's plan and habitats as they stand in the form.
+import ./edits
 import ./names
 import ./seasons { Hemisphere, Season }
 import ./survey { Plan, Survey, Target }
@@ -54,6 +55,17 @@ pub fn Setup.remove_line(edit self, line: HabitatLine) {
 pub fn Setup.choose_season(edit self, season: Season, is_chosen: Bool) {
   @seasons =
     Season.all.filter(other => if other == season { is_chosen } else { @seasons.has(other) })
+}
+
+// Takes in whatever another tab has saved of the plan since the form was opened.
+pub fn Setup.caught_up(self, opened: Setup, saved: Plan) -> Setup {
+  Setup {
+    ..self,
+    title: edits.value(opened.title, @title, saved.title),
+    target: edits.value(opened.target, @target, saved.target),
+    hemisphere: edits.value(opened.hemisphere, @hemisphere, saved.hemisphere),
+    seasons: edits.value(opened.seasons, @seasons, saved.seasons),
+  }
 }
 
 // The site as it would be with this setup. A new line that's still blank is ignored.

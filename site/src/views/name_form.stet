@@ -33,11 +33,12 @@ fn twin_of(name: Name, written: Str) -> Text? {
 
 pub view NameForm(name: Name, label: Str, on.close) {
   var written = Text(label)
+  var first_members = members_of(name)
   var members = members_of(name)
   live twin = twin_of(name, @written)
 
   fn save() {
-    rulings = rulings_for(name, members_of(name), @members)
+    rulings = rulings_for(name, @first_members, @members)
     respelled = copy @written
 
     // Choosing a group's members leaves its records as she wrote them. So does saving a name as it

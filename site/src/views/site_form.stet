@@ -6,11 +6,12 @@ import ../rules/setup { Problem, Setup }
 import ../rules/survey { Survey }
 
 pub view SiteForm(title: Str, site: Survey, on.save: Survey, on.close) {
+  var opened = Setup.of(site)
   var entry = Setup.of(site)
   var problem: Problem? = none
 
   fn save() {
-    changed = @entry.applied_to(site) catch refusal {
+    changed = @entry.caught_up(@opened, site.plan).applied_to(site) catch refusal {
       @problem = refusal
       return
     }

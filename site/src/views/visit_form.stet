@@ -18,7 +18,7 @@ pub view VisitForm(title: Str, initial: Draft, on.close) {
   live effect = Preview.of(sites.results, sites.open, @entry.id, @entry.habitat, @entry.found)
 
   fn save() {
-    finished = @entry.finish(today.date) catch refusal {
+    finished = @entry.caught_up(initial, sites.open.visits).finish(today.date) catch refusal {
       @problem = refusal
       return
     }
