@@ -179,3 +179,11 @@ test "a tab that's left open overnight logs a visit on the new day" {
   tab.click("Log a visit")
   expect tab.value("Date") == "2027-03-02"
 }
+
+test "the browser asks before a half-filled visit is lost to a reload" {
+  tab = open_wood()
+  tab.click("Log a visit")
+  enter_species(tab, "Jay")
+  tab.reload()
+  expect tab.browser_messages() == ["Leave site?"]
+}
