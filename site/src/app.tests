@@ -49,3 +49,21 @@ test "a large site can still be used" {
   tab.click("Report")
   expect tab.count(css(".appendix tbody tr")) == 631
 }
+
+test "the browser asks before leaving just while a form has unsaved changes" {
+  set_time_limit(180s)
+  (steps, field, button) = each(
+    ("Log a visit", "Habitat", "Save visit"),
+    ("Visits|Edit Wood, May 1, 2026", "Notes", "Save visit"),
+    ("Species|Edit Wren", "Name", "Save"),
+    ("Sites|Habitats and target", "Site name", "Save site"),
+    ("Sites|New site", "Site name", "Save site"),
+  )
+  (is_changed, is_saved) = each((false, false), (true, false), (true, true))
+  tab = open_site([visit_to("Wood", "2026-05-01", "Wren")])
+  for step in steps.split('|') { tab.click(step) }
+  if is_changed { tab.type(field, "Fen") }
+  if is_saved { tab.click(button) }
+  tab.reload()
+  expect tab.browser_messages().has("Leave site?") == (is_changed and not is_saved)
+}
