@@ -17,6 +17,7 @@ The page opens on an invented site. Try things there, or choose **Start your own
 
 - **Log a visit** takes the habitat, date, minutes, weather and species. Type the names or paste a
   list, and each says whether it's new. Write "Gull sp." or "Carex sp." for one you couldn't name.
+  The browser asks before you reload or close a page whose form has unsaved changes.
 - **Overview** has the answer, the next visit, each habitat's curve, and the effort by season.
 - **Visits** is the log, where a visit is corrected or deleted.
 - **Species** merges misspellings, and sets which names belong to a vague group.

@@ -6,6 +6,7 @@ import ../rules/groups { Ruling }
 import ../rules/names { Name }
 import ../sites
 import ./species_field { option }
+import ./unsaved { Unsaved }
 
 const most_offered = 8
 
@@ -76,6 +77,7 @@ pub view NameForm(name: Name, label: Str, on.close) {
       </footer>
     </form>
   </dialog.Dialog>
+  if @written != label or @members != @first_members { <Unsaved/> }
 }
 
 view Members(group: Str, edit members: List<Text>) {

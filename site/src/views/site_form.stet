@@ -4,6 +4,7 @@ import widgets/dialog
 import ../rules/seasons { Hemisphere, Season }
 import ../rules/setup { Problem, Setup }
 import ../rules/survey { Survey }
+import ./unsaved { Unsaved }
 
 pub view SiteForm(title: Str, site: Survey, on.save: Survey, on.close) {
   var opened = Setup.of(site)
@@ -36,6 +37,7 @@ pub view SiteForm(title: Str, site: Survey, on.save: Survey, on.close) {
       </footer>
     </form>
   </dialog.AlertDialog>
+  if @entry != @opened { <Unsaved/> }
 }
 
 view HabitatLines(edit entry: Setup, site: Survey) {

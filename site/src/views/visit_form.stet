@@ -11,6 +11,7 @@ import ../rules/visit { Sky, Wind }
 import ../sites
 import ../today
 import ./species_field { SpeciesField }
+import ./unsaved { Unsaved }
 
 pub view VisitForm(title: Str, initial: Draft, on.close) {
   var entry = initial
@@ -65,6 +66,7 @@ pub view VisitForm(title: Str, initial: Draft, on.close) {
       </footer>
     </form>
   </dialog.Dialog>
+  if @entry != initial { <Unsaved/> }
 }
 
 fn confirm_discard() -> Bool {
