@@ -80,6 +80,14 @@ pub fn Draft.finish(self, today: time.Date) -> Visit {
       and result.habitat == names.tidy(@habitat)
       and result.conditions.sky == @sky
       and result.conditions.wind == @wind
+      and result.notes == @notes.trim()
+  }
+
+  claim if succeeds {
+    match result.conditions.celsius {
+      some(kept) => @celsius.trim().to_int() == Int(kept)
+      none => @celsius.is_blank()
+    }
   }
 
   habitat = names.tidy(@habitat)
