@@ -52,6 +52,12 @@ views/name_form.stet views/species_list.tests
   other != group and not @members.has(other) --> not @members.has(other)
   if name.is_vague { <Members --> if true { <Members
 
+views/name_form.stet tabs.tests
+  rulings_for(name, @first_members, --> rulings_for(name, members_of(name),
+
+views/site_form.stet tabs.tests
+  .caught_up(@opened, site.plan)
+
 views/next_visit.stet views/overview.tests
   const most_runners_up = 3 --> const most_runners_up = 2
   first.season != current and advice --> advice
