@@ -74,7 +74,8 @@ The brief left the rest open, so these are choices.
   short list of common British groups such as bats and ducks. The page has no taxonomy, so it
   doesn't know that a wren is a bird, or that an English and a Latin name are one species. It warns
   when a vague name will count, and you can set its members under Species, which overrides the guess
-  either way. What you set for "Mallard" says nothing about "Mallard (female)", which is another name.
+  either way. A name that you take out is still in by way of any smaller group that it's in. What you
+  set for "Mallard" says nothing about "Mallard (female)", which is another name.
 - **A name that ends in brackets is also in the groups of its parts.** Those are the words before the
   brackets, and the words inside each pair, both whole and up to any comma. So "Herring gull (Larus
   argentatus)" covers both "Gull sp." and "Larus sp.", and "Mallard (female)" covers "Duck sp.". A
@@ -98,6 +99,27 @@ The brief left the rest open, so these are choices.
 - **Seasons** are three whole months, in either hemisphere. A visit lasts from a minute to a day,
   and can't be dated in the future.
 
+## Open questions
+
+Each of these can give a wrong or misleading figure, and the rules so far don't settle it.
+
+1. **Should "sp." start a remark in the middle of brackets?** "Sedge (Carex sp. vegetative)" is an exact
+   name, so it counts beside Carex nigra, with no warning. If it were vague, Carex nigra would also
+   cover "Wren (Carex sp. tussock)". For now, write "Sedge (Carex sp.) vegetative".
+2. **Should a doubt in a note leave the species exact?** "Mallard (female?)" is reported as not named
+   exactly. A note that the page doesn't recognize can still lose a species, as when "Fox (roadkill)"
+   covers "Badger (roadkill?)". The form says so, and you can take the member out.
+3. **Should taking a name out of a group beat a smaller group?** A pipistrelle that's taken out of "Bat
+   sp." still covers it once "Pipistrelle sp." is recorded anywhere on the site.
+4. **Should a respelled group keep its guessed members?** Changing "Gull sp." to "Laridae" loses Herring
+   gull, though the form showed it, and the count goes up. Keeping them would be wrong for "Tern sp.".
+5. **Should more text be vague, or be refused?** "Common/Soprano pipistrelle", "Possible otter",
+   "Syrphidae larva", "nil" and the "3" in "Wren, 3" each count as an exact species.
+6. **Should the 95% range ever have no width?** With under two species seen once it's "4 to 4", which
+   reads as certainty. It could be left out there, or come from another formula.
+7. **Should the report's limitations cover the whole site?** If each habitat is finished but the pooled
+   estimate falls short, the table says so and the limitations don't.
+
 ## What's proved
 
 The claims are in site/src/rules/, and hold for every input on which the code returns. They stop at
@@ -109,7 +131,9 @@ brackets; what a name or a part suggests about its groups; and which spellings a
 
 - For the site and each habitat, the species counted are exactly the names written on its visits,
   less the vague ones that have a member there. So a properly identified species is never lost, and
-  none is counted that wasn't recorded. A place that has any record has at least one species.
+  none is counted that wasn't recorded. A place that has any record has at least one species. Here
+  "properly identified" means that the name isn't read as vague, which leaves out "Mallard (female?)".
+  Cutting a typed or pasted list into records is only tested.
 - Adding a vague name where a member is already recorded never raises the count, even if it changes
   which groups other names are in.
 - A name is in a group if your latest word says so, or else any of its spellings on the site or one of
@@ -149,6 +173,8 @@ brackets; what a name or a part suggests about its groups; and which spellings a
 - Saving a visit keeps its date, time, weather and notes, its habitat in the site's own spelling, and
   each record but for repeats and text that names nothing. A spelling with other parts is no repeat.
   No other visit changes. Deleting a visit removes only that one.
+- When two tabs' lists for one visit are merged, a record is left out just if one of them took it out.
+  That the form uses this, and what becomes of its other fields, are only tested.
 - Renaming a habitat takes its visits with it, and changes nothing else about any visit. Saving the
   site's form changes nothing about a visit but its habitat's name.
 - Respelling a name keeps every visit's date, habitat, time and weather, and its records of other
