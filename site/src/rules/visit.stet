@@ -65,7 +65,8 @@ pub fn distinct_names(written: [Text]) -> List<Text> {
   }
 
   var kept = List<Text>(), keys = Set<(Reading, Text)>()
-  for text in written {
+  for done, text in written {
+    invariant every earlier in written[..done] { is_kept(earlier, kept) }
     invariant every key in keys { kept.any(record => names.record_key(record) == key) }
 
     record = names.tidy(text)
