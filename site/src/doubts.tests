@@ -1,0 +1,31 @@
+// Doubtful records, as in "Pine marten (scat?)", followed through the whole page.
+import test_tabs { BrowserTab, css, role }
+import ./steps { column, figures, log_visit, open_site }
+
+with test_tabs
+
+// Each name in the report, and how it counts.
+fn listed(tab: BrowserTab) -> List<Text> {
+  tab.click("Report")
+  tab.texts(css(".appendix tbody td")).chunks(4).map(row => "{row[0]}: {row[3]}")
+}
+
+test "a doubt in brackets loses no species, and is listed as a question mark" {
+  set_time_limit(120s)
+  tab = open_site([])
+  log_visit(tab, "Wood", "2026-05-01", "Fox (scat),Pine marten (scat?),Polecat (possible scat)")
+  expect figures(tab)[0] == "3"
+  expect listed(tab) == [
+    "Fox (scat): One species",
+    "Pine marten?: One species, not named exactly",
+    "Polecat?: One species, not named exactly",
+  ]
+
+  log_visit(tab, "Wood", "2026-06-01", "Pine marten")
+  expect listed(tab).has("Pine marten?: Not counted: covered by Pine marten")
+  tab.click("Overview")
+  expect figures(tab)[0] == "3"
+  tab.click(role(:tab, "Visits"))
+  expect column(tab, 5)
+    == ["Pine marten", "Fox (scat), Pine marten (scat?), Polecat (possible scat)"]
+}
