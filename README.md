@@ -59,6 +59,9 @@ The brief left the rest open, so these are choices.
     are a remark, so "Carex sp. 2 (vegetative)" is the species "Carex sp. 2". "Carex sp. (2)",
     "Carex spp. 2" and "Carex sp. 2 (vegetative)?" are all vague. Such a species is a member of the
     group that it's named after, so "Moss sp. 1" covers "Moss sp.".
+  - If a name's only doubt is a question mark, "possible" or "probable" in its last brackets, they're a
+    remark too, whatever else they say. "Pine marten (scat?)" counts, and is listed, as "Pine marten?",
+    and so "Mallard (female?)" isn't named exactly. "Carex sp. 2 (vegetative?)" is still "Carex sp. 2".
   - Any other name that isn't vague is read whole, so "Pipistrelle (45 kHz)" and "Pipistrelle
     (55 kHz)" are two species. "sp." starts no remark in the middle of brackets, or after a number or
     one of a few words that aren't groups, as in "Great sp. woodpecker" and "f. sp.". The page can't
@@ -89,9 +92,10 @@ The brief left the rest open, so these are choices.
     they're only rewritten if you respell that name itself.
   - The page can't tell a second name from a note, so "Mistletoe (on oak)" is taken for an oak until
     you take it out.
-  - A doubt in a note makes the name vague, as in "Mallard (female?)". The note isn't taken for a group
-    if it has a word such as "on" or "in", or ends in a common word for a sex, an age or a sign, so
-    "Teal (female)" doesn't cover that one. Any other is, so Carex nigra covers "Wren (Carex sp.)".
+  - Any other doubt in a note makes the whole name vague, as in "Mallard (cf. female)". The note isn't
+    taken for a group if it has a word such as "on" or "in", or ends in a common word for a sex, an age
+    or a sign, so "Teal (female)" doesn't cover that one. Any other is, so Carex nigra covers "Wren
+    (Carex sp.)", and "Fox (scat)" covers "Badger (cf. scat)".
   - Nor can it find a Latin name that has no brackets round it, so "Herring gull Larus argentatus" alone
     covers neither "Gull sp." nor "Larus sp.".
 - **The form says what a visit adds** to its habitat's count without that visit. The log and the curve
@@ -106,9 +110,6 @@ Each of these can give a wrong or misleading figure, and the rules so far don't 
 1. **Should "sp." start a remark in the middle of brackets?** "Sedge (Carex sp. vegetative)" is an exact
    name, so it counts beside Carex nigra, with no warning. If it were vague, Carex nigra would also
    cover "Wren (Carex sp. tussock)". For now, write "Sedge (Carex sp.) vegetative".
-2. **Should a doubt in a note leave the species exact?** "Mallard (female?)" is reported as not named
-   exactly. A note that the page doesn't recognize can still lose a species, as when "Fox (roadkill)"
-   covers "Badger (roadkill?)". The form says so, and you can take the member out.
 3. **Should taking a name out of a group beat a smaller group?** A pipistrelle that's taken out of "Bat
    sp." still covers it once "Pipistrelle sp." is recorded anywhere on the site.
 4. **Should a respelled group keep its guessed members?** Changing "Gull sp." to "Laridae" loses Herring

@@ -21,6 +21,9 @@ pub data Reading {
 // These make a name vague wherever they stand in it.
 const doubts: List<Text> = ["unidentified", "unknown", "unid", "indet", "cf", "agg"]
 
+// These say what a question mark does.
+const hedges: List<Text> = ["possible", "probable"]
+
 // These only do so at the end, since "Carex sp. 2" is one particular species that lacks a name.
 const vague_endings: List<Text> = ["sp", "spp", "species"]
 
@@ -92,7 +95,7 @@ fn group_held(name: Name, text: Str) -> Text? {
   if is_cause and inside != name { inside.key } else { none }
 }
 
-// A note is no group, even with a doubt in it, or "Teal (female)" would cover "Mallard (female?)".
+// A note is no group, even with a doubt in it, or "Teal (male)" would cover "Mallard (cf. male)".
 fn is_note(text: Str) -> Bool {
   // Hyphens are left in here, since "love-in-a-mist" is a name.
   if text.lower_ascii().words().list().any(word => prepositions.has(word)) { return true }
@@ -124,19 +127,41 @@ pub fn read_whole(written: Str) -> Name? {
 
 // Tidies a record, and cuts it into a name and the remark after it. Only a vague name or a numbered
 // species has a remark, so "Gull sp. (juvenile)" and "Carex sp. 2 (vegetative)" are cut before
-// their brackets, and "Pipistrelle (45 kHz)" is all name.
+// their brackets, and "Pipistrelle (45 kHz)" is all name. A name keeps a doubt that was in its
+// remark, so "Pine marten (scat?)" is "Pine marten?".
 pub fn cut_remark(written: Str) -> (Text, Text) {
   text = tidy(written)
   head = text[..end_of_sp(text) else text.size]
-  remark = final_brackets(head).first_where(it => read_whole(head[..it.start])?.is_vague == true)
-  name = head[..remark?.start else head.size].trim_end()
-  (name, text[name.size..])
+  for pair in final_brackets(head) {
+    before = head[..pair.start].trim_end()
+    name = read_whole(before) else continue
+    if name.is_vague { return (before, text[before.size..]) }
+    if is_only_queried(head[..pair.end]) { return ("{before}?", text[before.size..]) }
+  }
+
+  whole = head.trim_end()
+  (whole, text[whole.size..])
 }
 
-// Puts a remark after a name, in brackets if it needs them. Returns none if that would make it
-// another name, as it does any that can't have a remark.
+// Whether the text has a question mark or a hedge, and would be an exact name without them.
+fn is_only_queried(text: Str) -> Bool {
+  if not text.has('?') and not is_hedged(text) { return false }
+  var sure = text.lower_ascii().replace("?", " ")
+  for hedge in hedges { sure = sure.replace(hedge, " ") }
+  read_whole(sure)?.is_vague == false
+}
+
+fn is_hedged(text: Str) -> Bool { words_of(text).any(word => hedges.has(word)) }
+
+// Puts a remark after a name, in brackets if it needs them, and without a question mark that the
+// remark makes needless. Returns none if that would make it another name, as it does any that can't
+// have a remark.
 pub fn with_remark(name: Str, remark: Str) -> Text? {
-  ways: List<Text> = ["{name}{remark}", "{name} ({remark.trim()})"]
+  ways: List<Text> = [
+    "{name.trim_suffix("?")}{remark}",
+    "{name}{remark}",
+    "{name} ({remark.trim()})",
+  ]
   ways.first_where(record => cut_remark(record).0 == cut_remark(name).0)
 }
 
@@ -226,7 +251,7 @@ pub fn record_key(written: Str) -> (Reading, Text)? {
   claim if result is some(key) { Reading.of(written) == key.0 } else { Reading.of(written) is none }
 
   (name, remark) = cut_remark(written)
-  (try read_parts(name), if remark.is_empty() { "" } else { text_search.fold(name + remark) })
+  (try read_parts(name), if remark.is_empty() { "" } else { text_search.fold(tidy(written)) })
 }
 
 // Takes stray spaces and unseen marks out of a name, and leaves its spelling alone.

@@ -73,6 +73,20 @@ test "brackets at the end are a remark if the name is vague without them" {
   expect Name.read("Pipistrelle (45 kHz)?") == vague("pipistrelle 45 khz")
 }
 
+test "brackets are a remark if all of a name's doubt is a question mark or a hedge in them" {
+  expect cut_remark("Pine marten (scat?)") == ("Pine marten?", " (scat?)")
+  expect cut_remark("Otter (Lutra lutra) [Probable] (wet)")
+    == ("Otter (Lutra lutra)?", " [Probable] (wet)")
+  for written in [
+    "Mallard (cf. female?)",
+    "Aphid (on Malus sp.?)",
+    "(Otter?)",
+    "Fly (impossible)",
+  ] {
+    expect cut_remark(written) == (written, "")
+  }
+}
+
 test "sp. starts no remark unless it follows a group's name" {
   expect Name.read("Sp. flycatcher") == exact("sp flycatcher")
   expect Name.read("Lesser sp. woodpecker") == exact("lesser sp woodpecker")
@@ -108,7 +122,11 @@ test "a remark is no part" {
 }
 
 test "a name holds a group only if that's what makes it vague" {
-  for written in ["Sedge (Carex sp.)", "Sedge (wet) (Carex?) (dry)", "Sedge (unidentified Carex"] {
+  for written in [
+    "Sedge (Carex sp.)",
+    "Sedge (wet) (cf. Carex) (dry)",
+    "Sedge (unidentified Carex",
+  ] {
     expect Reading.of(written)?.held == "carex"
   }
 
@@ -117,8 +135,11 @@ test "a name holds a group only if that's what makes it vague" {
   }
 
   expect Reading.of("Sedge (Carex sp. 2)")?.held is none
-  expect Reading.of("Mallard (female?)")?.held is none
-  expect Reading.of("Nigella (love-in-a-mist?)")?.held == "love in a mist"
+  for written in ["Mallard (female?)", "Mallard (cf. female)", "Sedge (Carex?)"] {
+    expect Reading.of(written)?.held is none
+  }
+
+  expect Reading.of("Nigella (cf. love-in-a-mist)")?.held == "love in a mist"
 }
 
 type Piece = Int where 0 <= it < pieces.size
@@ -139,6 +160,7 @@ const pieces: List<Text> = [
   "idae",
   "-",
   " great",
+  " possible",
   "\u{a0}",
 ]
 
@@ -146,7 +168,11 @@ const pieces: List<Text> = [
 test "a record's parts lose nothing, and its first part is the same name" (drawn: List<Piece>) {
   written = drawn.map(piece => pieces[piece]).join("")
   (name, remark) = cut_remark(written)
-  expect name + remark == tidy(written) and cut_remark(name) == (name, "")
+  expect tidy(written).ends_with(remark) and cut_remark(name) == (name, "")
+
+  // The name gains a question mark if its doubt is in the remark.
+  before = tidy(written).trim_suffix(remark)
+  expect name == before or (name == "{before}?" and (remark.has('?') or is_hedged(remark)))
   expect Reading.of(name) == Reading.of(written)
   is_numbered = words_of(name) is [_, .., "sp", tag] and is_numbering(tag)
   expect remark.is_empty() or Name.read(name)?.is_vague == true or is_numbered

@@ -58,6 +58,15 @@ test "respelling a vague name keeps each remark, in brackets if it needs them" {
   expect site.visits[0].notes.is_empty()
 }
 
+test "respelling a doubted name keeps its brackets, until it's named exactly" {
+  var site = survey_of([visit_to("Wood", "2026-05-01", "Pine martin (scat?), Pine martin? (den)")])
+  site.rename_species(name("Pine martin?"), "Pine marten?")
+  expect site.visits[0].found == ["Pine marten (scat?)", "Pine marten? (den)"]
+  site.rename_species(name("Pine marten?"), "Pine marten")
+  expect site.visits[0].found == ["Pine marten"]
+  expect site.visits[0].notes.starts_with("Pine marten was logged as “Pine marten (scat?)”.")
+}
+
 test "naming a vague record exactly moves its remark to the notes" {
   var logged = visit_to("Pond", "2026-05-01", "Gull sp. (adult), Gull sp., Herring gull")
   logged.notes = "Gate locked."
