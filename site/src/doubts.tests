@@ -29,3 +29,15 @@ test "a doubt in brackets loses no species, and is listed as a question mark" {
   expect column(tab, 5)
     == ["Pine marten", "Fox (scat), Pine marten (scat?), Polecat (possible scat)"]
 }
+
+test "a possible otter is a doubted one, and adds nothing to an otter" {
+  set_time_limit(120s)
+  tab = open_site([])
+  log_visit(tab, "River", "2026-05-01", "Possible otter,Otter (probable),Otter?")
+  expect figures(tab)[0] == "1"
+  expect listed(tab) == ["Possible otter: One species, not named exactly"]
+  log_visit(tab, "River", "2026-06-01", "Otter")
+  expect listed(tab) == ["Possible otter: Not counted: covered by Otter", "Otter: One species"]
+  tab.click(role(:tab, "Visits"))
+  expect column(tab, 5) == ["Otter", "Possible otter, Otter (probable), Otter?"]
+}
