@@ -1,6 +1,7 @@
 // However she writes a doubt, the survey must count as it does with the plainest way to write it.
 import ./analysis { Analysis }
 import ./helpers { survey_of, visit_to }
+import ./names { Name }
 import ./report { Sheet }
 import ./visit { Visit }
 
@@ -69,4 +70,12 @@ test "whatever doubted brackets say, the report is that of a question mark" (vis
   set_time_limit(120s)
   expect report_on(visits.map(records => records.map(record => record.written())))
     == report_on(visits.map(records => records.map(record => record.queried())))
+}
+
+test "a hedge counts as a question mark, wherever it stands" (species: Species, note: Note) {
+  hedge = each("Possible", "probable", "PROBABLE:")
+  name = species.written
+  for written in ["{hedge} {name}", "{name} {hedge}", "{hedge} {name} ({note.written})"] {
+    expect Name.read(written) == Name.read("{name}?")
+  }
 }
