@@ -45,9 +45,10 @@ The brief left the rest open, so these are choices.
   when its pooled visits pass the same test and no habitat needs more.
 - **The next visit** goes to a habitat with under five visits, or else to the least complete
   unfinished one, in the planned season that has had the least time there.
-- **A name is vague** if it has sp., spp., indet., agg., cf., "unidentified" or a question mark, or
-  is one word with the ending of a family or an order, such as Syrphidae or Diptera. A bare "Carex" or
-  "Odonata" isn't, so write "Carex sp.".
+- **A name is vague** if it has sp., spp., indet., agg., cf., "unidentified", "possible", "probable"
+  or a question mark, or is one word with the ending of a family or an order, such as Syrphidae or
+  Diptera. So "Possible otter" is the same name as "Otter?". A bare "Carex" or "Odonata" isn't vague,
+  and nor is "Syrphidae larva", so write "Carex sp." and "Syrphidae (larva)".
 - **Spellings are one name** if they differ only in case, accents, spaces, hyphens, apostrophes, full
   stops, commas, colons, semicolons or the shape of their brackets.
 - **A remark changes nothing in the counting.** It's whatever follows "sp." or "spp." after a group's

@@ -76,6 +76,7 @@ test "a hedge counts as a question mark, wherever it stands" (species: Species, 
   hedge = each("Possible", "probable", "PROBABLE:")
   name = species.written
   for written in ["{hedge} {name}", "{name} {hedge}", "{hedge} {name} ({note.written})"] {
-    expect Name.read(written) == Name.read("{name}?")
+    expect Name.read(written) == Name.read(written.replace(hedge, "?"))
+    expect Name.read(written)?.is_vague == true
   }
 }

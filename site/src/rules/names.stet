@@ -18,11 +18,11 @@ pub data Reading {
   held: Text?,
 }
 
-// These make a name vague wherever they stand in it.
-const doubts: List<Text> = ["unidentified", "unknown", "unid", "indet", "cf", "agg"]
-
 // These say what a question mark does.
 const hedges: List<Text> = ["possible", "probable"]
+
+// These make a name vague wherever they stand in it.
+const doubts: List<Text> = hedges + ["unidentified", "unknown", "unid", "indet", "cf", "agg"]
 
 // These only do so at the end, since "Carex sp. 2" is one particular species that lacks a name.
 const vague_endings: List<Text> = ["sp", "spp", "species"]
@@ -245,13 +245,14 @@ fn ends_a_word(mark: Char) -> Bool {
   mark.is_space() or mark is '-' | '.' | ',' | ';' | ':' | '?' | '(' | ')' | '[' | ']' | '{' | '}'
 }
 
-// Two records on a visit are repeats if they have the same key. Each remark makes another record,
-// and so does a spelling with other parts, since it may put the name in other groups.
+// Two records on a visit are repeats if they have the same key. Each remark or hedge makes another
+// record, and so does a spelling with other parts, since it may put the name in other groups.
 pub fn record_key(written: Str) -> (Reading, Text)? {
   claim if result is some(key) { Reading.of(written) == key.0 } else { Reading.of(written) is none }
 
   (name, remark) = cut_remark(written)
-  (try read_parts(name), if remark.is_empty() { "" } else { text_search.fold(tidy(written)) })
+  is_plain = remark.is_empty() and not is_hedged(name)
+  (try read_parts(name), if is_plain { "" } else { text_search.fold(tidy(written)) })
 }
 
 // Takes stray spaces and unseen marks out of a name, and leaves its spelling alone.
