@@ -1,5 +1,6 @@
 // Doubtful records, as in "Pine marten (scat?)", followed through the whole page.
 import test_tabs { BrowserTab, css, role }
+import ./rules/helpers { visit_to }
 import ./steps { column, figures, log_visit, open_site }
 
 with test_tabs
@@ -40,4 +41,24 @@ test "a possible otter is a doubted one, and adds nothing to an otter" {
   expect listed(tab) == ["Possible otter: Not counted: covered by Otter", "Otter: One species"]
   tab.click(role(:tab, "Visits"))
   expect column(tab, 5) == ["Otter", "Possible otter, Otter (probable), Otter?"]
+}
+
+fn open_visit(found: Str) -> BrowserTab { open_site([visit_to("Wood", "2026-05-01", found)]) }
+
+test "what follows sp. in the last brackets is a remark, unless they say where it was" {
+  (found, count) = each(
+    ("Sedge (Carex sp. vegetative),Carex nigra", "1"),
+    ("Sedge (Carex sp. vegetative),Sedge (Carex sp.)", "1"),
+    ("Sedge (Carex sp. 2),Carex nigra", "2"),
+    ("Wren (in Carex sp. tussock),Carex nigra", "2"),
+    ("Wren (Carex sp. tussock),Carex nigra", "1"),
+  )
+  expect figures(open_visit(found))[0] == count
+}
+
+test "a remark inside brackets is in the log, and not in the report" {
+  tab = open_visit("Sedge (Carex sp. vegetative)")
+  expect listed(tab) == ["Sedge (Carex sp.): One species, not named exactly"]
+  tab.click(role(:tab, "Visits"))
+  expect column(tab, 5) == ["Sedge (Carex sp. vegetative)"]
 }
