@@ -1,7 +1,7 @@
 // However she writes a doubt, the survey must count as it does with the plainest way to write it.
 import ./analysis { Analysis }
 import ./helpers { survey_of, visit_to }
-import ./names { Name }
+import ./names { Name, Reading, cut_remark }
 import ./report { Sheet }
 import ./visit { Visit }
 
@@ -78,5 +78,20 @@ test "a hedge counts as a question mark, wherever it stands" (species: Species, 
   for written in ["{hedge} {name}", "{name} {hedge}", "{hedge} {name} ({note.written})"] {
     expect Name.read(written) == Name.read(written.replace(hedge, "?"))
     expect Name.read(written)?.is_vague == true
+  }
+}
+
+test "a remark after sp. changes nothing, on either side of the closing bracket" (note: Note) {
+  set_time_limit(120s)
+  start = each("Sedge (Carex sp.", "Sedge (wet) [Carex SPP", "Carex (sp.", "Bat (large Myotis sp")
+  close = if start.has('[') { "]" } else { ")" }
+  plain = "{start}{close}"
+  for written in [
+    "{start} {note.written}{close}",
+    "{start} on {note.written}?{close}",
+    "{start}, {note.written}{close} (dry).",
+    "{plain} {note.written}",
+  ] {
+    expect Reading.of(written) == Reading.of(plain) and cut_remark(written).0 == plain
   }
 }
