@@ -63,10 +63,13 @@ The brief left the rest open, so these are choices.
   - If a name's only doubt is a question mark, "possible" or "probable" in its last brackets, they're a
     remark too, whatever else they say. "Pine marten (scat?)" counts, and is listed, as "Pine marten?",
     and so "Mallard (female?)" isn't named exactly. "Carex sp. 2 (vegetative?)" is still "Carex sp. 2".
+  - "sp." starts a remark inside the last brackets too, so "Sedge (Carex sp. vegetative)" is "Sedge
+    (Carex sp.)". "Sedge (Carex sp. 2)" is exact, and so is a name with a word such as "in" or "on"
+    before that group, as in "Wren (in Carex sp. tussock)". Without that word, Carex nigra covers it.
   - Any other name that isn't vague is read whole, so "Pipistrelle (45 kHz)" and "Pipistrelle
-    (55 kHz)" are two species. "sp." starts no remark in the middle of brackets, or after a number or
-    one of a few words that aren't groups, as in "Great sp. woodpecker" and "f. sp.". The page can't
-    tell every such abbreviation from a group, so write "Heath spotted-orchid" in full.
+    (55 kHz)" are two species. "sp." starts no remark in the middle of other brackets, or after a
+    number or one of a few words that aren't groups, as in "Great sp. woodpecker" and "f. sp.". The
+    page can't tell every such abbreviation from a group, so write "Heath spotted-orchid" in full.
   - In the form a comma or a semicolon ends a name unless it's in brackets, as in "Gull sp. (adult,
     winter)" or "Herring gull (Larus argentatus, adult)". There either is kept as a comma.
   - Respelling a name under Species keeps its remarks. If the new name can't have one, each record
@@ -108,9 +111,6 @@ The brief left the rest open, so these are choices.
 
 Each of these can give a wrong or misleading figure, and the rules so far don't settle it.
 
-1. **Should "sp." start a remark in the middle of brackets?** "Sedge (Carex sp. vegetative)" is an exact
-   name, so it counts beside Carex nigra, with no warning. If it were vague, Carex nigra would also
-   cover "Wren (Carex sp. tussock)". For now, write "Sedge (Carex sp.) vegetative".
 3. **Should taking a name out of a group beat a smaller group?** A pipistrelle that's taken out of "Bat
    sp." still covers it once "Pipistrelle sp." is recorded anywhere on the site.
 4. **Should a respelled group keep its guessed members?** Changing "Gull sp." to "Laridae" loses Herring

@@ -97,10 +97,14 @@ fn group_held(name: Name, text: Str) -> Text? {
 
 // A note is no group, even with a doubt in it, or "Teal (male)" would cover "Mallard (cf. male)".
 fn is_note(text: Str) -> Bool {
-  // Hyphens are left in here, since "love-in-a-mist" is a name.
-  if text.lower_ascii().words().list().any(word => prepositions.has(word)) { return true }
+  if is_place(text) { return true }
   [.., last] = words_of(text).filter(word => not doubts.has(word)) else return false
   states.has(last.trim_suffix("s"))
+}
+
+// Hyphens are left in here, since "love-in-a-mist" is a name.
+fn is_place(text: Str) -> Bool {
+  text.lower_ascii().words().list().any(word => prepositions.has(word))
 }
 
 // What comes before the brackets at the end, and what's inside each pair, less any remark. A pair
@@ -127,28 +131,43 @@ pub fn read_whole(written: Str) -> Name? {
 
 // Tidies a record, and cuts it into a name and the remark after it. Only a vague name or a numbered
 // species has a remark, so "Gull sp. (juvenile)" and "Carex sp. 2 (vegetative)" are cut before
-// their brackets, and "Pipistrelle (45 kHz)" is all name. A name keeps a doubt that was in its
-// remark, so "Pine marten (scat?)" is "Pine marten?".
+// their brackets, and "Pipistrelle (45 kHz)" is all name. The name reads the same by itself, so
+// "Pine marten (scat?)" gives "Pine marten?", and "Sedge (Carex sp. wet)" gives "Sedge (Carex
+// sp.)".
 pub fn cut_remark(written: Str) -> (Text, Text) {
   text = tidy(written)
   head = text[..end_of_sp(text) else text.size]
   for pair in final_brackets(head) {
     before = head[..pair.start].trim_end()
-    name = read_whole(before) else continue
-    if name.is_vague { return (before, text[before.size..]) }
-    if is_only_queried(head[..pair.end]) { return ("{before}?", text[before.size..]) }
+    if read_whole(before) is some(name) {
+      if name.is_vague { return (before, text[before.size..]) }
+      if is_only_queried(head[..pair.end], pair.start) { return ("{before}?", text[before.size..]) }
+    }
+
+    end = end_of_group_in(head[..pair.end], pair.start) else continue
+    closer = head[pair.end..].first_chars(1)
+    return ("{text[..end]}{closer}", "{text[end..pair.end]}{text[pair.end + closer.size..]}")
   }
 
   whole = head.trim_end()
   (whole, text[whole.size..])
 }
 
-// Whether the text has a question mark or a hedge, and would be an exact name without them.
-fn is_only_queried(text: Str) -> Bool {
+// Whether the text has a question mark or a hedge, and would be an exact name without them. It ends
+// in an open bracket at `start`.
+fn is_only_queried(text: Str, start: Int) -> Bool {
   if not text.has('?') and not is_hedged(text) { return false }
   var sure = text.lower_ascii().replace("?", " ")
-  for hedge in hedges { sure = sure.replace(hedge, " ") }
-  read_whole(sure)?.is_vague == false
+  for hedge in hedges { sure = sure.replace(hedge, " ".repeat(hedge.size)) }
+  read_whole(sure)?.is_vague == false and end_of_group_in(sure, start) is none
+}
+
+// Where a group's "sp." ends in the bracket that's open at `start`. There's no group in "Sedge
+// (Carex sp. 2", and "Wren (in Carex sp. tussock" is about something else.
+fn end_of_group_in(text: Str, start: Int) -> Int? {
+  end = try end_of_sp("{text[..start]} {text[start + 1..]}")
+  is_group = end > start and read_whole(text[..end])?.is_vague == true
+  if is_group and not is_place(text[start + 1..end]) { end } else { none }
 }
 
 fn is_hedged(text: Str) -> Bool { words_of(text).any(word => hedges.has(word)) }
@@ -174,7 +193,7 @@ fn end_of_sp(text: Str) -> Int? {
     after = lower[start + (if is_plural { 3 } else { 2 })..]
     if after.first_chars(1).char_list().any(unicode.is_word_char) { continue }
 
-    // In the middle of brackets it's about something else, as in "Wren (in Carex sp. tussock)".
+    // The middle of brackets is left to `end_of_group_in`.
     rest = after.trim_prefix(".").trim_start_chars(closers)
     head = lower[..lower.size - rest.size]
     if open_brackets(head) > 0 or not names_a_group(lower[..lower.size - after.size]) { continue }

@@ -168,11 +168,17 @@ const pieces: List<Text> = [
 test "a record's parts lose nothing, and its first part is the same name" (drawn: List<Piece>) {
   written = drawn.map(piece => pieces[piece]).join("")
   (name, remark) = cut_remark(written)
-  expect tidy(written).ends_with(remark) and cut_remark(name) == (name, "")
+  expect cut_remark(name) == (name, "")
 
-  // The name gains a question mark if its doubt is in the remark.
-  before = tidy(written).trim_suffix(remark)
-  expect name == before or (name == "{before}?" and (remark.has('?') or is_hedged(remark)))
+  // The name gains a question mark if its doubt is in the remark, and it closes its own brackets.
+  is_queried = name.strip_suffix("?") is some(start) and start + remark == tidy(written)
+  is_closed = name.strip_suffix(")") is some(start) and any at in 0..=remark.size {
+    concat([start, remark.bytes[..at], ")", remark.bytes[at..]]) == tidy(written).bytes
+  }
+
+  expect name + remark == tidy(written)
+    or (is_queried and (remark.has('?') or is_hedged(remark)))
+    or is_closed
   expect Reading.of(name) == Reading.of(written)
   is_numbered = words_of(name) is [_, .., "sp", tag] and is_numbering(tag)
   expect remark.is_empty() or Name.read(name)?.is_vague == true or is_numbered

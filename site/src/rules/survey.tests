@@ -58,6 +58,12 @@ test "respelling a vague name keeps each remark, in brackets if it needs them" {
   expect site.visits[0].notes.is_empty()
 }
 
+test "respelling a name keeps a remark that was inside its brackets" {
+  var site = survey_of([visit_to("Fen", "2026-05-01", "Sege (Carex sp. vegetative)")])
+  site.rename_species(name("Sege (Carex sp.)"), "Sedge (Carex sp.)")
+  expect site.visits[0].found == ["Sedge (Carex sp.) vegetative"]
+}
+
 test "respelling a doubted name keeps its brackets, until it's named exactly" {
   var site = survey_of([visit_to("Wood", "2026-05-01", "Pine martin (scat?), Pine martin? (den)")])
   site.rename_species(name("Pine martin?"), "Pine marten?")
