@@ -62,3 +62,25 @@ test "a remark inside brackets is in the log, and not in the report" {
   tab.click(role(:tab, "Visits"))
   expect column(tab, 5) == ["Sedge (Carex sp. vegetative)"]
 }
+
+test "a name with a slash is vague, and is covered by just the species that it offers" {
+  set_time_limit(120s)
+  either = "Common/Soprano pipistrelle"
+  (found, count) = each(
+    ("{either},Common pipistrelle", "1"),
+    ("{either},Soprano pipistrelle", "1"),
+    ("{either},Common pipistrelle,Soprano pipistrelle", "2"),
+    ("{either},Nathusius' pipistrelle", "2"),
+    (Text("Carex nigra/acuta,Carex acuta"), "1"),
+    (Text("Carex nigra/acuta,Carex flacca"), "2"),
+    (Text("Stoat/Weasel,Stoat"), "1"),
+  )
+  expect figures(open_visit(found))[0] == count
+}
+
+test "a name with a slash is one species by itself, and is exact if the slash is in brackets" {
+  expect listed(open_visit("Common/Soprano pipistrelle,Pipistrelle (45/55 kHz)")) == [
+    "Common/Soprano pipistrelle: One species, not named exactly",
+    "Pipistrelle (45/55 kHz): One species",
+  ]
+}
