@@ -95,3 +95,43 @@ test "a remark after sp. changes nothing, on either side of the closing bracket"
     expect Reading.of(written) == Reading.of(plain) and cut_remark(written).0 == plain
   }
 }
+
+// What each one offers is written out by hand, and so is a group that all of those are in.
+table Choice | written: Str                      | offers: Str                               | group: Str {
+  adjectives | "Common/Soprano pipistrelle"      | "Common pipistrelle, Soprano pipistrelle" | "Bat sp."
+  epithets   | "Carex nigra/acuta"               | "Carex nigra, Carex acuta"                | "Carex sp."
+  three      | "Carex nigra/acuta/flacca"        | "Carex nigra, Carex acuta, Carex flacca"  | "Carex sp."
+  words      | "Stoat/Weasel"                    | "Stoat, Weasel"                           | ""
+  in_full    | "Common frog/Common toad"         | "Common frog, Common toad"                | ""
+  warblers   | "Reed/Sedge warbler"              | "Reed warbler, Sedge warbler"             | "Warbler sp."
+  long       | "Herring/Great black-backed gull" | "Herring gull, Great black-backed gull"   | "Gull sp."
+  genera     | "Myotis/Plecotus sp."             | "Myotis nattereri, Plecotus auritus"      | "Bat sp."
+}
+
+const bystanders: List<Text> = ["Nathusius' pipistrelle", "Reed", "Common reed", "Common gull"]
+const wider_groups: List<Text> = ["Bat sp.", "Carex sp.", "Warbler sp.", "Gull sp.", "Toad sp."]
+
+fn count_of(found: [Text]) -> Int {
+  Analysis.of(survey_of([visit_to("Wood", "2026-05-01", found.join(","))])).site.progress.seen()
+}
+
+fn Choice.species(self) -> List<Text> { @offers.split_text(", ").map(species => Text(species)) }
+
+test "a name with a slash adds a species just if none that it offers is listed" (choice: Choice) {
+  set_time_limit(120s)
+  written = each(
+    Text(choice.written),
+    choice.written.replace("/", " / "),
+    "{choice.written.replace("/", "?/possible ")} (heard/seen)",
+  )
+  for other in Choice.all.flat_map(it => it.species()) + bystanders {
+    expect count_of([written, other]) == if choice.species().has(other) { 1 } else { 2 }
+  }
+}
+
+// Otherwise a frog would cover "Toad sp." by way of "Common frog/Common toad".
+test "a name with a slash is in a group just if all that it offers are" (choice: Choice) {
+  for group in wider_groups {
+    expect count_of([choice.written, group]) == if group == choice.group { 1 } else { 2 }
+  }
+}
