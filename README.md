@@ -49,6 +49,14 @@ The brief left the rest open, so these are choices.
   or a question mark, or is one word with the ending of a family or an order, such as Syrphidae or
   Diptera. So "Possible otter" is the same name as "Otter?". A bare "Carex" or "Odonata" isn't vague,
   and nor is "Syrphidae larva", so write "Carex sp." and "Syrphidae (larva)".
+- **A slash makes a name vague,** unless it's in brackets or a remark, as in "Pipistrelle (45/55 kHz)".
+  Its members are those that each side would have with a question mark. It's only in another group if
+  every side is.
+  - A side of just one word borrows the rest of its name, from the end of the last side or the start
+    of the first. So "Common/Soprano pipistrelle" offers Common pipistrelle, and "Carex nigra/acuta"
+    offers Carex acuta. In "Stoat/Weasel" there's nothing to borrow.
+  - A longer side stands as it's written. The page can't tell that one word is a whole name, so
+    Chiffchaff doesn't cover "Chiffchaff/Willow warbler" until you make it a member.
 - **Spellings are one name** if they differ only in case, accents, spaces, hyphens, apostrophes, full
   stops, commas, colons, semicolons or the shape of their brackets.
 - **A remark changes nothing in the counting.** It's whatever follows "sp." or "spp." after a group's

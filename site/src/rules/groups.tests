@@ -71,6 +71,13 @@ test "a ruling on a held group or on its holder overrides the spelling either wa
   }
 }
 
+test "a slash in brackets is a choice only if they hold a group" {
+  expect groups_of(["Plecotus auritus", "Bat (Myotis/Plecotus sp.)"]) == ["bat myotis/plecotus"]
+  expect groups_of(["Teal (female)", "Mallard (cf. male/female)"]).is_empty()
+  expect groups_of(["Noctule (55 kHz)", "Pipistrelle (45/55 kHz)?"]).is_empty()
+  expect groups_of(["Pipistrelle (45/55 kHz)", "Pipistrelle 45/55 kHz"]).size == 1
+}
+
 test "a vague name can be in a wider group, but never in its own" {
   expect groups_of(["Large gull sp.", "Gull sp."]) == ["gull"]
   expect groups_of(["Gull sp.", "Large gull sp."]).is_empty()

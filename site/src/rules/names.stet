@@ -50,8 +50,11 @@ const states: List<Text> = [
   "vegetative", "worker", "young", "♀", "♂",
 ]
 
+// This stands in a key for a slash outside brackets. One that's inside them stays as it was typed.
+pub const between_sides = " // "
+
 // Returns none if the text names nothing, as when it's blank or only says "sp.".
-pub fn Name.read(written: Str) -> Name? { read_whole(cut_remark(written).0) }
+pub fn Name.read(written: Str) -> Name? { read_name(cut_remark(written).0) }
 
 // A saved key may have marks in it that were once taken for letters, such as square brackets. This
 // gives the name as it's read today.
@@ -68,7 +71,7 @@ pub fn Reading.of(written: Str) -> Reading? {
 
 // The text has no remark.
 fn read_parts(text: Str) -> Reading? {
-  name = try read_whole(text)
+  name = try read_name(text)
   Reading { name, parts: parts_of(name, text), held: group_held(name, text) }
 }
 
@@ -81,7 +84,7 @@ fn parts_of(name: Name, text: Str) -> List<Text> {
     next += 1
   }
 
-  parts.filter_map(part => read_whole(part)?.key).filter(key => key != name.key)
+  parts.filter_map(part => read_name(part)?.key).filter(key => key != name.key)
 }
 
 // Only the last brackets can be why a name is vague, since any that followed would be a remark.
@@ -90,7 +93,7 @@ fn group_held(name: Name, text: Str) -> Text? {
   last = try final_brackets(text).last()
   bracketed = cut_remark(text[last.start + 1..last.end]).0
   if is_note(bracketed) { return none }
-  inside = try read_whole(bracketed)
+  inside = try read_name(bracketed)
   is_cause = inside.is_vague and read_whole(text[..last.end])?.is_vague == true
   if is_cause and inside != name { inside.key } else { none }
 }
@@ -98,7 +101,8 @@ fn group_held(name: Name, text: Str) -> Text? {
 // A note is no group, even with a doubt in it, or "Teal (male)" would cover "Mallard (cf. male)".
 fn is_note(text: Str) -> Bool {
   if is_place(text) { return true }
-  [.., last] = words_of(text).filter(word => not doubts.has(word)) else return false
+  words = words_of(text.replace("/", " "))
+  [.., last] = words.filter(word => not doubts.has(word)) else return false
   states.has(last.trim_suffix("s"))
 }
 
@@ -117,7 +121,29 @@ fn cut_at_brackets(text: Str) -> List<Text> {
   [cut_remark(text[..first.start]).0] + inside + before_commas
 }
 
-// Takes every word as belonging to the name, even a remark.
+// The text has no remark. If it has several sides, as "Stoat/Weasel" does, it's a group of them.
+fn read_name(text: Str) -> Name? {
+  sides = cut_at_slashes(text)
+  if sides.size == 1 { return read_whole(text) }
+  keys = sides.filter_map(side => read_whole(side)?.key)
+  if keys.is_empty() { none } else { Name { key: keys.join(between_sides), is_vague: true } }
+}
+
+fn cut_at_slashes(text: Str) -> List<Text> {
+  var sides = List<Text>(), start = 0, depth = 0
+  for position, byte in text.bytes {
+    depth = max(0, depth + open_brackets([byte]))
+    if byte == '/' and depth == 0 {
+      sides.push(text[start..position])
+      start = position + 1
+    }
+  }
+
+  sides.push(text[start..])
+  sides
+}
+
+// Takes every word as belonging to the name, even a remark, and a slash as a letter.
 pub fn read_whole(written: Str) -> Name? {
   all_words = words_of(written)
   var words = all_words.filter(word => not doubts.has(word))
@@ -139,7 +165,7 @@ pub fn cut_remark(written: Str) -> (Text, Text) {
   head = text[..end_of_sp(text) else text.size]
   for pair in final_brackets(head) {
     before = head[..pair.start].trim_end()
-    if read_whole(before) is some(name) {
+    if read_name(before) is some(name) {
       if name.is_vague { return (before, text[before.size..]) }
       if is_only_queried(head[..pair.end], pair.start) { return ("{before}?", text[before.size..]) }
     }

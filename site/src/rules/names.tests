@@ -23,6 +23,17 @@ test "a doubted species, an aggregate and a family are vague" {
   expect Name.read("Syrphidae") == vague("syrphidae")
 }
 
+test "a slash makes a name vague, unless it's in brackets or a remark" {
+  for written in ["Stoat/Weasel", "stoat / weasel?", "Stoat/possible weasel (scat)"] {
+    expect Name.read(written) == vague("stoat // weasel")
+  }
+
+  expect Name.read("Stoat/") == vague("stoat") and Name.read("/") is none
+  expect Name.read("Pipistrelle (45/55 kHz)") == exact("pipistrelle 45/55 khz")
+  expect Name.read("Carex sp. 2 (wet/dry)") == exact("carex sp 2")
+  expect Name.read("Gull sp. adult/juv") == vague("gull")
+}
+
 test "a numbered species is a particular one" {
   expect Name.read("Carex sp. 2") == exact("carex sp 2")
 }
@@ -161,6 +172,7 @@ const pieces: List<Text> = [
   "-",
   " great",
   " possible",
+  "/",
   "\u{a0}",
 ]
 

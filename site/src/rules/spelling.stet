@@ -1,5 +1,5 @@
 // Guesses from its spelling whether a name is in a group. Both are given as keys (see names.stet).
-import ./names
+import ./names { between_sides }
 
 // A Latin name begins with its group and an English name ends with it. These English groups also
 // begin the names of unrelated things, and a sedge warbler is no sedge.
@@ -39,7 +39,37 @@ table kin_of(group: Str) -> (Str, Str) {
   else          => ("", "")
 }
 
+// A group with a slash has the members of each side. A name with one is only in a group if every
+// side is, or else a frog would cover "Toad sp." by way of "Common frog/Common toad".
 pub fn suggests(key: Str, group: Str) -> Bool {
+  if not key.contains(between_sides) and not group.contains(between_sides) {
+    return is_named_for(key, group)
+  }
+
+  // "Pipistrelle (45/55 kHz)" is exact, and covers the same words without their brackets.
+  if key == group.replace(between_sides, "/") { return true }
+  offered = filled_sides(group).flatten()
+  filled_sides(key).all(ways => ways.any(way => offered.any(name => is_named_for(way, name))))
+}
+
+// The ways to read each side. One that's a single word borrows the rest of its name from the end of
+// the last side, as in "Common/Soprano pipistrelle", or the start of the first, as in "Carex
+// nigra/acuta". Nothing says how much, so it's read with each number of words.
+fn filled_sides(key: Str) -> List<List<Text>> {
+  sides = key.split_text(between_sides)
+  (first, last) = (sides[0], sides[sides.size - 1])
+  sides.map(side => {
+    ways = spaces_in(last).map(at => "{side}{last[at..]}")
+      + spaces_in(first).map(at => "{first[..at]} {side}")
+    if side.has(' ') or ways.is_empty() { [Text(side)].list() } else { ways }
+  })
+}
+
+fn spaces_in(text: Str) -> List<Int> {
+  List.filled_by(text.size, at => at).filter(at => text.bytes[at] == ' ')
+}
+
+fn is_named_for(key: Str, group: Str) -> Bool {
   is_worded_as(key, group) or (without_number(key) is some(own) and is_worded_as(own, group))
 }
 
