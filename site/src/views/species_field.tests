@@ -2,7 +2,7 @@ import json
 import test_tabs { BrowserTab, css }
 import ../rules/helpers { visit_to }
 import ../rules/survey { Survey }
-import ../steps { enter_species, figures, open_site }
+import ../steps { enter_species, figures, first_row, open_site }
 
 with test_tabs
 
@@ -87,4 +87,18 @@ test "the first option, which Enter picks, is never another record than the one 
       }
     }
   }
+}
+
+test "a visit that's logged as nil is empty, and still counts as effort" {
+  tab = open_form()
+  tab.type("Species found", "Nil")
+  if each(true, false) { tab.press_in("Species found", "enter") }
+  tab.click("Save visit")
+  expect first_row(tab).starts_with("1 | 1 | 1.00 | 0 | ")
+}
+
+test "a pasted column of counts adds no species" {
+  tab = open_form()
+  tab.paste("Species found", "Wren\t3\nRobin\t12\n7-spot ladybird\t1")
+  expect saved_records(tab) == ["Wren", "Robin", "7-spot ladybird"] and figures(tab)[0] == "3"
 }

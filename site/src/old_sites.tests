@@ -1,0 +1,31 @@
+// Sites and backups that were saved before doubts, slashes and "nil" were read as they are today.
+import json
+import test_tabs { BrowserTab, css, open_tab, role }
+import ./rules/groups { Ruling }
+import ./rules/helpers { visit_to }
+import ./steps { first_row, open_backup, open_saved }
+
+with test_tabs
+
+// The JSON is written out here, so that today's rules have no say in what was saved.
+fn saved_site(found: Str, rulings: List<Ruling> = []) -> Text {
+  """
+    \{"plan": \{"title": "Test site"}, "habitats": ["Wood"], "has_current_rulings": true,
+    "visits": [{json.encode(visit_to("Wood", "2026-05-01", found))}],
+    "rulings": {json.encode(rulings)}}
+    """
+}
+
+fn open_saved_or_backup(contents: Str) -> BrowserTab {
+  if each(true, false) { return open_saved(contents) }
+  tab = open_tab("/")
+  open_backup(tab, contents)
+  tab
+}
+
+test "a visit that was saved as nil is empty" {
+  tab = open_saved_or_backup(saved_site("Nil"))
+  expect first_row(tab).starts_with("1 | 1 | 1.00 | 0 | ")
+  tab.click(role(:tab, "Visits"))
+  expect tab.texts(css(".found .badge")) == ["Nothing found"]
+}
