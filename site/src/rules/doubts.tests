@@ -1,17 +1,22 @@
 // However she writes a doubt, the survey must count as it does with the plainest way to write it.
+import json
 import ./analysis { Analysis }
 import ./helpers { survey_of, visit_to }
 import ./names { Name, Reading, cut_remark }
 import ./report { Sheet }
+import ./survey { Survey }
 import ./visit { Visit }
 
-// The tables and the limitations, for visits that go to two habitats in turn.
-fn report_on(visits: [List<Text>]) -> (Sheet, Sheet, List<Text>) {
-  results = Analysis.of(survey_of(List.filled_by(visits.size, i => Visit {
+// The visits go to two habitats in turn.
+fn site_of(visits: [List<Text>]) -> Survey {
+  survey_of(List.filled_by(visits.size, i => Visit {
     ..visit_to(if i % 2 == 0 { "Wood" } else { "Pond" }, "2026-05-{10 + i}", ""),
     found: visits[i],
-  })))
+  }))
+}
 
+fn report_of(site: Survey) -> (Sheet, Sheet, List<Text>) {
+  results = Analysis.of(site)
   (
     report.effort_and_findings(results),
     report.species_recorded(results),
@@ -68,8 +73,8 @@ fn Record.queried(self) -> Text {
 
 test "whatever doubted brackets say, the report is that of a question mark" (visits: Visits) {
   set_time_limit(120s)
-  expect report_on(visits.map(records => records.map(record => record.written())))
-    == report_on(visits.map(records => records.map(record => record.queried())))
+  expect report_of(site_of(visits.map(records => records.map(record => record.written()))))
+    == report_of(site_of(visits.map(records => records.map(record => record.queried()))))
 }
 
 test "a hedge counts as a question mark, wherever it stands" (species: Species, note: Note) {
@@ -134,4 +139,17 @@ test "a name with a slash is in a group just if all that it offers are" (choice:
   for group in wider_groups {
     expect count_of([choice.written, group]) == if group == choice.group { 1 } else { 2 }
   }
+}
+
+test "a count or a nil on any saved visit changes nothing in the report" (
+  visits: Visits,
+  count: u64,
+) {
+  set_time_limit(120s)
+  nothing = each("{count}", "0{count}{count}", Text("NIL"), Text("None."), Text("nothing"))
+  found = visits.map(records => records.map(record => record.written()))
+  plain = json.encode(site_of(found))
+  padded = json.encode(site_of(found.map(records => records + ["Padding"])))
+  expect report_of(json.decode<Survey>(padded.replace("Padding", nothing)))
+    == report_of(json.decode<Survey>(plain))
 }
