@@ -57,6 +57,10 @@ The brief left the rest open, so these are choices.
     offers Carex acuta. In "Stoat/Weasel" there's nothing to borrow.
   - A longer side stands as it's written. The page can't tell that one word is a whole name, so
     Chiffchaff doesn't cover "Chiffchaff/Willow warbler" until you make it a member.
+- **A record names nothing** if it's only a whole number, "nil", "none" or "nothing", in any case and
+  with any punctuation that a spelling ignores. The form leaves it out. On a visit that's already
+  saved it counts for nothing, and stays in the log until that visit is changed. "x3", "3?" and "Nil
+  (rain)" are still read as names.
 - **Spellings are one name** if they differ only in case, accents, spaces, hyphens, apostrophes, full
   stops, commas, colons, semicolons or the shape of their brackets.
 - **A remark changes nothing in the counting.** It's whatever follows "sp." or "spp." after a group's
@@ -123,8 +127,6 @@ Each of these can give a wrong or misleading figure, and the rules so far don't 
    sp." still covers it once "Pipistrelle sp." is recorded anywhere on the site.
 4. **Should a respelled group keep its guessed members?** Changing "Gull sp." to "Laridae" loses Herring
    gull, though the form showed it, and the count goes up. Keeping them would be wrong for "Tern sp.".
-5. **Should more text be vague, or be refused?** "Common/Soprano pipistrelle", "Possible otter",
-   "Syrphidae larva", "nil" and the "3" in "Wren, 3" each count as an exact species.
 6. **Should the 95% range ever have no width?** With under two species seen once it's "4 to 4", which
    reads as certainty. It could be left out there, or come from another formula.
 7. **Should the report's limitations cover the whole site?** If each habitat is finished but the pooled

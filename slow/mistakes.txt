@@ -117,7 +117,7 @@ views/visit_log.stet views/visit_log.tests
   sites.change(site_id, site => site.save_visit(removed)) --> sites.change(sites.open_id, site => site.save_visit(removed))
   results.habitats.flat_map(coverage => coverage.progress.steps) --> results.site.progress.steps
   notes: logged.notes --> notes: ""
-  if row.found.is_empty() { --> if row.gained == 0 {
+  if row.is_empty { --> if row.gained == 0 {
 
 rules/draft.stet views/visit_log.tests
   sky: logged.conditions.sky,

@@ -50,11 +50,14 @@ const states: List<Text> = [
   "vegetative", "worker", "young", "♀", "♂",
 ]
 
+// A record that's just one of these, or a whole number, names nothing.
+const nils: List<Text> = ["nil", "none", "nothing"]
+
 // This stands in a key for a slash outside brackets. One that's inside them stays as it was typed.
 pub const between_sides = " // "
 
-// Returns none if the text names nothing, as when it's blank or only says "sp.".
-pub fn Name.read(written: Str) -> Name? { read_name(cut_remark(written).0) }
+// Returns none if the text names nothing, as when it's blank or only says "sp.", "nil" or "3".
+pub fn Name.read(written: Str) -> Name? { read_record(cut_remark(written).0) }
 
 // A saved key may have marks in it that were once taken for letters, such as square brackets. This
 // gives the name as it's read today.
@@ -71,7 +74,7 @@ pub fn Reading.of(written: Str) -> Reading? {
 
 // The text has no remark.
 fn read_parts(text: Str) -> Reading? {
-  name = try read_name(text)
+  name = try read_record(text)
   Reading { name, parts: parts_of(name, text), held: group_held(name, text) }
 }
 
@@ -121,7 +124,15 @@ fn cut_at_brackets(text: Str) -> List<Text> {
   [cut_remark(text[..first.start]).0] + inside + before_commas
 }
 
-// The text has no remark. If it has several sides, as "Stoat/Weasel" does, it's a group of them.
+// The text has no remark. "Unknown 3" has a number for its key too, but it's something that she
+// saw.
+fn read_record(text: Str) -> Name? {
+  name = try read_name(text)
+  is_nothing = nils.has(name.key) or name.key.bytes.all(byte => byte.is_digit())
+  if is_nothing and not name.is_vague { none } else { name }
+}
+
+// If the text has several sides, as "Stoat/Weasel" does, it's a group of them.
 fn read_name(text: Str) -> Name? {
   sides = cut_at_slashes(text)
   if sides.size == 1 { return read_whole(text) }

@@ -206,6 +206,16 @@ test "text with no name in it isn't read" {
   for written in ["", "  ", "sp.", "?", "unknown species"] { expect Name.read(written) is none }
 }
 
+test "a nil or a whole number names nothing, but a name may have one in it" {
+  for written in ["nil", "NONE", "Nothing.", "0", " 12 ", "(3)"] {
+    expect Name.read(written) is none
+  }
+
+  expect Name.read("7-spot ladybird") == exact("7 spot ladybird")
+  expect Name.read("None-so-pretty") == exact("none so pretty")
+  expect Name.read("Unknown 3") == vague("3")
+}
+
 test "tidying never changes which name it is" (written: Text) {
   expect Name.read(tidy(written)) == Name.read(written)
   expect Reading.of(tidy(written)) == Reading.of(written)

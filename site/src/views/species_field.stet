@@ -80,7 +80,7 @@ fn chips(found: [Text]) -> List<combobox.Option> {
 // Enter picks the first option, so that's always what was typed. Otherwise “Swift” could be saved
 // as “Alpine swift”. After it come the known names that have a word which starts the same way.
 fn matches(known: [Text], search: Str, found: [Text]) -> List<Text> {
-  taken = found.map(written => names.record_key(written))
+  taken = found.map(written => names.record_key(written)).filter(key => key is not none)
   sought = names.record_key(search)
   if taken.has(sought) { return [] }
 

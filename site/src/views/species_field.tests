@@ -97,6 +97,10 @@ test "a visit that's logged as nil is empty, and still counts as effort" {
   expect first_row(tab).starts_with("1 | 1 | 1.00 | 0 | ")
 }
 
+test "names are still offered on an older visit that has a count among its records" {
+  expect matches(["7-spot ladybird"], "7", ["Wren", "3"]) == ["7", "7-spot ladybird"]
+}
+
 test "a pasted column of counts adds no species" {
   tab = open_form()
   tab.paste("Species found", "Wren\t3\nRobin\t12\n7-spot ladybird\t1")

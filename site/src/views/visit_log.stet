@@ -12,7 +12,7 @@ import ../rules/wording
 import ../sites
 import ./visit_form { VisitForm }
 
-// `gained` is what the visit added to its habitat's count.
+// `gained` is what the visit added to its habitat's count. One that `is_empty` may have a "nil".
 data LogRow {
   id: Text,
   date: time.Date,
@@ -20,6 +20,7 @@ data LogRow {
   minutes: Int,
   conditions: Text,
   found: Text,
+  is_empty: Bool,
   notes: Text,
   gained: Int,
 }
@@ -36,6 +37,7 @@ fn rows_of(results: Analysis) -> List<LogRow> {
       minutes: logged.minutes,
       conditions: logged.conditions.describe(),
       found: logged.found.join(", "),
+      is_empty: step.sample.found.is_empty(),
       notes: logged.notes,
       gained: step.gained,
     }
@@ -95,11 +97,8 @@ pub view VisitLog() {
 
 view Found(row: LogRow) {
   <span class="found">
-    if row.found.is_empty() {
-      <span class="badge">"Nothing found"</span>
-    } else {
-      <span>{row.found}</span>
-    }
+    if row.is_empty { <span class="badge">"Nothing found"</span> }
+    if not row.found.is_empty() { <span>{row.found}</span> }
     if not row.notes.is_empty() { <em class="muted">{row.notes}</em> }
   </span>
 }
