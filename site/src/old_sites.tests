@@ -2,8 +2,9 @@
 import json
 import test_tabs { BrowserTab, css, open_tab, role }
 import ./rules/groups { Ruling }
-import ./rules/helpers { visit_to }
-import ./steps { first_row, open_backup, open_saved }
+import ./rules/helpers { name, visit_to }
+import ./rules/survey { Survey }
+import ./steps { column, first_row, open_backup, open_saved }
 
 with test_tabs
 
@@ -28,4 +29,28 @@ test "a visit that was saved as nil is empty" {
   expect first_row(tab).starts_with("1 | 1 | 1.00 | 0 | ")
   tab.click(role(:tab, "Visits"))
   expect tab.texts(css(".found .badge")) == ["Nothing found"]
+}
+
+// Today some of these name nothing, and others are repeats.
+const records = "Wren,3,Otter,possible,Possible otter,Otter?,Stoat/Weasel,Stoat / Weasel"
+
+fn expect_records_as_written(tab: BrowserTab) {
+  tab.click(role(:tab, "Visits"))
+  expect column(tab, 5) == [records.replace(",", ", ")]
+}
+
+test "a visit opens with each record as she wrote it" {
+  expect_records_as_written(open_saved_or_backup(saved_site(records)))
+}
+
+test "a visit comes back from Undo with each record as she wrote it" {
+  tab = open_saved(saved_site(records))
+  for step in ["Visits", "Delete Wood, May 1, 2026", "Undo"] { tab.click(step) }
+  expect_records_as_written(tab)
+}
+
+test "respelling a name leaves a visit that doesn't have it as she wrote it" {
+  var site = json.decode<Survey>(saved_site(records))
+  site.rename_species(name("Jey"), "Jay")
+  expect site.visits[0].found.join(",") == records
 }
