@@ -35,5 +35,5 @@ fn rebuilt(found: Survey) -> Survey? {
 }
 
 spec fn is_restored(now: Visit, was: Visit) -> Bool {
-  now == Visit { ..was, habitat: now.habitat, found: visit.distinct_names(was.found) }
+  now == Visit { ..was, habitat: now.habitat }
 }

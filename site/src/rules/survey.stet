@@ -201,6 +201,9 @@ spec fn is_respelled(now: Visit, was: Visit, name: Name, renamed: Name?) -> Bool
 // notes.
 fn respell(logged: Visit, name: Name, renamed: Name, written: Str) -> Visit {
   claim is_respelled(result, logged, name, renamed)
+  claim if logged.found.all(record => Name.read(record) != name and Name.read(record) != renamed) {
+    result == logged
+  }
 
   var found = List<Text>(), notes = logged.notes
   for done, record in logged.found {
