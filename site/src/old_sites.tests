@@ -54,3 +54,10 @@ test "respelling a name leaves a visit that doesn't have it as she wrote it" {
   site.rename_species(name("Jey"), "Jay")
   expect site.visits[0].found.join(",") == records
 }
+
+test "a visit with repeats and blanks, as a backup may have, can still be edited" {
+  tab = open_saved_or_backup(saved_site("Wren,,Wren, Jay ,3"))
+  tab.click(role(:tab, "Visits"))
+  for step in ["Edit Wood, May 1, 2026", "Save visit"] { tab.click(step) }
+  expect column(tab, 5) == ["Wren, Jay"]
+}

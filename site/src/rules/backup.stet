@@ -5,7 +5,7 @@ import ./visit { Visit }
 
 pub fn write(site: Survey) -> Text { json.encode(site) }
 
-// A file may have been edited by hand, so its site is built afresh as the page would have built it.
+// A file may have been edited by hand, so its habitats and rulings are added afresh.
 // Returns none if it isn't a backup, or if that would lose a visit because two have the same id.
 pub fn restore(text: Str) -> Survey? { rebuilt((try json.try_decode<Survey>(text)).up_to_date()) }
 
@@ -27,13 +27,11 @@ fn rebuilt(found: Survey) -> Survey? {
       every i, kept in site.visits { is_restored(kept, found.visits[i]) }
     }
 
-    site.save_visit(one)
+    site.restore_visit(one)
   }
 
   for ruling in found.rulings { site.rule(ruling) }
   if site.visits.size == found.visits.size { site } else { none }
 }
 
-spec fn is_restored(now: Visit, was: Visit) -> Bool {
-  now == Visit { ..was, habitat: now.habitat }
-}
+spec fn is_restored(now: Visit, was: Visit) -> Bool { now == Visit { ..was, habitat: now.habitat } }

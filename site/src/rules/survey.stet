@@ -146,8 +146,19 @@ pub fn Survey.save_visit(edit self, take saved: Visit) {
   claim identical(self, Survey { ..old self, habitats: @habitats, visits: @visits })
   claim every habitat in old @habitats { @habitats.has(habitat) }
 
-  saved.habitat = @add_habitat(saved.habitat)
   saved.found = visit.distinct_names(saved.found)
+  @restore_visit(saved)
+}
+
+// Puts back a visit that was saved before. Its records stay as she wrote them, even any that would
+// be left out today.
+pub fn Survey.restore_visit(edit self, take saved: Visit) {
+  spec kept = Visit { ..old saved, habitat: (old self).habitat_named(old saved.habitat) }
+  claim are_saved(@visits, old @visits, kept)
+  claim identical(self, Survey { ..old self, habitats: @habitats, visits: @visits })
+  claim every habitat in old @habitats { @habitats.has(habitat) }
+
+  saved.habitat = @add_habitat(saved.habitat)
   match @visits.find_where(one => one.id == saved.id) {
     some(position) => @visits[position] = saved
     none => @visits.push(saved)
@@ -203,6 +214,10 @@ fn respell(logged: Visit, name: Name, renamed: Name, written: Str) -> Visit {
   claim is_respelled(result, logged, name, renamed)
   claim if logged.found.all(record => Name.read(record) != name and Name.read(record) != renamed) {
     result == logged
+  }
+
+  if not logged.found.any(record => [name, renamed].any(either => Name.read(record) == either)) {
+    return logged
   }
 
   var found = List<Text>(), notes = logged.notes

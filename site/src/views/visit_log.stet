@@ -53,7 +53,7 @@ action delete(id: Text) {
   site_id = copy sites.open_id
   sites.change(site_id, site => site.remove_visit(id))
   if await toasts.show_with_button("The visit to {removed.habitat} is deleted.", "Undo") {
-    sites.change(site_id, site => site.save_visit(removed))
+    sites.change(site_id, site => site.restore_visit(removed))
   }
 }
 
