@@ -3,8 +3,9 @@ import json
 import test_tabs { BrowserTab, css, open_tab, role }
 import ./rules/groups { Ruling }
 import ./rules/helpers { name, visit_to }
+import ./rules/names { Name }
 import ./rules/survey { Survey }
-import ./steps { column, first_row, open_backup, open_saved }
+import ./steps { column, figures, first_row, log_visit, open_backup, open_saved }
 
 with test_tabs
 
@@ -60,4 +61,30 @@ test "a visit with repeats and blanks, as a backup may have, can still be edited
   tab.click(role(:tab, "Visits"))
   for step in ["Edit Wood, May 1, 2026", "Save visit"] { tab.click(step) }
   expect column(tab, 5) == ["Wren, Jay"]
+}
+
+fn saved_ruling(member: Str, group: Str, is_member: Bool) -> Ruling {
+  Ruling { member: Name { key: member, is_vague: false }, group, is_member }
+}
+
+test "the members that she set or took out follow names that are now read another way" {
+  set_time_limit(120s)
+  tab = open_saved_or_backup(
+    saved_site(
+      "Martes martes,Pine marten (scat?),Stoat/Weasel,Mustelid sp.,Mallard,Duck (female?)",
+      rulings: [
+        saved_ruling("martes martes", "pine marten scat", true),
+        saved_ruling("stoat/weasel", "mustelid", true),
+        saved_ruling("mallard", "duck female", false),
+      ],
+    )
+  )
+  expect figures(tab)[0] == "4"
+
+  // They outlast the next save.
+  log_visit(tab, "Wood", "2026-06-01", "")
+  tab.reload()
+  tab.click("Species")
+  expect column(tab, 5).filter(text => text.starts_with("Not counted"))
+    == ["Not counted: covered by Stoat/Weasel", "Not counted: covered by Martes martes"]
 }
