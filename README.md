@@ -88,7 +88,8 @@ The brief left the rest open, so these are choices.
     that had a remark is quoted in its visit's notes.
   - A group's members are the same whatever the remark. If an older site has members that were set for
     a name with a remark, they now belong to the group, unless you said otherwise for the group itself.
-    What you set for "Carex sp." stays with it, even if its record is now read as "Carex sp. 2".
+    What you set for "Carex sp." stays with it, even if its record is now read as "Carex sp. 2". What
+    you set for "Pine marten (scat?)", "Possible otter" or "Stoat/Weasel" follows the record.
 - **A group's members are guessed from their spelling,** by the genus or the last word, and from a
   short list of common British groups such as bats and ducks. The page has no taxonomy, so it
   doesn't know that a wren is a bird, or that an English and a Latin name are one species. It warns

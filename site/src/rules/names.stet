@@ -21,8 +21,10 @@ pub data Reading {
 // These say what a question mark does.
 const hedges: List<Text> = ["possible", "probable"]
 
+const plain_doubts: List<Text> = ["unidentified", "unknown", "unid", "indet", "cf", "agg"]
+
 // These make a name vague wherever they stand in it.
-const doubts: List<Text> = hedges + ["unidentified", "unknown", "unid", "indet", "cf", "agg"]
+const doubts: List<Text> = plain_doubts + hedges
 
 // These only do so at the end, since "Carex sp. 2" is one particular species that lacks a name.
 const vague_endings: List<Text> = ["sp", "spp", "species"]
@@ -64,6 +66,16 @@ pub fn Name.read(written: Str) -> Name? { read_record(cut_remark(written).0) }
 pub fn Name.read_again(self) -> Name {
   current = read_whole(@key) else return self
   Name { key: current.key, is_vague: @is_vague or current.is_vague }
+}
+
+// The name that an older site's rulings have for this record, once they're read again. Then a hedge
+// was no doubt, a slash was a letter, and a remark never began with the doubt or inside brackets.
+pub fn Name.read_formerly(written: Str) -> Name? {
+  text = tidy(written)
+  head = text[..end_of_sp(text) else text.size]
+  remark = final_brackets(head)
+    .first_where(it => read_with(head[..it.start], plain_doubts)?.is_vague == true)
+  read_with(head[..remark?.start else head.size], plain_doubts)?.read_again()
 }
 
 pub fn Reading.of(written: Str) -> Reading? {
@@ -155,9 +167,11 @@ fn cut_at_slashes(text: Str) -> List<Text> {
 }
 
 // Takes every word as belonging to the name, even a remark, and a slash as a letter.
-pub fn read_whole(written: Str) -> Name? {
+pub fn read_whole(written: Str) -> Name? { read_with(written, doubts) }
+
+fn read_with(written: Str, doubting: [Text]) -> Name? {
   all_words = words_of(written)
-  var words = all_words.filter(word => not doubts.has(word))
+  var words = all_words.filter(word => not doubting.has(word))
   while words.last() is some(last) and vague_endings.has(last) { words.pop() }
   if words.is_empty() { return none }
 

@@ -1,9 +1,7 @@
 // The members that she set on an older site must belong to the same records today.
 import json
 import ./backup
-import ./groups { Ruling }
 import ./helpers { ruling, visit_to }
-import ./names { Name }
 import ./survey { Survey }
 
 // Each key is the one that the page saved for that record before it read doubts as it does today.
@@ -61,4 +59,48 @@ test "an older site has each choice of members that it had, for the same records
 
 fn latest_words(rulings: [Ruling]) -> Map<(Name, Text), Bool> {
   Map.of(rulings, it => ((it.member, it.group), it.is_member))
+}
+
+const wren = Name { key: "wren", is_vague: false }
+
+test "a choice goes to both names that its group has become" {
+  saved = saved_then(
+    ["Wren", "Bird (small?)", "Bird small?"],
+    [Ruling { member: wren, group: "bird small", is_member: true }],
+  )
+  expect latest_words(opened(saved).rulings)
+    == latest_words([ruling("Wren", "Bird?"), ruling("Wren", "Bird small?")])
+}
+
+test "a choice for the group itself outranks a later one that's moved to it" {
+  saved = saved_then(
+    ["Wren", "Bird (heard?)", "Bird?"],
+    [
+      Ruling { member: wren, group: "bird", is_member: true },
+      Ruling { member: wren, group: "bird heard", is_member: false },
+    ],
+  )
+  expect opened(saved).rulings.last() == ruling("Wren", "Bird?")
+}
+
+test "a site from before remarks keeps its choices too" {
+  saved = saved_then(
+    ["Wren", "Bird (heard?)", "Tit sp. juv"],
+    [
+      Ruling { member: wren, group: "bird heard", is_member: false },
+      Ruling {
+        member: Name { key: "tit sp juv", is_vague: false },
+        group: "bird heard",
+        is_member: true,
+      },
+    ],
+  ).replace(`"has_current_rulings": true,`, "")
+  expect latest_words(opened(saved).rulings)
+    == latest_words([ruling("Wren", "Bird?", is_member: false), ruling("Tit sp.", "Bird?")])
+}
+
+test "a choice that's made today isn't moved while its visit is deleted" {
+  var site = opened(saved_then(["Wren", "Bird (small?)"], []))
+  site.rule(ruling("Wren", "Bird small?"))
+  expect opened(json.encode(site)).rulings == [ruling("Wren", "Bird small?")]
 }

@@ -3,6 +3,7 @@ import json { Json }
 import ./counting { names_on }
 import ./groups { Ruling }
 import ./names { Name, Reading }
+import ./old_rulings
 import ./seasons { Hemisphere, Season }
 import ./visit { Visit }
 
@@ -22,14 +23,16 @@ pub type Survey {
   pub readonly habitats: List<Text> = [],
   pub readonly visits: List<Visit> = [],
   pub readonly rulings: List<Ruling> = [],
-  // This is false in a site that was saved before it was added. See `with_current_rulings`.
+  // Each of these is false in a site that was saved before it was added. See `up_to_date`.
   pub readonly has_current_rulings: Bool = false,
+  pub readonly has_rulings_for_doubts: Bool = false,
 }
   // No visit's effort goes missing from the habitats' figures.
   // allow(slow-guard): A site has only a handful of habitats.
   claim every one in @visits { @habitats.has(one.habitat) }
   // No change can have the rulings moved a second time, or spare an older site's from being moved.
   claim every method { @has_current_rulings == old @has_current_rulings }
+  claim every method { @has_rulings_for_doubts == old @has_rulings_for_doubts }
   // No change can make a visit count twice, by a second copy of it or of its habitat.
   claim every method {
     if has_no_repeats(old @visits, old @habitats) { has_no_repeats(@visits, @habitats) }
@@ -44,9 +47,13 @@ pub spec fn has_no_repeats(visits: [Visit], habitats: [Text]) -> Bool {
 }
 
 pub fn Survey.new(take plan: Plan) -> Survey {
-  claim identical(result, Survey { plan: old plan, has_current_rulings: true })
+  claim identical(result, Survey {
+    plan: old plan,
+    has_current_rulings: true,
+    has_rulings_for_doubts: true,
+  })
 
-  Survey { plan, has_current_rulings: true }
+  Survey { plan, has_current_rulings: true, has_rulings_for_doubts: true }
 }
 
 // Visits on the same day stay in the order in which they were logged.
@@ -265,14 +272,38 @@ pub fn Survey.rule(edit self, take ruling: Ruling) {
 
 // A site that has come from storage or a backup, made ready for use.
 pub fn Survey.up_to_date(take self) -> Survey {
-  claim identical(result, Survey { ..old self, rulings: result.rulings, has_current_rulings: true })
+  claim identical(result, Survey {
+    ..old self,
+    rulings: result.rulings,
+    has_current_rulings: true,
+    has_rulings_for_doubts: true,
+  })
 
   for edit ruling in @rulings {
     ruling.member = ruling.member.read_again()
     ruling.group = Name { key: ruling.group, is_vague: true }.read_again().key
   }
 
-  @with_current_rulings()
+  @with_rulings_for_doubts().with_current_rulings()
+}
+
+// Like the move below, this is only done once.
+fn Survey.with_rulings_for_doubts(take self) -> Survey {
+  claim identical(result, Survey {
+    ..old self,
+    rulings: result.rulings,
+    has_rulings_for_doubts: true,
+  })
+
+  claim if old @has_rulings_for_doubts { identical(result, old self) }
+
+  if not @has_rulings_for_doubts and not @rulings.is_empty() {
+    records = Set.of(@visits.flat_map(one => one.found)).keys()
+    @rulings = old_rulings.carried_over(@rulings, records)
+  }
+
+  @has_rulings_for_doubts = true
+  self
 }
 
 // An older site's ruling may be about a name that was read whole, remark and all, and that no
