@@ -216,7 +216,8 @@ fn is_only_queried(text: Str, start: Int) -> Bool {
 // Where a group's "sp." ends in the bracket that's open at `start`. There's no group in "Sedge
 // (Carex sp. 2", and "Wren (in Carex sp. tussock" is about something else.
 fn end_of_group_in(text: Str, start: Int) -> Int? {
-  end = try end_of_sp("{text[..start]} {text[start + 1..]}")
+  opened = "{text[..start]} {text[start + 1..]}"
+  end = opened[..try end_of_sp(opened)].trim_end().size
   is_group = end > start and read_whole(text[..end])?.is_vague == true
   if is_group and not is_place(text[start + 1..end]) { end } else { none }
 }

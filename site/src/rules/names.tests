@@ -98,6 +98,10 @@ test "brackets are a remark if all of a name's doubt is a question mark or a hed
   }
 }
 
+test "a name that's cut inside its brackets keeps no space at its end" {
+  expect cut_remark("Sedge (cf. Carex sp. 2 (wet)") == ("Sedge (cf. Carex sp. 2", " (wet)")
+}
+
 test "sp. starts no remark unless it follows a group's name" {
   expect Name.read("Sp. flycatcher") == exact("sp flycatcher")
   expect Name.read("Lesser sp. woodpecker") == exact("lesser sp woodpecker")
