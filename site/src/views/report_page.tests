@@ -1,6 +1,6 @@
 import csv
 import test_tabs { BrowserTab, TestFile, css, open_tab }
-import ../rules/helpers { visit_to }
+import ../rules/helpers { visit_to, year_in }
 import ../rules/survey { Plan }
 import ../rules/visit { Visit }
 import ../steps { open_site }
@@ -113,4 +113,54 @@ test "she's told that a table was copied" {
   tab = open_report()
   tab.click("Copy Species recorded")
   expect tab.is_visible("Copied.")
+}
+
+// Each habitat has one species that was seen once, so only the whole site has two.
+fn open_pond_and_wood() -> BrowserTab {
+  usual = "Coot, Moorhen, Wren"
+  open_site(
+    year_in("Pond", ["{usual}, Otter", usual, usual, usual, usual])
+      + year_in("Wood", [usual, usual, "{usual}, Jay", usual, usual])
+  )
+}
+
+test "a habitat with one species seen once has no range, in the table or its exports" {
+  tab = open_pond_and_wood()
+  tab.click("Report")
+  rows = [1, 2, 3].map(number => row(tab, number))
+  expect rows == [
+    "Pond | 2026-01-10 to 2026-10-10 | 5 | 0 | 5.00 | 4 | 1 | 0 | 4 | n/a | 100% | Enough",
+    "Wood | 2026-01-10 to 2026-10-10 | 5 | 0 | 5.00 | 4 | 1 | 0 | 4 | n/a | 100% | Enough",
+    "Whole site | 2026-01-10 to 2026-10-10 | 10 | 0 | 10.00 | 5 | 2 | 0 | 6 | 5 to 19 | 83% | Still finding species",
+  ]
+  expect tab.texts(css(".halves li")).last()
+    == "There is no 95% range for Pond or Wood, because one needs at least two species that were seen just once. Species may still have been missed."
+  for step in ["Copy Effort and findings", "Download Effort and findings as CSV"] {
+    tab.click(step)
+  }
+
+  expect (tab.copied() else "").lines()[1].replace("\t", " | ") == rows[0]
+  expect cells(tab.downloads()[0], 1).join(" | ") == rows[0]
+}
+
+test "the overview and its chart show a range just where there is one" {
+  tab = open_pond_and_wood()
+  expect tab.texts(css(".ceiling-label")) == ["Estimated total 6, likely 5–19"]
+  expect tab.count(css(".range")) == 1 and tab.is_visible("Likely total")
+  tab.click(css(".habitat strong", text: "Pond"))
+  expect tab.texts(css(".ceiling-label")) == ["Estimated total 4"]
+  expect tab.count(css(".range")) == 0 and not tab.is_visible("Likely total")
+}
+
+test "a site with no range has none in its figures or its summary, and a limitation says why" {
+  tab = open_site(year_in("Wood", ["Wren"; 5]) + [visit_to("Pond", "2026-05-01", "")])
+  expect tab.texts(css(".figures .note")) == ["target 90%", "6 h"]
+  tab.click("Report")
+  expect tab.texts(css(".summary"))[0]
+    .ends_with("That is 100% of an estimated 1, against a target of 90%.")
+  expect tab.count(css(".range")) == 0 and tab.texts(css(".ceiling-label")) == ["Estimated total 1"]
+
+  // The pond has no estimate, so it isn't named.
+  expect tab.texts(css(".halves li"))[1]
+    .starts_with("There is no 95% range for Wood or the whole site, because ")
 }
