@@ -11,6 +11,8 @@ pub type Estimate {
 }
   // Neither the estimate nor either end of its range is ever below the number actually seen.
   claim 0 < @counts.seen <= @low <= @total <= @high
+  // A range with no width would say that nothing can have been missed.
+  claim @low < @high
   claim @counts.visits >= 2
 
 // There's no estimate from one visit, where the formula would always say that nothing was missed,
