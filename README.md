@@ -32,13 +32,16 @@ The page opens on an invented site. Try things there, or choose **Start your own
    isn't taken as another sighting of the member.
 2. **A visit that found nothing still counts as effort,** in visits and in time, and is a sample in
    the estimate.
-3. **The estimated total is never below the number seen,** and nor is the low end of its range.
+3. **The estimated total is never below the number seen,** and nor is either end of its range. A range
+   always has two different ends.
 
 The brief left the rest open, so these are choices.
 
 - **The estimate** is bias-corrected Chao2, from the species seen on just one or two visits, with a
   log-normal 95% range. It's rounded up, and the percentage complete is rounded down. It needs two
   visits and one species. Chao2 is a lower bound, and treats long and short visits alike.
+- **With under two species seen once there's no range,** since it would have no width. The table says
+  "n/a", the summary, overview and charts leave it out, and one limitation names each such place.
 - **A habitat has had enough** after five visits that take in every planned season, if the target
   (90% unless you change it) is met and at most half its species were seen just once. With that
   effort and no finds at all, it's marked "Nothing found" and needs no more. The site has had enough
@@ -128,8 +131,6 @@ Each of these can give a wrong or misleading figure, and the rules so far don't 
    sp." still covers it once "Pipistrelle sp." is recorded anywhere on the site.
 4. **Should a respelled group keep its guessed members?** Changing "Gull sp." to "Laridae" loses Herring
    gull, though the form showed it, and the count goes up. Keeping them would be wrong for "Tern sp.".
-6. **Should the 95% range ever have no width?** With under two species seen once it's "4 to 4", which
-   reads as certainty. It could be left out there, or come from another formula.
 7. **Should the report's limitations cover the whole site?** If each habitat is finished but the pooled
    estimate falls short, the table says so and the limitations don't.
 
@@ -172,8 +173,9 @@ brackets; what a name or a part suggests about its groups; and which spellings a
 **Estimates and advice**
 
 - The estimate is Chao2 rounded up, for the numbers of species that the log has on one and two visits.
-  For the site and each habitat, neither it nor the low end of its range is below the number seen.
-  The width of the range, and the forecast, are only tested.
+  For the site and each habitat, neither it nor either end of its range is below the number seen.
+  There's a range just when two or more species were seen once, and its ends always differ. How far
+  apart they are, and the forecast, are only tested.
 - A habitat or the site is judged to have had enough, or marked "Nothing found", exactly when the rule
   above says so. Nothing is called finished with under five visits or a planned season left out, and
   nor is a site that has an unfinished habitat.

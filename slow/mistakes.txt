@@ -33,12 +33,15 @@ views/curve.stet views/curve.tests
   <strong>{axis.caption}</strong> --> <strong>{Axis.visits.caption}</strong>
   x="{tick.at}%" y="100%" --> x="{tick.value}%" y="100%"
   x="-8" y="{tick.at}%" --> x="-8" y="{100.0 - tick.at}%"
-  layout.y_of(found.high) --> layout.y_of(found.total)
+  layout.y_of(range.high) --> layout.y_of(found.total)
+
+views/curve.stet views/report_page.tests
+  if found.range is not none { --> if true {
 
 views/habitats.stet views/overview.tests
   is_chosen={chosen == coverage.habitat} --> is_chosen={chosen != coverage.habitat}
   on.choose={on.choose(none)} --> on.choose={on.choose(chosen)}
-  @layout.y_of(found.total) --> @layout.y_of(found.low)
+  @layout.y_of(found.total) --> @layout.y_of(found.counts.seen)
   Plot.of(@made, :visits) --> Plot.of(@made, :hours)
   @made.tally.visits > recent_visits --> @made.tally.visits >= recent_visits
   class.success={verdict == :enough} --> class.success={verdict != :enough}
@@ -138,10 +141,12 @@ rules/report.stet views/report_page.tests
   if first == last { "{first}" } --> if false { "{first}" }
   target of {results.plan.target}% --> target of 90%
   if coverage.verdict.is_settled { continue }
+  rangeless = (results.habitats + [results.site]) --> rangeless = results.habitats
+  if not rangeless.is_empty() { --> if true {
   if poor > 0 { --> if poor >= 0 {
 
 rules/wording.stet rules/wording.tests views/overview.tests views/curve.tests
-  if found.low == found.high { --> if found.low != found.high {
+  {range.low}–{range.high} --> {range.high}–{range.low}
   if found.undiscovered() == 0 { --> if found.undiscovered() <= 1 {
   open == 0 or results.habitats.size == 1 --> results.habitats.size == 1
   made.minutes_in(suggestion.season) --> made.minutes_in(suggestion.season) / 2

@@ -15,7 +15,7 @@ const residents = "Herring gull,Smooth newt,Mallard,Carex nigra"
 fn expect_four_species_in_pond(tab: BrowserTab) {
   expect tab.texts(css(".answer h1")) == ["Yes, that's enough."]
   expect figures(tab) == ["4", "4", "100%", "5"]
-  expect first_row(tab) == "5 | 0 | 5.00 | 4 | 0 | 0 | 4 | 4 to 4 | 100% | Enough"
+  expect first_row(tab) == "5 | 0 | 5.00 | 4 | 0 | 0 | 4 | n/a | 100% | Enough"
   expect tab.texts(css(".appendix tbody td")).chunks(4).map(row => "{row[0]}: {row[3]}") == [
     "Carex sp.: Not counted: covered by Carex nigra",
     "Carex nigra: One species",

@@ -16,7 +16,12 @@ pub fn Coverage.title(self) -> Text { @habitat else "Whole site" }
 
 spec fn Coverage.is_estimate_sound(self) -> Bool {
   if @progress.estimate is some(found) {
-    @progress.seen() <= found.low <= found.total
+    @progress.seen() <= found.total
+      and if found.range is some(likely) {
+        @progress.seen() <= likely.low < likely.high
+      } else {
+        true
+      }
   } else {
     true
   }
@@ -45,7 +50,7 @@ pub fn Analysis.of(site: Survey) -> Analysis {
         == site.visits.filter(one => one.habitat == habitat).sum(one => one.minutes)
   }
 
-  // No estimate is below the number of species seen, for the site or for any habitat.
+  // No estimate or range is below the number of species seen, for the site or for any habitat.
   claim result.site.is_estimate_sound()
   claim every coverage in result.habitats { coverage.is_estimate_sound() }
 

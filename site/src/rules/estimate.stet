@@ -3,16 +3,19 @@
 import ./tally { Counts }
 
 // The true total is likely to be from `low` to `high`, which is a 95% confidence interval.
+pub data Interval { low: Int, high: Int }
+
 pub type Estimate {
   pub readonly counts: Counts,
   pub readonly total: Int,
-  pub readonly low: Int,
-  pub readonly high: Int,
+  pub readonly range: Interval?,
 }
   // Neither the estimate nor either end of its range is ever below the number actually seen.
-  claim 0 < @counts.seen <= @low <= @total <= @high
+  claim 0 < @counts.seen <= @total
+  claim if @range is some(likely) { @counts.seen <= likely.low <= @total <= likely.high }
   // A range with no width would say that nothing can have been missed.
-  claim @low < @high
+  claim if @range is some(likely) { likely.low < likely.high }
+  claim (@range is none) == (@counts.once < 2)
   claim @counts.visits >= 2
 
 // There's no estimate from one visit, where the formula would always say that nothing was missed,
@@ -28,13 +31,18 @@ pub fn Estimate.from(counts: Counts) -> Estimate? {
   // Rounding up means that rounding never makes a survey look finished.
   Counts { visits, seen, once, twice } = counts
   missed = ((visits - 1) * once * (once - 1)).ceil_div(2 * visits * (twice + 1))
+  if once < 2 {
+    return Estimate { counts, total: seen + missed, range: none }
+  }
+
+  // The fewest is under the estimate before that's rounded up, so it rounds down to less.
   (fewest, most) = range_of_missed(counts)
-  Estimate {
-    counts,
-    total: seen + missed,
-    low: seen + fewest.floor().to_int_clamped(0, missed),
+  range = Interval {
+    low: seen + fewest.floor().to_int_clamped(0, missed - 1),
     high: seen + most.ceil().to_int_clamped(missed),
   }
+
+  Estimate { counts, total: seen + missed, range }
 }
 
 // Chao2 says that (m − 1) / m × Q1 (Q1 − 1) / (2 (Q2 + 1)) species were missed.
@@ -46,7 +54,7 @@ spec fn is_chao2_rounded_up(missed: Int, counts: Counts) -> Bool {
 
 // Chao's log-normal interval.
 fn range_of_missed(counts: Counts) -> (F64, F64) {
-  if counts.once < 2 { return (0.0, 0.0) }
+  require counts.once >= 2
 
   (once, twice) = (F64(counts.once), F64(counts.twice))
   correction = F64(counts.visits - 1) / F64(counts.visits)

@@ -6,19 +6,19 @@ fn estimate(visits: Int, seen: Int, once: Int, twice: Int) -> Estimate {
 test "a worked example" {
   found = estimate(10, 40, 12, 5)  // 9/10 × 12 × 11 / 12 is 9.9.
   expect (found.total, found.undiscovered(), found.percent()) == (50, 10, 80)
-  expect (found.low, found.high) == (42, 79)
+  expect found.range == Interval { low: 42, high: 79 }
   expect found.gain_from(0) == 0.0
   expect found.gain_from(1).is_near(1.071, 0.001) and found.gain_from(10).is_near(6.780, 0.001)
 }
 
 test "an estimate needs no species to have been seen twice" {
   found = estimate(4, 10, 6, 0)  // 3/4 × 6 × 5 / 2 is 11.25.
-  expect (found.total, found.low, found.high) == (22, 12, 64)
+  expect found.total == 22 and found.range == Interval { low: 12, high: 64 }
 }
 
-test "with no rare species, the estimate is the number seen" (once: u8) {
+test "with no rare species, the estimate is the number seen, and has no range" (once: u8) {
   found = estimate(6, 9, once % 2, 3)
-  expect (found.low, found.total, found.high, found.percent()) == (9, 9, 9, 100)
+  expect (found.total, found.percent()) == (9, 100) and found.range is none
   expect found.gain_from(3) == 0.0
 }
 
@@ -42,4 +42,12 @@ test "a forecast climbs, and never passes the estimate" (
 ) {
   found = estimate(2 + Int(visits), 1 + Int(once) + twice, once, twice)
   expect 0.0 <= found.gain_from(more) <= found.gain_from(Int(more) + 1) <= F64(found.undiscovered())
+}
+
+test "a range is Chao's interval, rounded outward and no more" (visits: u8, once: u8, twice: u8) {
+  found = estimate(2 + Int(visits), 2 + Int(once) + twice, 2 + Int(once), twice)
+  (fewest, most) = range_of_missed(found.counts)
+  range = found.range else panic("two species were seen once")
+  expect F64(range.low - found.counts.seen) == fewest.floor()
+  expect F64(range.high - found.counts.seen) == most.ceil()
 }

@@ -54,7 +54,7 @@ fn cell(coverage: Coverage, column: Column) -> Text {
     :twice => "{made.tally.counts().twice}"
     :total => made.estimate.map(found => "{found.total}") else no_figure
     // A spreadsheet would take a range with a dash in it for a date.
-    :range => made.estimate.map(found => "{found.low} to {found.high}") else no_figure
+    :range => (made.estimate?.range).map(range => "{range.low} to {range.high}") else no_figure
     :complete => made.estimate.map(found => "{found.percent()}%") else no_figure
     :assessment => coverage.verdict.label
   }
@@ -94,7 +94,8 @@ pub fn summary(results: Analysis) -> Text {
   effort = "{wording.visits(made.tally.visits)} totaling {wording.duration(made.tally.minutes)}"
   recorded = "{results.plan.title} had {effort}, which recorded {made.seen()} species."
   found = made.estimate else return recorded
-  "{recorded} That is {found.percent()}% of an estimated {found.total} (95% range {found.low} to {found.high}), against a target of {results.plan.target}%."
+  range = found.range.map(likely => " (95% range {likely.low} to {likely.high})") else ""
+  "{recorded} That is {found.percent()}% of an estimated {found.total}{range}, against a target of {results.plan.target}%."
 }
 
 // What a reader should know before relying on the figures.
@@ -103,6 +104,15 @@ pub fn limitations(results: Analysis) -> List<Text> {
   for coverage in results.habitats {
     if coverage.verdict.is_settled { continue }
     notes.push("{coverage.title()}: {shortcoming(coverage, results)}")
+  }
+
+  rangeless = (results.habitats + [results.site])
+    .filter(coverage => coverage.progress.estimate is some(found) and found.range is none)
+    .map(coverage => coverage.habitat else Text("the whole site"))
+  if not rangeless.is_empty() {
+    notes.push(
+      "There is no 95% range for {wording.listing(rangeless, joiner: "or")}, because fewer than two species were seen just once there. Species may still have been missed."
+    )
   }
 
   steps = results.site.progress.steps

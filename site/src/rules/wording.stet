@@ -1,7 +1,7 @@
 // Puts figures and verdicts into sentences, which the screens and the report share.
 import ./advice { Suggestion }
 import ./analysis { Analysis, Coverage }
-import ./estimate { Estimate }
+import ./estimate { Estimate, Interval }
 import ./progress { Step }
 import ./samples { Catalog }
 import ./survey { Plan }
@@ -21,9 +21,7 @@ pub fn listing(items: [Text], joiner: Str = "and") -> Text {
   "{items[..items.size - 1].join(", ")} {joiner} {items[items.size - 1]}"
 }
 
-pub fn likely_range(found: Estimate) -> Text {
-  if found.low == found.high { "{found.low}" } else { "{found.low}–{found.high}" }
-}
+pub fn likely(range: Interval) -> Text { "likely {range.low}–{range.high}" }
 
 // Why a habitat or the site has its verdict.
 pub fn reason(coverage: Coverage, plan: Plan) -> Text {

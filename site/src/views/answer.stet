@@ -19,7 +19,7 @@ pub view Answer(results: Analysis) {
         <Figure
           label="Estimated total"
           figure="{found.total}"
-          note="likely {wording.likely_range(found)}"
+          note={found.range.map(wording.likely) else ""}
         />
         <Figure label="Complete" figure="{found.percent()}%" note="target {results.plan.target}%"/>
       } else {

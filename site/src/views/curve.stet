@@ -92,9 +92,9 @@ pub view Chart(made: Progress, axis: Axis, marked: Int? = none, on.point: Int) {
       <strong>{axis.caption}</strong>
       <span class="key gained">"Added species"</span>
       <span class="key level">"Added none"</span>
-      if made.estimate is not none {
+      if made.estimate is some(found) {
         <span class="key ahead">"Forecast"</span>
-        <span class="key likely">"Likely total"</span>
+        if found.range is not none { <span class="key likely">"Likely total"</span> }
       }
     </figcaption>
   </figure>
@@ -120,13 +120,16 @@ view Axes(layout: Plot) {
 }
 
 view Ceiling(found: Estimate, layout: Plot) {
-  live top = layout.y_of(found.high)
   live level = layout.y_of(found.total).round_to(2)
 
-  <rect class="range" x="0" width="100%" y="{@top}%" height="{layout.y_of(found.low) - @top}%"/>
+  if found.range is some(range) {
+    top = layout.y_of(range.high)
+    <rect class="range" x="0" width="100%" y="{top}%" height="{layout.y_of(range.low) - top}%"/>
+  }
   <line class="ceiling" x1="0" x2="100%" y1="{@level}%" y2="{@level}%"/>
   <text class="ceiling-label" x="8" y="{@level}%" dy="-0.5em">
-    "Estimated total {found.total}, likely {wording.likely_range(found)}"
+    "Estimated total {found.total}"
+    if found.range is some(range) { ", {wording.likely(range)}" }
   </text>
 }
 

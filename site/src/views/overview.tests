@@ -100,7 +100,7 @@ test "the advice and the grid follow the plan's seasons and hemisphere" {
 test "the answer names the site, and gives its own target" {
   tab = open_site(year_in("Wood", ["Wren"; 5]), plan: Plan { title: "Quarry", target: 80 })
   expect tab.texts(css(".answer .eyebrow")) == ["Have we surveyed Quarry enough?"]
-  expect tab.texts(css(".figures .note")) == ["likely 1", "target 80%", "5 h"]
+  expect tab.texts(css(".figures .note")) == ["target 80%", "5 h"]
   expect tab.texts(css(".reason"))
     == ["The 80% target is met, and every planned season has been visited."]
 }

@@ -89,7 +89,16 @@ test "the method gives the site's own target and seasons" {
 }
 
 test "the report has the site's name, its one day, its own target, and no needless limitation" {
-  visits = List.filled_by(5, i => Visit { ..visit_to("Wood", "2026-04-01", "Wren"), id: "{i}" })
+  // Eight of an estimated nine are seen, and two of them just once, so there's a range.
+  visits = List.filled_by(5, i => Visit {
+    ..visit_to(
+      "Wood",
+      "2026-04-01",
+      if i == 0 { "A, B, C, D, E, F, G, H" } else { "A, B, C, D, E, F" },
+    ),
+    id: "{i}",
+  })
+
   tab = open_site(visits, plan: Plan { title: "Quarry", target: 80, seasons: [:spring] })
   tab.click("Report")
   expect tab.texts(css("h1")) == ["Quarry"] and row(tab, 1).starts_with("Wood | 2026-04-01 | 5 | ")
@@ -134,7 +143,7 @@ test "a habitat with one species seen once has no range, in the table or its exp
     "Whole site | 2026-01-10 to 2026-10-10 | 10 | 0 | 10.00 | 5 | 2 | 0 | 6 | 5 to 19 | 83% | Still finding species",
   ]
   expect tab.texts(css(".halves li")).last()
-    == "There is no 95% range for Pond or Wood, because one needs at least two species that were seen just once. Species may still have been missed."
+    == "There is no 95% range for Pond or Wood, because fewer than two species were seen just once there. Species may still have been missed."
   for step in ["Copy Effort and findings", "Download Effort and findings as CSV"] {
     tab.click(step)
   }
