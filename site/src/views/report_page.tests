@@ -173,3 +173,14 @@ test "a site with no range has none in its figures or its summary, and a limitat
   expect tab.texts(css(".halves li"))[1]
     .starts_with("There is no 95% range for Wood or the whole site, because ")
 }
+
+test "the limitations say so when only the whole site falls short" {
+  tab = open_pond_and_wood()
+  tab.click("Report")
+  notes = tab.texts(css(".halves li"))
+
+  // The target is 0.4 more species, and each visit finds a sixth of the one that's left.
+  expect notes.size == 2
+  expect notes[0]
+    == "Whole site: Every habitat is finished, but the site as a whole falls short. 10 visits recorded 5 species. The estimate is that about 1 more could be found. About 3 more visits should reach the 90% target."
+}
