@@ -45,7 +45,8 @@ The brief left the rest open, so these are choices.
 - **A habitat has had enough** after five visits that take in every planned season, if the target
   (90% unless you change it) is met and at most half its species were seen just once. With that
   effort and no finds at all, it's marked "Nothing found" and needs no more. The site has had enough
-  when its pooled visits pass the same test and no habitat needs more.
+  when its pooled visits pass the same test and no habitat needs more. The report's limitations say
+  why each unfinished habitat falls short, or why the site does if every habitat is finished.
 - **The next visit** goes to a habitat with under five visits, or else to the least complete
   unfinished one, in the planned season that has had the least time there.
 - **A name is vague** if it has sp., spp., indet., agg., cf., "unidentified", "possible", "probable"
@@ -131,8 +132,6 @@ Each of these can give a wrong or misleading figure, and the rules so far don't 
    sp." still covers it once "Pipistrelle sp." is recorded anywhere on the site.
 4. **Should a respelled group keep its guessed members?** Changing "Gull sp." to "Laridae" loses Herring
    gull, though the form showed it, and the count goes up. Keeping them would be wrong for "Tern sp.".
-7. **Should the report's limitations cover the whole site?** If each habitat is finished but the pooled
-   estimate falls short, the table says so and the limitations don't.
 
 ## What's proved
 

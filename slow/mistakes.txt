@@ -142,6 +142,8 @@ rules/report.stet views/report_page.tests
   target of {results.plan.target}% --> target of 90%
   if coverage.verdict.is_settled { continue }
   rangeless = (results.habitats + [results.site]) --> rangeless = results.habitats
+  and not results.habitats.is_empty()
+  and results.habitats.all(coverage => coverage.verdict.is_settled)
   if not rangeless.is_empty() { --> if true {
   if poor > 0 { --> if poor >= 0 {
 

@@ -106,6 +106,16 @@ pub fn limitations(results: Analysis) -> List<Text> {
     notes.push("{coverage.title()}: {shortcoming(coverage, results)}")
   }
 
+  is_only_site_short = not results.site.verdict.is_settled
+    and not results.habitats.is_empty()
+    and results.habitats.all(coverage => coverage.verdict.is_settled)
+  if is_only_site_short {
+    why = "{wording.findings(results.site)} {wording.reason(results.site, results.plan)}"
+    notes.push(
+      "{results.site.title()}: Every habitat is finished, but the site as a whole falls short. {why}"
+    )
+  }
+
   rangeless = (results.habitats + [results.site])
     .filter(coverage => coverage.progress.estimate is some(found) and found.range is none)
     .map(coverage => coverage.habitat else Text("the whole site"))

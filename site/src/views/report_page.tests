@@ -75,6 +75,7 @@ test "a site with no visits has a report too" {
   tab.click("Report")
   expect row(tab, 1)
     == "Whole site | n/a | 0 | 0 | 0.00 | 0 | 0 | 0 | n/a | n/a | n/a | Not visited"
+  expect tab.texts(css(".halves h2")) == ["Species accumulation"]
 }
 
 test "the method gives the site's own target and seasons" {
