@@ -1,5 +1,5 @@
 import json
-import test_tabs { BrowserTab, css, role }
+import test_tabs { BrowserTab, css, open_tab, role }
 import ../rules/helpers { survey_of, visit_to }
 import ../rules/survey { Survey }
 import ../rules/visit { Conditions }
@@ -91,4 +91,18 @@ test "Undo doesn't bring back a site that has been deleted" {
   tab.click(role(:button, "Delete"))
   tab.click("Undo")
   expect tab.is_visible("Start your own") and tab.stored_file("sites/test") is none
+}
+
+test "Undo puts a visit in its habitat though that has been renamed, in this tab or another" {
+  set_time_limit(120s)
+  tab = open_site([visit_to("Wood", "2026-04-01", "Wren"), visit_to("Wood", "2026-05-01", "Jay")])
+  renamer = if each(true, false) { tab } else { open_tab("/") }
+  for step in ["Visits", "Delete Wood, Apr 1, 2026"] { tab.click(step) }
+  for step in ["Sites", "Habitats and target"] { renamer.click(step) }
+  renamer.type("Habitat 1", "Copse")
+  renamer.click("Save site")
+  tab.click("Undo")
+  expect column(tab, 2) == ["Copse", "Copse"]
+  tab.click("Overview")
+  expect tab.texts(css(".habitat strong")) == ["Whole site", "Copse"]
 }
