@@ -2,8 +2,8 @@ import json
 import test_tabs { BrowserTab, css, open_tab, role }
 import ../rules/helpers { survey_of, visit_to }
 import ../rules/survey { Survey }
-import ../rules/visit { Conditions }
-import ../steps { column, enter_species, open_site }
+import ../rules/visit { Conditions, Visit }
+import ../steps { column, enter_species, open_saved, open_site }
 
 with test_tabs
 
@@ -105,4 +105,49 @@ test "Undo puts a visit in its habitat though that has been renamed, in this tab
   expect column(tab, 2) == ["Copse", "Copse"]
   tab.click("Overview")
   expect tab.texts(css(".habitat strong")) == ["Whole site", "Copse"]
+}
+
+// Saves the form once for each list of names. A "-" before one removes the first habitat.
+fn change_habitats(tab: BrowserTab, saves: Str) {
+  for save in saves.split('|') {
+    for step in ["Sites", "Habitats and target"] { tab.click(step) }
+    if save.starts_with("-") { tab.click("Remove habitat 1") }
+    for line, name in save.trim_prefix("-").split_text(",") {
+      if not tab.is_visible("Habitat {line + 1}") { tab.click("Add a habitat") }
+      tab.type("Habitat {line + 1}", name)
+    }
+
+    tab.click("Save site")
+  }
+}
+
+test "a deletion that's undone makes no difference, whatever is done to the habitats between" {
+  set_time_limit(180s)
+  saves = each(
+    "Heath,Copse,Pond|Heath,Grove,Pond",
+    "Heath,Copse,Wood",
+    "Heath,Copse,Pond,Wood",
+    "Heath,Copse,Wood|Heath,Pond,Wood",
+    "-Copse,Pond",
+  )
+
+  // An earlier renaming, from a name that the visit's habitat has since taken, must be left out.
+  var site = survey_of([visit_to("Fen", "2026-04-01", "Wren"), visit_to("Pond", "2026-05-01", "")])
+  site = json.decode<Survey>(json.encode(site).replace(`["Fen",`, `["Wood","Fen",`))
+  site.rename_habitat("Wood", "Heath")
+  site.rename_habitat("Fen", "Wood")
+
+  var outcomes = List<(List<Text>, List<Visit>)>()
+  for is_deleted in [false, true] {
+    tab = open_saved(json.encode(site))
+    tab.click("Visits")
+    if is_deleted { tab.click("Delete Wood, Apr 1, 2026") }
+    change_habitats(tab, saves)
+    if is_deleted { tab.click("Undo") }
+    saved = json.decode<Survey>(tab.stored_file("sites/test")?.text() else "")
+    outcomes.push((saved.habitats, saved.visits_by_date()))
+    tab.close()
+  }
+
+  expect outcomes[1] == outcomes[0]
 }
