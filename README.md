@@ -121,6 +121,9 @@ The brief left the rest open, so these are choices.
     covers neither "Gull sp." nor "Larus sp.".
 - **The form says what a visit adds** to its habitat's count without that visit. The log and the curve
   go by date, and by the groups that the site has now, so their figure for it can differ.
+- **Undo** puts a deleted visit back as it was written, in its habitat under whatever name that has
+  now. For that a site keeps a list of its habitats' renamings. If the habitat was removed meanwhile
+  it comes back too, and a species that was respelled meanwhile has its old spelling on that visit.
 - **Seasons** are three whole months, in either hemisphere. A visit lasts from a minute to a day,
   and can't be dated in the future.
 

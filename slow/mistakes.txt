@@ -117,7 +117,8 @@ views/visit_form.stet views/visit_form.tests views/visit_log.tests
   text_search.contains(habitat, @entry.habitat.trim()) --> not habitat.is_empty()
 
 views/visit_log.stet views/visit_log.tests
-  sites.change(site_id, site => site.restore_visit(removed)) --> sites.change(sites.open_id, site => site.restore_visit(removed))
+  sites.change(site_id, site => { --> sites.change(sites.open_id, site => {
+  renamings = sites.open.renamings.size --> renamings = 0
   results.habitats.flat_map(coverage => coverage.progress.steps) --> results.site.progress.steps
   notes: logged.notes --> notes: ""
   if row.is_empty { --> if row.gained == 0 {

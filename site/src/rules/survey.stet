@@ -18,11 +18,15 @@ pub data Plan {
   seasons: List<Season> = [:spring, :summer, :autumn, :winter],
 } where seasons.size > 0
 
+pub data HabitatRenaming { was: Text, now: Text }
+
 pub type Survey {
   pub plan: Plan,
   pub readonly habitats: List<Text> = [],
   pub readonly visits: List<Visit> = [],
   pub readonly rulings: List<Ruling> = [],
+  // These are in order, so that a deleted visit can find its habitat, whichever tab renamed it.
+  pub readonly renamings: List<HabitatRenaming> = [],
   // Each of these is false in a site that was saved before it was added. See `up_to_date`.
   pub readonly has_current_rulings: Bool = false,
   pub readonly has_rulings_for_doubts: Bool = false,
@@ -93,7 +97,18 @@ pub fn Survey.rename_habitat(edit self, habitat: Str, written: Str) {
     == (spelling.is_empty()
       or (old @habitats).any(other => other != habitat and names.are_alike(other, spelling)))
   claim if fails { identical(self, old self) }
-  claim identical(self, Survey { ..old self, habitats: @habitats, visits: @visits })
+  claim identical(self, Survey {
+    ..old self,
+    habitats: @habitats,
+    visits: @visits,
+    renamings: @renamings,
+  })
+
+  claim if succeeds and spelling != habitat and (old @habitats).has(habitat) {
+    @renamings == old @renamings + [HabitatRenaming { was: habitat, now: spelling }]
+  } else {
+    @renamings == old @renamings
+  }
 
   // Each visit is kept whole, and those to this habitat go with it.
   claim @visits.size == old @visits.size
@@ -113,9 +128,24 @@ pub fn Survey.rename_habitat(edit self, habitat: Str, written: Str) {
     fail Refusal.name_taken
   }
 
+  if renamed != habitat and @habitats.has(habitat) {
+    @renamings.push(HabitatRenaming { was: habitat, now: renamed })
+  }
+
   @habitats = @habitats.map(other => if other == habitat { renamed } else { other })
   @visits =
     @visits.map(one => if one.habitat == habitat { Visit { ..one, habitat: renamed } } else { one })
+}
+
+// Today's name for the habitat that had this one when the site had had `since` renamings. There are
+// fewer than that now if the example has been reset.
+pub fn Survey.habitat_now(self, habitat: Str, since: Size) -> Text {
+  var name = Text(habitat)
+  for position, renaming in @renamings {
+    if position >= since and renaming.was == name { name = renaming.now }
+  }
+
+  name
 }
 
 pub fn Survey.remove_habitat(edit self, habitat: Str) {

@@ -51,9 +51,12 @@ action delete(id: Text) {
 
   removed = copy (find_visit(id) else return)
   site_id = copy sites.open_id
+  renamings = sites.open.renamings.size
   sites.change(site_id, site => site.remove_visit(id))
   if await toasts.show_with_button("The visit to {removed.habitat} is deleted.", "Undo") {
-    sites.change(site_id, site => site.restore_visit(removed))
+    sites.change(site_id, site => {
+      site.restore_visit(Visit { ..removed, habitat: site.habitat_now(removed.habitat, renamings) })
+    })
   }
 }
 

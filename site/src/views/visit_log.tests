@@ -151,3 +151,22 @@ test "a deletion that's undone makes no difference, whatever is done to the habi
 
   expect outcomes[1] == outcomes[0]
 }
+
+test "Undo still works once the example has been reset" {
+  set_time_limit(120s)
+  tab = open_tab("/")
+  change_habitats(tab, "Carr")
+  for step in [
+    "Visits",
+    "Delete Reedbed, Dec 12, 2026",
+    "Sites",
+    "Reset the example",
+    "Reset",
+    "Undo",
+  ] {
+    tab.click(step)
+  }
+
+  tab.click("Overview")
+  expect tab.texts(css(".figure")).last() == "32" and tab.count(css(".habitat")) == 5
+}
