@@ -1,4 +1,4 @@
-import test_tabs { css, open_tab }
+import test_tabs { BrowserTab, css, open_tab }
 import ../rules/helpers { visit_to }
 import ../rules/survey { Plan, Survey }
 import ../steps { log_visit, open_backup, open_site }
@@ -52,4 +52,22 @@ test "each of several backups is restored" {
   tab.drop_files(css(".drop-zone"), ["Quarry.json", "Weir.json"])
   tab.click("Sites")
   expect tab.texts(css("[role=menuitemradio]")) == ["Quarry", "Weir", "Alder Mill Fen (example)"]
+}
+
+fn open_damaged_example(damaged: [u8]) -> BrowserTab {
+  tab = open_tab("/")
+  tab.store_file("sites/example", damaged)
+  tab.reload()
+  tab
+}
+
+test "a visit to the example is saved, and a copy of it that can't be read is kept" {
+  tab = open_damaged_example("damaged")
+  log_visit(tab, "Reedbed", "2027-01-05", "")
+  tab.reload()
+  expect tab.stored_file("sites/example")?.text() == "damaged"
+  expect tab.is_visible("1 saved site couldn't be read. Nothing has been erased.")
+  expect tab.texts(css(".figure")).last() == "33" and tab.is_visible("Start your own")
+  tab.click("Sites")
+  expect tab.texts(css("[role=menuitemradio]")) == ["Alder Mill Fen (example)"]
 }
