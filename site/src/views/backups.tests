@@ -71,3 +71,19 @@ test "a visit to the example is saved, and a copy of it that can't be read is ke
   tab.click("Sites")
   expect tab.texts(css("[role=menuitemradio]")) == ["Alder Mill Fen (example)"]
 }
+
+test "nothing that she does to the example erases a copy of it that can't be read" {
+  set_time_limit(240s)
+  steps = each(
+    "Sites|Reset the example|Reset",
+    "Sites|Habitats and target|Winter|Save site|Sites|Reset the example|Reset",
+    "Visits|Delete Reedbed, Dec 12, 2026|Undo",
+    "Visits|Edit Reedbed, Dec 12, 2026|Save visit",
+    "Species|Edit Alder|Save",
+  )
+  damaged = each(List.filled(2, u8(0xff)), List<u8>())
+  tab = open_damaged_example(damaged)
+  for step in steps.split('|') { tab.click(step) }
+  tab.reload()
+  expect tab.stored_file("sites/example")?.body == damaged
+}
