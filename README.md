@@ -209,7 +209,8 @@ brackets; what a name or a part suggests about its groups; and which spellings a
 ## What's checked as it runs
 
 A saved site or a backup is refused if a visit's habitat isn't listed, if it has no planned season, or
-if a time, a temperature or its target is out of range.
+if a time, a temperature or its target is out of range. A saved site that can't be read is reported,
+and left as it is. If it's the example, that starts afresh and is saved beside it.
 
 ## What's only tested
 

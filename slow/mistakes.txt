@@ -6,10 +6,14 @@ app.stet views/visit_form.tests views/site_menu.tests
   <Workspace key={sites.open_id}/> --> <Workspace/>
 
 sites.stet views/site_menu.tests views/visit_log.tests remarks.tests
-  if id != example_id and not @saved.all.has(id) { return }
+  if id != @example_id and not @saved.all.has(id) { return }
   text_search.fold(choice.title) --> text_search.fold(choice.id)
   (@saved.all.get(id) else @example).up_to_date() --> (@saved.all.get(id) else @example)
   _ = Storage.set(:local, last_open_key, id)
+
+sites.stet views/backups.tests
+  example_id_beside(@saved.unreadable) --> example_id_beside([])
+  own_choices(@saved.all, @example_id) --> own_choices(@saved.all, first_example_id)
 
 today.stet views/visit_form.tests
   await sleep(1m) --> await sleep(1000h)

@@ -6,22 +6,23 @@ import text_search
 import ./rules/analysis { Analysis }
 import ./rules/survey { Survey }
 
-const example_id = "example"
+const first_example_id = "example"
 const example_json: [u8] = embed "example.json"
 const last_open_key = "last-open-site"
 
 live saved = storage.records<Survey>("sites")
 live fresh_example = json.decode<Survey>(example_json) catch _ { panic("the example is damaged") }
-live example = @saved.all.get(example_id) else @fresh_example
+live example_id = example_id_beside(@saved.unreadable)
+live example = @saved.all.get(@example_id) else @fresh_example
 
 // Each tab has its own choice, so that another tab can't switch sites under a half-filled form.
-var chosen_id = Storage.get(:local, last_open_key) else example_id
+var chosen_id = Storage.get(:local, last_open_key) else first_example_id
 
 pub live is_loading = @saved.is_loading
 pub live is_unavailable = @saved.is_unavailable
 pub live unreadable_count = @saved.unreadable.size
-pub live open_id = if @saved.all.has(@chosen_id) { @chosen_id } else { Text(example_id) }
-pub live is_example = @open_id == example_id
+pub live open_id = if @saved.all.has(@chosen_id) { @chosen_id } else { @example_id }
+pub live is_example = @open_id == @example_id
 pub live open = (@saved.all.get(@open_id) else @example).up_to_date()
 pub live results = Analysis.of(@open)
 
@@ -29,11 +30,24 @@ pub data Choice { key id: Text, title: Text }
 
 // Her own sites in alphabetical order, and then the example.
 pub live choices =
-  own_choices(@saved.all) + [Choice { id: example_id, title: "{@example.plan.title} (example)" }]
+  own_choices(@saved.all, @example_id) + [Choice { id: @example_id, title: "{@example.plan.title} (example)" }]
 
-fn own_choices(all: Map<Text, Survey>) -> List<Choice> {
+// A copy of the example that can't be read keeps its place, so the example moves on to another.
+fn example_id_beside(unreadable: [Text]) -> Text {
+  claim not unreadable.has(result)
+
+  var id = Text(first_example_id), number = 1
+  while unreadable.has(id) {
+    number += 1
+    id = "{first_example_id}-{number}"
+  }
+
+  id
+}
+
+fn own_choices(all: Map<Text, Survey>, left_out: Str) -> List<Choice> {
   all
-    .filter_map((id, site) => if id == example_id {
+    .filter_map((id, site) => if id == left_out {
       none
     } else {
       Choice { id, title: site.plan.title }
@@ -44,7 +58,7 @@ fn own_choices(all: Map<Text, Survey>) -> List<Choice> {
 // Changes a site and saves it. If the change fails, nothing is saved. The example is only saved
 // once it has been changed.
 pub fn change<E>(id: Str, make_change: fn(edit Survey) fails E) fails E {
-  if id != example_id and not @saved.all.has(id) { return }
+  if id != @example_id and not @saved.all.has(id) { return }
   var changed = (@saved.all.get(id) else @example).up_to_date()
   make_change(edit changed)
   @saved.set(id, changed)

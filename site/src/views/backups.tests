@@ -79,11 +79,22 @@ test "nothing that she does to the example erases a copy of it that can't be rea
     "Sites|Habitats and target|Winter|Save site|Sites|Reset the example|Reset",
     "Visits|Delete Reedbed, Dec 12, 2026|Undo",
     "Visits|Edit Reedbed, Dec 12, 2026|Save visit",
-    "Species|Edit Alder|Save",
+    "Species|Edit Azure damselfly|Save",
   )
   damaged = each(List.filled(2, u8(0xff)), List<u8>())
   tab = open_damaged_example(damaged)
   for step in steps.split('|') { tab.click(step) }
   tab.reload()
   expect tab.stored_file("sites/example")?.body == damaged
+}
+
+test "a second copy of the example that can't be read is kept too" {
+  tab = open_damaged_example("damaged")
+  log_visit(tab, "Reedbed", "2027-01-05", "")
+  expect tab.stored_file("sites/example-2") is not none
+  tab.store_file("sites/example-2", "also damaged".bytes)
+  tab.reload()
+  log_visit(tab, "Reedbed", "2027-01-06", "")
+  expect tab.texts(css(".figure")).last() == "33"
+  expect tab.stored_file("sites/example-2")?.text() == "also damaged"
 }
