@@ -27,6 +27,10 @@ pub table Problem | message: Str {
 }
 
 pub fn Setup.of(site: Survey) -> Setup {
+  // The form opens with the site's own plan.
+  claim result.title == site.plan.title and result.target == site.plan.target
+  claim result.hemisphere == site.plan.hemisphere and result.seasons == site.plan.seasons
+
   Setup {
     title: site.plan.title,
     target: site.plan.target,

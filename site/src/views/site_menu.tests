@@ -137,6 +137,20 @@ test "a site that's opened in the form and saved untouched is the same" {
   expect not tab.is_visible("Save site") and tab.stored_file("sites/test")?.text() == before
 }
 
+test "the form opens with the site's own plan, and saves a change to what's otherwise the default" {
+  plan = Plan { title: "Cape", target: 75, hemisphere: :southern, seasons: [:summer] }
+  tab = open_site([], plan: plan)
+  pick(tab, "Habitats and target")
+  expect tab.value("Site name") == "Cape"
+  expect tab.value("Target") == "75" and tab.texts(css("form label strong")) == ["75%"]
+  expect tab.value("Hemisphere") == "southern"
+  expect ["Spring", "Summer", "Autumn", "Winter"].filter(it => tab.is_checked(it)) == ["Summer"]
+  tab.type("Target", "90")
+  tab.click("Save site")
+  expect json.decode<Survey>(tab.stored_file("sites/test")?.text() else "").plan
+    == Plan { ..plan, target: 90 }
+}
+
 test "the form follows what she types, but a habitat that has visits stays in use" {
   tab = open_site([visit_to("Wood", "2026-04-01", "Wren")])
   pick(tab, "Habitats and target")
