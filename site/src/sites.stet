@@ -29,8 +29,8 @@ pub live results = Analysis.of(@open)
 pub data Choice { key id: Text, title: Text }
 
 // Her own sites in alphabetical order, and then the example.
-pub live choices =
-  own_choices(@saved.all, @example_id) + [Choice { id: @example_id, title: "{@example.plan.title} (example)" }]
+pub live choices = own_choices(@saved.all, @example_id)
+  + [Choice { id: @example_id, title: "{@example.plan.title} (example)" }]
 
 // A copy of the example that can't be read keeps its place, so the example moves on to another.
 fn example_id_beside(unreadable: [Text]) -> Text {

@@ -3,46 +3,58 @@
 import ./groups { Ruling }
 import ./names { Name }
 
-// A ruling that needed no change outranks any that were moved to the same names.
+// The name that a record had, and the one that it has today.
+data Rereading { was: Name, now: Name }
+
 pub fn carried_over(rulings: [Ruling], records: [Text]) -> List<Ruling> {
-  // Whatever she said of two records is still said of them.
-  claim every ruling in rulings {
-    every member in names_now(ruling.member, renamings_in(records)) {
-      every group in names_now(Name { key: ruling.group, is_vague: true }, renamings_in(records)) {
-        result.has(Ruling { member, group: group.key, is_member: ruling.is_member })
+  rereadings = records.filter_map(record => Rereading {
+    was: try Name.read_formerly(record),
+    now: try Name.read(record),
+  })
+
+  moved_by(rulings, Set.of(rereadings).keys())
+}
+
+// Whether what a ruling said of any two records is said of the names that they have today.
+spec fn is_carried(ruling: Ruling, rereadings: [Rereading], current: [Ruling]) -> Bool {
+  every member in rereadings {
+    every group in rereadings {
+      if member.was == ruling.member and group.was == Name { key: ruling.group, is_vague: true } {
+        current.has(Ruling { ..ruling, member: member.now, group: group.now.key })
       }
     }
   }
+}
 
-  renamings = renamings_in(records)
+// A ruling that needed no change comes last, so it outranks any that were moved to the same names.
+fn moved_by(rulings: [Ruling], rereadings: [Rereading]) -> List<Ruling> {
+  claim every ruling in rulings { is_carried(ruling, rereadings, result) }
+
   var moved = List<Ruling>(), kept = List<Ruling>()
-  for ruling in rulings {
-    for current in versions_of(ruling, renamings) {
-      if current == ruling { kept.push(current) } else { moved.push(current) }
-    }
+  for done, ruling in rulings {
+    invariant every earlier in rulings[..done] { is_carried(earlier, rereadings, moved + kept) }
+
+    versions = versions_of(ruling, rereadings)
+    moved.append(versions.filter(version => version != ruling))
+    if versions.has(ruling) { kept.push(ruling) }
   }
 
   moved + kept
 }
 
-data Renaming { was: Name, now: Name }
+fn versions_of(ruling: Ruling, rereadings: [Rereading]) -> List<Ruling> {
+  claim is_carried(ruling, rereadings, result)
 
-fn renamings_in(records: [Text]) -> List<Renaming> {
-  Set.of(records.filter_map(record => Renaming {
-    was: try Name.read_formerly(record),
-    now: try Name.read(record),
-  })).keys()
-}
-
-fn versions_of(ruling: Ruling, renamings: [Renaming]) -> List<Ruling> {
-  groups = names_now(Name { key: ruling.group, is_vague: true }, renamings)
-  names_now(ruling.member, renamings).flat_map(member => {
-    groups.map(group => Ruling { member, group: group.key, is_member: ruling.is_member })
+  groups = names_now(Name { key: ruling.group, is_vague: true }, rereadings)
+  names_now(ruling.member, rereadings).flat_map(member => {
+    groups.map(group => Ruling { ..ruling, member, group: group.key })
   })
 }
 
 // There may be several, since "Mallard (female?)" and "Mallard female?" used to be one name.
-fn names_now(name: Name, renamings: [Renaming]) -> List<Name> {
-  found = renamings.filter(it => it.was == name).map(it => it.now)
+fn names_now(name: Name, rereadings: [Rereading]) -> List<Name> {
+  claim every rereading in rereadings { rereading.was != name or result.has(rereading.now) }
+
+  found = rereadings.filter(it => it.was == name).map(it => it.now)
   if found.is_empty() { [name] } else { found }
 }

@@ -241,7 +241,10 @@ pub fn Survey.rename_species(edit self, name: Name, written: Str) {
 // species.
 spec fn is_respelled(now: Visit, was: Visit, name: Name, renamed: Name?) -> Bool {
   now == Visit { ..was, found: now.found, notes: now.notes } and every record in was.found {
-    Name.read(record) == name or Name.read(record) == renamed or visit.is_kept(record, now.found)
+    Name.read(record) == name
+      or Name.read(record) == renamed
+      or now.found.has(record)
+      or visit.is_kept(record, now.found)
   }
 }
 
