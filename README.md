@@ -127,29 +127,34 @@ The brief left the rest open, so these are choices.
 - **Seasons** are three whole months, in either hemisphere. A visit lasts from a minute to a day,
   and can't be dated in the future.
 
-## Open questions
+## Limits
 
-Each of these can give a wrong or misleading figure, and the rules so far don't settle it.
+The text can't always settle what you meant, so the page keeps to the rules above, even where they
+give a figure that you wouldn't. Setting a group's members under Species mends most of those.
 
-3. **Should taking a name out of a group beat a smaller group?** A pipistrelle that's taken out of "Bat
-   sp." still covers it once "Pipistrelle sp." is recorded anywhere on the site.
-4. **Should a respelled group keep its guessed members?** Changing "Gull sp." to "Laridae" loses Herring
-   gull, though the form showed it, and the count goes up. Keeping them would be wrong for "Tern sp.".
+- Carex nigra covers "Wren (Carex sp. tussock)", since that has no word such as "in".
+- Taking a name out of a group doesn't beat a smaller group. A pipistrelle that's taken out of "Bat
+  sp." still covers it once "Pipistrelle sp." is recorded anywhere on the site.
+- A respelled group's members are guessed afresh. Changing "Gull sp." to "Laridae" loses Herring gull,
+  though the form showed it, and the count goes up until you put it back.
+- A habitat can show more species than the site, if one species elsewhere covers two of its vague names.
+- Escape closes the site's form and a name's form without asking.
 
 ## What's proved
 
 The claims are in site/src/rules/, and hold for every input on which the code returns. They stop at
 the figures that the screens are given, since no claim says what's drawn. They also take three things
-as given, which are only tested: which name a record's text is, with its parts and any group in its
-brackets; what a name or a part suggests about its groups; and which spellings are one habitat.
+as given, which are only tested: which name a record's text is, if any, with its doubts, its parts and
+any group in its brackets; what a name, a part or a slash suggests about groups; and which spellings
+are one habitat.
 
 **Species**
 
 - For the site and each habitat, the species counted are exactly the names written on its visits,
   less the vague ones that have a member there. So a properly identified species is never lost, and
-  none is counted that wasn't recorded. A place that has any record has at least one species. Here
-  "properly identified" means that the name isn't read as vague, which leaves out "Mallard (female?)".
-  Cutting a typed or pasted list into records is only tested.
+  none is counted that wasn't recorded. A place where any record names something has at least one
+  species. Here "properly identified" means that the name isn't read as vague, which leaves out
+  "Mallard (female?)". Cutting a typed or pasted list into records is only tested.
 - Adding a vague name where a member is already recorded never raises the count, even if it changes
   which groups other names are in.
 - A name is in a group if your latest word says so, or else any of its spellings on the site or one of
@@ -193,16 +198,19 @@ brackets; what a name or a part suggests about its groups; and which spellings a
 - When two tabs' lists for one visit are merged, a record is left out just if one of them took it out.
   That the form uses this, and what becomes of its other fields, are only tested.
 - Renaming a habitat takes its visits with it, and changes nothing else about any visit. Saving the
-  site's form changes nothing about a visit but its habitat's name.
+  site's form changes nothing about a visit but its habitat's name. That form starts from the site's
+  own name, target, hemisphere and seasons. Finding a renamed habitat for Undo is only tested.
 - Respelling a name keeps every visit's date, habitat, time and weather, and its records of other
   names. What becomes of the respelled records, their remarks and their groups is only tested.
-- Once a backup has been read, all of its visits are restored with their dates, time, weather, notes
-  and records, unless two have the same id and it's refused. Writing and reading the file, and
-  restoring its habitats and groups, are only tested.
-- Members that an older site set for a name with a remark are moved just once, and a new site's never
-  are. That changes no visit, and keeps each choice whose member and group are both recorded. Where the
-  other choices go, and which wins if two then disagree, are only tested. So is reading each choice's
-  names afresh as a site opens.
+- Once a backup has been read, all of its visits are restored with their dates, time, weather and
+  notes, and every record letter for letter, unless two have the same id and it's refused. Writing and
+  reading the file, and restoring its habitats and groups, are only tested.
+- An older site's choices of members are moved just once, and a new site's never are. That changes no
+  visit. Given the name that each record had before doubts and slashes were read, and the one that it
+  has now, each choice between two records is carried to their names of today. The move for a site
+  from before remarks then keeps each choice whose member and group are both recorded. Finding those
+  old names, where the other choices go, and which wins if two then disagree, are only tested. So is
+  reading each choice's names afresh as a site opens.
 - The page's code for deleting a site runs only after a confirmation. This one relies on Stet's
   experimental model of a page.
 
@@ -218,7 +226,8 @@ All that's drawn, worded, saved or exported, and that each screen passes the rig
 Page tests read back the figures, curves, tables and files, and compare them with answers that were
 worked out separately. Generated runs of saves, edits, deletions, respellings, choices of members and
 backups are compared with a plain model, and so are generated surveys whose names have brackets.
-Generated surveys are also counted with and without remarks, and in another order.
+Generated surveys are also counted with and without remarks, counts and nils, with a question mark for
+their doubted brackets, and in another order. The report on each unfinished one has to give a reason.
 Other tests cover mistakes in forms, two tabs, full or damaged storage, a phone's width, printing,
 random clicking, and a site with 300 visits.
 
@@ -239,6 +248,7 @@ save wins.
   counted by `tally` and `progress`, and lead to an `estimate`, a `verdict` and `advice`.
 - Four files there are only for the proofs. `membership` and `counting` say what a group and a species
   are, `fidelity` ties the figures to the log, and `promises` states the rules for a whole site.
+- `old_rulings` carries an older site's choices of members over to the names of today.
 - site/src/sites.stet has the saved state, and site/src/views/ has the screens.
 - saved/ records the layout of what's stored, and proofs/ has proofs that took a long search.
 

@@ -23,6 +23,9 @@ views/answer.stet views/overview.tests
   Have we surveyed {results.plan.title} enough? --> Have we surveyed {results.site.title()} enough?
   if @made.tally.visits > 0 { --> if @made.tally.visits > 1 {
 
+views/answer.stet views/report_page.tests
+  found.range.map(wording.likely) else "" --> found.range.map(wording.likely) else "likely {found.total}"
+
 views/backups.stet views/backups.tests
   for file in files { --> for file in files.first_items(1) {
   sites.unreadable_count > 0 --> sites.unreadable_count > 1

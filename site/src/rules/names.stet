@@ -21,6 +21,7 @@ pub data Reading {
 // These say what a question mark does.
 const hedges: List<Text> = ["possible", "probable"]
 
+// Unlike a hedge, one of these in a name's last brackets doesn't make them a remark.
 const plain_doubts: List<Text> = ["unidentified", "unknown", "unid", "indet", "cf", "agg"]
 
 // These make a name vague wherever they stand in it.
@@ -136,8 +137,7 @@ fn cut_at_brackets(text: Str) -> List<Text> {
   [cut_remark(text[..first.start]).0] + inside + before_commas
 }
 
-// The text has no remark. "Unknown 3" has a number for its key too, but it's something that she
-// saw.
+// The text has no remark. "Unknown 3" has a number for its key too, but she did see something.
 fn read_record(text: Str) -> Name? {
   name = try read_name(text)
   is_nothing = nils.has(name.key) or name.key.bytes.all(byte => byte.is_digit())
@@ -182,9 +182,8 @@ fn read_with(written: Str, doubting: [Text]) -> Name? {
 
 // Tidies a record, and cuts it into a name and the remark after it. Only a vague name or a numbered
 // species has a remark, so "Gull sp. (juvenile)" and "Carex sp. 2 (vegetative)" are cut before
-// their brackets, and "Pipistrelle (45 kHz)" is all name. The name reads the same by itself, so
-// "Pine marten (scat?)" gives "Pine marten?", and "Sedge (Carex sp. wet)" gives "Sedge (Carex
-// sp.)".
+// their brackets, and "Pipistrelle (45 kHz)" is all name. The name has to read the same by itself,
+// so "Pine marten (scat?)" gives "Pine marten?", and a bracket that's cut into is closed again.
 pub fn cut_remark(written: Str) -> (Text, Text) {
   text = tidy(written)
   head = text[..end_of_sp(text) else text.size]
@@ -209,6 +208,8 @@ pub fn cut_remark(written: Str) -> (Text, Text) {
 fn is_only_queried(text: Str, start: Int) -> Bool {
   if not text.has('?') and not is_hedged(text) { return false }
   var sure = text.lower_ascii().replace("?", " ")
+
+  // The spaces keep the bracket where it was.
   for hedge in hedges { sure = sure.replace(hedge, " ".repeat(hedge.size)) }
   read_whole(sure)?.is_vague == false and end_of_group_in(sure, start) is none
 }
