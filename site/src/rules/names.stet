@@ -259,7 +259,7 @@ fn end_of_sp(text: Str) -> Int? {
 // Whether the text is a group's name and then "sp" or "spp", as a word of its own.
 fn names_a_group(text: Str) -> Bool {
   [.., last, "sp" | "spp"] = words_of(text) else return false
-  not qualifiers.has(last) and last.to_int() is none and read_whole(text) is not none
+  not qualifiers.has(last) and last.to_int() is none and read_name(text) is not none
 }
 
 // The number or letter in what follows "sp.", which is empty if more than brackets comes after it.

@@ -29,6 +29,7 @@ test "a slash makes a name vague, unless it's in brackets or a remark" {
   }
 
   expect Name.read("Stoat/") == vague("stoat") and Name.read("/") is none
+  expect cut_remark("/ sp(") == ("/ sp(", "")
   expect Name.read("Pipistrelle (45/55 kHz)") == exact("pipistrelle 45/55 khz")
   expect Name.read("Carex sp. 2 (wet/dry)") == exact("carex sp 2")
   expect Name.read("Gull sp. adult/juv") == vague("gull")
