@@ -59,7 +59,9 @@ test "respelling a name leaves a visit that doesn't have it as she wrote it" {
 test "a visit with repeats and blanks, as a backup may have, can still be edited" {
   tab = open_saved_or_backup(saved_site("Wren,,Wren, Jay ,3"))
   tab.click(role(:tab, "Visits"))
-  for step in ["Edit Wood, May 1, 2026", "Save visit"] { tab.click(step) }
+  tab.click("Edit Wood, May 1, 2026")
+  expect tab.texts(css(".chip")).count(chip => chip.starts_with("Wren")) == 1
+  tab.click("Save visit")
   expect column(tab, 5) == ["Wren, Jay"]
 }
 

@@ -73,8 +73,10 @@ pub fn option(name: Text) -> combobox.Option { combobox.Option { value: name, la
 // Jay, x2)".
 fn chips(found: [Text]) -> List<combobox.Option> {
   open = lists.last_unclosed(found) else 0
-  found[..open].map(name => combobox.Option { value: "{name} ", label: name })
-    + found[open..].map(option)
+
+  // A backup that was edited by hand may have a record twice.
+  Set.of(found[..open]).keys().map(name => combobox.Option { value: "{name} ", label: name })
+    + Set.of(found[open..]).keys().map(option)
 }
 
 // Enter picks the first option, so that's always what was typed. Otherwise “Swift” could be saved
