@@ -80,6 +80,7 @@ pub fn Analysis.of(site: Survey) -> Analysis {
   for done, habitat in site.habitats {
     invariant habitats.size == done
     invariant every i, coverage in habitats { coverage.is_for_habitat(site.habitats[i], site) }
+    invariant every i, earlier in site.habitats[..done] { habitats[i].is_of(earlier, site) }
 
     habitats.push(cover_habitat(habitat, all_samples, site, catalog))
   }
