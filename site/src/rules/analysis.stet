@@ -137,7 +137,6 @@ fn cover_site(
     }
 
   proof fidelity.samples_give_true_progress(all_samples, site.visits_by_date(), site, catalog.taxa)
-  prove site.visits_by_date() == all_samples.map(sample => sample.visit)
   made = Progress.of(all_samples)
   pooled = verdict.judge(made, site.plan)
   is_held_up = pooled.is_settled and habitats.any(coverage => not coverage.verdict.is_settled)

@@ -226,6 +226,7 @@ proof fn species_share_no_member(
   // if they were two names then one would cover the other.
   prove not covers(member, first, listed, rulings) and not covers(member, second, listed, rulings)
 
+  // The first is inside the second by way of their member.
   membership.inside_is_transitive(first, member, second, listed, rulings)
 
   // And so is the second inside the first.

@@ -155,13 +155,10 @@ proof fn samples_give_species(
   prove every taxon in made.tally.species() {
     made.tally.visits_with(taxon) == visits.count(one => names_in(one.found).has(taxon.name))
   } by {
-    prove taxa.get(taxon.name) == taxon
     prove every sample in samples {
       sample.found.has(taxon) == names_in(sample.visit.found).has(taxon.name)
     }
   }
-
-  unfold has_species_of(made, visits, site)
 }
 
 proof fn samples_give_curve(

@@ -260,6 +260,8 @@ proof fn gain_is_the_difference(
 
   here = names_on(other_visits(site, kept.id, kept.habitat))
   listed = readings_on(other_visits(site, kept.id, none))
+
+  // The count that's shown is that of the saved log.
   shown_is_the_log(shown, kept.habitat, saved)
   saving_adds_its_names(site, kept, saved, kept.habitat)
   counting.same_names_same_species(
