@@ -21,9 +21,12 @@ The page opens on an invented site. Try things there, or choose **Start your own
 - **Overview** has the answer, the next visit, each habitat's curve, and the effort by season.
 - **Visits** is the log, where a visit is corrected or deleted.
 - **Species** merges misspellings, and sets which names belong to a vague group.
-- **Report** has the table of effort and findings, with limitations and a method. Print it, copy it
-  or download it as CSV.
-- **The site's menu** has other sites, the habitats, target and seasons, and backups.
+- **Report** has the table of effort and findings, with limitations, a method, the species and the
+  visits. Print it, copy it or download it as CSV.
+- **The site's menu** has other sites and backups. Its "Habitats and target" has the habitats and the
+  **survey types**, such as birds and bats, each with its own target, seasons and habitats.
+- **With several types,** choose one or "All surveys" above the overview, the log or the report. In the
+  log, tick visits to move them to another type.
 
 ## The rules that it keeps
 
@@ -34,14 +37,48 @@ The page opens on an invented site. Try things there, or choose **Start your own
    the estimate.
 3. **The estimated total is never below the number seen,** and nor is either end of its range. A range
    always has two different ends.
+4. **A site is finished only when every survey type is,** on its own visits.
+5. **Every visit is in exactly one type's effort,** whatever is moved, renamed, removed or undone.
+6. **An older site or backup opens with the same figures, verdicts and advice.** It has one type,
+   "General", with the site's target and seasons, as a new site does.
 
-The brief left the rest open, so these are choices.
+### Survey types
+
+- **Each type is counted and judged by itself,** so in the rules further down "the site" is one type's
+  whole site. Spellings and groups' members are shared, even where a name is only in a group by way of
+  another type's record. But only a type's own records cover a vague name in it.
+- **With just one type,** only the site's form mentions types.
+- **Names** are compared as habitats' are, and can't be blank or repeated. A new type starts at 90%, in
+  every season. The last type, or one with visits, can't be removed.
+- **A type covers every habitat** but those that you take out. The form refuses to take one out where
+  the type has visits, or to leave a habitat in no type or a type with none of the site's habitats,
+  whether by unticking or by removing. A visit that's logged, moved or undone into a habitat that was
+  taken out puts it back. A habitat that's removed and comes back is new, so every type covers it.
+- **The overview, the log and the report share one choice** of type, and a site opens on "All surveys".
+  Species always has every record.
+- **"All surveys"** totals the visits, time and species over all records, and gives no estimate or
+  percentage. Its answer is "Not yet" while any type is unfinished, or "Not started" before any visit.
+  A type that's marked "Nothing found" is finished.
+- **Its next visit** ranks every type's suggestions together, and a tie goes to the type listed first.
+  The tip for the current season only offers a type that plans it.
+- **A new visit's form** starts on the type being viewed, or else you have to choose. "New here", "new to
+  site" and what the visit adds are all for that type. If another tab removes it, you choose again.
+- **Undo** follows a renamed type. A removed one comes back last in the list, as it was when it was
+  removed, and for that a site keeps its removed types. If another has taken its name, the visit joins
+  that one.
+- **The table of visits** has a column for the type whenever the site has several, even in the report
+  on one of them.
+
+### Counting and judging
+
+The brief left these open, so they're choices.
 
 - **The estimate** is bias-corrected Chao2, from the species seen on just one or two visits, with a
   log-normal 95% range. It's rounded up, and the percentage complete is rounded down. It needs two
   visits and one species. Chao2 is a lower bound, and treats long and short visits alike.
 - **With under two species seen once there's no range,** since it would have no width. The table says
   "n/a", the summary, overview and charts leave it out, and one limitation names each such place.
+  That and the overview both say that species may still have been missed.
 - **A habitat has had enough** after five visits that take in every planned season, if the target
   (90% unless you change it) is met and at most half its species were seen just once. With that
   effort and no finds at all, it's marked "Nothing found" and needs no more. The site has had enough
