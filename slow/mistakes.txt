@@ -157,7 +157,7 @@ rules/report.stet views/report_page.tests
 
 rules/wording.stet rules/wording.tests views/overview.tests views/curve.tests
   {range.low}–{range.high} --> {range.high}–{range.low}
-  if found.undiscovered() == 0 { --> if found.undiscovered() <= 1 {
+  if found.range is none { --> if found.undiscovered() <= 1 {
   open == 0 or results.habitats.size == 1 --> results.habitats.size == 1
   made.minutes_in(suggestion.season) --> made.minutes_in(suggestion.season) / 2
   found.gain_from(1).round() --> found.gain_from(1).floor()

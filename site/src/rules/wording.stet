@@ -78,7 +78,10 @@ pub fn findings(coverage: Coverage) -> Text {
   made = coverage.progress
   recorded = "{visits(made.tally.visits)} recorded {made.seen()} species."
   found = made.estimate else return recorded
-  if found.undiscovered() == 0 { return "{recorded} The estimate is that none were missed." }
+  if found.range is none {
+    return "{recorded} The estimate is no higher, but species may still have been missed."
+  }
+
   "{recorded} The estimate is that about {found.undiscovered()} more could be found."
 }
 

@@ -36,7 +36,7 @@ fn site_of(logged: [Visit]) -> Coverage { Analysis.of(survey_of(logged)).site }
 
 test "the findings say whether any species are thought to have been missed" {
   expect findings(site_of(year_in("Wood", ["Wren"; 5])))
-    == "5 visits recorded 1 species. The estimate is that none were missed."
+    == "5 visits recorded 1 species. The estimate is no higher, but species may still have been missed."
   expect findings(site_of(year_in("Wood", ["Wren, Jay", "", "", "", ""])))
     == "5 visits recorded 2 species. The estimate is that about 1 more could be found."
 }
