@@ -36,6 +36,12 @@ h1, h2, h3 { font-family: var(--font-heading); letter-spacing: -0.01em }
 
 dialog h2 { font-size: 1.5rem }
 
+/* A form's buttons are at the bottom, so the toasts move to the top while one is open. A field that's
+   under them there can still be pressed. */
+:root:has(:modal) .toasts { --toasts-inset: 1rem 1rem auto auto }
+:root:has(:modal) :is(.toasts, .toast) { pointer-events: none }
+:root:has(:modal) .toast button { pointer-events: auto }
+
 .eyebrow {
   color: var(--muted-foreground);
   font-family: var(--font-sans);

@@ -187,3 +187,15 @@ test "the browser asks before a half-filled visit is lost to a reload" {
   tab.reload()
   expect tab.browser_messages() == ["Leave site?"]
 }
+
+test "the last visit's toast is clear of Save visit" {
+  set_time_limit(120s)
+  (width, height) = each((360, 640), (390, 760), (800, 700))
+  tab = open_wood()
+  tab.resize(width, height)
+  log_visit(tab, "Wood", "2026-05-01", "")
+  tab.click("Log a visit")
+  tab.focus("Save visit")
+  (toast, button) = (tab.bounding_box(css(".toast")), tab.bounding_box("Save visit"))
+  expect toast.y >= 0.0 and toast.y + toast.height < button.y
+}
