@@ -81,6 +81,24 @@ pub fn species_recorded(results: Analysis) -> Sheet {
   }
 }
 
+// The oldest visit comes first.
+pub fn visits_made(results: Analysis) -> Sheet {
+  Sheet {
+    title: "Table of visits",
+    headings: [
+      Heading { label: "Date" },
+      Heading { label: "Habitat" },
+      Heading { label: "Minutes", is_numeric: true },
+      Heading { label: "Weather" },
+      Heading { label: "Notes" },
+    ],
+    rows: results.site.progress.steps.map(step => {
+      one = step.sample.visit
+      ["{one.date}", one.habitat, "{one.minutes}", one.conditions.describe(), one.notes].list()
+    }),
+  }
+}
+
 pub fn Sheet.lines(self) -> List<List<Text>> { [@headings.map(heading => heading.label)] + @rows }
 
 pub fn Sheet.to_csv(self) -> Text {

@@ -16,7 +16,9 @@ ul { margin: 0; padding-inline-start: 1.1rem }
 .report :global(th), .report :global(th *) { white-space: normal; vertical-align: bottom }
 .report :global(:is(th, td)) { padding-inline: 0.5rem }
 .effort :global(tbody tr:last-of-type td) { font-weight: 700 }
-.appendix :global(td) { height: auto; padding-block: 0.25rem; white-space: normal }
+:is(.appendix, .diary) :global(td) { height: auto; padding-block: 0.25rem; white-space: normal }
+.diary :global(td:first-child) { white-space: nowrap }
+.diary :global(td:last-child) { min-width: 12rem; white-space: pre-line; overflow-wrap: anywhere }
 
 @media print {
   .report { padding: 0; border: 0 }

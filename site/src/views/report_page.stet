@@ -77,6 +77,7 @@ pub view ReportPage(results: Analysis) {
       site={results.plan.title}
       class="appendix"
     />
+    <SheetSection sheet={report.visits_made(results)} site={results.plan.title} class="diary"/>
   </article>
 }
 

@@ -1,8 +1,9 @@
 import csv
 import test_tabs { BrowserTab, TestFile, css, open_tab }
+import extra/data_table/clipboard_text
 import ../rules/helpers { visit_to, year_in }
 import ../rules/survey { Plan }
-import ../rules/visit { Visit }
+import ../rules/visit { Conditions, Visit }
 import ../steps { open_site }
 
 with test_tabs
@@ -184,4 +185,26 @@ test "the limitations say so when only the whole site falls short" {
   expect notes.size == 2
   expect notes[0]
     == "Whole site: Every habitat is finished, but the site as a whole falls short. 10 visits recorded 5 species. The estimate is that about 1 more could be found. About 3 more visits should reach the 90% target."
+}
+
+test "the table of visits has the oldest first, on the screen, the clipboard and in its file" {
+  var wet = visit_to("Pond", "2026-04-01", "", minutes: 95)
+  wet.conditions = Conditions { sky: :rain, wind: :windy, celsius: -2 }
+  wet.notes = "Gate locked,\nso \"east\"\tbank only"
+  tab = open_site([visit_to("Wood", "2026-05-01", "Wren"), wet])
+  for step in ["Report", "Copy Table of visits", "Download Table of visits as CSV"] {
+    tab.click(step)
+  }
+
+  lines: List<List<Text>> = [
+    ["Date", "Habitat", "Minutes", "Weather", "Notes"],
+    ["2026-04-01", "Pond", "95", "Rain, windy, -2 °C", wet.notes],
+    ["2026-05-01", "Wood", "60", "Sunny, calm", ""],
+  ]
+  expect tab.texts(css(".diary td:not(:last-child)")) == lines[1][..4] + lines[2][..4]
+  expect tab.has_text(css(".diary tbody"), "Gate locked,")
+  expect tab.copied() == clipboard_text.write(lines)
+  file = tab.downloads()[0]
+  expect file.name == "Test site - Table of visits.csv"
+  expect List.filled_by(3, line => cells(file, line)) == lines
 }
