@@ -1,4 +1,4 @@
-.report { --chart-height: 13rem; gap: 1.75rem; padding: clamp(1rem, 3.5vw, 2.5rem) }
+.report { --chart-height: 13rem; --gap-after-figures: 1.75rem; gap: 1.75rem; padding: clamp(1rem, 3.5vw, 2.5rem) }
 .report h1 { font-size: 2.25rem }
 
 section { display: grid; grid-template-columns: minmax(0, 1fr); align-content: start; gap: 0.5rem }
@@ -16,12 +16,19 @@ ul { margin: 0; padding-inline-start: 1.1rem }
 .report :global(th), .report :global(th *) { white-space: normal; vertical-align: bottom }
 .report :global(:is(th, td)) { padding-inline: 0.5rem }
 .effort :global(tbody tr:last-of-type td) { font-weight: 700 }
+
+/* Figures stand to the right, so they need a gap before words, and before the wide figures for hours. */
+.report :global(:is(.numeric + :not(.numeric), td[data-label="Hours"])) { padding-inline-start: var(--gap-after-figures) }
+
+/* That room comes from giving each of a period's dates a line. */
+.effort :global(td[data-label="Period"]) { box-sizing: content-box; width: 7.5em; min-width: 7.5em; white-space: normal }
+
 :is(.appendix, .diary) :global(td) { height: auto; padding-block: 0.25rem; white-space: normal }
 .diary :global(td:first-child) { white-space: nowrap }
 .diary :global(td:last-child) { min-width: 12rem; white-space: pre-line; overflow-wrap: anywhere }
 
 @media print {
-  .report { padding: 0; border: 0 }
+  .report { --gap-after-figures: 1rem; padding: 0; border: 0 }
   .report .tools { display: none }
   .report :global(:is(th, td)) { padding-inline: 0.25rem; white-space: normal }
   .report :global(:is(th, td, th *)) { font-size: 7.5pt }
