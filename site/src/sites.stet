@@ -30,7 +30,7 @@ pub data Choice { key id: Text, title: Text }
 
 // Her own sites in alphabetical order, and then the example.
 pub live choices = own_choices(@saved.all, @example_id)
-  + [Choice { id: @example_id, title: "{@example.plan.title} (example)" }]
+  + [Choice { id: @example_id, title: "{@example.title} (example)" }]
 
 // A copy of the example that can't be read keeps its place, so the example moves on to another.
 fn example_id_beside(unreadable: [Text]) -> Text {
@@ -47,11 +47,7 @@ fn example_id_beside(unreadable: [Text]) -> Text {
 
 fn own_choices(all: Map<Text, Survey>, left_out: Str) -> List<Choice> {
   all
-    .filter_map((id, site) => if id == left_out {
-      none
-    } else {
-      Choice { id, title: site.plan.title }
-    })
+    .filter_map((id, site) => if id == left_out { none } else { Choice { id, title: site.title } })
     .sorted_by(choice => text_search.fold(choice.title))
 }
 

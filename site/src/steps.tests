@@ -7,9 +7,7 @@ import ./rules/visit { Visit }
 
 // Opens the page on a site called "Test site" that has these visits. The day is 1 March 2027.
 pub fn open_site(visits: [Visit], plan: Plan = Plan { title: "Test site" }) -> BrowserTab {
-  var site = survey_of(visits)
-  site.plan = plan
-  open_saved(json.encode(site))
+  open_saved(json.encode(survey_of(visits, plan: plan)))
 }
 
 // Opens the page on a site that's stored as this JSON.

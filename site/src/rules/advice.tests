@@ -47,6 +47,6 @@ test "for today, a habitat that lacks this season beats a weaker one that has ha
   site.remove_visit("Pond 2026-01-05")
   site.remove_habitat("Pond")
   expect best_now(Analysis.of(site), :spring) is none
-  site.plan.seasons = [:autumn]
+  site = survey_of(site.visits, plan: Plan { title: "", seasons: [:autumn] })
   expect best_now(Analysis.of(site), :winter) is none
 }

@@ -37,7 +37,7 @@ pub spec fn Coverage.is_of(self, habitat: Text?, site: Survey) -> Bool {
 
 pub fn Analysis.of(site: Survey) -> Analysis {
   // The effort, the species, the curve and the estimate all come from what was written in the log.
-  claim result.plan == site.plan and result.catalog.is_of(site)
+  claim result.plan == site.plan_for(site.types[0]) and result.catalog.is_of(site)
   claim result.site.is_of(none, site) and result.habitats.size == site.habitats.size
   claim every i, habitat in site.habitats { result.habitats[i].is_of(habitat, site) }
 
@@ -56,15 +56,15 @@ pub fn Analysis.of(site: Survey) -> Analysis {
 
   // Each verdict comes from its own visits, and from the site's plan.
   claim every coverage in result.habitats {
-    coverage.verdict == verdict.judge(coverage.progress, site.plan)
+    coverage.verdict == verdict.judge(coverage.progress, site.plan_for(site.types[0]))
   }
 
   claim if result.site.verdict != :habitats_open {
-    result.site.verdict == verdict.judge(result.site.progress, site.plan)
+    result.site.verdict == verdict.judge(result.site.progress, site.plan_for(site.types[0]))
   }
 
   claim (result.site.verdict == :habitats_open)
-    == (verdict.judge(result.site.progress, site.plan).is_settled
+    == (verdict.judge(result.site.progress, site.plan_for(site.types[0])).is_settled
       and result.habitats.any(coverage => not coverage.verdict.is_settled))
 
   // A well-known habitat can't hide a neglected one.
@@ -86,7 +86,7 @@ pub fn Analysis.of(site: Survey) -> Analysis {
   }
 
   Analysis {
-    plan: site.plan,
+    plan: site.plan_for(site.types[0]),
     site: cover_site(all_samples, habitats, site, catalog),
     catalog,
     habitats,
@@ -96,7 +96,7 @@ pub fn Analysis.of(site: Survey) -> Analysis {
 spec fn Coverage.is_for_habitat(self, habitat: Text, site: Survey) -> Bool {
   @is_of(habitat, site)
     and @is_estimate_sound()
-    and @verdict == verdict.judge(@progress, site.plan)
+    and @verdict == verdict.judge(@progress, site.plan_for(site.types[0]))
     and @progress.tally.visits == site.visits.count(one => one.habitat == habitat)
     and @progress.tally.minutes
       == site.visits.filter(one => one.habitat == habitat).sum(one => one.minutes)
@@ -115,7 +115,7 @@ fn cover_habitat(habitat: Str, all_samples: [Sample], site: Survey, catalog: Cat
     catalog.taxa,
   )
   made = Progress.of(own)
-  Coverage { habitat, verdict: verdict.judge(made, site.plan), progress: made }
+  Coverage { habitat, verdict: verdict.judge(made, site.plan_for(site.types[0])), progress: made }
 }
 
 fn cover_site(
@@ -125,7 +125,7 @@ fn cover_site(
   catalog: Catalog,
 ) -> Coverage {
   proved require are_samples_of(all_samples, site.visits_by_date(), site, catalog.taxa)
-  spec pooled_verdict = verdict.judge(result.progress, site.plan)
+  spec pooled_verdict = verdict.judge(result.progress, site.plan_for(site.types[0]))
   claim result.is_of(none, site) and result.is_estimate_sound()
   claim result.progress.tally.visits == site.visits.size
   claim result.progress.tally.minutes == site.visits.sum(one => one.minutes)
@@ -138,7 +138,7 @@ fn cover_site(
 
   proof fidelity.samples_give_true_progress(all_samples, site.visits_by_date(), site, catalog.taxa)
   made = Progress.of(all_samples)
-  pooled = verdict.judge(made, site.plan)
+  pooled = verdict.judge(made, site.plan_for(site.types[0]))
   is_held_up = pooled.is_settled and habitats.any(coverage => not coverage.verdict.is_settled)
   Coverage {
     habitat: none,

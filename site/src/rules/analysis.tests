@@ -42,8 +42,8 @@ test "a lone sighting isn't enough, though the formula finds nothing missing" {
 }
 
 test "a season that isn't in the plan isn't waited for" {
-  var site = survey_of(year_in("Wood", ["Wren"; 5])[1..] + [visit_to("Wood", "2026-08-01", "Wren")])
-  site.plan.seasons = [:spring, :summer]
+  visits = year_in("Wood", ["Wren"; 5])[1..] + [visit_to("Wood", "2026-08-01", "Wren")]
+  site = survey_of(visits, plan: Plan { title: "", seasons: [:spring, :summer] })
   expect Analysis.of(site).site.verdict == :enough
 }
 

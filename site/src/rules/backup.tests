@@ -1,4 +1,4 @@
-import ./helpers { ruling, survey_of, visit_to }
+import ./helpers { bats, birds, birds_and_bats, for_bats, ruling, survey_of, visit_to }
 
 fn two_visits() -> Survey {
   survey_of([
@@ -8,10 +8,11 @@ fn two_visits() -> Survey {
 }
 
 test "a backup restores everything" {
-  var site = two_visits()
+  var site = birds_and_bats(two_visits().visits + [for_bats(visit_to("Wood", "2026-06-01", ""))])
   site.rule(ruling("Noctule", "Bat sp."))
-  site.plan.target = 75
+  site.hemisphere = :southern
   _ = site.add_habitat("Heath")
+  site.set_types([SurveyType { ..bats(), target: 75, left_out: ["Pond", "Heath"] }, birds()])
   expect restore(write(site)) == site
 }
 
@@ -25,4 +26,19 @@ test "a damaged backup is refused" {
 test "a habitat that a backup lists twice is restored once" {
   text = write(two_visits()).replace(`["Wood","Pond"]`, `["Wood","Pond","wood"]`)
   expect text.contains("wood") and restore(text) == two_visits()
+}
+
+test "a backup is refused if the site's form would refuse its types" {
+  text = write(birds_and_bats(two_visits().visits))
+  expect restore(text) is not none
+  for (right, wrong) in [
+    (`"name":"Bats"`, `"name":"birds"`),
+    (`"name":"Bats"`, `"name":" "`),
+    (`"id":"bats"`, `"id":"general"`),
+    (`"type_id":"general"`, `"type_id":"moths"`),
+    (`["summer","autumn"]`, "[]"),
+    (`"autumn"],"left_out":[]`, `"autumn"],"left_out":["Wood","Pond"]`),
+  ] {
+    expect restore(text.replace(right, wrong)) is none
+  }
 }

@@ -33,10 +33,9 @@ pub spec fn has_effort_of(made: Progress, visits: [Visit], site: Survey) -> Bool
   made.tally.visits == visits.size
     and made.tally.minutes == visits.sum(one => one.minutes)
     and every season: Season {
-      made.visits_in(season)
-          == visits.count(one => Season.of(one.date, site.plan.hemisphere) == season)
+      made.visits_in(season) == visits.count(one => Season.of(one.date, site.hemisphere) == season)
         and made.minutes_in(season)
-          == visits.sum(one => if Season.of(one.date, site.plan.hemisphere) == season {
+          == visits.sum(one => if Season.of(one.date, site.hemisphere) == season {
             one.minutes
           } else {
             0
@@ -77,7 +76,7 @@ pub spec fn are_samples_of(
     and every i, sample in samples {
       sample.visit == visits[i]
         and site.visits.has(sample.visit)
-        and sample.season == Season.of(sample.visit.date, site.plan.hemisphere)
+        and sample.season == Season.of(sample.visit.date, site.hemisphere)
         and are_taxa_of(sample.found, sample.visit.found, taxa)
     }
 }

@@ -3,8 +3,9 @@ import time
 import ./groups { Ruling }
 import ./names { Name, Reading }
 import ./survey { Plan, Survey }
+import ./survey_types { SurveyType }
 import ./tally { Minutes }
-import ./visit { Conditions, Visit }
+import ./visit { Conditions, Visit, first_type_id }
 
 pub fn name(written: Str) -> Name { Name.read(written) else panic("that isn't a name") }
 
@@ -28,8 +29,24 @@ pub fn visit_to(habitat: Str, date: Str, found: Str, minutes: Minutes = 60) -> V
   }
 }
 
-pub fn survey_of(visits: [Visit]) -> Survey {
-  var made = Survey(Plan { title: "Test site" })
+pub fn survey_of(visits: [Visit], plan: Plan = Plan { title: "Test site" }) -> Survey {
+  var made = Survey(plan)
+  for one in visits { made.save_visit(one) }
+  made
+}
+
+pub fn birds() -> SurveyType { SurveyType { id: first_type_id, name: "Birds" } }
+
+pub fn bats() -> SurveyType {
+  SurveyType { id: "bats", name: "Bats", seasons: [:summer, :autumn] }
+}
+
+pub fn for_bats(one: Visit) -> Visit { Visit { ..one, id: "Bats {one.id}", type_id: bats().id } }
+
+// A site that has Birds and Bats. A visit is for birds unless it says otherwise.
+pub fn birds_and_bats(visits: [Visit]) -> Survey {
+  var made = survey_of([])
+  made.set_types([birds(), bats()]) catch _ { panic("those types suit any site") }
   for one in visits { made.save_visit(one) }
   made
 }

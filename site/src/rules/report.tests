@@ -1,5 +1,6 @@
 import ./helpers { survey_of, year_in }
-import ./survey { Target }
+import ./survey { Plan }
+import ./survey_types { Target }
 
 // Each habitat has its regulars on every visit, and some species of its own on just the first.
 data Habitat { regulars: Few, rarities: Few, is_complete: Bool }
@@ -8,8 +9,7 @@ type Habitats = List<Habitat> where 1 <= it.size <= 4
 
 test "a report gives a reason just if its site is unfinished" (habitats: Habitats, target: Target) {
   set_time_limit(120s)
-  var site = survey_of([])
-  site.plan.target = target
+  var site = survey_of([], plan: Plan { title: "Test site", target })
   for place, habitat in habitats {
     usual = List.filled_by(habitat.regulars, i => "Regular{i}").join(",")
     first = List.filled_by(habitat.rarities, i => "Rarity{place}{i}").join(",")
@@ -20,7 +20,8 @@ test "a report gives a reason just if its site is unfinished" (habitats: Habitat
   results = Analysis.of(site)
   notes = limitations(results)
   explained = (results.habitats + [results.site]).filter(coverage => notes.any(note => {
-    note.starts_with("{coverage.title()}: ") and note.contains(wording.reason(coverage, site.plan))
+    note.starts_with("{coverage.title()}: ")
+      and note.contains(wording.reason(coverage, results.plan))
   }))
 
   expect explained.is_empty() == results.site.verdict.is_settled

@@ -124,13 +124,13 @@ pub fn samples_of(site: Survey, catalog: Catalog) -> List<Sample> {
   claim result.map(sample => sample.visit) == site.visits_by_date()
   claim every sample in result { are_taxa_of(sample.found, sample.visit.found, catalog.taxa) }
   claim every sample in result {
-    sample.season == Season.of(sample.visit.date, site.plan.hemisphere)
+    sample.season == Season.of(sample.visit.date, site.hemisphere)
   }
 
   visits = site.visits_by_date()
   var made = List<Sample>()
   for one in visits {
-    season = Season.of(one.date, site.plan.hemisphere)
+    season = Season.of(one.date, site.hemisphere)
     made.push(Sample { visit: one, season, found: catalog.taxa_in(one.found) })
   }
 

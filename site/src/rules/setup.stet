@@ -2,7 +2,8 @@
 import ./edits
 import ./names
 import ./seasons { Hemisphere, Season }
-import ./survey { Plan, Survey, Target }
+import ./survey { Plan, Survey }
+import ./survey_types { SurveyType, Target }
 import ./visit { Visit }
 
 // `was` is the habitat's saved name, or none if it's being added.
@@ -28,14 +29,14 @@ pub table Problem | message: Str {
 
 pub fn Setup.of(site: Survey) -> Setup {
   // The form opens with the site's own plan.
-  claim result.title == site.plan.title and result.target == site.plan.target
-  claim result.hemisphere == site.plan.hemisphere and result.seasons == site.plan.seasons
+  claim result.title == site.title and result.target == site.types[0].target
+  claim result.hemisphere == site.hemisphere and result.seasons == site.types[0].seasons
 
   Setup {
-    title: site.plan.title,
-    target: site.plan.target,
-    hemisphere: site.plan.hemisphere,
-    seasons: site.plan.seasons,
+    title: site.title,
+    target: site.types[0].target,
+    hemisphere: site.hemisphere,
+    seasons: site.types[0].seasons,
     habitats: List.filled_by(site.habitats.size, i => HabitatLine {
       id: i,
       was: site.habitats[i],
@@ -77,16 +78,19 @@ pub fn Setup.applied_to(self, take site: Survey) -> Survey {
   claim if succeeds { are_same_but_for_habitats(result.visits, old site.visits) }
   claim if succeeds { result.rulings == old site.rulings }
   claim if succeeds {
-    result.plan.target == @target
-      and result.plan.hemisphere == @hemisphere
-      and result.plan.seasons == @seasons
+    result.types[0].target == @target
+      and result.hemisphere == @hemisphere
+      and result.types[0].seasons == @seasons
   }
 
   title = names.tidy(@title)
   if title.is_empty() { fail Problem.no_title }
   target = Target.of(@target) else fail Problem.bad_target
   if @seasons.is_empty() { fail Problem.no_seasons }
-  site.plan = Plan { title, target, hemisphere: @hemisphere, seasons: @seasons }
+  site.title = title
+  site.hemisphere = @hemisphere
+  first = SurveyType { ..site.types[0], target, seasons: @seasons }
+  site.set_types([first] + site.types[1..]) catch _ { panic("only its plan has changed") }
 
   @change_habitats(edit site) catch refusal {
     fail match refusal {
@@ -105,7 +109,7 @@ spec fn are_same_but_for_habitats(now: [Visit], was: [Visit]) -> Bool {
 
 fn Setup.change_habitats(self, edit site: Survey) {
   claim if succeeds { are_same_but_for_habitats(site.visits, old site.visits) }
-  claim site.plan == old site.plan and site.rulings == old site.rulings
+  claim site.hemisphere == old site.hemisphere and site.rulings == old site.rulings
 
   for habitat in @removed { site.remove_habitat(habitat) }
   for line in @habitats {

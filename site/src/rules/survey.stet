@@ -5,12 +5,10 @@ import ./groups { Ruling }
 import ./names { Name, Reading }
 import ./old_rulings
 import ./seasons { Hemisphere, Season }
-import ./visit { Visit }
+import ./survey_types { SurveyType, Target, have_own_ids, with_place_for }
+import ./visit { Visit, first_type_id }
 
-// The percentage of the estimated total that she wants to have seen.
-pub type Target = Int where 50 <= it <= 99
-
-// `seasons` are those in which each habitat should be visited.
+// What one survey type is judged against, on the site that has this title.
 pub data Plan {
   title: Text,
   target: Target = 90,
@@ -21,7 +19,9 @@ pub data Plan {
 pub data HabitatRenaming { was: Text, now: Text }
 
 pub type Survey {
-  pub plan: Plan,
+  pub title: Text,
+  pub hemisphere: Hemisphere,
+  pub readonly types: List<SurveyType>,
   pub readonly habitats: List<Text> = [],
   pub readonly visits: List<Visit> = [],
   pub readonly rulings: List<Ruling> = [],
@@ -34,6 +34,13 @@ pub type Survey {
   // No visit's effort goes missing from the habitats' figures.
   // allow(slow-guard): A site has only a handful of habitats.
   claim every one in @visits { @habitats.has(one.habitat) }
+  // Nor from the types' figures, and it's in no more than one type's.
+  // allow(slow-guard): A site has only a handful of types.
+  claim every one in @visits { @types.any(it => it.takes_in(one)) }
+  claim @types.size > 0 and have_own_ids(@types)
+  // A habitat that's new is in every type, even if an earlier one had its name.
+  // allow(slow-guard): A site has only a handful of types and habitats.
+  claim every it in @types { it.left_out.all(habitat => @habitats.has(habitat)) }
   // No change can have the rulings moved a second time, or spare an older site's from being moved.
   claim every method { @has_current_rulings == old @has_current_rulings }
   claim every method { @has_rulings_for_doubts == old @has_rulings_for_doubts }
@@ -42,7 +49,52 @@ pub type Survey {
     if has_no_repeats(old @visits, old @habitats) { has_no_repeats(@visits, @habitats) }
   }
 
-pub Survey is Json
+pub Survey is Json {
+  is_saved = true
+  version = 2
+  fn upgrade(take old: SurveyV1) -> Survey { old.with_first_type() }
+}
+
+// A site as it was saved before there were survey types.
+type SurveyV1 {
+  plan: Plan,
+  habitats: List<Text> = [],
+  visits: List<Visit> = [],
+  rulings: List<Ruling> = [],
+  renamings: List<HabitatRenaming> = [],
+  has_current_rulings: Bool = false,
+  has_rulings_for_doubts: Bool = false,
+}
+  // allow(slow-guard): A site has only a handful of habitats.
+  claim every one in @visits { @habitats.has(one.habitat) }
+
+pub SurveyV1 is Json
+
+fn SurveyV1.with_first_type(self) -> Survey {
+  // One type has every visit and habitat, and is judged against the plan that the site had.
+  claim result.types == [first_type(@plan)] and result.plan_for(result.types[0]) == @plan
+  claim result.types[0].left_out.is_empty() and result.habitats == @habitats
+  claim result.visits == @visits.map(one => Visit { ..one, type_id: result.types[0].id })
+  claim result.rulings == @rulings
+    and result.has_current_rulings == @has_current_rulings
+    and result.has_rulings_for_doubts == @has_rulings_for_doubts
+
+  Survey {
+    title: @plan.title,
+    hemisphere: @plan.hemisphere,
+    types: [first_type(@plan)],
+    habitats: @habitats,
+    visits: @visits.map(one => Visit { ..one, type_id: first_type_id }),
+    rulings: @rulings,
+    renamings: @renamings,
+    has_current_rulings: @has_current_rulings,
+    has_rulings_for_doubts: @has_rulings_for_doubts,
+  }
+}
+
+fn first_type(plan: Plan) -> SurveyType {
+  SurveyType { id: first_type_id, name: "General", target: plan.target, seasons: plan.seasons }
+}
 
 pub type Refusal = blank | name_taken | has_visits
 
@@ -50,14 +102,37 @@ pub spec fn has_no_repeats(visits: [Visit], habitats: [Text]) -> Bool {
   visits.all_distinct(one => one.id) and habitats.all_distinct(habitat => habitat)
 }
 
-pub fn Survey.new(take plan: Plan) -> Survey {
+pub fn Survey.new(plan: Plan) -> Survey {
   claim identical(result, Survey {
-    plan: old plan,
+    title: plan.title,
+    hemisphere: plan.hemisphere,
+    types: [first_type(plan)],
     has_current_rulings: true,
     has_rulings_for_doubts: true,
   })
 
-  Survey { plan, has_current_rulings: true, has_rulings_for_doubts: true }
+  SurveyV1 { plan, has_current_rulings: true, has_rulings_for_doubts: true }.with_first_type()
+}
+
+pub fn Survey.plan_for(self, judged: SurveyType) -> Plan {
+  claim result.title == @title and result.hemisphere == @hemisphere
+  claim result.target == judged.target and result.seasons == judged.seasons
+
+  Plan { title: @title, target: judged.target, hemisphere: @hemisphere, seasons: judged.seasons }
+}
+
+pub fn Survey.has_type(self, id: Str) -> Bool { @types.any(it => it.id == id) }
+
+// Adds, changes and removes types all at once, since the steps between might not be allowed.
+pub fn Survey.set_types(edit self, take types: List<SurveyType>) {
+  require have_own_ids(types)
+  require types.all(it => it.left_out.all(habitat => @habitats.has(habitat)))
+  claim succeeds == survey_types.are_fit_for(old types, @habitats, @visits)
+  claim if fails { identical(self, old self) } else { @types == old types }
+  claim identical(self, Survey { ..old self, types: @types })
+
+  survey_types.check(types, @types, @habitats, @visits)
+  @types = types
 }
 
 // Visits on the same day stay in the order in which they were logged.
@@ -99,6 +174,7 @@ pub fn Survey.rename_habitat(edit self, habitat: Str, written: Str) {
   claim if fails { identical(self, old self) }
   claim identical(self, Survey {
     ..old self,
+    types: @types,
     habitats: @habitats,
     visits: @visits,
     renamings: @renamings,
@@ -122,6 +198,14 @@ pub fn Survey.rename_habitat(edit self, habitat: Str, written: Str) {
     @habitats == (old @habitats).map(other => if other == habitat { spelling } else { other })
   }
 
+  // The types that had taken it out still have, and no others.
+  claim if succeeds {
+    @types == (old @types).map(it => SurveyType {
+      ..it,
+      left_out: it.left_out.map(other => if other == habitat { spelling } else { other }),
+    })
+  }
+
   renamed = names.tidy(written)
   if renamed.is_empty() { fail Refusal.blank }
   if @habitats.any(other => other != habitat and names.are_alike(other, renamed)) {
@@ -133,6 +217,11 @@ pub fn Survey.rename_habitat(edit self, habitat: Str, written: Str) {
   }
 
   @habitats = @habitats.map(other => if other == habitat { renamed } else { other })
+  @types = @types.map(it => SurveyType {
+    ..it,
+    left_out: it.left_out.map(other => if other == habitat { renamed } else { other }),
+  })
+
   @visits =
     @visits.map(one => if one.habitat == habitat { Visit { ..one, habitat: renamed } } else { one })
 }
@@ -150,12 +239,13 @@ pub fn Survey.habitat_now(self, habitat: Str, since: Size) -> Text {
 
 pub fn Survey.remove_habitat(edit self, habitat: Str) {
   claim fails == (old @visits).any(one => one.habitat == habitat)
-  claim identical(self, Survey { ..old self, habitats: @habitats })
+  claim identical(self, Survey { ..old self, types: @types, habitats: @habitats })
   claim @habitats
     == if fails { old @habitats } else { (old @habitats).filter(other => other != habitat) }
 
   if @visits.any(one => one.habitat == habitat) { fail Refusal.has_visits }
   @habitats.retain(other => other != habitat)
+  @types = @types.map(it => it.covering(habitat))
 }
 
 // A visit as it's kept. All but the spelling of its habitat and its records is as it was given.
@@ -177,10 +267,13 @@ pub spec fn are_saved(now: [Visit], was: [Visit], kept: Visit) -> Bool {
 
 // Adds the visit, or replaces the one that has its id.
 pub fn Survey.save_visit(edit self, take saved: Visit) {
+  require @has_type(saved.type_id)
   claim @visits.any(one => one.id == old saved.id and one.minutes == old saved.minutes)
   claim every other in old @visits { other.id == old saved.id or @visits.has(other) }
   claim are_saved(@visits, old @visits, (old self).as_kept(old saved))
-  claim identical(self, Survey { ..old self, habitats: @habitats, visits: @visits })
+  claim identical(self, Survey { ..old self, types: @types, habitats: @habitats, visits: @visits })
+  claim @types
+    == with_place_for(old @types, old saved.type_id, (old self).habitat_named(old saved.habitat))
   claim every habitat in old @habitats { @habitats.has(habitat) }
 
   saved.found = visit.distinct_names(saved.found)
@@ -190,12 +283,16 @@ pub fn Survey.save_visit(edit self, take saved: Visit) {
 // Puts back a visit that was saved before. Its records stay as she wrote them, even any that would
 // be left out today.
 pub fn Survey.restore_visit(edit self, take saved: Visit) {
+  require @has_type(saved.type_id)
   spec kept = Visit { ..old saved, habitat: (old self).habitat_named(old saved.habitat) }
   claim are_saved(@visits, old @visits, kept)
-  claim identical(self, Survey { ..old self, habitats: @habitats, visits: @visits })
+  claim identical(self, Survey { ..old self, types: @types, habitats: @habitats, visits: @visits })
+  claim @types
+    == with_place_for(old @types, old saved.type_id, (old self).habitat_named(old saved.habitat))
   claim every habitat in old @habitats { @habitats.has(habitat) }
 
   saved.habitat = @add_habitat(saved.habitat)
+  @types = with_place_for(@types, saved.type_id, saved.habitat)
   match @visits.find_where(one => one.id == saved.id) {
     some(position) => @visits[position] = saved
     none => @visits.push(saved)

@@ -23,9 +23,13 @@ pub type Celsius = Int where -90 <= it <= 60
 
 pub data Conditions { sky: Sky, wind: Wind, celsius: Celsius? = none }
 
+// This is the id of the survey type that a site starts with.
+pub const first_type_id = "general"
+
 // `found` has the names as she wrote them, with any remarks, and may be empty.
 pub data Visit {
   key id: Text,
+  type_id: Text = first_type_id,
   date: time.Date,
   habitat: Text,
   minutes: Minutes,

@@ -8,7 +8,7 @@ import ../sites
 import ../today
 
 fn download() {
-  name = "{sites.open.plan.title} {today.date}.json"
+  name = "{sites.open.title} {today.date}.json"
   Files.download(Files.from_bytes(name, "application/json", backup.write(sites.open)))
 }
 
@@ -19,7 +19,7 @@ action open_backups(files: List<File>) {
   for file in files {
     text = await Files.read_text(file) else ""
     if backup.restore(text) is some(site) {
-      toasts.show("{site.plan.title} is restored.", kind: :success)
+      toasts.show("{site.title} is restored.", kind: :success)
       sites.add(site)
     } else {
       toasts.show("{Files.name(file)} isn't a backup that can be read.", kind: :error)

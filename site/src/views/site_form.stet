@@ -12,7 +12,8 @@ pub view SiteForm(title: Str, site: Survey, on.save: Survey, on.close) {
   var problem: Problem? = none
 
   fn save() {
-    changed = @entry.caught_up(@opened, site.plan).applied_to(site) catch refusal {
+    changed = @entry.caught_up(@opened, site.plan_for(site.types[0]))
+        .applied_to(site) catch refusal {
       @problem = refusal
       return
     }

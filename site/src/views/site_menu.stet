@@ -15,7 +15,7 @@ pub view SiteMenu(on.start) {
   <menus.Menu aria-label="Sites" class="site">
     view label() {
       <Icon name={icons.map_pin}/>
-      <span class="title">{sites.open.plan.title}</span>
+      <span class="title">{sites.open.title}</span>
       <Icon name={icons.chevron_down}/>
     }
     for choice in sites.choices {
@@ -70,7 +70,7 @@ action ask_to_delete() {
     ("Delete", "This erases {wording.visits(sites.open.visits.size)}, and can't be undone.")
   }
 
-  question = "{verb} {sites.open.plan.title}?"
+  question = "{verb} {sites.open.title}?"
   if await dialog.confirm(question, detail: detail, accept: verb, is_destructive: true) {
     sites.delete(id)
   }

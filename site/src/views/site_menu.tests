@@ -147,8 +147,8 @@ test "the form opens with the site's own plan, and saves a change to what's othe
   expect ["Spring", "Summer", "Autumn", "Winter"].filter(it => tab.is_checked(it)) == ["Summer"]
   tab.type("Target", "90")
   tab.click("Save site")
-  expect json.decode<Survey>(tab.stored_file("sites/test")?.text() else "").plan
-    == Plan { ..plan, target: 90 }
+  expect json.decode<Survey>(tab.stored_file("sites/test")?.text() else "")
+    == Survey(Plan { ..plan, target: 90 })
 }
 
 test "the form follows what she types, but a habitat that has visits stays in use" {
