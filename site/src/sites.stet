@@ -3,7 +3,7 @@ import json
 import page
 import storage
 import text_search
-import ./rules/analysis { Analysis }
+import ./rules/results { Results }
 import ./rules/survey { Survey }
 
 const first_example_id = "example"
@@ -24,7 +24,7 @@ pub live unreadable_count = @saved.unreadable.size
 pub live open_id = if @saved.all.has(@chosen_id) { @chosen_id } else { @example_id }
 pub live is_example = @open_id == @example_id
 pub live open = (@saved.all.get(@open_id) else @example).up_to_date()
-pub live results = Analysis.of(@open)
+pub live results = Results.of(@open)
 
 pub data Choice { key id: Text, title: Text }
 

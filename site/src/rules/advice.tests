@@ -1,8 +1,8 @@
-import ./helpers { survey_of, visit_to, year_in }
+import ./helpers { analysis_of, survey_of, visit_to, year_in }
 import ./visit { Visit }
 
 fn advice_for(visits: [Visit], current: Season) -> List<(Text, Season)> {
-  suggestions(Analysis.of(survey_of(visits)), current).map(it => (it.coverage.title(), it.season))
+  suggestions(analysis_of(survey_of(visits)), current).map(it => (it.coverage.title(), it.season))
 }
 
 fn finished_wood() -> List<Visit> { year_in("Wood", ["Wren"; 5]) }
@@ -23,7 +23,7 @@ test "the weakest season goes by time spent, and an empty visit counts" {
     visit_to("Pond", "2026-07-01", "Coot", minutes: 30),
     visit_to("Pond", "2026-10-01", "Coot", minutes: 30),
   ]
-  expect weakest_season(Analysis.of(survey_of(visits)).site.progress, Plan { title: "" }, :winter)
+  expect weakest_season(analysis_of(survey_of(visits)).site.progress, Plan { title: "" }, :winter)
     == :spring
 }
 
@@ -42,11 +42,11 @@ test "for today, a habitat that lacks this season beats a weaker one that has ha
     [visit_to("Pond", "2026-01-05", "Coot"), visit_to("Wood", "2026-08-01", "Wren")]
       + finished_wood()[1..]
   )
-  expect best_now(Analysis.of(site), :winter)?.title() == "Wood"
-  expect best_now(Analysis.of(site), :spring)?.title() == "Pond"
+  expect best_now(analysis_of(site), :winter)?.title() == "Wood"
+  expect best_now(analysis_of(site), :spring)?.title() == "Pond"
   site.remove_visit("Pond 2026-01-05")
   site.remove_habitat("Pond")
-  expect best_now(Analysis.of(site), :spring) is none
+  expect best_now(analysis_of(site), :spring) is none
   site = survey_of(site.visits, plan: Plan { title: "", seasons: [:autumn] })
-  expect best_now(Analysis.of(site), :winter) is none
+  expect best_now(analysis_of(site), :winter) is none
 }

@@ -1,150 +1,138 @@
-// Everything that's worked out from a survey, for the whole site and for each habitat.
+// Everything that's worked out for one survey type, for its whole site and for each of its
+// habitats.
 import ./estimate { Estimate }
-import ./fidelity { are_samples_of, is_true_to }
+import ./fidelity { are_samples_of, is_true_to, visits_to }
 import ./progress { Progress }
 import ./samples { Catalog, Sample }
 import ./seasons { Season }
 import ./survey { Plan, Survey }
+import ./survey_types { SurveyType }
 import ./verdict { Verdict }
+import ./visit { Scope }
 
 // `habitat` is none for the whole site.
 pub data Coverage { habitat: Text?, progress: Progress, verdict: Verdict }
 
-pub data Analysis { plan: Plan, catalog: Catalog, site: Coverage, habitats: List<Coverage> }
+// The catalog is the whole site's, since every type shares its spellings and its groups.
+pub data Analysis {
+  key type_id: Text,
+  name: Text,
+  plan: Plan,
+  catalog: Catalog,
+  site: Coverage,
+  habitats: List<Coverage>,
+}
 
 pub fn Coverage.title(self) -> Text { @habitat else "Whole site" }
 
-spec fn Coverage.is_estimate_sound(self) -> Bool {
-  if @progress.estimate is some(found) {
-    @progress.seen() <= found.total
-      and if found.range is some(likely) {
-        @progress.seen() <= likely.low < likely.high
-      } else {
-        true
-      }
+// Whether the effort, the species, the curve and the estimate all come from what was written on
+// these visits.
+pub spec fn is_drawn_from(made: Progress, scope: Scope, site: Survey) -> Bool {
+  opaque
+  is_true_to(made, visits_to(scope, site), site)
+    and made.estimate == Estimate.from(made.tally.counts())
+}
+
+pub spec fn are_figures_for(made: Progress, scope: Scope, site: Survey) -> Bool {
+  // Every visit that was logged there is in the effort, whatever it found, and no other is.
+  has_effort = made.tally.visits == site.visits.count(one => scope.has(one))
+    and made.tally.minutes == site.visits.filter(one => scope.has(one)).sum(one => one.minutes)
+
+  is_drawn_from(made, scope, site) and has_effort and is_estimate_sound(made)
+}
+
+// No estimate or range is below the number of species seen.
+spec fn is_estimate_sound(made: Progress) -> Bool {
+  if made.estimate is some(found) {
+    made.seen() <= found.total
+      and if found.range is some(likely) { made.seen() <= likely.low < likely.high } else { true }
   } else {
     true
   }
 }
 
-// Whether these are the figures for this habitat's visits, or for all of them if it's none.
-pub spec fn Coverage.is_of(self, habitat: Text?, site: Survey) -> Bool {
-  opaque
+// A habitat's verdict comes from its own visits of this type, and from this type's plan.
+spec fn Coverage.is_of(self, habitat: Text, judged: SurveyType, site: Survey) -> Bool {
   @habitat == habitat
-    and is_true_to(@progress, fidelity.visits_to(habitat, site), site)
-    and @progress.estimate == Estimate.from(@progress.tally.counts())
+    and are_figures_for(@progress, Scope { type_id: judged.id, habitat }, site)
+    and @verdict == verdict.judge(@progress, site.plan_for(judged))
 }
 
-pub fn Analysis.of(site: Survey) -> Analysis {
-  // The effort, the species, the curve and the estimate all come from what was written in the log.
-  claim result.plan == site.plan_for(site.types[0]) and result.catalog.is_of(site)
-  claim result.site.is_of(none, site) and result.habitats.size == site.habitats.size
-  claim every i, habitat in site.habitats { result.habitats[i].is_of(habitat, site) }
+// Whether there's a coverage for each habitat that the type covers, and no other.
+spec fn Analysis.has_habitats_of(self, judged: SurveyType, site: Survey) -> Bool {
+  covered = site.habitats.filter(habitat => not judged.left_out.has(habitat))
+  @habitats.size == covered.size
+    and every i, coverage in @habitats { coverage.is_of(covered[i], judged, site) }
+}
 
-  // Every visit that was logged is in the site's effort and in its habitat's, whatever it found.
-  claim result.site.progress.tally.visits == site.visits.size
-  claim result.site.progress.tally.minutes == site.visits.sum(one => one.minutes)
-  claim every i, habitat in site.habitats {
-    result.habitats[i].progress.tally.visits == site.visits.count(one => one.habitat == habitat)
-      and result.habitats[i].progress.tally.minutes
-        == site.visits.filter(one => one.habitat == habitat).sum(one => one.minutes)
-  }
+// The whole site is judged as a habitat is, except that a well-known habitat can't hide a neglected
+// one.
+spec fn Analysis.has_site_of(self, judged: SurveyType, site: Survey) -> Bool {
+  pooled = verdict.judge(@site.progress, site.plan_for(judged))
+  is_held_up = pooled.is_settled and @habitats.any(coverage => not coverage.verdict.is_settled)
+  @site.habitat is none
+    and are_figures_for(@site.progress, Scope { type_id: judged.id }, site)
+    and @site.verdict == if is_held_up { :habitats_open } else { pooled }
+}
 
-  // No estimate or range is below the number of species seen, for the site or for any habitat.
-  claim result.site.is_estimate_sound()
-  claim every coverage in result.habitats { coverage.is_estimate_sound() }
+pub spec fn Analysis.is_of(self, judged: SurveyType, site: Survey) -> Bool {
+  @type_id == judged.id
+    and @name == judged.name
+    and @plan == site.plan_for(judged)
+    and @catalog.is_of(site)
+    and @has_habitats_of(judged, site)
+    and @has_site_of(judged, site)
+}
 
-  // Each verdict comes from its own visits, and from the site's plan.
-  claim every coverage in result.habitats {
-    coverage.verdict == verdict.judge(coverage.progress, site.plan_for(site.types[0]))
-  }
-
-  claim if result.site.verdict != :habitats_open {
-    result.site.verdict == verdict.judge(result.site.progress, site.plan_for(site.types[0]))
-  }
-
-  claim (result.site.verdict == :habitats_open)
-    == (verdict.judge(result.site.progress, site.plan_for(site.types[0])).is_settled
-      and result.habitats.any(coverage => not coverage.verdict.is_settled))
-
-  // A well-known habitat can't hide a neglected one.
+pub fn Analysis.of(
+  judged: SurveyType,
+  all_samples: [Sample],
+  site: Survey,
+  catalog: Catalog,
+) -> Analysis {
+  proved require catalog.is_of(site)
+  proved require are_samples_of(all_samples, site.visits_by_date(), site, catalog.taxa)
+  claim result.is_of(judged, site)
   claim if result.site.verdict.is_settled {
     every coverage in result.habitats { coverage.verdict.is_settled }
   }
 
-  catalog = Catalog.of(site)
-  all_samples = samples.samples_of(site, catalog)
-  prove are_samples_of(all_samples, site.visits_by_date(), site, catalog.taxa)
-
+  plan = site.plan_for(judged)
+  covered = site.habitats.filter(habitat => judged.covers(habitat))
   var habitats = List<Coverage>()
-  for done, habitat in site.habitats {
+  for done, habitat in covered {
     invariant habitats.size == done
-    invariant every i, coverage in habitats { coverage.is_for_habitat(site.habitats[i], site) }
-    invariant every i, earlier in site.habitats[..done] { habitats[i].is_of(earlier, site) }
+    invariant every i, coverage in habitats { coverage.is_of(covered[i], judged, site) }
 
-    habitats.push(cover_habitat(habitat, all_samples, site, catalog))
+    here = progress_within(Scope { type_id: judged.id, habitat }, all_samples, site, catalog)
+    habitats.push(Coverage { habitat, verdict: verdict.judge(here, plan), progress: here })
   }
 
-  Analysis {
-    plan: site.plan_for(site.types[0]),
-    site: cover_site(all_samples, habitats, site, catalog),
-    catalog,
-    habitats,
-  }
-}
-
-spec fn Coverage.is_for_habitat(self, habitat: Text, site: Survey) -> Bool {
-  @is_of(habitat, site)
-    and @is_estimate_sound()
-    and @verdict == verdict.judge(@progress, site.plan_for(site.types[0]))
-    and @progress.tally.visits == site.visits.count(one => one.habitat == habitat)
-    and @progress.tally.minutes
-      == site.visits.filter(one => one.habitat == habitat).sum(one => one.minutes)
-}
-
-fn cover_habitat(habitat: Str, all_samples: [Sample], site: Survey, catalog: Catalog) -> Coverage {
-  proved require are_samples_of(all_samples, site.visits_by_date(), site, catalog.taxa)
-  claim result.is_for_habitat(habitat, site)
-
-  own = all_samples.filter(sample => sample.visit.habitat == habitat)
-  proof fidelity.habitat_has_its_samples(all_samples, habitat, site, catalog.taxa)
-  proof fidelity.samples_give_true_progress(
-    own,
-    fidelity.visits_to(habitat, site),
-    site,
-    catalog.taxa,
-  )
-  made = Progress.of(own)
-  Coverage { habitat, verdict: verdict.judge(made, site.plan_for(site.types[0])), progress: made }
-}
-
-fn cover_site(
-  all_samples: [Sample],
-  habitats: [Coverage],
-  site: Survey,
-  catalog: Catalog,
-) -> Coverage {
-  proved require are_samples_of(all_samples, site.visits_by_date(), site, catalog.taxa)
-  spec pooled_verdict = verdict.judge(result.progress, site.plan_for(site.types[0]))
-  claim result.is_of(none, site) and result.is_estimate_sound()
-  claim result.progress.tally.visits == site.visits.size
-  claim result.progress.tally.minutes == site.visits.sum(one => one.minutes)
-  claim result.verdict
-    == if pooled_verdict.is_settled and habitats.any(coverage => not coverage.verdict.is_settled) {
-      :habitats_open
-    } else {
-      pooled_verdict
-    }
-
-  proof fidelity.samples_give_true_progress(all_samples, site.visits_by_date(), site, catalog.taxa)
-  made = Progress.of(all_samples)
-  pooled = verdict.judge(made, site.plan_for(site.types[0]))
+  made = progress_within(Scope { type_id: judged.id }, all_samples, site, catalog)
+  pooled = verdict.judge(made, plan)
   is_held_up = pooled.is_settled and habitats.any(coverage => not coverage.verdict.is_settled)
-  Coverage {
+  whole = Coverage {
     habitat: none,
     progress: made,
     verdict: if is_held_up { :habitats_open } else { pooled },
   }
+
+  Analysis { type_id: judged.id, name: judged.name, plan, catalog, site: whole, habitats }
+}
+
+pub fn progress_within(
+  scope: Scope,
+  all_samples: [Sample],
+  site: Survey,
+  catalog: Catalog,
+) -> Progress {
+  proved require are_samples_of(all_samples, site.visits_by_date(), site, catalog.taxa)
+  claim are_figures_for(result, scope, site)
+
+  own = all_samples.filter(sample => scope.has(sample.visit))
+  proof fidelity.scope_has_its_samples(all_samples, scope, site, catalog.taxa)
+  proof fidelity.samples_give_true_progress(own, visits_to(scope, site), site, catalog.taxa)
+  Progress.of(own)
 }
 
 // A habitat's coverage, or the whole site's if there's no such habitat.

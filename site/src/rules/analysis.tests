@@ -1,8 +1,8 @@
-import ./helpers { day, ruling, survey_of, visit_to, year_in }
+import ./helpers { analysis_of, day, ruling, survey_of, visit_to, year_in }
 import ./tally { Counts }
 import ./visit { Visit }
 
-fn site_of(visits: [Visit]) -> Coverage { Analysis.of(survey_of(visits)).site }
+fn site_of(visits: [Visit]) -> Coverage { analysis_of(survey_of(visits)).site }
 
 test "the curve follows the dates, and stays level over a visit that found nothing" {
   steps = site_of([
@@ -16,7 +16,7 @@ test "the curve follows the dates, and stays level over a visit that found nothi
 }
 
 test "a vague record counts in a habitat where no member was found, but not for the site" {
-  found = Analysis.of(survey_of([
+  found = analysis_of(survey_of([
     visit_to("Wood", "2026-04-01", "Gull sp."),
     visit_to("Pond", "2026-04-02", "Herring gull"),
   ]))
@@ -44,7 +44,7 @@ test "a lone sighting isn't enough, though the formula finds nothing missing" {
 test "a season that isn't in the plan isn't waited for" {
   visits = year_in("Wood", ["Wren"; 5])[1..] + [visit_to("Wood", "2026-08-01", "Wren")]
   site = survey_of(visits, plan: Plan { title: "", seasons: [:spring, :summer] })
-  expect Analysis.of(site).site.verdict == :enough
+  expect analysis_of(site).site.verdict == :enough
 }
 
 // A small fauna for the plain model below, with each name's groups written out by hand.
@@ -86,7 +86,7 @@ test "the counts and the curve match a plain model" (drawn: List<List<Beast>>) {
   site.rule(ruling("Pipistrelle sp.", "Mammal sp."))
   has_link = visits.any(found => found.has(:any_pipistrelle))
 
-  made = Analysis.of(site).site.progress
+  made = analysis_of(site).site.progress
   expect made.tally.counts() == plain_counts(visits, has_link)
   for i, step in made.steps {
     expect step.seen == plain_counts(visits[..i + 1], has_link).seen

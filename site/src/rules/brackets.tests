@@ -2,7 +2,7 @@
 // as a plain model does.
 import ./analysis { Analysis }
 import ./backup
-import ./helpers { name, ruling, survey_of, visit_to }
+import ./helpers { analysis_of, name, preview_of, ruling, survey_of, visit_to }
 import ./preview { Preview }
 import ./survey { Survey }
 import ./visit { Visit }
@@ -101,7 +101,7 @@ fn Model.pond(self) -> List<Text> { @species_among(@visits[0] + @visits[1]) }
 
 // The species of the pond, of the wood and of the whole site.
 fn species_of(site: Survey) -> List<List<Text>> {
-  results = Analysis.of(site)
+  results = analysis_of(site)
   (results.habitats + [results.site]).map(
     it => it.progress.tally.species().map(taxon => taxon.name.key).sorted()
   )
@@ -128,7 +128,7 @@ test "the order of the names and of the visits changes no species" (model: Model
 test "the form says what a plain model does of a visit that's edited" (model: Model, finds: Finds) {
   set_time_limit(120s)
   (site, edited) = (model.site(), logged(1, finds))
-  promised = Preview.of(Analysis.of(site), site, edited.id, "Pond", edited.found)
+  promised = preview_of(site, edited.id, "Pond", edited.found)
   var without = model, saved = model
   without.visits[1] = []
   saved.visits[1] = finds

@@ -1,8 +1,9 @@
 // The site's list of names, with how each one counts.
 import time
-import ./analysis { Analysis }
+import ./analysis { Coverage }
 import ./groups { Taxon }
 import ./names { Name }
+import ./results { Results }
 
 // `covered_by` is a listed member of a vague name's group, which stops it from counting.
 pub data Entry {
@@ -15,8 +16,8 @@ pub data Entry {
 }
 
 // The entries are in alphabetical order.
-pub fn entries(results: Analysis) -> List<Entry> {
-  made = results.site.progress
+pub fn entries(results: Results) -> List<Entry> {
+  made = results.pooled
   listed = made.tally.recorded.keys().sorted_by(taxon => taxon.name.key[..])
   listed.map(taxon => {
     first =
@@ -25,13 +26,17 @@ pub fn entries(results: Analysis) -> List<Entry> {
       name: taxon.name,
       label: results.catalog.label(taxon),
       visits: made.tally.visits_with(taxon),
-      habitats: results.habitats.filter_map(coverage => {
-        if coverage.progress.tally.recorded.has(taxon) { coverage.habitat } else { none }
-      }),
+      habitats: results.habitats.filter(habitat => results.types.any(it => {
+        it.habitats.any(coverage => coverage.habitat == habitat and has_recorded(coverage, taxon))
+      })),
       first_seen: first.sample.visit.date,
       covered_by: member_of(taxon, listed).map(member => results.catalog.label(member)),
     }
   })
+}
+
+fn has_recorded(coverage: Coverage, taxon: Taxon) -> Bool {
+  coverage.progress.tally.recorded.has(taxon)
 }
 
 fn member_of(taxon: Taxon, listed: [Taxon]) -> Taxon? {

@@ -1,7 +1,8 @@
 // However she writes a doubt, the survey must count as it does with the plainest way to write it.
 import json
 import ./analysis { Analysis }
-import ./helpers { survey_of, visit_to }
+import ./helpers { analysis_of, survey_of, visit_to }
+import ./results { Results }
 import ./names { Name, Reading, cut_remark }
 import ./report { Sheet }
 import ./survey { Survey }
@@ -16,10 +17,10 @@ fn site_of(visits: [List<Text>]) -> Survey {
 }
 
 fn report_of(site: Survey) -> (Sheet, Sheet, List<Text>) {
-  results = Analysis.of(site)
+  results = analysis_of(site)
   (
     report.effort_and_findings(results),
-    report.species_recorded(results),
+    report.species_recorded(Results.of(site)),
     report.limitations(results),
   )
 }
@@ -117,7 +118,7 @@ const bystanders: List<Text> = ["Nathusius' pipistrelle", "Reed", "Common reed",
 const wider_groups: List<Text> = ["Bat sp.", "Carex sp.", "Warbler sp.", "Gull sp.", "Toad sp."]
 
 fn count_of(found: [Text]) -> Int {
-  Analysis.of(survey_of([visit_to("Wood", "2026-05-01", found.join(","))])).site.progress.seen()
+  analysis_of(survey_of([visit_to("Wood", "2026-05-01", found.join(","))])).site.progress.seen()
 }
 
 fn Choice.species(self) -> List<Text> { @offers.split_text(", ").map(species => Text(species)) }

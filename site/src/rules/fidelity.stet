@@ -8,12 +8,11 @@ import ./samples { Sample, are_taxa_of }
 import ./seasons { Season }
 import ./survey { Survey }
 import ./tally
-import ./visit { Visit }
+import ./visit { Scope, Visit }
 
-// A habitat's visits in order of date, or the whole site's if it's none.
-pub spec fn visits_to(habitat: Text?, site: Survey) -> [Visit] {
-  wanted = habitat else return site.visits_by_date()
-  site.visits_by_date().filter(one => one.habitat == wanted)
+// Some of a site's visits, in order of date.
+pub spec fn visits_to(scope: Scope, site: Survey) -> [Visit] {
+  site.visits_by_date().filter(one => scope.has(one))
 }
 
 // The species that some of a site's visits have found between them.
@@ -81,26 +80,26 @@ pub spec fn are_samples_of(
     }
 }
 
-pub proof fn habitat_has_its_samples(
+pub proof fn scope_has_its_samples(
   samples: [Sample],
-  habitat: Text,
+  scope: Scope,
   site: Survey,
   taxa: Map<Name, Taxon>,
 ) {
   require are_samples_of(samples, site.visits_by_date(), site, taxa)
 
-  spec own = samples.filter(sample => sample.visit.habitat == habitat)
-  claim are_samples_of(own, visits_to(habitat, site), site, taxa)
-  claim own.size == site.visits.count(one => one.habitat == habitat)
+  spec own = samples.filter(sample => scope.has(sample.visit))
+  claim are_samples_of(own, visits_to(scope, site), site, taxa)
+  claim own.size == site.visits.count(one => scope.has(one))
   claim own.sum(sample => sample.visit.minutes)
-    == site.visits.filter(one => one.habitat == habitat).sum(one => one.minutes)
+    == site.visits.filter(one => scope.has(one)).sum(one => one.minutes)
 
   prove site.visits_by_date() == samples.map(sample => sample.visit)
-  prove visits_to(habitat, site)
-    == samples.filter(sample => sample.visit.habitat == habitat).map(sample => sample.visit)
+  prove visits_to(scope, site)
+    == samples.filter(sample => scope.has(sample.visit)).map(sample => sample.visit)
   permutation_sum(
-    visits_to(habitat, site),
-    site.visits.filter(one => one.habitat == habitat),
+    visits_to(scope, site),
+    site.visits.filter(one => scope.has(one)),
     one => one.minutes,
   )
 }

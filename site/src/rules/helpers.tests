@@ -1,7 +1,11 @@
 // Short ways to write the values that the tests of the rules need.
 import time
+import ./analysis { Analysis }
 import ./groups { Ruling }
 import ./names { Name, Reading }
+import ./preview { Preview }
+import ./results { Results }
+import ./samples { Catalog }
 import ./survey { Plan, Survey }
 import ./survey_types { SurveyType }
 import ./tally { Minutes }
@@ -33,6 +37,13 @@ pub fn survey_of(visits: [Visit], plan: Plan = Plan { title: "Test site" }) -> S
   var made = Survey(plan)
   for one in visits { made.save_visit(one) }
   made
+}
+
+// These two are for a site's first type.
+pub fn analysis_of(site: Survey) -> Analysis { Results.of(site).types[0] }
+
+pub fn preview_of(site: Survey, id: Str, habitat: Str, found: [Text]) -> Preview {
+  Preview.of(Catalog.of(site), site, id, first_type_id, habitat, found)
 }
 
 pub fn birds() -> SurveyType { SurveyType { id: first_type_id, name: "Birds" } }

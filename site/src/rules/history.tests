@@ -2,7 +2,8 @@
 import ./analysis { Analysis, Coverage }
 import ./backup
 import ./checklist
-import ./helpers { name, ruling, survey_of, visit_to }
+import ./helpers { analysis_of, name, preview_of, ruling, survey_of, visit_to }
+import ./results { Results }
 import ./preview { Preview }
 import ./survey { Survey }
 import ./tally { Counts }
@@ -145,11 +146,11 @@ test "after any changes, each habitat's figures are those of a plain model" (his
   for change in history.steps() {
     change_site(edit site, change)
     model.change(change)
-    results = Analysis.of(site)
+    results = analysis_of(site)
     for shown in results.habitats + [results.site] { expect_same_figures(shown, model) }
 
     // The list of species works out for itself which names count.
-    counted = checklist.entries(results).count(entry => entry.covered_by is none)
+    counted = checklist.entries(Results.of(site)).count(entry => entry.covered_by is none)
     expect counted == model.counts(model.outings).seen
   }
 }
@@ -165,7 +166,7 @@ test "the form's gain is what the visit adds to its habitat's count" (
   }
 
   logged = next.logged()
-  promised = Preview.of(Analysis.of(site), site, logged.id, next.place.name, logged.found)
+  promised = preview_of(site, logged.id, next.place.name, logged.found)
   model.change(:delete(next.slot))
   without = model.counts(model.outings.filter(outing => outing.place == next.place)).seen
   model.change(:save(next))

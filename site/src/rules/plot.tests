@@ -1,9 +1,8 @@
-import ./analysis { Analysis }
-import ./helpers { survey_of, visit_to }
+import ./helpers { analysis_of, survey_of, visit_to }
 import ./visit { Visit }
 
 fn plot_of(visits: [Visit], axis: Axis) -> Plot {
-  Plot.of(Analysis.of(survey_of(visits)).site.progress, axis)
+  Plot.of(analysis_of(survey_of(visits)).site.progress, axis)
 }
 
 // Six species are seen and seven estimated, so the chart is nine high, and four visits wide.

@@ -1,5 +1,5 @@
-// Tells what each name on a visit would do to its habitat's count, before the visit is saved.
-import ./analysis { Analysis }
+// Tells what each name on a visit would do to its type's count in its habitat, before the visit is
+// saved.
 import ./counting { names_in, names_on, readings_in, readings_on, species_in }
 import ./fidelity
 import ./groups { Ruling, Taxon, is_classified }
@@ -8,7 +8,7 @@ import ./names { Name, Reading }
 import ./samples { Catalog }
 import ./survey { Survey }
 import ./tally
-import ./visit { Visit }
+import ./visit { Scope, Visit }
 
 // `covered` is a vague identification whose group has a member listed in the habitat.
 pub type Standing = known | new_to_habitat | new_to_site | covered(by: Text)
@@ -17,64 +17,69 @@ pub data Preview { standings: Map<Text, Standing>, gained: Int }
 
 // A visit that's being edited has an `id` that's already in use, and its old records are left out.
 pub fn Preview.of(
-  results: Analysis,
+  catalog: Catalog,
   site: Survey,
   id: Str,
+  type_id: Str,
   habitat: Str,
   found: [Text],
 ) -> Preview {
   // promises.stet shows that this is the difference that saving the visit makes.
-  claim if results.catalog.is_of(site) {
-    result.gained == gain_of(visit.distinct_names(found), site, id, site.habitat_named(habitat))
+  claim if catalog.is_of(site) {
+    result.gained == gain_of(visit.distinct_names(found), site, id, Scope {
+      type_id: Text(type_id),
+      habitat: site.habitat_named(habitat),
+    })
   }
 
+  scope = Scope { type_id: Text(type_id), habitat: site.habitat_named(habitat) }
   records = visit.distinct_names(found)
   new = Set.of(records.filter_map(record => Reading.of(record)))
-  elsewhere = recorded(site, results.catalog, id, none)
-  in_habitat = names_recorded(site, results.catalog, id, site.habitat_named(habitat))
-  proof if results.catalog.is_of(site) {
-    sets_give_gain(in_habitat, elsewhere, new, records, site, id, site.habitat_named(habitat))
+  elsewhere = recorded(site, catalog, id, Scope {})
+  in_habitat = names_recorded(site, catalog, id, scope)
+  proof if catalog.is_of(site) {
+    sets_give_gain(in_habitat, elsewhere, new, records, site, id, scope)
     others_are_on_the_site(site, id)
+  }
+
+  in_type = if site.types.size == 1 {
+    names_of(elsewhere)
+  } else {
+    names_recorded(site, catalog, id, Scope { type_id: Text(type_id) })
   }
 
   after = Saved.of(in_habitat, elsewhere, new, site.rulings)
   Preview {
-    standings: standings_of(
-      found,
-      labels_with(records, results.catalog),
-      in_habitat,
-      names_of(elsewhere),
-      after,
-    ),
-    gained: after.seen - seen_without(in_habitat, elsewhere, site, results.catalog),
+    standings: standings_of(found, labels_with(records, catalog), in_habitat, in_type, after),
+    gained: after.seen - seen_without(in_habitat, elsewhere, site, catalog),
   }
 }
 
-// What these records add to the species on a habitat's other visits.
-pub spec fn gain_of(records: [Text], site: Survey, id: Str, habitat: Text) -> Int {
+// What these records add to the species on the other visits in a scope.
+pub spec fn gain_of(records: [Text], site: Survey, id: Str, scope: Scope) -> Int {
   opaque
-  here = names_on(other_visits(site, id, habitat))
-  listed = readings_on(other_visits(site, id, none))
+  here = names_on(other_visits(site, id, scope))
+  listed = readings_on(other_visits(site, id, Scope {}))
   species_in(here + names_in(records), listed + readings_in(records), site.rulings).size
     - species_in(here, listed, site.rulings).size
 }
 
-// Every visit but one, in a habitat or else on the whole site.
-pub spec fn other_visits(site: Survey, left_out: Str, habitat: Text?) -> [Visit] {
-  site.visits.filter(one => one.id != left_out and (habitat is none or habitat == one.habitat))
+// Every visit in the scope but one.
+pub spec fn other_visits(site: Survey, left_out: Str, scope: Scope) -> [Visit] {
+  site.visits.filter(one => one.id != left_out and scope.has(one))
 }
 
-fn recorded(site: Survey, catalog: Catalog, left_out: Str, habitat: Text?) -> Set<Reading> {
+fn recorded(site: Survey, catalog: Catalog, left_out: Str, scope: Scope) -> Set<Reading> {
   claim if catalog.is_of(site) {
     every reading: Reading {
-      result.has(reading) == readings_on(other_visits(site, left_out, habitat)).has(reading)
+      result.has(reading) == readings_on(other_visits(site, left_out, scope)).has(reading)
     }
   }
 
   claim every reading: Reading {
     result.has(reading) == site.visits.any(
       one => one.id != left_out
-        and (habitat is none or habitat == one.habitat)
+        and scope.has(one)
         and one.found.any(record => catalog.readings.get(record) == reading)
     )
   }
@@ -84,12 +89,12 @@ fn recorded(site: Survey, catalog: Catalog, left_out: Str, habitat: Text?) -> Se
     invariant every reading: Reading {
       listed.has(reading) == site.visits[..done].any(
         one => one.id != left_out
-          and (habitat is none or habitat == one.habitat)
+          and scope.has(one)
           and one.found.any(record => catalog.readings.get(record) == reading)
       )
     }
 
-    if logged.id == left_out or (habitat is not none and habitat != logged.habitat) { continue }
+    if logged.id == left_out or not scope.has(logged) { continue }
     add_readings(edit listed, logged.found, catalog)
   }
 
@@ -108,10 +113,10 @@ fn add_readings(edit listed: Set<Reading>, records: [Text], catalog: Catalog) {
   }
 }
 
-fn names_recorded(site: Survey, catalog: Catalog, left_out: Str, habitat: Text) -> Set<Name> {
+fn names_recorded(site: Survey, catalog: Catalog, left_out: Str, scope: Scope) -> Set<Name> {
   claim if catalog.is_of(site) {
     every name: Name {
-      result.has(name) == names_on(other_visits(site, left_out, habitat)).has(name)
+      result.has(name) == names_on(other_visits(site, left_out, scope)).has(name)
     }
   }
 
@@ -122,12 +127,12 @@ fn names_recorded(site: Survey, catalog: Catalog, left_out: Str, habitat: Text) 
     )
   }
 
-  readings = recorded(site, catalog, left_out, habitat)
+  readings = recorded(site, catalog, left_out, scope)
   proof keys_are_members(readings)
   proof if catalog.is_of(site) {
     prove every name: Name {
       is_listed(name, readings.keys())
-        == is_listed(name, readings_on(other_visits(site, left_out, habitat)))
+        == is_listed(name, readings_on(other_visits(site, left_out, scope)))
     }
   }
 
@@ -251,14 +256,14 @@ fn standings_of(
   found: [Text],
   labels: Map<Name, Text>,
   in_habitat: Set<Name>,
-  elsewhere: Set<Name>,
+  in_type: Set<Name>,
   after: Saved,
 ) -> Map<Text, Standing> {
   // A vague name isn't new to the site if a member of its group is in some other habitat.
-  filled = elsewhere.keys()
+  filled = in_type.keys()
     .flat_map(name => after.taxa[name].groups)
     .map(key => Name { key, is_vague: true })
-  on_site = Set.of(elsewhere.keys() + filled)
+  on_site = Set.of(in_type.keys() + filled)
 
   readings = found.filter_map(written => Name.read(written).map(name => (written, name)))
   Map.of(readings, ((written, name)) => {
@@ -299,26 +304,26 @@ proof fn sets_give_gain(
   records: [Text],
   site: Survey,
   id: Str,
-  habitat: Text,
+  scope: Scope,
 ) {
   require every name: Name {
-    in_habitat.has(name) == names_on(other_visits(site, id, habitat)).has(name)
+    in_habitat.has(name) == names_on(other_visits(site, id, scope)).has(name)
   }
 
   require every reading: Reading {
-    elsewhere.has(reading) == readings_on(other_visits(site, id, none)).has(reading)
+    elsewhere.has(reading) == readings_on(other_visits(site, id, Scope {})).has(reading)
   }
 
   require every reading: Reading { new.has(reading) == readings_in(records).has(reading) }
-  claim gain_of(records, site, id, habitat)
+  claim gain_of(records, site, id, scope)
     == species_in(
       in_habitat.keys() + names_of(new).keys(),
       elsewhere.keys() + new.keys(),
       site.rulings,
     ).size - species_in(in_habitat.keys(), elsewhere.keys(), site.rulings).size
 
-  here = names_on(other_visits(site, id, habitat))
-  listed = readings_on(other_visits(site, id, none))
+  here = names_on(other_visits(site, id, scope))
+  listed = readings_on(other_visits(site, id, Scope {}))
   keys_are_members(in_habitat)
   keys_are_members(elsewhere)
   keys_are_members(new)
@@ -334,7 +339,7 @@ proof fn sets_give_gain(
 }
 
 proof fn others_are_on_the_site(site: Survey, left_out: Str) {
-  claim every reading in readings_on(other_visits(site, left_out, none)) {
+  claim every reading in readings_on(other_visits(site, left_out, Scope {})) {
     readings_on(site.visits).has(reading)
   }
 }

@@ -1,86 +1,88 @@
 // The README's rules about species, from what's written in the log to the figures on the page.
-// Analysis.of claims that each of its coverages `is_of` the site, so these hold for all of them.
-import ./analysis { Analysis, Coverage }
+// Results.of claims that each of its figures `is_drawn_from` its own visits, so these hold for all
+// of them.
+import ./analysis { is_drawn_from }
 import ./counting { names_in, names_on, readings_in, readings_on }
 import ./fidelity { has_species_of, species_on, visits_to }
 import ./groups
 import ./membership { is_inside }
 import ./names { Name, Reading }
 import ./preview { Preview, other_visits }
+import ./progress { Progress }
+import ./samples { Catalog }
 import ./spelling
 import ./survey { Survey, are_saved }
-import ./visit { Visit }
+import ./visit { Scope, Visit }
 
-// Whether the name is written on a visit to this habitat, or to any if that's none.
-pub spec fn is_recorded(name: Name, habitat: Text?, site: Survey) -> Bool {
+// Whether the name is written on a visit in this scope. Another type's records are outside it.
+pub spec fn is_recorded(name: Name, scope: Scope, site: Survey) -> Bool {
   opaque
   site.visits.any(one => {
-    (habitat is none or habitat == one.habitat)
-      and one.found.any(written => Reading.of(written)?.name == name)
+    scope.has(one) and one.found.any(written => Reading.of(written)?.name == name)
   })
 }
 
-pub spec fn is_counted(name: Name, shown: Coverage) -> Bool {
-  shown.progress.tally.species().any(taxon => taxon.name == name)
+pub spec fn is_counted(name: Name, shown: Progress) -> Bool {
+  shown.tally.species().any(taxon => taxon.name == name)
 }
 
 // A properly identified species counts just where it's recorded, whatever else is there.
 pub proof fn no_species_is_lost_or_invented(
-  shown: Coverage,
-  habitat: Text?,
+  shown: Progress,
+  scope: Scope,
   site: Survey,
   name: Name,
 ) {
-  require shown.is_of(habitat, site)
-  claim if is_counted(name, shown) { is_recorded(name, habitat, site) }
-  claim if is_recorded(name, habitat, site) and not name.is_vague { is_counted(name, shown) }
+  require is_drawn_from(shown, scope, site)
+  claim if is_counted(name, shown) { is_recorded(name, scope, site) }
+  claim if is_recorded(name, scope, site) and not name.is_vague { is_counted(name, shown) }
 
-  shown_is_the_log(shown, habitat, site)
+  shown_is_the_log(shown, scope, site)
 }
 
 // Until a member of its group is recorded there too, a vague name counts.
-pub proof fn vague_alone_counts(shown: Coverage, habitat: Text?, site: Survey, name: Name) {
-  require shown.is_of(habitat, site), is_recorded(name, habitat, site)
+pub proof fn vague_alone_counts(shown: Progress, scope: Scope, site: Survey, name: Name) {
+  require is_drawn_from(shown, scope, site), is_recorded(name, scope, site)
   require every member: Name {
-    if is_recorded(member, habitat, site) {
+    if is_recorded(member, scope, site) {
       not is_inside(member, name, readings_on(site.visits), site.rulings)
     }
   }
 
   claim is_counted(name, shown)
 
-  shown_is_the_log(shown, habitat, site)
-  prove every member in names_on(visits_to(habitat, site)) {
+  shown_is_the_log(shown, scope, site)
+  prove every member in names_on(visits_to(scope, site)) {
     not is_inside(member, name, readings_on(site.visits), site.rulings)
   }
 }
 
 // Once a properly identified member is, it doesn't.
 pub proof fn vague_with_member_is_not_counted(
-  shown: Coverage,
-  habitat: Text?,
+  shown: Progress,
+  scope: Scope,
   site: Survey,
   name: Name,
   member: Name,
 ) {
-  require shown.is_of(habitat, site), is_recorded(member, habitat, site), not member.is_vague
+  require is_drawn_from(shown, scope, site), is_recorded(member, scope, site), not member.is_vague
   require is_inside(member, name, readings_on(site.visits), site.rulings)
   claim not is_counted(name, shown)
 
-  shown_is_the_log(shown, habitat, site)
+  shown_is_the_log(shown, scope, site)
 }
 
 // A species covers a group that any part of its name would be in, in any of the ways that it's
 // spelled on the site, unless she has said that it isn't a member.
 pub proof fn a_part_of_a_name_covers_its_group(
-  shown: Coverage,
-  habitat: Text?,
+  shown: Progress,
+  scope: Scope,
   site: Survey,
   group: Name,
   spelled: Reading,
   part: Text,
 ) {
-  require shown.is_of(habitat, site), is_recorded(spelled.name, habitat, site)
+  require is_drawn_from(shown, scope, site), is_recorded(spelled.name, scope, site)
   require readings_on(site.visits).has(spelled), not spelled.name.is_vague
   require part == spelled.name.key or spelled.parts.has(part)
   require group.is_vague, spelling.suggests(part, group.key)
@@ -89,19 +91,19 @@ pub proof fn a_part_of_a_name_covers_its_group(
     not is_counted(group, shown)
   }
 
-  shown_is_the_log(shown, habitat, site)
+  shown_is_the_log(shown, scope, site)
   if is_counted(group, shown)
       and groups.is_direct_member(spelled, group.key, site.rulings) returns _ {
     membership.direct_member_is_inside(spelled.name, group, readings_on(site.visits), site.rulings)
-    vague_with_member_is_not_counted(shown, habitat, site, group, spelled.name)
+    vague_with_member_is_not_counted(shown, scope, site, group, spelled.name)
   }
 }
 
 // A name like "Sedge (Carex sp.)" is covered by any species that's a member of "Carex sp.", whether
 // or not that's recorded, unless she has taken the species out of it.
 pub proof fn a_held_member_covers_its_holder(
-  shown: Coverage,
-  habitat: Text?,
+  shown: Progress,
+  scope: Scope,
   site: Survey,
   holder: Reading,
   held: Name,
@@ -109,7 +111,7 @@ pub proof fn a_held_member_covers_its_holder(
 ) {
   spec listed = readings_on(site.visits)
 
-  require shown.is_of(habitat, site), is_recorded(member, habitat, site), not member.is_vague
+  require is_drawn_from(shown, scope, site), is_recorded(member, scope, site), not member.is_vague
   require listed.has(holder), holder.name.is_vague, holder.held == held.key
   require membership.is_member(member, held.key, listed, site.rulings)
     or is_inside(member, held, listed, site.rulings)
@@ -123,39 +125,39 @@ pub proof fn a_held_member_covers_its_holder(
     membership.direct_member_is_inside(member, holder.name, listed, site.rulings)
   }
 
-  vague_with_member_is_not_counted(shown, habitat, site, holder.name, member)
+  vague_with_member_is_not_counted(shown, scope, site, holder.name, member)
 }
 
 // Two logs have the same count in a habitat if they have the same records there and on the whole
 // site, in any order and on any visits.
 pub proof fn order_changes_no_count(
-  shown: Coverage,
-  other_shown: Coverage,
-  habitat: Text?,
+  shown: Progress,
+  other_shown: Progress,
+  scope: Scope,
   site: Survey,
   other: Survey,
 ) {
-  require shown.is_of(habitat, site),
-    other_shown.is_of(habitat, other),
+  require is_drawn_from(shown, scope, site),
+    is_drawn_from(other_shown, scope, other),
     other.rulings == site.rulings
   require every name: Name {
-    is_recorded(name, habitat, site) == is_recorded(name, habitat, other)
+    is_recorded(name, scope, site) == is_recorded(name, scope, other)
   }
 
   require every reading: Reading {
     readings_on(site.visits).has(reading) == readings_on(other.visits).has(reading)
   }
 
-  claim other_shown.progress.seen() == shown.progress.seen()
+  claim other_shown.seen() == shown.seen()
 
-  shown_is_the_log(shown, habitat, site)
+  shown_is_the_log(shown, scope, site)
 
   // So is the other count that of its log, and a log's count only depends on which records it has.
-  shown_is_the_log(other_shown, habitat, other)
+  shown_is_the_log(other_shown, scope, other)
   counting.same_names_same_species(
-    names_on(visits_to(habitat, site)),
+    names_on(visits_to(scope, site)),
     readings_on(site.visits),
-    names_on(visits_to(habitat, other)),
+    names_on(visits_to(scope, other)),
     readings_on(other.visits),
     site.rulings,
   )
@@ -165,53 +167,53 @@ pub proof fn order_changes_no_count(
 // is vague and has a member there already. Then the count that's shown for the habitat doesn't
 // rise.
 pub proof fn vague_never_raises_the_count(
-  shown: Coverage,
-  now_shown: Coverage,
-  habitat: Text?,
+  shown: Progress,
+  now_shown: Progress,
+  scope: Scope,
   site: Survey,
   changed: Survey,
 ) {
-  require shown.is_of(habitat, site),
-    now_shown.is_of(habitat, changed),
+  require is_drawn_from(shown, scope, site),
+    is_drawn_from(now_shown, scope, changed),
     changed.rulings == site.rulings
   require every reading in readings_on(site.visits) { readings_on(changed.visits).has(reading) }
 
   require every name: Name {
-    if is_recorded(name, habitat, site) { is_recorded(name, habitat, changed) }
+    if is_recorded(name, scope, site) { is_recorded(name, scope, changed) }
   }
 
   require every name: Name {
-    if is_recorded(name, habitat, changed) and not is_recorded(name, habitat, site) {
+    if is_recorded(name, scope, changed) and not is_recorded(name, scope, site) {
       any member: Name {
-        is_recorded(member, habitat, site)
+        is_recorded(member, scope, site)
           and is_inside(member, name, readings_on(changed.visits), site.rulings)
       }
     }
   }
 
-  claim now_shown.progress.seen() <= shown.progress.seen()
+  claim now_shown.seen() <= shown.seen()
 
-  shown_is_the_log(shown, habitat, site)
+  shown_is_the_log(shown, scope, site)
 
   // The later count is that of its log too, so it's enough to compare the logs.
-  shown_is_the_log(now_shown, habitat, changed)
+  shown_is_the_log(now_shown, scope, changed)
   counting.covered_names_add_no_species(
-    names_on(visits_to(habitat, site)),
+    names_on(visits_to(scope, site)),
     readings_on(site.visits),
-    names_on(visits_to(habitat, changed)),
+    names_on(visits_to(scope, changed)),
     readings_on(changed.visits),
     site.rulings,
   )
 }
 
 // A place is never shown with no species, and so never as "Nothing found", if it has any record.
-pub proof fn any_record_is_a_find(shown: Coverage, habitat: Text?, site: Survey, name: Name) {
-  require shown.is_of(habitat, site), is_recorded(name, habitat, site)
-  claim shown.progress.seen() > 0
+pub proof fn any_record_is_a_find(shown: Progress, scope: Scope, site: Survey, name: Name) {
+  require is_drawn_from(shown, scope, site), is_recorded(name, scope, site)
+  claim shown.seen() > 0
 
-  shown_is_the_log(shown, habitat, site)
+  shown_is_the_log(shown, scope, site)
   counting.a_record_makes_a_species(
-    names_on(visits_to(habitat, site)),
+    names_on(visits_to(scope, site)),
     readings_on(site.visits),
     site.rulings,
   )
@@ -221,59 +223,64 @@ pub proof fn any_record_is_a_find(shown: Coverage, habitat: Text?, site: Survey,
 // `saved`, and the count `without` it. Those two sites are as save_visit and remove_visit claim to
 // leave them.
 pub proof fn form_foretells_the_count(
-  results: Analysis,
+  catalog: Catalog,
   site: Survey,
   given: Visit,
   saved: Survey,
   without: Survey,
-  shown: Coverage,
+  shown: Progress,
 ) {
-  spec habitat = site.habitat_named(given.habitat)
+  spec scope = Scope { type_id: given.type_id, habitat: site.habitat_named(given.habitat) }
 
-  require results.catalog.is_of(site), site.visits.all_distinct(one => one.id)
+  require catalog.is_of(site), site.visits.all_distinct(one => one.id)
   require are_saved(saved.visits, site.visits, site.as_kept(given)), saved.rulings == site.rulings
   require without.visits == site.visits.filter(one => one.id != given.id),
     without.rulings == site.rulings
-  require shown.is_of(habitat, saved)
+  require is_drawn_from(shown, scope, saved)
 
-  claim if Preview.of(results, site, given.id, given.habitat, given.found) returns said {
-    shown.progress.seen() == species_on(visits_to(habitat, without), without).size + said.gained
+  claim if Preview.of(
+    catalog, site, given.id, given.type_id, given.habitat, given.found,
+  ) returns said {
+    shown.seen() == species_on(visits_to(scope, without), without).size + said.gained
   }
 
-  gain_is_the_difference(site, site.as_kept(given), saved, without, shown)
+  gain_is_the_difference(site, site.as_kept(given), scope, saved, without, shown)
 }
 
 proof fn gain_is_the_difference(
   site: Survey,
   kept: Visit,
+  scope: Scope,
   saved: Survey,
   without: Survey,
-  shown: Coverage,
+  shown: Progress,
 ) {
-  require site.visits.all_distinct(one => one.id), shown.is_of(kept.habitat, saved)
+  require site.visits.all_distinct(one => one.id),
+    scope.has(kept),
+    is_drawn_from(shown, scope, saved)
   require are_saved(saved.visits, site.visits, kept), saved.rulings == site.rulings
   require without.visits == site.visits.filter(one => one.id != kept.id),
     without.rulings == site.rulings
-  claim shown.progress.seen()
-    == species_on(visits_to(kept.habitat, without), without).size
-      + preview.gain_of(kept.found, site, kept.id, kept.habitat)
+  claim shown.seen()
+    == species_on(visits_to(scope, without), without).size
+      + preview.gain_of(kept.found, site, kept.id, scope)
 
-  here = names_on(other_visits(site, kept.id, kept.habitat))
-  listed = readings_on(other_visits(site, kept.id, none))
+  here = names_on(other_visits(site, kept.id, scope))
+  listed = readings_on(other_visits(site, kept.id, Scope {}))
 
   // The count that's shown is that of the saved log.
-  shown_is_the_log(shown, kept.habitat, saved)
-  saving_adds_its_names(site, kept, saved, kept.habitat)
+  shown_is_the_log(shown, scope, saved)
+  saving_adds_its_names(site, kept, saved, scope)
   counting.same_names_same_species(
-    names_on(visits_to(kept.habitat, saved)),
+    names_on(visits_to(scope, saved)),
     readings_on(saved.visits),
     here + names_in(kept.found),
     listed + readings_in(kept.found),
     site.rulings,
   )
-  deleting_leaves_the_others(site, kept.id, without, kept.habitat)
+  deleting_leaves_the_others(site, kept.id, without, scope)
   counting.same_names_same_species(
-    names_on(visits_to(kept.habitat, without)),
+    names_on(visits_to(scope, without)),
     readings_on(without.visits),
     here,
     listed,
@@ -281,18 +288,17 @@ proof fn gain_is_the_difference(
   )
 }
 
-proof fn saving_adds_its_names(site: Survey, kept: Visit, saved: Survey, habitat: Text?) {
+proof fn saving_adds_its_names(site: Survey, kept: Visit, saved: Survey, scope: Scope) {
   require site.visits.all_distinct(one => one.id), are_saved(saved.visits, site.visits, kept)
-  require habitat is none or habitat == kept.habitat
+  require scope.has(kept)
   claim every name: Name {
-    is_recorded(name, habitat, saved)
-      == (names_on(other_visits(site, kept.id, habitat)).has(name)
-        or names_in(kept.found).has(name))
+    is_recorded(name, scope, saved)
+      == (names_on(other_visits(site, kept.id, scope)).has(name) or names_in(kept.found).has(name))
   }
 
   claim every reading: Reading {
     readings_on(saved.visits).has(reading)
-      == (readings_on(other_visits(site, kept.id, none)).has(reading)
+      == (readings_on(other_visits(site, kept.id, Scope {})).has(reading)
         or readings_in(kept.found).has(reading))
   }
 
@@ -300,50 +306,46 @@ proof fn saving_adds_its_names(site: Survey, kept: Visit, saved: Survey, habitat
   prove every one in saved.visits { one == kept or (site.visits.has(one) and one.id != kept.id) }
 }
 
-proof fn deleting_leaves_the_others(site: Survey, id: Text, without: Survey, habitat: Text?) {
+proof fn deleting_leaves_the_others(site: Survey, id: Text, without: Survey, scope: Scope) {
   require without.visits == site.visits.filter(one => one.id != id)
   claim every name: Name {
-    names_on(visits_to(habitat, without)).has(name)
-      == names_on(other_visits(site, id, habitat)).has(name)
+    names_on(visits_to(scope, without)).has(name)
+      == names_on(other_visits(site, id, scope)).has(name)
   }
 
-  claim without.visits == other_visits(site, id, none)
+  claim without.visits == other_visits(site, id, Scope {})
 
   prove every name: Name {
-    names_on(visits_to(habitat, without)).has(name) == is_recorded(name, habitat, without)
+    names_on(visits_to(scope, without)).has(name) == is_recorded(name, scope, without)
   } by {
-    names_are_recorded(name, habitat, without)
+    names_are_recorded(name, scope, without)
   }
 }
 
-proof fn shown_is_the_log(shown: Coverage, habitat: Text?, site: Survey) {
-  require shown.is_of(habitat, site)
+proof fn shown_is_the_log(shown: Progress, scope: Scope, site: Survey) {
+  require is_drawn_from(shown, scope, site)
 
-  spec visits = visits_to(habitat, site)
-  claim shown.progress.seen() == species_on(visits, site).size
+  spec visits = visits_to(scope, site)
+  claim shown.seen() == species_on(visits, site).size
   claim every name: Name {
     is_counted(name, shown) == species_on(visits, site).has(name)
   }
 
-  claim every name: Name {
-    names_on(visits).has(name) == is_recorded(name, habitat, site)
-  }
+  claim every name: Name { names_on(visits).has(name) == is_recorded(name, scope, site) }
 
   claim every name: Name {
-    names_on(site.visits).has(name) == is_recorded(name, none, site)
+    names_on(site.visits).has(name) == is_recorded(name, Scope {}, site)
   }
 
   prove every name: Name {
-    names_on(visits_to(habitat, site)).has(name) == is_recorded(name, habitat, site)
+    names_on(visits_to(scope, site)).has(name) == is_recorded(name, scope, site)
   } by {
-    names_are_recorded(name, habitat, site)
+    names_are_recorded(name, scope, site)
   }
 }
 
-proof fn names_are_recorded(name: Name, habitat: Text?, site: Survey) {
-  claim names_on(visits_to(habitat, site)).has(name) == is_recorded(name, habitat, site)
+proof fn names_are_recorded(name: Name, scope: Scope, site: Survey) {
+  claim names_on(visits_to(scope, site)).has(name) == is_recorded(name, scope, site)
 
-  prove every one in visits_to(habitat, site) {
-    site.visits.has(one) and (habitat is none or habitat == one.habitat)
-  }
+  prove every one in visits_to(scope, site) { site.visits.has(one) and scope.has(one) }
 }

@@ -1,7 +1,8 @@
 // Whatever remark she writes after a name, the survey must count as if she had left it out.
 import ./analysis { Analysis }
 import ./backup
-import ./helpers { name, survey_of, visit_to }
+import ./helpers { analysis_of, name, preview_of, survey_of, visit_to }
+import ./results { Results }
 import ./preview { Preview }
 import ./report
 import ./survey { Survey }
@@ -81,25 +82,24 @@ fn curves(results: Analysis) -> List<List<Int>> {
 }
 
 test "remarks change no curve, estimate, species list or report" (visits: Visits) {
-  plain = Analysis.of(site_of(visits, record => record.plain()))
-  remarked = Analysis.of(site_of(visits, record => record.remarked()))
-  expect curves(remarked) == curves(plain)
-  expect report.effort_and_findings(remarked) == report.effort_and_findings(plain)
+  plain = Results.of(site_of(visits, record => record.plain()))
+  remarked = Results.of(site_of(visits, record => record.remarked()))
+  expect curves(remarked.types[0]) == curves(plain.types[0])
+  expect report.effort_and_findings(remarked.types[0]) == report.effort_and_findings(plain.types[0])
   expect report.species_recorded(remarked) == report.species_recorded(plain)
-  expect report.limitations(remarked) == report.limitations(plain)
+  expect report.limitations(remarked.types[0]) == report.limitations(plain.types[0])
 }
 
 test "a remark changes nothing that the form says of a name" (visits: Visits, next: Record) {
   site = site_of(visits, record => record.remarked())
-  results = Analysis.of(site)
-  plain = Preview.of(results, site, "next", "Pond", [next.plain()])
-  remarked = Preview.of(results, site, "next", "Pond", [next.remarked()])
+  plain = preview_of(site, "next", "Pond", [next.plain()])
+  remarked = preview_of(site, "next", "Pond", [next.remarked()])
   expect remarked.gained == plain.gained and remarked.standings.values() == plain.standings.values()
   expect remarked.vague_that_count().size == plain.vague_that_count().size
 }
 
 test "the proper species that count are just those that were written" (visits: Visits) {
-  results = Analysis.of(site_of(visits, record => record.remarked()))
+  results = analysis_of(site_of(visits, record => record.remarked()))
   counted = results.site.progress.tally.species().filter(taxon => not taxon.name.is_vague)
   written = visits.flatten().filter(it => not it.find.is_vague).map(it => it.plain())
   expect counted.map(taxon => results.catalog.label(taxon)).sorted()
@@ -126,8 +126,7 @@ test "renaming counts as it would without remarks, and loses none" (
   var remarked = site_of(visits, record => record.remarked())
   plain.rename_species(name(from.written), to.written)
   remarked.rename_species(name(from.written), to.written)
-  expect report.species_recorded(Analysis.of(remarked))
-    == report.species_recorded(Analysis.of(plain))
+  expect report.species_recorded(Results.of(remarked)) == report.species_recorded(Results.of(plain))
   for i, records in visits {
     log = "{remarked.visits[i].found.join(", ")} {remarked.visits[i].notes}"
     for record in records {

@@ -4,6 +4,7 @@ import csv
 import ./analysis { Analysis, Coverage }
 import ./checklist
 import ./progress { Progress }
+import ./results { Results }
 import ./verdict { fewest_visits }
 import ./wording
 
@@ -66,7 +67,7 @@ fn period(made: Progress) -> Text {
   if first == last { "{first}" } else { "{first} to {last}" }
 }
 
-pub fn species_recorded(results: Analysis) -> Sheet {
+pub fn species_recorded(results: Results) -> Sheet {
   Sheet {
     title: "Species recorded",
     headings: [
@@ -82,7 +83,7 @@ pub fn species_recorded(results: Analysis) -> Sheet {
 }
 
 // The oldest visit comes first.
-pub fn visits_made(results: Analysis) -> Sheet {
+pub fn visits_made(results: Results) -> Sheet {
   Sheet {
     title: "Table of visits",
     headings: [
@@ -92,7 +93,7 @@ pub fn visits_made(results: Analysis) -> Sheet {
       Heading { label: "Weather" },
       Heading { label: "Notes" },
     ],
-    rows: results.site.progress.steps.map(step => {
+    rows: results.pooled.steps.map(step => {
       one = step.sample.visit
       ["{one.date}", one.habitat, "{one.minutes}", one.conditions.describe(), one.notes].list()
     }),

@@ -1,4 +1,4 @@
-import ./helpers { survey_of, year_in }
+import ./helpers { analysis_of, survey_of, year_in }
 import ./survey { Plan }
 import ./survey_types { Target }
 
@@ -17,7 +17,7 @@ test "a report gives a reason just if its site is unfinished" (habitats: Habitat
     for one in visits.first_items(if habitat.is_complete { 5 } else { 4 }) { site.save_visit(one) }
   }
 
-  results = Analysis.of(site)
+  results = analysis_of(site)
   notes = limitations(results)
   explained = (results.habitats + [results.site]).filter(coverage => notes.any(note => {
     note.starts_with("{coverage.title()}: ")

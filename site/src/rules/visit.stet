@@ -40,6 +40,17 @@ pub data Visit {
 
 pub Visit is Json
 
+// A part of the log. It takes in every survey type, or every habitat, unless it names one.
+pub data Scope { type_id: Text? = none, habitat: Text? = none }
+
+pub fn Scope.has(self, one: Visit) -> Bool {
+  claim result
+    == not ((@type_id is some(id) and id != one.type_id)
+      or (@habitat is some(place) and place != one.habitat))
+
+  (@type_id is none or @type_id == one.type_id) and (@habitat is none or @habitat == one.habitat)
+}
+
 // Species are easily missed in such weather. The visit counts as usual, and the report says so.
 pub fn Conditions.are_poor(self) -> Bool { @sky is :rain | :fog | :snow or @wind == :windy }
 

@@ -1,8 +1,8 @@
-import ./helpers { survey_of, visit_to, year_in }
+import ./helpers { analysis_of, survey_of, visit_to, year_in }
 import ./visit { Visit }
 
 fn said_of(logged: [Visit]) -> Text {
-  results = Analysis.of(survey_of(logged))
+  results = analysis_of(survey_of(logged))
   "{answer(results)} {reason(results.site, results.plan)}"
 }
 
@@ -32,7 +32,7 @@ test "a shortfall says how much more is needed, or that nobody can tell" {
   expect said_of(year_in("Wood", ["A", "", "", "", ""])).ends_with("can't be trusted yet.")
 }
 
-fn site_of(logged: [Visit]) -> Coverage { Analysis.of(survey_of(logged)).site }
+fn site_of(logged: [Visit]) -> Coverage { analysis_of(survey_of(logged)).site }
 
 test "the findings say whether any species are thought to have been missed" {
   expect findings(site_of(year_in("Wood", ["Wren"; 5])))
@@ -43,8 +43,8 @@ test "the findings say whether any species are thought to have been missed" {
 
 test "unfinished habitats are only counted if there are some" {
   finished = year_in("Wood", ["Wren"; 5]) + year_in("Pond", ["Coot"; 5])
-  expect unfinished(Analysis.of(survey_of(finished))) is none
-  expect unfinished(Analysis.of(survey_of(finished[1..]))) == "1 of the 2 habitats needs more work."
+  expect unfinished(analysis_of(survey_of(finished))) is none
+  expect unfinished(analysis_of(survey_of(finished[1..]))) == "1 of the 2 habitats needs more work."
 }
 
 test "the case for an outing gives the time already spent in its season" {

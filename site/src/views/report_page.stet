@@ -5,8 +5,8 @@ import locale
 import extra/data_table
 import extra/data_table/clipboard_text
 import widgets/toasts
-import ../rules/analysis { Analysis }
 import ../rules/report { Sheet }
+import ../rules/results { Results }
 import ../today
 import ./curve { Chart }
 
@@ -27,27 +27,27 @@ fn download(sheet: Sheet, site: Str) {
   )
 }
 
-pub view ReportPage(results: Analysis) {
-  live limitations = report.limitations(results)
+pub view ReportPage(results: Results) {
+  live limitations = report.limitations(results.types[0])
 
   <article class="panel report">
     <header>
       <div>
         <p class="eyebrow">"Survey effort report · {locale.date(today.date, :long)}"</p>
-        <h1>{results.plan.title}</h1>
+        <h1>{results.title}</h1>
       </div>
       <button class="tools" on.click={Window.print()}><Icon name={icons.printer}/>"Print"</button>
     </header>
-    <p class="summary">{report.summary(results)}</p>
+    <p class="summary">{report.summary(results.types[0])}</p>
     <SheetSection
-      sheet={report.effort_and_findings(results)}
-      site={results.plan.title}
+      sheet={report.effort_and_findings(results.types[0])}
+      site={results.title}
       class="effort"
     />
     <div class="halves">
       <section>
         <h2>"Species accumulation"</h2>
-        <Chart made={results.site.progress} axis={:visits}/>
+        <Chart made={results.types[0].site.progress} axis={:visits}/>
       </section>
       if not @limitations.is_empty() {
         <section>
@@ -64,20 +64,16 @@ pub view ReportPage(results: Analysis) {
         <button
           class="tools ghost small"
           aria-label="Copy the method"
-          on.click={copy_to_clipboard(report.method(results))}
+          on.click={copy_to_clipboard(report.method(results.types[0]))}
         >
           <Icon name={icons.copy_icon}/>
           "Copy"
         </button>
       </header>
-      <p class="method">{report.method(results)}</p>
+      <p class="method">{report.method(results.types[0])}</p>
     </section>
-    <SheetSection
-      sheet={report.species_recorded(results)}
-      site={results.plan.title}
-      class="appendix"
-    />
-    <SheetSection sheet={report.visits_made(results)} site={results.plan.title} class="diary"/>
+    <SheetSection sheet={report.species_recorded(results)} site={results.title} class="appendix"/>
+    <SheetSection sheet={report.visits_made(results)} site={results.title} class="diary"/>
   </article>
 }
 

@@ -47,7 +47,7 @@ pub view SpeciesList() {
   <section class="panel">
     <h1>"Species"</h1>
     <p class="summary">
-      "{@rows.size.with_noun("name counts", "names count")} as {sites.results.site.progress.seen()} species. "
+      "{@rows.size.with_noun("name counts", "names count")} as {sites.results.pooled.seen()} species. "
       <span class="muted">
         "Check those seen on one visit, since a misspelling looks like a rarity and raises the estimate."
       </span>

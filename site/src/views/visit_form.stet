@@ -16,7 +16,14 @@ import ./unsaved { Unsaved }
 pub view VisitForm(title: Str, initial: Draft, on.close) {
   var entry = initial
   var problem: Problem? = none
-  live effect = Preview.of(sites.results, sites.open, @entry.id, @entry.habitat, @entry.found)
+  live effect = Preview.of(
+    sites.results.catalog,
+    sites.open,
+    @entry.id,
+    sites.open.types[0].id,
+    @entry.habitat,
+    @entry.found,
+  )
 
   fn save() {
     finished = @entry.caught_up(initial, sites.open.visits).finish(today.date) catch refusal {
@@ -48,7 +55,7 @@ pub view VisitForm(title: Str, initial: Draft, on.close) {
         <Weather entry={edit @entry}/>
         <SpeciesField
           found={edit @entry.found}
-          known={known_names(sites.results, @entry.habitat)}
+          known={known_names(sites.results.types[0], @entry.habitat)}
           effect={@effect}
         />
       </div>

@@ -5,8 +5,8 @@ import locale
 import time
 import extra/data_table { DataTable }
 import widgets/toasts
-import ../rules/analysis { Analysis }
 import ../rules/draft { Draft }
+import ../rules/results { Results }
 import ../rules/visit { Visit }
 import ../rules/wording
 import ../sites
@@ -27,21 +27,24 @@ data LogRow {
 
 LogRow is fields.Fields
 
-fn rows_of(results: Analysis) -> List<LogRow> {
-  results.habitats.flat_map(coverage => coverage.progress.steps).map(step => {
-    logged = step.sample.visit
-    LogRow {
-      id: logged.id,
-      date: logged.date,
-      habitat: logged.habitat,
-      minutes: logged.minutes,
-      conditions: logged.conditions.describe(),
-      found: logged.found.join(", "),
-      is_empty: step.sample.found.is_empty(),
-      notes: logged.notes,
-      gained: step.gained,
-    }
-  })
+fn rows_of(results: Results) -> List<LogRow> {
+  results.types
+    .flat_map(it => it.habitats)
+    .flat_map(coverage => coverage.progress.steps)
+    .map(step => {
+      logged = step.sample.visit
+      LogRow {
+        id: logged.id,
+        date: logged.date,
+        habitat: logged.habitat,
+        minutes: logged.minutes,
+        conditions: logged.conditions.describe(),
+        found: logged.found.join(", "),
+        is_empty: step.sample.found.is_empty(),
+        notes: logged.notes,
+        gained: step.gained,
+      }
+    })
 }
 
 fn find_visit(id: Str) -> Visit? { sites.open.visits.first_where(one => one.id == id) }

@@ -1,0 +1,49 @@
+// The results of all of a site's survey types, side by side.
+import ./analysis { Analysis, are_figures_for }
+import ./fidelity { are_samples_of }
+import ./progress { Progress }
+import ./samples { Catalog }
+import ./survey { Survey }
+import ./visit { Scope }
+
+// `pooled` has the totals for these types together. Nothing shows its estimate or is judged by it.
+pub data Results {
+  title: Text,
+  habitats: List<Text>,
+  catalog: Catalog,
+  types: List<Analysis>,
+  pooled: Progress,
+}
+
+pub fn Results.of(site: Survey) -> Results {
+  claim result.habitats == site.habitats and result.catalog.is_of(site)
+  claim result.types.size == site.types.size
+  claim every i, judged in site.types { result.types[i].is_of(judged, site) }
+  claim are_figures_for(result.pooled, Scope {}, site)
+
+  catalog = Catalog.of(site)
+  all_samples = samples.samples_of(site, catalog)
+  prove are_samples_of(all_samples, site.visits_by_date(), site, catalog.taxa)
+
+  var types = List<Analysis>()
+  for done, judged in site.types {
+    invariant types.size == done and every i, made in types { made.is_of(site.types[i], site) }
+
+    types.push(Analysis.of(judged, all_samples, site, catalog))
+  }
+
+  // Most sites have one type, whose visits needn't be counted a second time.
+  pooled = if types is [only] {
+    only.site.progress
+  } else {
+    analysis.progress_within(Scope {}, all_samples, site, catalog)
+  }
+
+  Results { title: site.title, habitats: site.habitats, catalog, pooled, types }
+}
+
+pub fn Results.is_finished(self) -> Bool {
+  claim result == every it in @types { it.site.verdict is :enough | :nothing_found }
+
+  @types.all(it => it.site.verdict.is_settled)
+}
