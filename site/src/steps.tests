@@ -1,13 +1,34 @@
 // Steps that the page tests share.
 import json
 import test_tabs { BrowserTab, css, open_tab }
-import ./rules/helpers { survey_of }
-import ./rules/survey { Plan }
+import ./rules/helpers { birds_and_bats, survey_of }
+import ./rules/survey { Plan, Survey }
 import ./rules/visit { Visit }
 
 // Opens the page on a site called "Test site" that has these visits. The day is 1 March 2027.
 pub fn open_site(visits: [Visit], plan: Plan = Plan { title: "Test site" }) -> BrowserTab {
   open_saved(json.encode(survey_of(visits, plan: plan)))
+}
+
+pub fn open_birds_and_bats(visits: [Visit]) -> BrowserTab {
+  open_saved(json.encode(birds_and_bats(visits)))
+}
+
+pub fn stored_site(tab: BrowserTab) -> Survey {
+  json.try_decode<Survey>(tab.stored_file("sites/test")?.text() else "") else panic("it was stored")
+}
+
+// Takes steps that have a "|" between them. "Label=text" types in a field, and any other is a click.
+pub fn take_steps(tab: BrowserTab, steps: Str) {
+  for step in steps.split('|') {
+    (target, text) = step.cut('=')
+    if text is some(typed) { tab.type(target, typed) } else { tab.click(target) }
+  }
+}
+
+// Takes these steps in the site's form, and presses Save.
+pub fn set_up(tab: BrowserTab, steps: Str) {
+  take_steps(tab, "Sites|Habitats and target|{steps}|Save site")
 }
 
 // Opens the page on a site that's stored as this JSON.

@@ -1,48 +1,89 @@
-// A site's plan and habitats as they stand in the form.
+// A site's name, habitats and survey types as they stand in the form.
 import ./edits
 import ./names
 import ./seasons { Hemisphere, Season }
-import ./survey { Plan, Survey }
-import ./survey_types { SurveyType, Target }
+import ./survey { Survey }
+import ./survey_types { Fault, SurveyType, Target }
 import ./visit { Visit }
 
 // `was` is the habitat's saved name, or none if it's being added.
 pub data HabitatLine { key id: Int, was: Text?, name: Text }
 
-pub data Setup {
-  title: Text,
+// `left_out` has the ids of the habitats' lines that are unticked, and `was_left_out` has those that
+// were when the form was opened.
+pub data TypeLine {
+  key id: Text,
+  name: Text,
   target: Int,
-  hemisphere: Hemisphere,
   seasons: List<Season>,
-  habitats: List<HabitatLine>,
-  removed: List<Text> = [],
+  left_out: List<Int> = [],
+  was_left_out: List<Int> = [],
 }
 
-pub table Problem | message: Str {
-  no_title        | "Give the site a name."
-  bad_target      | "Choose a target from 50% to 99%."
-  no_seasons      | "Choose at least one season."
-  blank_habitat   | "A habitat can't be left without a name."
-  same_habitat    | "Two habitats can't have the same name."
-  habitat_in_use  | "A habitat that has visits can't be removed."
+// `renamings` is how many the site's habitats had had when the form was opened.
+pub data Setup {
+  title: Text,
+  hemisphere: Hemisphere,
+  habitats: List<HabitatLine>,
+  removed: List<Text> = [],
+  renamings: Size,
+  types: List<TypeLine>,
+}
+
+pub type Problem =
+  | no_title
+  | bad_target
+  | no_seasons(type_name: Text?)
+  | blank_habitat
+  | same_habitat
+  | habitat_in_use
+  | unfit_types(Fault)
+
+pub fn Problem.message(self) -> Text {
+  match self {
+    :no_title => "Give the site a name."
+    :bad_target => "Choose a target from 50% to 99%."
+    :no_seasons(none) => "Choose at least one season."
+    :no_seasons(some(name)) => "Choose at least one season for {name}."
+    :blank_habitat => "A habitat can't be left without a name."
+    :same_habitat => "Two habitats can't have the same name."
+    :habitat_in_use => "A habitat that has visits can't be removed."
+    :unfit_types(fault) => fault.message()
+  }
 }
 
 pub fn Setup.of(site: Survey) -> Setup {
-  // The form opens with the site's own plan.
-  claim result.title == site.title and result.target == site.types[0].target
-  claim result.hemisphere == site.hemisphere and result.seasons == site.types[0].seasons
+  // The form opens with the site's own name and hemisphere, and each type's own plan.
+  claim result.title == site.title and result.hemisphere == site.hemisphere
+  claim result.types.size == site.types.size and every i, line in result.types {
+    line.has_plan_of(site.types[i]) and line.name == site.types[i].name
+  }
+
+  habitats = List.filled_by(site.habitats.size, i => HabitatLine {
+    id: i,
+    was: site.habitats[i],
+    name: site.habitats[i],
+  })
 
   Setup {
     title: site.title,
-    target: site.types[0].target,
     hemisphere: site.hemisphere,
-    seasons: site.types[0].seasons,
-    habitats: List.filled_by(site.habitats.size, i => HabitatLine {
-      id: i,
-      was: site.habitats[i],
-      name: site.habitats[i],
+    renamings: site.renamings.size,
+    types: site.types.map(saved => {
+      left_out = habitats.filter(line => not saved.covers(line.name)).map(line => line.id)
+      TypeLine { ..TypeLine.of(saved), left_out, was_left_out: left_out }
     }),
+    habitats,
   }
+}
+
+spec fn TypeLine.has_plan_of(self, saved: SurveyType) -> Bool {
+  @id == saved.id and @target == saved.target and @seasons == saved.seasons
+}
+
+// Such a line says nothing about habitats, so saving it leaves those as they are.
+fn TypeLine.of(saved: SurveyType) -> TypeLine {
+  TypeLine { id: saved.id, name: saved.name, target: saved.target, seasons: saved.seasons }
 }
 
 // Returns the id of the new, blank line.
@@ -55,42 +96,77 @@ pub fn Setup.add_line(edit self) -> Int {
 pub fn Setup.remove_line(edit self, line: HabitatLine) {
   @habitats.retain(other => other.id != line.id)
   if line.was is some(saved) { @removed.push(saved) }
+
+  // A later line may get the same id.
+  for edit other in @types {
+    other.left_out.retain(id => id != line.id)
+    other.was_left_out.retain(id => id != line.id)
+  }
 }
 
-pub fn Setup.choose_season(edit self, season: Season, is_chosen: Bool) {
+pub fn Setup.add_type(edit self, id: Str) { @types.push(TypeLine.of(SurveyType { id, name: "" })) }
+
+// This is refused at once, since she couldn't put the line back if saving refused it.
+pub fn Setup.remove_type(edit self, line: TypeLine, site: Survey) {
+  if @types.size == 1 { fail Fault.none_left }
+  if site.visits.any(one => one.type_id == line.id) { fail Fault.has_visits(line.title()) }
+  @types.retain(other => other.id != line.id)
+}
+
+pub fn TypeLine.title(self) -> Text {
+  if @name.is_blank() { "This survey type" } else { names.tidy(@name) }
+}
+
+pub fn TypeLine.choose_season(edit self, season: Season, is_chosen: Bool) {
   @seasons =
     Season.all.filter(other => if other == season { is_chosen } else { @seasons.has(other) })
 }
 
-// Takes in whatever another tab has saved of the plan since the form was opened.
-pub fn Setup.caught_up(self, opened: Setup, saved: Plan) -> Setup {
+pub fn TypeLine.choose_habitat(edit self, line_id: Int, is_chosen: Bool) {
+  @left_out.retain(id => id != line_id)
+  if not is_chosen { @left_out.push(line_id) }
+  @left_out.sort()
+}
+
+// Takes in whatever another tab has saved since the form was opened. A type that either removed
+// stays removed.
+pub fn Setup.caught_up(self, opened: Setup, site: Survey) -> Setup {
+  kept = site.types.filter_map(saved => {
+    was = opened.types.first_where(line => line.id == saved.id) else return TypeLine.of(saved)
+    entered = try @types.first_where(line => line.id == saved.id)
+    TypeLine {
+      ..entered,
+      name: edits.value(was.name, entered.name, saved.name),
+      target: edits.value(was.target, entered.target, saved.target),
+      seasons: edits.value(was.seasons, entered.seasons, saved.seasons),
+    }
+  })
+
+  added = @types.filter(line => not opened.types.any(was => was.id == line.id))
   Setup {
     ..self,
-    title: edits.value(opened.title, @title, saved.title),
-    target: edits.value(opened.target, @target, saved.target),
-    hemisphere: edits.value(opened.hemisphere, @hemisphere, saved.hemisphere),
-    seasons: edits.value(opened.seasons, @seasons, saved.seasons),
+    title: edits.value(opened.title, @title, site.title),
+    hemisphere: edits.value(opened.hemisphere, @hemisphere, site.hemisphere),
+    types: kept + added,
   }
 }
 
-// The site as it would be with this setup. A new line that's still blank is ignored.
+// The site as it would be with this setup. A new habitat's line that's still blank is ignored.
 pub fn Setup.applied_to(self, take site: Survey) -> Survey {
   claim if succeeds { are_same_but_for_habitats(result.visits, old site.visits) }
-  claim if succeeds { result.rulings == old site.rulings }
+  claim if succeeds { result.rulings == old site.rulings and result.hemisphere == @hemisphere }
   claim if succeeds {
-    result.types[0].target == @target
-      and result.hemisphere == @hemisphere
-      and result.types[0].seasons == @seasons
+    result.types.size == @types.size and every i, line in @types {
+      line.has_plan_of(result.types[i]) and result.types[i].name == names.tidy(line.name)
+    }
   }
 
-  title = names.tidy(@title)
-  if title.is_empty() { fail Problem.no_title }
-  target = Target.of(@target) else fail Problem.bad_target
-  if @seasons.is_empty() { fail Problem.no_seasons }
-  site.title = title
+  // However it was reached, by unticking or by removing, no habitat or type is left stranded.
+  claim if succeeds { survey_types.are_fit_for(result.types, result.habitats, result.visits) }
+
+  site.title = names.tidy(@title)
+  if site.title.is_empty() { fail Problem.no_title }
   site.hemisphere = @hemisphere
-  first = SurveyType { ..site.types[0], target, seasons: @seasons }
-  site.set_types([first] + site.types[1..]) catch _ { panic("only its plan has changed") }
 
   @change_habitats(edit site) catch refusal {
     fail match refusal {
@@ -100,7 +176,34 @@ pub fn Setup.applied_to(self, take site: Survey) -> Survey {
     }
   }
 
+  var types = List<SurveyType>()
+  for line in @types { types.push(@type_for(line, site)) }
+  site.set_types(types) catch fault { fail Problem.unfit_types(fault) }
   site
+}
+
+fn Setup.type_for(self, line: TypeLine, site: Survey) -> SurveyType {
+  claim if succeeds { line.has_plan_of(result) and result.name == names.tidy(line.name) }
+
+  name = names.tidy(line.name)
+  if name.is_empty() { fail Problem.unfit_types(:blank_name) }
+  target = Target.of(line.target) else fail Problem.bad_target
+  if line.seasons.is_empty() { fail Problem.no_seasons(if @types.size > 1 { name } else { none }) }
+  SurveyType { id: line.id, name, target, seasons: line.seasons, left_out: @left_out_of(line, site) }
+}
+
+// Only the boxes that she changed count, so the others keep what another tab did.
+fn Setup.left_out_of(self, line: TypeLine, site: Survey) -> List<Text> {
+  changed = @habitats.filter(it => line.left_out.has(it.id) != line.was_left_out.has(it.id))
+  site.habitats.filter(habitat => match changed.last_where(it => @saved_name(it, site) == habitat) {
+    some(box) => line.left_out.has(box.id)
+    none => site.types.any(saved => saved.id == line.id and not saved.covers(habitat))
+  })
+}
+
+// A line's habitat, once the site has this form's habitats.
+fn Setup.saved_name(self, line: HabitatLine, site: Survey) -> Text {
+  site.habitat_now(line.was else return site.habitat_named(line.name), @renamings)
 }
 
 spec fn are_same_but_for_habitats(now: [Visit], was: [Visit]) -> Bool {

@@ -7,6 +7,20 @@ fieldset { min-width: 0 }
 .line { display: flex; gap: 0.25rem; width: 100% }
 .line input { flex: 1; min-width: 0 }
 
-.row { gap: 0.25rem 1.25rem }
+.survey-type {
+  display: grid;
+  grid-template-columns: minmax(0, 1fr);
+  gap: 0.75rem;
+  box-sizing: border-box;
+  width: 100%;
+  padding: 0.75rem;
+  border: 1px solid var(--border);
+  border-radius: var(--radius);
+}
+
+.survey-type .line input { font-weight: 600 }
+.survey-type legend { color: var(--muted-foreground); font-size: 0.85rem; font-weight: 400 }
+
+.row { gap: 0.25rem 1.25rem; overflow-wrap: anywhere }
 
 select { width: 100% }

@@ -1,9 +1,11 @@
-// The dialog in which a site is started, or its plan and habitats are changed.
+// The dialog in which a site is started, or its habitats and survey types are changed.
 import icons { Icon }
+import page
 import widgets/dialog
 import ../rules/seasons { Hemisphere, Season }
-import ../rules/setup { Problem, Setup }
+import ../rules/setup { HabitatLine, Problem, Setup, TypeLine }
 import ../rules/survey { Survey }
+import ../rules/survey_types { Fault }
 import ./unsaved { Unsaved }
 
 pub view SiteForm(title: Str, site: Survey, on.save: Survey, on.close) {
@@ -12,8 +14,7 @@ pub view SiteForm(title: Str, site: Survey, on.save: Survey, on.close) {
   var problem: Problem? = none
 
   fn save() {
-    changed = @entry.caught_up(@opened, site.plan_for(site.types[0]))
-        .applied_to(site) catch refusal {
+    changed = @entry.caught_up(@opened, site).applied_to(site) catch refusal {
       @problem = refusal
       return
     }
@@ -26,12 +27,18 @@ pub view SiteForm(title: Str, site: Survey, on.save: Survey, on.close) {
       <h2>{title}</h2>
       <label>"Site name" <input value={edit @entry.title}/></label>
       <HabitatLines entry={edit @entry} site={site}/>
-      <Seasons entry={edit @entry}/>
-      <label>
-        <span>"Enough is " <strong>"{@entry.target}%"</strong> " of the estimated total"</span>
-        <input type="range" aria-label="Target" min="50" max="99" value={edit @entry.target}/>
-      </label>
-      if @problem is some(refusal) { <p class="alert danger" role="alert">{refusal.message}</p> }
+      <select aria-label="Hemisphere" value={edit @entry.hemisphere}>
+        <option value={Hemisphere.northern.name}>
+          "Northern hemisphere: spring is March to May"
+        </option>
+        <option value={Hemisphere.southern.name}>
+          "Southern hemisphere: spring is September to November"
+        </option>
+      </select>
+      <TypeLines entry={edit @entry} site={site}/>
+      if @problem is some(refusal) {
+        <p class="alert danger" role="alert">{refusal.message()}</p>
+      }
       <footer>
         <button type="button" on.click={on.close()}>"Cancel"</button>
         <button class="primary">"Save site"</button>
@@ -74,7 +81,64 @@ view HabitatLines(edit entry: Setup, site: Survey) {
   </fieldset>
 }
 
-view Seasons(edit entry: Setup) {
+view TypeLines(edit entry: Setup, site: Survey) {
+  var newest: Text? = none
+  var unremoved: (Text, Fault)? = none
+
+  fn add() {
+    id = page.uuid()
+    @entry.add_type(id)
+    @newest = id
+    @unremoved = none
+  }
+
+  fn remove(line: TypeLine) {
+    @unremoved = none
+    @entry.remove_type(line, site) catch fault { @unremoved = (line.id, fault) }
+  }
+
+  <fieldset class="lines" tabindex="-1" on.input={@unremoved = none}>
+    <legend>"Survey types"</legend>
+    for i, line in @entry.types {
+      <div class="survey-type" role="group" aria-label={line.title()}>
+        <div class="line">
+          <input
+            aria-label="Survey type {i + 1}"
+            placeholder="Such as Birds"
+            autofocus={@newest == line.id}
+            value={edit @entry.types[i].name}
+          />
+          <button
+            type="button"
+            class="ghost icon"
+            aria-label="Remove survey type {i + 1}"
+            on.click={remove(line)}
+          >
+            <Icon name={icons.x}/>
+          </button>
+        </div>
+        if @unremoved is some((id, fault)) and id == line.id {
+          <p class="alert danger" role="alert">{fault.message()}</p>
+        }
+        <TypePlan
+          line={edit @entry.types[i]}
+          habitats={@entry.habitats.filter(habitat => not habitat.name.is_blank())}
+          is_only={@entry.types.size == 1}
+        />
+      </div>
+    }
+    <button type="button" class="small" on.click={add()}>
+      <Icon name={icons.plus}/>"Add a survey type"
+    </button>
+    <small class="muted">
+      "Give birds, bats or plants a type of their own, and each is judged on its own visits."
+    </small>
+  </fieldset>
+}
+
+view TypePlan(edit line: TypeLine, habitats: [HabitatLine], is_only: Bool) {
+  live whose = if is_only { Text("") } else { " for {@line.title()}" }
+
   <fieldset>
     <legend>"Seasons in which each habitat needs a visit"</legend>
     <div class="row">
@@ -82,20 +146,37 @@ view Seasons(edit entry: Setup) {
         <label>
           <input
             type="checkbox"
-            checked={@entry.seasons.has(season)}
-            on.change={@entry.choose_season(season, checked)}
+            aria-label="{season.label}{@whose}"
+            checked={@line.seasons.has(season)}
+            on.change={@line.choose_season(season, checked)}
           />
           {season.label}
         </label>
       }
     </div>
-    <select aria-label="Hemisphere" value={edit @entry.hemisphere}>
-      <option value={Hemisphere.northern.name}>
-        "Northern hemisphere: spring is March to May"
-      </option>
-      <option value={Hemisphere.southern.name}>
-        "Southern hemisphere: spring is September to November"
-      </option>
-    </select>
   </fieldset>
+
+  // An only type has to cover every habitat, so there's nothing to choose once it does.
+  if not habitats.is_empty() and not (is_only and @line.left_out.is_empty()) {
+    <fieldset>
+      <legend>"Habitats that it covers"</legend>
+      <div class="row">
+        for habitat in habitats {
+          <label>
+            <input
+              type="checkbox"
+              aria-label="{habitat.name}{@whose}"
+              checked={not @line.left_out.has(habitat.id)}
+              on.change={@line.choose_habitat(habitat.id, checked)}
+            />
+            {habitat.name}
+          </label>
+        }
+      </div>
+    </fieldset>
+  }
+  <label>
+    <span>"Enough is " <strong>"{@line.target}%"</strong> " of the estimated total"</span>
+    <input type="range" aria-label="Target{@whose}" min="50" max="99" value={edit @line.target}/>
+  </label>
 }

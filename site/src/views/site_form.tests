@@ -1,0 +1,89 @@
+import test_tabs { BrowserTab, css, open_tab }
+import ../rules/helpers { bats, birds, for_bats, visit_to }
+import ../rules/survey_types { SurveyType }
+import ../steps { open_birds_and_bats, open_site, set_up, stored_site, take_steps }
+
+with test_tabs
+
+// Both types have visited the wood, and just Birds the pond.
+fn open_wood_and_pond() -> BrowserTab {
+  wood = visit_to("Wood", "2026-06-01", "")
+  open_birds_and_bats([wood, for_bats(wood), visit_to("Pond", "2026-06-02", "")])
+}
+
+fn alerts(tab: BrowserTab) -> List<Text> { tab.texts(css("form [role=alert]")) }
+
+fn left_out(tab: BrowserTab) -> List<List<Text>> { stored_site(tab).types.map(it => it.left_out) }
+
+test "types are added, renamed and removed, and each has its own target and seasons" {
+  set_time_limit(120s)
+  tab = open_site([])
+  set_up(
+    tab,
+    "Survey type 1= Birds|Add a survey type|Survey type 2=Bats|Winter for Bats|Target for Bats=75",
+  )
+  expect stored_site(tab).types.map(it => (it.name, it.target, it.seasons.size))
+    == [("Birds", 90, 4), ("Bats", 75, 3)]
+  take_steps(tab, "Sites|Habitats and target")
+  expect tab.value("Target for Bats") == "75"
+    and tab.texts(css("form label strong")) == ["90%", "75%"]
+  expect tab.is_checked("Winter for Birds") and not tab.is_checked("Winter for Bats")
+  take_steps(tab, "Remove survey type 1|Remove survey type 1")
+  expect alerts(tab) == ["The last survey type can't be removed."]
+  tab.click("Save site")
+  expect stored_site(tab).types.map(it => it.name) == ["Bats"]
+}
+
+test "two types can swap names, and each keeps its visits" {
+  tab = open_wood_and_pond()
+  before = stored_site(tab)
+  set_up(tab, "Survey type 1=Bats|Survey type 2=Birds")
+  expect stored_site(tab).types.map(it => (it.id, it.name))
+    == [(birds().id, "Bats"), (bats().id, "Birds")]
+  expect stored_site(tab).visits == before.visits
+}
+
+test "a habitat is taken out and put back, even as it's added or renamed" {
+  set_time_limit(120s)
+  tab = open_wood_and_pond()
+  set_up(tab, "Habitat 2=Lake|Lake for Bats|Add a habitat|Habitat 3=Heath|Heath for Birds")
+  expect left_out(tab) == [["Heath"], ["Lake"]]
+  set_up(tab, "Lake for Bats")
+  expect left_out(tab) == [["Heath"], []]
+  set_up(tab, "Remove habitat 3|Add a habitat|Habitat 3=Fen")
+  expect left_out(tab) == [[], []]
+}
+
+test "a removal is refused if it would leave a habitat in no type, or a type with no habitat" {
+  set_time_limit(120s)
+  (steps, reason) = each(
+    ("Remove survey type 3", "Heath has to be in at least one survey type."),
+    ("Remove habitat 3", "Moths has to cover at least one habitat."),
+    ("Survey type 3= ", "A survey type can't be left without a name."),
+    ("Add a survey type", "A survey type can't be left without a name."),
+  )
+  tab = open_wood_and_pond()
+  set_up(
+    tab,
+    "Add a habitat|Habitat 3=Heath|Heath for Birds|Heath for Bats|Add a survey type|Survey type 3=Moths|Wood for Moths|Pond for Moths",
+  )
+  before = stored_site(tab)
+  set_up(tab, steps)
+  expect alerts(tab) == [reason] and stored_site(tab) == before and before.types.size == 3
+}
+
+test "the form keeps what another tab did to the types meanwhile" {
+  set_time_limit(120s)
+  (tab, other) = (open_wood_and_pond(), open_tab("/"))
+  set_up(tab, "Add a habitat|Habitat 3=Heath|Add a survey type|Survey type 3=Moths")
+  take_steps(tab, "Sites|Habitats and target|Target for Bats=75|Pond for Bats|Target for Moths=60")
+  set_up(
+    other,
+    "Survey type 2=Bat walks|Spring for Bat walks|Habitat 2=Lake|Heath for Birds|Remove survey type 3|Add a survey type|Survey type 3=Plants|Target for Birds=80",
+  )
+  tab.click("Save site")
+  types = stored_site(other).types
+  expect types.map(it => it.name) == ["Birds", "Bat walks", "Plants"]
+  expect types[0] == SurveyType { ..birds(), target: 80, left_out: ["Heath"] }
+  expect (types[1].target, types[1].seasons.size, types[1].left_out) == (75, 3, ["Lake"])
+}
