@@ -12,16 +12,17 @@ import ./views/overview { Overview }
 import ./views/report_page { ReportPage }
 import ./views/site_menu { NewSiteForm, SiteMenu }
 import ./views/species_list { SpeciesList }
+import ./views/type_picker { TypePicker }
 import ./views/visit_form { VisitForm }
 import ./views/visit_log { VisitLog }
 
 const config = site.Config { base: "./" }
 
-table Screen | label: Str {
-  overview   | "Overview"
-  visits     | "Visits"
-  species    | "Species"
-  report     | "Report"
+table Screen | label: Str  | follows_type: Bool {
+  overview   | "Overview" | true
+  visits     | "Visits" | true
+  species    | "Species" | false
+  report     | "Report" | true
 }
 
 // A site is never deleted without her saying yes.
@@ -38,11 +39,20 @@ view Workspace() {
   var screen = Screen.overview
   var new_visit: Draft? = none
   var is_starting_site = false
+  var chosen_type: Text? = none
+  live shown = sites.results.narrowed_to(@chosen_type)
+  live viewed_type = @shown.only_type()?.type_id
+  live has_picker = @shown.names_types and @screen.follows_type
+
+  fn start_visit() {
+    type_id = if @has_picker or not @shown.names_types { @viewed_type } else { none }
+    @new_visit = Draft { id: page.uuid(), type_id: type_id else "", date: today.date }
+  }
 
   <header class="bar">
     <span class="name"><Icon name={icons.sprout}/>"Have We Surveyed Enough?"</span>
     <SiteMenu on.start={@is_starting_site = true}/>
-    <button class="primary" on.click={@new_visit = Draft { id: page.uuid(), date: today.date }}>
+    <button class="primary" on.click={start_visit()}>
       <Icon name={icons.plus}/>
       "Log a visit"
     </button>
@@ -65,11 +75,14 @@ view Workspace() {
     </tabs.Tabs>
     <tabs.Panel id="screens" class="screen">
       <StorageWarning/>
+      if @has_picker {
+        <TypePicker types={sites.open.types} chosen={@viewed_type} on.choose={@chosen_type = value}/>
+      }
       match @screen {
-        :overview => <Overview/>
-        :visits => <VisitLog/>
+        :overview => <Overview key={@viewed_type} results={@shown.types[0]}/>
+        :visits => <VisitLog results={@shown}/>
         :species => <SpeciesList/>
-        :report => <ReportPage results={sites.results}/>
+        :report => <ReportPage results={@shown}/>
       }
     </tabs.Panel>
   </main>

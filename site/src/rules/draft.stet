@@ -2,11 +2,14 @@
 import time
 import ./edits
 import ./names
+import ./survey_types { SurveyType }
 import ./tally { Minutes }
 import ./visit { Celsius, Conditions, Sky, Visit, Wind }
 
+// `type_id` is empty until she has chosen.
 pub data Draft {
   id: Text,
+  type_id: Text,
   date: time.Date?,
   habitat: Text = "",
   minutes: Int? = 60,
@@ -18,6 +21,8 @@ pub data Draft {
 }
 
 pub table Problem | message: Str {
+  no_type | "Choose the survey type."
+  type_removed | "That survey type has been removed. Choose another."
   no_habitat      | "Name the habitat that you visited."
   no_date         | "Give the date of the visit."
   future_date     | "That date hasn't come yet. Log a visit once you've made it."
@@ -28,6 +33,7 @@ pub table Problem | message: Str {
 pub fn Draft.of(logged: Visit) -> Draft {
   // Opening a visit in the form changes none of it.
   claim result.id == logged.id and result.date == logged.date and result.habitat == logged.habitat
+  claim result.type_id == logged.type_id
   claim result.minutes == logged.minutes
     and result.found == logged.found
     and result.notes == logged.notes
@@ -35,6 +41,7 @@ pub fn Draft.of(logged: Visit) -> Draft {
 
   Draft {
     id: logged.id,
+    type_id: logged.type_id,
     date: logged.date,
     habitat: logged.habitat,
     minutes: logged.minutes,
@@ -51,6 +58,7 @@ pub fn Draft.caught_up(self, opened: Draft, visits: [Visit]) -> Draft {
   saved = Draft.of(visits.first_where(one => one.id == @id) else return self)
   Draft {
     id: @id,
+    type_id: edits.value(opened.type_id, @type_id, saved.type_id),
     date: edits.value(opened.date, @date, saved.date),
     habitat: edits.value(opened.habitat, @habitat, saved.habitat),
     minutes: edits.value(opened.minutes, @minutes, saved.minutes),
@@ -62,8 +70,8 @@ pub fn Draft.caught_up(self, opened: Draft, visits: [Visit]) -> Draft {
   }
 }
 
-pub fn Draft.finish(self, today: time.Date) -> Visit {
-  spec is_complete = not names.tidy(@habitat).is_empty()
+pub fn Draft.finish(self, today: time.Date, types: [SurveyType]) -> Visit {
+  spec is_complete = types.any(it => it.id == @type_id) and not names.tidy(@habitat).is_empty()
     and @date is some(given)
     and given <= today
     and 1 <= (@minutes else 0) <= 1440
@@ -74,6 +82,7 @@ pub fn Draft.finish(self, today: time.Date) -> Visit {
   claim succeeds == (is_complete and has_fair_celsius)
   claim if succeeds {
     result.id == @id
+      and result.type_id == @type_id
       and @date == result.date
       and @minutes == result.minutes
       and result.found == @found
@@ -90,6 +99,10 @@ pub fn Draft.finish(self, today: time.Date) -> Visit {
     }
   }
 
+  if not types.any(it => it.id == @type_id) {
+    fail if @type_id.is_empty() { Problem.no_type } else { Problem.type_removed }
+  }
+
   habitat = names.tidy(@habitat)
   if habitat.is_empty() { fail Problem.no_habitat }
   date = @date else fail Problem.no_date
@@ -101,5 +114,5 @@ pub fn Draft.finish(self, today: time.Date) -> Visit {
     conditions.celsius = Celsius.of(degrees) else fail Problem.bad_celsius
   }
 
-  Visit { id: @id, date, habitat, minutes, conditions, found: @found, notes: @notes.trim() }
+  Visit { id: @id, type_id: @type_id, date, habitat, minutes, conditions, found: @found, notes: @notes.trim() }
 }

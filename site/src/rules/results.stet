@@ -6,6 +6,8 @@ import ./samples { Catalog }
 import ./survey { Survey }
 import ./visit { Scope }
 
+pub const all_surveys = "All surveys"
+
 // `pooled` has the totals for these types together. Nothing shows its estimate or is judged by it.
 pub data Results {
   title: Text,
@@ -13,6 +15,8 @@ pub data Results {
   catalog: Catalog,
   types: List<Analysis>,
   pooled: Progress,
+  // This is about the site, so it stays true when the results are narrowed to one type.
+  names_types: Bool,
 }
 
 pub fn Results.of(site: Survey) -> Results {
@@ -39,7 +43,24 @@ pub fn Results.of(site: Survey) -> Results {
     analysis.progress_within(Scope {}, all_samples, site, catalog)
   }
 
-  Results { title: site.title, habitats: site.habitats, catalog, pooled, types }
+  Results { title: site.title, habitats: site.habitats, catalog, pooled, types, names_types: site.types.size > 1 }
+}
+
+// The results for just this type, or for all of them if there's no such type.
+pub fn Results.narrowed_to(self, type_id: Text?) -> Results {
+  claim if @types.any(it => it.type_id == type_id) {
+    result.types is [only] and only.type_id == type_id and @types.has(only) and result.pooled == only.site.progress
+  } else {
+    identical(result, self)
+  }
+
+  only = @types.first_where(it => it.type_id == type_id) else return self
+  Results { ..self, types: [only], pooled: only.site.progress }
+}
+
+// The type that these results are for, unless they're for several.
+pub fn Results.only_type(self) -> read Analysis? {
+  if @types.size == 1 { @types.first() } else { none }
 }
 
 pub fn Results.is_finished(self) -> Bool {

@@ -1,6 +1,6 @@
 // The first screen, which answers the question and says where to go next.
+import ../rules/analysis { Analysis }
 import ../rules/seasons { Season }
-import ../sites
 import ../today
 import ./answer { Answer }
 import ./curve { Curve }
@@ -9,29 +9,29 @@ import ./next_visit { NextVisit }
 import ./rarity { Rarity }
 import ./season_grid { SeasonGrid }
 
-pub view Overview() {
+pub view Overview(results: Analysis) {
   var chosen: Text? = none
-  live charted = sites.results.types[0].coverage_of(@chosen)
+  live charted = results.coverage_of(@chosen)
 
   <div class="pair">
-    <Answer results={sites.results.types[0]}/>
+    <Answer results={results}/>
     <NextVisit
-      results={sites.results.types[0]}
-      current={Season.of(today.date, sites.results.types[0].plan.hemisphere)}
+      results={results}
+      current={Season.of(today.date, results.plan.hemisphere)}
     />
   </div>
-  if not sites.results.types[0].habitats.is_empty() {
+  if not results.habitats.is_empty() {
     <Habitats
-      results={sites.results.types[0]}
+      results={results}
       chosen={@charted.habitat}
       on.choose={@chosen = value}
     />
   }
   <div class="pair">
-    <Curve key={@charted.title()} coverage={@charted} catalog={sites.results.types[0].catalog}/>
-    <Rarity coverage={@charted} plan={sites.results.types[0].plan}/>
+    <Curve key={@charted.title()} coverage={@charted} catalog={results.catalog}/>
+    <Rarity coverage={@charted} plan={results.plan}/>
   </div>
-  if not sites.results.types[0].habitats.is_empty() {
-    <SeasonGrid results={sites.results.types[0]}/>
+  if not results.habitats.is_empty() {
+    <SeasonGrid results={results}/>
   }
 }

@@ -16,17 +16,20 @@ import ./unsaved { Unsaved }
 pub view VisitForm(title: Str, initial: Draft, on.close) {
   var entry = initial
   var problem: Problem? = none
-  live effect = Preview.of(
-    sites.results.catalog,
-    sites.open,
-    @entry.id,
-    sites.open.types[0].id,
-    @entry.habitat,
-    @entry.found,
-  )
+  live of_type = sites.results.types.first_where(it => it.type_id == @entry.type_id)
+
+  // There's nothing to say of a name until the visit has a type.
+  live effect = if @of_type is none {
+    Preview { standings: Map(), gained: 0 }
+  } else {
+    Preview.of(
+      sites.results.catalog, sites.open, @entry.id, @entry.type_id, @entry.habitat, @entry.found,
+    )
+  }
 
   fn save() {
-    finished = @entry.caught_up(initial, sites.open.visits).finish(today.date) catch refusal {
+    merged = @entry.caught_up(initial, sites.open.visits)
+    finished = merged.finish(today.date, sites.open.types) catch refusal {
       @problem = refusal
       return
     }
@@ -51,18 +54,19 @@ pub view VisitForm(title: Str, initial: Draft, on.close) {
         role="presentation"
         on.keydown.enter={if event.in_text_field { event.prevent_default() }}
       >
+        if sites.results.names_types or @of_type is none { <TypeField entry={edit @entry}/> }
         <Effort entry={edit @entry}/>
         <Weather entry={edit @entry}/>
         <SpeciesField
           found={edit @entry.found}
-          known={known_names(sites.results.types[0], @entry.habitat)}
+          known={known_names(@of_type, @entry.habitat)}
           effect={@effect}
         />
       </div>
-      <p class="effect" role="status">{describe(@entry.found.size, @effect.gained)}</p>
+      <p class="effect" role="status">{describe(@entry.found.size, @effect.gained, @of_type)}</p>
       for written in @effect.vague_that_count() {
         <small class="muted">
-          "“{written}” counts as a species, since no member of its group is known to be in this habitat. If one is, say so under Species."
+          "“{written}” counts as a species, since no member of its group is known to be in this habitat{for_type(@of_type)}. If one is, say so under Species."
         </small>
       }
       <label>"Notes" <textarea value={edit @entry.notes}></textarea></label>
@@ -83,6 +87,22 @@ fn confirm_discard() -> Bool {
     decline: "Keep editing",
     is_destructive: true,
   )
+}
+
+view TypeField(edit entry: Draft) {
+  live chosen = sites.open.types.first_where(it => it.id == @entry.type_id)
+  live habitat = sites.open.habitat_named(@entry.habitat)
+
+  <label>
+    "Survey type"
+    <select aria-label="Survey type" value={edit @entry.type_id}>
+      if @chosen is none { <option value={@entry.type_id}>"Choose one"</option> }
+      for it in sites.open.types { <option value={it.id}>{it.name}</option> }
+    </select>
+    if @chosen is some(it) and not it.covers(@habitat) {
+      <small>"{@habitat} was taken out of {it.name}. Saving this visit puts it back."</small>
+    }
+  </label>
 }
 
 view Effort(edit entry: Draft) {
@@ -127,20 +147,31 @@ view Weather(edit entry: Draft) {
   </div>
 }
 
-// Every name on the site, with those most often recorded in this habitat first.
-fn known_names(results: Analysis, habitat: Str) -> List<Text> {
-  title = results.habitats.map(it => it.title()).first_where(it => names.are_alike(it, habitat))
-  here = results.coverage_of(title).progress.tally
-  results.catalog.taxa.values()
+// Every name on the site, with those that this type has most often recorded in this habitat first.
+fn known_names(of_type: read Analysis?, habitat: Str) -> List<Text> {
+  catalog = sites.results.catalog
+  here = if of_type is some(results) {
+    title = results.habitats.map(it => it.title()).first_where(it => names.are_alike(it, habitat))
+    results.coverage_of(title).progress.tally
+  } else {
+    sites.results.pooled.tally
+  }
+
+  catalog.taxa.values()
     .sorted_by(taxon => (-here.visits_with(taxon), taxon.name.key[..]))
-    .map(taxon => results.catalog.label(taxon))
+    .map(taxon => catalog.label(taxon))
 }
 
-fn describe(records: Int, gained: Int) -> Text {
+fn describe(records: Int, gained: Int, of_type: read Analysis?) -> Text {
   if records == 0 {
     return "Found nothing? Save the visit anyway, since it still counts as effort."
   }
 
+  if of_type is none { return "Choose the survey type to see what this visit adds." }
   added = if gained > 0 { "{gained}" } else { "no" }
-  "{records.with_noun("record", "records")}, adding {added} species to this habitat."
+  "{records.with_noun("record", "records")}, adding {added} species to this habitat{for_type(of_type)}."
+}
+
+fn for_type(of_type: read Analysis?) -> Text {
+  if of_type is some(results) and sites.results.names_types { " for {results.name}" } else { "" }
 }

@@ -5,6 +5,7 @@ import locale
 import time
 import extra/data_table { DataTable }
 import widgets/toasts
+import ../rules/analysis { Analysis }
 import ../rules/draft { Draft }
 import ../rules/results { Results }
 import ../rules/visit { Visit }
@@ -12,10 +13,12 @@ import ../rules/wording
 import ../sites
 import ./visit_form { VisitForm }
 
-// `gained` is what the visit added to its habitat's count. One that `is_empty` may have a "nil".
+// `gained` is what the visit added to its type's count in its habitat. One that `is_empty` may have
+// a "nil".
 data LogRow {
   id: Text,
   date: time.Date,
+  survey: Text,
   habitat: Text,
   minutes: Int,
   conditions: Text,
@@ -27,24 +30,22 @@ data LogRow {
 
 LogRow is fields.Fields
 
-fn rows_of(results: Results) -> List<LogRow> {
-  results.types
-    .flat_map(it => it.habitats)
-    .flat_map(coverage => coverage.progress.steps)
-    .map(step => {
-      logged = step.sample.visit
-      LogRow {
-        id: logged.id,
-        date: logged.date,
-        habitat: logged.habitat,
-        minutes: logged.minutes,
-        conditions: logged.conditions.describe(),
-        found: logged.found.join(", "),
-        is_empty: step.sample.found.is_empty(),
-        notes: logged.notes,
-        gained: step.gained,
-      }
-    })
+fn rows_of(results: Analysis) -> List<LogRow> {
+  results.habitats.flat_map(coverage => coverage.progress.steps).map(step => {
+    logged = step.sample.visit
+    LogRow {
+      id: logged.id,
+      date: logged.date,
+      survey: results.name,
+      habitat: logged.habitat,
+      minutes: logged.minutes,
+      conditions: logged.conditions.describe(),
+      found: logged.found.join(", "),
+      is_empty: step.sample.found.is_empty(),
+      notes: logged.notes,
+      gained: step.gained,
+    }
+  })
 }
 
 fn find_visit(id: Str) -> Visit? { sites.open.visits.first_where(one => one.id == id) }
@@ -63,19 +64,24 @@ action delete(id: Text) {
   }
 }
 
-pub view VisitLog() {
+pub view VisitLog(results: Results) {
   var edited: Draft? = none
   live columns = [
     data_table.column("date", "Date"),
+    data_table.column("survey", "Survey"),
     data_table.column("habitat", "Habitat", filter: true),
     data_table.column("minutes", "Time"),
     data_table.column("conditions", "Conditions"),
     data_table.column("found", "Found", sortable: false, cell_class: "wrap", also_shows: ["notes"]),
     data_table.column("gained", "Added to habitat"),
     data_table.actions_column("Actions", width: 96),
-  ]
-  live table =
-    data_table.table(rows_of(sites.results), row => row.id, @columns, default_sort: "-date")
+  ].filter(column => column.field != "survey" or results.names_types)
+  live table = data_table.table(
+    results.types.flat_map(rows_of),
+    row => row.id,
+    @columns,
+    default_sort: "-date",
+  )
 
   <section class="panel visit-log">
     <h1>"Visits"</h1>
@@ -90,7 +96,11 @@ pub view VisitLog() {
           "minutes" => "{wording.duration(row.minutes)}"
           "found" => <Found row={row}/>
           "gained" => if row.gained > 0 { <b>"+{row.gained}"</b> } else { "{row.gained}" }
-          "actions" => <Actions row={row} on.edit={@edited = find_visit(row.id).map(Draft.of)}/>
+          "actions" => <Actions
+            row={row}
+            names_type={results.names_types}
+            on.edit={@edited = find_visit(row.id).map(Draft.of)}
+          />
           else => "{@table.cell_text(row, field)}"
         }
       }
@@ -109,8 +119,9 @@ view Found(row: LogRow) {
   </span>
 }
 
-view Actions(row: LogRow, on.edit) {
-  live which = "{row.habitat}, {locale.date(row.date)}"
+view Actions(row: LogRow, names_type: Bool, on.edit) {
+  live place = if names_type { "{row.survey} in {row.habitat}" } else { row.habitat }
+  live which = "{@place}, {locale.date(row.date)}"
 
   <span class="buttons">
     <button class="ghost icon small" aria-label="Edit {@which}" on.click={on.edit()}>
