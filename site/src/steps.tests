@@ -1,6 +1,6 @@
 // Steps that the page tests share.
 import json
-import test_tabs { BrowserTab, css, open_tab }
+import test_tabs { BrowserTab, css, in_row, open_tab, role }
 import ./rules/helpers { birds_and_bats, survey_of }
 import ./rules/survey { Plan, Survey }
 import ./rules/visit { Visit }
@@ -61,6 +61,18 @@ pub fn log_visit(tab: BrowserTab, habitat: Str, date: Str, found: Str) {
   tab.type("Date", date)
   if not found.is_empty() { enter_species(tab, found) }
   tab.click("Save visit")
+}
+
+// In the log, ticks the visits whose rows have these texts, and moves them to a survey type.
+pub fn move_visits(tab: BrowserTab, rows: [Str], to: Str) {
+  for row in rows { tab.click(in_row(row, css("input"))) }
+  tab.click(css(".move"))
+  tab.click(role(:menuitem, to))
+}
+
+// The cells in the column that has this heading.
+pub fn cells_under(tab: BrowserTab, heading: Str) -> List<Text> {
+  tab.texts(css("td[data-label='{heading}']"))
 }
 
 // The cells in one column of a table, counting from 1.

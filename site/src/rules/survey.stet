@@ -245,7 +245,7 @@ pub fn Survey.remove_habitat(edit self, habitat: Str) {
 
   if @visits.any(one => one.habitat == habitat) { fail Refusal.has_visits }
   @habitats.retain(other => other != habitat)
-  @types = @types.map(it => it.covering(habitat))
+  @types = @types.map(it => it.covering([Text(habitat)]))
 }
 
 // A visit as it's kept. All but the spelling of its habitat and its records is as it was given.
@@ -273,7 +273,7 @@ pub fn Survey.save_visit(edit self, take saved: Visit) {
   claim are_saved(@visits, old @visits, (old self).as_kept(old saved))
   claim identical(self, Survey { ..old self, types: @types, habitats: @habitats, visits: @visits })
   claim @types
-    == with_place_for(old @types, old saved.type_id, (old self).habitat_named(old saved.habitat))
+    == with_place_for(old @types, old saved.type_id, [(old self).habitat_named(old saved.habitat)])
   claim every habitat in old @habitats { @habitats.has(habitat) }
 
   saved.found = visit.distinct_names(saved.found)
@@ -288,15 +288,34 @@ pub fn Survey.restore_visit(edit self, take saved: Visit) {
   claim are_saved(@visits, old @visits, kept)
   claim identical(self, Survey { ..old self, types: @types, habitats: @habitats, visits: @visits })
   claim @types
-    == with_place_for(old @types, old saved.type_id, (old self).habitat_named(old saved.habitat))
+    == with_place_for(old @types, old saved.type_id, [(old self).habitat_named(old saved.habitat)])
   claim every habitat in old @habitats { @habitats.has(habitat) }
 
   saved.habitat = @add_habitat(saved.habitat)
-  @types = with_place_for(@types, saved.type_id, saved.habitat)
+  @types = with_place_for(@types, saved.type_id, [saved.habitat])
   match @visits.find_where(one => one.id == saved.id) {
     some(position) => @visits[position] = saved
     none => @visits.push(saved)
   }
+}
+
+// Gives these visits another type, and changes nothing else about any visit.
+pub fn Survey.move_visits(edit self, ids: [Text], type_id: Str) {
+  require @has_type(type_id)
+  claim @visits == (old @visits).map(one => if ids.has(one.id) { Visit { ..one, type_id: Text(type_id) } } else { one })
+  claim identical(self, Survey { ..old self, types: @types, visits: @visits })
+
+  // A habitat is put back just if one of them arrives there.
+  claim @types.size == old @types.size and every i, was in old @types {
+    @types[i] == SurveyType { ..was, left_out: @types[i].left_out } and every habitat: Text {
+      @types[i].covers(habitat)
+        == (was.covers(habitat) or (was.id == type_id and @visits.any(one => ids.has(one.id) and one.habitat == habitat)))
+    }
+  }
+
+  arrivals = @visits.filter(one => ids.has(one.id)).map(one => one.habitat)
+  @types = with_place_for(@types, type_id, arrivals)
+  @visits = @visits.map(one => if ids.has(one.id) { Visit { ..one, type_id: Text(type_id) } } else { one })
 }
 
 pub fn Survey.remove_visit(edit self, id: Str) {

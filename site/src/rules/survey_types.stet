@@ -21,19 +21,19 @@ pub SurveyType is Json
 
 pub fn SurveyType.covers(self, habitat: Str) -> Bool { not @left_out.has(habitat) }
 
-pub fn SurveyType.covering(self, habitat: Str) -> SurveyType {
-  SurveyType { ..self, left_out: @left_out.filter(other => other != habitat) }
+pub fn SurveyType.covering(self, habitats: [Text]) -> SurveyType {
+  SurveyType { ..self, left_out: @left_out.filter(other => not habitats.has(other)) }
 }
 
 // A visit that arrives in a habitat that was taken out of its type puts it back.
-pub fn with_place_for(types: [SurveyType], type_id: Str, habitat: Str) -> List<SurveyType> {
+pub fn with_place_for(types: [SurveyType], type_id: Str, habitats: [Text]) -> List<SurveyType> {
   claim result.size == types.size and every i, was in types {
     result[i] == SurveyType { ..was, left_out: result[i].left_out } and every other: Text {
-      result[i].covers(other) == (was.covers(other) or (was.id == type_id and other == habitat))
+      result[i].covers(other) == (was.covers(other) or (was.id == type_id and habitats.has(other)))
     }
   }
 
-  types.map(it => if it.id == type_id { it.covering(habitat) } else { it })
+  types.map(it => if it.id == type_id { it.covering(habitats) } else { it })
 }
 
 // Whether the visit is of this type, and to a habitat that it covers.

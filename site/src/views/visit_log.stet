@@ -1,13 +1,15 @@
-// The list of visits, where each can be corrected or deleted.
+// The list of visits, where each can be corrected, deleted or moved to another survey type.
 import fields
 import icons { Icon }
 import locale
 import time
 import extra/data_table { DataTable }
+import widgets/menus
 import widgets/toasts
 import ../rules/analysis { Analysis }
 import ../rules/draft { Draft }
 import ../rules/results { Results }
+import ../rules/survey_types { SurveyType }
 import ../rules/visit { Visit }
 import ../rules/wording
 import ../sites
@@ -81,7 +83,24 @@ pub view VisitLog(results: Results) {
     row => row.id,
     @columns,
     default_sort: "-date",
+    selectable: results.names_types,
   )
+  live ticked = sites.open.visits.map(one => one.id).filter(id => @table.selected.has(id))
+  live listed_types = results.types.map(it => it.type_id)
+
+  // Otherwise she could move visits that she can no longer see.
+  task untick {
+    restart on @listed_types
+
+    @table.clear_selection()
+  }
+
+  fn move_to(chosen: SurveyType) {
+    ids = copy @ticked
+    sites.change(sites.open_id, site => site.move_visits(ids, chosen.id))
+    toasts.show("Moved {wording.visits(ids.size)} to {chosen.name}.", kind: :success)
+    @table.clear_selection()
+  }
 
   <section class="panel visit-log">
     <h1>"Visits"</h1>
@@ -90,6 +109,23 @@ pub view VisitLog(results: Results) {
       label="Visits"
       empty="No visits yet. Press “Log a visit” after your first."
     >
+      view buttons() {
+        if results.names_types {
+          <menus.Menu class="move" disabled={@ticked.is_empty()}>
+            view label() {
+              if @ticked.is_empty() {
+                "Move ticked visits to"
+              } else {
+                "Move {wording.visits(@ticked.size)} to"
+              }
+              <Icon name={icons.chevron_down}/>
+            }
+            for it in sites.open.types {
+              <menus.MenuItem on.click={move_to(it)}>{it.name}</menus.MenuItem>
+            }
+          </menus.Menu>
+        }
+      }
       view cell(row, field) {
         match field {
           "date" => "{locale.date(row.date)}"

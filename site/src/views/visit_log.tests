@@ -1,9 +1,12 @@
 import json
 import test_tabs { BrowserTab, css, open_tab, role }
-import ../rules/helpers { survey_of, visit_to }
+import ../rules/helpers { for_bats, survey_of, visit_to }
 import ../rules/survey { Survey }
 import ../rules/visit { Conditions, Visit }
-import ../steps { column, enter_species, open_saved, open_site }
+import ../steps {
+  cells_under, column, enter_species, move_visits, open_birds_and_bats, open_saved, open_site,
+  set_up, stored_site, take_steps,
+}
 
 with test_tabs
 
@@ -169,4 +172,44 @@ test "Undo still works once the example has been reset" {
 
   tab.click("Overview")
   expect tab.texts(css(".figure")).last() == "32" and tab.count(css(".habitat")) == 5
+}
+
+fn open_typed_log() -> BrowserTab {
+  tab = open_birds_and_bats([
+    visit_to("Wood", "2026-04-01", "Wren"),
+    visit_to("Pond", "2026-05-01", "Noctule"),
+    for_bats(visit_to("Wood", "2026-06-01", "Noctule")),
+  ])
+  tab.click("Visits")
+  tab
+}
+
+test "ticked visits move to another type, which gets back a habitat that was taken out" {
+  tab = open_typed_log()
+  set_up(tab, "Pond for Bats")
+  expect tab.is_disabled(css(".move"))
+  move_visits(tab, ["May 1, 2026", "Jun 1, 2026"], "Bats")
+  expect cells_under(tab, "Survey") == ["Bats", "Bats", "Birds"]
+  expect tab.is_visible("Moved 2 visits to Bats.") and tab.is_disabled(css(".move"))
+  expect stored_site(tab).types[1].left_out.is_empty()
+}
+
+test "a tick is forgotten when she views another type" {
+  tab = open_typed_log()
+  tab.click(css("tbody tr:nth-of-type(3) input"))
+  expect tab.texts(css(".move")) == ["Move 1 visit to"]
+  tab.click("Bats")
+  expect tab.is_disabled(css(".move"))
+}
+
+test "a visit's form changes its type, or else keeps the one that another tab moved it to" {
+  set_time_limit(120s)
+  (tab, other) = (open_typed_log(), open_tab("/"))
+  take_steps(tab, "Edit Birds in Pond, May 1, 2026|Notes=Dusk")
+  other.click("Visits")
+  move_visits(other, ["May 1, 2026"], "Bats")
+  tab.click("Save visit")
+  expect cells_under(tab, "Survey") == ["Bats", "Bats", "Birds"]
+  take_steps(tab, "Edit Bats in Wood, Jun 1, 2026|Survey type=Birds|Save visit")
+  expect cells_under(tab, "Survey") == ["Birds", "Bats", "Birds"]
 }
