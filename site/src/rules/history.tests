@@ -1,8 +1,8 @@
 // Runs generated changes on a survey and on a plain model of one, and compares what they count.
-import ./analysis { Analysis, Coverage }
 import ./backup
 import ./checklist
-import ./helpers { analysis_of, name, preview_of, ruling, survey_of, visit_to }
+import ./helpers { bats, birds, birds_and_bats, name, ruling, visit_to }
+import ./progress { Progress }
 import ./results { Results }
 import ./preview { Preview }
 import ./survey { Survey }
@@ -23,13 +23,20 @@ table Place | written: Str {
   pond      | "Pond"
 }
 
+type Kind = for_birds | for_bats
+
+fn Kind.type_id(self) -> Text {
+  if self == :for_birds { birds().id } else { bats().id }
+}
+
 type Slot = first | second | third
 type Finds = List<Beast> where it.size <= 4
-data Outing { slot: Slot, place: Place, is_long: Bool, finds: Finds }
+data Outing { slot: Slot, kind: Kind, place: Place, is_long: Bool, finds: Finds }
 
 type Change =
   | save(Outing)
   | delete(Slot)
+  | move(Slot, Kind)
   | respell(from: Beast, to: Beast)
   | rule(member: Beast, group: Beast, is_member: Bool)
   | restore
@@ -50,12 +57,14 @@ fn Outing.logged(self) -> Visit {
   Visit {
     ..visit_to(@place.written, "2026-05-1{Int(@slot)}", @records(), minutes: @minutes()),
     id: @slot.name,
+    type_id: @kind.type_id(),
   }
 }
 
 fn change_site(edit site: Survey, change: Change) {
   match change {
     :save(outing) => site.save_visit(outing.logged())
+    :move(slot, kind) => site.move_visits([Text(slot.name)], kind.type_id())
     :delete(slot) => site.remove_visit(slot.name)
     :respell(from, to) => site.rename_species(name(from.written), to.written)
     :rule(member, group, is_member) => if group.is_vague {
@@ -73,6 +82,9 @@ fn Model.change(edit self, change: Change) {
     :save(outing) => {
       @outings.retain(other => other.slot != outing.slot)
       @outings.push(outing)
+    }
+    :move(slot, kind) => for edit outing in @outings {
+      if outing.slot == slot { outing.kind = kind }
     }
     :delete(slot) => @outings.retain(other => other.slot != slot)
     :respell(from, to) => {
@@ -127,13 +139,18 @@ fn Model.counts(self, outings: [Outing]) -> Counts {
   }
 }
 
-fn expect_same_figures(shown: Coverage, model: Model) {
+fn Model.alongside(self, other: Outing) -> List<Outing> {
+  @outings.filter(outing => outing.place == other.place and outing.kind == other.kind)
+}
+
+fn expect_same_figures(shown: Progress, model: Model, kind: Kind?, habitat: Text?) {
   outings = model.outings
-    .filter(outing => shown.habitat is none or shown.habitat == outing.place.written)
+    .filter(outing => kind is none or kind == outing.kind)
+    .filter(outing => habitat is none or habitat == outing.place.written)
     .sorted_by(outing => Int(outing.slot))
-  expect shown.progress.tally.counts() == model.counts(outings)
-  expect shown.progress.tally.minutes == outings.sum(outing => outing.minutes())
-  expect shown.progress.steps.map(step => step.seen)
+  expect shown.tally.counts() == model.counts(outings)
+  expect shown.tally.minutes == outings.sum(outing => outing.minutes())
+  expect shown.steps.map(step => step.seen)
     == List.filled_by(outings.size, i => model.counts(outings[..i + 1]).seen)
 }
 
@@ -141,16 +158,21 @@ fn History.steps(self) -> List<Change> {
   @start.map(outing => Change.save(outing)).list() + @changes
 }
 
-test "after any changes, each habitat's figures are those of a plain model" (history: History) {
-  var site = survey_of([]), model = Model {}
+test "after any changes, each type's figures are those of a plain model" (history: History) {
+  var site = birds_and_bats([]), model = Model {}
   for change in history.steps() {
     change_site(edit site, change)
     model.change(change)
-    results = analysis_of(site)
-    for shown in results.habitats + [results.site] { expect_same_figures(shown, model) }
+    results = Results.of(site)
+    expect_same_figures(results.pooled, model, none, none)
+    for i, kind in Kind.all {
+      for shown in results.types[i].habitats + [results.types[i].site] {
+        expect_same_figures(shown.progress, model, kind, shown.habitat)
+      }
+    }
 
     // The list of species works out for itself which names count.
-    counted = checklist.entries(Results.of(site)).count(entry => entry.covered_by is none)
+    counted = checklist.entries(results).count(entry => entry.covered_by is none)
     expect counted == model.counts(model.outings).seen
   }
 }
@@ -159,18 +181,19 @@ test "the form's gain is what the visit adds to its habitat's count" (
   history: History,
   next: Outing,
 ) {
-  var site = survey_of([]), model = Model {}
+  var site = birds_and_bats([]), model = Model {}
   for change in history.steps() {
     change_site(edit site, change)
     model.change(change)
   }
 
   logged = next.logged()
-  promised = preview_of(site, logged.id, next.place.name, logged.found)
+  catalog = Results.of(site).catalog
+  promised = Preview.of(catalog, site, logged.id, logged.type_id, next.place.name, logged.found)
   model.change(:delete(next.slot))
-  without = model.counts(model.outings.filter(outing => outing.place == next.place)).seen
+  without = model.counts(model.alongside(next)).seen
   model.change(:save(next))
-  here = model.outings.filter(outing => outing.place == next.place)
+  here = model.alongside(next)
   expect promised.gained == model.counts(here).seen - without
   for beast in next.finds {
     is_covered = here.any(outing => outing.finds.any(member => model.covers(member, beast)))

@@ -18,6 +18,12 @@ pub data Plan {
 
 pub data HabitatRenaming { was: Text, now: Text }
 
+// A type as it was when the site's habitats had had this many renamings.
+pub data FormerType { was: SurveyType, renamings: Size }
+
+// What Undo needs. The type is here as well, since resetting the example leaves no other trace of it.
+pub data Deletion { visit: Visit, of_type: FormerType }
+
 pub type Survey {
   pub title: Text,
   pub hemisphere: Hemisphere,
@@ -27,6 +33,8 @@ pub type Survey {
   pub readonly rulings: List<Ruling> = [],
   // These are in order, so that a deleted visit can find its habitat, whichever tab renamed it.
   pub readonly renamings: List<HabitatRenaming> = [],
+  // These are in order too, so that it can bring back its type as she last had it.
+  pub readonly removed_types: List<FormerType> = [],
   // Each of these is false in a site that was saved before it was added. See `up_to_date`.
   pub readonly has_current_rulings: Bool = false,
   pub readonly has_rulings_for_doubts: Bool = false,
@@ -129,9 +137,11 @@ pub fn Survey.set_types(edit self, take types: List<SurveyType>) {
   require types.all(it => it.left_out.all(habitat => @habitats.has(habitat)))
   claim succeeds == survey_types.are_fit_for(old types, @habitats, @visits)
   claim if fails { identical(self, old self) } else { @types == old types }
-  claim identical(self, Survey { ..old self, types: @types })
+  claim identical(self, Survey { ..old self, types: @types, removed_types: @removed_types })
 
   survey_types.check(types, @types, @habitats, @visits)
+  removed = @types.filter(was => not types.any(it => it.id == was.id))
+  @removed_types += removed.map(was => FormerType { was, renamings: @renamings.size })
   @types = types
 }
 
@@ -323,6 +333,46 @@ pub fn Survey.remove_visit(edit self, id: Str) {
   claim identical(self, Survey { ..old self, visits: @visits })
 
   @visits.retain(one => one.id != id)
+}
+
+pub fn Survey.deletion_of(self, id: Str) -> Deletion? {
+  claim result?.visit == @visits.first_where(one => one.id == id)
+  claim if result is some(found) { found.of_type.was.id == found.visit.type_id }
+
+  one = try @visits.first_where(one => one.id == id)
+  was = @types.first_where(it => it.id == one.type_id) else panic("every visit has a type")
+  Deletion { visit: one, of_type: FormerType { was, renamings: @renamings.size } }
+}
+
+pub fn Survey.undo(edit self, deletion: Deletion) {
+  // The visit is back as it was written, and in its own type if the site still has that.
+  claim @visits.any(one => {
+    one == Visit { ..deletion.visit, habitat: one.habitat, type_id: one.type_id }
+      and (one.type_id == deletion.of_type.was.id or not (old self).has_type(deletion.of_type.was.id))
+  })
+
+  claim every other in old @visits { other.id == deletion.visit.id or @visits.has(other) }
+
+  habitat = @habitat_now(deletion.visit.habitat, deletion.of_type.renamings)
+  type_id = @restore_type(deletion.of_type)
+  @restore_visit(Visit { ..deletion.visit, habitat, type_id })
+}
+
+// Brings the type back if it has been removed, and returns its id. If another has taken its name
+// meanwhile, that one stands in for it.
+fn Survey.restore_type(edit self, known: FormerType) -> Text {
+  claim @has_type(result) and identical(self, Survey { ..old self, types: @types })
+  claim if (old self).has_type(known.was.id) { result == known.was.id and @types == old @types }
+
+  if @has_type(known.was.id) { return known.was.id }
+  latest = copy (@removed_types.last_where(it => it.was.id == known.was.id) else known)
+  if @types.first_where(it => names.are_alike(it.name, latest.was.name)) is some(namesake) {
+    return namesake.id
+  }
+
+  taken_out = latest.was.left_out.map(habitat => @habitat_now(habitat, latest.renamings))
+  @types.push(SurveyType { ..latest.was, left_out: @habitats.filter(it => taken_out.has(it)) })
+  latest.was.id
 }
 
 // Respells a name on every visit. If the new name is already recorded, the two become one.

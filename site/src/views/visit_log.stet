@@ -55,14 +55,11 @@ fn find_visit(id: Str) -> Visit? { sites.open.visits.first_where(one => one.id =
 action delete(id: Text) {
   overlap if running
 
-  removed = copy (find_visit(id) else return)
+  deletion = sites.open.deletion_of(id) else return
   site_id = copy sites.open_id
-  renamings = sites.open.renamings.size
   sites.change(site_id, site => site.remove_visit(id))
-  if await toasts.show_with_button("The visit to {removed.habitat} is deleted.", "Undo") {
-    sites.change(site_id, site => {
-      site.restore_visit(Visit { ..removed, habitat: site.habitat_now(removed.habitat, renamings) })
-    })
+  if await toasts.show_with_button("The visit to {deletion.visit.habitat} is deleted.", "Undo") {
+    sites.change(site_id, site => site.undo(deletion))
   }
 }
 

@@ -213,3 +213,37 @@ test "a visit's form changes its type, or else keeps the one that another tab mo
   take_steps(tab, "Edit Bats in Wood, Jun 1, 2026|Survey type=Birds|Save visit")
   expect cells_under(tab, "Survey") == ["Birds", "Bats", "Birds"]
 }
+
+test "Undo brings back a type as it was when another tab removed it, or joins one of its name" {
+  set_time_limit(180s)
+  (last_steps, types, named) = each(
+    ("Habitat 2=Lake", "Birds 90 0|Walks 75 1", "Walks"),
+    ("Add a survey type|Survey type 2=WALKS", "Birds 90 0|WALKS 90 0", "WALKS"),
+  )
+  (tab, other) = (open_typed_log(), open_tab("/"))
+  tab.click("Delete Bats in Wood, Jun 1, 2026")
+  for steps in [
+    "Target for Bats=75|Pond for Bats|Survey type 2=Walks",
+    "Remove survey type 2",
+    last_steps,
+  ] {
+    set_up(other, steps)
+  }
+
+  tab.click("Undo")
+  expect cells_under(tab, "Survey") == [named, "Birds", "Birds"]
+  expect stored_site(other).types.map(it => "{it.name} {it.target} {it.left_out.size}").join("|")
+    == types
+}
+
+test "Undo brings back a type that went when the example was reset" {
+  set_time_limit(120s)
+  tab = open_tab("/")
+  set_up(tab, "Add a survey type|Survey type 2=Bats")
+  take_steps(
+    tab,
+    "Bats|Log a visit|Habitat=Reedbed|Save visit|Visits|Delete Bats in Reedbed, Mar 1, 2027",
+  )
+  take_steps(tab, "Sites|Reset the example|Reset|Undo|Bats")
+  expect cells_under(tab, "Survey") == ["Bats"]
+}
