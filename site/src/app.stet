@@ -79,7 +79,7 @@ view Workspace() {
         <TypePicker types={sites.open.types} chosen={@viewed_type} on.choose={@chosen_type = value}/>
       }
       match @screen {
-        :overview => <Overview key={@viewed_type} results={@shown.types[0]}/>
+        :overview => <Overview results={@shown}/>
         :visits => <VisitLog results={@shown}/>
         :species => <SpeciesList/>
         :report => <ReportPage results={@shown}/>

@@ -5,7 +5,8 @@ import ./seasons { Season }
 import ./survey { Plan }
 import ./verdict { fewest_visits }
 
-pub data Suggestion { coverage: Coverage, season: Season }
+// `position` is the place of its survey type in the list that it came from.
+pub data Suggestion { position: Int, coverage: Coverage, season: Season }
 
 // Habitats with too few visits to judge are the weakest, and then those with the least share seen.
 fn strength(coverage: Coverage) -> Int {
@@ -55,22 +56,52 @@ pub fn weakest_season(progress: Progress, plan: Plan, current: Season) -> Season
     else panic("a plan has at least one season")
 }
 
-pub fn suggestions(analysis: Analysis, current: Season) -> List<Suggestion> {
-  weakest_habitats(analysis).map(coverage => Suggestion {
-    coverage,
-    season: weakest_season(coverage.progress, analysis.plan, current),
-  })
+// Each type's suggestions, ranked together.
+pub fn suggestions(types: [Analysis], current: Season) -> List<Suggestion> {
+  claim every it in result {
+    0 <= it.position < types.size
+      and weakest_habitats(types[it.position]).has(it.coverage)
+      and it.season == weakest_season(it.coverage.progress, types[it.position].plan, current)
+  }
+
+  claim every position, analysis in types {
+    every coverage in weakest_habitats(analysis) {
+      result.any(it => it.position == position and it.coverage == coverage)
+    }
+  }
+
+  claim every i in 1..result.size {
+    may_come_before(result[i - 1].coverage.progress, result[i].coverage.progress)
+  }
+
+  // A tie goes to the type that's listed first.
+  claim every i in 1..result.size {
+    strength(result[i - 1].coverage) < strength(result[i].coverage)
+      or result[i - 1].position <= result[i].position
+  }
+
+  var all = List<Suggestion>()
+  for position, analysis in types {
+    all += weakest_habitats(analysis).map(coverage => Suggestion {
+      position,
+      coverage,
+      season: weakest_season(coverage.progress, analysis.plan, current),
+    })
+  }
+
+  all.sorted_by(it => (strength(it.coverage), it.position))
 }
 
 // Where to go without waiting for another season. A habitat that has had no visit in this season
 // comes first, and one that's only waiting for some other season is passed over.
-pub fn best_now(analysis: Analysis, current: Season) -> Coverage? {
-  if not analysis.plan.seasons.has(current) { return none }
-
-  weakest = weakest_habitats(analysis)
-  for coverage in weakest {
-    if coverage.progress.visits_in(current) == 0 { return coverage }
+pub fn best_now(types: [Analysis], current: Season) -> Suggestion? {
+  // She's never sent out for a type in a season that it doesn't plan.
+  claim if result is some(it) {
+    0 <= it.position < types.size and types[it.position].plan.seasons.has(current)
   }
 
-  weakest.first_where(coverage => coverage.verdict != :seasons_missing)
+  planned = suggestions(types, current).filter(it => types[it.position].plan.seasons.has(current))
+  best = try (planned.find_where(it => it.coverage.progress.visits_in(current) == 0)
+    else planned.find_where(it => it.coverage.verdict != :seasons_missing))
+  Suggestion { ..planned[best], season: current }
 }

@@ -107,10 +107,11 @@ pub fn news(step: Step, catalog: Catalog) -> Text {
   }
 }
 
-// Why a habitat and a season were suggested.
-pub fn case_for(suggestion: Suggestion) -> Text {
+// Why a habitat and a season were suggested. The type is named if there are several to tell apart.
+pub fn case_for(suggestion: Suggestion, type_name: Text?) -> Text {
   made = suggestion.coverage.progress
-  if made.tally.visits == 0 { return "It hasn't been visited at all." }
+  whose = type_name.map(name => " for {name}") else ""
+  if made.tally.visits == 0 { return "It hasn't been visited{whose} at all." }
 
   minutes = made.minutes_in(suggestion.season)
   season = suggestion.season.name
@@ -120,7 +121,7 @@ pub fn case_for(suggestion: Suggestion) -> Text {
     else => "It has had just {visits(made.tally.visits)}"
   }
 
-  "{standing}, with {effort} in {season}."
+  "{standing}{whose}, with {effort} in {season}."
 }
 
 pub fn prospect(found: Estimate) -> Text {

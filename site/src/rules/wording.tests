@@ -49,6 +49,6 @@ test "unfinished habitats are only counted if there are some" {
 
 test "the case for an outing gives the time already spent in its season" {
   wood = site_of(year_in("Wood", ["Wren"; 5]))
-  expect case_for(Suggestion { coverage: wood, season: :spring })
+  expect case_for(Suggestion { position: 0, coverage: wood, season: :spring }, none)
     == "It's 100% complete, with 2 h in spring."
 }

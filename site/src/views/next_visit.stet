@@ -7,30 +7,41 @@ import ../rules/wording
 
 const most_runners_up = 3
 
-pub view NextVisit(results: Analysis, current: Season) {
-  live suggested = advice.suggestions(results, current)
+pub view NextVisit(types: [Analysis], current: Season) {
+  live suggested = advice.suggestions(types, current)
+
+  fn type_name(suggestion: Suggestion) -> Text? {
+    if types.size > 1 { types.get(suggestion.position)?.name } else { none }
+  }
+
+  fn place(suggestion: Suggestion) -> Text {
+    habitat = suggestion.coverage.title()
+    type_name(suggestion).map(name => "{name} in {habitat}") else habitat
+  }
+
+  fn outing(suggestion: Suggestion) -> Text { "{place(suggestion)} in {suggestion.season.name}" }
 
   <section class="next" aria-label="Next visit">
     <p class="eyebrow"><Icon name={icons.compass}/>"Where to go next"</p>
     if @suggested.first() is some(first) {
       <h2>{outing(first)}</h2>
       <p class="why">
-        {wording.case_for(first)}
+        {wording.case_for(first, type_name(first))}
         if first.coverage.progress.estimate is some(found) { " {wording.prospect(found)}" }
       </p>
       <dl>
         if @suggested.size > 1 {
           <dt>"After that"</dt>
-          for later in @suggested[1..].first_items(most_runners_up) key later.coverage.title() {
+          for i, later in @suggested[1..].first_items(most_runners_up) key i {
             <dd>{outing(later)}</dd>
           }
         }
-        if first.season != current and advice.best_now(results, current) is some(coverage) {
+        if first.season != current and advice.best_now(types, current) is some(tip) {
           <dt>"This {current.name}"</dt>
-          <dd>{coverage.title()}</dd>
+          <dd>{place(tip)}</dd>
         }
       </dl>
-    } else if results.habitats.is_empty() {
+    } else if types.any(it => it.habitats.is_empty()) {
       <h2>"Anywhere you like"</h2>
       <p class="why">"Log your first visit, and name its habitat as you do."</p>
     } else {
@@ -38,8 +49,4 @@ pub view NextVisit(results: Analysis, current: Season) {
       <p class="why">"No habitat needs another visit. The report is ready."</p>
     }
   </section>
-}
-
-fn outing(suggestion: Suggestion) -> Text {
-  "{suggestion.coverage.title()} in {suggestion.season.name}"
 }

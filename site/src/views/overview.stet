@@ -1,5 +1,6 @@
 // The first screen, which answers the question and says where to go next.
 import ../rules/analysis { Analysis }
+import ../rules/results { Results }
 import ../rules/seasons { Season }
 import ../today
 import ./answer { Answer }
@@ -9,23 +10,22 @@ import ./next_visit { NextVisit }
 import ./rarity { Rarity }
 import ./season_grid { SeasonGrid }
 
-pub view Overview(results: Analysis) {
+pub view Overview(results: Results) {
+  live current = Season.of(today.date, results.types[0].plan.hemisphere)
+
+  <div class="pair">
+    <Answer results={results.types[0]}/>
+    <NextVisit types={results.types} current={@current}/>
+  </div>
+  <TypeDetails key={results.types[0].type_id} results={results.types[0]}/>
+}
+
+view TypeDetails(results: Analysis) {
   var chosen: Text? = none
   live charted = results.coverage_of(@chosen)
 
-  <div class="pair">
-    <Answer results={results}/>
-    <NextVisit
-      results={results}
-      current={Season.of(today.date, results.plan.hemisphere)}
-    />
-  </div>
   if not results.habitats.is_empty() {
-    <Habitats
-      results={results}
-      chosen={@charted.habitat}
-      on.choose={@chosen = value}
-    />
+    <Habitats results={results} chosen={@charted.habitat} on.choose={@chosen = value}/>
   }
   <div class="pair">
     <Curve key={@charted.title()} coverage={@charted} catalog={results.catalog}/>
