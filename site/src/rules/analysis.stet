@@ -146,6 +146,12 @@ pub fn Analysis.coverage_of(self, habitat: Text?) -> Coverage {
   @habitats.first_where(coverage => coverage.habitat == habitat) else @site
 }
 
+// A habitat's verdict, or the whole site's for none. There's none if the type doesn't cover it.
+pub fn Analysis.verdict_in(self, habitat: Text?) -> Verdict? {
+  if habitat is none { return @site.verdict }
+  @habitats.first_where(coverage => coverage.habitat == habitat)?.verdict
+}
+
 // The progress of the whole site in just one season.
 pub fn Analysis.progress_in(self, season: Season) -> Progress {
   Progress.of(@site.progress.steps.map(step => step.sample).filter(it => it.season == season))

@@ -62,6 +62,23 @@ pub fn birds_and_bats(visits: [Visit]) -> Survey {
   made
 }
 
+// A busy site with six types, whose names are as long as hers might be.
+pub fn six_types() -> Survey {
+  var made = survey_of([])
+  titles = ["Breeding birds", "Bat transects", "Plants", "Great crested newts", "Reptiles", "Terrestrial and aquatic invertebrates"]
+  types = List.filled_by(6, i => SurveyType { id: "{i}", name: titles[i] })
+  made.set_types(types) catch _ { panic("those types suit any site") }
+  for habitat in ["Wet woodland", "Unimproved calcareous grassland beside the old railway"] {
+    for i, it in types {
+      for one in year_in(habitat, ["A, B", "A, C", "A, B", "A", "Gull sp."]).first_items(5 - i) {
+        made.save_visit(Visit { ..one, id: "{i} {one.id}", type_id: it.id })
+      }
+    }
+  }
+
+  made
+}
+
 // Five visits that take in every season, each of which found what's given for it.
 pub fn year_in(habitat: Str, found: [Str; 5]) -> List<Visit> {
   dates = ["2026-01-10", "2026-04-10", "2026-05-10", "2026-07-10", "2026-10-10"]

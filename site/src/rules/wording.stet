@@ -3,6 +3,7 @@ import ./advice { Suggestion }
 import ./analysis { Analysis, Coverage }
 import ./estimate { Estimate, Interval }
 import ./progress { Step }
+import ./results { Results }
 import ./samples { Catalog }
 import ./survey { Plan }
 import ./verdict { fewest_visits }
@@ -72,6 +73,18 @@ pub fn answer(results: Analysis) -> Str {
     :nothing_found => "Nothing has turned up."
     :enough => "Yes, that's enough."
   }
+}
+
+// The answer for several survey types together.
+pub fn site_answer(results: Results) -> Str {
+  if results.is_finished() { return "Yes, that's enough." }
+  if results.pooled.tally.visits == 0 { "Not started." } else { "Not yet." }
+}
+
+pub fn unfinished_types(results: Results) -> Text {
+  open = results.types.filter(it => not it.site.verdict.is_settled).map(it => it.name)
+  if open.is_empty() { return "Every survey is finished, each on its own visits." }
+  "{open.size.with_noun("survey is", "surveys are")} unfinished: {listing(open)}."
 }
 
 pub fn findings(coverage: Coverage) -> Text {

@@ -1,12 +1,14 @@
 // The answer to the page's question, with the figures behind it.
 import ../rules/analysis { Analysis }
+import ../rules/results { Results }
 import ../rules/wording
 
-pub view Answer(results: Analysis) {
+pub view Answer(results: Analysis, names_type: Bool) {
+  live whose = if names_type { " for {results.name}" } else { Text("") }
   live made = results.site.progress
 
   <section class="answer" aria-label="The answer">
-    <p class="eyebrow">"Have we surveyed {results.plan.title} enough?"</p>
+    <p class="eyebrow">"Have we surveyed {results.plan.title} enough{@whose}?"</p>
     <h1>{wording.answer(results)}</h1>
     <p class="because">
       if @made.tally.visits > 0 { "{wording.findings(results.site)} " }
@@ -30,6 +32,20 @@ pub view Answer(results: Analysis) {
         figure="{@made.tally.visits}"
         note={wording.duration(@made.tally.minutes)}
       />
+    </dl>
+  </section>
+}
+
+// For several types there are totals, but no estimate or percentage.
+pub view SiteAnswer(results: Results) {
+  <section class="answer" aria-label="The answer">
+    <p class="eyebrow">"Have we surveyed {results.title} enough?"</p>
+    <h1>{wording.site_answer(results)}</h1>
+    <p class="because">{wording.unfinished_types(results)}</p>
+    <dl class="figures">
+      <Figure label="Species seen" figure="{results.pooled.seen()}"/>
+      <Figure label="Visits" figure="{results.pooled.tally.visits}"/>
+      <Figure label="Time spent" figure={wording.duration(results.pooled.tally.minutes)}/>
     </dl>
   </section>
 }

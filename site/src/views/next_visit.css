@@ -15,7 +15,7 @@ h2 { color: inherit; font-size: 1.75rem; line-height: 1.15 }
 
 .why { color: inherit }
 
-dl { display: grid; grid-template-columns: auto 1fr; gap: 0.1rem 0.9rem; margin: auto 0 0; font-size: 0.9rem }
+dl { display: grid; grid-template-columns: auto 1fr; gap: 0.3rem 0.9rem; margin: auto 0 0; font-size: 0.9rem }
 dl:has(dt) { padding-top: 0.75rem; border-top: 1px solid #ffffff30 }
 dt { margin: 0; font: inherit; color: #d5e6a8; white-space: nowrap }
 dd { grid-column: 2; margin: 0; color: inherit }

@@ -3,21 +3,30 @@ import ../rules/analysis { Analysis }
 import ../rules/results { Results }
 import ../rules/seasons { Season }
 import ../today
-import ./answer { Answer }
+import ./answer { Answer, SiteAnswer }
 import ./curve { Curve }
 import ./habitats { Habitats }
 import ./next_visit { NextVisit }
 import ./rarity { Rarity }
 import ./season_grid { SeasonGrid }
+import ./verdict_grid { VerdictGrid }
 
 pub view Overview(results: Results) {
   live current = Season.of(today.date, results.types[0].plan.hemisphere)
 
   <div class="pair">
-    <Answer results={results.types[0]}/>
+    if results.only_type() is some(only) {
+      <Answer results={only} names_type={results.names_types}/>
+    } else {
+      <SiteAnswer results={results}/>
+    }
     <NextVisit types={results.types} current={@current}/>
   </div>
-  <TypeDetails key={results.types[0].type_id} results={results.types[0]}/>
+  if results.only_type() is some(only) {
+    <TypeDetails key={only.type_id} results={only}/>
+  } else {
+    <VerdictGrid results={results}/>
+  }
 }
 
 view TypeDetails(results: Analysis) {
