@@ -19,7 +19,7 @@ fn site_of(visits: [List<Text>]) -> Survey {
 fn report_of(site: Survey) -> (Sheet, Sheet, List<Text>) {
   results = analysis_of(site)
   (
-    report.effort_and_findings(results),
+    report.effort_and_findings(Results.of(site)),
     report.species_recorded(Results.of(site)),
     report.limitations(results),
   )

@@ -85,7 +85,7 @@ test "remarks change no curve, estimate, species list or report" (visits: Visits
   plain = Results.of(site_of(visits, record => record.plain()))
   remarked = Results.of(site_of(visits, record => record.remarked()))
   expect curves(remarked.types[0]) == curves(plain.types[0])
-  expect report.effort_and_findings(remarked.types[0]) == report.effort_and_findings(plain.types[0])
+  expect report.effort_and_findings(remarked) == report.effort_and_findings(plain)
   expect report.species_recorded(remarked) == report.species_recorded(plain)
   expect report.limitations(remarked.types[0]) == report.limitations(plain.types[0])
 }

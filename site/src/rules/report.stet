@@ -3,8 +3,9 @@
 import csv
 import ./analysis { Analysis, Coverage }
 import ./checklist
+import ./estimate { Estimate }
 import ./progress { Progress }
-import ./results { Results }
+import ./results { Results, all_surveys }
 import ./verdict { fewest_visits }
 import ./wording
 
@@ -12,6 +13,7 @@ pub data Heading { key label: Text, is_numeric: Bool = false }
 pub data Sheet { title: Text, headings: List<Heading>, rows: List<List<Text>> }
 
 table Column   | label: Str        | is_numeric: Bool {
+  survey       | "Survey"          | false
   habitat      | "Habitat"         | false
   period       | "Period"          | false
   visits       | "Visits"          | true
@@ -28,24 +30,40 @@ table Column   | label: Str        | is_numeric: Bool {
 
 const no_figure = "n/a"
 
-// A row for each habitat, and then one for the whole site.
-pub fn effort_and_findings(results: Analysis) -> Sheet {
+// Each type has a row for each of its habitats, and then one for its whole site. If there are
+// several, the last row has their totals.
+pub fn effort_and_findings(results: Results) -> Sheet {
+  var rows = results.types.flat_map(it => (it.habitats + [it.site]).map(coverage => {
+    made = coverage.progress
+    row(it.name, coverage.title(), made, made.estimate, coverage.verdict.label)
+  }))
+
+  is_combined = results.types.size > 1
+  if is_combined {
+    assessment = if results.is_finished() { "Enough" } else { "Surveys unfinished" }
+    rows.push(row(all_surveys, results.types[0].site.title(), results.pooled, none, assessment))
+  }
+
   Sheet {
     title: "Effort and findings",
     headings: Column.all.map(column => Heading {
       label: column.label,
       is_numeric: column.is_numeric,
     }),
-    rows: (results.habitats + [results.site]).map(
-      coverage => Column.all.map(column => cell(coverage, column))
-    ),
-  }
+    rows,
+  }.showing(Column.survey.label, is_combined)
 }
 
-fn cell(coverage: Coverage, column: Column) -> Text {
-  made = coverage.progress
-  match column {
-    :habitat => coverage.title()
+fn row(
+  survey: Str,
+  place: Str,
+  made: Progress,
+  estimate: Estimate?,
+  assessment: Str,
+) -> List<Text> {
+  Column.all.map(column => match column {
+    :survey => Text(survey)
+    :habitat => Text(place)
     :period => period(made)
     :visits => "{made.tally.visits}"
     :empty_visits => "{made.empty_visits()}"
@@ -53,12 +71,22 @@ fn cell(coverage: Coverage, column: Column) -> Text {
     :seen => "{made.seen()}"
     :once => "{made.tally.counts().once}"
     :twice => "{made.tally.counts().twice}"
-    :total => made.estimate.map(found => "{found.total}") else no_figure
+    :total => estimate.map(found => "{found.total}") else no_figure
     // A spreadsheet would take a range with a dash in it for a date.
-    :range => (made.estimate?.range).map(range => "{range.low} to {range.high}") else no_figure
-    :complete => made.estimate.map(found => "{found.percent()}%") else no_figure
-    :assessment => coverage.verdict.label
-  }
+    :range => (estimate?.range).map(range => "{range.low} to {range.high}") else no_figure
+    :complete => estimate.map(found => "{found.percent()}%") else no_figure
+    :assessment => Text(assessment)
+  })
+}
+
+// Takes out the column that has this label, unless it's to be shown.
+fn Sheet.showing(take self, label: Str, is_shown: Bool) -> Sheet {
+  if is_shown { return self }
+  position =
+    @headings.find_where(heading => heading.label == label) else panic("it has that column")
+  _ = @headings.remove(position)
+  for edit cells in @rows { _ = cells.remove(position) }
+  self
 }
 
 fn period(made: Progress) -> Text {
@@ -73,13 +101,20 @@ pub fn species_recorded(results: Results) -> Sheet {
     headings: [
       Heading { label: "Name" },
       Heading { label: "Visits", is_numeric: true },
+      Heading { label: "Surveys" },
       Heading { label: "Habitats" },
       Heading { label: "Counts as" },
     ],
     rows: checklist.entries(results).map(entry => {
-      [entry.label, "{entry.visits}", entry.habitats.join(", "), entry.counts_as()].list()
+      [
+        entry.label,
+        "{entry.visits}",
+        entry.surveys.join(", "),
+        entry.habitats.join(", "),
+        entry.counts_as(),
+      ].list()
     }),
-  }
+  }.showing("Surveys", results.types.size > 1)
 }
 
 // The oldest visit comes first.
@@ -88,6 +123,7 @@ pub fn visits_made(results: Results) -> Sheet {
     title: "Table of visits",
     headings: [
       Heading { label: "Date" },
+      Heading { label: "Survey" },
       Heading { label: "Habitat" },
       Heading { label: "Minutes", is_numeric: true },
       Heading { label: "Weather" },
@@ -95,9 +131,18 @@ pub fn visits_made(results: Results) -> Sheet {
     ],
     rows: results.pooled.steps.map(step => {
       one = step.sample.visit
-      ["{one.date}", one.habitat, "{one.minutes}", one.conditions.describe(), one.notes].list()
+      survey = results.types.first_where(it => it.type_id == one.type_id)?.name
+        else panic("every visit has a type")
+      [
+        "{one.date}",
+        survey,
+        one.habitat,
+        "{one.minutes}",
+        one.conditions.describe(),
+        one.notes,
+      ].list()
     }),
-  }
+  }.showing("Survey", results.names_types)
 }
 
 pub fn Sheet.lines(self) -> List<List<Text>> { [@headings.map(heading => heading.label)] + @rows }
@@ -108,10 +153,29 @@ pub fn Sheet.to_csv(self) -> Text {
   writer.take_text()
 }
 
-pub fn summary(results: Analysis) -> Text {
-  made = results.site.progress
+// The site's name, and the type's if the report is on one of several.
+pub fn title(results: Results) -> Text {
+  if results.only_type() is some(only) and results.names_types {
+    return "{results.title} - {only.name}"
+  }
+
+  results.title
+}
+
+pub fn summary(results: Results) -> Text {
+  if results.only_type() is some(only) { return type_summary(only, results.names_types) }
+  "{totals(results.title, results.pooled)} {wording.unfinished_types(results)}"
+}
+
+fn totals(subject: Str, made: Progress) -> Text {
   effort = "{wording.visits(made.tally.visits)} totaling {wording.duration(made.tally.minutes)}"
-  recorded = "{results.plan.title} had {effort}, which recorded {made.seen()} species."
+  "{subject} had {effort}, which recorded {made.seen()} species."
+}
+
+pub fn type_summary(results: Analysis, names_type: Bool) -> Text {
+  made = results.site.progress
+  site = results.plan.title
+  recorded = totals(if names_type { "The survey of {site} for {results.name}" } else { site }, made)
   found = made.estimate else return recorded
   range = found.range.map(likely => " (95% range {likely.low} to {likely.high})") else ""
   "{recorded} That is {found.percent()}% of an estimated {found.total}{range}, against a target of {results.plan.target}%."
@@ -168,15 +232,41 @@ fn shortcoming(coverage: Coverage, results: Analysis) -> Text {
   "{reason} It was not visited in {wording.listing(missing, joiner: "or")}."
 }
 
-pub fn method(results: Analysis) -> Text {
-  seasons = wording.listing(results.plan.seasons.map(season => Text(season.name)))
-  sentences: List<Text> = [
+pub fn method(results: Results) -> Text {
+  (seasons, share) = if results.only_type() is some(only) {
+    (planned_seasons(only), "{only.plan.target}%")
+  } else {
+    (Text("the survey's planned seasons"), Text("the target share"))
+  }
+
+  var sentences: List<Text> = [
     "Each visit was one sample, including those that found nothing.",
     "A vague identification counted as a species only where no member of its group was recorded.",
     "Totals were estimated by bias-corrected Chao2 and rounded up, with a log-normal 95% range (Chao 1987).",
     "Chao2 assumes visits of similar effort, and is best read as a lower bound.",
-    "A habitat was judged to have had enough once it had {fewest_visits} visits that took in {seasons}, {results.plan.target}% of its estimated total had been seen, and no more than half its species had been seen just once.",
+    "A habitat was judged to have had enough once it had {fewest_visits} visits that took in {seasons}, {share} of its estimated total had been seen, and no more than half its species had been seen just once.",
     "Habitats share species, so their counts don't add up to the site's.",
   ]
+  if results.names_types {
+    sentences.push("Each survey was counted and judged on its own visits and records alone.")
+    sentences += results.types.map(it => plan_of(it, results.habitats))
+  }
+
+  if results.types.size > 1 {
+    sentences.push(
+      "The total of species was counted over all records, and no estimate was pooled across surveys."
+    )
+  }
+
   sentences.join(" ")
+}
+
+fn planned_seasons(results: Analysis) -> Text {
+  wording.listing(results.plan.seasons.map(season => Text(season.name)))
+}
+
+fn plan_of(results: Analysis, habitats: [Text]) -> Text {
+  plan = "The survey for {results.name} had a target of {results.plan.target}%, and was planned for {planned_seasons(results)}."
+  left_out = habitats.filter(habitat => results.verdict_in(habitat) is none)
+  if left_out.is_empty() { plan } else { "{plan} It left out {wording.listing(left_out)}." }
 }

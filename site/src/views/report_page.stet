@@ -5,6 +5,7 @@ import locale
 import extra/data_table
 import extra/data_table/clipboard_text
 import widgets/toasts
+import ../rules/analysis { Analysis }
 import ../rules/report { Sheet }
 import ../rules/results { Results }
 import ../today
@@ -28,53 +29,69 @@ fn download(sheet: Sheet, site: Str) {
 }
 
 pub view ReportPage(results: Results) {
-  live limitations = report.limitations(results.types[0])
+  live title = report.title(results)
 
   <article class="panel report">
     <header>
       <div>
         <p class="eyebrow">"Survey effort report · {locale.date(today.date, :long)}"</p>
-        <h1>{results.title}</h1>
+        <h1>{@title}</h1>
       </div>
       <button class="tools" on.click={Window.print()}><Icon name={icons.printer}/>"Print"</button>
     </header>
-    <p class="summary">{report.summary(results.types[0])}</p>
-    <SheetSection
-      sheet={report.effort_and_findings(results.types[0])}
-      site={results.title}
-      class="effort"
-    />
-    <div class="halves">
-      <section>
-        <h2>"Species accumulation"</h2>
-        <Chart made={results.types[0].site.progress} axis={:visits}/>
-      </section>
-      if not @limitations.is_empty() {
-        <section>
-          <h2>"Limitations"</h2>
-          <ul>
-            for note in @limitations { <li>{note}</li> }
-          </ul>
+    <p class="summary">{report.summary(results)}</p>
+    <SheetSection sheet={report.effort_and_findings(results)} site={@title} class="effort"/>
+    for it in results.types {
+      if results.types.size > 1 {
+        <section class="survey" aria-label={it.name}>
+          <h2>{it.name}</h2>
+          <p>{report.type_summary(it, true)}</p>
+          <CurveAndLimitations results={it} is_nested={true}/>
         </section>
+      } else {
+        <CurveAndLimitations results={it} is_nested={false}/>
       }
-    </div>
+    }
     <section>
       <header>
         <h2>"Method"</h2>
         <button
           class="tools ghost small"
           aria-label="Copy the method"
-          on.click={copy_to_clipboard(report.method(results.types[0]))}
+          on.click={copy_to_clipboard(report.method(results))}
         >
           <Icon name={icons.copy_icon}/>
           "Copy"
         </button>
       </header>
-      <p class="method">{report.method(results.types[0])}</p>
+      <p class="method">{report.method(results)}</p>
     </section>
-    <SheetSection sheet={report.species_recorded(results)} site={results.title} class="appendix"/>
-    <SheetSection sheet={report.visits_made(results)} site={results.title} class="diary"/>
+    <SheetSection sheet={report.species_recorded(results)} site={@title} class="appendix"/>
+    <SheetSection sheet={report.visits_made(results)} site={@title} class="diary"/>
   </article>
+}
+
+view CurveAndLimitations(results: Analysis, is_nested: Bool) {
+  live limitations = report.limitations(results)
+
+  <div class="halves">
+    <section>
+      <Subheading text="Species accumulation" is_nested={is_nested}/>
+      <Chart made={results.site.progress} axis={:visits}/>
+    </section>
+    if not @limitations.is_empty() {
+      <section>
+        <Subheading text="Limitations" is_nested={is_nested}/>
+        <ul>
+          for note in @limitations { <li>{note}</li> }
+        </ul>
+      </section>
+    }
+  </div>
+}
+
+view Subheading(text: Str, is_nested: Bool) {
+  if is_nested { <h3>{text}</h3> } else { <h2>{text}</h2> }
 }
 
 view SheetSection(sheet: Sheet, site: Str, ...section) {

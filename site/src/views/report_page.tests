@@ -1,10 +1,10 @@
 import csv
 import test_tabs { BrowserTab, TestFile, css, open_tab }
 import extra/data_table/clipboard_text
-import ../rules/helpers { visit_to, year_in }
+import ../rules/helpers { for_bats, visit_to, year_in }
 import ../rules/survey { Plan }
 import ../rules/visit { Conditions, Visit }
-import ../steps { open_site }
+import ../steps { cells_under, open_birds_and_bats, open_site, set_up, take_steps }
 
 with test_tabs
 
@@ -207,4 +207,73 @@ test "the table of visits has the oldest first, on the screen, the clipboard and
   file = tab.downloads()[0]
   expect file.name == "Test site - Table of visits.csv"
   expect List.filled_by(3, line => cells(file, line)) == lines
+}
+
+// Birds is finished in the wood. Bats has had two visits to the pond, one of them in the rain.
+fn open_both_reports() -> BrowserTab {
+  var wet = for_bats(visit_to("Pond", "2026-06-01", "Noctule, Wren", minutes: 30))
+  wet.conditions.sky = :rain
+  tab = open_birds_and_bats(
+    year_in("Wood", ["Wren, Bat sp."; 5]) + [wet, for_bats(visit_to("Pond", "2026-06-02", ""))]
+  )
+  set_up(tab, "Pond for Birds|Wood for Bats|Target for Bats=75")
+  tab.click("Report")
+  tab
+}
+
+test "all surveys have one table, with each type's rows and then totals that have no estimate" {
+  tab = open_both_reports()
+  expect tab.texts(css(".effort th"))[..2] == ["Survey", "Habitat"]
+  expect [1, 2, 3, 4, 5].map(number => row(tab, number)) == [
+    "Birds | Wood | 2026-01-10 to 2026-10-10 | 5 | 0 | 5.00 | 2 | 0 | 0 | 2 | n/a | 100% | Enough",
+    "Birds | Whole site | 2026-01-10 to 2026-10-10 | 5 | 0 | 5.00 | 2 | 0 | 0 | 2 | n/a | 100% | Enough",
+    "Bats | Pond | 2026-06-01 to 2026-06-02 | 2 | 1 | 1.50 | 2 | 2 | 0 | 3 | 2 to 11 | 66% | Too early to say",
+    "Bats | Whole site | 2026-06-01 to 2026-06-02 | 2 | 1 | 1.50 | 2 | 2 | 0 | 3 | 2 to 11 | 66% | Too early to say",
+    "All surveys | Whole site | 2026-01-10 to 2026-10-10 | 7 | 1 | 6.50 | 2 | 1 | 0 | n/a | n/a | n/a | Surveys unfinished",
+  ]
+  expect tab.texts(css(".summary")) == [
+    "Test site had 7 visits totaling 6 h 30 min, which recorded 2 species. 1 survey is unfinished: Bats.",
+  ]
+  tab.click("Download Effort and findings as CSV")
+  expect cells(tab.downloads()[0], 5).join(" | ") == row(tab, 5)
+}
+
+test "each type has its own curve, limitations and line in the method" {
+  tab = open_both_reports()
+  expect ["Birds", "Bats"].map(it => tab.count(css(".survey[aria-label={it}] .visit"))) == [5, 2]
+  expect tab.texts(css(".survey[aria-label=Birds] li")).last()
+    == "Counted as one species, though not named exactly: Bat sp."
+  expect tab.texts(css(".survey[aria-label=Bats] li")) == [
+    "Pond: It takes 5 visits to judge, and there have been 2. It was not visited in autumn.",
+    "Rain, fog, snow or strong wind affected 1 of 2 visits.",
+  ]
+  expect tab.has_text(
+    css(".method"),
+    "The survey for Birds had a target of 90%, and was planned for spring, summer, autumn and winter. It left out Pond. The survey for Bats had a target of 75%, and was planned for summer and autumn. It left out Wood.",
+  )
+}
+
+test "both lists of species say which types recorded each name, and the visits say whose they are" {
+  tab = open_both_reports()
+  expect cells_under(tab, "Habitats") == ["Wood", "Pond", "Wood, Pond"]
+  expect tab.texts(css(".diary td:nth-child(2)"))
+    == ["Birds", "Birds", "Birds", "Bats", "Bats", "Birds", "Birds"]
+  for step in ["Report", "Species"] {
+    tab.click(step)
+    expect cells_under(tab, "Surveys") == ["Birds", "Bats", "Birds, Bats"]
+    expect cells_under(tab, "Counts as")[0] == "Not counted: covered by Noctule"
+  }
+}
+
+test "one type's report has just its own findings, and names it" {
+  tab = open_both_reports()
+  take_steps(tab, "Birds|Download Species recorded as CSV")
+  expect tab.texts(css("h1")) == ["Test site - Birds"] and tab.count(css(".effort tbody tr")) == 2
+  expect row(tab, 1).starts_with("Wood | 2026-01-10 to 2026-10-10 | 5 | ")
+  expect tab.texts(css(".summary"))[0]
+    .starts_with("The survey of Test site for Birds had 5 visits ")
+  expect not tab.has_text(css(".report"), "Bats")
+  file = tab.downloads()[0]
+  expect file.name == "Test site - Birds - Species recorded.csv"
+  expect cells(file, 1) == ["Bat sp.", "5", "Wood", "One species, not named exactly"]
 }

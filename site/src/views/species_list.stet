@@ -13,6 +13,7 @@ data SpeciesRow {
   name: Name,
   label: Text,
   visits: Int,
+  surveys: Text,
   habitats: Text,
   first_seen: time.Date,
   counts_as: Text,
@@ -25,6 +26,7 @@ fn row_of(entry: Entry) -> SpeciesRow {
     name: entry.name,
     label: entry.label,
     visits: entry.visits,
+    surveys: entry.surveys.join(", "),
     habitats: entry.habitats.join(", "),
     first_seen: entry.first_seen,
     counts_as: entry.counts_as(),
@@ -37,11 +39,12 @@ pub view SpeciesList() {
   live columns = [
     data_table.column("label", "Name"),
     data_table.column("visits", "Visits"),
+    data_table.column("surveys", "Surveys", cell_class: "wrap"),
     data_table.column("habitats", "Habitats", cell_class: "wrap"),
     data_table.column("first_seen", "First seen"),
     data_table.column("counts_as", "Counts as", cell_class: "wrap"),
     data_table.actions_column("Actions"),
-  ]
+  ].filter(column => column.field != "surveys" or sites.results.names_types)
   live table = data_table.table(@rows, row => row.label, @columns, default_sort: "label")
 
   <section class="panel">
@@ -50,6 +53,9 @@ pub view SpeciesList() {
       "{@rows.size.with_noun("name counts", "names count")} as {sites.results.pooled.seen()} species. "
       <span class="muted">
         "Check those seen on one visit, since a misspelling looks like a rarity and raises the estimate."
+        if sites.results.names_types {
+          " This list is for all surveys. Within one, only its own records cover a vague name."
+        }
       </span>
     </p>
     <DataTable table={@table} label="Species" empty="Nothing has been recorded yet.">
