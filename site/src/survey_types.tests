@@ -1,0 +1,220 @@
+// The cases in the ticket that brought in survey types.
+import test_tabs { BrowserTab, css, open_tab, role }
+import ./steps {
+  cells_under, enter_species, figures, move_visits, open_backup, open_saved, set_up, stored_site,
+  take_steps,
+}
+
+with test_tabs
+
+// The JSON is written out, as the page saved it before there were types.
+fn older_site() -> Text {
+  birds = `"Wren", "Robin", "Jay"`
+  visits = [
+    ("01-10", birds),
+    ("04-10", birds),
+    ("07-10", birds),
+    ("10-10", birds),
+    ("11-10", birds),
+    ("06-15", `"Noctule", "Serotine"`),
+    ("08-15", `"Noctule"`),
+  ].map(((day, found)) => """
+    \{"id": "{day}", "date": "2026-{day}", "habitat": "Wood", "minutes": 60,
+    "conditions": \{"sky": "sunny", "wind": "calm"}, "found": [{found}], "notes": ""}
+    """)
+  """
+    \{"plan": \{"title": "Test site", "target": 90, "hemisphere": "northern",
+    "seasons": ["spring", "summer", "autumn", "winter"]}, "habitats": ["Wood"],
+    "visits": [{visits.join(",")}], "rulings": [], "renamings": [],
+    "has_current_rulings": true, "has_rulings_for_doubts": true}
+    """
+}
+
+// This ends on the overview of all surveys.
+fn open_split_site() -> BrowserTab {
+  tab = open_saved(older_site())
+  set_up(
+    tab,
+    "Survey type 1=Birds|Add a survey type|Survey type 2=Bats|Spring for Bats|Winter for Bats",
+  )
+  tab.click("Visits")
+  move_visits(tab, ["Jun 15, 2026", "Aug 15, 2026"], "Bats")
+  tab.click("Overview")
+  tab
+}
+
+fn start_visit(tab: BrowserTab, survey: Str, habitat: Str, date: Str, found: Str) {
+  take_steps(tab, "Log a visit|Survey type={survey}|Habitat={habitat}|Date={date}")
+  if not found.is_empty() { enter_species(tab, found) }
+}
+
+// The report's rows, without their periods.
+fn effort(tab: BrowserTab) -> List<Text> {
+  tab.click("Report")
+  List.filled_by(tab.count(css(".effort tbody tr")), i => {
+    tab.texts(css(".effort tbody tr:nth-of-type({i + 1}) td:not([data-label=Period])")).join(" | ")
+  })
+}
+
+fn outings(tab: BrowserTab) -> List<Text> { tab.texts(css(".next :is(h2, dd)")) }
+
+const birds_in_wood = "Birds | Wood | 5 | 0 | 5.00 | 3 | 0 | 0 | 3 | n/a | 100% | Enough"
+
+test "an older site or its backup opens with the same figures, and no word of types" {
+  tab = if each(true, false) { open_saved(older_site()) } else { open_tab("/") }
+  if tab.is_visible("Start your own") { open_backup(tab, older_site()) }
+  expect figures(tab) == ["5", "5", "100%", "7"]
+  expect tab.texts(css(".habitat .badge")) == ["Enough"; 2]
+  expect tab.has_text(css(".because"), "species may still have been missed")
+  tab.click("Report")
+  expect tab.texts(css(".diary th")) == ["Date", "Habitat", "Minutes", "Weather", "Notes"]
+  expect cells_under(tab, "Date")
+    == ["01-10", "04-10", "06-15", "07-10", "08-15", "10-10", "11-10"].map(day => "2026-{day}")
+  tab.click("Log a visit")
+  expect tab.is_visible("Save visit") and not tab.is_visible("Survey type")
+}
+
+test "two bat visits don't borrow the birds' effort" {
+  tab = open_split_site()
+  expect tab.texts(css("h1, .because")) == ["Not yet.", "1 survey is unfinished: Bats."]
+  expect outings(tab) == ["Bats in Wood in autumn"] and not tab.is_visible("This spring")
+  expect effort(tab) == [
+    birds_in_wood,
+    birds_in_wood.replace("Wood", "Whole site"),
+    "Bats | Wood | 2 | 0 | 2.00 | 2 | 1 | 1 | 2 | n/a | 100% | Too early to say",
+    "Bats | Whole site | 2 | 0 | 2.00 | 2 | 1 | 1 | 2 | n/a | 100% | Too early to say",
+    "All surveys | Whole site | 7 | 0 | 7.00 | 5 | 1 | 1 | n/a | n/a | n/a | Surveys unfinished",
+  ]
+  notes = tab.texts(css(".survey[aria-label=Bats] li")).join(" ")
+  expect notes.contains("not visited in autumn.")
+  expect not notes.contains("winter") and not notes.contains("spring")
+}
+
+test "a lower target for one type finishes it and the site, and leaves the other alone" {
+  set_time_limit(120s)
+  tab = open_split_site()
+  for (day, found) in [
+    ("15", "Barbastelle,Common pipistrelle"),
+    ("20", "Common pipistrelle"),
+    ("25", ""),
+  ] {
+    start_visit(tab, "Bats", "Wood", "2026-09-{day}", found)
+    tab.click("Save visit")
+  }
+
+  bats = "Bats | Wood | 5 | 1 | 5.00 | 4 | 2 | 2 | 5 | 4 to 10 | 80%"
+  expect effort(tab)[2] == "{bats} | Still finding species"
+  set_up(tab, "Target for Bats=80")
+  rows = effort(tab)
+  expect rows[0] == birds_in_wood
+    and rows[2] == "{bats} | Enough"
+    and rows[4].ends_with("n/a | Enough")
+  tab.click("Overview")
+  expect tab.texts(css("h1")) == ["Yes, that's enough."]
+  tab.click("Birds")
+  expect tab.texts(css(".figures .note"))[0] == "target 90%"
+}
+
+test "a vague bat counts for Birds but not for the site, until its visit is moved" {
+  set_time_limit(120s)
+  tab = open_split_site()
+  start_visit(tab, "Birds", "Wood", "2026-12-10", "Wren,Bat sp.")
+  expect tab.texts(css(".effect")) == ["2 records, adding 1 species to this habitat for Birds."]
+  take_steps(tab, "Save visit|Report")
+  expect cells_under(tab, "Species seen") == ["4", "4", "2", "2", "5"]
+  expect tab.texts(css(".survey[aria-label=Birds] li")).last()
+    == "Counted as one species, though not named exactly: Bat sp."
+  tab.click("Visits")
+  move_visits(tab, ["Dec 10, 2026"], "Bats")
+  tab.click("Overview")
+  expect figures(tab) == ["5", "8", "8 h"]
+  tab.click("Report")
+  expect cells_under(tab, "Species seen") == ["3", "3", "3", "3", "5"]
+  tab.click("Bats")
+  expect cells_under(tab, "Name") == ["Bat sp.", "Noctule", "Serotine", "Wren"]
+  expect cells_under(tab, "Counts as")[0] == "Not counted: covered by Noctule"
+}
+
+test "a new habitat is in every type until it's taken out, and a visit puts it back" {
+  set_time_limit(120s)
+  tab = open_split_site()
+  set_up(tab, "Add a habitat|Habitat 2=Pond")
+  expect tab.texts(css(".verdict-grid td"))[3..6] == ["Pond", "Not visited", "Not visited"]
+  expect outings(tab)[0] == "Birds in Pond in spring"
+  set_up(tab, "Pond for Birds")
+  expect cells_under(tab, "Birds") == ["Enough", "Not planned", "Enough"]
+  expect outings(tab) == ["Bats in Pond in summer", "Bats in Wood in autumn"]
+  expect effort(tab).filter(row => row.starts_with("Birds"))
+    == [birds_in_wood, birds_in_wood.replace("Wood", "Whole site")]
+  start_visit(tab, "Birds", "Pond", "2026-12-10", "")
+  expect tab.is_visible("Pond was taken out of Birds. Saving this visit puts it back.")
+  tab.click("Save visit")
+  expect effort(tab)[1]
+    == "Birds | Pond | 1 | 1 | 1.00 | 0 | 0 | 0 | n/a | n/a | n/a | Too early to say"
+}
+
+test "each mistake in setting up is refused with its reason, and changes nothing" {
+  set_time_limit(180s)
+  (steps, reason) = each(
+    ("Remove survey type 2", "Bats has visits, so it can't be removed."),
+    (
+      "Add a survey type|Survey type 3=bats|Save site",
+      "Two survey types can't have the same name, “Bats”.",
+    ),
+    ("Summer for Bats|Autumn for Bats|Save site", "Choose at least one season for Bats."),
+    ("Wood for Bats|Save site", "Wood can't be taken out of Bats, which has visits there."),
+    (
+      "Add a habitat|Habitat 2=Pond|Pond for Birds|Pond for Bats|Save site",
+      "Pond has to be in at least one survey type.",
+    ),
+  )
+  tab = open_split_site()
+  before = stored_site(tab)
+  take_steps(tab, "Sites|Habitats and target|{steps}")
+  expect tab.texts(css("form [role=alert]")) == [reason]
+  tab.click("Save site")
+  expect stored_site(tab) == before
+}
+
+test "Undo follows a renamed type, and brings back a removed one" {
+  set_time_limit(120s)
+  tab = open_split_site()
+  take_steps(tab, "Visits|Delete Bats in Wood, Aug 15, 2026")
+  set_up(tab, "Survey type 2=Bat transects")
+  tab.click("Undo")
+  expect cells_under(tab, "Survey").filter(it => it != "Birds") == ["Bat transects"; 2]
+  expect tab.texts(css(".type-picker button")) == ["All surveys", "Birds", "Bat transects"]
+  move_visits(tab, ["Jun 15, 2026"], "Birds")
+  tab.click("Delete Bat transects in Wood, Aug 15, 2026")
+  set_up(tab, "Remove survey type 2")
+  expect tab.count(css(".type-picker")) == 0
+  tab.click("Undo")
+  expect stored_site(tab).types[1].seasons == [:summer, :autumn]
+  rows = effort(tab)
+  expect rows[0].starts_with("Birds | Wood | 6 | ")
+    and rows[2].starts_with("Bat transects | Wood | 1 | ")
+}
+
+test "a backup keeps the types in order, with their plans and their visits" {
+  set_time_limit(120s)
+  tab = open_split_site()
+  set_up(
+    tab,
+    "Add a survey type|Survey type 3=Plants|Spring for Plants|Autumn for Plants|Winter for Plants|Target for Plants=80",
+  )
+  take_steps(tab, "Sites|Backups|Download this site")
+  other = open_tab("/", browser: "phone")
+  open_backup(other, tab.downloads()[0].body)
+  expect outings(other)[0] == "Plants in Wood in summer"
+  other.click("Report")
+  expect other.texts(css(".effort td[data-label=Visits]")) == ["5", "5", "2", "2", "0", "0", "7"]
+  expect other.has_text(
+    css(".method"),
+    "Birds had a target of 90%, and was planned for spring, summer, autumn and winter. The survey for Bats had a target of 90%, and was planned for summer and autumn. The survey for Plants had a target of 80%, and was planned for summer.",
+  )
+  take_steps(other, "Bats|Download Table of visits as CSV")
+  expect cells_under(other, "Name") == ["Noctule", "Serotine"]
+  expect cells_under(other, "Date") == ["2026-06-15", "2026-08-15"]
+  expect other.downloads()[0].text().lines()[1..].map(line => Text(line))
+    == ["06", "08"].map(month => "2026-{month}-15,Bats,Wood,60,\"Sunny, calm\",")
+}
