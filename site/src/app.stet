@@ -18,11 +18,11 @@ import ./views/visit_log { VisitLog }
 
 const config = site.Config { base: "./" }
 
-table Screen | label: Str  | follows_type: Bool {
+table Screen | label: Str | follows_type: Bool {
   overview   | "Overview" | true
-  visits     | "Visits" | true
-  species    | "Species" | false
-  report     | "Report" | true
+  visits     | "Visits"   | true
+  species    | "Species"  | false
+  report     | "Report"   | true
 }
 
 // A site is never deleted without her saying yes.
@@ -76,7 +76,11 @@ view Workspace() {
     <tabs.Panel id="screens" class="screen">
       <StorageWarning/>
       if @has_picker {
-        <TypePicker types={sites.open.types} chosen={@viewed_type} on.choose={@chosen_type = value}/>
+        <TypePicker
+          types={sites.open.types}
+          chosen={@viewed_type}
+          on.choose={@chosen_type = value}
+        />
       }
       match @screen {
         :overview => <Overview results={@shown}/>

@@ -1,7 +1,8 @@
+import json
 import test_tabs { css, open_tab }
-import ./rules/helpers { day, visit_to }
+import ./rules/helpers { day, six_types, visit_to }
 import ./rules/visit { Visit }
-import ./steps { log_visit, open_site }
+import ./steps { log_visit, open_saved, open_site }
 
 with test_tabs
 
@@ -33,6 +34,11 @@ test "clicking and typing at random never breaks the page" {
   open_tab("/").run_random_steps(150)
 }
 
+test "nor does it break a site that has several types" {
+  set_time_limit(180s)
+  open_saved(json.encode(six_types())).run_random_steps(100)
+}
+
 // Each visit records 40 of 600 numbered species, and one of 30 genera vaguely.
 fn busy_visit(number: Int) -> Visit {
   found = List.filled_by(40, i => (number * 40 + i) % 600).map(n => "Genus{n % 30} species{n}")
@@ -48,6 +54,23 @@ test "a large site can still be used" {
   expect tab.texts(css(".figure")) == ["601", "601", "100%", "301"]
   tab.click("Report")
   expect tab.count(css(".appendix tbody tr")) == 631
+}
+
+test "so can one that has six types" {
+  set_time_limit(180s)
+  var site = six_types()
+  for one in copy site.visits { site.remove_visit(one.id) }
+  for number in 0..300 {
+    site.save_visit(Visit { ..busy_visit(number), type_id: "{number % 6}" })
+  }
+
+  tab = open_saved(json.encode(site))
+  expect tab.texts(css(".figure")) == ["600", "300", "300 h"]
+  tab.click("Plants")
+  log_visit(tab, "Habitat 1", "2027-01-01", "Otter,Genus3 sp.")
+  expect tab.texts(css(".figure")).last() == "51"
+  for step in ["All surveys", "Report"] { tab.click(step) }
+  expect tab.count(css(".appendix tbody tr")) == 631 and tab.count(css(".diary tbody tr")) == 301
 }
 
 test "the browser asks before leaving just while a form has unsaved changes" {

@@ -18,7 +18,8 @@ pub fn stored_site(tab: BrowserTab) -> Survey {
   json.try_decode<Survey>(tab.stored_file("sites/test")?.text() else "") else panic("it was stored")
 }
 
-// Takes steps that have a "|" between them. "Label=text" types in a field, and any other is a click.
+// Takes steps that have a "|" between them. "Label=text" types in a field, and any other is a
+// click.
 pub fn take_steps(tab: BrowserTab, steps: Str) {
   for step in steps.split('|') {
     (target, text) = step.cut('=')

@@ -27,7 +27,11 @@ pub fn entries(results: Results) -> List<Entry> {
       name: taxon.name,
       label: results.catalog.label(taxon),
       visits: made.tally.visits_with(taxon),
-      surveys: results.types.filter_map(it => if has_recorded(it.site, taxon) { it.name } else { none }),
+      surveys: results.types.filter_map(it => if has_recorded(it.site, taxon) {
+        it.name
+      } else {
+        none
+      }),
       habitats: results.habitats.filter(habitat => results.types.any(it => {
         it.habitats.any(coverage => coverage.habitat == habitat and has_recorded(coverage, taxon))
       })),

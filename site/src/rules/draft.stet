@@ -21,8 +21,8 @@ pub data Draft {
 }
 
 pub table Problem | message: Str {
-  no_type | "Choose the survey type."
-  type_removed | "That survey type has been removed. Choose another."
+  no_type         | "Choose the survey type."
+  type_removed    | "That survey type has been removed. Choose another."
   no_habitat      | "Name the habitat that you visited."
   no_date         | "Give the date of the visit."
   future_date     | "That date hasn't come yet. Log a visit once you've made it."
@@ -71,7 +71,8 @@ pub fn Draft.caught_up(self, opened: Draft, visits: [Visit]) -> Draft {
 }
 
 pub fn Draft.finish(self, today: time.Date, types: [SurveyType]) -> Visit {
-  spec is_complete = types.any(it => it.id == @type_id) and not names.tidy(@habitat).is_empty()
+  spec is_complete = types.any(it => it.id == @type_id)
+    and not names.tidy(@habitat).is_empty()
     and @date is some(given)
     and given <= today
     and 1 <= (@minutes else 0) <= 1440
@@ -114,5 +115,14 @@ pub fn Draft.finish(self, today: time.Date, types: [SurveyType]) -> Visit {
     conditions.celsius = Celsius.of(degrees) else fail Problem.bad_celsius
   }
 
-  Visit { id: @id, type_id: @type_id, date, habitat, minutes, conditions, found: @found, notes: @notes.trim() }
+  Visit {
+    id: @id,
+    type_id: @type_id,
+    date,
+    habitat,
+    minutes,
+    conditions,
+    found: @found,
+    notes: @notes.trim(),
+  }
 }

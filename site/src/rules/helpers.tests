@@ -65,7 +65,14 @@ pub fn birds_and_bats(visits: [Visit]) -> Survey {
 // A busy site with six types, whose names are as long as hers might be.
 pub fn six_types() -> Survey {
   var made = survey_of([])
-  titles = ["Breeding birds", "Bat transects", "Plants", "Great crested newts", "Reptiles", "Terrestrial and aquatic invertebrates"]
+  titles = [
+    "Breeding birds",
+    "Bat transects",
+    "Plants",
+    "Great crested newts",
+    "Reptiles",
+    "Terrestrial and aquatic invertebrates",
+  ]
   types = List.filled_by(6, i => SurveyType { id: "{i}", name: titles[i] })
   made.set_types(types) catch _ { panic("those types suit any site") }
   for habitat in ["Wet woodland", "Unimproved calcareous grassland beside the old railway"] {

@@ -43,13 +43,23 @@ pub fn Results.of(site: Survey) -> Results {
     analysis.progress_within(Scope {}, all_samples, site, catalog)
   }
 
-  Results { title: site.title, habitats: site.habitats, catalog, pooled, types, names_types: site.types.size > 1 }
+  Results {
+    title: site.title,
+    habitats: site.habitats,
+    catalog,
+    pooled,
+    types,
+    names_types: site.types.size > 1,
+  }
 }
 
 // The results for just this type, or for all of them if there's no such type.
 pub fn Results.narrowed_to(self, type_id: Text?) -> Results {
   claim if @types.any(it => it.type_id == type_id) {
-    result.types is [only] and only.type_id == type_id and @types.has(only) and result.pooled == only.site.progress
+    result.types is [only]
+      and only.type_id == type_id
+      and @types.has(only)
+      and result.pooled == only.site.progress
   } else {
     identical(result, self)
   }

@@ -9,8 +9,8 @@ import ./visit { Visit }
 // `was` is the habitat's saved name, or none if it's being added.
 pub data HabitatLine { key id: Int, was: Text?, name: Text }
 
-// `left_out` has the ids of the habitats' lines that are unticked, and `was_left_out` has those that
-// were when the form was opened.
+// `left_out` has the ids of the habitats' lines that are unticked, and `was_left_out` has those
+// that were when the form was opened.
 pub data TypeLine {
   key id: Text,
   name: Text,
@@ -154,7 +154,10 @@ pub fn Setup.caught_up(self, opened: Setup, site: Survey) -> Setup {
 // The site as it would be with this setup. A new habitat's line that's still blank is ignored.
 pub fn Setup.applied_to(self, take site: Survey) -> Survey {
   claim if succeeds { are_same_but_for_habitats(result.visits, old site.visits) }
-  claim if succeeds { result.rulings == old site.rulings and result.hemisphere == @hemisphere }
+  claim if succeeds {
+    result.rulings == old site.rulings and result.hemisphere == @hemisphere
+  }
+
   claim if succeeds {
     result.types.size == @types.size and every i, line in @types {
       line.has_plan_of(result.types[i]) and result.types[i].name == names.tidy(line.name)
@@ -162,7 +165,9 @@ pub fn Setup.applied_to(self, take site: Survey) -> Survey {
   }
 
   // However it was reached, by unticking or by removing, no habitat or type is left stranded.
-  claim if succeeds { survey_types.are_fit_for(result.types, result.habitats, result.visits) }
+  claim if succeeds {
+    survey_types.are_fit_for(result.types, result.habitats, result.visits)
+  }
 
   site.title = names.tidy(@title)
   if site.title.is_empty() { fail Problem.no_title }
@@ -183,13 +188,24 @@ pub fn Setup.applied_to(self, take site: Survey) -> Survey {
 }
 
 fn Setup.type_for(self, line: TypeLine, site: Survey) -> SurveyType {
-  claim if succeeds { line.has_plan_of(result) and result.name == names.tidy(line.name) }
+  claim if succeeds {
+    line.has_plan_of(result) and result.name == names.tidy(line.name)
+  }
 
   name = names.tidy(line.name)
   if name.is_empty() { fail Problem.unfit_types(:blank_name) }
   target = Target.of(line.target) else fail Problem.bad_target
-  if line.seasons.is_empty() { fail Problem.no_seasons(if @types.size > 1 { name } else { none }) }
-  SurveyType { id: line.id, name, target, seasons: line.seasons, left_out: @left_out_of(line, site) }
+  if line.seasons.is_empty() {
+    fail Problem.no_seasons(if @types.size > 1 { name } else { none })
+  }
+
+  SurveyType {
+    id: line.id,
+    name,
+    target,
+    seasons: line.seasons,
+    left_out: @left_out_of(line, site),
+  }
 }
 
 // Only the boxes that she changed count, so the others keep what another tab did.

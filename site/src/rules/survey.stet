@@ -21,7 +21,8 @@ pub data HabitatRenaming { was: Text, now: Text }
 // A type as it was when the site's habitats had had this many renamings.
 pub data FormerType { was: SurveyType, renamings: Size }
 
-// What Undo needs. The type is here as well, since resetting the example leaves no other trace of it.
+// What Undo needs. The type is here as well, since resetting the example leaves no other trace of
+// it.
 pub data Deletion { visit: Visit, of_type: FormerType }
 
 pub type Survey {
@@ -312,20 +313,27 @@ pub fn Survey.restore_visit(edit self, take saved: Visit) {
 // Gives these visits another type, and changes nothing else about any visit.
 pub fn Survey.move_visits(edit self, ids: [Text], type_id: Str) {
   require @has_type(type_id)
-  claim @visits == (old @visits).map(one => if ids.has(one.id) { Visit { ..one, type_id: Text(type_id) } } else { one })
+  claim @visits == (old @visits).map(one => if ids.has(one.id) {
+    Visit { ..one, type_id: Text(type_id) }
+  } else {
+    one
+  })
+
   claim identical(self, Survey { ..old self, types: @types, visits: @visits })
 
   // A habitat is put back just if one of them arrives there.
   claim @types.size == old @types.size and every i, was in old @types {
     @types[i] == SurveyType { ..was, left_out: @types[i].left_out } and every habitat: Text {
       @types[i].covers(habitat)
-        == (was.covers(habitat) or (was.id == type_id and @visits.any(one => ids.has(one.id) and one.habitat == habitat)))
+        == (was.covers(habitat)
+          or (was.id == type_id and @visits.any(one => ids.has(one.id) and one.habitat == habitat)))
     }
   }
 
   arrivals = @visits.filter(one => ids.has(one.id)).map(one => one.habitat)
   @types = with_place_for(@types, type_id, arrivals)
-  @visits = @visits.map(one => if ids.has(one.id) { Visit { ..one, type_id: Text(type_id) } } else { one })
+  @visits =
+    @visits.map(one => if ids.has(one.id) { Visit { ..one, type_id: Text(type_id) } } else { one })
 }
 
 pub fn Survey.remove_visit(edit self, id: Str) {
@@ -348,7 +356,8 @@ pub fn Survey.undo(edit self, deletion: Deletion) {
   // The visit is back as it was written, and in its own type if the site still has that.
   claim @visits.any(one => {
     one == Visit { ..deletion.visit, habitat: one.habitat, type_id: one.type_id }
-      and (one.type_id == deletion.of_type.was.id or not (old self).has_type(deletion.of_type.was.id))
+      and (one.type_id == deletion.of_type.was.id
+        or not (old self).has_type(deletion.of_type.was.id))
   })
 
   claim every other in old @visits { other.id == deletion.visit.id or @visits.has(other) }
