@@ -38,7 +38,17 @@ pub spec fn are_figures_for(made: Progress, scope: Scope, site: Survey) -> Bool 
   has_effort = made.tally.visits == site.visits.count(one => scope.has(one))
     and made.tally.minutes == site.visits.filter(one => scope.has(one)).sum(one => one.minutes)
 
-  is_drawn_from(made, scope, site) and has_effort and is_estimate_sound(made)
+  is_worked_out(made)
+    and is_drawn_from(made, scope, site)
+    and has_effort
+    and is_estimate_sound(made)
+}
+
+// Nothing overflowed. A claim usually takes that for granted, but can't over a list of lists.
+spec fn is_worked_out(made: Progress) -> Bool {
+  made.tally.species() returns _
+    and made.tally.counts() returns _
+    and Estimate.from(made.tally.counts()) returns _
 }
 
 // No estimate or range is below the number of species seen.
@@ -52,35 +62,43 @@ spec fn is_estimate_sound(made: Progress) -> Bool {
 }
 
 // A habitat's verdict comes from its own visits of this type, and from this type's plan.
-spec fn Coverage.is_of(self, habitat: Text, judged: SurveyType, site: Survey) -> Bool {
+pub spec fn Coverage.is_of(self, habitat: Text, judged: SurveyType, site: Survey) -> Bool {
+  opaque
   @habitat == habitat
     and are_figures_for(@progress, Scope { type_id: judged.id, habitat }, site)
+    and verdict.judge(@progress, site.plan_for(judged)) returns _
     and @verdict == verdict.judge(@progress, site.plan_for(judged))
 }
 
 // Whether there's a coverage for each habitat that the type covers, and no other.
-spec fn Analysis.has_habitats_of(self, judged: SurveyType, site: Survey) -> Bool {
-  covered = site.habitats.filter(habitat => not judged.left_out.has(habitat))
-  @habitats.size == covered.size
-    and every i, coverage in @habitats { coverage.is_of(covered[i], judged, site) }
+pub spec fn are_coverages_of(habitats: [Coverage], judged: SurveyType, site: Survey) -> Bool {
+  opaque
+  covered = site.habitats.filter(habitat => judged.covers(habitat))
+  habitats.size == covered.size
+    and every i, coverage in habitats { coverage.is_of(covered[i], judged, site) }
 }
 
 // The whole site is judged as a habitat is, except that a well-known habitat can't hide a neglected
 // one.
 spec fn Analysis.has_site_of(self, judged: SurveyType, site: Survey) -> Bool {
-  pooled = verdict.judge(@site.progress, site.plan_for(judged))
-  is_held_up = pooled.is_settled and @habitats.any(coverage => not coverage.verdict.is_settled)
+  has_open = @habitats.any(coverage => not coverage.verdict.is_settled)
   @site.habitat is none
     and are_figures_for(@site.progress, Scope { type_id: judged.id }, site)
-    and @site.verdict == if is_held_up { :habitats_open } else { pooled }
+    and verdict.judge(@site.progress, site.plan_for(judged)) returns _
+    and @site.verdict == held_up(verdict.judge(@site.progress, site.plan_for(judged)), has_open)
+}
+
+spec fn held_up(pooled: Verdict, has_open: Bool) -> Verdict {
+  if pooled.is_settled and has_open { :habitats_open } else { pooled }
 }
 
 pub spec fn Analysis.is_of(self, judged: SurveyType, site: Survey) -> Bool {
+  opaque
   @type_id == judged.id
     and @name == judged.name
     and @plan == site.plan_for(judged)
     and @catalog.is_of(site)
-    and @has_habitats_of(judged, site)
+    and are_coverages_of(@habitats, judged, site)
     and @has_site_of(judged, site)
 }
 
@@ -98,16 +116,7 @@ pub fn Analysis.of(
   }
 
   plan = site.plan_for(judged)
-  covered = site.habitats.filter(habitat => judged.covers(habitat))
-  var habitats = List<Coverage>()
-  for done, habitat in covered {
-    invariant habitats.size == done
-    invariant every i, coverage in habitats { coverage.is_of(covered[i], judged, site) }
-
-    here = progress_within(Scope { type_id: judged.id, habitat }, all_samples, site, catalog)
-    habitats.push(Coverage { habitat, verdict: verdict.judge(here, plan), progress: here })
-  }
-
+  habitats = cover_habitats(judged, all_samples, site, catalog)
   made = progress_within(Scope { type_id: judged.id }, all_samples, site, catalog)
   pooled = verdict.judge(made, plan)
   is_held_up = pooled.is_settled and habitats.any(coverage => not coverage.verdict.is_settled)
@@ -118,6 +127,32 @@ pub fn Analysis.of(
   }
 
   Analysis { type_id: judged.id, name: judged.name, plan, catalog, site: whole, habitats }
+}
+
+fn cover_habitats(
+  judged: SurveyType,
+  all_samples: [Sample],
+  site: Survey,
+  catalog: Catalog,
+) -> List<Coverage> {
+  proved require are_samples_of(all_samples, site.visits_by_date(), site, catalog.taxa)
+  claim are_coverages_of(result, judged, site)
+
+  covered = site.habitats.filter(habitat => judged.covers(habitat))
+  var habitats = List<Coverage>()
+  for done, habitat in covered {
+    invariant habitats.size == done
+    invariant every i, coverage in habitats { coverage.is_of(covered[i], judged, site) }
+
+    made = progress_within(Scope { type_id: judged.id, habitat }, all_samples, site, catalog)
+    habitats.push(Coverage {
+      habitat,
+      verdict: verdict.judge(made, site.plan_for(judged)),
+      progress: made,
+    })
+  }
+
+  habitats
 }
 
 pub fn progress_within(

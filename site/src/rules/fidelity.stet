@@ -15,6 +15,10 @@ pub spec fn visits_to(scope: Scope, site: Survey) -> [Visit] {
   site.visits_by_date().filter(one => scope.has(one))
 }
 
+pub proof fn visits_are_those_logged(scope: Scope, site: Survey) {
+  claim every one in visits_to(scope, site) { site.visits.has(one) and scope.has(one) }
+}
+
 // The species that some of a site's visits have found between them.
 pub spec fn species_on(visits: [Visit], site: Survey) -> [Name] {
   species_in(names_on(visits), readings_on(site.visits), site.rulings)

@@ -2,7 +2,7 @@
 import ./analysis { Analysis, are_figures_for }
 import ./fidelity { are_samples_of }
 import ./progress { Progress }
-import ./samples { Catalog }
+import ./samples { Catalog, Sample }
 import ./survey { Survey }
 import ./visit { Scope }
 
@@ -29,15 +29,11 @@ pub fn Results.of(site: Survey) -> Results {
   all_samples = samples.samples_of(site, catalog)
   prove are_samples_of(all_samples, site.visits_by_date(), site, catalog.taxa)
 
-  var types = List<Analysis>()
-  for done, judged in site.types {
-    invariant types.size == done and every i, made in types { made.is_of(site.types[i], site) }
-
-    types.push(Analysis.of(judged, all_samples, site, catalog))
-  }
+  types = analyze_each(site, all_samples, catalog)
 
   // Most sites have one type, whose visits needn't be counted a second time.
   pooled = if types is [only] {
+    proof only_type_has_every_visit(only.site.progress, site)
     only.site.progress
   } else {
     analysis.progress_within(Scope {}, all_samples, site, catalog)
@@ -51,6 +47,33 @@ pub fn Results.of(site: Survey) -> Results {
     types,
     names_types: site.types.size > 1,
   }
+}
+
+fn analyze_each(site: Survey, all_samples: [Sample], catalog: Catalog) -> List<Analysis> {
+  proved require catalog.is_of(site)
+  proved require are_samples_of(all_samples, site.visits_by_date(), site, catalog.taxa)
+  claim result.size == site.types.size
+  claim every i, judged in site.types { result[i].is_of(judged, site) }
+
+  var types = List<Analysis>()
+  for done, judged in site.types {
+    invariant types.size == done
+    invariant every i, earlier in site.types[..done] { types[i].is_of(earlier, site) }
+
+    types.push(Analysis.of(judged, all_samples, site, catalog))
+  }
+
+  types
+}
+
+proof fn only_type_has_every_visit(made: Progress, site: Survey) {
+  require site.types.size == 1, are_figures_for(made, Scope { type_id: site.types[0].id }, site)
+  claim are_figures_for(made, Scope {}, site)
+
+  own = Scope { type_id: site.types[0].id }
+  prove every one in site.visits { own.has(one) }
+  prove fidelity.visits_to(own, site) == site.visits_by_date()
+  prove fidelity.visits_to(Scope {}, site) == site.visits_by_date()
 }
 
 // The results for just this type, or for all of them if there's no such type.

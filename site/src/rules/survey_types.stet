@@ -19,7 +19,11 @@ pub data SurveyType {
 
 pub SurveyType is Json
 
-pub fn SurveyType.covers(self, habitat: Str) -> Bool { not @left_out.has(habitat) }
+pub fn SurveyType.covers(self, habitat: Str) -> Bool {
+  claim result == @left_out.all(other => other != habitat)
+
+  not @left_out.has(habitat)
+}
 
 pub fn SurveyType.covering(self, habitats: [Text]) -> SurveyType {
   SurveyType { ..self, left_out: @left_out.filter(other => not habitats.has(other)) }
@@ -90,13 +94,17 @@ pub fn check(types: [SurveyType], former: [SurveyType], habitats: [Text], visits
   claim succeeds == are_fit_for(types, habitats, visits)
 
   if types.is_empty() { fail Fault.none_left }
-  for it in former {
-    if types.any(other => other.id == it.id) { continue }
-    if visits.any(one => one.type_id == it.id) { fail Fault.has_visits(it.name) }
+  if former.first_where(was => is_dropped_with_visits(was, types, visits)) is some(was) {
+    fail Fault.has_visits(was.name)
   }
 
   if types.any(it => names.tidy(it.name).is_empty()) { fail Fault.blank_name }
-  for it in types {
+  for done, it in types {
+    invariant every earlier in types[..done] {
+      types.all(other => other.id == earlier.id or not names.are_alike(other.name, earlier.name))
+        and visits.all(one => one.type_id != earlier.id or earlier.takes_in(one))
+    }
+
     if types.any(other => other.id != it.id and names.are_alike(other.name, it.name)) {
       fail Fault.same_name(it.name)
     }
@@ -114,4 +122,8 @@ pub fn check(types: [SurveyType], former: [SurveyType], habitats: [Text], visits
   for it in types {
     if not habitats.any(habitat => it.covers(habitat)) { fail Fault.no_habitat(it.name) }
   }
+}
+
+fn is_dropped_with_visits(was: SurveyType, types: [SurveyType], visits: [Visit]) -> Bool {
+  not types.any(it => it.id == was.id) and visits.any(one => one.type_id == was.id)
 }
