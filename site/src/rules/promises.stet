@@ -94,11 +94,8 @@ pub proof fn a_part_of_a_name_covers_its_group(
   shown_is_the_log(shown, scope, site)
   if is_counted(group, shown)
       and groups.is_direct_member(spelled, group.key, site.rulings) returns _ {
-    prove membership.puts_in(spelled, group.key, site.rulings)
     no_species_is_lost_or_invented(shown, scope, site, group)
     prove is_recorded(group, Scope {}, site)
-    prove names_on(site.visits).has(group)
-    prove membership.is_directly_in(spelled.name, group, readings_on(site.visits), site.rulings)
     membership.direct_member_is_inside(spelled.name, group, readings_on(site.visits), site.rulings)
     vague_with_member_is_not_counted(shown, scope, site, group, spelled.name)
   }

@@ -58,7 +58,6 @@ fn analyze_each(site: Survey, all_samples: [Sample], catalog: Catalog) -> List<A
   var types = List<Analysis>()
   for done, judged in site.types {
     invariant types.size == done
-    invariant every i, earlier in site.types[..done] { types[i].is_of(earlier, site) }
 
     types.push(Analysis.of(judged, all_samples, site, catalog))
   }

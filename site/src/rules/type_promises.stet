@@ -28,11 +28,9 @@ pub proof fn no_effort_is_borrowed(shown: Results, site: Survey, position: Int, 
   if shown.is_finished() {
     judged = site.types[position]
     own = shown.types[position]
-    prove own.site.verdict.is_settled
+
+    // Each of this type's habitats is finished, and one of them is this one.
     prove every coverage in own.habitats { coverage.verdict.is_settled }
-    prove analysis.are_coverages_of(own.habitats, judged, site)
-    covered = site.habitats.filter(other => judged.covers(other))
-    prove covered.has(habitat)
     prove own.habitats.any(coverage => coverage.is_of(habitat, judged, site))
     prove every coverage in own.habitats {
       if coverage.is_of(habitat, judged, site) { has_own_effort(judged, habitat, site) }
@@ -50,9 +48,6 @@ proof fn settled_has_effort(shown: Coverage, judged: SurveyType, habitat: Text, 
 
   scope = Scope { type_id: judged.id, habitat }
   prove are_figures_for(shown.progress, scope, site)
-  prove shown.progress.tally.visits >= 5
-  prove site.visits.count(one => scope.has(one))
-    == site.visits.count(one => one.type_id == judged.id and one.habitat == habitat)
   prove has_effort_of(shown.progress, visits_to(scope, site), site)
   prove every season in judged.seasons { shown.progress.visits_in(season) > 0 }
   prove every season in judged.seasons {
