@@ -175,6 +175,8 @@ give a figure that you wouldn't. Setting a group's members under Species mends m
 - A respelled group's members are guessed afresh. Changing "Gull sp." to "Laridae" loses Herring gull,
   though the form showed it, and the count goes up until you put it back.
 - A habitat can show more species than the site, if one species elsewhere covers two of its vague names.
+- A build from before survey types can't read a site that this one has saved, or its backup. It says so,
+  and leaves the site as it is.
 - Escape closes the site's form and a name's form without asking.
 
 ## What's proved
@@ -183,7 +185,29 @@ The claims are in site/src/rules/, and hold for every input on which the code re
 the figures that the screens are given, since no claim says what's drawn. They also take three things
 as given, which are only tested: which name a record's text is, if any, with its doubts, its parts and
 any group in its brackets; what a name, a part or a slash suggests about groups; and which spellings
-are one habitat.
+are one habitat or one survey type.
+
+**Survey types**
+
+- Every visit belongs to just one listed type, which covers its habitat, and no change can undo that.
+  It's in that type's effort and in no other's.
+- The site is finished just when every type's whole site is. It's never finished unless every type has
+  had five visits of its own to each habitat that it covers, with one in each of its seasons. That the
+  screens' answer and the report's last row follow this is only tested.
+- Each type has figures for just the habitats that it covers, and is judged against its own target and
+  seasons. All that's said below of "the site and each habitat" holds for each type on its own visits,
+  with the groups that the whole log gives. The species and the effort hold for the totals of all
+  surveys too. That no pooled estimate is shown is only tested.
+- A list of types is refused, and nothing changes, just if it's empty, has a blank or repeated name,
+  leaves a visit without its type or its habitat, or leaves a habitat in no type or a type with none
+  of the site's habitats. Whatever the site's form saves has passed that. Which reason is given, and
+  turning the form's ticks into habitats, are only tested.
+- Moving visits changes only their type. Saving or moving one puts back just its own habitat, in just
+  its own type. A renamed habitat stays out of the types that had taken it out.
+- Undo puts a visit back with all that was written on it, in its own type if the site still has that,
+  and keeps every other visit. Bringing back a removed type is only tested.
+- An older site becomes one type with the plan, the habitats, the visits and the choices of members
+  that it had. That it then shows the same figures as before is only tested.
 
 **Species**
 
@@ -201,9 +225,9 @@ are one habitat.
   name in a group. The list of members under Species is only tested.
 - Two logs with the same records in a habitat and on the site, and the same choices of members, have
   the same count there, whatever order they're in.
-- The number of species that the form says a visit adds is its habitat's count once it's saved, less
-  the count without it. This supposes that no two visits have the same id, which no change can bring
-  about. The labels on the form's names, such as "new here", are only tested.
+- The number of species that the form says a visit adds is its type's count in its habitat once it's
+  saved, less the count without it. This supposes that no two visits have the same id, which no change
+  can bring about. The labels on the form's names, such as "new here", are only tested.
 
 **Effort**
 
@@ -211,8 +235,8 @@ are one habitat.
   so are each season's. Every visit belongs to a listed habitat.
 - Each point of a curve has the time and the species of the visits up to it, in order of date, and
   what it gained is the difference from the point before.
-- The form never refuses a visit for having found nothing. It does refuse one that's dated after today,
-  or lasts under a minute or over a day.
+- The form never refuses a visit for having found nothing. It does refuse one that has no listed type,
+  is dated after today, or lasts under a minute or over a day.
 
 **Estimates and advice**
 
@@ -225,7 +249,10 @@ are one habitat.
   nor is a site that has an unfinished habitat.
 - The ranking behind the advice has every unfinished habitat, in the order given above, and no finished
   one while any is unfinished. It's empty only if the site is finished or has no habitats. The season
-  chosen is a planned one with the least time spent. The tip for the current season is only tested.
+  chosen is a planned one with the least time spent.
+- For all surveys, the ranking has each type's suggestions and no others, in that same order, and a tie
+  goes to the type listed first. The tip for the current season is never for a type that doesn't plan
+  it. Which habitat the tip picks is only tested.
 
 **Changes**
 
@@ -235,13 +262,16 @@ are one habitat.
 - When two tabs' lists for one visit are merged, a record is left out just if one of them took it out.
   That the form uses this, and what becomes of its other fields, are only tested.
 - Renaming a habitat takes its visits with it, and changes nothing else about any visit. Saving the
-  site's form changes nothing about a visit but its habitat's name. That form starts from the site's
-  own name, target, hemisphere and seasons. Finding a renamed habitat for Undo is only tested.
+  site's form changes nothing about a visit but its habitat's name. That form starts from the site's own
+  name and hemisphere, and each type's name, target and seasons. Finding a renamed habitat for Undo is
+  only tested.
 - Respelling a name keeps every visit's date, habitat, time and weather, and its records of other
   names. What becomes of the respelled records, their remarks and their groups is only tested.
-- Once a backup has been read, all of its visits are restored with their dates, time, weather and
-  notes, and every record letter for letter, unless two have the same id and it's refused. Writing and
-  reading the file, and restoring its habitats and groups, are only tested.
+- Once a backup has been read, all of its visits are restored with their types, dates, time, weather and
+  notes, and every record letter for letter. So are its types, in order, with their names, targets and
+  seasons. It's refused if two visits have the same id, and one with a single named type that covers
+  everything is refused for nothing else. Writing and reading the file, refusing types that the form
+  would refuse, and restoring its groups, its habitats and those that were taken out, are only tested.
 - An older site's choices of members are moved just once, and a new site's never are. That changes no
   visit. Given the name that each record had before doubts and slashes were read, and the one that it
   has now, each choice between two records is carried to their names of today. The move for a site
@@ -253,9 +283,10 @@ are one habitat.
 
 ## What's checked as it runs
 
-A saved site or a backup is refused if a visit's habitat isn't listed, if it has no planned season, or
-if a time, a temperature or its target is out of range. A saved site that can't be read is reported,
-and left as it is. If it's the example, that starts afresh and is saved beside it.
+A saved site or a backup is refused if a visit's habitat or type isn't listed, if a visit's type doesn't
+cover its habitat, if a type has no planned season, or if a time, a temperature or a target is out of
+range. A saved site that can't be read is reported, and left as it is. If it's the example, that starts
+afresh and is saved beside it.
 
 ## What's only tested
 
@@ -263,10 +294,12 @@ All that's drawn, worded, saved or exported, and that each screen passes the rig
 Page tests read back the figures, curves, tables and files, and compare them with answers that were
 worked out separately. Generated runs of saves, edits, deletions, respellings, choices of members and
 backups are compared with a plain model, and so are generated surveys whose names have brackets.
+Those runs have two types and move visits between them. Others add, rename and remove types and habitats,
+some from a form that's out of date, and check where each visit is counted after every step.
 Generated surveys are also counted with and without remarks, counts and nils, with a question mark for
 their doubted brackets, and in another order. The report on each unfinished one has to give a reason.
 Other tests cover mistakes in forms, two tabs, full or damaged storage, a phone's width, printing,
-random clicking, and a site with 300 visits.
+random clicking, and a site with 300 visits, in one type and in six.
 
 slow/plant_mistakes.py plants each mistake in slow/mistakes.txt in a copy of the page, and fails unless
 a test notices. They're in the displays, the handlers and the wording. It takes about a quarter of an
@@ -282,9 +315,11 @@ save wins.
 ## The code
 
 - site/src/rules/ has plain functions and their claims. A `survey` becomes `samples`, which are
-  counted by `tally` and `progress`, and lead to an `estimate`, a `verdict` and `advice`.
-- Four files there are only for the proofs. `membership` and `counting` say what a group and a species
-  are, `fidelity` ties the figures to the log, and `promises` states the rules for a whole site.
+  counted by `tally` and `progress`, and lead to an `estimate`, a `verdict` and `advice`. An
+  `analysis` has those for one of the `survey_types`, and `results` has them all.
+- Five files there are only for the proofs. `membership` and `counting` say what a group and a species
+  are, `fidelity` ties the figures to the log, and `promises` and `type_promises` state the rules for a
+  whole site.
 - `old_rulings` carries an older site's choices of members over to the names of today.
 - site/src/sites.stet has the saved state, and site/src/views/ has the screens.
 - saved/ records the layout of what's stored, and proofs/ has proofs that took a long search.
@@ -295,4 +330,6 @@ are drawn by hand, since there's no part for them. These parts were left:
 - tooltips, because a visit's story stays under the chart, where a finger or a keyboard can reach it.
 - tree_view, because a name can be in several groups, so they aren't a tree.
 - extra/undo, because restoring a whole earlier site would erase another tab's work.
+- data_table's own filter for the log's survey type, because the log shares its choice with the overview
+  and the report, and a new visit starts on it.
 - shortcuts, because there's only one frequent command, and its button is on every screen.
