@@ -82,15 +82,9 @@ pub view VisitLog(results: Results) {
     default_sort: "-date",
     selectable: results.names_types,
   )
-  live ticked = sites.open.visits.map(one => one.id).filter(id => @table.selected.has(id))
-  live listed_types = results.types.map(it => it.type_id)
 
-  // Otherwise she could move visits that she can no longer see.
-  task untick {
-    restart on @listed_types
-
-    @table.clear_selection()
-  }
+  // The table leaves out any that are no longer listed, as when she views another type.
+  live ticked = @table.selected.keys()
 
   fn move_to(chosen: SurveyType) {
     ids = copy @ticked

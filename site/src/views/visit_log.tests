@@ -194,7 +194,7 @@ test "ticked visits move to another type, which gets back a habitat that was tak
   expect stored_site(tab).types[1].left_out.is_empty()
 }
 
-test "a tick is forgotten when she views another type" {
+test "a ticked visit can't be moved while she views another type" {
   tab = open_typed_log()
   tab.click(css("tbody tr:nth-of-type(3) input"))
   expect tab.texts(css(".move")) == ["Move 1 visit to"]
