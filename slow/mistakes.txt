@@ -20,7 +20,7 @@ today.stet views/visit_form.tests
 
 views/answer.stet views/overview.tests
   note="target {results.plan.target}%" --> note="target 90%"
-  Have we surveyed {results.plan.title} enough? --> Have we surveyed {results.site.title()} enough?
+  Have we surveyed {results.plan.title} enough --> Have we surveyed {results.site.title()} enough
   if @made.tally.visits > 0 { --> if @made.tally.visits > 1 {
 
 views/answer.stet views/report_page.tests
@@ -66,18 +66,18 @@ views/name_form.stet tabs.tests
   rulings_for(name, @first_members, --> rulings_for(name, members_of(name),
 
 views/site_form.stet tabs.tests
-  .caught_up(@opened, site.plan)
+  .caught_up(@opened, site)
 
 views/next_visit.stet views/overview.tests
   const most_runners_up = 3 --> const most_runners_up = 2
   first.season != current and advice --> advice
-  } else if results.habitats.is_empty() { --> } else if false {
-  first.coverage.progress.estimate is some(found) --> results.site.progress.estimate is some(found)
+  } else if types.any(it => it.habitats.is_empty()) { --> } else if false {
+  first.coverage.progress.estimate is some(found) --> types[0].site.progress.estimate is some(found)
 
 views/overview.stet views/overview.tests views/curve.tests
-  Season.of(today.date, sites.results.plan.hemisphere) --> Season.of(today.date, :northern)
+  Season.of(today.date, results.types[0].plan.hemisphere) --> Season.of(today.date, :northern)
   <Curve key={@charted.title()} --> <Curve
-  <Rarity coverage={@charted} --> <Rarity coverage={sites.results.site}
+  <Rarity coverage={@charted} --> <Rarity coverage={results.site}
 
 views/rarity.stet views/overview.tests
   wording.reason(coverage, plan) --> wording.reason(coverage, Plan { title: "" })
@@ -86,7 +86,7 @@ views/rarity.stet views/overview.tests
 views/report_page.stet views/report_page.tests
   "\u{feff}{sheet.to_csv()}" --> "{sheet.to_csv()}"
   made={results.site.progress} --> made={results.habitats.first()?.progress else results.site.progress}
-  <h1>{results.plan.title}</h1> --> <h1>{results.site.title()}</h1>
+  <h1>{@title}</h1> --> <h1>{results.title}</h1>
   max(1, @lines.size) --> 25
   if await Clipboard.write(text) { --> if not await Clipboard.write(text) {
 
@@ -98,7 +98,7 @@ views/season_grid.stet views/overview.tests
 views/site_form.stet views/site_menu.tests
   one.habitat == line.was --> one.habitat == line.name
   on.input={@problem = none}
-  "{@entry.target}%" --> "{site.plan.target}%"
+  "{@line.target}%" --> "90%"
 
 views/site_menu.stet views/site_menu.tests
   choice.id == sites.open_id --> choice.id != sites.open_id
@@ -113,19 +113,18 @@ views/species_field.stet views/visit_form.tests
 
 views/species_list.stet views/species_list.tests
   class.once={row.visits == 1} --> class.once={row.visits == 2}
-  first_seen: entry.first_seen --> first_seen: sites.results.site.progress.steps[0].sample.visit.date
+  first_seen: entry.first_seen --> first_seen: sites.results.pooled.steps[0].sample.visit.date
 
 views/visit_form.stet views/visit_form.tests views/visit_log.tests
-  @entry.habitat, @entry.found) --> "", @entry.found)
-  @entry.id, @entry.habitat --> "", @entry.habitat
+  @entry.habitat, @entry.found --> "", @entry.found
+  @entry.id, --> "",
   on.pick={@entry.habitat = value}
   -here.visits_with(taxon) --> here.visits_with(taxon)
   The visit to {finished.habitat} is --> The visit to {finished.date} is
   text_search.contains(habitat, @entry.habitat.trim()) --> not habitat.is_empty()
 
 views/visit_log.stet views/visit_log.tests
-  sites.change(site_id, site => { --> sites.change(sites.open_id, site => {
-  renamings = sites.open.renamings.size --> renamings = 0
+  sites.change(site_id, site => site.undo --> sites.change(sites.open_id, site => site.undo
   results.habitats.flat_map(coverage => coverage.progress.steps) --> results.site.progress.steps
   notes: logged.notes --> notes: ""
   if row.is_empty { --> if row.gained == 0 {
@@ -140,14 +139,18 @@ rules/samples.stet brackets.tests
   is_held = holds_a_group --> is_held = not holds_a_group
 
 rules/setup.stet views/site_menu.tests
-  target: site.plan.target --> target: 90
-  hemisphere: site.plan.hemisphere --> hemisphere: :northern
-  seasons: site.plan.seasons --> seasons: Season.all.list()
+  target: saved.target --> target: 90
+  hemisphere: site.hemisphere --> hemisphere: :northern
+  seasons: saved.seasons --> seasons: Season.all.list()
   :blank => Problem.blank_habitat --> :blank => Problem.same_habitat
 
 rules/report.stet views/report_page.tests
   if first == last { "{first}" } --> if false { "{first}" }
-  target of {results.plan.target}% --> target of 90%
+  against a target of {results.plan.target}% --> against a target of 90%
+  had a target of {results.plan.target}% --> had a target of 90%
+  results.pooled, none, assessment --> results.pooled, results.pooled.estimate, assessment
+  results.verdict_in(habitat) is none --> results.verdict_in(habitat) is not none
+  "{one.minutes}" --> "{step.minutes}"
   if coverage.verdict.is_settled { continue }
   rangeless = (results.habitats + [results.site]) --> rangeless = results.habitats
   and not results.habitats.is_empty()
@@ -167,3 +170,38 @@ rules/wording.stet rules/wording.tests views/overview.tests views/curve.tests
 rules/plot.stet rules/plot.tests views/curve.tests
   max(fewest_forecast_visits, visits / 2) --> fewest_forecast_visits
   100.0 * F64(value) / most_effort --> 90.0 * F64(value) / most_effort
+
+app.stet views/type_picker.tests
+  if @has_picker or not @shown.names_types { @viewed_type } --> if true { @viewed_type }
+  <VisitLog results={@shown}/> --> <VisitLog results={sites.results}/>
+
+views/visit_form.stet views/type_picker.tests
+  @entry.type_id, @entry.habitat --> sites.open.types[0].id, @entry.habitat
+  sites.results.names_types or @of_type is none --> sites.results.names_types
+
+views/visit_log.stet survey_types.tests
+  site.move_visits(ids, --> site.move_visits(ids.first_items(1),
+
+views/answer.stet views/verdict_grid.tests
+  "{results.pooled.seen()}" --> "{results.types.sum(it => it.site.progress.seen())}"
+
+views/verdict_grid.stet views/verdict_grid.tests
+  it.verdict_in(row.habitat) --> it.verdict_in(none)
+
+rules/wording.stet views/verdict_grid.tests
+  if results.is_finished() { --> if results.types[0].site.verdict != :unvisited {
+
+rules/checklist.stet views/report_page.tests
+  has_recorded(it.site, taxon) --> has_recorded(results.types[0].site, taxon)
+
+rules/survey.stet views/visit_log.tests
+  Deletion { visit: one, of_type: FormerType { was, renamings: @renamings.size } } --> Deletion { visit: one, of_type: FormerType { was, renamings: 0 } }
+  @removed_types.last_where(it => it.was.id == known.was.id) --> @removed_types.last_where(it => it.was.id == known.was.name)
+  @habitat_now(habitat, latest.renamings) --> habitat
+
+rules/setup.stet views/site_form.tests
+  edits.value(was.name, entered.name, saved.name) --> entered.name
+  edits.value(was.target, entered.target, saved.target) --> entered.target
+  edits.value(was.seasons, entered.seasons, saved.seasons) --> entered.seasons
+  line.left_out.has(it.id) != line.was_left_out.has(it.id) --> it.id >= 0
+  other.left_out.retain(id => id != line.id)
