@@ -23,8 +23,9 @@ The page opens on an invented site. Try things there, or choose **Start your own
 - **Species** merges misspellings, and sets which names belong to a vague group.
 - **Report** has the table of effort and findings, with limitations, a method, the species and the
   visits. Print it, copy it or download it as CSV.
-- **The site's menu** has other sites and backups. Its "Habitats and target" has the habitats and the
-  **survey types**, such as birds and bats, each with its own target, seasons and habitats.
+- **The site's menu** has other sites and backups. Its "Habitats and surveys" has the habitats and the
+  **survey types**, such as birds and bats, each with its own target, seasons and habitats, and the most
+  species that there could be.
 - **With several types,** choose one or "All surveys" above the overview, the log or the report. In the
   log, tick visits to move them to another type.
 
@@ -41,6 +42,9 @@ The page opens on an invented site. Try things there, or choose **Start your own
 5. **Every visit is in exactly one type's effort,** whatever is moved, renamed, removed or undone.
 6. **An older site or backup opens with the same figures, verdicts and advice.** It has one type,
    "General", with the site's target and seasons, as a new site does.
+7. **A limit on a type's species only lowers that type's estimates.** It changes no count of visits,
+   time or species seen, and excuses no habitat from its five visits or its planned seasons. A type with
+   no limit has the same figures, verdicts and advice whatever limits the others have.
 
 ### Survey types
 
@@ -68,6 +72,22 @@ The page opens on an invented site. Try things there, or choose **Start your own
   that one.
 - **The table of visits** has a column for the type whenever the site has several, even in the report
   on one of them.
+- **In the effort table for "All surveys",** each type's "Whole site" row stands out from its habitats.
+
+### The most species possible
+
+- **A type's limit** is a whole number from 1 to 9999, in digits, or blank for none, as in a new type or
+  an older site. Backups keep it, and so does a type that Undo brings back.
+- **An estimate or an end of a range that's above the limit comes down to it,** in each habitat, each
+  season and the whole site. The percentage, verdict, advice, charts, forecast and number undiscovered
+  follow. A place where most species were seen just once is still unfinished, even at 100%.
+- **Rule 3 outranks the limit,** in two ways:
+  - Where more species were seen than the limit allows, the estimate stops at the number seen, and so
+    is 100%. The limit isn't refused, and nor is the visit. The report and the overview say that it was
+    passed, so that you can check the limit and the names.
+  - If both ends of a range would come down to the same number, there's no range, and they say why.
+- **The report's method** gives each limit. One limitation for the type names each row whose estimate or
+  range was lowered. The overview says so under "What's still out there", for the place that's charted.
 
 ### Counting and judging
 
