@@ -79,7 +79,7 @@ test "the browser asks before leaving just while a form has unsaved changes" {
     ("Log a visit", "Habitat", "Save visit"),
     ("Visits|Edit Wood, May 1, 2026", "Notes", "Save visit"),
     ("Species|Edit Wren", "Name", "Save"),
-    ("Sites|Habitats and target", "Site name", "Save site"),
+    ("Sites|Habitats and surveys", "Site name", "Save site"),
     ("Sites|New site", "Site name", "Save site"),
   )
   (is_changed, is_saved) = each((false, false), (true, false), (true, true))

@@ -29,7 +29,7 @@ pub fn take_steps(tab: BrowserTab, steps: Str) {
 
 // Takes these steps in the site's form, and presses Save.
 pub fn set_up(tab: BrowserTab, steps: Str) {
-  take_steps(tab, "Sites|Habitats and target|{steps}|Save site")
+  take_steps(tab, "Sites|Habitats and surveys|{steps}|Save site")
 }
 
 // Opens the page on a site that's stored as this JSON.

@@ -170,7 +170,7 @@ test "each mistake in setting up is refused with its reason, and changes nothing
   )
   tab = open_split_site()
   before = stored_site(tab)
-  take_steps(tab, "Sites|Habitats and target|{steps}")
+  take_steps(tab, "Sites|Habitats and surveys|{steps}")
   expect tab.texts(css("form [role=alert]")) == [reason]
   tab.click("Save site")
   expect stored_site(tab) == before

@@ -37,7 +37,7 @@ test "saving a group keeps a member that another tab logged meanwhile" {
 table Form | opened_by: Str                  | saved_by: Str {
   visit    | "Visits|Edit Pond, May 1, 2026" | "Save visit"
   group    | "Species|Edit Gull sp."         | "Save"
-  site     | "Sites|Habitats and target"     | "Save site"
+  site     | "Sites|Habitats and surveys"    | "Save site"
 }
 
 // Changes every field of the visit, the group's members, and every field of the site.
@@ -56,7 +56,7 @@ fn change_everything(tab: BrowserTab) {
 
   tab.click(css(".chip:first-child .chip-remove"))
   enter_species(tab, "Herring gull")
-  for step in ["Save visit", "Sites", "Habitats and target", "Winter"] { tab.click(step) }
+  for step in ["Save visit", "Sites", "Habitats and surveys", "Winter"] { tab.click(step) }
   for (field, text) in [
     ("Site name", "Cape"),
     ("Habitat 1", "Lake"),

@@ -76,7 +76,7 @@ test "nothing that she does to the example erases a copy of it that can't be rea
   set_time_limit(240s)
   steps = each(
     "Sites|Reset the example|Reset",
-    "Sites|Habitats and target|Winter|Save site|Sites|Reset the example|Reset",
+    "Sites|Habitats and surveys|Winter|Save site|Sites|Reset the example|Reset",
     "Visits|Delete Reedbed, Dec 12, 2026|Undo",
     "Visits|Edit Reedbed, Dec 12, 2026|Save visit",
     "Species|Edit Azure damselfly|Save",

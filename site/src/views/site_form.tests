@@ -24,7 +24,7 @@ test "types are added, renamed and removed, and each has its own target and seas
   )
   expect stored_site(tab).types.map(it => (it.name, it.target, it.seasons.size))
     == [("Birds", 90, 4), ("Bats", 75, 3)]
-  take_steps(tab, "Sites|Habitats and target")
+  take_steps(tab, "Sites|Habitats and surveys")
   expect tab.value("Target for Bats") == "75"
     and tab.texts(css("form label strong")) == ["90%", "75%"]
   expect tab.is_checked("Winter for Birds") and not tab.is_checked("Winter for Bats")
@@ -76,7 +76,7 @@ test "the form keeps what another tab did to the types meanwhile" {
   set_time_limit(120s)
   (tab, other) = (open_wood_and_pond(), open_tab("/"))
   set_up(tab, "Add a habitat|Habitat 3=Heath|Add a survey type|Survey type 3=Moths")
-  take_steps(tab, "Sites|Habitats and target|Target for Bats=75|Pond for Bats|Target for Moths=60")
+  take_steps(tab, "Sites|Habitats and surveys|Target for Bats=75|Pond for Bats|Target for Moths=60")
   set_up(
     other,
     "Survey type 2=Bat walks|Spring for Bat walks|Habitat 2=Lake|Heath for Birds|Remove survey type 3|Add a survey type|Survey type 3=Plants|Target for Birds=80",
@@ -86,4 +86,10 @@ test "the form keeps what another tab did to the types meanwhile" {
   expect types.map(it => it.name) == ["Birds", "Bat walks", "Plants"]
   expect types[0] == SurveyType { ..birds(), target: 80, left_out: ["Heath"] }
   expect (types[1].target, types[1].seasons.size, types[1].left_out) == (75, 3, ["Lake"])
+}
+
+test "the form is named as its menu item is, even with one type" {
+  tab = open_site([])
+  take_steps(tab, "Sites|Habitats and surveys")
+  expect tab.texts(css("form h2")) == ["Habitats and surveys"]
 }

@@ -26,7 +26,7 @@ pub view SiteMenu(on.start) {
     <hr/>
     <menus.MenuItem on.click={on.start()}><Icon name={icons.plus}/>"New site"</menus.MenuItem>
     <menus.MenuItem on.click={@is_editing = true}>
-      <Icon name={icons.settings_2}/>"Habitats and target"
+      <Icon name={icons.settings_2}/>"Habitats and surveys"
     </menus.MenuItem>
     <menus.MenuItem on.click={@is_backing_up = true}>
       <Icon name={icons.archive}/>"Backups"
@@ -39,7 +39,7 @@ pub view SiteMenu(on.start) {
   if @is_backing_up { <Backups on.close={@is_backing_up = false}/> }
   if @is_editing {
     <SiteForm
-      title="Habitats and target"
+      title="Habitats and surveys"
       site={sites.open}
       on.save={
         sites.change(sites.open_id, site => site = copy value)

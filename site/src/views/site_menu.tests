@@ -43,7 +43,7 @@ test "the target, the seasons and the hemisphere each change the verdict" {
     ("Winter", "Yes, that's enough."),
     ("Hemisphere", "Not in every season."),
   ] {
-    pick(tab, "Habitats and target")
+    pick(tab, "Habitats and surveys")
     match change {
       "Target" => tab.type(change, "75")
       "Hemisphere" => tab.type(change, "Southern hemisphere: spring is September to November")
@@ -57,7 +57,7 @@ test "the target, the seasons and the hemisphere each change the verdict" {
 
 test "habitats are renamed and removed, and a refused change saves nothing" {
   tab = open_site([visit_to("Wood", "2026-04-01", "Wren"), visit_to("Pond", "2026-04-02", "")])
-  pick(tab, "Habitats and target")
+  pick(tab, "Habitats and surveys")
   expect tab.is_disabled("Remove habitat 1")
   tab.type("Habitat 1", "Copse")
   tab.type("Habitat 2", "copse")
@@ -68,7 +68,7 @@ test "habitats are renamed and removed, and a refused change saves nothing" {
   tab.type("Habitat 3", "Heath")
   tab.click("Save site")
   expect cards(tab) == ["Whole site", "Copse", "Pond", "Heath"]
-  pick(tab, "Habitats and target")
+  pick(tab, "Habitats and surveys")
   tab.click("Remove habitat 3")
   tab.click("Save site")
   expect tab.texts(css(".habitat .totals"))[1..] == ["1 species in 1 visit", "0 species in 1 visit"]
@@ -76,7 +76,7 @@ test "habitats are renamed and removed, and a refused change saves nothing" {
 
 test "a plan needs a season" {
   tab = open_site([])
-  pick(tab, "Habitats and target")
+  pick(tab, "Habitats and surveys")
   for season in ["Spring", "Summer", "Autumn", "Winter"] { tab.click(season) }
   expect refusal(tab) == ["Choose at least one season."]
 }
@@ -132,7 +132,7 @@ test "a site that's opened in the form and saved untouched is the same" {
   plan = Plan { title: "Cape", target: 75, hemisphere: :southern, seasons: [:summer] }
   tab = open_site([visit_to("Fynbos", "2026-04-01", "Protea sp.")], plan: plan)
   before = tab.stored_file("sites/test")?.text() else panic("it was stored")
-  pick(tab, "Habitats and target")
+  pick(tab, "Habitats and surveys")
   tab.click("Save site")
   expect not tab.is_visible("Save site") and tab.stored_file("sites/test")?.text() == before
 }
@@ -140,7 +140,7 @@ test "a site that's opened in the form and saved untouched is the same" {
 test "the form opens with the site's own plan, and saves a change to what's otherwise the default" {
   plan = Plan { title: "Cape", target: 75, hemisphere: :southern, seasons: [:summer] }
   tab = open_site([], plan: plan)
-  pick(tab, "Habitats and target")
+  pick(tab, "Habitats and surveys")
   expect tab.value("Site name") == "Cape"
   expect tab.value("Target") == "75" and tab.texts(css("form label strong")) == ["75%"]
   expect tab.value("Hemisphere") == "southern"
@@ -153,7 +153,7 @@ test "the form opens with the site's own plan, and saves a change to what's othe
 
 test "the form follows what she types, but a habitat that has visits stays in use" {
   tab = open_site([visit_to("Wood", "2026-04-01", "Wren")])
-  pick(tab, "Habitats and target")
+  pick(tab, "Habitats and surveys")
   tab.type("Habitat 1", " ")
   expect tab.is_disabled("Remove habitat 1")
   expect refusal(tab) == ["A habitat can't be left without a name."]
@@ -165,7 +165,7 @@ test "saving the site's form keeps a visit that another tab logged meanwhile" {
   set_time_limit(120s)
   tab = open_site([visit_to("Wood", "2026-04-01", "Wren")])
   other = open_tab("/")
-  pick(tab, "Habitats and target")
+  pick(tab, "Habitats and surveys")
   tab.type("Habitat 1", "Copse")
   log_visit(other, "Wood", "2026-05-01", "Jay")
   tab.click("Save site")

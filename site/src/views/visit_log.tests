@@ -101,7 +101,7 @@ test "Undo puts a visit in its habitat though that has been renamed, in this tab
   tab = open_site([visit_to("Wood", "2026-04-01", "Wren"), visit_to("Wood", "2026-05-01", "Jay")])
   renamer = if each(true, false) { tab } else { open_tab("/") }
   for step in ["Visits", "Delete Wood, Apr 1, 2026"] { tab.click(step) }
-  for step in ["Sites", "Habitats and target"] { renamer.click(step) }
+  for step in ["Sites", "Habitats and surveys"] { renamer.click(step) }
   renamer.type("Habitat 1", "Copse")
   renamer.click("Save site")
   tab.click("Undo")
@@ -113,7 +113,7 @@ test "Undo puts a visit in its habitat though that has been renamed, in this tab
 // Saves the form once for each list of names. A "-" before one removes the first habitat.
 fn change_habitats(tab: BrowserTab, saves: Str) {
   for save in saves.split('|') {
-    for step in ["Sites", "Habitats and target"] { tab.click(step) }
+    for step in ["Sites", "Habitats and surveys"] { tab.click(step) }
     if save.starts_with("-") { tab.click("Remove habitat 1") }
     for line, name in save.trim_prefix("-").split_text(",") {
       if not tab.is_visible("Habitat {line + 1}") { tab.click("Add a habitat") }
