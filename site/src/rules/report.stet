@@ -10,7 +10,14 @@ import ./verdict { fewest_visits }
 import ./wording
 
 pub data Heading { key label: Text, is_numeric: Bool = false }
-pub data Sheet { title: Text, headings: List<Heading>, rows: List<List<Text>> }
+
+// `subtotals` has the positions of the rows that sum up one of several types.
+pub data Sheet {
+  title: Text,
+  headings: List<Heading>,
+  rows: List<List<Text>>,
+  subtotals: List<Int> = [],
+}
 
 table Column   | label: Str        | is_numeric: Bool {
   survey       | "Survey"          | false
@@ -33,12 +40,16 @@ const no_figure = "n/a"
 // Each type has a row for each of its habitats, and then one for its whole site. If there are
 // several, the last row has their totals.
 pub fn effort_and_findings(results: Results) -> Sheet {
-  var rows = results.types.flat_map(it => (it.habitats + [it.site]).map(coverage => {
-    made = coverage.progress
-    row(it.name, coverage.title(), made, made.estimate, coverage.verdict.label)
-  }))
-
   is_combined = results.types.size > 1
+  var rows = List<List<Text>>(), subtotals = List<Int>()
+  for it in results.types {
+    for coverage in it.habitats + [it.site] {
+      if is_combined and coverage.habitat is none { subtotals.push(rows.size) }
+      made = coverage.progress
+      rows.push(row(it.name, coverage.title(), made, made.estimate, coverage.verdict.label))
+    }
+  }
+
   if is_combined {
     assessment = if results.is_finished() { "Enough" } else { "Surveys unfinished" }
     rows.push(row(all_surveys, results.types[0].site.title(), results.pooled, none, assessment))
@@ -51,6 +62,7 @@ pub fn effort_and_findings(results: Results) -> Sheet {
       is_numeric: column.is_numeric,
     }),
     rows,
+    subtotals,
   }.showing(Column.survey.label, is_combined)
 }
 

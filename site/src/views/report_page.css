@@ -19,6 +19,7 @@ ul { margin: 0; padding-inline-start: 1.1rem }
 .report :global(th), .report :global(th *) { white-space: normal; vertical-align: bottom }
 .report :global(:is(th, td)) { padding-inline: 0.5rem }
 .effort :global(tbody tr:last-of-type td) { font-weight: 700 }
+.effort :global(tr):has(.subtotal) { --row-background: color-mix(in srgb, var(--seen) 12%, var(--card)) }
 .effort :global(td:not(.numeric)) { white-space: normal }
 
 /* Figures stand to the right, so they need a gap before words, and before the wide figures for hours. */

@@ -143,7 +143,11 @@ view SheetTable(sheet: Sheet) {
   >
     view cell(line, field) {
       if sheet.headings.find_where(heading => heading.label == field) is some(position) {
-        {line.cells[position]}
+        if sheet.subtotals.has(line.position) {
+          <strong class="subtotal">{line.cells[position]}</strong>
+        } else {
+          {line.cells[position]}
+        }
       }
     }
   </data_table.Table>

@@ -238,6 +238,17 @@ test "all surveys have one table, with each type's rows and then totals that hav
   expect cells(tab.downloads()[0], 5).join(" | ") == row(tab, 5)
 }
 
+test "each type's row for its whole site stands out, but not a habitat that has that name" {
+  tab = open_both_reports()
+  set_up(tab, "Habitat 1=Whole site")
+  expect tab.texts(css(".effort td[data-label=Habitat]"))
+    == ["Whole site", "Whole site", "Pond", "Whole site", "Whole site"]
+  expect [1, 2, 3, 4, 5].map(number => tab.count(css(".effort tr:nth-of-type({number}) .subtotal")))
+    == [0, 13, 0, 13, 0]
+  tab.click("Birds")
+  expect tab.count(css(".subtotal")) == 0
+}
+
 test "each type has its own curve, limitations and line in the method" {
   tab = open_both_reports()
   expect ["Birds", "Bats"].map(it => tab.count(css(".survey[aria-label={it}] .visit"))) == [5, 2]
