@@ -76,8 +76,8 @@ The page opens on an invented site. Try things there, or choose **Start your own
 
 ### The most species possible
 
-- **A type's limit** is a whole number from 1 to 9999, in digits, or blank for none, as in a new type or
-  an older site. Backups keep it, and so does a type that Undo brings back.
+- **A type's limit** is a whole number from 1 to 9999, or blank for none, as in a new type or an older
+  site. Backups keep it, and so does a type that Undo brings back.
 - **An estimate or an end of a range that's above the limit comes down to it,** in each habitat, each
   season and the whole site. The percentage, verdict, advice, charts, forecast and number undiscovered
   follow. A place where most species were seen just once is still unfinished, even at 100%.

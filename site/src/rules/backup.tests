@@ -12,7 +12,10 @@ test "a backup restores everything" {
   site.rule(ruling("Noctule", "Bat sp."))
   site.hemisphere = :southern
   _ = site.add_habitat("Heath")
-  site.set_types([SurveyType { ..bats(), target: 75, left_out: ["Pond", "Heath"] }, birds()])
+  site.set_types([
+    SurveyType { ..bats(), target: 75, left_out: ["Pond", "Heath"], species_limit: 18 },
+    birds(),
+  ])
   expect restore(write(site)) == site
 }
 
@@ -40,5 +43,15 @@ test "a backup is refused if the site's form would refuse its types" {
     (`"autumn"],"left_out":[]`, `"autumn"],"left_out":["Wood","Pond"]`),
   ] {
     expect restore(text.replace(right, wrong)) is none
+  }
+}
+
+test "a backup is refused if a limit in it is out of range" {
+  var site = two_visits()
+  site.set_types([SurveyType { ..birds(), species_limit: 7 }])
+  text = write(site)
+  expect restore(text) == site
+  for wrong in ["0", "10000", "7.5"] {
+    expect restore(text.replace(`"species_limit":7`, `"species_limit":` + wrong)) is none
   }
 }

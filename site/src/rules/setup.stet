@@ -3,7 +3,7 @@ import ./edits
 import ./names
 import ./seasons { Hemisphere, Season }
 import ./survey { Survey }
-import ./survey_types { Fault, SurveyType, Target }
+import ./survey_types { Fault, SpeciesLimit, SurveyType, Target }
 import ./visit { Visit }
 
 // `was` is the habitat's saved name, or none if it's being added.
@@ -16,6 +16,7 @@ pub data TypeLine {
   name: Text,
   target: Int,
   seasons: List<Season>,
+  species_limit: Text,
   left_out: List<Int> = [],
   was_left_out: List<Int> = [],
 }
@@ -34,6 +35,7 @@ pub type Problem =
   | no_title
   | bad_target
   | no_seasons(type_name: Text?)
+  | bad_limit(type_name: Text?)
   | blank_habitat
   | same_habitat
   | habitat_in_use
@@ -45,6 +47,10 @@ pub fn Problem.message(self) -> Text {
     :bad_target => "Choose a target from 50% to 99%."
     :no_seasons(none) => "Choose at least one season."
     :no_seasons(some(name)) => "Choose at least one season for {name}."
+    :bad_limit(name) => {
+      whose = name.map(it => " for {it}") else ""
+      "Give the most species possible{whose} as a whole number from 1 to 9999, or leave it blank."
+    }
     :blank_habitat => "A habitat can't be left without a name."
     :same_habitat => "Two habitats can't have the same name."
     :habitat_in_use => "A habitat that has visits can't be removed."
@@ -78,12 +84,23 @@ pub fn Setup.of(site: Survey) -> Setup {
 }
 
 spec fn TypeLine.has_plan_of(self, saved: SurveyType) -> Bool {
-  @id == saved.id and @target == saved.target and @seasons == saved.seasons
+  has_its_limit = match saved.species_limit {
+    some(limit) => @species_limit.trim().to_int() == limit
+    none => @species_limit.is_blank()
+  }
+
+  @id == saved.id and @target == saved.target and @seasons == saved.seasons and has_its_limit
 }
 
 // Such a line says nothing about habitats, so saving it leaves those as they are.
 fn TypeLine.of(saved: SurveyType) -> TypeLine {
-  TypeLine { id: saved.id, name: saved.name, target: saved.target, seasons: saved.seasons }
+  TypeLine {
+    id: saved.id,
+    name: saved.name,
+    target: saved.target,
+    seasons: saved.seasons,
+    species_limit: saved.species_limit.map(limit => "{limit}") else "",
+  }
 }
 
 // Returns the id of the new, blank line.
@@ -139,6 +156,11 @@ pub fn Setup.caught_up(self, opened: Setup, site: Survey) -> Setup {
       name: edits.value(was.name, entered.name, saved.name),
       target: edits.value(was.target, entered.target, saved.target),
       seasons: edits.value(was.seasons, entered.seasons, saved.seasons),
+      species_limit: edits.value(
+        was.species_limit,
+        entered.species_limit,
+        TypeLine.of(saved).species_limit,
+      ),
     }
   })
 
@@ -195,8 +217,13 @@ fn Setup.type_for(self, line: TypeLine, site: Survey) -> SurveyType {
   name = names.tidy(line.name)
   if name.is_empty() { fail Problem.unfit_types(:blank_name) }
   target = Target.of(line.target) else fail Problem.bad_target
-  if line.seasons.is_empty() {
-    fail Problem.no_seasons(if @types.size > 1 { name } else { none })
+  whose: Text? = if @types.size > 1 { name } else { none }
+  if line.seasons.is_empty() { fail Problem.no_seasons(whose) }
+
+  var species_limit: SpeciesLimit? = none
+  if not line.species_limit.is_blank() {
+    number = line.species_limit.trim().to_int() else fail Problem.bad_limit(whose)
+    species_limit = SpeciesLimit.of(number) else fail Problem.bad_limit(whose)
   }
 
   SurveyType {
@@ -205,6 +232,7 @@ fn Setup.type_for(self, line: TypeLine, site: Survey) -> SurveyType {
     target,
     seasons: line.seasons,
     left_out: @left_out_of(line, site),
+    species_limit,
   }
 }
 

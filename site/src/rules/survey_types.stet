@@ -7,6 +7,9 @@ import ./visit { Visit }
 // The percentage of the estimated total that she wants to have seen.
 pub type Target = Int where 50 <= it <= 99
 
+// The most species that there could be, such as seven for Britain's amphibians.
+pub type SpeciesLimit = Int where 1 <= it <= 9999
+
 // The id outlasts any renaming. `seasons` are those in which each habitat should be visited, and
 // `left_out` has the habitats that she has taken out, so that a new one is in every type.
 pub data SurveyType {
@@ -15,6 +18,7 @@ pub data SurveyType {
   target: Target = 90,
   seasons: List<Season> = [:spring, :summer, :autumn, :winter],
   left_out: List<Text> = [],
+  species_limit: SpeciesLimit? = none,
 } where seasons.size > 0
 
 pub SurveyType is Json

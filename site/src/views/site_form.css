@@ -21,6 +21,9 @@ fieldset { min-width: 0 }
 .survey-type .line input { font-weight: 600 }
 .survey-type legend { color: var(--muted-foreground); font-size: 0.85rem; font-weight: 400 }
 
+.limit { display: flex; flex-direction: row; align-items: center; justify-content: space-between; gap: 0.75rem }
+.limit input { width: 7rem }
+
 .row { gap: 0.25rem 1.25rem; overflow-wrap: anywhere }
 
 select { width: 100% }

@@ -179,4 +179,13 @@ view TypePlan(edit line: TypeLine, habitats: [HabitatLine], is_only: Bool) {
     <span>"Enough is " <strong>"{@line.target}%"</strong> " of the estimated total"</span>
     <input type="range" aria-label="Target{@whose}" min="50" max="99" value={edit @line.target}/>
   </label>
+  <label class="limit">
+    "Most species possible"
+    <input
+      inputmode="numeric"
+      aria-label="Most species possible{@whose}"
+      placeholder="No limit"
+      value={edit @line.species_limit}
+    />
+  </label>
 }

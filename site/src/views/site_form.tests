@@ -93,3 +93,38 @@ test "the form is named as its menu item is, even with one type" {
   take_steps(tab, "Sites|Habitats and surveys")
   expect tab.texts(css("form h2")) == ["Habitats and surveys"]
 }
+
+fn limits(tab: BrowserTab) -> List<Int?> {
+  stored_site(tab).types.map(it => it.species_limit.map(limit => Int(limit)))
+}
+
+test "each type has its own limit, which starts blank and can be cleared" {
+  set_time_limit(120s)
+  tab = open_wood_and_pond()
+  set_up(tab, "Most species possible for Birds=9999|Most species possible for Bats= 1 ")
+  expect limits(tab) == [9999, 1]
+  take_steps(tab, "Sites|Habitats and surveys|Add a survey type|Survey type 3=Moths")
+  expect ["Birds", "Bats", "Moths"].map(it => tab.value("Most species possible for {it}"))
+    == ["9999", "1", ""]
+  take_steps(tab, "Most species possible for Birds= |Save site")
+  expect limits(tab) == [none, 1, none]
+}
+
+test "a limit that's refused names its type" {
+  tab = open_wood_and_pond()
+  set_up(tab, "Most species possible for Bats={each("1e3", "7 8", "99999999999999999999")}")
+  expect alerts(tab) == [
+    "Give the most species possible for Bats as a whole number from 1 to 9999, or leave it blank.",
+  ]
+  expect limits(tab) == [none, none]
+}
+
+test "the form keeps a limit that another tab set or cleared meanwhile" {
+  set_time_limit(120s)
+  (tab, other) = (open_wood_and_pond(), open_tab("/"))
+  set_up(tab, "Most species possible for Bats=18|Add a survey type|Survey type 3=Newts")
+  take_steps(tab, "Sites|Habitats and surveys|Most species possible for Newts=3")
+  set_up(other, "Most species possible for Birds=600|Most species possible for Bats=")
+  tab.click("Save site")
+  expect limits(other) == [600, none, 3]
+}
