@@ -6,7 +6,7 @@ import ./progress { Progress }
 import ./samples { Catalog, Sample }
 import ./seasons { Season }
 import ./survey { Plan, Survey }
-import ./survey_types { SurveyType }
+import ./survey_types { SpeciesLimit, SurveyType }
 import ./verdict { Verdict }
 import ./visit { Scope }
 
@@ -18,6 +18,7 @@ pub data Analysis {
   key type_id: Text,
   name: Text,
   plan: Plan,
+  species_limit: SpeciesLimit?,
   catalog: Catalog,
   site: Coverage,
   habitats: List<Coverage>,
@@ -25,30 +26,34 @@ pub data Analysis {
 
 pub fn Coverage.title(self) -> Text { @habitat else "Whole site" }
 
-// Whether the effort, the species, the curve and the estimate all come from what was written on
-// these visits.
+// Whether the effort, the species and the curve all come from what was written on these visits.
 pub spec fn is_drawn_from(made: Progress, scope: Scope, site: Survey) -> Bool {
   opaque
   is_true_to(made, visits_to(scope, site), site)
-    and made.estimate == Estimate.from(made.tally.counts())
 }
 
-pub spec fn are_figures_for(made: Progress, scope: Scope, site: Survey) -> Bool {
+pub spec fn are_figures_for(
+  made: Progress,
+  scope: Scope,
+  site: Survey,
+  limit: SpeciesLimit?,
+) -> Bool {
   // Every visit that was logged there is in the effort, whatever it found, and no other is.
   has_effort = made.tally.visits == site.visits.count(one => scope.has(one))
     and made.tally.minutes == site.visits.filter(one => scope.has(one)).sum(one => one.minutes)
 
-  is_worked_out(made)
+  is_worked_out(made, limit)
     and is_drawn_from(made, scope, site)
     and has_effort
+    and made.estimate == Estimate.within(made.tally.counts(), limit)
     and is_estimate_sound(made)
 }
 
 // Nothing overflowed. A claim usually takes that for granted, but can't over a list of lists.
-spec fn is_worked_out(made: Progress) -> Bool {
+spec fn is_worked_out(made: Progress, limit: SpeciesLimit?) -> Bool {
   made.tally.species() returns _
     and made.tally.counts() returns _
-    and Estimate.from(made.tally.counts()) returns _
+    and Estimate.within(made.tally.counts(), limit) returns _
 }
 
 // No estimate or range is below the number of species seen.
@@ -65,7 +70,12 @@ spec fn is_estimate_sound(made: Progress) -> Bool {
 pub spec fn Coverage.is_of(self, habitat: Text, judged: SurveyType, site: Survey) -> Bool {
   opaque
   @habitat == habitat
-    and are_figures_for(@progress, Scope { type_id: judged.id, habitat }, site)
+    and are_figures_for(
+      @progress,
+      Scope { type_id: judged.id, habitat },
+      site,
+      judged.species_limit,
+    )
     and verdict.judge(@progress, site.plan_for(judged)) returns _
     and @verdict == verdict.judge(@progress, site.plan_for(judged))
 }
@@ -83,7 +93,7 @@ pub spec fn are_coverages_of(habitats: [Coverage], judged: SurveyType, site: Sur
 spec fn Analysis.has_site_of(self, judged: SurveyType, site: Survey) -> Bool {
   has_open = @habitats.any(coverage => not coverage.verdict.is_settled)
   @site.habitat is none
-    and are_figures_for(@site.progress, Scope { type_id: judged.id }, site)
+    and are_figures_for(@site.progress, Scope { type_id: judged.id }, site, judged.species_limit)
     and verdict.judge(@site.progress, site.plan_for(judged)) returns _
     and @site.verdict == held_up(verdict.judge(@site.progress, site.plan_for(judged)), has_open)
 }
@@ -97,6 +107,7 @@ pub spec fn Analysis.is_of(self, judged: SurveyType, site: Survey) -> Bool {
   @type_id == judged.id
     and @name == judged.name
     and @plan == site.plan_for(judged)
+    and @species_limit == judged.species_limit
     and @catalog.is_of(site)
     and are_coverages_of(@habitats, judged, site)
     and @has_site_of(judged, site)
@@ -117,7 +128,8 @@ pub fn Analysis.of(
 
   plan = site.plan_for(judged)
   habitats = cover_habitats(judged, all_samples, site, catalog)
-  made = progress_within(Scope { type_id: judged.id }, all_samples, site, catalog)
+  made =
+    progress_within(Scope { type_id: judged.id }, all_samples, site, catalog, judged.species_limit)
   pooled = verdict.judge(made, plan)
   is_held_up = pooled.is_settled and habitats.any(coverage => not coverage.verdict.is_settled)
   whole = Coverage {
@@ -126,7 +138,15 @@ pub fn Analysis.of(
     verdict: if is_held_up { :habitats_open } else { pooled },
   }
 
-  Analysis { type_id: judged.id, name: judged.name, plan, catalog, site: whole, habitats }
+  Analysis {
+    type_id: judged.id,
+    name: judged.name,
+    plan,
+    species_limit: judged.species_limit,
+    catalog,
+    site: whole,
+    habitats,
+  }
 }
 
 fn cover_habitats(
@@ -144,7 +164,8 @@ fn cover_habitats(
     invariant habitats.size == done
     invariant every i, coverage in habitats { coverage.is_of(covered[i], judged, site) }
 
-    made = progress_within(Scope { type_id: judged.id, habitat }, all_samples, site, catalog)
+    scope = Scope { type_id: judged.id, habitat }
+    made = progress_within(scope, all_samples, site, catalog, judged.species_limit)
     habitats.push(Coverage {
       habitat,
       verdict: verdict.judge(made, site.plan_for(judged)),
@@ -160,14 +181,15 @@ pub fn progress_within(
   all_samples: [Sample],
   site: Survey,
   catalog: Catalog,
+  limit: SpeciesLimit?,
 ) -> Progress {
   proved require are_samples_of(all_samples, site.visits_by_date(), site, catalog.taxa)
-  claim are_figures_for(result, scope, site)
+  claim are_figures_for(result, scope, site, limit)
 
   own = all_samples.filter(sample => scope.has(sample.visit))
   proof fidelity.scope_has_its_samples(all_samples, scope, site, catalog.taxa)
-  proof fidelity.samples_give_true_progress(own, visits_to(scope, site), site, catalog.taxa)
-  Progress.of(own)
+  proof fidelity.samples_give_true_progress(own, visits_to(scope, site), site, catalog.taxa, limit)
+  Progress.of(own, limit)
 }
 
 // A habitat's coverage, or the whole site's if there's no such habitat.
@@ -189,5 +211,8 @@ pub fn Analysis.verdict_in(self, habitat: Text?) -> Verdict? {
 
 // The progress of the whole site in just one season.
 pub fn Analysis.progress_in(self, season: Season) -> Progress {
-  Progress.of(@site.progress.steps.map(step => step.sample).filter(it => it.season == season))
+  claim result.estimate == Estimate.within(result.tally.counts(), @species_limit)
+
+  own = @site.progress.steps.map(step => step.sample).filter(it => it.season == season)
+  Progress.of(own, @species_limit)
 }

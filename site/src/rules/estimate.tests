@@ -51,3 +51,25 @@ test "a range is Chao's interval, rounded outward and no more" (visits: u8, once
   expect F64(range.low - found.counts.seen) == fewest.floor()
   expect F64(range.high - found.counts.seen) == most.ceil()
 }
+
+test "a limit brings down each figure that's above it, but never below the number seen" {
+  // With no limit, ten are seen of an estimated 22, and the range is 12 to 64.
+  (limit, total, range, lowered): (SpeciesLimit, Int, Interval?, Lowered) = each(
+    (64, 22, Interval { low: 12, high: 64 }, :nothing),
+    (63, 22, Interval { low: 12, high: 63 }, :range),
+    (22, 22, Interval { low: 12, high: 22 }, :range),
+    (13, 13, Interval { low: 12, high: 13 }, :total_and_range),
+    (12, 12, none, :total_and_range),
+    (11, 11, none, :total_and_range),
+    (10, 10, none, :total_and_range),
+    (1, 10, none, :total_and_range),
+  )
+  found = Estimate.within(estimate(4, 10, 6, 0).counts, limit) else panic("it has an estimate")
+  expect (found.total, found.range, found.lowered) == (total, range, lowered)
+}
+
+test "a forecast never passes a limit" (visits: u8, once: u8, twice: u8, room: u8, more: u8) {
+  counts = estimate(2 + Int(visits), 1 + Int(once) + twice, once, twice).counts
+  found = Estimate.within(counts, SpeciesLimit(counts.seen + room)) else panic("it has an estimate")
+  expect 0.0 <= found.gain_from(more) <= found.gain_from(Int(more) + 1) <= F64(room)
+}

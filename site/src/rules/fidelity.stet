@@ -7,6 +7,7 @@ import ./progress { Progress, Step, species_found, taxa_found }
 import ./samples { Sample, are_taxa_of }
 import ./seasons { Season }
 import ./survey { Survey }
+import ./survey_types { SpeciesLimit }
 import ./tally
 import ./visit { Scope, Visit }
 
@@ -113,13 +114,14 @@ pub proof fn samples_give_true_progress(
   visits: [Visit],
   site: Survey,
   taxa: Map<Name, Taxon>,
+  limit: SpeciesLimit?,
 ) {
   require are_samples_of(samples, visits, site, taxa)
-  claim is_true_to(Progress.of(samples), visits, site)
+  claim is_true_to(Progress.of(samples, limit), visits, site)
 
-  samples_give_effort(samples, visits, site, taxa)
-  samples_give_species(samples, visits, site, taxa)
-  samples_give_curve(samples, visits, site, taxa)
+  samples_give_effort(samples, visits, site, taxa, limit)
+  samples_give_species(samples, visits, site, taxa, limit)
+  samples_give_curve(samples, visits, site, taxa, limit)
 }
 
 proof fn samples_give_effort(
@@ -127,11 +129,12 @@ proof fn samples_give_effort(
   visits: [Visit],
   site: Survey,
   taxa: Map<Name, Taxon>,
+  limit: SpeciesLimit?,
 ) {
   require are_samples_of(samples, visits, site, taxa)
-  claim has_effort_of(Progress.of(samples), visits, site)
+  claim has_effort_of(Progress.of(samples, limit), visits, site)
 
-  made = Progress.of(samples)
+  made = Progress.of(samples, limit)
   prove visits == samples.map(sample => sample.visit)
   prove samples == made.steps.map(step => step.sample)
   unfold has_effort_of(made, visits, site)
@@ -142,11 +145,12 @@ proof fn samples_give_species(
   visits: [Visit],
   site: Survey,
   taxa: Map<Name, Taxon>,
+  limit: SpeciesLimit?,
 ) {
   require are_samples_of(samples, visits, site, taxa)
-  claim has_species_of(Progress.of(samples), visits, site)
+  claim has_species_of(Progress.of(samples, limit), visits, site)
 
-  made = Progress.of(samples)
+  made = Progress.of(samples, limit)
   samples_have_the_taxa(samples, visits, site, taxa)
   samples_have_the_species(samples, visits, site, taxa)
   prove visits == samples.map(sample => sample.visit)
@@ -168,9 +172,10 @@ proof fn samples_give_curve(
   visits: [Visit],
   site: Survey,
   taxa: Map<Name, Taxon>,
+  limit: SpeciesLimit?,
 ) {
   require are_samples_of(samples, visits, site, taxa)
-  claim has_curve_of(Progress.of(samples), visits, site)
+  claim has_curve_of(Progress.of(samples, limit), visits, site)
 
   prove every done in 0..=samples.size {
     species_found(samples[..done]).size == species_on(visits[..done], site).size

@@ -4,6 +4,7 @@ import ./estimate { Estimate }
 import ./groups { Taxon }
 import ./samples { Sample }
 import ./seasons { Season }
+import ./survey_types { SpeciesLimit }
 import ./tally { Tally, is_covered }
 
 // How things stood after a visit. `firsts` are the species that it was the first to record. It may
@@ -42,7 +43,7 @@ pub spec fn Step.is_at(self, position: Int, samples: [Sample]) -> Bool {
     and @gained == @seen - species_found(samples[..position]).size
 }
 
-pub fn Progress.of(samples: [Sample]) -> Progress {
+pub fn Progress.of(samples: [Sample], limit: SpeciesLimit?) -> Progress {
   claim every i, step in result.steps { step.is_at(i, samples) }
   claim every taxon: Taxon {
     result.tally.species().has(taxon) == species_found(samples).has(taxon)
@@ -59,7 +60,7 @@ pub fn Progress.of(samples: [Sample]) -> Progress {
     result.tally.recorded.has(taxon) == samples.any(sample => sample.found.has(taxon))
   }
 
-  claim result.estimate == Estimate.from(result.tally.counts())
+  claim result.estimate == Estimate.within(result.tally.counts(), limit)
   claim if result.estimate is some(found) { found.counts.seen == result.seen() }
 
   var tally = Tally(), steps = List<Step>()
@@ -83,7 +84,7 @@ pub fn Progress.of(samples: [Sample]) -> Progress {
   }
 
   proof tally_has_the_species(tally, samples)
-  Progress { estimate: Estimate.from(tally.counts()), tally, steps }
+  Progress { estimate: Estimate.within(tally.counts(), limit), tally, steps }
 }
 
 proof fn tally_has_the_species(tally: Tally, samples: [Sample]) {

@@ -4,6 +4,7 @@ import ./fidelity { are_samples_of }
 import ./progress { Progress }
 import ./samples { Catalog, Sample }
 import ./survey { Survey }
+import ./survey_types { SpeciesLimit }
 import ./visit { Scope }
 
 pub const all_surveys = "All surveys"
@@ -23,7 +24,8 @@ pub fn Results.of(site: Survey) -> Results {
   claim result.habitats == site.habitats and result.catalog.is_of(site)
   claim result.types.size == site.types.size
   claim every i, judged in site.types { result.types[i].is_of(judged, site) }
-  claim are_figures_for(result.pooled, Scope {}, site)
+  spec pooled_limit = if site.types.size == 1 { site.types[0].species_limit } else { none }
+  claim are_figures_for(result.pooled, Scope {}, site, pooled_limit)
 
   catalog = Catalog.of(site)
   all_samples = samples.samples_of(site, catalog)
@@ -33,10 +35,10 @@ pub fn Results.of(site: Survey) -> Results {
 
   // Most sites have one type, whose visits needn't be counted a second time.
   pooled = if types is [only] {
-    proof only_type_has_every_visit(only.site.progress, site)
+    proof only_type_has_every_visit(only.site.progress, site, only.species_limit)
     only.site.progress
   } else {
-    analysis.progress_within(Scope {}, all_samples, site, catalog)
+    analysis.progress_within(Scope {}, all_samples, site, catalog, none)
   }
 
   Results {
@@ -65,9 +67,10 @@ fn analyze_each(site: Survey, all_samples: [Sample], catalog: Catalog) -> List<A
   types
 }
 
-proof fn only_type_has_every_visit(made: Progress, site: Survey) {
-  require site.types.size == 1, are_figures_for(made, Scope { type_id: site.types[0].id }, site)
-  claim are_figures_for(made, Scope {}, site)
+proof fn only_type_has_every_visit(made: Progress, site: Survey, limit: SpeciesLimit?) {
+  require site.types.size == 1,
+    are_figures_for(made, Scope { type_id: site.types[0].id }, site, limit)
+  claim are_figures_for(made, Scope {}, site, limit)
 
   own = Scope { type_id: site.types[0].id }
   prove every one in site.visits { own.has(one) }

@@ -1,6 +1,10 @@
-import ./helpers { birds_and_bats, for_bats, visit_to, year_in }
+import ./advice
+import ./estimate { Estimate }
+import ./helpers { bats, birds, birds_and_bats, for_bats, visit_to, year_in }
 import ./preview { Preview }
-import ./survey_types { SurveyType }
+import ./seasons { Season }
+import ./survey_types { SpeciesLimit, SurveyType }
+import ./verdict { Verdict }
 
 fn seen(results: Results) -> List<Int> {
   results.types.map(it => it.site.progress.seen()) + [results.pooled.seen()]
@@ -53,4 +57,72 @@ test "what the form says of each name is for the visit's own type" {
   expect said[0].standings.values() == [:known, :new_to_site, :covered("Herring gull")]
   expect said[1].standings.values() == [:new_to_site, :new_to_habitat, :new_to_site]
   expect said.map(it => it.gained) == [1, 3]
+}
+
+type Species = Int where 0 <= it <= 11
+type Finds = List<Species> where it.size <= 4
+type Month = Int where 1 <= it <= 12
+type SmallLimit = Int where 1 <= it <= 16
+data Outing { is_pond: Bool, month: Month, finds: Finds }
+
+// The total, and then the ends of any range.
+fn figures_of(estimate: Estimate?) -> List<Int> {
+  found = estimate else return []
+  likely = found.range else return [found.total]
+  [found.total, likely.low, likely.high]
+}
+
+// The ticket's rule, on today's figures, with the README's third rule on top.
+fn plainly_lowered(made: Progress, limit: Int) -> List<Int> {
+  figures = figures_of(made.estimate)
+    .map(figure => if figure > limit { limit } else { figure })
+    .map(figure => if figure < made.seen() { made.seen() } else { figure })
+  if figures is [total, low, high] and low == high { [total] } else { figures }
+}
+
+test "a limit lowers its own type's estimates everywhere, and changes nothing else" (
+  outings: [Outing; 9],
+  limit: SmallLimit,
+) {
+  set_time_limit(120s)
+  var site = birds_and_bats([])
+  for i, outing in outings {
+    found = outing.finds.map(number => "Species{number}").join(",")
+    habitat = if outing.is_pond { "Pond" } else { "Wood" }
+    one = visit_to(habitat, "2026-{outing.month.zero_pad(2)}-1{i}", found)
+    for logged in [one, for_bats(one)] { site.save_visit(logged) }
+  }
+
+  before = Results.of(site)
+  site.set_types([birds(), SurveyType { ..bats(), species_limit: SpeciesLimit(limit) }])
+  after = Results.of(site)
+  expect after.types[0] == before.types[0] and after.pooled == before.pooled
+  expect advice.suggestions(after.types, :spring).filter(it => it.position == 0)
+    == advice.suggestions(before.types, :spring).filter(it => it.position == 0)
+
+  places = [before.types[1], after.types[1]].map(it => {
+    (it.habitats + [it.site]).map(coverage => coverage.progress)
+      + Season.all.map(season => it.progress_in(season))
+  })
+
+  for i, was in places[0] {
+    now = places[1][i]
+    expect now.tally == was.tally and now.steps == was.steps
+    expect figures_of(now.estimate) == plainly_lowered(was, limit)
+  }
+}
+
+test "a limit that has been reached excuses no habitat from its visits or its seasons" {
+  usual = "Wren, Jay, Robin"
+  visits = year_in("Wood", [usual, "{usual}, Coot, Teal", usual, usual, usual])
+  (kept, verdict) = each(
+    (visits, Verdict.enough),
+    (visits[..2].list() + visits[3..], Verdict.too_early),
+    (visits[1..].list() + [visit_to("Wood", "2026-08-01", usual)], Verdict.seasons_missing),
+  )
+  var site = birds_and_bats(kept)
+  expect Results.of(site).types[0].habitats[0].progress.estimate?.percent() == 83
+  site.set_types([SurveyType { ..birds(), species_limit: 5 }, bats()])
+  wood = Results.of(site).types[0].habitats[0]
+  expect wood.progress.estimate?.percent() == 100 and wood.verdict == verdict
 }

@@ -47,7 +47,7 @@ proof fn settled_has_effort(shown: Coverage, judged: SurveyType, habitat: Text, 
   claim has_own_effort(judged, habitat, site)
 
   scope = Scope { type_id: judged.id, habitat }
-  prove are_figures_for(shown.progress, scope, site)
+  prove are_figures_for(shown.progress, scope, site, judged.species_limit)
   prove has_effort_of(shown.progress, visits_to(scope, site), site)
   prove every season in judged.seasons { shown.progress.visits_in(season) > 0 }
   prove every season in judged.seasons {
