@@ -211,9 +211,10 @@ pub fn limitations(results: Analysis) -> List<Text> {
     )
   }
 
-  rangeless = (results.habitats + [results.site])
-    .filter(coverage => coverage.progress.estimate is some(found) and found.range is none)
-    .map(coverage => coverage.habitat else Text("the whole site"))
+  places = results.habitats + [results.site]
+  if wording.effect_of_limit(places, results.species_limit) is some(note) { notes.push(note) }
+
+  rangeless = wording.places_where(places, found => found.counts.once < 2)
   if not rangeless.is_empty() {
     notes.push(
       "There is no 95% range for {wording.listing(rangeless, joiner: "or")}, because fewer than two species were seen just once there. Species may still have been missed."
@@ -264,6 +265,14 @@ pub fn method(results: Results) -> Text {
     sentences += results.types.map(it => plan_of(it, results.habitats))
   }
 
+  limits = results.types.filter_map(it => limit_of(it, results.names_types))
+  if not limits.is_empty() {
+    sentences += limits
+    sentences.push(
+      "Any estimate or end of a range above such a limit was lowered to it, but never below the number seen."
+    )
+  }
+
   if results.types.size > 1 {
     sentences.push(
       "The total of species was counted over all records, and no estimate was pooled across surveys."
@@ -281,4 +290,10 @@ fn plan_of(results: Analysis, habitats: [Text]) -> Text {
   plan = "The survey for {results.name} had a target of {results.plan.target}%, and was planned for {planned_seasons(results)}."
   left_out = habitats.filter(habitat => results.verdict_in(habitat) is none)
   if left_out.is_empty() { plan } else { "{plan} It left out {wording.listing(left_out)}." }
+}
+
+fn limit_of(results: Analysis, names_type: Bool) -> Text? {
+  limit = try results.species_limit
+  whose = if names_type { " for {results.name}" } else { Text("") }
+  "The most species possible{whose} was taken to be {limit}."
 }

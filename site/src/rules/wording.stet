@@ -6,6 +6,7 @@ import ./progress { Step }
 import ./results { Results }
 import ./samples { Catalog }
 import ./survey { Plan }
+import ./survey_types { SpeciesLimit }
 import ./verdict { fewest_visits }
 
 pub fn duration(minutes: Int) -> Text {
@@ -91,11 +92,56 @@ pub fn findings(coverage: Coverage) -> Text {
   made = coverage.progress
   recorded = "{visits(made.tally.visits)} recorded {made.seen()} species."
   found = made.estimate else return recorded
-  if found.range is none {
-    return "{recorded} The estimate is no higher, but species may still have been missed."
+  if found.undiscovered() > 0 {
+    "{recorded} The estimate is that about {found.undiscovered()} more could be found."
+  } else if found.lowered == :nothing {
+    "{recorded} The estimate is no higher, but species may still have been missed."
+  } else {
+    "{recorded} The limit on species brings the estimate down to that number."
+  }
+}
+
+// The names of the places that have such an estimate, as they'd stand in a sentence.
+pub fn places_where(places: [Coverage], is_wanted: fn(Estimate) -> Bool) -> List<Text> {
+  places
+    .filter(coverage => coverage.progress.estimate is some(found) and is_wanted(found))
+    .map(coverage => coverage.habitat else Text("the whole site"))
+}
+
+// What a limit did to the figures for these places, and where it couldn't be kept to.
+pub fn effect_of_limit(places: [Coverage], limit: SpeciesLimit?) -> Text? {
+  most = try limit
+  var sentences = List<Text>()
+
+  lowered = places_where(places, found => found.lowered != :nothing)
+  if not lowered.is_empty() {
+    ranges_only = places_where(places, found => found.lowered == :range)
+    figures = if ranges_only.size == lowered.size {
+      "the top of the 95% range"
+    } else if ranges_only.is_empty() {
+      "the estimate and its 95% range"
+    } else {
+      "the estimate or its 95% range"
+    }
+
+    sentences.push("The limit of {most} species lowered {figures} for {listing(lowered)}.")
   }
 
-  "{recorded} The estimate is that about {found.undiscovered()} more could be found."
+  closed = places_where(places, found => found.lowered != :nothing and found.range is none)
+  if not closed.is_empty() {
+    sentences.push(
+      "That leaves no range for {listing(closed, joiner: "or")}, since both ends would be the same."
+    )
+  }
+
+  passed = places_where(places, found => found.counts.seen > most)
+  if not passed.is_empty() {
+    sentences.push(
+      "More species were seen than the limit of {most} allows, so the estimate for {listing(passed)} is the number seen. The limit may be too low, or a record wrong."
+    )
+  }
+
+  if sentences.is_empty() { none } else { sentences.join(" ") }
 }
 
 // The site's own forecast pools its habitats, so this goes beside it.

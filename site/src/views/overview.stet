@@ -38,7 +38,7 @@ view TypeDetails(results: Analysis) {
   }
   <div class="pair">
     <Curve key={@charted.title()} coverage={@charted} catalog={results.catalog}/>
-    <Rarity coverage={@charted} plan={results.plan}/>
+    <Rarity coverage={@charted} plan={results.plan} limit={results.species_limit}/>
   </div>
   if not results.habitats.is_empty() {
     <SeasonGrid results={results}/>

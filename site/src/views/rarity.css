@@ -14,4 +14,6 @@ li strong { min-width: 2ch; text-align: end }
 
 .muted { font-size: 0.85rem }
 
+.lowered { padding-inline-start: 0.75rem; border-inline-start: 3px solid var(--estimate); font-size: 0.9rem }
+
 .reason { margin-top: auto; padding-top: 1rem; border-top: 1px solid var(--border); font-weight: 600 }

@@ -2,12 +2,13 @@
 import ../rules/analysis { Coverage }
 import ../rules/estimate { Estimate }
 import ../rules/survey { Plan }
+import ../rules/survey_types { SpeciesLimit }
 import ../rules/wording
 
 // Any more than this of one kind are left undrawn. The key still has the true number.
 const most_dots = 300
 
-pub view Rarity(coverage: Coverage, plan: Plan) {
+pub view Rarity(coverage: Coverage, plan: Plan, limit: SpeciesLimit?) {
   <section class="panel" aria-label="Undiscovered species">
     <h2>"What's still out there"</h2>
     if coverage.progress.estimate is some(found) {
@@ -15,6 +16,7 @@ pub view Rarity(coverage: Coverage, plan: Plan) {
       <p class="muted">
         "The more species seen just once, compared with twice, the more have probably been missed."
       </p>
+      if wording.effect_of_limit([coverage], limit) is some(note) { <p class="lowered">{note}</p> }
     } else {
       <p class="muted">"An estimate needs at least two visits, and at least one species."</p>
     }

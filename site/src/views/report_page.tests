@@ -288,3 +288,81 @@ test "one type's report has just its own findings, and names it" {
   expect file.name == "Test site - Birds - Species recorded.csv"
   expect cells(file, 1) == ["Bat sp.", "5", "Wood", "One species, not named exactly"]
 }
+
+// With no limit the pond has 10 of an estimated 22, in a range of 12 to 64. The wood has 2 of 3, in
+// a range of 2 to 11, and the heath has one species and no range.
+fn open_limited(limit: Int) -> BrowserTab {
+  usual = "A, B, C, D"
+  tab = open_site([
+    visit_to("Pond", "2026-04-01", "{usual}, E, F, G, H, I, J"),
+    visit_to("Pond", "2026-04-02", usual),
+    visit_to("Pond", "2026-04-03", usual),
+    visit_to("Pond", "2026-04-04", usual),
+    visit_to("Wood", "2026-05-01", "A, B"),
+    visit_to("Wood", "2026-05-02", ""),
+    visit_to("Heath", "2026-06-01", "A"),
+    visit_to("Heath", "2026-06-02", "A"),
+  ])
+  set_up(tab, "Most species possible={limit}")
+  tab
+}
+
+fn notes_on_ranges(tab: BrowserTab) -> List<Text> {
+  tab.texts(css(".halves li")).filter(note => note.contains("range") or note.contains("limit"))
+}
+
+const no_range_on_the_heath = "There is no 95% range for Heath, because fewer than two species were seen just once there. Species may still have been missed."
+
+test "a range whose ends a limit brings together is left out, for that reason" {
+  tab = open_limited(12)
+  expect tab.has_text(css(".because"), "The estimate is that about 2 more could be found.")
+  expect tab.texts(css(".ceiling-label")) == ["Estimated total 12"]
+  tab.click("Report")
+  expect cells_under(tab, "Estimated total") == ["12", "3", "1", "12"]
+  expect cells_under(tab, "95% range") == ["n/a", "2 to 11", "n/a", "n/a"]
+  expect notes_on_ranges(tab) == [
+    "The limit of 12 species lowered the estimate and its 95% range for Pond and the whole site. That leaves no range for Pond or the whole site, since both ends would be the same.",
+    no_range_on_the_heath,
+  ]
+}
+
+test "an estimate stops at the number seen if that's over the limit, and the report says so" {
+  tab = open_limited(9)
+  expect tab.has_text(css(".because"), "10 species. The limit on species brings the estimate down")
+  tab.click("Report")
+  expect cells_under(tab, "Estimated total") == ["10", "3", "1", "10"]
+  expect cells_under(tab, "95% range") == ["n/a", "2 to 9", "n/a", "n/a"]
+  expect notes_on_ranges(tab) == [
+    "The limit of 9 species lowered the estimate or its 95% range for Pond, Wood and the whole site. That leaves no range for Pond or the whole site, since both ends would be the same. More species were seen than the limit of 9 allows, so the estimate for Pond and the whole site is the number seen. The limit may be too low, or a record wrong.",
+    no_range_on_the_heath,
+  ]
+}
+
+test "the overview says what the limit did for just the place that's charted" {
+  tab = open_limited(10)
+  notes = ["Pond", "Wood", "Heath"].map(habitat => {
+    tab.click(css(".habitat strong", text: habitat))
+    tab.texts(css(".lowered")).join("")
+  })
+
+  expect notes == [
+    "The limit of 10 species lowered the estimate and its 95% range for Pond. That leaves no range for Pond, since both ends would be the same.",
+    "The limit of 10 species lowered the top of the 95% range for Wood.",
+    "",
+  ]
+}
+
+test "the method and the limitations give a limit for just the type that has it" {
+  tab = open_both_reports()
+  set_up(tab, "Most species possible for Bats=4")
+  expect tab.has_text(css(".method"), "The most species possible for Bats was taken to be 4. Any ")
+  expect not tab.has_text(css(".method"), "possible for Birds")
+  expect tab.texts(css(".survey[aria-label=Bats] li"))[1]
+    == "The limit of 4 species lowered the top of the 95% range for Pond and the whole site."
+  tab.click("Birds")
+  expect not tab.has_text(css(".report"), "limit ")
+
+  // Nothing is lowered here, but the estimate is still above the limit that the method gives.
+  set_up(tab, "Most species possible for Birds=1")
+  expect notes_on_ranges(tab)[0].starts_with("More species were seen than the limit of 1 allows, ")
+}
