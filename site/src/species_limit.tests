@@ -1,0 +1,198 @@
+// The cases in the ticket that brought in the most species possible.
+import test_tabs { BrowserTab, css, open_tab }
+import ./steps {
+  cells_under, enter_species, figures, log_visit, open_backup, open_saved, set_up, stored_site,
+  take_steps,
+}
+
+with test_tabs
+
+// The JSON is written out, as the page saved it before there were limits.
+fn older_site() -> Text {
+  visits = [
+    ("01", `, "Palmate newt"`),
+    ("08", `, "Great crested newt"`),
+    ("15", `, "Natterjack toad"`),
+    ("22", ""),
+    ("29", ""),
+  ].map(((day, rarity)) => """
+    \{"id": "{day}", "type_id": "general", "date": "2026-04-{day}", "habitat": "Pond",
+    "minutes": 60, "conditions": \{"sky": "sunny", "wind": "calm"},
+    "found": ["Common frog", "Common toad", "Smooth newt"{rarity}], "notes": ""}
+    """)
+  """
+    \{"stet_version": 2, "title": "Test site", "hemisphere": "northern", "types": [\{"id": "general",
+    "name": "Amphibians", "target": 90, "seasons": ["spring"], "left_out": []}],
+    "habitats": ["Pond"], "visits": [{visits.join(",")}], "rulings": [], "renamings": [],
+    "removed_types": [], "has_current_rulings": true, "has_rulings_for_doubts": true}
+    """
+}
+
+fn open_limited_pond() -> BrowserTab {
+  tab = open_saved(older_site())
+  set_up(tab, "Most species possible=7")
+  tab
+}
+
+// The report's rows, from the species seen onward.
+fn findings(tab: BrowserTab) -> List<Text> {
+  tab.click("Report")
+  List.filled_by(tab.count(css(".effort tbody tr")), i => {
+    tab.texts(css(".effort tbody tr:nth-of-type({i + 1}) td")).last_items(7).join(" | ")
+  })
+}
+
+fn limitations_on_limit(tab: BrowserTab) -> List<Text> {
+  tab.texts(css(".halves li")).filter(note => note.contains("limit"))
+}
+
+fn limit_in_form(tab: BrowserTab, whose: Str = "") -> Text {
+  take_steps(tab, "Sites|Habitats and surveys")
+  tab.value("Most species possible{whose}")
+}
+
+fn log_for(tab: BrowserTab, survey: Str, date: Str, found: Str) {
+  take_steps(tab, "Log a visit|Survey type={survey}|Habitat=Pond|Date={date}")
+  if not found.is_empty() { enter_species(tab, found) }
+  tab.click("Save visit")
+}
+
+const unlimited = "6 | 3 | 0 | 9 | 6 to 28 | 66% | Still finding species"
+const limited = "6 | 3 | 0 | 7 | 6 to 7 | 85% | Still finding species"
+
+test "an older site or its backup opens with no limit" {
+  tab = if each(true, false) { open_saved(older_site()) } else { open_tab("/") }
+  if tab.is_visible("Start your own") { open_backup(tab, older_site()) }
+  expect findings(tab) == [unlimited; 2] and limit_in_form(tab) == ""
+}
+
+test "a limit of 7 lowers the estimate in the report and its file" {
+  tab = open_limited_pond()
+  expect findings(tab) == [limited; 2]
+  expect tab.has_text(css(".summary"), "That is 85% of an estimated 7 (95% range 6 to 7), ")
+  expect tab.has_text(css(".method"), "The most species possible was taken to be 7. ")
+  expect limitations_on_limit(tab) == [
+    "The limit of 7 species lowered the estimate and its 95% range for Pond and the whole site.",
+  ]
+  tab.click("Download Effort and findings as CSV")
+  expect tab.downloads()[0].text().lines()[1..].map(line => Text(line))
+    == ["Pond", "Whole site"].map(place => {
+      "{place},2026-04-01 to 2026-04-29,5,0,5.00,{limited.replace(" | ", ",")}"
+    })
+}
+
+test "the overview's figures, season and forecast follow it" {
+  tab = open_limited_pond()
+  expect figures(tab) == ["6", "7", "85%", "5"]
+  expect tab.texts(css("[aria-label='Undiscovered species'] li"))[3] == "1 estimated undiscovered"
+  expect tab.texts(css(".lowered"))
+    == ["The limit of 7 species lowered the estimate and its 95% range for the whole site."]
+  expect tab.texts(css(".season-grid tr:last-of-type small")) == ["85% complete"]
+
+  // The chart is nine species high, and each visit finds three eighths of the one that's left.
+  expect tab.texts(css(".ceiling-label")) == ["Estimated total 7, likely 6–7"]
+  expect tab.attribute(css(".ceiling"), "y1") == "22.22%"
+  expect tab.attribute(css(".chart .forecast"), "points")
+    == "62.5,33.33 75,29.17 87.5,26.56 100,24.93"
+}
+
+test "a higher limit lowers just the range or nothing, and a blank one is no limit" {
+  set_time_limit(120s)
+  tab = open_saved(older_site())
+  tab.click("Report")
+  before = tab.texts(css(".report"))
+  set_up(tab, "Most species possible=7")
+  set_up(tab, "Most species possible=12")
+  expect findings(tab) == [unlimited.replace("28", "12"); 2]
+  expect limitations_on_limit(tab)
+    == ["The limit of 12 species lowered the top of the 95% range for Pond and the whole site."]
+  set_up(tab, "Most species possible=40")
+  expect findings(tab) == [unlimited; 2] and limitations_on_limit(tab).is_empty()
+  expect tab.has_text(css(".method"), "The most species possible was taken to be 40. ")
+  set_up(tab, "Most species possible=")
+  expect tab.texts(css(".report")) == before
+}
+
+test "the lowered estimate meets a target of 80%, but only with five visits" {
+  set_time_limit(120s)
+  tab = open_limited_pond()
+  set_up(tab, "Target=80")
+  expect tab.texts(css(".next h2")) == ["Back to the office"]
+  expect findings(tab) == ["6 | 3 | 0 | 7 | 6 to 7 | 85% | Enough"; 2]
+  take_steps(tab, "Visits|Delete Pond, Apr 29, 2026")
+  expect findings(tab)[0] == "6 | 3 | 0 | 7 | 6 to 7 | 85% | Too early to say"
+}
+
+test "the limitation names a habitat where only the range was lowered too" {
+  set_time_limit(120s)
+  tab = open_limited_pond()
+  log_visit(tab, "Ditch", "2026-05-06", "Common frog,Common toad")
+  log_visit(tab, "Ditch", "2026-05-13", "Smooth newt,Palmate newt")
+  expect findings(tab)[1..] == [
+    "4 | 4 | 0 | 7 | 4 to 7 | 57% | Too early to say",
+    "6 | 2 | 1 | 7 | 6 to 7 | 85% | Still finding species",
+  ]
+  expect limitations_on_limit(tab) == [
+    "The limit of 7 species lowered the estimate or its 95% range for Pond, Ditch and the whole site.",
+  ]
+  set_up(tab, "Most species possible=")
+  expect cells_under(tab, "95% range")[1] == "4 to 26"
+}
+
+test "a type with no limit keeps its figures, and the next visit goes by the lowered ones" {
+  set_time_limit(120s)
+  tab = open_limited_pond()
+  set_up(
+    tab,
+    "Add a survey type|Survey type 2=Bats|Spring for Bats|Autumn for Bats|Winter for Bats",
+  )
+  for (day, found) in [
+    ("01", "Noctule,Serotine"),
+    ("08", "Noctule"),
+    ("15", "Barbastelle,Common pipistrelle"),
+    ("22", "Common pipistrelle"),
+    ("29", ""),
+  ] {
+    log_for(tab, "Bats", "2026-07-{day}", found)
+  }
+
+  expect tab.texts(css(".next h2")) == ["Bats in Pond in summer"]
+  bats = "4 | 2 | 2 | 5 | 4 to 10 | 80% | Still finding species"
+  expect findings(tab)
+    == [limited, limited, bats, bats, "10 | 5 | 2 | n/a | n/a | n/a | Surveys unfinished"]
+  set_up(tab, "Most species possible for Amphibians=")
+  expect findings(tab)[..4] == [unlimited, unlimited, bats, bats]
+  tab.click("Overview")
+  expect tab.texts(css(".next h2")) == ["Amphibians in Pond in spring"]
+}
+
+test "anything but a whole number from 1 to 9999 is refused with the reason" {
+  set_time_limit(120s)
+  tab = open_limited_pond()
+  set_up(tab, "Most species possible={each("0", "-3", "7.5", "seven", "10000")}")
+  expect tab.texts(css("form [role=alert]"))
+    == ["Give the most species possible as a whole number from 1 to 9999, or leave it blank."]
+  tab.click("Cancel")
+  expect limit_in_form(tab) == "7"
+}
+
+test "a backup keeps the limit" {
+  tab = open_limited_pond()
+  take_steps(tab, "Sites|Backups|Download this site")
+  other = open_tab("/", browser: "phone")
+  open_backup(other, tab.downloads()[0].body)
+  expect findings(other) == [limited; 2] and limit_in_form(other) == "7"
+}
+
+test "Undo brings back a type with its limit" {
+  set_time_limit(120s)
+  tab = open_limited_pond()
+  set_up(tab, "Add a survey type|Survey type 2=Reptiles|Most species possible for Reptiles=6")
+  log_for(tab, "Reptiles", "2026-05-01", "Grass snake")
+  expect findings(tab)[2] == "1 | 1 | 0 | n/a | n/a | n/a | Too early to say"
+  take_steps(tab, "Visits|Delete Reptiles in Pond, May 1, 2026")
+  set_up(tab, "Remove survey type 2")
+  expect stored_site(tab).types.size == 1
+  tab.click("Undo")
+  expect limit_in_form(tab, whose: " for Reptiles") == "6"
+}
