@@ -47,6 +47,7 @@ pub spec fn are_figures_for(
     and has_effort
     and made.estimate == Estimate.within(made.tally.counts(), limit)
     and is_estimate_sound(made)
+    and if limit is some(most) { has_nothing_impossible(made, most) } else { true }
 }
 
 // Nothing overflowed. A claim usually takes that for granted, but can't over a list of lists.
@@ -64,6 +65,12 @@ spec fn is_estimate_sound(made: Progress) -> Bool {
   } else {
     true
   }
+}
+
+// No estimate or range counts on a species beyond the limit, other than those that were seen.
+spec fn has_nothing_impossible(made: Progress, limit: Int) -> Bool {
+  found = made.estimate else return true
+  (found.total <= limit or found.total == made.seen()) and (found.range?.high else limit) <= limit
 }
 
 // A habitat's verdict comes from its own visits of this type, and from this type's plan.

@@ -214,6 +214,14 @@ fn Setup.type_for(self, line: TypeLine, site: Survey) -> SurveyType {
     line.has_plan_of(result) and result.name == names.tidy(line.name)
   }
 
+  spec has_fair_limit = line.species_limit.is_blank()
+    or (line.species_limit.trim().to_int() is some(limit) and 1 <= limit <= 9999)
+  claim succeeds
+    == (has_fair_limit
+      and not names.tidy(line.name).is_empty()
+      and 50 <= line.target <= 99
+      and not line.seasons.is_empty())
+
   name = names.tidy(line.name)
   if name.is_empty() { fail Problem.unfit_types(:blank_name) }
   target = Target.of(line.target) else fail Problem.bad_target
