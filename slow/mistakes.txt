@@ -152,7 +152,11 @@ rules/report.stet views/report_page.tests
   results.verdict_in(habitat) is none --> results.verdict_in(habitat) is not none
   "{one.minutes}" --> "{step.minutes}"
   if coverage.verdict.is_settled { continue }
-  rangeless = (results.habitats + [results.site]) --> rangeless = results.habitats
+  wording.places_where(places, --> wording.places_where(results.habitats,
+  found.counts.once < 2 --> found.range is none
+  wording.effect_of_limit(places, --> wording.effect_of_limit(results.habitats,
+  limit_of(it, results.names_types) --> limit_of(it, false)
+  is_combined and coverage.habitat is none --> is_combined and coverage.title() == "Whole site"
   and not results.habitats.is_empty()
   and results.habitats.all(coverage => coverage.verdict.is_settled)
   if not rangeless.is_empty() { --> if true {
@@ -160,7 +164,7 @@ rules/report.stet views/report_page.tests
 
 rules/wording.stet rules/wording.tests views/overview.tests views/curve.tests
   {range.low}–{range.high} --> {range.high}–{range.low}
-  if found.range is none { --> if found.undiscovered() <= 1 {
+  if found.undiscovered() > 0 { --> if found.undiscovered() > 1 {
   open == 0 or results.habitats.size == 1 --> results.habitats.size == 1
   made.minutes_in(suggestion.season) --> made.minutes_in(suggestion.season) / 2
   found.gain_from(1).round() --> found.gain_from(1).floor()
@@ -205,3 +209,15 @@ rules/setup.stet views/site_form.tests
   edits.value(was.seasons, entered.seasons, saved.seasons) --> entered.seasons
   line.left_out.has(it.id) != line.was_left_out.has(it.id) --> it.id >= 0
   other.left_out.retain(id => id != line.id)
+  TypeLine.of(saved).species_limit, --> entered.species_limit,
+
+rules/wording.stet views/report_page.tests
+  found.counts.seen > most --> found.counts.seen >= most
+  found.lowered != :nothing and found.range is none --> found.range is none
+  } else if found.lowered == :nothing { --> } else if true {
+
+views/rarity.stet views/report_page.tests
+  effect_of_limit([coverage], limit) --> effect_of_limit([coverage], none)
+
+rules/survey.stet species_limit.tests
+  SurveyType { ..latest.was, left_out --> SurveyType { ..latest.was, species_limit: none, left_out
