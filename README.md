@@ -197,6 +197,7 @@ give a figure that you wouldn't. Setting a group's members under Species mends m
 - A habitat can show more species than the site, if one species elsewhere covers two of its vague names.
 - A build from before survey types can't read a site that this one has saved, or its backup. It says so,
   and leaves the site as it is.
+- A build from before the most species possible ignores a type's limit, and drops it if it saves the site.
 - Escape closes the site's form and a name's form without asking.
 
 ## What's proved
@@ -214,8 +215,8 @@ are one habitat or one survey type.
 - The site is finished just when every type's whole site is. It's never finished unless every type has
   had five visits of its own to each habitat that it covers, with one in each of its seasons. That the
   screens' answer and the report's last row follow this is only tested.
-- Each type has figures for just the habitats that it covers, and is judged against its own target and
-  seasons. All that's said below of "the site and each habitat" holds for each type on its own visits,
+- Each type has figures for just the habitats that it covers, and is judged against its own target,
+  seasons and limit. All that's said below of "the site and each habitat" holds for each type on its own visits,
   with the groups that the whole log gives. The species and the effort hold for the totals of all
   surveys too. That no pooled estimate is shown is only tested.
 - A list of types is refused, and nothing changes, just if it's empty, has a blank or repeated name,
@@ -260,10 +261,16 @@ are one habitat or one survey type.
 
 **Estimates and advice**
 
-- The estimate is Chao2 rounded up, for the numbers of species that the log has on one and two visits.
-  For the site and each habitat, neither it nor either end of its range is below the number seen.
-  There's a range just when two or more species were seen once, and its ends always differ. How far
-  apart they are, and the forecast, are only tested.
+- With no limit, the estimate is Chao2 rounded up, for the numbers of species that the log has on one
+  and two visits, and there's a range just when two or more species were seen once. How far apart its
+  ends are, and the forecast, are only tested.
+- With a limit, each of those figures that's above it comes down to it, or to the number seen if that's
+  more. The range goes just if its ends would then meet. That holds for the site, each habitat and each
+  season, though which visits a season's estimate is drawn from is only tested. So are the sentences
+  that say what was lowered.
+- For the site and each habitat, with any limit or none, neither the estimate nor either end of its
+  range is below the number seen, and the ends always differ. All that's said above of species and
+  effort, and below of verdicts and advice, holds with a limit too.
 - A habitat or the site is judged to have had enough, or marked "Nothing found", exactly when the rule
   above says so. Nothing is called finished with under five visits or a planned season left out, and
   nor is a site that has an unfinished habitat.
@@ -283,15 +290,16 @@ are one habitat or one survey type.
   That the form uses this, and what becomes of its other fields, are only tested.
 - Renaming a habitat takes its visits with it, and changes nothing else about any visit. Saving the
   site's form changes nothing about a visit but its habitat's name. That form starts from the site's own
-  name and hemisphere, and each type's name, target and seasons. Finding a renamed habitat for Undo is
-  only tested.
+  name and hemisphere, and each type's name, target, seasons and limit. It saves the limit that was
+  typed, and refuses one just if it's neither blank nor a whole number from 1 to 9999. Finding a renamed
+  habitat for Undo is only tested.
 - Respelling a name keeps every visit's date, habitat, time and weather, and its records of other
   names. What becomes of the respelled records, their remarks and their groups is only tested.
 - Once a backup has been read, all of its visits are restored with their types, dates, time, weather and
-  notes, and every record letter for letter. So are its types, in order, with their names, targets and
-  seasons. It's refused if two visits have the same id, and one with a single named type that covers
-  everything is refused for nothing else. Writing and reading the file, refusing types that the form
-  would refuse, and restoring its groups, its habitats and those that were taken out, are only tested.
+  notes, and every record letter for letter. So are its types, in order, with their names, targets,
+  seasons and limits. It's refused if two visits have the same id, and one with a single named type that
+  covers everything is refused for nothing else. Writing and reading the file, refusing types that the
+  form would refuse, and restoring its groups, its habitats and those that were taken out, are only tested.
 - An older site's choices of members are moved just once, and a new site's never are. That changes no
   visit. Given the name that each record had before doubts and slashes were read, and the one that it
   has now, each choice between two records is carried to their names of today. The move for a site
@@ -304,9 +312,9 @@ are one habitat or one survey type.
 ## What's checked as it runs
 
 A saved site or a backup is refused if a visit's habitat or type isn't listed, if a visit's type doesn't
-cover its habitat, if a type has no planned season, or if a time, a temperature or a target is out of
-range. A saved site that can't be read is reported, and left as it is. If it's the example, that starts
-afresh and is saved beside it.
+cover its habitat, if a type has no planned season, or if a time, a temperature, a target or a limit is
+out of range. A saved site that can't be read is reported, and left as it is. If it's the example, that
+starts afresh and is saved beside it.
 
 ## What's only tested
 
@@ -318,6 +326,8 @@ Those runs have two types and move visits between them. Others add, rename and r
 some from a form that's out of date, and check where each visit is counted after every step.
 Generated surveys are also counted with and without remarks, counts and nils, with a question mark for
 their doubted brackets, and in another order. The report on each unfinished one has to give a reason.
+Others are worked out with and without a limit, which has to lower just that type's estimates, and the
+report has to name just the rows that changed.
 Other tests cover mistakes in forms, two tabs, full or damaged storage, a phone's width, printing,
 random clicking, and a site with 300 visits, in one type and in six.
 
