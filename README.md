@@ -202,11 +202,18 @@ give a figure that you wouldn't. Setting a group's members under Species mends m
 
 ## What's proved
 
-The claims are in site/src/rules/, and hold for every input on which the code returns. They stop at
-the figures that the screens are given, since no claim says what's drawn. They also take three things
-as given, which are only tested: which name a record's text is, if any, with its doubts, its parts and
-any group in its brackets; what a name, a part or a slash suggests about groups; and which spellings
-are one habitat or one survey type.
+The claims are in site/src/rules/, and hold for every input on which the code returns. A *record* is one
+entry in a visit's list of species, such as "Gull sp. (adult)". The rules below rely on these jobs,
+which are only tested. REVIEWS.md has bugs in some of them.
+
+- **Turning what you type, paste or correct into records.** A species can be lost there, before any
+  proved rule sees it.
+- **Reading a record:** which name it is, if any, whether it's vague, what its remark and its brackets
+  say, and which groups its spelling suggests.
+- **Telling which spellings are the same** species, habitat or survey type.
+- **Combining a form with what another tab has saved,** which every save of a visit's form or the site's
+  goes through.
+- **Storing a site, and showing, wording and exporting its figures.**
 
 **Survey types**
 
@@ -216,34 +223,36 @@ are one habitat or one survey type.
   had five visits of its own to each habitat that it covers, with one in each of its seasons. That the
   screens' answer and the report's last row follow this is only tested.
 - Each type has figures for just the habitats that it covers, and is judged against its own target,
-  seasons and limit. All that's said below of "the site and each habitat" holds for each type on its own visits,
-  with the groups that the whole log gives. The species and the effort hold for the totals of all
-  surveys too. That no pooled estimate is shown is only tested.
+  seasons and limit. Below, "the site and each habitat" means one type's visits there, though all types
+  share their groups. The rules on species and effort hold for the totals of "All surveys" too.
 - A list of types is refused, and nothing changes, just if it's empty, has a blank or repeated name,
   leaves a visit without its type or its habitat, or leaves a habitat in no type or a type with none
   of the site's habitats. Whatever the site's form saves has passed that. Which reason is given, and
   turning the form's ticks into habitats, are only tested.
-- Moving visits changes only their type. Saving or moving one puts back just its own habitat, in just
-  its own type. A renamed habitat stays out of the types that had taken it out.
-- Undo puts a visit back with all that was written on it, in its own type if the site still has that,
-  and keeps every other visit. Bringing back a removed type is only tested.
+- Moving visits changes only their type. If a visit is saved or moved into a habitat that its type had
+  left out, that type covers the habitat again, and no other type or habitat is affected. A renamed
+  habitat stays out of the types that had left it out.
+- Undo puts a visit back with its date, time, weather, records and notes, in its own type if the site
+  still has that, and keeps every other visit. Which habitat it goes back to, and bringing back a removed
+  type, are only tested.
 - An older site becomes one type with the plan, the habitats, the visits and the choices of members
   that it had. That it then shows the same figures as before is only tested.
 
 **Species**
 
-- For the site and each habitat, the species counted are exactly the names written on its visits,
-  less the vague ones that have a member there. So a properly identified species is never lost, and
+- For the site and each habitat, the species counted are exactly the names in its saved records, less
+  the vague ones that have a member there. So a saved name that isn't read as vague always counts, and
   none is counted that wasn't recorded. A place where any record names something has at least one
-  species. Here "properly identified" means that the name isn't read as vague, which leaves out
-  "Mallard (female?)". Cutting a typed or pasted list into records is only tested.
+  species.
 - Adding a vague name where a member is already recorded never raises the count, even if it changes
   which groups other names are in.
-- A name is in a group if your latest word says so, or else any of its spellings on the site or one of
-  their parts, or if it's in a smaller group that is. That smaller group has to be recorded somewhere
-  on the site. Groups that are inside each other count as one. A properly identified member of the
-  group in a vague name's brackets is in that name too, unless you took it out. Nothing else puts a
-  name in a group. The list of members under Species is only tested.
+- A name is in a group in just these four ways. Groups that are inside each other count as one. The list
+  of members under Species is only tested.
+  - You put it in, and haven't since taken it out.
+  - You've said nothing, and one of its spellings on the site, or a part of one, suggests the group.
+  - It's in a smaller group that's inside this one, and that's recorded somewhere on the site.
+  - It isn't vague, you haven't taken it out, and it belongs to the group in this one's brackets, as
+    Carex nigra does for "Sedge (Carex sp.)".
 - Two logs with the same records in a habitat and on the site, and the same choices of members, have
   the same count there, whatever order they're in.
 - The number of species that the form says a visit adds is its type's count in its habitat once it's
@@ -267,7 +276,7 @@ are one habitat or one survey type.
 - With a limit, each of those figures that's above it comes down to it, or to the number seen if that's
   more. The range goes just if its ends would then meet. That holds for the site, each habitat and each
   season, though which visits a season's estimate is drawn from is only tested. So are the sentences
-  that say what was lowered.
+  that say what was lowered, and the warning that a limit was passed.
 - For the site and each habitat, with any limit or none, neither the estimate nor either end of its
   range is below the number seen, and the ends always differ. All that's said above of species and
   effort, and below of verdicts and advice, holds with a limit too.
@@ -284,28 +293,29 @@ are one habitat or one survey type.
 **Changes**
 
 - Saving a visit keeps its date, time, weather and notes, its habitat in the site's own spelling, and
-  each record but for repeats and text that names nothing. A spelling with other parts is no repeat.
-  No other visit changes. Deleting a visit removes only that one.
+  every name in its records, with all that their spellings say about groups. That it keeps each of a
+  name's remarks is only tested. No other visit changes. Deleting a visit removes only that one.
 - When two tabs' lists for one visit are merged, a record is left out just if one of them took it out.
-  That the form uses this, and what becomes of its other fields, are only tested.
-- Renaming a habitat takes its visits with it, and changes nothing else about any visit. Saving the
-  site's form changes nothing about a visit but its habitat's name. That form starts from the site's own
-  name and hemisphere, and each type's name, target, seasons and limit. It saves the limit that was
-  typed, and refuses one just if it's neither blank nor a whole number from 1 to 9999. Finding a renamed
-  habitat for Undo is only tested.
-- Respelling a name keeps every visit's date, habitat, time and weather, and its records of other
-  names. What becomes of the respelled records, their remarks and their groups is only tested.
+- Renaming one habitat takes its visits with it, and changes nothing else about any visit. Saving the
+  site's form changes nothing about a visit but its habitat. That the form accepts and carries out the
+  habitats that you add, rename and remove is only tested.
+- The site's form starts from the site's own name and hemisphere, and each type's name, target, seasons
+  and limit. It saves the limit that was typed, and refuses one just if it's neither blank nor a whole
+  number from 1 to 9999.
+- Respelling a name keeps every visit's date, habitat, time and weather, and its records of any name but
+  the old and the new. What becomes of the records and groups of those two, and of the visit's notes, is
+  only tested.
 - Once a backup has been read, all of its visits are restored with their types, dates, time, weather and
   notes, and every record letter for letter. So are its types, in order, with their names, targets,
-  seasons and limits. It's refused if two visits have the same id, and one with a single named type that
-  covers everything is refused for nothing else. Writing and reading the file, refusing types that the
-  form would refuse, and restoring its groups, its habitats and those that were taken out, are only tested.
-- An older site's choices of members are moved just once, and a new site's never are. That changes no
-  visit. Given the name that each record had before doubts and slashes were read, and the one that it
-  has now, each choice between two records is carried to their names of today. The move for a site
-  from before remarks then keeps each choice whose member and group are both recorded. Finding those
-  old names, where the other choices go, and which wins if two then disagree, are only tested. So is
-  reading each choice's names afresh as a site opens.
+  seasons and limits. Writing and reading the file are only tested. So is restoring its choices of
+  members and its habitats, including which one each visit is in and which each type covers.
+- A backup is refused if two visits have the same id. If it can be read, and has a single named type that
+  covers every habitat, it's refused for nothing else. Refusing faulty types is only tested.
+- Earlier builds read some names differently, so an older site's choices of members are carried over to
+  today's names. That happens just once, never to a new site, and changes no visit. A choice is carried
+  over if its member and its group are both recorded. Working out the old names and the new is only
+  tested. So are a choice that was made for a name with its remark, any other choice, and which wins if
+  two then disagree.
 - The page's code for deleting a site runs only after a confirmation. This one relies on Stet's
   experimental model of a page.
 
