@@ -80,3 +80,64 @@ These follow README.md, or it leaves them open, but each could hurt. I saw them 
 - **Escape closes the site's form without asking,** whatever has been changed in it.
 - **With storage full,** "The visit to Wood is logged" shows beside "Your changes couldn't be saved on
   this device".
+
+## 9 January 2027, a second review, of 4e47bf1
+
+I used the released page in Chromium, and looked where the review above didn't. I tried stray key
+presses and double clicks, lists with quotes, numbers and bullets, other ways to write a doubt, choosing
+a group's members, six deletions and six Undos, time zones, and formulas in the CSV. I also tried backups
+that were empty, cut short or doubled, a tab that was frozen or reached by Back while another saved,
+closing the tab just after Save, and the print layout with 130 visits and 468 species. Nothing panicked,
+and no proved rule failed. The code is the same as in the review above, so its findings aren't repeated.
+
+### Bugs, worst first
+
+1. **Enter in the empty species field records a species that she never entered.**
+   - Input: four visits to Wood, one in each season, all find Wren and Robin. One also finds Jay, and
+     another Treecreeper. Log a fifth visit to Wood, paste "Wren, Robin", press Enter, and save.
+   - Right: the visit has Wren and Robin, as it does without the Enter. That's an estimated 5, 80% and
+     "Not yet". She didn't type or choose anything else, and the field's hint says to press Enter.
+   - Seen: the visit is saved with "Wren, Robin, Jay". That's an estimated 4, 100% and "Yes, that's
+     enough". The only sign in the form is one more record, which looks like the others.
+   - The same happens on typing "Wren, Robin," and then Enter. Clicking the empty field and pressing Enter
+     gives a species to a visit that found nothing. Clicking a chip, clearing its text and pressing Enter
+     puts another species in its place. A second Enter straight after a typed name does no harm.
+
+2. **A double quote in a pasted list cuts the end off another record, which can make a second species.**
+   - Input: one visit found "Herring gull (Larus argentatus, adult)" and "Common gull (Larus canus,
+     adult)". Log a second to the same habitat, paste these four lines, and save.
+
+         Rosa "Frensham"
+         Herring gull (Larus argentatus, adult)
+         Common gull (Larus canus, adult)
+         Otter
+
+   - Right: those four records, and 4 seen, an estimated 5 and 80%, as when the quotes are left out.
+     README.md says that a comma in brackets doesn't end a name, and is kept.
+   - Seen: the third is saved as "Common gull (Larus canus", and is listed as a species beside the whole
+     name. That's 5 seen, an estimated 7 and 71%.
+   - The same happens with a mark for inches, as in `Pike 12"`, and with commas in place of lines. A remark
+     is cut too, so "Duck sp. (female, winter)" after "Gull sp. (adult, winter)" becomes "Duck sp. (female".
+   - Those two lose that ending with no quote at all if they arrive in one piece without a paste. I did
+     that with Chromium's command for inserting text, and didn't try a real phone or dictation.
+
+### For the owner to decide
+
+These follow README.md, or it leaves them open, but each could hurt. I saw them all.
+
+- **A visit that's logged twice can finish a survey.** Four visits, one in each season, find Wren and
+  Robin. A fifth finds Wren and three new species, which is 62% and "Not yet". Log it again with the same
+  date, habitat, time and species, and it's 100% and "Yes, that's enough". Should the form ask?
+- **Some usual ways to write a doubt count as exact species.** "Poss. otter", "Possibly otter" and "Otter
+  (probably)" each count beside Otter, though "Possible otter" wouldn't. So does "Smooth or palmate newt"
+  beside Smooth newt. Herring gull doesn't cover "Large gull sp.", nor Greylag goose "Geese sp.".
+- **"Myotis sp./Plecotus sp." is listed as just "Myotis sp.",** so it counts beside Plecotus auritus.
+  "Myotis/Plecotus sp." is covered.
+- **A pasted list keeps its numbers and bullets.** "1. Wren", "2. Jay" and "• Blue tit" are three new
+  species beside Wren, Jay and Blue tit.
+- **A member that's typed but not picked is dropped without a word.** Edit "Bird sp.", type Wren under
+  "Members of this group", and press Save. The form closes, and "Bird sp." still counts. In a visit's
+  form, a name that's left typed is saved.
+- **A habitat can be called "Whole site".** The report then has two such rows, with different figures.
+- **Deleting a site in one tab discards a half-filled visit in another,** which goes to the example
+  without saying why.
