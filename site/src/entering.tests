@@ -1,7 +1,8 @@
 // A visit is saved with just the records that she entered or chose, each whole.
 import test_tabs { BrowserTab, css, role }
 import ./rules/helpers { visit_to }
-import ./steps { figures, open_site, stored_site, take_steps }
+import ./rules/visit { Visit }
+import ./steps { figures, first_row, open_site, stored_site, take_steps }
 
 with test_tabs
 
@@ -70,4 +71,52 @@ test "clearing a record's text and pressing Enter puts nothing in its place" {
   for _ in "Wren".chars { tab.press("backspace") }
   tab.press("enter")
   expect saved(tab, date: "2026-07-10") == ["Robin"]
+}
+
+fn press_keys(tab: BrowserTab, text: Str) {
+  for letter in text.chars {
+    tab.press(if letter == ' ' { Text("space") } else { "{letter}" })
+  }
+}
+
+const beside_the_gull: List<Text> = ["Otter", "Water vole", "Kingfisher"]
+
+// Opens the form on a visit that has the gull and three others, and may not have been saved yet.
+fn open_gull_visit(gull: Text, is_saved: Bool) -> BrowserTab {
+  found = [gull] + beside_the_gull
+  if is_saved {
+    tab = open_site([Visit { ..visit_to("Pond", "2026-11-01", ""), found }])
+    take_steps(tab, "Visits|Edit Pond, Nov 1, 2026")
+    return tab
+  }
+
+  tab = open_site([])
+  start_visit(tab, habitat: "Pond")
+  tab.type(field, "{found.join(", ")},")
+  tab
+}
+
+test "changing a word in a record's brackets changes no other record" {
+  set_time_limit(120s)
+  tab = open_gull_visit("Gull sp. (adult, winter)", each(true, false))
+  click_record(tab, "Gull sp.")
+  tab.press("left")
+  for _ in "winter".chars { tab.press("backspace") }
+  press_keys(tab, "summer")
+  expect saved(tab) == ["Gull sp. (adult, summer)"] + beside_the_gull
+  expect first_row(tab).starts_with("1 | 0 | 1.00 | 4 | ")
+}
+
+test "nor does typing brackets after a record" {
+  set_time_limit(120s)
+  tab = open_gull_visit("Gull sp.", each(true, false))
+  click_record(tab, "Gull sp.")
+  press_keys(tab, " (adult, winter)")
+  expect saved(tab) == ["Gull sp. (adult, winter)"] + beside_the_gull
+}
+
+test "nor does a new record that closes a bracket which an earlier one left open" {
+  tab = open_gull_visit("Gull sp. (adult", true)
+  tab.type(field, "Teal male)")
+  expect saved(tab) == ["Gull sp. (adult"] + beside_the_gull + ["Teal male)"]
 }
