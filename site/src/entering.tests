@@ -120,3 +120,13 @@ test "nor does a new record that closes a bracket which an earlier one left open
   tab.type(field, "Teal male)")
   expect saved(tab) == ["Gull sp. (adult"] + beside_the_gull + ["Teal male)"]
 }
+
+test "a double quote in a pasted list changes no other record" {
+  set_time_limit(120s)
+  gulls: List<Text> = ["Herring gull (Larus argentatus, adult)", "Common gull (Larus canus, adult)"]
+  tab = open_site([Visit { ..visit_to("Wood", "2026-05-01", ""), found: gulls }])
+  start_visit(tab)
+  meant = [Text(each(`Rosa "Frensham"`, `Pike 12"`))] + gulls + ["Otter"]
+  tab.paste(field, meant.join(each("\n", ", ")))
+  expect saved(tab) == meant and figures(tab) == ["4", "5", "80%", "2"]
+}
