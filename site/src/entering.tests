@@ -1,4 +1,5 @@
 // A visit is saved with just the records that she entered or chose, each whole.
+import random
 import test_tabs { BrowserTab, css, role }
 import ./rules/helpers { visit_to }
 import ./rules/visit { Visit }
@@ -129,4 +130,102 @@ test "a double quote in a pasted list changes no other record" {
   meant = [Text(each(`Rosa "Frensham"`, `Pike 12"`))] + gulls + ["Otter"]
   tab.paste(field, meant.join(each("\n", ", ")))
   expect saved(tab) == meant and figures(tab) == ["4", "5", "80%", "2"]
+}
+
+// These have the same beginnings and ends, brackets that don't match, and quotes.
+table Find | written: Str {
+  unopened | "1) Coot (adult, winter)"
+  jay      | "Jay"
+  otter    | "Otter"
+  winter   | "Gull sp. (adult, winter)"
+  summer   | "Gull sp. (adult, summer)"
+  duck     | "Duck sp. [female, winter]"
+  owl      | "Owl sp. (by Otter, Jay, winter)"
+  rose     | `Rosa "Frensham"`
+  pike     | `Pike (12", dead)`
+  unclosed | "Newt sp. (larva"
+}
+
+type Gesture =
+  | type_in
+  | paste
+  | correct
+  | clear
+  | give_up_correcting
+  | remove
+  | click_an_offer
+  | arrow_to_an_offer
+  | point_at_an_offer
+  | press_enter
+
+fn one_of<T: Copy>(items: [T], edit rng: random.Rng) -> T { items[rng.below(items.size)] }
+
+// Types a record, and ends it with a comma, with Enter or by leaving the field.
+fn type_record(tab: BrowserTab, record: Str, edit rng: random.Rng) {
+  tab.type(field, record)
+  match rng.below(3) {
+    0 if record != Find.unclosed.written => tab.press(",")
+    1 => tab.focus("Notes")
+    else => tab.press("enter")
+  }
+}
+
+// Makes the gesture, and does to `meant` what she means by it.
+fn make(tab: BrowserTab, gesture: Gesture, edit meant: List<Text>, edit rng: random.Rng) {
+  find = Text(one_of(Find.all, edit rng).written)
+  position = rng.below(max(1, meant.size))
+  chip = css(".chip:nth-of-type({position + 1})")
+  match gesture {
+    :type_in => {
+      type_record(tab, find, edit rng)
+      meant.push_unique(find)
+    }
+    :paste => {
+      listed = Find.all.filter(_ => rng.below(3) == 0).map(it => Text(it.written))
+      tab.paste(field, listed.join(one_of(["\r\n", "\t", "; ", ","], edit rng)))
+      tab.press("enter")
+      for record in listed { meant.push_unique(record) }
+    }
+    :correct | :clear if not meant.is_empty() => {
+      tab.click(chip)
+      type_record(tab, if gesture == :correct { find } else { "" }, edit rng)
+      _ = meant.remove(position)
+      if gesture == :correct and not meant.has(find) { meant.insert(position, find) }
+    }
+    :give_up_correcting if not meant.is_empty() => {
+      tab.click(chip)
+      press_keys(tab, " (a, b")
+      tab.press("escape")
+    }
+    :remove if not meant.is_empty() => tab.click("Remove: {meant.remove(position)}")
+    :click_an_offer | :arrow_to_an_offer | :point_at_an_offer => {
+      tab.focus("Notes")
+      tab.click(field)
+      name = copy (tab.texts(css("[role=option]")).last() else return)
+      match gesture {
+        :click_an_offer => tab.click(role(:option, name))
+        :arrow_to_an_offer => arrow_to(tab, name)
+        else => tab.hover(role(:option, name))
+      }
+
+      tab.press("enter")
+      if gesture != :point_at_an_offer { meant.push_unique(name) }
+    }
+    else => tab.press_in(field, "enter")
+  }
+}
+
+// Each run takes seconds in Chromium, so there are a few long ones in place of many short ones.
+test "whatever she does in the field, the visit has just the records that she meant" {
+  set_time_limit(180s)
+  var rng = random.new(each(1, 2, 3, 4, 5, 6))
+  tab = open_wood()
+  start_visit(tab)
+  var meant = List<Text>()
+  for _ in 0..30 {
+    make(tab, one_of(Gesture.all, edit rng), edit meant, edit rng)
+    expect tab.count(css(".chip")) == meant.size
+  }
+
+  expect saved(tab) == meant
 }
