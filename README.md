@@ -46,6 +46,18 @@ The page opens on an invented site. Try things there, or choose **Start your own
    time or species seen, and excuses no habitat from its five visits or its planned seasons. A type with
    no limit has the same figures, verdicts and advice whatever limits the others have.
 
+### Entering species
+
+- **A comma, a semicolon, a tab or a line break ends a record unless it's in brackets,** as in "Gull sp.
+  (adult, winter)" or "Herring gull (Larus argentatus, adult)". There it's kept as a comma. A bracket
+  that's never closed keeps nothing together, and a quote is just a part of its record.
+- **Enter, leaving the field or saving ends whatever is typed,** even inside a bracket. Nothing that's
+  entered later is joined to it.
+- **An offered name is added** by a click, or by Enter once you've moved to it with the arrow keys.
+  Enter in the empty field adds nothing else.
+- **To correct a record,** click it, or press Backspace in the empty field for the last one. Only that
+  record changes. Clearing its text removes it, and Escape puts it back as it was.
+
 ### Survey types
 
 - **Each type is counted and judged by itself,** so in the rules further down "the site" is one type's
@@ -143,8 +155,6 @@ The brief left these open, so they're choices.
     (55 kHz)" are two species. "sp." starts no remark in the middle of other brackets, or after a
     number or one of a few words that aren't groups, as in "Great sp. woodpecker" and "f. sp.". The
     page can't tell every such abbreviation from a group, so write "Heath spotted-orchid" in full.
-  - In the form a comma or a semicolon ends a name unless it's in brackets, as in "Gull sp. (adult,
-    winter)" or "Herring gull (Larus argentatus, adult)". There either is kept as a comma.
   - Respelling a name under Species keeps its remarks. If the new name can't have one, each record
     that had a remark is quoted in its visit's notes.
   - A group's members are the same whatever the remark. If an older site has members that were set for
@@ -367,6 +377,8 @@ save wins.
 It uses Stet's look, data_table, combobox, dialog, toasts, tabs, menus, uploads and icons. The charts
 are drawn by hand, since there's no part for them. These parts were left:
 
+- combobox's MultiSelect for a visit's species, because it cuts a record at a comma in its brackets, and
+  picks a name on Enter when nothing is typed. That field has combobox's list, under chips of its own.
 - tooltips, because a visit's story stays under the chart, where a finger or a keyboard can reach it.
 - tree_view, because a name can be in several groups, so they aren't a tree.
 - extra/undo, because restoring a whole earlier site would erase another tab's work.

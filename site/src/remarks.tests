@@ -214,7 +214,8 @@ test "a typed or pasted list is logged as the records that she meant" {
   if each(true, false) {
     tab.paste("Species found", "{meant}\n")
   } else {
-    enter_species(tab, meant)
+    tab.type("Species found", meant)
+    tab.press("enter")
   }
 
   expect tab.is_visible("7 records, adding 6 species to this habitat.")

@@ -5,7 +5,6 @@ import widgets/dialog
 import ../rules/groups { Ruling }
 import ../rules/names { Name }
 import ../sites
-import ./species_field { option }
 import ./unsaved { Unsaved }
 
 const most_offered = 8
@@ -79,6 +78,8 @@ pub view NameForm(name: Name, label: Str, on.close) {
   </dialog.Dialog>
   if @written != label or @members != @first_members { <Unsaved/> }
 }
+
+fn option(name: Text) -> combobox.Option { combobox.Option { value: name, label: name } }
 
 view Members(group: Str, edit members: List<Text>) {
   var search = ""

@@ -1,86 +1,178 @@
 // The field for the species that a visit found. Each chip says what it would do to the count.
+import browser
 import text_search
 import widgets/combobox
-import ../rules/lists
+import ../rules/lists { Typing }
 import ../rules/names
 import ../rules/preview { Preview, Standing }
 
 const most_offered = 6
 
-// `known` has the names to offer, with the likeliest first.
-pub view SpeciesField(edit found: List<Text>, known: [Text], effect: Preview) {
-  var search = ""
-  live offered = matches(known, @search, @found)
+// `known` has the names to offer, with the likeliest first. This isn't a MultiSelect, since that
+// cuts a record at a comma in its brackets, and picks an option on Enter when nothing is typed.
+pub view SpeciesField(edit found: List<Text>, edit typing: Typing, known: [Text], effect: Preview) {
+  var arrowed_to: Text? = none
 
-  // The records and the text that the field had before it last took some in.
-  var earlier_found = List<Text>()
-  var earlier_search = ""
+  // Window.focus does nothing for a handler whose own chip has gone.
+  var input: HTMLElement? = none
 
-  fn take_choices(choices: [combobox.Option]) {
-    chosen = choices.map(choice => names.tidy(choice.value))
-    @earlier_found = @found.filter(record => chosen.has(names.tidy(record)))
+  // A backup that was edited by hand may have a record twice.
+  live chips = Set.of(@found).keys().filter(record => record != @typing.corrected)
+  live is_blank = names.tidy(@typing.text).is_empty()
+  live offered = matches(known, @typing.text, @found)
+  live list = combobox.choices(
+    @offered,
+    mode: if @is_blank { :suggest } else { :auto_highlight },
+    on.pick: pick(value),
+  )
 
-    // The field cuts nothing after a quote, which here is more likely to be a mark for inches.
-    pieces = chosen.flat_map(text => {
-      if text.has('"') and not @found.has(text) { lists.pieces_of(text) } else { [text].list() }
-    })
-
-    @found = lists.records_in(pieces)
+  fn clear() {
+    @typing = Typing {}
+    @arrowed_to = none
+    @list.close()
   }
 
-  // The field has just taken this list in, but left out each piece that it had seen before, such as
-  // a second "adult)". So it's read again whole. If it has a quote, the field may not have taken
-  // it.
-  fn reread_paste(pasted: Str, selection: (Int, Int)?) {
-    if not lists.has_separator(pasted) or "{@search}{pasted}".has('"') { return }
-    (start, end) = selection else return
-    list = "{@earlier_search[..start]}{pasted}{@earlier_search[end..]}"
-    @found = lists.records_in(@earlier_found + lists.pieces_of(list))
+  fn enter() {
+    @found = @typing.entered_among(@found)
+    clear()
+  }
+
+  // She may go to another window in the middle of a name, to look it up.
+  fn leave() {
+    if document.has_focus() { enter() }
+  }
+
+  // An option is either a known name, which is one record even with a comma in it, or her own text.
+  fn pick(name: Text) {
+    if not known.has(name) { return enter() }
+    @found = lists.with_entered(@found, @typing.corrected, [name])
+    clear()
+  }
+
+  fn correct(record: Text) {
+    enter()
+    @typing = Typing { text: record, corrected: record }
+    @input?.focus()
+  }
+
+  fn remove(record: Text) {
+    @found.retain(other => other != record)
+    @input?.focus()
+  }
+
+  fn take_input(text: Text) {
+    @typing.text = text
+    @arrowed_to = none
+    if lists.is_ended(text) { enter() } else { @list.start_over() }
+  }
+
+  // The field itself would turn line breaks into spaces, in dropped or dictated text too.
+  fn take_paste(paste: TextEvent) {
+    (start, end) = paste.selection else return
+    whole = "{@typing.text[..start]}{paste.text}{@typing.text[end..]}"
+    if not lists.is_finished_by(paste.text, whole) { return }
+    paste.prevent_default()
+    @typing.text = whole
+    enter()
+  }
+
+  fn highlighted() -> Text? { @list.listed.get(try @list.active) }
+
+  // The pointer can highlight an option too, just by lying over the list.
+  fn press_enter() {
+    if highlighted() is some(name) and name == @arrowed_to { return pick(name) }
+    if not @is_blank and @offered.first() is some(name) { pick(name) } else { enter() }
+  }
+
+  fn press_in_field(key: KeyEvent) {
+    is_empty = @typing.text.is_empty()
+    match key.key {
+      "Enter" => press_enter()
+      "Escape" if @typing.corrected is not none => clear()
+      "Backspace" if is_empty and not key.repeat => correct(@chips.last() else return)
+      "ArrowLeft" if is_empty => focus_chip(@chips.size - 1)
+      else => {
+        if @list.press(key) { @arrowed_to = highlighted() }
+        return
+      }
+    }
+
+    key.prevent_default()
+  }
+
+  fn press_on_chip(key: KeyEvent, position: Int, record: Text) {
+    match key.key {
+      "ArrowLeft" => focus_chip(max(0, position - 1))
+      "ArrowRight" => focus_chip(position + 1)
+      "Backspace" => correct(record)
+      "Delete" => remove(record)
+      else => return
+    }
+
+    key.prevent_default()
+  }
+
+  fn focus_chip(position: Int) {
+    Window.focus(if 0 <= position < @chips.size { "record-{position}" } else { "species" })
   }
 
   <div class="species">
     <label for="species">"Species found"</label>
-    <combobox.MultiSelect
-      id="species"
-      placeholder="Type a name, or paste a list"
-      allows_custom={true}
-      no_options=""
-      chosen={chips(@found)}
-      options={@offered.map(option)}
-      on.search={
-        @earlier_found = copy @found
-        @earlier_search = copy @search
-        @search = value
+    <div class="multi-select">
+      for position, record in @chips key record {
+        // The field keeps the focus, or entering its text could move the chip before the click.
+        <span class="chip" role="presentation" on.mousedown.prevent={} on.click={correct(record)}>
+          <span role="button" tabindex="-1">
+            {record}
+            if effect.standings.get(record) is some(standing) { <Tag standing={standing}/> }
+          </span>
+          <button
+            type="button"
+            id="record-{position}"
+            class="chip-remove"
+            tabindex="-1"
+            aria-label="Remove: {record}"
+            on.click={
+              event.stop_propagation()
+              remove(record)
+            }
+            on.keydown={press_on_chip(event, position, record)}
+          >
+            "×"
+          </button>
+        </span>
       }
-      on.change={take_choices(value)}
-      on.paste={reread_paste(event.text, event.selection)}
-    >
-      view chip(choice) {
-        {choice.label}
-        if effect.standings.get(choice.label) is some(standing) { <Tag standing={standing}/> }
-      }
-    </combobox.MultiSelect>
+      <input
+        id="species"
+        role="combobox"
+        autocomplete="off"
+        placeholder="Type a name, or paste a list"
+        aria-autocomplete="list"
+        aria-expanded={@list.is_showing}
+        aria-controls={@list.id}
+        aria-activedescendant={@list.active_id}
+        value={@typing.text}
+        on.mount={@input = element}
+        on.input={take_input(value)}
+        on.paste={take_paste(event)}
+        on.beforeinput={if event.text.has('\n') { take_paste(event) }}
+        on.keydown={press_in_field(event)}
+        on.click={@list.open()}
+        on.blur={leave()}
+      />
+      <combobox.Listbox list={@list}>
+        view row(name) { {name} }
+      </combobox.Listbox>
+    </div>
     <small class="muted">
       "Press Enter or a comma after each. If you couldn't name it exactly, write “Gull sp.” or “Carex sp.”."
     </small>
   </div>
 }
 
-pub fn option(name: Text) -> combobox.Option { combobox.Option { value: name, label: name } }
-
-// The field ignores a piece that's the value of a chip. So while a bracket is open the earlier
-// chips have a space after theirs, and "Jay" can be both a record and a word in "Owl sp. (by Wren,
-// Jay, x2)".
-fn chips(found: [Text]) -> List<combobox.Option> {
-  open = lists.last_unclosed(found) else 0
-
-  // A backup that was edited by hand may have a record twice.
-  Set.of(found[..open]).keys().map(name => combobox.Option { value: "{name} ", label: name })
-    + Set.of(found[open..]).keys().map(option)
-}
-
-// Enter picks the first option, so that's always what was typed. Otherwise “Swift” could be saved
-// as “Alpine swift”. After it come the known names that have a word which starts the same way.
+// Enter picks the first option if anything was typed, so that's always the same record. Otherwise
+// “Swift” could be saved as “Alpine swift”. After it come the known names that have a word which
+// starts the same way.
 fn matches(known: [Text], search: Str, found: [Text]) -> List<Text> {
   taken = found.map(written => names.record_key(written)).filter(key => key is not none)
   sought = names.record_key(search)

@@ -1,8 +1,9 @@
 import json
-import test_tabs { BrowserTab, css }
+import test_tabs { BrowserTab, css, role }
 import ../rules/helpers { visit_to }
 import ../rules/survey { Survey }
-import ../steps { enter_species, figures, first_row, open_site }
+import ../rules/visit { Visit }
+import ../steps { enter_species, figures, first_row, open_site, take_steps }
 
 with test_tabs
 
@@ -20,7 +21,8 @@ fn saved_records(tab: BrowserTab) -> List<Text> {
 
 test "a comma in a species' brackets makes no second species" {
   tab = open_form()
-  enter_species(tab, "Herring gull (Larus argentatus, adult)")
+  tab.type("Species found", "Herring gull (Larus argentatus, adult)")
+  tab.press("enter")
   tab.click("Save visit")
   expect figures(tab)[0] == "1"
 }
@@ -105,4 +107,49 @@ test "a pasted column of counts adds no species" {
   tab = open_form()
   tab.paste("Species found", "Wren\t3\nRobin\t12\n7-spot ladybird\t1")
   expect saved_records(tab) == ["Wren", "Robin", "7-spot ladybird"] and figures(tab)[0] == "3"
+}
+
+test "the keyboard reaches each record, to correct it or remove it" {
+  tab = open_form()
+  tab.type("Species found", "Coot, Teal, Rook, Jay,")
+  tab.press("backspace")
+  expect tab.value("Species found") == "Jay" and tab.count(css(".chip")) == 3
+  for key in ["escape", "left", "left", "left", "right", "delete"] { tab.press(key) }
+  for key in ["left", "left", "backspace", "s", "enter"] { tab.press(key) }
+  expect saved_records(tab) == ["Coot", "Teals", "Jay"]
+}
+
+test "a saved name with a comma in it stays whole when it's clicked or chosen" {
+  tab = open_site([Visit { ..visit_to("Pond", "2026-04-01", ""), found: ["Tit, blue"] }])
+  take_steps(tab, "Visits|Edit Pond, Apr 1, 2026")
+  if each(true, false) {
+    tab.click(css(".chip"))
+    tab.press("enter")
+  } else {
+    take_steps(tab, "Remove: Tit, blue|Species found=blu")
+    tab.click(role(:option, "Tit, blue"))
+  }
+
+  expect saved_records(tab) == ["Tit, blue"]
+}
+
+test "a paste that stops inside brackets can be finished by hand" {
+  tab = open_form()
+  tab.paste("Species found", "Otter, Gull sp. (adult, ")
+  for key in ["x", "2", ")"] { tab.press(key) }
+  expect saved_records(tab) == ["Otter", "Gull sp. (adult, x2)"]
+}
+
+test "Enter keeps what was typed, though the pointer is on a longer name" {
+  tab = open_site([visit_to("Pond", "2026-04-01", "Alpine swift")])
+  take_steps(tab, "Visits|Edit Pond, Apr 1, 2026|Remove: Alpine swift|Species found=Swift")
+  tab.hover(role(:option, "Alpine swift"))
+  tab.press("enter")
+  expect saved_records(tab) == ["Swift"]
+}
+
+test "a name that's left in the field isn't thrown away without asking" {
+  tab = open_site([])
+  take_steps(tab, "Log a visit|Species found=Otter|Cancel")
+  expect tab.is_visible("Keep editing")
 }

@@ -5,6 +5,7 @@ import widgets/dialog
 import widgets/toasts
 import ../rules/analysis { Analysis }
 import ../rules/draft { Draft, Problem }
+import ../rules/lists { Typing }
 import ../rules/names
 import ../rules/preview { Preview }
 import ../rules/visit { Sky, Wind }
@@ -15,7 +16,11 @@ import ./unsaved { Unsaved }
 
 pub view VisitForm(title: Str, initial: Draft, on.close) {
   var entry = initial
+  var typing = Typing {}
   var problem: Problem? = none
+
+  // What's left in the species field belongs to the visit too.
+  live whole = Draft { ..@entry, found: @typing.entered_among(@entry.found) }
   live of_type = sites.results.types.first_where(it => it.type_id == @entry.type_id)
 
   // There's nothing to say of a name until the visit has a type.
@@ -28,7 +33,7 @@ pub view VisitForm(title: Str, initial: Draft, on.close) {
   }
 
   fn save() {
-    merged = @entry.caught_up(initial, sites.open.visits)
+    merged = @whole.caught_up(initial, sites.open.visits)
     finished = merged.finish(today.date, sites.open.types) catch refusal {
       @problem = refusal
       return
@@ -42,7 +47,7 @@ pub view VisitForm(title: Str, initial: Draft, on.close) {
   action leave() {
     skip if running
 
-    if @entry == initial or await confirm_discard() { await on.close() }
+    if @whole == initial or await confirm_discard() { await on.close() }
   }
 
   <dialog.Dialog aria-label={title} class="visit-form" on.close={leave()}>
@@ -59,6 +64,7 @@ pub view VisitForm(title: Str, initial: Draft, on.close) {
         <Weather entry={edit @entry}/>
         <SpeciesField
           found={edit @entry.found}
+          typing={edit @typing}
           known={known_names(@of_type, @entry.habitat)}
           effect={@effect}
         />
@@ -71,13 +77,14 @@ pub view VisitForm(title: Str, initial: Draft, on.close) {
       }
       <label>"Notes" <textarea value={edit @entry.notes}></textarea></label>
       if @problem is some(refusal) { <p class="alert danger" role="alert">{refusal.message}</p> }
-      <footer>
+      // If the species field lost the focus, its new chip could move a button from under the click.
+      <footer role="presentation" on.mousedown.prevent={}>
         <button type="button" on.click={leave()}>"Cancel"</button>
         <button class="primary">"Save visit"</button>
       </footer>
     </form>
   </dialog.Dialog>
-  if @entry != initial { <Unsaved/> }
+  if @whole != initial { <Unsaved/> }
 }
 
 fn confirm_discard() -> Bool {
