@@ -40,7 +40,8 @@ The page opens on an invented site. Try things there, or choose **Start your own
    always has two different ends.
 4. **A site is finished only when every survey type is,** on its own visits.
 5. **Every visit is in exactly one type's effort,** whatever is moved, renamed, removed or undone.
-6. **An older site or backup opens with the same figures, verdicts and advice.** It has one type,
+6. **An older site or backup opens with the same figures, verdicts and advice.** The exception is
+   that spellings which are now one name count once. A site from before survey types has one type,
    "General", with the site's target and seasons, as a new site does.
 7. **A limit on a type's species only lowers that type's estimates.** It changes no count of visits,
    time or species seen, and excuses no habitat from its five visits or its planned seasons. A type with
@@ -135,7 +136,15 @@ The brief left these open, so they're choices.
   saved it counts for nothing, and stays in the log until that visit is changed. "x3", "3?" and "Nil
   (rain)" are still read as names.
 - **Spellings are one name** if they differ only in case, accents, spaces, hyphens, apostrophes, full
-  stops, commas, colons, semicolons or the shape of their brackets.
+  stops, commas, colons, semicolons or the shape of their brackets. That includes leaving a space or a
+  hyphen out, so Woodpigeon is Wood pigeon, and Cocksfoot is Cock's-foot.
+  - The log and backups keep each spelling, and the species list shows the earliest. Whether a record is
+    vague, and what its remark is, are read from the record as it's written.
+  - A name has the groups, and a group the members, that any of its spellings on the site gives. So
+    Hoverfly covers "Fly sp." only if it's also recorded as "Hover fly". A name always covers itself with
+    a doubt, however either is spaced, as Woodpigeon does "Wood pigeon?".
+  - The members that you set are for every spelling. If an older site has choices for two spellings that
+    disagree, the one that you made later stands.
 - **A remark changes nothing in the counting.** It's whatever follows "sp." or "spp." after a group's
   name, as in "Newt sp. eggs", or anything in brackets at the end of a name that's vague without it,
   as in "Unidentified gull (juvenile)". The visit log and backups keep each remark. The species list
@@ -208,6 +217,9 @@ give a figure that you wouldn't. Setting a group's members under Species mends m
 - A build from before survey types can't read a site that this one has saved, or its backup. It says so,
   and leaves the site as it is.
 - A build from before the most species possible ignores a type's limit, and drops it if it saves the site.
+- A build from when Woodpigeon and Wood pigeon were two names can misread the members that you set, once
+  this one has saved the site. It ignores any choice about a name of several words.
+- Numbers are run together as words are, so "Moth 1-2" and "Moth 1.2" are the same name as "Moth 12".
 - Escape closes the site's form and a name's form without asking.
 
 ## What's proved

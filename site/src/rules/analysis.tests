@@ -12,7 +12,7 @@ test "the curve follows the dates, and stays level over a visit that found nothi
   ]).progress.steps
   expect steps.map(step => (step.minutes, step.seen, step.gained))
     == [(45, 2, 2), (65, 2, 0), (95, 3, 1)]
-  expect steps[2].firsts.map(taxon => taxon.name.key) == ["jay", "herring gull"]
+  expect steps[2].firsts.map(taxon => taxon.name.key) == ["jay", "herringgull"]
 }
 
 test "a vague record counts in a habitat where no member was found, but not for the site" {

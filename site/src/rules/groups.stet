@@ -1,7 +1,7 @@
 // Works out which vague groups each name is a member of.
 import json { Json }
 import ./membership { covers, is_directly_in, is_held_by, is_inside, is_listed, is_step }
-import ./names { Name, Reading }
+import ./names { Name, Reading, key_of }
 import ./spelling
 
 // A name, with the keys of the vague groups that it's a member of.
@@ -12,30 +12,31 @@ pub data Ruling { member: Name, group: Text, is_member: Bool }
 pub Ruling is Json
 
 // Whether this spelling puts a name in a group itself, and not just by way of a smaller group.
-pub fn is_direct_member(reading: Reading, group: Str, rulings: [Ruling]) -> Bool {
+// `words` are those of one of the group's spellings.
+pub fn is_direct_member(reading: Reading, words: Str, rulings: [Ruling]) -> Bool {
   // Her latest word on a name stands, and its spelling only decides if she has said nothing.
-  claim if reading.name == vague(group) { not result }
-  claim if reading.name != vague(group) {
+  claim if reading.name == vague(key_of(words)) { not result }
+  claim if reading.name != vague(key_of(words)) {
     every i, said in rulings {
-      if is_on(said, reading.name, group)
-          and not rulings[i + 1..].any(later => is_on(later, reading.name, group)) {
+      if is_on(said, reading.name, key_of(words))
+          and not rulings[i + 1..].any(later => is_on(later, reading.name, key_of(words))) {
         result == said.is_member
       }
     }
   }
 
-  claim if reading.name != vague(group)
-      and not rulings.any(said => is_on(said, reading.name, group)) {
+  claim if reading.name != vague(key_of(words))
+      and not rulings.any(said => is_on(said, reading.name, key_of(words))) {
     result
-      == (spelling.suggests(reading.name.key, group)
-        or any part in reading.parts { spelling.suggests(part, group) })
+      == (spelling.suggests(reading.words, words)
+        or any part in reading.parts { spelling.suggests(part, words) })
   }
 
-  name = reading.name
+  (name, group) = (reading.name, key_of(words))
   if name.is_vague and name.key == group { return false }
   word_on(name, group, rulings)
-    else (spelling.suggests(name.key, group)
-      or reading.parts.any(part => spelling.suggests(part, group)))
+    else (spelling.suggests(reading.words, words)
+      or reading.parts.any(part => spelling.suggests(part, words)))
 }
 
 // Whether a name may be in a group for being a member of the one in that group's brackets.
@@ -199,10 +200,10 @@ spec fn is_offered(step: Step, reading: Reading, groups: [Reading], rulings: [Ru
   any group in groups {
     group.name.key == step.group
       and if step.is_held {
-        group.held is some(key)
-          and (reading.name == vague(key) or membership.puts_in(reading, key, rulings))
+        group.held is some(words)
+          and (reading.name == vague(key_of(words)) or membership.puts_in(reading, words, rulings))
       } else {
-        membership.puts_in(reading, step.group, rulings)
+        membership.puts_in(reading, group.words, rulings)
       }
   }
 }
@@ -214,12 +215,12 @@ fn steps_from(reading: Reading, groups: [Reading], rulings: [Ruling]) -> List<St
 
   var steps = List<Step>()
   for group in groups {
-    if is_direct_member(reading, group.name.key, rulings) {
+    if is_direct_member(reading, group.words, rulings) {
       steps.push(Step { group: group.name.key, is_held: false })
     }
 
     held = group.held else continue
-    if reading.name == vague(held) or is_direct_member(reading, held, rulings) {
+    if reading.name == vague(key_of(held)) or is_direct_member(reading, held, rulings) {
       steps.push(Step { group: group.name.key, is_held: true })
     }
   }

@@ -1,8 +1,11 @@
 import ./helpers { name, reading, ruling }
 
-// The groups of the first name, in a survey that has all of them.
+// The words of the first name's groups, in a survey that has all of them.
 fn groups_of(written: [Str], rulings: [Ruling] = []) -> List<Text> {
-  classify(written.map(reading), rulings)[name(written[0])].groups.sorted()
+  listed = written.map(reading)
+  classify(listed, rulings)[name(written[0])].groups
+    .filter_map(key => listed.first_where(it => it.name == vague(key))?.words)
+    .sorted()
 }
 
 test "a Latin name is in its genus, and an English name in the group that it ends with" {

@@ -11,13 +11,15 @@ pub spec fn puts_in(reading: Reading, group: Str, rulings: [Ruling]) -> Bool {
   is_direct_member(reading, group, rulings) returns _ and is_direct_member(reading, group, rulings)
 }
 
-// Whether any of a name's spellings puts it in a group, which needn't be listed.
+// Whether any of a name's spellings puts it in the group with these words, which needn't be listed.
 pub spec fn is_member(name: Name, group: Str, listed: [Reading], rulings: [Ruling]) -> Bool {
   listed.any(reading => reading.name == name and puts_in(reading, group, rulings))
 }
 
 pub spec fn is_directly_in(name: Name, group: Name, listed: [Reading], rulings: [Ruling]) -> Bool {
-  group.is_vague and is_listed(group, listed) and is_member(name, group.key, listed, rulings)
+  group.is_vague and any spelled in listed {
+    spelled.name == group and is_member(name, spelled.words, listed, rulings)
+  }
 }
 
 // Whether a name is the group in this one's brackets, or a member of it. "Carex sp." and "Carex
@@ -25,8 +27,9 @@ pub spec fn is_directly_in(name: Name, group: Name, listed: [Reading], rulings: 
 pub spec fn is_held_by(name: Name, group: Name, listed: [Reading], rulings: [Ruling]) -> Bool {
   group.is_vague and any holder in listed {
     holder.name == group
-      and holder.held is some(key)
-      and ((name.is_vague and name.key == key) or is_member(name, key, listed, rulings))
+      and holder.held is some(words)
+      and ((name.is_vague and name.key == names.key_of(words))
+        or is_member(name, words, listed, rulings))
   }
 }
 

@@ -4,19 +4,29 @@ import json { Json }
 import text_search
 import unicode
 
-// Spellings that differ only in case, accents, hyphens or spacing have the same key. A vague name's
-// key is its group, so "Gull sp." and "unidentified gull" both have the key "gull".
+// Spellings that differ only in case, accents, hyphens or spaces have the same key, which is their
+// words run together. A vague name's key is its group, so "Gull sp." and "unidentified gull" both
+// have the key "gull".
 pub data Name { key: Text, is_vague: Bool }
 pub Name is Json, fields.Fields
 
 // What one spelling of a name says. Another spelling of the same name may say something else.
 pub data Reading {
   name: Name,
-  // If it ends in brackets, the keys of the words before them and of those inside each pair.
+  // Its groups are guessed from these, so "hover fly" is a fly and "hoverfly" isn't.
+  words: Text,
+  // If it ends in brackets, the words before them and those inside each pair.
   parts: List<Text>,
-  // The key of the group in its brackets, if that's why it's vague, as in "Sedge (Carex sp.)".
+  // The words of the group in its brackets, if that's why it's vague, as in "Sedge (Carex sp.)".
   held: Text?,
-}
+} where name.key == key_of(words)
+
+// A name that still has a space between its words.
+data Worded { words: Text, is_vague: Bool }
+
+fn Worded.name(self) -> Name { Name { key: key_of(@words), is_vague: @is_vague } }
+
+pub fn key_of(words: Str) -> Text { words.replace(" ", "") }
 
 // These say what a question mark does.
 const hedges: List<Text> = ["possible", "probable"]
@@ -56,17 +66,24 @@ const states: List<Text> = [
 // A record that's just one of these, or a whole number, names nothing.
 const nils: List<Text> = ["nil", "none", "nothing"]
 
-// This stands in a key for a slash outside brackets. One that's inside them stays as it was typed.
+// This stands among the words for a slash outside brackets. One that's inside them stays as it was
+// typed.
 pub const between_sides = " // "
 
 // Returns none if the text names nothing, as when it's blank or only says "sp.", "nil" or "3".
-pub fn Name.read(written: Str) -> Name? { read_record(cut_remark(written).0) }
+pub fn Name.read(written: Str) -> Name? { read_record(cut_remark(written).0)?.name() }
 
-// A saved key may have marks in it that were once taken for letters, such as square brackets. This
-// gives the name as it's read today.
+// The name that a record had before there were remarks.
+pub fn Name.read_whole(written: Str) -> Name? { read_whole(written)?.name() }
+
+// A saved key may have spaces in it, or marks that were once taken for letters, such as square
+// brackets. This gives the name as it's read today.
 pub fn Name.read_again(self) -> Name {
   current = read_whole(@key) else return self
-  Name { key: current.key, is_vague: @is_vague or current.is_vague }
+
+  // The key of "Small Diptera" is one word with an order's ending, but that doesn't make it vague.
+  has_new_doubt = current.is_vague and current.words != @key
+  Name { key: key_of(current.words), is_vague: @is_vague or has_new_doubt }
 }
 
 // The name that an older site's rulings have for this record, once they're read again. Then a hedge
@@ -76,7 +93,8 @@ pub fn Name.read_formerly(written: Str) -> Name? {
   head = text[..end_of_sp(text) else text.size]
   remark = final_brackets(head)
     .first_where(it => read_with(head[..it.start], plain_doubts)?.is_vague == true)
-  read_with(head[..remark?.start else head.size], plain_doubts)?.read_again()
+  was = try read_with(head[..remark?.start else head.size], plain_doubts)
+  Name { key: was.words, is_vague: was.is_vague }.read_again()
 }
 
 pub fn Reading.of(written: Str) -> Reading? {
@@ -88,10 +106,15 @@ pub fn Reading.of(written: Str) -> Reading? {
 // The text has no remark.
 fn read_parts(text: Str) -> Reading? {
   name = try read_record(text)
-  Reading { name, parts: parts_of(name, text), held: group_held(name, text) }
+  Reading {
+    name: name.name(),
+    words: name.words,
+    parts: parts_of(name, text),
+    held: group_held(name, text),
+  }
 }
 
-fn parts_of(name: Name, text: Str) -> List<Text> {
+fn parts_of(name: Worded, text: Str) -> List<Text> {
   var parts = cut_at_brackets(text), next = 0
 
   // A part may itself end in brackets.
@@ -100,18 +123,18 @@ fn parts_of(name: Name, text: Str) -> List<Text> {
     next += 1
   }
 
-  parts.filter_map(part => read_name(part)?.key).filter(key => key != name.key)
+  parts.filter_map(part => read_name(part)?.words).filter(words => words != name.words)
 }
 
 // Only the last brackets can be why a name is vague, since any that followed would be a remark.
-fn group_held(name: Name, text: Str) -> Text? {
+fn group_held(name: Worded, text: Str) -> Text? {
   if not name.is_vague { return none }
   last = try final_brackets(text).last()
   bracketed = cut_remark(text[last.start + 1..last.end]).0
   if is_note(bracketed) { return none }
   inside = try read_name(bracketed)
   is_cause = inside.is_vague and read_whole(text[..last.end])?.is_vague == true
-  if is_cause and inside != name { inside.key } else { none }
+  if is_cause and inside != name { inside.words } else { none }
 }
 
 // A note is no group, even with a doubt in it, or "Teal (male)" would cover "Mallard (cf. male)".
@@ -138,18 +161,18 @@ fn cut_at_brackets(text: Str) -> List<Text> {
 }
 
 // The text has no remark. "Unknown 3" has a number for its key too, but she did see something.
-fn read_record(text: Str) -> Name? {
+fn read_record(text: Str) -> Worded? {
   name = try read_name(text)
-  is_nothing = nils.has(name.key) or name.key.bytes.all(byte => byte.is_digit())
+  is_nothing = nils.has(name.words) or name.words.bytes.all(byte => byte.is_digit())
   if is_nothing and not name.is_vague { none } else { name }
 }
 
 // If the text has several sides, as "Stoat/Weasel" does, it's a group of them.
-fn read_name(text: Str) -> Name? {
+fn read_name(text: Str) -> Worded? {
   sides = cut_at_slashes(text)
   if sides.size == 1 { return read_whole(text) }
-  keys = sides.filter_map(side => read_whole(side)?.key)
-  if keys.is_empty() { none } else { Name { key: keys.join(between_sides), is_vague: true } }
+  named = sides.filter_map(side => read_whole(side)?.words)
+  if named.is_empty() { none } else { Worded { words: named.join(between_sides), is_vague: true } }
 }
 
 fn cut_at_slashes(text: Str) -> List<Text> {
@@ -167,9 +190,9 @@ fn cut_at_slashes(text: Str) -> List<Text> {
 }
 
 // Takes every word as belonging to the name, even a remark, and a slash as a letter.
-pub fn read_whole(written: Str) -> Name? { read_with(written, doubts) }
+fn read_whole(written: Str) -> Worded? { read_with(written, doubts) }
 
-fn read_with(written: Str, doubting: [Text]) -> Name? {
+fn read_with(written: Str, doubting: [Text]) -> Worded? {
   all_words = words_of(written)
   var words = all_words.filter(word => not doubting.has(word))
   while words.last() is some(last) and vague_endings.has(last) { words.pop() }
@@ -177,7 +200,7 @@ fn read_with(written: Str, doubting: [Text]) -> Name? {
 
   is_rank = words.size == 1 and rank_endings.any(ending => words[0].ends_with(ending))
   is_doubted = words.size < all_words.size or written.has('?')
-  Name { key: words.join(" "), is_vague: is_rank or is_doubted }
+  Worded { words: words.join(" "), is_vague: is_rank or is_doubted }
 }
 
 // Tidies a record, and cuts it into a name and the remark after it. Only a vague name or a numbered
@@ -318,7 +341,7 @@ fn ends_a_word(mark: Char) -> Bool {
 }
 
 // Two records on a visit are repeats if they have the same key. Each remark or hedge makes another
-// record, and so does a spelling with other parts, since it may put the name in other groups.
+// record, and so does a spelling with other words or parts, which may give it other groups.
 pub fn record_key(written: Str) -> (Reading, Text)? {
   claim if result is some(key) { Reading.of(written) == key.0 } else { Reading.of(written) is none }
 

@@ -1,10 +1,12 @@
-fn exact(key: Str) -> Name? { Name { key, is_vague: false } }
-fn vague(key: Str) -> Name? { Name { key, is_vague: true } }
+fn exact(words: Str) -> Name? { Name { key: words.replace(" ", ""), is_vague: false } }
+fn vague(words: Str) -> Name? { Name { key: words.replace(" ", ""), is_vague: true } }
 
 test "case, accents, hyphens and spacing don't make a new species" {
   expect Name.read("  Black-headed   GULL ") == exact("black headed gull")
   expect Name.read("Isoëtes\u{a0}lacustris") == exact("isoetes lacustris")
   expect Name.read("Cetti’s warbler") == Name.read("Cettis Warbler")
+  expect Name.read("Blackheaded gull") == exact("black headed gull")
+  expect Reading.of("  Black-headed   GULL ")?.words == "black headed gull"
 }
 
 test "the usual ways to write a vague identification all name the same group" {
@@ -202,7 +204,7 @@ test "a record's parts lose nothing, and its first part is the same name" (drawn
 }
 
 test "a name that's read today is the same when it's read again" (drawn: List<Piece>, more: Text) {
-  for written in [drawn.map(piece => pieces[piece]).join(""), more] {
+  for written in [drawn.map(piece => pieces[piece]).join(""), more, "Small Diptera"] {
     expect Name.read(written)?.read_again() == Name.read(written)
   }
 }

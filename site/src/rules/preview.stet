@@ -98,6 +98,15 @@ fn recorded(site: Survey, catalog: Catalog, left_out: Str, scope: Scope) -> Set<
     add_readings(edit listed, logged.found, catalog)
   }
 
+  proof if catalog.is_of(site) {
+    prove every one in site.visits {
+      every reading: Reading {
+        one.found.any(record => catalog.readings.get(record) == reading)
+          == readings_in(one.found).has(reading)
+      }
+    }
+  }
+
   listed
 }
 

@@ -72,32 +72,36 @@ pub proof fn vague_with_member_is_not_counted(
   shown_is_the_log(shown, scope, site)
 }
 
-// A species covers a group that any part of its name would be in, in any of the ways that it's
+// A species covers a group that any part of its name would be in, in any of the ways that either is
 // spelled on the site, unless she has said that it isn't a member.
 pub proof fn a_part_of_a_name_covers_its_group(
   shown: Progress,
   scope: Scope,
   site: Survey,
-  group: Name,
+  group: Reading,
   spelled: Reading,
   part: Text,
 ) {
   require is_drawn_from(shown, scope, site), is_recorded(spelled.name, scope, site)
   require readings_on(site.visits).has(spelled), not spelled.name.is_vague
-  require part == spelled.name.key or spelled.parts.has(part)
-  require group.is_vague, spelling.suggests(part, group.key)
-  require not membership.is_taken_out(spelled.name, group.key, site.rulings)
-  claim if groups.is_direct_member(spelled, group.key, site.rulings) returns _ {
-    not is_counted(group, shown)
+  require part == spelled.words or spelled.parts.has(part)
+  require readings_on(site.visits).has(group), group.name.is_vague
+  require spelling.suggests(part, group.words)
+  require not membership.is_taken_out(spelled.name, group.name.key, site.rulings)
+  claim if groups.is_direct_member(spelled, group.words, site.rulings) returns _ {
+    not is_counted(group.name, shown)
   }
 
   shown_is_the_log(shown, scope, site)
-  if is_counted(group, shown)
-      and groups.is_direct_member(spelled, group.key, site.rulings) returns _ {
-    no_species_is_lost_or_invented(shown, scope, site, group)
-    prove is_recorded(group, Scope {}, site)
-    membership.direct_member_is_inside(spelled.name, group, readings_on(site.visits), site.rulings)
-    vague_with_member_is_not_counted(shown, scope, site, group, spelled.name)
+  if is_counted(group.name, shown)
+      and groups.is_direct_member(spelled, group.words, site.rulings) returns _ {
+    membership.direct_member_is_inside(
+      spelled.name,
+      group.name,
+      readings_on(site.visits),
+      site.rulings,
+    )
+    vague_with_member_is_not_counted(shown, scope, site, group.name, spelled.name)
   }
 }
 
@@ -108,14 +112,15 @@ pub proof fn a_held_member_covers_its_holder(
   scope: Scope,
   site: Survey,
   holder: Reading,
-  held: Name,
+  held_words: Text,
   member: Name,
 ) {
   spec listed = readings_on(site.visits)
+  spec held = Name { key: names.key_of(held_words), is_vague: true }
 
   require is_drawn_from(shown, scope, site), is_recorded(member, scope, site), not member.is_vague
-  require listed.has(holder), holder.name.is_vague, holder.held == held.key
-  require membership.is_member(member, held.key, listed, site.rulings)
+  require listed.has(holder), holder.name.is_vague, holder.held == held_words
+  require membership.is_member(member, held_words, listed, site.rulings)
     or is_inside(member, held, listed, site.rulings)
   require not membership.is_taken_out(member, holder.name.key, site.rulings)
 

@@ -9,8 +9,13 @@ import ./visit { Visit }
 pub data Sample { visit: Visit, season: Season, found: Set<Taxon> }
 
 // Every name in a survey. `labels` has the spelling in which each was first recorded, less any
-// remark.
-pub data Catalog { taxa: Map<Name, Taxon>, labels: Map<Name, Text>, readings: Map<Text, Reading> }
+// remark, and `words` has that spelling's words, which put the names in alphabetical order.
+pub data Catalog {
+  taxa: Map<Name, Taxon>,
+  labels: Map<Name, Text>,
+  words: Map<Name, Text>,
+  readings: Map<Text, Reading>,
+}
 
 // Every record on the site has been read, and every name has been placed among its groups.
 pub spec fn Catalog.is_of(self, site: Survey) -> Bool {
@@ -31,7 +36,8 @@ pub fn Catalog.of(site: Survey) -> Catalog {
 
   taxa = groups.classify(listed, site.rulings)
   proof groups.same_readings_classify_alike(taxa, listed, readings_on(site.visits), site.rulings)
-  Catalog { taxa, labels, readings }
+  words = Map.of(listed.reversed(), reading => (reading.name, reading.words))
+  Catalog { taxa, labels, words, readings }
 }
 
 pub proof fn has_every_reading(readings: Map<Text, Reading>, site: Survey) {
@@ -87,17 +93,24 @@ fn read_all(records: [Text]) -> (Map<Name, Text>, Map<Text, Reading>) {
 
 pub fn Catalog.label(self, taxon: Taxon) -> Text { @labels[taxon.name] }
 
+// What each of a name's spellings on the site says.
+pub fn Catalog.spellings_of(self, name: Name) -> List<Reading> {
+  Set.of(@readings.values().filter(reading => reading.name == name)).keys()
+}
+
 // The labels of the names that she's shown as a group's members, and can take out of it.
 pub fn Catalog.members_of(self, group: Name, rulings: [Ruling]) -> List<Text> {
   if not group.is_vague { return [] }
-  holds_a_group = @readings.any((_, reading) => reading.name == group and reading.held is not none)
+  spellings = @spellings_of(group)
+  holds_a_group = spellings.any(spelled => spelled.held is not none)
   var members = Set<Name>()
   for _, reading in @readings {
     name = reading.name
     is_held = holds_a_group
       and groups.can_be_held(name, group.key, rulings)
       and @taxa[name].groups.has(group.key)
-    if is_held or groups.is_direct_member(reading, group.key, rulings) { members.add(name) }
+    is_direct = spellings.any(spelled => groups.is_direct_member(reading, spelled.words, rulings))
+    if is_held or is_direct { members.add(name) }
   }
 
   @labels.filter((name, _) => members.has(name)).values()

@@ -1,5 +1,7 @@
-// Guesses from its spelling whether a name is in a group. Both are given as keys (see names.stet).
+// Guesses from its spelling whether a name is in a group. Both are given as a Reading's words.
 import ./names { between_sides }
+
+const space = ascii_set(" ")
 
 // A Latin name begins with its group and an English name ends with it. These English groups also
 // begin the names of unrelated things, and a sedge warbler is no sedge.
@@ -41,22 +43,22 @@ table kin_of(group: Str) -> (Str, Str) {
 
 // A group with a slash has the members of each side. A name with one is only in a group if every
 // side is, or else a frog would cover "Toad sp." by way of "Common frog/Common toad".
-pub fn suggests(key: Str, group: Str) -> Bool {
-  if not key.contains(between_sides) and not group.contains(between_sides) {
-    return is_named_for(key, group)
+pub fn suggests(name: Str, group: Str) -> Bool {
+  if not name.contains(between_sides) and not group.contains(between_sides) {
+    return is_named_for(name, group)
   }
 
   // "Pipistrelle (45/55 kHz)" is exact, and covers the same words without their brackets.
-  if key == group.replace(between_sides, "/") { return true }
+  if has_same_letters(name, group.replace(between_sides, "/")) { return true }
   offered = filled_sides(group).flatten()
-  filled_sides(key).all(ways => ways.any(way => offered.any(name => is_named_for(way, name))))
+  filled_sides(name).all(ways => ways.any(way => offered.any(side => is_named_for(way, side))))
 }
 
 // The ways to read each side. One that's a single word borrows the rest of its name from the end of
 // the last side, as in "Common/Soprano pipistrelle", or the start of the first, as in "Carex
 // nigra/acuta". Nothing says how much, so it's read with each number of words.
-fn filled_sides(key: Str) -> List<List<Text>> {
-  sides = key.split_text(between_sides)
+fn filled_sides(name: Str) -> List<List<Text>> {
+  sides = name.split_text(between_sides)
   (first, last) = (sides[0], sides[sides.size - 1])
   sides.map(side => {
     ways = spaces_in(last).map(at => "{side}{last[at..]}")
@@ -69,23 +71,34 @@ fn spaces_in(text: Str) -> List<Int> {
   List.filled_by(text.size, at => at).filter(at => text.bytes[at] == ' ')
 }
 
-fn is_named_for(key: Str, group: Str) -> Bool {
-  is_worded_as(key, group) or (without_number(key) is some(own) and is_worded_as(own, group))
+fn is_named_for(name: Str, group: Str) -> Bool {
+  is_worded_as(name, group) or (without_number(name) is some(own) and is_worded_as(own, group))
 }
 
 // The group that a numbered species is named after, which is "moss" for "moss sp 1".
-fn without_number(key: Str) -> Str? {
-  (rest, tag) = key.cut_last(' ')
+fn without_number(name: Str) -> Str? {
+  (rest, tag) = name.cut_last(' ')
   own = rest.strip_suffix(" sp") else try rest.strip_suffix(" species")
   if names.is_numbering(try tag) { own } else { none }
 }
 
-fn is_worded_as(key: Str, group: Str) -> Bool {
-  if key == group or key.ends_with(" {group}") { return true }
-  if key.starts_with("{group} ") and not has_word(everyday_words, group) { return true }
+fn is_worded_as(name: Str, group: Str) -> Bool {
+  if has_same_letters(name, group) or name.ends_with(" {group}") { return true }
+  if name.starts_with("{group} ") and not has_word(everyday_words, group) { return true }
 
   (last_words, first_words) = kin_of(group)
-  has_word(last_words, key.cut_last(' ').1 else key) or has_word(first_words, key.cut(' ').0)
+  has_word(last_words, name.cut_last(' ').1 else name) or has_word(first_words, name.cut(' ').0)
+}
+
+// So Woodpigeon covers "Wood pigeon?". This is asked of every name and group, so it makes no keys.
+fn has_same_letters(first: [u8], second: [u8]) -> Bool {
+  var left = 0, right = 0
+  loop {
+    (left, right) = (first.skip(left, space), second.skip(right, space))
+    if first.get(left) != second.get(right) { return false }
+    if left == first.size { return true }
+    (left, right) = (left + 1, right + 1)
+  }
 }
 
 fn has_word(text: Str, word: Str) -> Bool { text.words().list().has(word) }

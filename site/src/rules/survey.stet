@@ -442,7 +442,7 @@ fn respell(logged: Visit, name: Name, renamed: Name, written: Str) -> Visit {
     }
 
     reading = Name.read(record)
-    if reading != name and (reading != renamed or has_other_parts(record, written)) {
+    if reading != name and (reading != renamed or may_give_other_groups(record, written)) {
       found.push(record)
       continue
     }
@@ -461,9 +461,10 @@ fn respell(logged: Visit, name: Name, renamed: Name, written: Str) -> Visit {
 }
 
 // Such a record may be what puts its name in a group, so merging another name into it leaves it be.
-fn has_other_parts(record: Str, spelling: Str) -> Bool {
+fn may_give_other_groups(record: Str, spelling: Str) -> Bool {
   reading = Reading.of(record) else return false
-  not reading.parts.is_empty() and reading != Reading.of(spelling)
+  respelled = Reading.of(spelling)
+  reading.words != respelled?.words or (not reading.parts.is_empty() and reading != respelled)
 }
 
 // Says whether a name is a member of a vague group, whatever its spelling suggests.
@@ -478,7 +479,8 @@ pub fn Survey.rule(edit self, take ruling: Ruling) {
   @rulings.push(ruling)
 }
 
-// A site that has come from storage or a backup, made ready for use.
+// A site that has come from storage or a backup, made ready for use. Rulings on two spellings that
+// are now one name stay in their order, so the later one stands.
 pub fn Survey.up_to_date(take self) -> Survey {
   claim identical(result, Survey {
     ..old self,
@@ -556,7 +558,7 @@ fn successors_in(visits: [Visit]) -> Map<Name, Name> {
   prove every name in names_on(visits) { listed.has(name) }
   var successors = Map<Name, Name>()
   for record in records {
-    whole = names.read_whole(record) else continue
+    whole = Name.read_whole(record) else continue
     if not listed.has(whole) { successors[whole] = Name.read(record) else continue }
   }
 

@@ -120,7 +120,7 @@ test "rulings follow a renamed member or group, and a later one replaces an earl
 
 // A ruling as it was saved when a remark was read as part of the name.
 fn whole_ruling(member: Str, group: Str, is_member: Bool = true) -> Ruling {
-  whole = [member, group].map(written => names.read_whole(written) else panic("that isn't a name"))
+  whole = [member, group].map(written => Name.read_whole(written) else panic("that isn't a name"))
   Ruling { member: whole[0], group: whole[1].key, is_member }
 }
 
@@ -179,4 +179,12 @@ test "a numbered species keeps its ruling while its visit is deleted, until that
   site = site.with_current_rulings()
   site.save_visit(numbered)
   expect site.with_current_rulings().rulings == [ruling("Carex sp. 2", "Plant sp.")]
+}
+
+test "a name keeps its spacing when another is merged into it, until it's respelled itself" {
+  var site = survey_of([visit_to("Wood", "2026-05-01", "Hovefly, Hover fly")])
+  site.rename_species(name("Hovefly"), "Hoverfly")
+  expect site.visits[0].found == ["Hoverfly", "Hover fly"]
+  site.rename_species(name("Hoverfly"), "Hover-fly")
+  expect site.visits[0].found == ["Hover-fly"]
 }

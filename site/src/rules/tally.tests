@@ -23,7 +23,7 @@ test "a vague identification counts until a member of its group is listed" {
 }
 
 test "a narrower vague identification covers a wider one" {
-  expect tally_of(["Gull sp.", "Large gull sp."]).species().map(it => it.name.key) == ["large gull"]
+  expect tally_of(["Gull sp.", "Large gull sp."]).species().map(it => it.name.key) == ["largegull"]
 }
 
 test "a covered record isn't a second sighting of the member" {

@@ -21,8 +21,9 @@ fn rulings_for(group: Name, before: [Text], after: [Text]) -> List<Ruling> {
   })
 }
 
-fn has_parts(name: Name) -> Bool {
-  sites.results.catalog.readings.any((_, it) => it.name == name and not it.parts.is_empty())
+fn has_telling_spellings(name: Name) -> Bool {
+  spellings = sites.results.catalog.spellings_of(name)
+  spellings.size > 1 or spellings.any(it => not it.parts.is_empty())
 }
 
 // Another recorded name that this new spelling would be the same as.
@@ -42,8 +43,8 @@ pub view NameForm(name: Name, label: Str, on.close) {
     respelled = copy @written
 
     // Choosing a group's members leaves its records as she wrote them. So does saving a name as it
-    // stands, if that could take away the brackets that put it in a group.
-    keeps_records = respelled == label and (name.is_vague or has_parts(name))
+    // stands, if that could take away the brackets or the space that put it in a group.
+    keeps_records = respelled == label and (name.is_vague or has_telling_spellings(name))
     sites.change(sites.open_id, site => {
       for ruling in rulings { site.rule(ruling) }
       if not keeps_records { site.rename_species(name, respelled) }

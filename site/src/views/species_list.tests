@@ -118,3 +118,14 @@ test "a name with and without its Latin name is two species until they're merged
   tab.click("Merge")
   expect column(tab, 1) == ["Herring gull (Larus argentatus)"]
 }
+
+test "a group lists the members of each of its spellings, and names stay in order of their words" {
+  found =
+    "Redshank, Red squirrel, Hoverfly sp., Hover-fly sp., Tapered hoverfly, Marmalade hover-fly"
+  tab = open_site([visit_to("Wood", "2026-05-01", found)])
+  tab.click("Report")
+  expect tab.texts(css(".appendix td[data-label=Name]"))
+    == ["Hoverfly sp.", "Marmalade hover-fly", "Red squirrel", "Redshank", "Tapered hoverfly"]
+  for step in ["Species", "Edit Hoverfly sp."] { tab.click(step) }
+  expect tab.texts(css(".chip")) == ["Tapered hoverfly ×", "Marmalade hover-fly ×"]
+}
