@@ -1,8 +1,9 @@
 // The cases in the ticket that brought in the most species possible.
 import test_tabs { BrowserTab, css, open_tab }
+import ./rules/helpers { visit_to }
 import ./steps {
-  cells_under, enter_species, figures, log_visit, open_backup, open_saved, set_up, stored_site,
-  take_steps,
+  cells_under, enter_species, figures, log_visit, open_backup, open_saved, open_site, set_up,
+  stored_site, take_steps,
 }
 
 with test_tabs
@@ -195,4 +196,44 @@ test "Undo brings back a type with its limit" {
   expect stored_site(tab).types.size == 1
   tab.click("Undo")
   expect limit_in_form(tab, whose: " for Reptiles") == "6"
+}
+
+// These cases are from the ticket that asked for a warning wherever a limit has been passed.
+fn warnings(tab: BrowserTab) -> List<Text> { tab.texts(css(".answer .alert")) }
+
+const advice = "The limit may be too low, or a record wrong."
+
+test "a limit that has been passed is beside the answer for its type and for all surveys" {
+  set_time_limit(120s)
+  tab = open_saved(older_site())
+  set_up(
+    tab,
+    "Most species possible=4|Add a survey type|Survey type 2=Bats|Summer for Bats|Autumn for Bats|Winter for Bats",
+  )
+  for day in ["01", "08", "15", "22", "29"] { log_for(tab, "Bats", "2026-04-{day}", "Noctule") }
+  warning = "Amphibians has seen more species than its limit of 4 allows"
+  for (choice, expected) in [("All surveys", 1), ("Bats", 0), ("Amphibians", 1)] {
+    tab.click(choice)
+    expect tab.texts(css(".answer h1")) == ["Yes, that's enough."]
+    expect warnings(tab) == List.filled(expected, "{warning}. {advice}")
+  }
+
+  expect findings(tab) == ["6 | 3 | 0 | 6 | n/a | 100% | Enough"; 2]
+  expect limitations_on_limit(tab)[0].contains(warning)
+  set_up(tab, "Most species possible for Amphibians=6")
+  expect not limitations_on_limit(tab)[0].contains("more species")
+  tab.click("Overview")
+  expect warnings(tab).is_empty()
+  tab.click("All surveys")
+  expect warnings(tab).is_empty()
+}
+
+test "a single visit that passes the limit is warned of, though there's no estimate" {
+  tab = open_site([visit_to("Pond", "2026-04-01", "Coot, Teal, Moorhen, Mallard")])
+  set_up(tab, "Most species possible=3")
+  warning = "More species were seen than the limit of 3 allows. {advice}"
+  expect figures(tab) == ["4", "–", "1"] and tab.texts(css(".answer h1")) == ["Too early to say."]
+  expect warnings(tab) == [warning]
+  tab.click("Report")
+  expect limitations_on_limit(tab) == [warning]
 }
