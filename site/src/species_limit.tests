@@ -1,6 +1,12 @@
 // The cases in the ticket that brought in the most species possible.
+import json
 import test_tabs { BrowserTab, css, open_tab }
-import ./rules/helpers { visit_to }
+import ./rules/analysis { Analysis }
+import ./rules/helpers { survey_of, visit_to }
+import ./rules/results { Results }
+import ./rules/survey { Survey }
+import ./rules/survey_types { SpeciesLimit, SurveyType }
+import ./rules/visit { Visit }
 import ./steps {
   cells_under, enter_species, figures, log_visit, open_backup, open_saved, open_site, set_up,
   stored_site, take_steps,
@@ -236,4 +242,75 @@ test "a single visit that passes the limit is warned of, though there's no estim
   expect warnings(tab) == [warning]
   tab.click("Report")
   expect limitations_on_limit(tab) == [warning]
+}
+
+// The mouse covers both vague names, so a habitat can have more species than the whole site.
+const finds: List<Text> = [
+  "Wren",
+  "Jay",
+  "Mouse sp.",
+  "Apodemus sp.",
+  "Wood mouse (Apodemus sylvaticus)",
+]
+
+type Limit = Int where 1 <= it <= 4
+data Outing { is_pond: Bool, has_find: [Bool; 5] }
+type Outings = List<Outing> where it.size <= 5
+data Surveyed { limit: Limit?, outings: Outings }
+
+fn site_with(surveys: [Surveyed]) -> Survey {
+  var site = survey_of([])
+  site.set_types(List.filled_by(surveys.size, i => SurveyType {
+    id: "{i}",
+    name: "Survey {i}",
+    seasons: [:spring],
+    species_limit: surveys[i].limit.map(most => SpeciesLimit(most)),
+  })) catch _ {
+    panic("those types suit any site")
+  }
+
+  for i, it in surveys {
+    for day, outing in it.outings {
+      found = List.filled_by(5, n => if outing.has_find[n] { finds[n] } else { "" }).join(",")
+      one = visit_to(if outing.is_pond { "Pond" } else { "Wood" }, "2026-04-1{day}", found)
+      site.save_visit(Visit { ..one, id: "{i} {one.id}", type_id: "{i}" })
+    }
+  }
+
+  site
+}
+
+fn expect_warnings(notes: [Text], shown: [Analysis], names_types: Bool) {
+  passed = shown.filter(it => (it.habitats + [it.site]).any(place => {
+    it.species_limit is some(most) and place.progress.seen() > most
+  }))
+
+  warned = notes.filter(note => note.contains(advice))
+  expect warned.size == passed.size
+  for i, it in passed {
+    expect warned[i].contains("limit of {it.species_limit else 0} allows")
+    expect warned[i].contains(it.name) == names_types
+  }
+}
+
+test "each overview and report warns of just those of its types that have passed a limit" (
+  first: Surveyed,
+  second: Surveyed?,
+) {
+  set_time_limit(120s)
+  site = site_with(if second is some(other) { [first, other].list() } else { [first].list() })
+  (results, tab) = (Results.of(site), open_saved(json.encode(site)))
+  choices = if second is none {
+    [results].list()
+  } else {
+    [results].list() + results.types.map(it => results.narrowed_to(it.type_id))
+  }
+
+  for shown in choices {
+    if second is not none { tab.click(shown.only_type()?.name else "All surveys") }
+    expect_warnings(warnings(tab), shown.types, second is not none)
+    tab.click("Report")
+    expect_warnings(limitations_on_limit(tab), shown.types, second is not none)
+    tab.click("Overview")
+  }
 }
