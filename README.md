@@ -93,12 +93,16 @@ The page opens on an invented site. Try things there, or choose **Start your own
   site. Backups keep it, and so does a type that Undo brings back.
 - **An estimate or an end of a range that's above the limit comes down to it,** in each habitat, each
   season and the whole site. The percentage, verdict, advice, charts, forecast and number undiscovered
-  follow. A place where most species were seen just once is still unfinished, even at 100%.
+  follow. A place where most species were seen just once is still unfinished, even at 100%, since one
+  misspelling can make up the number.
 - **Rule 3 outranks the limit,** in two ways:
   - Where more species were seen than the limit allows, the estimate stops at the number seen, and so
-    is 100%. The limit isn't refused, and nor is the visit. The report and the overview say that it was
-    passed, so that you can check the limit and the names.
+    is 100%. The limit isn't refused, and nor is the visit.
   - If both ends of a range would come down to the same number, there's no range, and they say why.
+- **A limit that has been passed is warned of,** so that you can check the limit and the names. That's
+  beside the answer in the type's overview and in "All surveys", and in the report's limitations, even
+  before there's an estimate. The warning gives the limit, and names the type if the site has several.
+  It's enough that one habitat has passed it.
 - **The report's method** gives each limit. One limitation for the type names each row whose estimate or
   range was lowered. The overview says so under "What's still out there", for the place that's charted.
 

@@ -194,7 +194,7 @@ pub fn type_summary(results: Analysis, names_type: Bool) -> Text {
 }
 
 // What a reader should know before relying on the figures.
-pub fn limitations(results: Analysis) -> List<Text> {
+pub fn limitations(results: Analysis, names_type: Bool = false) -> List<Text> {
   var notes = List<Text>()
   for coverage in results.habitats {
     if coverage.verdict.is_settled { continue }
@@ -212,7 +212,10 @@ pub fn limitations(results: Analysis) -> List<Text> {
   }
 
   places = results.habitats + [results.site]
-  if wording.effect_of_limit(places, results.species_limit) is some(note) { notes.push(note) }
+  type_name = if names_type { results.name } else { none }
+  if wording.effect_of_limit(places, results.species_limit, type_name) is some(note) {
+    notes.push(note)
+  }
 
   rangeless = wording.places_where(places, found => found.counts.once < 2)
   if not rangeless.is_empty() {

@@ -109,7 +109,11 @@ pub fn places_where(places: [Coverage], is_wanted: fn(Estimate) -> Bool) -> List
 }
 
 // What a limit did to the figures for these places, and where it couldn't be kept to.
-pub fn effect_of_limit(places: [Coverage], limit: SpeciesLimit?) -> Text? {
+pub fn effect_of_limit(places: [Coverage], limit: SpeciesLimit?, type_name: Text? = none) -> Text? {
+  claim if limit is some(most) and places.any(it => it.progress.seen() > most) {
+    result is not none
+  }
+
   most = try limit
   var sentences = List<Text>()
 
@@ -134,14 +138,34 @@ pub fn effect_of_limit(places: [Coverage], limit: SpeciesLimit?) -> Text? {
     )
   }
 
-  passed = places_where(places, found => found.counts.seen > most)
+  passed = places.filter(coverage => coverage.progress.seen() > most)
   if not passed.is_empty() {
-    sentences.push(
-      "More species were seen than the limit of {most} allows, so the estimate for {listing(passed)} is the number seen. The limit may be too low, or a record wrong."
-    )
+    estimated = listing(places_where(passed, _ => true))
+    effect = ", so the estimate for {estimated} is the number seen"
+    sentences.push(limit_passed(most, type_name, if estimated.is_empty() { "" } else { effect }))
   }
 
   if sentences.is_empty() { none } else { sentences.join(" ") }
+}
+
+// This goes beside the answer. A habitat can have more species than the site, and is then named.
+pub fn limit_warning(results: Analysis, names_type: Bool) -> Text? {
+  claim (result is not none)
+    == (results.species_limit is some(most)
+      and (results.site.progress.seen() > most
+        or results.habitats.any(it => it.progress.seen() > most)))
+
+  most = try results.species_limit
+  type_name = if names_type { results.name } else { none }
+  if results.site.progress.seen() > most { return limit_passed(most, type_name, "") }
+  passed = results.habitats.filter(it => it.progress.seen() > most).map(it => it.title())
+  if passed.is_empty() { none } else { limit_passed(most, type_name, " in {listing(passed)}") }
+}
+
+fn limit_passed(most: Int, type_name: Text?, ending: Str) -> Text {
+  start = type_name.map(name => "{name} has seen more species than its")
+    else "More species were seen than the"
+  "{start} limit of {most} allows{ending}. The limit may be too low, or a record wrong."
 }
 
 // The site's own forecast pools its habitats, so this goes beside it.

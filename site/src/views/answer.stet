@@ -10,6 +10,7 @@ pub view Answer(results: Analysis, names_type: Bool) {
   <section class="answer" aria-label="The answer">
     <p class="eyebrow">"Have we surveyed {results.plan.title} enough{@whose}?"</p>
     <h1>{wording.answer(results)}</h1>
+    <LimitWarning results={results} names_type={names_type}/>
     <p class="because">
       if @made.tally.visits > 0 { "{wording.findings(results.site)} " }
       {wording.reason(results.site, results.plan)}
@@ -41,6 +42,7 @@ pub view SiteAnswer(results: Results) {
   <section class="answer" aria-label="The answer">
     <p class="eyebrow">"Have we surveyed {results.title} enough?"</p>
     <h1>{wording.site_answer(results)}</h1>
+    for it in results.types { <LimitWarning results={it} names_type={true}/> }
     <p class="because">{wording.unfinished_types(results)}</p>
     <dl class="figures">
       <Figure label="Species seen" figure="{results.pooled.seen()}"/>
@@ -48,6 +50,12 @@ pub view SiteAnswer(results: Results) {
       <Figure label="Time spent" figure={wording.duration(results.pooled.tally.minutes)}/>
     </dl>
   </section>
+}
+
+view LimitWarning(results: Analysis, names_type: Bool) {
+  if wording.limit_warning(results, names_type) is some(warning) {
+    <p class="alert warning">{warning}</p>
+  }
 }
 
 view Figure(label: Str, figure: Str, note: Str = "") {

@@ -46,10 +46,10 @@ pub view ReportPage(results: Results) {
         <section class="survey" aria-label={it.name}>
           <h2>{it.name}</h2>
           <p>{report.type_summary(it, true)}</p>
-          <CurveAndLimitations results={it} is_nested={true}/>
+          <CurveAndLimitations results={it} names_type={results.names_types} is_nested={true}/>
         </section>
       } else {
-        <CurveAndLimitations results={it} is_nested={false}/>
+        <CurveAndLimitations results={it} names_type={results.names_types} is_nested={false}/>
       }
     }
     <section>
@@ -71,8 +71,8 @@ pub view ReportPage(results: Results) {
   </article>
 }
 
-view CurveAndLimitations(results: Analysis, is_nested: Bool) {
-  live limitations = report.limitations(results)
+view CurveAndLimitations(results: Analysis, names_type: Bool, is_nested: Bool) {
+  live limitations = report.limitations(results, names_type)
 
   <div class="halves">
     <section>

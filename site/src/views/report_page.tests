@@ -364,5 +364,6 @@ test "the method and the limitations give a limit for just the type that has it"
 
   // Nothing is lowered here, but the estimate is still above the limit that the method gives.
   set_up(tab, "Most species possible for Birds=1")
-  expect notes_on_ranges(tab)[0].starts_with("More species were seen than the limit of 1 allows, ")
+  expect notes_on_ranges(tab)[0]
+    .starts_with("Birds has seen more species than its limit of 1 allows, ")
 }
