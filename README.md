@@ -40,9 +40,9 @@ The page opens on an invented site. Try things there, or choose **Start your own
    always has two different ends.
 4. **A site is finished only when every survey type is,** on its own visits.
 5. **Every visit is in exactly one type's effort,** whatever is moved, renamed, removed or undone.
-6. **An older site or backup opens with the same figures, verdicts and advice.** The exception is
-   that spellings which are now one name count once. A site from before survey types has one type,
-   "General", with the site's target and seasons, as a new site does.
+6. **An older site or backup opens with the same figures, verdicts and advice,** except where two of
+   its spellings are now one name. One from before survey types has a single type, "General", with the
+   site's target and seasons, as a new site does.
 7. **A limit on a type's species only lowers that type's estimates.** It changes no count of visits,
    time or species seen, and excuses no habitat from its five visits or its planned seasons. A type with
    no limit has the same figures, verdicts and advice whatever limits the others have.
@@ -212,6 +212,23 @@ The brief left these open, so they're choices.
 The text can't always settle what you meant, so the page keeps to the rules above, even where they
 give a figure that you wouldn't. Setting a group's members under Species mends most of those.
 
+- **A visit that's logged twice can finish a survey early,** since its species no longer look rare. So
+  can **a misspelling that brings the count up to a type's limit.** Nothing warns of either.
+- **"poss.", "possibly", "probably" and "or" don't make a name vague,** so "Possibly otter" counts beside
+  Otter. Write "Otter?" or "Smooth/Palmate newt".
+- **An open form doesn't always keep what another tab did to its habitat or its visit.** It saves only
+  what you changed in it, and if both tabs changed the same field, or save at the very same moment, the
+  later save usually wins. But:
+  - If both rename a habitat, the earlier name stays, and the later form closes as if it had saved.
+  - A visit that's saved to a habitat which the other tab has renamed brings the old name back, and the
+    effort is split between the two.
+  - Saving the form of a visit that the other tab has deleted brings it back, without a word.
+  - If the other tab changed just the case of a habitat's name, the site's form is refused with "Two
+    habitats can't have the same name."
+- **Habitats can't swap names, or be renumbered, in one save.** Changing Pond 1 to Pond 2 and Pond 2 to
+  Pond 3 is refused with that same message. Rename them one at a time, by way of a spare name for a swap.
+- In one pasted or typed list, a bracket that's left open takes in the names up to any stray one that
+  closes it.
 - Carex nigra covers "Wren (Carex sp. tussock)", since that has no word such as "in".
 - Taking a name out of a group doesn't beat a smaller group. A pipistrelle that's taken out of "Bat
   sp." still covers it once "Pipistrelle sp." is recorded anywhere on the site.
@@ -230,13 +247,14 @@ give a figure that you wouldn't. Setting a group's members under Species mends m
 
 The claims are in site/src/rules/, and hold for every input on which the code returns. A *record* is one
 entry in a visit's list of species, such as "Gull sp. (adult)". The rules below rely on these jobs,
-which are only tested. REVIEWS.md has bugs in some of them.
+which are only tested. Limits, above, has the known bugs in them.
 
-- **Turning what you type, paste or correct into records.** A species can be lost there, before any
-  proved rule sees it.
+- **Cutting what you type, paste or correct into records,** and what each key or click does in that
+  field. A species can be lost there, before any proved rule sees it.
 - **Reading a record:** which name it is, if any, whether it's vague, what its remark and its brackets
   say, and which groups its spelling suggests.
-- **Telling which spellings are the same** species, habitat or survey type.
+- **Telling which spellings are the same** species, habitat or survey type, as Woodpigeon and Wood
+  pigeon are.
 - **Combining a form with what another tab has saved,** which every save of a visit's form or the site's
   goes through.
 - **Storing a site, and showing, wording and exporting its figures.**
@@ -275,7 +293,8 @@ which are only tested. REVIEWS.md has bugs in some of them.
 - A name is in a group in just these four ways. Groups that are inside each other count as one. The list
   of members under Species is only tested.
   - You put it in, and haven't since taken it out.
-  - You've said nothing, and one of its spellings on the site, or a part of one, suggests the group.
+  - You've said nothing, and one of its spellings on the site, or a part of one, suggests one of the
+    group's.
   - It's in a smaller group that's inside this one, and that's recorded somewhere on the site.
   - It isn't vague, you haven't taken it out, and it belongs to the group in this one's brackets, as
     Carex nigra does for "Sedge (Carex sp.)".
@@ -302,7 +321,10 @@ which are only tested. REVIEWS.md has bugs in some of them.
 - With a limit, each of those figures that's above it comes down to it, or to the number seen if that's
   more. The range goes just if its ends would then meet. That holds for the site, each habitat and each
   season, though which visits a season's estimate is drawn from is only tested. So are the sentences
-  that say what was lowered, and the warning that a limit was passed.
+  that say what was lowered.
+- A type has a warning for its overview just if its whole site or one of its habitats has seen more
+  species than its limit. What the warning says, and that each overview and the report show one, are only
+  tested.
 - For the site and each habitat, with any limit or none, neither the estimate nor either end of its
   range is below the number seen, and the ends always differ. All that's said above of species and
   effort, and below of verdicts and advice, holds with a limit too.
@@ -318,6 +340,8 @@ which are only tested. REVIEWS.md has bugs in some of them.
 
 **Changes**
 
+- Entering records in the form, or correcting one, keeps every other record letter for letter, and adds
+  none but those that were entered. Each of those is kept, unless it's a repeat or names nothing.
 - Saving a visit keeps its date, time, weather and notes, its habitat in the site's own spelling, and
   every name in its records, with all that their spellings say about groups. That it keeps each of a
   name's remarks is only tested. No other visit changes. Deleting a visit removes only that one.
@@ -363,7 +387,9 @@ some from a form that's out of date, and check where each visit is counted after
 Generated surveys are also counted with and without remarks, counts and nils, with a question mark for
 their doubted brackets, and in another order. The report on each unfinished one has to give a reason.
 Others are worked out with and without a limit, which has to lower just that type's estimates, and the
-report has to name just the rows that changed.
+report has to name just the rows that changed. Others have names that are spaced in every way, or are
+opened in the page to see which limits it warns of. Six drawn runs of typing, pasting, correcting and
+choosing in the species field are compared with a plain list.
 Other tests cover mistakes in forms, two tabs, full or damaged storage, a phone's width, printing,
 random clicking, and a site with 300 visits, in one type and in six.
 
@@ -372,11 +398,8 @@ a test notices. They're in the displays, the handlers and the wording. It takes 
 hour, so run it by hand after changing those.
 
 Nothing tests the warnings for a browser that forbids storage or copying altogether, since the test
-browser can't do that.
-
-A form saves only what you changed in it, so it keeps what another tab did meanwhile. If both changed
-the same field, such as a visit's notes, or they save the same site at the very same moment, the later
-save wins.
+browser can't do that. For the same reason, dropping text in the species field, and going to another
+window in the middle of a name, were only tried by hand.
 
 ## The code
 
