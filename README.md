@@ -240,6 +240,8 @@ give a figure that you wouldn't. Setting a group's members under Species mends m
 - A build from before the most species possible ignores a type's limit, and drops it if it saves the site.
 - A build from when Woodpigeon and Wood pigeon were two names can misread the members that you set, once
   this one has saved the site. It ignores any choice about a name of several words.
+- Of two groups that are inside each other, the later in the alphabet counts, now ignoring spaces. On an
+  older site that can change which one does, as with "Sea duck sp." and "Seabird sp.".
 - Numbers are run together as words are, so "Moth 1-2" and "Moth 1.2" are the same name as "Moth 12".
 - Escape closes the site's form and a name's form without asking.
 
