@@ -11,24 +11,22 @@ const most_offered = 6
 // `known` has the names to offer, with the likeliest first. This isn't a MultiSelect, since that
 // cuts a record at a comma in its brackets, and picks an option on Enter when nothing is typed.
 pub view SpeciesField(edit found: List<Text>, edit typing: Typing, known: [Text], effect: Preview) {
-  var arrowed_to: Text? = none
-
   // Window.focus does nothing for a handler whose own chip has gone.
   var input: HTMLElement? = none
 
   // A backup that was edited by hand may have a record twice.
   live chips = Set.of(@found).keys().filter(record => record != @typing.corrected)
-  live is_blank = names.tidy(@typing.text).is_empty()
   live offered = matches(known, @typing.text, @found)
+
+  // In the empty field no option is active, for Enter to pick, until she presses an arrow key.
   live list = combobox.choices(
     @offered,
-    mode: if @is_blank { :suggest } else { :auto_highlight },
+    mode: if names.tidy(@typing.text).is_empty() { :suggest } else { :auto_highlight },
     on.pick: pick(value),
   )
 
   fn clear() {
     @typing = Typing {}
-    @arrowed_to = none
     @list.close()
   }
 
@@ -57,12 +55,12 @@ pub view SpeciesField(edit found: List<Text>, edit typing: Typing, known: [Text]
 
   fn remove(record: Text) {
     @found.retain(other => other != record)
+    @list.close()
     @input?.focus()
   }
 
   fn take_input(text: Text) {
     @typing.text = text
-    @arrowed_to = none
     if lists.is_ended(text) { enter() } else { @list.start_over() }
   }
 
@@ -76,23 +74,15 @@ pub view SpeciesField(edit found: List<Text>, edit typing: Typing, known: [Text]
     enter()
   }
 
-  fn highlighted() -> Text? { @list.listed.get(try @list.active) }
-
-  // The pointer can highlight an option too, just by lying over the list.
-  fn press_enter() {
-    if highlighted() is some(name) and name == @arrowed_to { return pick(name) }
-    if not @is_blank and @offered.first() is some(name) { pick(name) } else { enter() }
-  }
-
   fn press_in_field(key: KeyEvent) {
     is_empty = @typing.text.is_empty()
     match key.key {
-      "Enter" => press_enter()
+      "Enter" => if not @list.press(key) { enter() }
       "Escape" if @typing.corrected is not none => clear()
       "Backspace" if is_empty and not key.repeat => correct(@chips.last() else return)
       "ArrowLeft" if is_empty => focus_chip(@chips.size - 1)
       else => {
-        if @list.press(key) { @arrowed_to = highlighted() }
+        _ = @list.press(key)
         return
       }
     }

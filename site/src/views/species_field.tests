@@ -153,3 +153,23 @@ test "a name that's left in the field isn't thrown away without asking" {
   take_steps(tab, "Log a visit|Species found=Otter|Cancel")
   expect tab.is_visible("Keep editing")
 }
+
+test "a name that she moved to isn't added once she has done something else" {
+  set_time_limit(120s)
+  tab = open_site([visit_to("Wood", "2026-04-01", "Jay, Wren")])
+  take_steps(tab, "Visits|Edit Wood, Apr 1, 2026|Remove: Jay|Species found=Coot,|Species found")
+  tab.press("down")
+  expect tab.texts(css("[role=option][aria-selected=true]")) == ["Jay"]
+  way = each("type", "paste", "escape", "remove", "leave")
+  match way {
+    "type" => for key in ["j", "backspace"] { tab.press(key) }
+    "paste" => tab.paste("Species found", "Wren,")
+    "escape" => tab.press("escape")
+    "remove" => tab.click("Remove: Coot")
+    else => tab.focus("Notes")
+  }
+
+  tab.click("Species found")
+  tab.press("enter")
+  expect saved_records(tab).join(",") == if way == "remove" { "Wren" } else { "Wren,Coot" }
+}

@@ -74,6 +74,8 @@ test "entering a name again doesn't pick a longer one in its place" {
   tab.click("Log a visit")
   enter_species(tab, "Swift,Swift")
   expect tab.count(css(".chip")) == 1
+  tab.type("Species found", "swift")
+  expect tab.count(css("[role=option]")) == 0
 }
 
 test "Enter once too often doesn't save a half-entered visit" {
