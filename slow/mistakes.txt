@@ -57,7 +57,7 @@ views/name_form.stet views/species_list.tests
   is_member: after.has(label) --> is_member: true
   if respelled == name { none } --> if false { none }
   respelled == label and (name.is_vague --> (name.is_vague
-  name.is_vague or has_parts(name) --> name.is_vague
+  name.is_vague or has_telling_spellings(name) --> name.is_vague
   group, sites.open.rulings) --> group, [])
   other != group and not @members.has(other) --> not @members.has(other)
   if name.is_vague { <Members --> if true { <Members
@@ -135,7 +135,7 @@ rules/draft.stet views/visit_log.tests
   notes: logged.notes,
 
 rules/samples.stet brackets.tests
-  if is_held or groups --> if groups
+  if is_held or is_direct --> if is_direct
   is_held = holds_a_group --> is_held = not holds_a_group
 
 rules/setup.stet views/site_menu.tests
@@ -212,7 +212,7 @@ rules/setup.stet views/site_form.tests
   TypeLine.of(saved).species_limit, --> entered.species_limit,
 
 rules/wording.stet views/report_page.tests
-  found.counts.seen > most --> found.counts.seen >= most
+  coverage.progress.seen() > most --> coverage.progress.seen() >= most
   found.lowered != :nothing and found.range is none --> found.range is none
   } else if found.lowered == :nothing { --> } else if true {
 
@@ -221,3 +221,26 @@ views/rarity.stet views/report_page.tests
 
 rules/survey.stet species_limit.tests
   SurveyType { ..latest.was, left_out --> SurveyType { ..latest.was, species_limit: none, left_out
+
+views/species_field.stet entering.tests views/species_field.tests
+  { :suggest } --> { :auto_highlight }
+  if not known.has(name) { return enter() } --> if true { return enter() }
+  "Escape" if @typing.corrected is not none => clear()
+  on.paste={take_paste(event)} --> on.paste={}
+
+views/visit_form.stet entering.tests views/species_field.tests
+  merged = @whole. --> merged = @entry.
+  if @whole == initial or --> if @entry == initial or
+
+views/name_form.stet spacing.tests
+  spellings.size > 1 or --> spellings.size > 2 or
+
+rules/checklist.stet views/species_list.tests
+  results.catalog.words[taxon.name][..] --> taxon.name.key[..]
+
+views/answer.stet species_limit.tests
+  for it in results.types { --> for it in results.types.first_items(1) {
+  <LimitWarning results={results} names_type={names_type}/> --> <LimitWarning results={results} names_type={false}/>
+
+views/report_page.stet species_limit.tests
+  report.limitations(results, names_type) --> report.limitations(results, names_type and is_nested)
