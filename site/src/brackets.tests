@@ -1,8 +1,9 @@
 // A name that ends in brackets, as in "Herring gull (Larus argentatus)", followed through the page.
-import test_tabs { BrowserTab, css, open_tab }
+import test_tabs { BrowserTab, css }
 import ./rules/helpers { visit_to }
 import ./steps {
-  column, enter_species, figures, first_row, log_visit, open_backup, open_saved, open_site,
+  column, effort_rows, enter_species, expect_four_species_in_pond, figures, log_visit,
+  open_one_visit, open_saved, open_saved_or_backup, open_site, start_visit,
 }
 
 with test_tabs
@@ -15,22 +16,15 @@ const newt = "Smooth newt (Lissotriton vulgaris)"
 const mallard = "Mallard (Anas platyrhynchos)"
 const sedge = "Common sedge (Carex nigra)"
 
-fn expect_four_species_in_pond(tab: BrowserTab) {
-  expect tab.texts(css(".answer h1")) == ["Yes, that's enough."]
-  expect figures(tab) == ["4", "4", "100%", "5"]
-  expect first_row(tab) == "5 | 0 | 5.00 | 4 | 0 | 0 | 4 | n/a | 100% | Enough"
-  expect tab.texts(css(".appendix tbody td")).chunks(4).map(row => "{row[0]}: {row[3]}") == [
-    "{sedge}: One species",
-    "Duck sp.: Not counted: covered by {mallard}",
-    "Gull sp.: Not counted: covered by {gull}",
-    "{gull}: One species",
-    "{mallard}: One species",
-    "Newt sp.: Not counted: covered by {newt}",
-    "{newt}: One species",
-  ]
-}
-
-fn open_visit(found: Str) -> BrowserTab { open_site([visit_to("Pond", "2026-05-01", found)]) }
+const pond_names: List<Text> = [
+  "{sedge}: One species",
+  "Duck sp.: Not counted: covered by {mallard}",
+  "Gull sp.: Not counted: covered by {gull}",
+  "{gull}: One species",
+  "{mallard}: One species",
+  "Newt sp.: Not counted: covered by {newt}",
+  "{newt}: One species",
+]
 
 // The names that the species list says are not counted.
 fn uncounted(tab: BrowserTab) -> List<Text> {
@@ -53,25 +47,17 @@ test "species that are written with their Latin names cover a pond's vague recor
   log_visit(tab, "Pond", "2026-05-10", "{residents},Newt sp.")
   log_visit(tab, "Pond", "2026-07-10", "{residents},Duck sp.")
   log_visit(tab, "Pond", "2026-10-10", residents)
-  expect_four_species_in_pond(tab)
+  expect_four_species_in_pond(tab, pond_names)
 }
 
-test "a site that was saved earlier is counted by the parts of its names" {
-  expect_four_species_in_pond(open_saved(saved_pond))
-}
-
-test "an earlier backup is counted by the parts of its names" {
-  tab = open_tab("/")
-  open_backup(tab, saved_pond)
-  expect tab.is_visible("Test site is restored.")
-  expect_four_species_in_pond(tab)
+test "an older site or its backup is counted by the parts of its names" {
+  expect_four_species_in_pond(open_saved_or_backup(saved_pond), pond_names)
 }
 
 test "the form says that either part of a name covers a vague one" {
   set_time_limit(120s)
   tab = open_saved(saved_pond)
-  tab.click("Log a visit")
-  tab.type("Habitat", "Pond")
+  start_visit(tab, "Pond")
   for (written, member) in [
     ("Larus sp.", gull),
     ("Lissotriton sp. eggs", newt),
@@ -89,13 +75,13 @@ test "the form says that either part of a name covers a vague one" {
 test "a note in brackets, or an English name, leaves a species in its group" {
   species =
     "Pipistrelle (45 kHz),Pipistrelle (55 kHz),Mallard (female),Lissotriton vulgaris (Smooth newt)"
-  tab = open_visit("{species},Bat sp.,Duck sp.,Newt sp.")
+  tab = open_one_visit("{species},Bat sp.,Duck sp.,Newt sp.")
   expect figures(tab)[0] == "4"
   expect uncounted(tab) == ["Bat sp.", "Duck sp.", "Newt sp."]
 }
 
 test "a sedge warbler is a warbler and no sedge, until she takes it out" {
-  tab = open_visit("Sedge warbler (Acrocephalus schoenobaenus),Warbler sp.,Sedge sp.")
+  tab = open_one_visit("Sedge warbler (Acrocephalus schoenobaenus),Warbler sp.,Sedge sp.")
   expect figures(tab)[0] == "2"
   expect uncounted(tab) == ["Warbler sp."]
   tab.click("Edit Warbler sp.")
@@ -115,12 +101,12 @@ test "a name with a vague one in its brackets is covered by just that group's me
   ])
   expect figures(tab)[0] == "2"
   log_visit(tab, "Wood", "2026-06-01", "Natterer's bat (Myotis nattereri)")
-  expect first_row(tab).starts_with("2 | 0 | 2.00 | 2 | 2 | 0 | ")
+  expect effort_rows(tab, from: "Visits")[0].starts_with("2 | 0 | 2.00 | 2 | 2 | 0 | ")
   expect uncounted(tab) == ["Bat (Myotis sp.)"]
 }
 
 test "the members of a group in brackets are shown as the name's own, and can be taken out" {
-  tab = open_visit("Myotis nattereri,Myotis sp.,Noctule,Bat (Myotis sp.)")
+  tab = open_one_visit("Myotis nattereri,Myotis sp.,Noctule,Bat (Myotis sp.)")
   expect uncounted(tab) == ["Bat (Myotis sp.)", "Myotis sp."]
   tab.click("Edit Bat (Myotis sp.)")
   expect tab.count(css(".chip")) == 1 and tab.has_text(css(".chip"), "Myotis nattereri")
@@ -137,25 +123,23 @@ test "spellings with and without brackets are one name, in the groups that eithe
     ("Herring gull Larus argentatus,Gull sp.", "“Gull sp.” counts as a species")
   is_swapped = each(false, true)
   tab = open_site([])
-  tab.click("Log a visit")
-  tab.type("Habitat", "Pond")
-  tab.type("Date", "2026-05-01")
+  start_visit(tab, "Pond", date: "2026-05-01")
   enter_species(tab, if is_swapped { gull } else { unbracketed })
   expect tab.screen().contains(warning) == not is_swapped
   tab.click("Save visit")
   expect figures(tab)[0] == if is_swapped { "1" } else { "2" }
   log_visit(tab, "Pond", "2026-06-01", if is_swapped { unbracketed } else { gull })
-  expect first_row(tab).starts_with("2 | 0 | 2.00 | 1 | 0 | 1 | ")
+  expect effort_rows(tab, from: "Visits")[0].starts_with("2 | 0 | 2.00 | 1 | 0 | 1 | ")
 }
 
 test "names that share a note about a host don't cover each other, and nor does the host" {
-  tab = open_visit("Mistletoe (on Malus sp.),Woolly aphid (on Malus sp.),Malus sylvestris")
+  tab = open_one_visit("Mistletoe (on Malus sp.),Woolly aphid (on Malus sp.),Malus sylvestris")
   expect figures(tab)[0] == "3"
   expect uncounted(tab).is_empty()
 }
 
 test "a species isn't lost because another has the note that it has a doubt about" {
-  tab = open_visit(
+  tab = open_one_visit(
     each(
       "Mallard (female?),Teal (female)",
       "Woolly aphid (on Malus sp.),Mistletoe (on Malus sylvestris)",
@@ -166,6 +150,6 @@ test "a species isn't lost because another has the note that it has a doubt abou
 }
 
 test "a vague name is vague with any kind of bracket or space" {
-  tab = open_visit("Carex nigra,Sedge [Carex sp.],Herring gull,Gull [unknown],Gull\u{2009}sp.")
+  tab = open_one_visit("Carex nigra,Sedge [Carex sp.],Herring gull,Gull [unknown],Gull\u{2009}sp.")
   expect figures(tab)[0] == "2"
 }

@@ -1,29 +1,22 @@
 // Doubtful records, as in "Pine marten (scat?)", followed through the whole page.
-import test_tabs { BrowserTab, css, role }
-import ./rules/helpers { visit_to }
-import ./steps { column, figures, log_visit, open_site }
+import test_tabs { role }
+import ./steps { column, figures, log_visit, open_one_visit, open_site, reported_names }
 
 with test_tabs
-
-// Each name in the report, and how it counts.
-fn listed(tab: BrowserTab) -> List<Text> {
-  tab.click("Report")
-  tab.texts(css(".appendix tbody td")).chunks(4).map(row => "{row[0]}: {row[3]}")
-}
 
 test "a doubt in brackets loses no species, and is listed as a question mark" {
   set_time_limit(120s)
   tab = open_site([])
   log_visit(tab, "Wood", "2026-05-01", "Fox (scat),Pine marten (scat?),Polecat (possible scat)")
   expect figures(tab)[0] == "3"
-  expect listed(tab) == [
+  expect reported_names(tab) == [
     "Fox (scat): One species",
     "Pine marten?: One species, not named exactly",
     "Polecat?: One species, not named exactly",
   ]
 
   log_visit(tab, "Wood", "2026-06-01", "Pine marten")
-  expect listed(tab).has("Pine marten?: Not counted: covered by Pine marten")
+  expect reported_names(tab).has("Pine marten?: Not counted: covered by Pine marten")
   tab.click("Overview")
   expect figures(tab)[0] == "3"
   tab.click(role(:tab, "Visits"))
@@ -36,14 +29,13 @@ test "a possible otter is a doubted one, and adds nothing to an otter" {
   tab = open_site([])
   log_visit(tab, "River", "2026-05-01", "Possible otter,Otter (probable),Otter?")
   expect figures(tab)[0] == "1"
-  expect listed(tab) == ["Possible otter: One species, not named exactly"]
+  expect reported_names(tab) == ["Possible otter: One species, not named exactly"]
   log_visit(tab, "River", "2026-06-01", "Otter")
-  expect listed(tab) == ["Possible otter: Not counted: covered by Otter", "Otter: One species"]
+  expect reported_names(tab)
+    == ["Possible otter: Not counted: covered by Otter", "Otter: One species"]
   tab.click(role(:tab, "Visits"))
   expect column(tab, 5) == ["Otter", "Possible otter, Otter (probable), Otter?"]
 }
-
-fn open_visit(found: Str) -> BrowserTab { open_site([visit_to("Wood", "2026-05-01", found)]) }
 
 test "what follows sp. in the last brackets is a remark, unless they say where it was" {
   (found, count) = each(
@@ -53,12 +45,12 @@ test "what follows sp. in the last brackets is a remark, unless they say where i
     ("Wren (in Carex sp. tussock),Carex nigra", "2"),
     ("Wren (Carex sp. tussock),Carex nigra", "1"),
   )
-  expect figures(open_visit(found))[0] == count
+  expect figures(open_one_visit(found))[0] == count
 }
 
 test "a remark inside brackets is in the log, and not in the report" {
-  tab = open_visit("Sedge (Carex sp. vegetative)")
-  expect listed(tab) == ["Sedge (Carex sp.): One species, not named exactly"]
+  tab = open_one_visit("Sedge (Carex sp. vegetative)")
+  expect reported_names(tab) == ["Sedge (Carex sp.): One species, not named exactly"]
   tab.click(role(:tab, "Visits"))
   expect column(tab, 5) == ["Sedge (Carex sp. vegetative)"]
 }
@@ -75,11 +67,11 @@ test "a name with a slash is vague, and is covered by just the species that it o
     (Text("Carex nigra/acuta,Carex flacca"), "2"),
     (Text("Stoat/Weasel,Stoat"), "1"),
   )
-  expect figures(open_visit(found))[0] == count
+  expect figures(open_one_visit(found))[0] == count
 }
 
 test "a name with a slash is one species by itself, and is exact if the slash is in brackets" {
-  expect listed(open_visit("Common/Soprano pipistrelle,Pipistrelle (45/55 kHz)")) == [
+  expect reported_names(open_one_visit("Common/Soprano pipistrelle,Pipistrelle (45/55 kHz)")) == [
     "Common/Soprano pipistrelle: One species, not named exactly",
     "Pipistrelle (45/55 kHz): One species",
   ]

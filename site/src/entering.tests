@@ -3,7 +3,7 @@ import random
 import test_tabs { BrowserTab, css, role }
 import ./rules/helpers { visit_to }
 import ./rules/visit { Visit }
-import ./steps { figures, first_row, open_site, stored_site, take_steps }
+import ./steps { effort_rows, figures, open_site, saved_records, start_visit, take_steps }
 
 with test_tabs
 
@@ -16,16 +16,6 @@ fn open_wood() -> BrowserTab {
     visit_to("Wood", "2026-07-10", "Wren, Robin"),
     visit_to("Wood", "2026-10-10", "Wren, Robin"),
   ])
-}
-
-fn start_visit(tab: BrowserTab, habitat: Str = "Wood") {
-  take_steps(tab, "Log a visit|Habitat={habitat}|Date=2026-11-01")
-}
-
-// Saves the form, and gives the records of the visit on this date.
-fn saved(tab: BrowserTab, date: Str = "2026-11-01") -> List<Text> {
-  tab.click("Save visit")
-  stored_site(tab).visits.first_where(one => "{one.date}" == date)?.found else panic("it was saved")
 }
 
 fn click_record(tab: BrowserTab, record: Str) { tab.click(css(".chip", showing: record)) }
@@ -42,18 +32,18 @@ fn arrow_to(tab: BrowserTab, offered: Str) {
 test "Enter after a list that's typed or pasted adds no other species" {
   set_time_limit(120s)
   tab = open_wood()
-  start_visit(tab)
+  start_visit(tab, "Wood", date: "2026-11-01")
   tab.click(field)
   if each(true, false) { tab.type(field, "Wren, Robin,") } else { tab.paste(field, "Wren, Robin") }
   tab.press("enter")
-  expect saved(tab) == ["Wren", "Robin"]
+  expect saved_records(tab) == ["Wren", "Robin"]
   expect figures(tab) == ["4", "5", "80%", "5"] and tab.texts(css(".answer h1")) == ["Not yet."]
 }
 
 test "Enter in the empty field adds a name only if she has just moved to it with the arrows" {
   set_time_limit(120s)
   tab = open_wood()
-  start_visit(tab)
+  start_visit(tab, "Wood", date: "2026-11-01")
   tab.click(field)
   way = each("nothing", "hover", "arrows", "arrows and Escape", "click")
   if way == "hover" { tab.hover(role(:option, "Jay")) }
@@ -61,7 +51,7 @@ test "Enter in the empty field adds a name only if she has just moved to it with
   if way.ends_with("Escape") { tab.press("escape") }
   if way == "click" { tab.click(role(:option, "Jay")) }
   for _ in 0..2 { tab.press("enter") }
-  expect saved(tab).join(",") == if way is "arrows" | "click" { "Jay" } else { "" }
+  expect saved_records(tab).join(",") == if way is "arrows" | "click" { "Jay" } else { "" }
 }
 
 test "clearing a record's text and pressing Enter puts nothing in its place" {
@@ -71,7 +61,7 @@ test "clearing a record's text and pressing Enter puts nothing in its place" {
   click_record(tab, "Wren")
   for _ in "Wren".chars { tab.press("backspace") }
   tab.press("enter")
-  expect saved(tab, date: "2026-07-10") == ["Robin"]
+  expect saved_records(tab) == ["Robin"]
 }
 
 fn press_keys(tab: BrowserTab, text: Str) {
@@ -92,7 +82,7 @@ fn open_gull_visit(gull: Text, is_saved: Bool) -> BrowserTab {
   }
 
   tab = open_site([])
-  start_visit(tab, habitat: "Pond")
+  start_visit(tab, "Pond", date: "2026-11-01")
   tab.type(field, "{found.join(", ")},")
   tab
 }
@@ -104,8 +94,8 @@ test "changing a word in a record's brackets changes no other record" {
   tab.press("left")
   for _ in "winter".chars { tab.press("backspace") }
   press_keys(tab, "summer")
-  expect saved(tab) == ["Gull sp. (adult, summer)"] + beside_the_gull
-  expect first_row(tab).starts_with("1 | 0 | 1.00 | 4 | ")
+  expect saved_records(tab) == ["Gull sp. (adult, summer)"] + beside_the_gull
+  expect effort_rows(tab, from: "Visits")[0].starts_with("1 | 0 | 1.00 | 4 | ")
 }
 
 test "nor does typing brackets after a record" {
@@ -113,23 +103,23 @@ test "nor does typing brackets after a record" {
   tab = open_gull_visit("Gull sp.", each(true, false))
   click_record(tab, "Gull sp.")
   press_keys(tab, " (adult, winter)")
-  expect saved(tab) == ["Gull sp. (adult, winter)"] + beside_the_gull
+  expect saved_records(tab) == ["Gull sp. (adult, winter)"] + beside_the_gull
 }
 
 test "nor does a new record that closes a bracket which an earlier one left open" {
   tab = open_gull_visit("Gull sp. (adult", true)
   tab.type(field, "Teal male)")
-  expect saved(tab) == ["Gull sp. (adult"] + beside_the_gull + ["Teal male)"]
+  expect saved_records(tab) == ["Gull sp. (adult"] + beside_the_gull + ["Teal male)"]
 }
 
 test "a double quote in a pasted list changes no other record" {
   set_time_limit(120s)
   gulls: List<Text> = ["Herring gull (Larus argentatus, adult)", "Common gull (Larus canus, adult)"]
   tab = open_site([Visit { ..visit_to("Wood", "2026-05-01", ""), found: gulls }])
-  start_visit(tab)
+  start_visit(tab, "Wood", date: "2026-11-01")
   meant = [Text(each(`Rosa "Frensham"`, `Pike 12"`))] + gulls + ["Otter"]
   tab.paste(field, meant.join(each("\n", ", ")))
-  expect saved(tab) == meant and figures(tab) == ["4", "5", "80%", "2"]
+  expect saved_records(tab) == meant and figures(tab) == ["4", "5", "80%", "2"]
 }
 
 // These have the same beginnings and ends, brackets that don't match, and quotes.
@@ -220,12 +210,12 @@ test "whatever she does in the field, the visit has just the records that she me
   set_time_limit(180s)
   var rng = random.new(each(1, 2, 3, 4, 5, 6))
   tab = open_wood()
-  start_visit(tab)
+  start_visit(tab, "Wood", date: "2026-11-01")
   var meant = List<Text>()
   for _ in 0..30 {
     make(tab, one_of(Gesture.all, edit rng), edit meant, edit rng)
     expect tab.count(css(".chip")) == meant.size
   }
 
-  expect saved(tab) == meant
+  expect saved_records(tab) == meant
 }

@@ -1,11 +1,11 @@
 // Sites and backups that were saved before doubts, slashes and "nil" were read as they are today.
 import json
-import test_tabs { BrowserTab, css, open_tab, role }
+import test_tabs { BrowserTab, css, role }
 import ./rules/groups { Ruling }
 import ./rules/helpers { name, visit_to }
 import ./rules/names { Name }
 import ./rules/survey { Survey }
-import ./steps { column, figures, first_row, log_visit, open_backup, open_saved }
+import ./steps { column, effort_rows, figures, log_visit, open_saved, open_saved_or_backup }
 
 with test_tabs
 
@@ -18,16 +18,9 @@ fn saved_site(found: Str, rulings: List<Ruling> = []) -> Text {
     """
 }
 
-fn open_saved_or_backup(contents: Str) -> BrowserTab {
-  if each(true, false) { return open_saved(contents) }
-  tab = open_tab("/")
-  open_backup(tab, contents)
-  tab
-}
-
 test "a visit that was saved as nil is empty" {
   tab = open_saved_or_backup(saved_site("Nil"))
-  expect first_row(tab).starts_with("1 | 1 | 1.00 | 0 | ")
+  expect effort_rows(tab, from: "Visits")[0].starts_with("1 | 1 | 1.00 | 0 | ")
   tab.click(role(:tab, "Visits"))
   expect tab.texts(css(".found .badge")) == ["Nothing found"]
 }

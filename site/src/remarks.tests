@@ -1,8 +1,9 @@
 // A remark after a vague name, as in "Gull sp. (juvenile)", followed through the whole page.
-import test_tabs { BrowserTab, css, open_tab, role }
+import test_tabs { css, open_tab, role }
 import ./rules/helpers { Typed, visit_to }
 import ./steps {
-  column, enter_species, figures, first_row, log_visit, open_backup, open_saved, open_site,
+  column, effort_rows, enter_species, expect_four_species_in_pond, figures, log_visit, open_backup,
+  open_saved, open_saved_or_backup, open_site, start_visit,
 }
 
 with test_tabs
@@ -12,20 +13,15 @@ const saved_pond: [u8] = embed "saved_pond.json"
 
 const residents = "Herring gull,Smooth newt,Mallard,Carex nigra"
 
-fn expect_four_species_in_pond(tab: BrowserTab) {
-  expect tab.texts(css(".answer h1")) == ["Yes, that's enough."]
-  expect figures(tab) == ["4", "4", "100%", "5"]
-  expect first_row(tab) == "5 | 0 | 5.00 | 4 | 0 | 0 | 4 | n/a | 100% | Enough"
-  expect tab.texts(css(".appendix tbody td")).chunks(4).map(row => "{row[0]}: {row[3]}") == [
-    "Carex sp.: Not counted: covered by Carex nigra",
-    "Carex nigra: One species",
-    "Gull sp.: Not counted: covered by Herring gull",
-    "Herring gull: One species",
-    "Mallard: One species",
-    "Newt sp.: Not counted: covered by Smooth newt",
-    "Smooth newt: One species",
-  ]
-}
+const pond_names: List<Text> = [
+  "Carex sp.: Not counted: covered by Carex nigra",
+  "Carex nigra: One species",
+  "Gull sp.: Not counted: covered by Herring gull",
+  "Herring gull: One species",
+  "Mallard: One species",
+  "Newt sp.: Not counted: covered by Smooth newt",
+  "Smooth newt: One species",
+]
 
 test "vague records with remarks add nothing to a pond that has their members" {
   set_time_limit(120s)
@@ -35,13 +31,12 @@ test "vague records with remarks add nothing to a pond that has their members" {
   log_visit(tab, "Pond", "2026-05-10", "{residents},Newt sp. (larva)")
   log_visit(tab, "Pond", "2026-07-10", "{residents},Carex sp. (vegetative)")
   log_visit(tab, "Pond", "2026-10-10", residents)
-  expect_four_species_in_pond(tab)
+  expect_four_species_in_pond(tab, pond_names)
 }
 
 test "the form says that a vague name is covered, whatever its remark" {
   tab = open_saved(saved_pond)
-  tab.click("Log a visit")
-  tab.type("Habitat", "Pond")
+  start_visit(tab, "Pond")
   for (written, member) in [
     ("Gull sp. juv", "Herring gull"),
     ("Gull sp x3", "Herring gull"),
@@ -60,23 +55,20 @@ test "the form says that a vague name is covered, whatever its remark" {
 test "a vague name is one species with or without a remark, until a member turns up" {
   set_time_limit(120s)
   tab = open_site([])
-  tab.click("Log a visit")
-  tab.type("Habitat", "Wood")
-  tab.type("Date", "2026-05-01")
+  start_visit(tab, "Wood", date: "2026-05-01")
   enter_species(tab, "Wren,Bat sp. (droppings)")
   expect tab.has_text(css("form"), "“Bat sp. (droppings)” counts as a species")
   tab.click("Save visit")
   log_visit(tab, "Wood", "2026-06-01", "Wren,Bat sp.")
-  expect first_row(tab).starts_with("2 | 0 | 2.00 | 2 | 0 | 2 | ")
+  expect effort_rows(tab, from: "Visits")[0].starts_with("2 | 0 | 2.00 | 2 | 0 | 2 | ")
   log_visit(tab, "Wood", "2026-07-01", "Common pipistrelle")
-  expect first_row(tab).starts_with("3 | 0 | 3.00 | 2 | 1 | 1 | ")
+  expect effort_rows(tab, from: "Visits")[0].starts_with("3 | 0 | 3.00 | 2 | 1 | 1 | ")
 }
 
 test "two remarks on one group are one sighting, and the log and a backup keep both" {
   set_time_limit(120s)
   tab = open_site([])
-  tab.click("Log a visit")
-  tab.type("Habitat", "Pond")
+  start_visit(tab, "Pond")
   enter_species(tab, "Gull sp. (adult),Gull sp. (juvenile),gull sp. (adult)")
   expect tab.is_visible("2 records, adding 1 species to this habitat.")
   expect tab.screen().count("counts as a species") == 1
@@ -107,7 +99,7 @@ test "a numbered species with a remark is that species, and only the log has the
   log_visit(tab, "Fen", "2026-05-01", "Carex nigra,Carex sp. 2 (vegetative)")
   expect figures(tab)[0] == "2"
   log_visit(tab, "Fen", "2026-06-01", "Carex sp. 2,Carex spp. 2")
-  expect first_row(tab).starts_with("2 | 0 | 2.00 | 2 | 1 | 1 | ")
+  expect effort_rows(tab, from: "Visits")[0].starts_with("2 | 0 | 2.00 | 2 | 1 | 1 | ")
   expect tab.texts(css(".appendix tbody td")).chunks(4).map(row => row.join(" | ")) == [
     "Carex spp. | 1 | Fen | Not counted: covered by Carex nigra",
     "Carex nigra | 1 | Fen | One species",
@@ -141,7 +133,7 @@ test "a member that was set by hand covers its group's records that have remarks
   tab.click(role(:option, "Wren"))
   tab.click("Save")
   log_visit(tab, "Wood", "2026-06-01", "Bird sp. (heard)")
-  expect first_row(tab).starts_with("2 | 0 | 2.00 | 1 | 1 | 0 | ")
+  expect effort_rows(tab, from: "Visits")[0].starts_with("2 | 0 | 2.00 | 1 | 1 | 0 | ")
 }
 
 test "setting a group's members leaves its records alone, and respelling it keeps their remarks" {
@@ -163,15 +155,8 @@ test "setting a group's members leaves its records alone, and respelling it keep
   expect column(tab, 5) == ["Wren, Passerine sp. (heard), Passerine sp. x3"]
 }
 
-test "a site that was saved earlier is counted without its remarks" {
-  expect_four_species_in_pond(open_saved(saved_pond))
-}
-
-test "an earlier backup is counted without its remarks" {
-  tab = open_tab("/")
-  open_backup(tab, saved_pond)
-  expect tab.is_visible("Test site is restored.")
-  expect_four_species_in_pond(tab)
+test "an older site or its backup is counted without its remarks" {
+  expect_four_species_in_pond(open_saved_or_backup(saved_pond), pond_names)
 }
 
 test "a member that was set earlier for a name with a remark is still a member" {
@@ -195,8 +180,7 @@ test "a member that was set earlier for a name with a remark is still a member" 
 
 test "a comma inside a remark's brackets doesn't start another species" {
   tab = open_saved(saved_pond)
-  tab.click("Log a visit")
-  tab.type("Habitat", "Pond")
+  start_visit(tab, "Pond")
   tab.type("Species found", "Gull sp. (adult, winter)")
   tab.press_in("Species found", "enter")
   expect tab.texts(css(".effect")) == ["1 record, adding no species to this habitat."]
@@ -209,8 +193,7 @@ test "a typed or pasted list is logged as the records that she meant" {
   set_time_limit(120s)
   meant = Typed.all.map(entry => Text(entry.written)).join(", ")
   tab = open_site([])
-  tab.click("Log a visit")
-  tab.type("Habitat", "Pond")
+  start_visit(tab, "Pond")
   if each(true, false) {
     tab.paste("Species found", "{meant}\n")
   } else {

@@ -8,8 +8,8 @@ import ./rules/survey { Survey }
 import ./rules/survey_types { SpeciesLimit, SurveyType }
 import ./rules/visit { Visit }
 import ./steps {
-  cells_under, enter_species, figures, log_visit, open_backup, open_saved, open_site, set_up,
-  stored_site, take_steps,
+  alerts, cells_under, effort_rows, figures, log_visit, open_backup, open_saved,
+  open_saved_or_backup, open_site, set_up, stored_site, take_steps,
 }
 
 with test_tabs
@@ -41,14 +41,6 @@ fn open_limited_pond() -> BrowserTab {
   tab
 }
 
-// The report's rows, from the species seen onward.
-fn findings(tab: BrowserTab) -> List<Text> {
-  tab.click("Report")
-  List.filled_by(tab.count(css(".effort tbody tr")), i => {
-    tab.texts(css(".effort tbody tr:nth-of-type({i + 1}) td")).last_items(7).join(" | ")
-  })
-}
-
 fn limitations_on_limit(tab: BrowserTab) -> List<Text> {
   tab.texts(css(".halves li")).filter(note => note.contains("limit"))
 }
@@ -58,24 +50,17 @@ fn limit_in_form(tab: BrowserTab, whose: Str = "") -> Text {
   tab.value("Most species possible{whose}")
 }
 
-fn log_for(tab: BrowserTab, survey: Str, date: Str, found: Str) {
-  take_steps(tab, "Log a visit|Survey type={survey}|Habitat=Pond|Date={date}")
-  if not found.is_empty() { enter_species(tab, found) }
-  tab.click("Save visit")
-}
-
 const unlimited = "6 | 3 | 0 | 9 | 6 to 28 | 66% | Still finding species"
 const limited = "6 | 3 | 0 | 7 | 6 to 7 | 85% | Still finding species"
 
 test "an older site or its backup opens with no limit" {
-  tab = if each(true, false) { open_saved(older_site()) } else { open_tab("/") }
-  if tab.is_visible("Start your own") { open_backup(tab, older_site()) }
-  expect findings(tab) == [unlimited; 2] and limit_in_form(tab) == ""
+  tab = open_saved_or_backup(older_site())
+  expect effort_rows(tab, from: "Species seen") == [unlimited; 2] and limit_in_form(tab) == ""
 }
 
 test "a limit of 7 lowers the estimate in the report and its file" {
   tab = open_limited_pond()
-  expect findings(tab) == [limited; 2]
+  expect effort_rows(tab, from: "Species seen") == [limited; 2]
   expect tab.has_text(css(".summary"), "That is 85% of an estimated 7 (95% range 6 to 7), ")
   expect tab.has_text(css(".method"), "The most species possible was taken to be 7. ")
   expect limitations_on_limit(tab) == [
@@ -110,11 +95,12 @@ test "a higher limit lowers just the range or nothing, and a blank one is no lim
   before = tab.texts(css(".report"))
   set_up(tab, "Most species possible=7")
   set_up(tab, "Most species possible=12")
-  expect findings(tab) == [unlimited.replace("28", "12"); 2]
+  expect effort_rows(tab, from: "Species seen") == [unlimited.replace("28", "12"); 2]
   expect limitations_on_limit(tab)
     == ["The limit of 12 species lowered the top of the 95% range for Pond and the whole site."]
   set_up(tab, "Most species possible=40")
-  expect findings(tab) == [unlimited; 2] and limitations_on_limit(tab).is_empty()
+  expect effort_rows(tab, from: "Species seen") == [unlimited; 2]
+    and limitations_on_limit(tab).is_empty()
   expect tab.has_text(css(".method"), "The most species possible was taken to be 40. ")
   set_up(tab, "Most species possible=")
   expect tab.texts(css(".report")) == before
@@ -125,9 +111,10 @@ test "the lowered estimate meets a target of 80%, but only with five visits" {
   tab = open_limited_pond()
   set_up(tab, "Target=80")
   expect tab.texts(css(".next h2")) == ["Back to the office"]
-  expect findings(tab) == ["6 | 3 | 0 | 7 | 6 to 7 | 85% | Enough"; 2]
+  expect effort_rows(tab, from: "Species seen") == ["6 | 3 | 0 | 7 | 6 to 7 | 85% | Enough"; 2]
   take_steps(tab, "Visits|Delete Pond, Apr 29, 2026")
-  expect findings(tab)[0] == "6 | 3 | 0 | 7 | 6 to 7 | 85% | Too early to say"
+  expect effort_rows(tab, from: "Species seen")[0]
+    == "6 | 3 | 0 | 7 | 6 to 7 | 85% | Too early to say"
 }
 
 test "the limitation names a habitat where only the range was lowered too" {
@@ -135,7 +122,7 @@ test "the limitation names a habitat where only the range was lowered too" {
   tab = open_limited_pond()
   log_visit(tab, "Ditch", "2026-05-06", "Common frog,Common toad")
   log_visit(tab, "Ditch", "2026-05-13", "Smooth newt,Palmate newt")
-  expect findings(tab)[1..] == [
+  expect effort_rows(tab, from: "Species seen")[1..] == [
     "4 | 4 | 0 | 7 | 4 to 7 | 57% | Too early to say",
     "6 | 2 | 1 | 7 | 6 to 7 | 85% | Still finding species",
   ]
@@ -160,15 +147,15 @@ test "a type with no limit keeps its figures, and the next visit goes by the low
     ("22", "Common pipistrelle"),
     ("29", ""),
   ] {
-    log_for(tab, "Bats", "2026-07-{day}", found)
+    log_visit(tab, "Pond", "2026-07-{day}", found, survey: "Bats")
   }
 
   expect tab.texts(css(".next h2")) == ["Bats in Pond in summer"]
   bats = "4 | 2 | 2 | 5 | 4 to 10 | 80% | Still finding species"
-  expect findings(tab)
+  expect effort_rows(tab, from: "Species seen")
     == [limited, limited, bats, bats, "10 | 5 | 2 | n/a | n/a | n/a | Surveys unfinished"]
   set_up(tab, "Most species possible for Amphibians=")
-  expect findings(tab)[..4] == [unlimited, unlimited, bats, bats]
+  expect effort_rows(tab, from: "Species seen")[..4] == [unlimited, unlimited, bats, bats]
   tab.click("Overview")
   expect tab.texts(css(".next h2")) == ["Amphibians in Pond in spring"]
 }
@@ -177,7 +164,7 @@ test "anything but a whole number from 1 to 9999 is refused with the reason" {
   set_time_limit(120s)
   tab = open_limited_pond()
   set_up(tab, "Most species possible={each("0", "-3", "7.5", "seven", "10000")}")
-  expect tab.texts(css("form [role=alert]"))
+  expect alerts(tab)
     == ["Give the most species possible as a whole number from 1 to 9999, or leave it blank."]
   tab.click("Cancel")
   expect limit_in_form(tab) == "7"
@@ -188,15 +175,16 @@ test "a backup keeps the limit" {
   take_steps(tab, "Sites|Backups|Download this site")
   other = open_tab("/", browser: "phone")
   open_backup(other, tab.downloads()[0].body)
-  expect findings(other) == [limited; 2] and limit_in_form(other) == "7"
+  expect effort_rows(other, from: "Species seen") == [limited; 2] and limit_in_form(other) == "7"
 }
 
 test "Undo brings back a type with its limit" {
   set_time_limit(120s)
   tab = open_limited_pond()
   set_up(tab, "Add a survey type|Survey type 2=Reptiles|Most species possible for Reptiles=6")
-  log_for(tab, "Reptiles", "2026-05-01", "Grass snake")
-  expect findings(tab)[2] == "1 | 1 | 0 | n/a | n/a | n/a | Too early to say"
+  log_visit(tab, "Pond", "2026-05-01", "Grass snake", survey: "Reptiles")
+  expect effort_rows(tab, from: "Species seen")[2]
+    == "1 | 1 | 0 | n/a | n/a | n/a | Too early to say"
   take_steps(tab, "Visits|Delete Reptiles in Pond, May 1, 2026")
   set_up(tab, "Remove survey type 2")
   expect stored_site(tab).types.size == 1
@@ -216,7 +204,10 @@ test "a limit that has been passed is beside the answer for its type and for all
     tab,
     "Most species possible=4|Add a survey type|Survey type 2=Bats|Summer for Bats|Autumn for Bats|Winter for Bats",
   )
-  for day in ["01", "08", "15", "22", "29"] { log_for(tab, "Bats", "2026-04-{day}", "Noctule") }
+  for day in ["01", "08", "15", "22", "29"] {
+    log_visit(tab, "Pond", "2026-04-{day}", "Noctule", survey: "Bats")
+  }
+
   warning = "Amphibians has seen more species than its limit of 4 allows"
   for (choice, expected) in [("All surveys", 1), ("Bats", 0), ("Amphibians", 1)] {
     tab.click(choice)
@@ -224,7 +215,7 @@ test "a limit that has been passed is beside the answer for its type and for all
     expect warnings(tab) == List.filled(expected, "{warning}. {advice}")
   }
 
-  expect findings(tab) == ["6 | 3 | 0 | 6 | n/a | 100% | Enough"; 2]
+  expect effort_rows(tab, from: "Species seen") == ["6 | 3 | 0 | 6 | n/a | 100% | Enough"; 2]
   expect limitations_on_limit(tab)[0].contains(warning)
   set_up(tab, "Most species possible for Amphibians=6")
   expect not limitations_on_limit(tab)[0].contains("more species")

@@ -1,13 +1,17 @@
 // Steps that the page tests share.
 import json
 import test_tabs { BrowserTab, css, in_row, open_tab, role }
-import ./rules/helpers { birds_and_bats, survey_of }
+import ./rules/helpers { birds_and_bats, survey_of, visit_to }
 import ./rules/survey { Plan, Survey }
 import ./rules/visit { Visit }
 
 // Opens the page on a site called "Test site" that has these visits. The day is 1 March 2027.
 pub fn open_site(visits: [Visit], plan: Plan = Plan { title: "Test site" }) -> BrowserTab {
   open_saved(json.encode(survey_of(visits, plan: plan)))
+}
+
+pub fn open_one_visit(found: Str) -> BrowserTab {
+  open_site([visit_to("Wood", "2026-05-01", found)])
 }
 
 pub fn open_birds_and_bats(visits: [Visit]) -> BrowserTab {
@@ -48,6 +52,23 @@ pub fn open_backup(tab: BrowserTab, contents: [u8]) {
   tab.drop_files(css(".drop-zone"), ["site.json"])
 }
 
+// The test runs twice, with this JSON in the browser's storage and then as a backup.
+pub fn open_saved_or_backup(contents: [u8]) -> BrowserTab {
+  if each(true, false) { return open_saved(contents) }
+  tab = open_tab("/")
+  open_backup(tab, contents)
+  expect tab.is_visible("Test site is restored.")
+  tab
+}
+
+// Opens the form for a new visit. Its date and its survey type are left alone unless they're given.
+pub fn start_visit(tab: BrowserTab, habitat: Str, date: Str? = none, survey: Str? = none) {
+  tab.click("Log a visit")
+  if survey is some(name) { tab.type("Survey type", name) }
+  tab.type("Habitat", habitat)
+  if date is some(day) { tab.type("Date", day) }
+}
+
 // Enters names in the visit form, which have a comma between them.
 pub fn enter_species(tab: BrowserTab, found: Str) {
   for name in found.split(',') {
@@ -56,12 +77,17 @@ pub fn enter_species(tab: BrowserTab, found: Str) {
   }
 }
 
-pub fn log_visit(tab: BrowserTab, habitat: Str, date: Str, found: Str) {
-  tab.click("Log a visit")
-  tab.type("Habitat", habitat)
-  tab.type("Date", date)
+pub fn log_visit(tab: BrowserTab, habitat: Str, date: Str, found: Str, survey: Str? = none) {
+  start_visit(tab, habitat, date: date, survey: survey)
   if not found.is_empty() { enter_species(tab, found) }
   tab.click("Save visit")
+}
+
+// Saves the visit form, and gives the records that are stored for the visit on its date.
+pub fn saved_records(tab: BrowserTab) -> List<Text> {
+  date = tab.value("Date")
+  tab.click("Save visit")
+  stored_site(tab).visits.first_where(one => "{one.date}" == date)?.found else panic("it was saved")
 }
 
 // In the log, ticks the visits whose rows have these texts, and moves them to a survey type.
@@ -83,8 +109,31 @@ pub fn column(tab: BrowserTab, number: Int) -> List<Text> {
 
 pub fn figures(tab: BrowserTab) -> List<Text> { tab.texts(css(".figure")) }
 
-// The report's cells for the first habitat, from its visits onward.
-pub fn first_row(tab: BrowserTab) -> Text {
+// Why the form that's open was refused.
+pub fn alerts(tab: BrowserTab) -> List<Text> { tab.texts(css("form [role=alert]")) }
+
+// Goes to the report, and gives each row of its effort table with a "|" between the cells. They
+// start at the column that's headed `from`, and leave out the one that's headed `without`.
+pub fn effort_rows(tab: BrowserTab, from: Str? = none, without: Str? = none) -> List<Text> {
   tab.click("Report")
-  tab.texts(css(".effort tbody tr:nth-of-type(1) td"))[2..].join(" | ")
+  headings = tab.texts(css(".effort th"))
+  first = headings.find(from else headings[0]) else panic("it has that column")
+  wanted = List.filled_by(headings.size, i => i)[first..].filter(i => headings[i] != without)
+  tab.texts(css(".effort tbody td"))
+    .chunks(headings.size)
+    .map(cells => wanted.map(i => cells[i]).join(" | "))
+}
+
+// Goes to the report, and gives each name in its list of species, and how that counts.
+pub fn reported_names(tab: BrowserTab) -> List<Text> {
+  tab.click("Report")
+  tab.texts(css(".appendix tbody td")).chunks(4).map(row => "{row[0]}: {row[3]}")
+}
+
+// The pond has had five visits, which all found the same four species.
+pub fn expect_four_species_in_pond(tab: BrowserTab, names: [Text]) {
+  expect tab.texts(css(".answer h1")) == ["Yes, that's enough."]
+  expect figures(tab) == ["4", "4", "100%", "5"]
+  expect effort_rows(tab, from: "Visits")[0] == "5 | 0 | 5.00 | 4 | 0 | 0 | 4 | n/a | 100% | Enough"
+  expect reported_names(tab) == names
 }

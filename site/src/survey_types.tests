@@ -1,8 +1,8 @@
 // The cases in the ticket that brought in survey types.
-import test_tabs { BrowserTab, css, open_tab, role }
+import test_tabs { BrowserTab, css, open_tab }
 import ./steps {
-  cells_under, enter_species, figures, move_visits, open_backup, open_saved, set_up, stored_site,
-  take_steps,
+  alerts, cells_under, effort_rows, enter_species, figures, log_visit, move_visits, open_backup,
+  open_saved, open_saved_or_backup, set_up, start_visit, stored_site, take_steps,
 }
 
 with test_tabs
@@ -43,26 +43,12 @@ fn open_split_site() -> BrowserTab {
   tab
 }
 
-fn start_visit(tab: BrowserTab, survey: Str, habitat: Str, date: Str, found: Str) {
-  take_steps(tab, "Log a visit|Survey type={survey}|Habitat={habitat}|Date={date}")
-  if not found.is_empty() { enter_species(tab, found) }
-}
-
-// The report's rows, without their periods.
-fn effort(tab: BrowserTab) -> List<Text> {
-  tab.click("Report")
-  List.filled_by(tab.count(css(".effort tbody tr")), i => {
-    tab.texts(css(".effort tbody tr:nth-of-type({i + 1}) td:not([data-label=Period])")).join(" | ")
-  })
-}
-
 fn outings(tab: BrowserTab) -> List<Text> { tab.texts(css(".next :is(h2, dd)")) }
 
 const birds_in_wood = "Birds | Wood | 5 | 0 | 5.00 | 3 | 0 | 0 | 3 | n/a | 100% | Enough"
 
 test "an older site or its backup opens with the same figures, and no word of types" {
-  tab = if each(true, false) { open_saved(older_site()) } else { open_tab("/") }
-  if tab.is_visible("Start your own") { open_backup(tab, older_site()) }
+  tab = open_saved_or_backup(older_site())
   expect figures(tab) == ["5", "5", "100%", "7"]
   expect tab.texts(css(".habitat .badge")) == ["Enough"; 2]
   expect tab.has_text(css(".because"), "species may still have been missed")
@@ -78,7 +64,7 @@ test "two bat visits don't borrow the birds' effort" {
   tab = open_split_site()
   expect tab.texts(css("h1, .because")) == ["Not yet.", "1 survey is unfinished: Bats."]
   expect outings(tab) == ["Bats in Wood in autumn"] and not tab.is_visible("This spring")
-  expect effort(tab) == [
+  expect effort_rows(tab, without: "Period") == [
     birds_in_wood,
     birds_in_wood.replace("Wood", "Whole site"),
     "Bats | Wood | 2 | 0 | 2.00 | 2 | 1 | 1 | 2 | n/a | 100% | Too early to say",
@@ -98,14 +84,13 @@ test "a lower target for one type finishes it and the site, and leaves the other
     ("20", "Common pipistrelle"),
     ("25", ""),
   ] {
-    start_visit(tab, "Bats", "Wood", "2026-09-{day}", found)
-    tab.click("Save visit")
+    log_visit(tab, "Wood", "2026-09-{day}", found, survey: "Bats")
   }
 
   bats = "Bats | Wood | 5 | 1 | 5.00 | 4 | 2 | 2 | 5 | 4 to 10 | 80%"
-  expect effort(tab)[2] == "{bats} | Still finding species"
+  expect effort_rows(tab, without: "Period")[2] == "{bats} | Still finding species"
   set_up(tab, "Target for Bats=80")
-  rows = effort(tab)
+  rows = effort_rows(tab, without: "Period")
   expect rows[0] == birds_in_wood
     and rows[2] == "{bats} | Enough"
     and rows[4].ends_with("n/a | Enough")
@@ -118,7 +103,8 @@ test "a lower target for one type finishes it and the site, and leaves the other
 test "a vague bat counts for Birds but not for the site, until its visit is moved" {
   set_time_limit(120s)
   tab = open_split_site()
-  start_visit(tab, "Birds", "Wood", "2026-12-10", "Wren,Bat sp.")
+  start_visit(tab, "Wood", date: "2026-12-10", survey: "Birds")
+  enter_species(tab, "Wren,Bat sp.")
   expect tab.texts(css(".effect")) == ["2 records, adding 1 species to this habitat for Birds."]
   take_steps(tab, "Save visit|Report")
   expect cells_under(tab, "Species seen") == ["4", "4", "2", "2", "5"]
@@ -144,12 +130,12 @@ test "a new habitat is in every type until it's taken out, and a visit puts it b
   set_up(tab, "Pond for Birds")
   expect cells_under(tab, "Birds") == ["Enough", "Not planned", "Enough"]
   expect outings(tab) == ["Bats in Pond in summer", "Bats in Wood in autumn"]
-  expect effort(tab).filter(row => row.starts_with("Birds"))
+  expect effort_rows(tab, without: "Period").filter(row => row.starts_with("Birds"))
     == [birds_in_wood, birds_in_wood.replace("Wood", "Whole site")]
-  start_visit(tab, "Birds", "Pond", "2026-12-10", "")
+  start_visit(tab, "Pond", date: "2026-12-10", survey: "Birds")
   expect tab.is_visible("Pond was taken out of Birds. Saving this visit puts it back.")
   tab.click("Save visit")
-  expect effort(tab)[1]
+  expect effort_rows(tab, without: "Period")[1]
     == "Birds | Pond | 1 | 1 | 1.00 | 0 | 0 | 0 | n/a | n/a | n/a | Too early to say"
 }
 
@@ -171,7 +157,7 @@ test "each mistake in setting up is refused with its reason, and changes nothing
   tab = open_split_site()
   before = stored_site(tab)
   take_steps(tab, "Sites|Habitats and surveys|{steps}")
-  expect tab.texts(css("form [role=alert]")) == [reason]
+  expect alerts(tab) == [reason]
   tab.click("Save site")
   expect stored_site(tab) == before
 }
@@ -190,7 +176,7 @@ test "Undo follows a renamed type, and brings back a removed one" {
   expect tab.count(css(".type-picker")) == 0
   tab.click("Undo")
   expect stored_site(tab).types[1].seasons == [:summer, :autumn]
-  rows = effort(tab)
+  rows = effort_rows(tab, without: "Period")
   expect rows[0].starts_with("Birds | Wood | 6 | ")
     and rows[2].starts_with("Bat transects | Wood | 1 | ")
 }

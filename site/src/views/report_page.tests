@@ -4,7 +4,7 @@ import extra/data_table/clipboard_text
 import ../rules/helpers { for_bats, visit_to, year_in }
 import ../rules/survey { Plan }
 import ../rules/visit { Conditions, Visit }
-import ../steps { cells_under, open_birds_and_bats, open_site, set_up, take_steps }
+import ../steps { cells_under, effort_rows, open_birds_and_bats, open_site, set_up, take_steps }
 
 with test_tabs
 
@@ -20,10 +20,6 @@ fn open_report() -> BrowserTab {
   tab
 }
 
-fn row(tab: BrowserTab, number: Int) -> Text {
-  tab.texts(css(".effort tbody tr:nth-of-type({number}) td")).join(" | ")
-}
-
 fn cells(file: TestFile, line: Int) -> List<Text> {
   csv.rows(file.text().replace("\u{feff}", ""), ',')[line]
 }
@@ -31,8 +27,7 @@ fn cells(file: TestFile, line: Int) -> List<Text> {
 // These figures were worked out from example.json by a separate program.
 test "the table has the example's effort and findings" {
   tab = open_tab("/")
-  tab.click("Report")
-  expect [1, 2, 3, 4, 5].map(number => row(tab, number)) == [
+  expect effort_rows(tab) == [
     "Wet woodland | 2026-01-17 to 2026-11-28 | 11 | 0 | 17.00 | 24 | 2 | 5 | 25 | 24 to 28 | 96% | Enough",
     "Hay meadow | 2026-03-28 to 2026-10-17 | 10 | 0 | 12.75 | 25 | 3 | 7 | 26 | 25 to 30 | 96% | Season missing",
     "Reedbed | 2026-02-07 to 2026-12-12 | 8 | 1 | 11.00 | 23 | 10 | 7 | 28 | 24 to 45 | 82% | Still finding species",
@@ -58,7 +53,7 @@ test "the table is copied as it's shown" {
   tab.click("Copy Effort and findings")
   lines = (tab.copied() else "").lines()
   expect lines.size == 4 and lines[0].starts_with("Habitat\tPeriod\tVisits\tEmpty visits\tHours\t")
-  expect lines[1].replace("\t", " | ") == row(tab, 1)
+  expect lines[1].replace("\t", " | ") == effort_rows(tab)[0]
 }
 
 test "a CSV file has the same cells, and a name can't run as a formula" {
@@ -67,14 +62,14 @@ test "a CSV file has the same cells, and a name can't run as a formula" {
   tab.click("Download Species recorded as CSV")
   files = tab.downloads()
   expect files[0].name == "Test site - Effort and findings.csv"
-  expect cells(files[0], 1).join(" | ") == row(tab, 1) and cells(files[0], 2)[0] == "'=Pond, east"
+  expect cells(files[0], 1).join(" | ") == effort_rows(tab)[0]
+    and cells(files[0], 2)[0] == "'=Pond, east"
   expect cells(files[1], 2) == ["Gull sp.", "1", "Wood", "Not counted: covered by Herring gull"]
 }
 
 test "a site with no visits has a report too" {
   tab = open_site([])
-  tab.click("Report")
-  expect row(tab, 1)
+  expect effort_rows(tab)[0]
     == "Whole site | n/a | 0 | 0 | 0.00 | 0 | 0 | 0 | n/a | n/a | n/a | Not visited"
   expect tab.texts(css(".halves h2")) == ["Species accumulation"]
 }
@@ -103,7 +98,8 @@ test "the report has the site's name, its one day, its own target, and no needle
 
   tab = open_site(visits, plan: Plan { title: "Quarry", target: 80, seasons: [:spring] })
   tab.click("Report")
-  expect tab.texts(css("h1")) == ["Quarry"] and row(tab, 1).starts_with("Wood | 2026-04-01 | 5 | ")
+  expect tab.texts(css("h1")) == ["Quarry"]
+    and effort_rows(tab)[0].starts_with("Wood | 2026-04-01 | 5 | ")
   expect tab.texts(css(".summary"))[0].ends_with("against a target of 80%.")
   expect tab.texts(css(".halves h2")) == ["Species accumulation"]
 }
@@ -137,8 +133,7 @@ fn open_pond_and_wood() -> BrowserTab {
 
 test "a habitat with one species seen once has no range, in the table or its exports" {
   tab = open_pond_and_wood()
-  tab.click("Report")
-  rows = [1, 2, 3].map(number => row(tab, number))
+  rows = effort_rows(tab)
   expect rows == [
     "Pond | 2026-01-10 to 2026-10-10 | 5 | 0 | 5.00 | 4 | 1 | 0 | 4 | n/a | 100% | Enough",
     "Wood | 2026-01-10 to 2026-10-10 | 5 | 0 | 5.00 | 4 | 1 | 0 | 4 | n/a | 100% | Enough",
@@ -224,7 +219,7 @@ fn open_both_reports() -> BrowserTab {
 test "all surveys have one table, with each type's rows and then totals that have no estimate" {
   tab = open_both_reports()
   expect tab.texts(css(".effort th"))[..2] == ["Survey", "Habitat"]
-  expect [1, 2, 3, 4, 5].map(number => row(tab, number)) == [
+  expect effort_rows(tab) == [
     "Birds | Wood | 2026-01-10 to 2026-10-10 | 5 | 0 | 5.00 | 2 | 0 | 0 | 2 | n/a | 100% | Enough",
     "Birds | Whole site | 2026-01-10 to 2026-10-10 | 5 | 0 | 5.00 | 2 | 0 | 0 | 2 | n/a | 100% | Enough",
     "Bats | Pond | 2026-06-01 to 2026-06-02 | 2 | 1 | 1.50 | 2 | 2 | 0 | 3 | 2 to 11 | 66% | Too early to say",
@@ -235,7 +230,7 @@ test "all surveys have one table, with each type's rows and then totals that hav
     "Test site had 7 visits totaling 6 h 30 min, which recorded 2 species. 1 survey is unfinished: Bats.",
   ]
   tab.click("Download Effort and findings as CSV")
-  expect cells(tab.downloads()[0], 5).join(" | ") == row(tab, 5)
+  expect cells(tab.downloads()[0], 5).join(" | ") == effort_rows(tab)[4]
 }
 
 test "each type's row for its whole site stands out, but not a habitat that has that name" {
@@ -280,7 +275,7 @@ test "one type's report has just its own findings, and names it" {
   tab = open_both_reports()
   take_steps(tab, "Birds|Download Species recorded as CSV")
   expect tab.texts(css("h1")) == ["Test site - Birds"] and tab.count(css(".effort tbody tr")) == 2
-  expect row(tab, 1).starts_with("Wood | 2026-01-10 to 2026-10-10 | 5 | ")
+  expect effort_rows(tab)[0].starts_with("Wood | 2026-01-10 to 2026-10-10 | 5 | ")
   expect tab.texts(css(".summary"))[0]
     .starts_with("The survey of Test site for Birds had 5 visits ")
   expect not tab.has_text(css(".report"), "Bats")

@@ -1,7 +1,7 @@
 import test_tabs { BrowserTab, css, open_tab }
 import ../rules/helpers { bats, birds, for_bats, visit_to }
 import ../rules/survey_types { SurveyType }
-import ../steps { open_birds_and_bats, open_site, set_up, stored_site, take_steps }
+import ../steps { alerts, open_birds_and_bats, open_site, set_up, stored_site, take_steps }
 
 with test_tabs
 
@@ -10,8 +10,6 @@ fn open_wood_and_pond() -> BrowserTab {
   wood = visit_to("Wood", "2026-06-01", "")
   open_birds_and_bats([wood, for_bats(wood), visit_to("Pond", "2026-06-02", "")])
 }
-
-fn alerts(tab: BrowserTab) -> List<Text> { tab.texts(css("form [role=alert]")) }
 
 fn left_out(tab: BrowserTab) -> List<List<Text>> { stored_site(tab).types.map(it => it.left_out) }
 

@@ -2,7 +2,7 @@ import json
 import test_tabs { BrowserTab, css, open_tab, role }
 import ../rules/helpers { visit_to, year_in }
 import ../rules/survey { Plan, Survey }
-import ../steps { log_visit, open_site }
+import ../steps { alerts, log_visit, open_site, stored_site }
 
 with test_tabs
 
@@ -15,7 +15,7 @@ fn cards(tab: BrowserTab) -> List<Text> { tab.texts(css(".habitat strong")) }
 
 fn refusal(tab: BrowserTab) -> List<Text> {
   tab.click("Save site")
-  tab.texts(css("form [role=alert]"))
+  alerts(tab)
 }
 
 test "a new site starts with its habitats unvisited, and is the one that opens next time" {
@@ -147,8 +147,7 @@ test "the form opens with the site's own plan, and saves a change to what's othe
   expect ["Spring", "Summer", "Autumn", "Winter"].filter(it => tab.is_checked(it)) == ["Summer"]
   tab.type("Target", "90")
   tab.click("Save site")
-  expect json.decode<Survey>(tab.stored_file("sites/test")?.text() else "")
-    == Survey(Plan { ..plan, target: 90 })
+  expect stored_site(tab) == Survey(Plan { ..plan, target: 90 })
 }
 
 test "the form follows what she types, but a habitat that has visits stays in use" {

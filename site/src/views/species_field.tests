@@ -1,22 +1,16 @@
-import json
 import test_tabs { BrowserTab, css, role }
 import ../rules/helpers { visit_to }
-import ../rules/survey { Survey }
 import ../rules/visit { Visit }
-import ../steps { enter_species, figures, first_row, open_site, take_steps }
+import ../steps {
+  effort_rows, enter_species, figures, open_site, saved_records, start_visit, take_steps,
+}
 
 with test_tabs
 
 fn open_form() -> BrowserTab {
   tab = open_site([])
-  tab.click("Log a visit")
-  tab.type("Habitat", "Pond")
+  start_visit(tab, "Pond")
   tab
-}
-
-fn saved_records(tab: BrowserTab) -> List<Text> {
-  tab.click("Save visit")
-  json.decode<Survey>(tab.stored_file("sites/test")?.text() else "").visits[0].found
 }
 
 test "a comma in a species' brackets makes no second species" {
@@ -96,7 +90,7 @@ test "a visit that's logged as nil is empty, and still counts as effort" {
   tab.type("Species found", "Nil")
   if each(true, false) { tab.press_in("Species found", "enter") }
   tab.click("Save visit")
-  expect first_row(tab).starts_with("1 | 1 | 1.00 | 0 | ")
+  expect effort_rows(tab, from: "Visits")[0].starts_with("1 | 1 | 1.00 | 0 | ")
 }
 
 test "names are still offered on an older visit that has a count among its records" {

@@ -1,7 +1,9 @@
 // How the screens and the visit form follow the type that's viewed.
 import test_tabs { BrowserTab, css, open_tab, role }
 import ../rules/helpers { bats, for_bats, visit_to }
-import ../steps { enter_species, figures, open_birds_and_bats, set_up, stored_site, take_steps }
+import ../steps {
+  alerts, enter_species, figures, open_birds_and_bats, set_up, stored_site, take_steps,
+}
 
 with test_tabs
 
@@ -59,7 +61,7 @@ test "she has to choose a type when none is viewed" {
   tab.type("Habitat", "Wood")
   enter_species(tab, "Otter")
   tab.click("Save visit")
-  expect tab.texts(css("form [role=alert]")) == ["Choose the survey type."]
+  expect alerts(tab) == ["Choose the survey type."]
   expect tab.is_visible("Choose the survey type to see what this visit adds.")
     and tab.count(css(".tag")) == 0
   take_steps(tab, "Survey type=Bats|Save visit")
@@ -79,8 +81,7 @@ test "a visit isn't slipped into another type when a second tab removes its own"
   take_steps(tab, "Bats|Log a visit|Habitat=Wood")
   set_up(other, "Remove survey type 2")
   tab.click("Save visit")
-  expect tab.texts(css("form [role=alert]"))
-    == ["That survey type has been removed. Choose another."]
+  expect alerts(tab) == ["That survey type has been removed. Choose another."]
   expect stored_site(tab).visits.is_empty()
   take_steps(tab, "Survey type=Birds|Save visit")
   expect stored_site(tab).visits.size == 1

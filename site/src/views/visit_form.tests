@@ -1,7 +1,7 @@
 import json
 import test_tabs { BrowserTab, css, open_tab, role, wait }
 import ../rules/helpers { ruling, survey_of, visit_to }
-import ../steps { enter_species, figures, log_visit, open_saved, open_site }
+import ../steps { enter_species, figures, log_visit, open_saved, open_site, start_visit }
 
 with test_tabs
 
@@ -20,8 +20,7 @@ test "a logged visit changes the figures, and is still there after a reload" {
 
 test "a visit that found nothing adds to the effort" {
   tab = open_wood()
-  tab.click("Log a visit")
-  tab.type("Habitat", "Pond")
+  start_visit(tab, "Pond")
   tab.type("Minutes spent", "35")
   expect tab.has_text(css(".effect"), "still counts as effort")
   tab.click("Save visit")
@@ -32,8 +31,7 @@ test "a visit that found nothing adds to the effort" {
 
 test "the form says that a vague name is covered, and saving it adds no species" {
   tab = open_wood()
-  tab.click("Log a visit")
-  tab.type("Habitat", "Wood")
+  start_visit(tab, "Wood")
   enter_species(tab, "Gull sp.,Wren,wren")
   expect tab.texts(css(".chip .tag")) == ["covered by Herring gull"]
   expect tab.is_visible("2 records, adding no species to this habitat.")
@@ -43,8 +41,7 @@ test "the form says that a vague name is covered, and saving it adds no species"
 
 test "the form warns of a vague name that will count" {
   tab = open_wood()
-  tab.click("Log a visit")
-  tab.type("Habitat", "Wood")
+  start_visit(tab, "Wood")
   enter_species(tab, "Gull sp.,Owl sp.,Jay")
   expect tab.has_text(css("form"), "“Owl sp.” counts as a species")
   expect tab.screen().split_text("counts as a species").list().size == 2
@@ -52,8 +49,7 @@ test "the form warns of a vague name that will count" {
 
 test "a pasted list, a picked name and a name that's left in the field are all saved" {
   tab = open_wood()
-  tab.click("Log a visit")
-  tab.type("Habitat", "Pond")
+  start_visit(tab, "Pond")
   tab.paste("Species found", "Coot\nTeal, Mallard\n")
   tab.type("Species found", "herr")
   tab.click(role(:option, "Herring gull"))
@@ -80,8 +76,7 @@ test "entering a name again doesn't pick a longer one in its place" {
 
 test "Enter once too often doesn't save a half-entered visit" {
   tab = open_wood()
-  tab.click("Log a visit")
-  tab.type("Habitat", "Wood")
+  start_visit(tab, "Wood")
   for field in ["Habitat", "Date", "Minutes spent"] { tab.press_in(field, "enter") }
   enter_species(tab, "Jay")
   tab.press_in("Species found", "enter")
@@ -111,8 +106,7 @@ test "each mistake is explained, and nothing is saved until it's mended" {
 
 test "a temperature that isn't a number isn't quietly dropped" {
   tab = open_wood()
-  tab.click("Log a visit")
-  tab.type("Habitat", "Wood")
+  start_visit(tab, "Wood")
   tab.type("Temperature, °C", "12.5")
   tab.click("Save visit")
   expect tab.is_visible("Save visit") and figures(tab).last() == "1"
@@ -137,8 +131,7 @@ test "two tabs with a form open at once both keep their visits" {
   set_time_limit(120s)
   first = open_wood()
   second = open_tab("/")
-  first.click("Log a visit")
-  first.type("Habitat", "Pond")
+  start_visit(first, "Pond")
   log_visit(second, "Heath", "2026-06-01", "Adder")
   first.click("Save visit")
   expect figures(first).last() == "3" and figures(second).last() == "3"
@@ -149,8 +142,7 @@ test "the chips and the gain are for this habitat, and follow her own rulings" {
     survey_of([visit_to("Wood", "2026-04-01", "Wren"), visit_to("Pond", "2026-04-02", "Coot")])
   site.rule(ruling("Wren", "Bird sp."))
   tab = open_saved(json.encode(site))
-  tab.click("Log a visit")
-  tab.type("Habitat", "wood")
+  start_visit(tab, "wood")
   enter_species(tab, "Wren,Coot,Jay,Bird sp.")
   expect tab.texts(css(".chip .tag")) == ["new here", "new to site", "covered by Wren"]
   expect tab.texts(css(".effect")) == ["4 records, adding 2 species to this habitat."]

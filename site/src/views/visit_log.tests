@@ -77,7 +77,7 @@ test "a visit that's opened and saved untouched is the same, and isn't compared 
   tab.click("Edit Wood, Apr 1, 2026")
   expect tab.texts(css(".effect")) == ["2 records, adding 2 species to this habitat."]
   tab.click("Save visit")
-  expect json.decode<Survey>(tab.stored_file("sites/test")?.text() else "") == survey_of([logged])
+  expect stored_site(tab) == survey_of([logged])
 }
 
 test "a visit that added nothing still lists what it found" {
@@ -147,7 +147,7 @@ test "a deletion that's undone makes no difference, whatever is done to the habi
     if is_deleted { tab.click("Delete Wood, Apr 1, 2026") }
     change_habitats(tab, saves)
     if is_deleted { tab.click("Undo") }
-    saved = json.decode<Survey>(tab.stored_file("sites/test")?.text() else "")
+    saved = stored_site(tab)
     outcomes.push((saved.habitats, saved.visits_by_date()))
     tab.close()
   }
