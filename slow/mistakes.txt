@@ -5,7 +5,7 @@ app.stet views/visit_form.tests views/site_menu.tests
   date: today.date } --> date: none }
   <Workspace key={sites.open_id}/> --> <Workspace/>
 
-sites.stet views/site_menu.tests views/visit_log.tests remarks.tests
+sites.stet views/site_menu.tests views/visit_log.tests older_sites.tests
   if id != @example_id and not @saved.all.has(id) { return }
   text_search.fold(choice.title) --> text_search.fold(choice.id)
   (@saved.all.get(id) else @example).up_to_date() --> (@saved.all.get(id) else @example)

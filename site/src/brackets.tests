@@ -5,11 +5,9 @@ import ./steps {
   column, effort_rows, enter_species, expect_four_species_in_pond, figures, log_visit,
   open_one_visit, open_saved, open_saved_or_backup, open_site, start_visit,
 }
+import ./rules/saved_sites { pond_before_parts }
 
 with test_tabs
-
-// This was saved when a name's groups were only guessed from the whole of it.
-const saved_pond: [u8] = embed "saved_latin_pond.json"
 
 const gull = "Herring gull (Larus argentatus)"
 const newt = "Smooth newt (Lissotriton vulgaris)"
@@ -51,12 +49,12 @@ test "species that are written with their Latin names cover a pond's vague recor
 }
 
 test "an older site or its backup is counted by the parts of its names" {
-  expect_four_species_in_pond(open_saved_or_backup(saved_pond), pond_names)
+  expect_four_species_in_pond(open_saved_or_backup(pond_before_parts), pond_names)
 }
 
 test "the form says that either part of a name covers a vague one" {
   set_time_limit(120s)
-  tab = open_saved(saved_pond)
+  tab = open_saved(pond_before_parts)
   start_visit(tab, "Pond")
   for (written, member) in [
     ("Larus sp.", gull),

@@ -5,11 +5,9 @@ import ./steps {
   column, effort_rows, enter_species, expect_four_species_in_pond, figures, log_visit, open_backup,
   open_saved, open_saved_or_backup, open_site, start_visit,
 }
+import ./rules/saved_sites { pond_before_remarks }
 
 with test_tabs
-
-// This was saved when a remark was still read as part of the name.
-const saved_pond: [u8] = embed "saved_pond.json"
 
 const residents = "Herring gull,Smooth newt,Mallard,Carex nigra"
 
@@ -35,7 +33,7 @@ test "vague records with remarks add nothing to a pond that has their members" {
 }
 
 test "the form says that a vague name is covered, whatever its remark" {
-  tab = open_saved(saved_pond)
+  tab = open_saved(pond_before_remarks)
   start_visit(tab, "Pond")
   for (written, member) in [
     ("Gull sp. juv", "Herring gull"),
@@ -156,30 +154,11 @@ test "setting a group's members leaves its records alone, and respelling it keep
 }
 
 test "an older site or its backup is counted without its remarks" {
-  expect_four_species_in_pond(open_saved_or_backup(saved_pond), pond_names)
-}
-
-test "a member that was set earlier for a name with a remark is still a member" {
-  ruling =
-    `{"member": {"key": "mallard", "is_vague": false}, "group": "bird heard", "is_member": true}`
-  saved = saved_pond.utf8_lossy()
-    .replace("Gull sp. (juvenile)", "Unidentified bird (heard)")
-    .replace(`"rulings": []`, `"rulings": [` + ruling + "]")
-  phone = open_tab("/", browser: "phone")
-  open_backup(phone, saved)
-  tab = open_saved(saved)
-  expect figures(tab) == ["4", "4", "100%", "5"] and figures(phone) == figures(tab)
-
-  // It outlasts the record that it was made for.
-  log_visit(tab, "Pond", "2026-11-10", "Bird sp.")
-  tab.click(role(:tab, "Visits"))
-  tab.click("Delete Pond, Apr 10, 2026")
-  tab.click("Species")
-  expect column(tab, 5)[0] == "Not counted: covered by Mallard"
+  expect_four_species_in_pond(open_saved_or_backup(pond_before_remarks), pond_names)
 }
 
 test "a comma inside a remark's brackets doesn't start another species" {
-  tab = open_saved(saved_pond)
+  tab = open_saved(pond_before_remarks)
   start_visit(tab, "Pond")
   tab.type("Species found", "Gull sp. (adult, winter)")
   tab.press_in("Species found", "enter")

@@ -11,32 +11,12 @@ import ./steps {
   alerts, cells_under, effort_rows, figures, log_visit, open_backup, open_saved,
   open_saved_or_backup, open_site, set_up, stored_site, take_steps,
 }
+import ./rules/saved_sites { pond_before_limits }
 
 with test_tabs
 
-// The JSON is written out, as the page saved it before there were limits.
-fn older_site() -> Text {
-  visits = [
-    ("01", `, "Palmate newt"`),
-    ("08", `, "Great crested newt"`),
-    ("15", `, "Natterjack toad"`),
-    ("22", ""),
-    ("29", ""),
-  ].map(((day, rarity)) => """
-    \{"id": "{day}", "type_id": "general", "date": "2026-04-{day}", "habitat": "Pond",
-    "minutes": 60, "conditions": \{"sky": "sunny", "wind": "calm"},
-    "found": ["Common frog", "Common toad", "Smooth newt"{rarity}], "notes": ""}
-    """)
-  """
-    \{"stet_version": 2, "title": "Test site", "hemisphere": "northern", "types": [\{"id": "general",
-    "name": "Amphibians", "target": 90, "seasons": ["spring"], "left_out": []}],
-    "habitats": ["Pond"], "visits": [{visits.join(",")}], "rulings": [], "renamings": [],
-    "removed_types": [], "has_current_rulings": true, "has_rulings_for_doubts": true}
-    """
-}
-
 fn open_limited_pond() -> BrowserTab {
-  tab = open_saved(older_site())
+  tab = open_saved(pond_before_limits)
   set_up(tab, "Most species possible=7")
   tab
 }
@@ -54,7 +34,7 @@ const unlimited = "6 | 3 | 0 | 9 | 6 to 28 | 66% | Still finding species"
 const limited = "6 | 3 | 0 | 7 | 6 to 7 | 85% | Still finding species"
 
 test "an older site or its backup opens with no limit" {
-  tab = open_saved_or_backup(older_site())
+  tab = open_saved_or_backup(pond_before_limits)
   expect effort_rows(tab, from: "Species seen") == [unlimited; 2] and limit_in_form(tab) == ""
 }
 
@@ -90,7 +70,7 @@ test "the overview's figures, season and forecast follow it" {
 
 test "a higher limit lowers just the range or nothing, and a blank one is no limit" {
   set_time_limit(120s)
-  tab = open_saved(older_site())
+  tab = open_saved(pond_before_limits)
   tab.click("Report")
   before = tab.texts(css(".report"))
   set_up(tab, "Most species possible=7")
@@ -199,7 +179,7 @@ const advice = "The limit may be too low, or a record wrong."
 
 test "a limit that has been passed is beside the answer for its type and for all surveys" {
   set_time_limit(120s)
-  tab = open_saved(older_site())
+  tab = open_saved(pond_before_limits)
   set_up(
     tab,
     "Most species possible=4|Add a survey type|Survey type 2=Bats|Summer for Bats|Autumn for Bats|Winter for Bats",

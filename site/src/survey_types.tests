@@ -2,37 +2,15 @@
 import test_tabs { BrowserTab, css, open_tab }
 import ./steps {
   alerts, cells_under, effort_rows, enter_species, figures, log_visit, move_visits, open_backup,
-  open_saved, open_saved_or_backup, set_up, start_visit, stored_site, take_steps,
+  open_saved, set_up, start_visit, stored_site, take_steps,
 }
+import ./rules/saved_sites { wood_before_types }
 
 with test_tabs
 
-// The JSON is written out, as the page saved it before there were types.
-fn older_site() -> Text {
-  birds = `"Wren", "Robin", "Jay"`
-  visits = [
-    ("01-10", birds),
-    ("04-10", birds),
-    ("07-10", birds),
-    ("10-10", birds),
-    ("11-10", birds),
-    ("06-15", `"Noctule", "Serotine"`),
-    ("08-15", `"Noctule"`),
-  ].map(((day, found)) => """
-    \{"id": "{day}", "date": "2026-{day}", "habitat": "Wood", "minutes": 60,
-    "conditions": \{"sky": "sunny", "wind": "calm"}, "found": [{found}], "notes": ""}
-    """)
-  """
-    \{"plan": \{"title": "Test site", "target": 90, "hemisphere": "northern",
-    "seasons": ["spring", "summer", "autumn", "winter"]}, "habitats": ["Wood"],
-    "visits": [{visits.join(",")}], "rulings": [], "renamings": [],
-    "has_current_rulings": true, "has_rulings_for_doubts": true}
-    """
-}
-
 // This ends on the overview of all surveys.
 fn open_split_site() -> BrowserTab {
-  tab = open_saved(older_site())
+  tab = open_saved(wood_before_types)
   set_up(
     tab,
     "Survey type 1=Birds|Add a survey type|Survey type 2=Bats|Spring for Bats|Winter for Bats",
@@ -46,19 +24,6 @@ fn open_split_site() -> BrowserTab {
 fn outings(tab: BrowserTab) -> List<Text> { tab.texts(css(".next :is(h2, dd)")) }
 
 const birds_in_wood = "Birds | Wood | 5 | 0 | 5.00 | 3 | 0 | 0 | 3 | n/a | 100% | Enough"
-
-test "an older site or its backup opens with the same figures, and no word of types" {
-  tab = open_saved_or_backup(older_site())
-  expect figures(tab) == ["5", "5", "100%", "7"]
-  expect tab.texts(css(".habitat .badge")) == ["Enough"; 2]
-  expect tab.has_text(css(".because"), "species may still have been missed")
-  tab.click("Report")
-  expect tab.texts(css(".diary th")) == ["Date", "Habitat", "Minutes", "Weather", "Notes"]
-  expect cells_under(tab, "Date")
-    == ["01-10", "04-10", "06-15", "07-10", "08-15", "10-10", "11-10"].map(day => "2026-{day}")
-  tab.click("Log a visit")
-  expect tab.is_visible("Save visit") and not tab.is_visible("Survey type")
-}
 
 test "two bat visits don't borrow the birds' effort" {
   tab = open_split_site()

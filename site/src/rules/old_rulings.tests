@@ -1,7 +1,8 @@
 // The members that she set on an older site must belong to the same records today.
 import json
 import ./backup
-import ./helpers { ruling, visit_to }
+import ./helpers { ruling }
+import ./saved_sites { saved_ruling, site_before_doubts }
 import ./survey { Survey }
 
 // Each key is the one that the page saved for that record before it read doubts as it does today.
@@ -22,19 +23,6 @@ table Saved         | written: Str                 | key: Str                   
   inner_query       | "Rush (Juncus sp. wet?)"     | "rush juncus sp wet"       | true
 }
 
-fn saved_ruling(member: Saved, group: Str, is_member: Bool) -> Ruling {
-  Ruling { member: Name { key: member.key, is_vague: member.was_vague }, group, is_member }
-}
-
-// The JSON of a site that had these records and rulings then.
-fn saved_then(records: [Text], rulings: List<Ruling>) -> Text {
-  """
-    \{"plan": \{"title": "Test site"}, "habitats": ["Wood"], "has_current_rulings": true,
-    "visits": [{json.encode(visit_to("Wood", "2026-05-01", records.join(",")))}],
-    "rulings": {json.encode(rulings)}}
-    """
-}
-
 fn opened(saved: Str) -> Survey { json.decode<Survey>(saved).up_to_date() }
 
 data Said { member: Saved, group: Saved, is_member: Bool }
@@ -43,9 +31,11 @@ type Sayings = List<Said> where it.size <= 4
 test "an older site has each choice of members that it had, for the same records" (drawn: Sayings) {
   set_time_limit(120s)
   said = drawn.filter(it => it.group.was_vague)
-  saved = saved_then(
-    Saved.all.map(it => Text(it.written)),
-    said.map(it => saved_ruling(it.member, it.group.key, it.is_member)),
+  saved = site_before_doubts(
+    Saved.all.map(it => Text(it.written)).join(","),
+    rulings: said.map(it => {
+      saved_ruling(it.member.key, it.group.key, it.is_member, is_vague: it.member.was_vague)
+    }),
   )
   site = opened(saved)
   for site_now in [site, backup.restore(saved) else panic("it's a backup")] {
@@ -61,46 +51,33 @@ fn latest_words(rulings: [Ruling]) -> Map<(Name, Text), Bool> {
   Map.of(rulings, it => ((it.member, it.group), it.is_member))
 }
 
-const wren = Name { key: "wren", is_vague: false }
-
 test "a choice goes to both names that its group has become" {
-  saved = saved_then(
-    ["Wren", "Bird (small?)", "Bird small?"],
-    [Ruling { member: wren, group: "bird small", is_member: true }],
-  )
+  saved = site_before_doubts("Wren,Bird (small?),Bird small?", rulings: [
+    saved_ruling("wren", "bird small", true),
+  ])
   expect latest_words(opened(saved).rulings)
     == latest_words([ruling("Wren", "Bird?"), ruling("Wren", "Bird small?")])
 }
 
 test "a choice for the group itself outranks a later one that's moved to it" {
-  saved = saved_then(
-    ["Wren", "Bird (heard?)", "Bird?"],
-    [
-      Ruling { member: wren, group: "bird", is_member: true },
-      Ruling { member: wren, group: "bird heard", is_member: false },
-    ],
-  )
+  saved = site_before_doubts("Wren,Bird (heard?),Bird?", rulings: [
+    saved_ruling("wren", "bird", true),
+    saved_ruling("wren", "bird heard", false),
+  ])
   expect opened(saved).rulings.last() == ruling("Wren", "Bird?")
 }
 
 test "a site from before remarks keeps its choices too" {
-  saved = saved_then(
-    ["Wren", "Bird (heard?)", "Tit sp. juv"],
-    [
-      Ruling { member: wren, group: "bird heard", is_member: false },
-      Ruling {
-        member: Name { key: "tit sp juv", is_vague: false },
-        group: "bird heard",
-        is_member: true,
-      },
-    ],
-  ).replace(`"has_current_rulings": true,`, "")
+  saved = site_before_doubts("Wren,Bird (heard?),Tit sp. juv", rulings: [
+    saved_ruling("wren", "bird heard", false),
+    saved_ruling("tit sp juv", "bird heard", true),
+  ]).replace(`"has_current_rulings": true,`, "")
   expect latest_words(opened(saved).rulings)
     == latest_words([ruling("Wren", "Bird?", is_member: false), ruling("Tit sp.", "Bird?")])
 }
 
 test "a choice that's made today isn't moved while its visit is deleted" {
-  var site = opened(saved_then(["Wren", "Bird (small?)"], []))
+  var site = opened(site_before_doubts("Wren,Bird (small?)"))
   site.rule(ruling("Wren", "Bird small?"))
   expect opened(json.encode(site)).rulings == [ruling("Wren", "Bird small?")]
 }

@@ -1,9 +1,8 @@
 // However she spaces or hyphenates a name, the survey must count as a plain model does.
 import json
 import ./backup
-import ./groups { Ruling }
 import ./helpers { analysis_of, survey_of, visit_to }
-import ./names { Name }
+import ./saved_sites { saved_ruling }
 import ./survey { Survey }
 
 const syllables: List<List<Text>> = [
@@ -91,14 +90,13 @@ fn Model.choices(self) -> List<Said> {
   @said.filter(it => it.group.is_vague() and not it.member.is_vague())
 }
 
-fn Model.saved_then(self) -> Text {
+fn Model.with_spaced_keys(self) -> Text {
   var site = survey_of([("Wood", @wood), ("Pond", @pond)].map(((habitat, finds)) => {
     visit_to(habitat, "2026-05-01", finds.map(find => Text(find.written)).join(","))
   }))
 
   for it in @choices() {
-    member = Name { key: it.member.key, is_vague: false }
-    site.rule(Ruling { member, group: it.group.key, is_member: it.is_member })
+    site.rule(saved_ruling(it.member.key, it.group.key, it.is_member))
   }
 
   json.encode(site)
@@ -124,8 +122,8 @@ fn Model.seen_among(self, finds: [Find]) -> Int {
 
 test "an older site has the groups of all its spellings, and her latest choices" (model: Model) {
   set_time_limit(120s)
-  opened = json.decode<Survey>(model.saved_then()).up_to_date()
-  for site in [opened, backup.restore(model.saved_then()) else panic("it's a backup")] {
+  opened = json.decode<Survey>(model.with_spaced_keys()).up_to_date()
+  for site in [opened, backup.restore(model.with_spaced_keys()) else panic("it's a backup")] {
     results = analysis_of(site)
     expect (results.habitats + [results.site]).map(it => it.progress.seen())
       == [model.wood, model.pond, model.wood + model.pond].map(finds => model.seen_among(finds))

@@ -1,4 +1,5 @@
 import ./helpers { name, reading, ruling, survey_of, visit_to }
+import ./saved_sites { saved_ruling }
 
 test "a habitat is added by its first visit, and found again however it's typed" {
   site =
@@ -155,12 +156,7 @@ test "a numbered species keeps its ruling, though a remark is spelled like its n
 test "a ruling that was saved with square brackets in its keys is still about the same names" {
   (bramble, gull) = ("Bramble [Rubus agg.]", "Herring gull [adult]")
   var site = survey_of([visit_to("Wood", "2026-05-01", "{bramble}, {gull}")])
-  site.rule(Ruling {
-    member: Name { key: "herring gull [adult]", is_vague: false },
-    group: "bramble [rubus ]",
-    is_member: true,
-  })
-
+  site.rule(saved_ruling("herring gull [adult]", "bramble [rubus ]", true))
   expect site.up_to_date().rulings == [ruling(gull, bramble)]
 }
 
