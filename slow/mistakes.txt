@@ -108,7 +108,6 @@ views/site_menu.stet views/site_menu.tests
 views/species_field.stet views/visit_form.tests
   " new here" --> " new to site"
   " new to site" --> " new here"
-  if taken.has(sought) { return [] }
   .contains(start) --> .contains(search)
 
 views/species_list.stet views/species_list.tests
@@ -222,13 +221,14 @@ views/rarity.stet views/report_page.tests
 rules/survey.stet species_limit.tests
   SurveyType { ..latest.was, left_out --> SurveyType { ..latest.was, species_limit: none, left_out
 
-views/species_field.stet entering.tests views/species_field.tests
+views/species_field.stet views/species_field.tests
+  if taken.has(sought) { return [] }
   { :suggest } --> { :auto_highlight }
   if not known.has(name) { return enter() } --> if true { return enter() }
   "Escape" if @typing.corrected is not none => clear()
   on.paste={take_paste(event)} --> on.paste={}
 
-views/visit_form.stet entering.tests views/species_field.tests
+views/visit_form.stet views/species_field.tests
   merged = @whole. --> merged = @entry.
   if @whole == initial or --> if @entry == initial or
 

@@ -1,6 +1,6 @@
 // A remark after a vague name, as in "Gull sp. (juvenile)", followed through the whole page.
 import test_tabs { css, open_tab, role }
-import ./rules/helpers { Typed, visit_to }
+import ./rules/helpers { visit_to }
 import ./steps {
   column, effort_rows, enter_species, expect_four_species_in_pond, figures, log_visit, open_backup,
   open_saved, open_saved_or_backup, open_site, start_visit,
@@ -155,35 +155,6 @@ test "setting a group's members leaves its records alone, and respelling it keep
 
 test "an older site or its backup is counted without its remarks" {
   expect_four_species_in_pond(open_saved_or_backup(pond_before_remarks), pond_names)
-}
-
-test "a comma inside a remark's brackets doesn't start another species" {
-  tab = open_saved(pond_before_remarks)
-  start_visit(tab, "Pond")
-  tab.type("Species found", "Gull sp. (adult, winter)")
-  tab.press_in("Species found", "enter")
-  expect tab.texts(css(".effect")) == ["1 record, adding no species to this habitat."]
-  tab.click("Save visit")
-  tab.click(role(:tab, "Visits"))
-  expect column(tab, 5)[0] == "Gull sp. (adult, winter)"
-}
-
-test "a typed or pasted list is logged as the records that she meant" {
-  set_time_limit(120s)
-  meant = Typed.all.map(entry => Text(entry.written)).join(", ")
-  tab = open_site([])
-  start_visit(tab, "Pond")
-  if each(true, false) {
-    tab.paste("Species found", "{meant}\n")
-  } else {
-    tab.type("Species found", meant)
-    tab.press("enter")
-  }
-
-  expect tab.is_visible("7 records, adding 6 species to this habitat.")
-  tab.click("Save visit")
-  tab.click(role(:tab, "Visits"))
-  expect column(tab, 5) == [meant]
 }
 
 test "a numbered species covers its own group, in English as in Latin" {

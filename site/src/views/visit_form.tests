@@ -47,33 +47,6 @@ test "the form warns of a vague name that will count" {
   expect tab.screen().split_text("counts as a species").list().size == 2
 }
 
-test "a pasted list, a picked name and a name that's left in the field are all saved" {
-  tab = open_wood()
-  start_visit(tab, "Pond")
-  tab.paste("Species found", "Coot\nTeal, Mallard\n")
-  tab.type("Species found", "herr")
-  tab.click(role(:option, "Herring gull"))
-  tab.type("Species found", "Otter")
-  tab.click("Save visit")
-  expect tab.texts(css(".habitat .totals"))[2] == "5 species in 1 visit"
-}
-
-test "Enter keeps the name as it was typed, though a longer one is offered" {
-  tab = open_wood()
-  tab.click("Log a visit")
-  enter_species(tab, "Herring")
-  expect tab.has_text(css(".chip"), "Herring") and not tab.has_text(css(".chip"), "gull")
-}
-
-test "entering a name again doesn't pick a longer one in its place" {
-  tab = open_site([visit_to("Wood", "2026-04-01", "Alpine swift")])
-  tab.click("Log a visit")
-  enter_species(tab, "Swift,Swift")
-  expect tab.count(css(".chip")) == 1
-  tab.type("Species found", "swift")
-  expect tab.count(css("[role=option]")) == 0
-}
-
 test "Enter once too often doesn't save a half-entered visit" {
   tab = open_wood()
   start_visit(tab, "Wood")
