@@ -218,7 +218,7 @@ rules/wording.stet views/report_page.tests
 views/rarity.stet views/report_page.tests
   effect_of_limit([coverage], limit) --> effect_of_limit([coverage], none)
 
-rules/survey.stet species_limit.tests
+rules/survey.stet views/visit_log.tests
   SurveyType { ..latest.was, left_out --> SurveyType { ..latest.was, species_limit: none, left_out
 
 views/species_field.stet views/species_field.tests
@@ -238,9 +238,9 @@ views/name_form.stet spacing.tests
 rules/checklist.stet views/species_list.tests
   results.catalog.words[taxon.name][..] --> taxon.name.key[..]
 
-views/answer.stet species_limit.tests
+views/answer.stet views/answer.tests
   for it in results.types { --> for it in results.types.first_items(1) {
   <LimitWarning results={results} names_type={names_type}/> --> <LimitWarning results={results} names_type={false}/>
 
-views/report_page.stet species_limit.tests
+views/report_page.stet views/answer.tests
   report.limitations(results, names_type) --> report.limitations(results, names_type and is_nested)

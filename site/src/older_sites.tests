@@ -4,12 +4,12 @@ import test_tabs { BrowserTab, css, open_tab, role }
 import ./rules/helpers { name }
 import ./rules/survey { Survey }
 import ./steps {
-  cells_under, column, effort_rows, figures, log_visit, open_backup, open_saved,
+  cells_under, column, effort_rows, figures, limit_in_form, log_visit, open_backup, open_saved,
   open_saved_or_backup, reported_names,
 }
 import ./rules/saved_sites {
-  pond_before_remarks, saved_ruling, site_before_doubts, site_before_joined_spellings,
-  wood_before_types,
+  pond_before_limits, pond_before_remarks, saved_ruling, site_before_doubts,
+  site_before_joined_spellings, wood_before_types,
 }
 
 with test_tabs
@@ -142,4 +142,11 @@ test "a site from before remarks, doubts and types keeps its members through a s
     "Wood pigeon: One species",
   ]
   expect tab.texts(css(".appendix td[data-label=Visits]")) == ["1", "1", "1", "1", "2"]
+}
+
+test "a site from before limits opens with no limit" {
+  tab = open_saved_or_backup(pond_before_limits)
+  expect effort_rows(tab, from: "Species seen")
+      == ["6 | 3 | 0 | 9 | 6 to 28 | 66% | Still finding species"; 2]
+    and limit_in_form(tab) == ""
 }

@@ -1,42 +1,15 @@
-// The cases in the ticket that brought in the most species possible.
-import json
-import test_tabs { BrowserTab, css, open_tab }
-import ./rules/analysis { Analysis }
-import ./rules/helpers { survey_of, visit_to }
-import ./rules/results { Results }
-import ./rules/survey { Survey }
-import ./rules/survey_types { SpeciesLimit, SurveyType }
-import ./rules/visit { Visit }
-import ./steps {
-  alerts, cells_under, effort_rows, figures, log_visit, open_backup, open_saved,
-  open_saved_or_backup, open_site, set_up, stored_site, take_steps,
-}
+// A limit on a type's species, followed through the figures, the advice and the report.
+import test_tabs { css }
 import ./rules/saved_sites { pond_before_limits }
+import ./steps {
+  cells_under, effort_rows, figures, limitations_on_limit, log_visit, open_limited_pond, open_saved,
+  set_up, take_steps,
+}
 
 with test_tabs
 
-fn open_limited_pond() -> BrowserTab {
-  tab = open_saved(pond_before_limits)
-  set_up(tab, "Most species possible=7")
-  tab
-}
-
-fn limitations_on_limit(tab: BrowserTab) -> List<Text> {
-  tab.texts(css(".halves li")).filter(note => note.contains("limit"))
-}
-
-fn limit_in_form(tab: BrowserTab, whose: Str = "") -> Text {
-  take_steps(tab, "Sites|Habitats and surveys")
-  tab.value("Most species possible{whose}")
-}
-
 const unlimited = "6 | 3 | 0 | 9 | 6 to 28 | 66% | Still finding species"
 const limited = "6 | 3 | 0 | 7 | 6 to 7 | 85% | Still finding species"
-
-test "an older site or its backup opens with no limit" {
-  tab = open_saved_or_backup(pond_before_limits)
-  expect effort_rows(tab, from: "Species seen") == [unlimited; 2] and limit_in_form(tab) == ""
-}
 
 test "a limit of 7 lowers the estimate in the report and its file" {
   tab = open_limited_pond()
@@ -138,150 +111,4 @@ test "a type with no limit keeps its figures, and the next visit goes by the low
   expect effort_rows(tab, from: "Species seen")[..4] == [unlimited, unlimited, bats, bats]
   tab.click("Overview")
   expect tab.texts(css(".next h2")) == ["Amphibians in Pond in spring"]
-}
-
-test "anything but a whole number from 1 to 9999 is refused with the reason" {
-  set_time_limit(120s)
-  tab = open_limited_pond()
-  set_up(tab, "Most species possible={each("0", "-3", "7.5", "seven", "10000")}")
-  expect alerts(tab)
-    == ["Give the most species possible as a whole number from 1 to 9999, or leave it blank."]
-  tab.click("Cancel")
-  expect limit_in_form(tab) == "7"
-}
-
-test "a backup keeps the limit" {
-  tab = open_limited_pond()
-  take_steps(tab, "Sites|Backups|Download this site")
-  other = open_tab("/", browser: "phone")
-  open_backup(other, tab.downloads()[0].body)
-  expect effort_rows(other, from: "Species seen") == [limited; 2] and limit_in_form(other) == "7"
-}
-
-test "Undo brings back a type with its limit" {
-  set_time_limit(120s)
-  tab = open_limited_pond()
-  set_up(tab, "Add a survey type|Survey type 2=Reptiles|Most species possible for Reptiles=6")
-  log_visit(tab, "Pond", "2026-05-01", "Grass snake", survey: "Reptiles")
-  expect effort_rows(tab, from: "Species seen")[2]
-    == "1 | 1 | 0 | n/a | n/a | n/a | Too early to say"
-  take_steps(tab, "Visits|Delete Reptiles in Pond, May 1, 2026")
-  set_up(tab, "Remove survey type 2")
-  expect stored_site(tab).types.size == 1
-  tab.click("Undo")
-  expect limit_in_form(tab, whose: " for Reptiles") == "6"
-}
-
-// These cases are from the ticket that asked for a warning wherever a limit has been passed.
-fn warnings(tab: BrowserTab) -> List<Text> { tab.texts(css(".answer .alert")) }
-
-const advice = "The limit may be too low, or a record wrong."
-
-test "a limit that has been passed is beside the answer for its type and for all surveys" {
-  set_time_limit(120s)
-  tab = open_saved(pond_before_limits)
-  set_up(
-    tab,
-    "Most species possible=4|Add a survey type|Survey type 2=Bats|Summer for Bats|Autumn for Bats|Winter for Bats",
-  )
-  for day in ["01", "08", "15", "22", "29"] {
-    log_visit(tab, "Pond", "2026-04-{day}", "Noctule", survey: "Bats")
-  }
-
-  warning = "Amphibians has seen more species than its limit of 4 allows"
-  for (choice, expected) in [("All surveys", 1), ("Bats", 0), ("Amphibians", 1)] {
-    tab.click(choice)
-    expect tab.texts(css(".answer h1")) == ["Yes, that's enough."]
-    expect warnings(tab) == List.filled(expected, "{warning}. {advice}")
-  }
-
-  expect effort_rows(tab, from: "Species seen") == ["6 | 3 | 0 | 6 | n/a | 100% | Enough"; 2]
-  expect limitations_on_limit(tab)[0].contains(warning)
-  set_up(tab, "Most species possible for Amphibians=6")
-  expect not limitations_on_limit(tab)[0].contains("more species")
-  tab.click("Overview")
-  expect warnings(tab).is_empty()
-  tab.click("All surveys")
-  expect warnings(tab).is_empty()
-}
-
-test "a single visit that passes the limit is warned of, though there's no estimate" {
-  tab = open_site([visit_to("Pond", "2026-04-01", "Coot, Teal, Moorhen, Mallard")])
-  set_up(tab, "Most species possible=3")
-  warning = "More species were seen than the limit of 3 allows. {advice}"
-  expect figures(tab) == ["4", "–", "1"] and tab.texts(css(".answer h1")) == ["Too early to say."]
-  expect warnings(tab) == [warning]
-  tab.click("Report")
-  expect limitations_on_limit(tab) == [warning]
-}
-
-// The mouse covers both vague names, so a habitat can have more species than the whole site.
-const finds: List<Text> = [
-  "Wren",
-  "Jay",
-  "Mouse sp.",
-  "Apodemus sp.",
-  "Wood mouse (Apodemus sylvaticus)",
-]
-
-type Limit = Int where 1 <= it <= 4
-data Outing { is_pond: Bool, has_find: [Bool; 5] }
-type Outings = List<Outing> where it.size <= 5
-data Surveyed { limit: Limit?, outings: Outings }
-
-fn site_with(surveys: [Surveyed]) -> Survey {
-  var site = survey_of([])
-  site.set_types(List.filled_by(surveys.size, i => SurveyType {
-    id: "{i}",
-    name: "Survey {i}",
-    seasons: [:spring],
-    species_limit: surveys[i].limit.map(most => SpeciesLimit(most)),
-  })) catch _ {
-    panic("those types suit any site")
-  }
-
-  for i, it in surveys {
-    for day, outing in it.outings {
-      found = List.filled_by(5, n => if outing.has_find[n] { finds[n] } else { "" }).join(",")
-      one = visit_to(if outing.is_pond { "Pond" } else { "Wood" }, "2026-04-1{day}", found)
-      site.save_visit(Visit { ..one, id: "{i} {one.id}", type_id: "{i}" })
-    }
-  }
-
-  site
-}
-
-fn expect_warnings(notes: [Text], shown: [Analysis], names_types: Bool) {
-  passed = shown.filter(it => (it.habitats + [it.site]).any(place => {
-    it.species_limit is some(most) and place.progress.seen() > most
-  }))
-
-  warned = notes.filter(note => note.contains(advice))
-  expect warned.size == passed.size
-  for i, it in passed {
-    expect warned[i].contains("limit of {it.species_limit else 0} allows")
-    expect warned[i].contains(it.name) == names_types
-  }
-}
-
-test "each overview and report warns of just those of its types that have passed a limit" (
-  first: Surveyed,
-  second: Surveyed?,
-) {
-  set_time_limit(120s)
-  site = site_with(if second is some(other) { [first, other].list() } else { [first].list() })
-  (results, tab) = (Results.of(site), open_saved(json.encode(site)))
-  choices = if second is none {
-    [results].list()
-  } else {
-    [results].list() + results.types.map(it => results.narrowed_to(it.type_id))
-  }
-
-  for shown in choices {
-    if second is not none { tab.click(shown.only_type()?.name else "All surveys") }
-    expect_warnings(warnings(tab), shown.types, second is not none)
-    tab.click("Report")
-    expect_warnings(limitations_on_limit(tab), shown.types, second is not none)
-    tab.click("Overview")
-  }
 }

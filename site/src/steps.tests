@@ -4,6 +4,7 @@ import test_tabs { BrowserTab, css, in_row, open_tab, role }
 import ./rules/helpers { birds_and_bats, survey_of, visit_to }
 import ./rules/survey { Plan, Survey }
 import ./rules/visit { Visit }
+import ./rules/saved_sites { pond_before_limits, wood_before_types }
 
 // Opens the page on a site called "Test site" that has these visits. The day is 1 March 2027.
 pub fn open_site(visits: [Visit], plan: Plan = Plan { title: "Test site" }) -> BrowserTab {
@@ -42,6 +43,26 @@ pub fn open_saved(contents: [u8]) -> BrowserTab {
   tab.store_file("sites/test", contents)
   tab.store(:local, "last-open-site", "test")
   tab.reload()
+  tab
+}
+
+// Six amphibians have been seen, of a possible seven.
+pub fn open_limited_pond() -> BrowserTab {
+  tab = open_saved(pond_before_limits)
+  set_up(tab, "Most species possible=7")
+  tab
+}
+
+// The wood has five visits for Birds and two for Bats. This ends on the overview of all surveys.
+pub fn open_split_site() -> BrowserTab {
+  tab = open_saved(wood_before_types)
+  set_up(
+    tab,
+    "Survey type 1=Birds|Add a survey type|Survey type 2=Bats|Spring for Bats|Winter for Bats",
+  )
+  tab.click("Visits")
+  move_visits(tab, ["Jun 15, 2026", "Aug 15, 2026"], "Bats")
+  tab.click("Overview")
   tab
 }
 
@@ -108,6 +129,18 @@ pub fn column(tab: BrowserTab, number: Int) -> List<Text> {
 }
 
 pub fn figures(tab: BrowserTab) -> List<Text> { tab.texts(css(".figure")) }
+
+// The places that the overview says to visit, in order.
+pub fn outings(tab: BrowserTab) -> List<Text> { tab.texts(css(".next :is(h2, dd)")) }
+
+pub fn limitations_on_limit(tab: BrowserTab) -> List<Text> {
+  tab.texts(css(".halves li")).filter(note => note.contains("limit"))
+}
+
+pub fn limit_in_form(tab: BrowserTab, whose: Str = "") -> Text {
+  take_steps(tab, "Sites|Habitats and surveys")
+  tab.value("Most species possible{whose}")
+}
 
 // Why the form that's open was refused.
 pub fn alerts(tab: BrowserTab) -> List<Text> { tab.texts(css("form [role=alert]")) }

@@ -1,27 +1,11 @@
-// The cases in the ticket that brought in survey types.
-import test_tabs { BrowserTab, css, open_tab }
+// Each survey type is counted and judged by itself, followed through the whole page.
+import test_tabs { css }
 import ./steps {
-  alerts, cells_under, effort_rows, enter_species, figures, log_visit, move_visits, open_backup,
-  open_saved, set_up, start_visit, stored_site, take_steps,
+  cells_under, effort_rows, enter_species, figures, log_visit, move_visits, open_split_site,
+  outings, set_up, start_visit, take_steps,
 }
-import ./rules/saved_sites { wood_before_types }
 
 with test_tabs
-
-// This ends on the overview of all surveys.
-fn open_split_site() -> BrowserTab {
-  tab = open_saved(wood_before_types)
-  set_up(
-    tab,
-    "Survey type 1=Birds|Add a survey type|Survey type 2=Bats|Spring for Bats|Winter for Bats",
-  )
-  tab.click("Visits")
-  move_visits(tab, ["Jun 15, 2026", "Aug 15, 2026"], "Bats")
-  tab.click("Overview")
-  tab
-}
-
-fn outings(tab: BrowserTab) -> List<Text> { tab.texts(css(".next :is(h2, dd)")) }
 
 const birds_in_wood = "Birds | Wood | 5 | 0 | 5.00 | 3 | 0 | 0 | 3 | n/a | 100% | Enough"
 
@@ -102,70 +86,4 @@ test "a new habitat is in every type until it's taken out, and a visit puts it b
   tab.click("Save visit")
   expect effort_rows(tab, without: "Period")[1]
     == "Birds | Pond | 1 | 1 | 1.00 | 0 | 0 | 0 | n/a | n/a | n/a | Too early to say"
-}
-
-test "each mistake in setting up is refused with its reason, and changes nothing" {
-  set_time_limit(180s)
-  (steps, reason) = each(
-    ("Remove survey type 2", "Bats has visits, so it can't be removed."),
-    (
-      "Add a survey type|Survey type 3=bats|Save site",
-      "Two survey types can't have the same name, “Bats”.",
-    ),
-    ("Summer for Bats|Autumn for Bats|Save site", "Choose at least one season for Bats."),
-    ("Wood for Bats|Save site", "Wood can't be taken out of Bats, which has visits there."),
-    (
-      "Add a habitat|Habitat 2=Pond|Pond for Birds|Pond for Bats|Save site",
-      "Pond has to be in at least one survey type.",
-    ),
-  )
-  tab = open_split_site()
-  before = stored_site(tab)
-  take_steps(tab, "Sites|Habitats and surveys|{steps}")
-  expect alerts(tab) == [reason]
-  tab.click("Save site")
-  expect stored_site(tab) == before
-}
-
-test "Undo follows a renamed type, and brings back a removed one" {
-  set_time_limit(120s)
-  tab = open_split_site()
-  take_steps(tab, "Visits|Delete Bats in Wood, Aug 15, 2026")
-  set_up(tab, "Survey type 2=Bat transects")
-  tab.click("Undo")
-  expect cells_under(tab, "Survey").filter(it => it != "Birds") == ["Bat transects"; 2]
-  expect tab.texts(css(".type-picker button")) == ["All surveys", "Birds", "Bat transects"]
-  move_visits(tab, ["Jun 15, 2026"], "Birds")
-  tab.click("Delete Bat transects in Wood, Aug 15, 2026")
-  set_up(tab, "Remove survey type 2")
-  expect tab.count(css(".type-picker")) == 0
-  tab.click("Undo")
-  expect stored_site(tab).types[1].seasons == [:summer, :autumn]
-  rows = effort_rows(tab, without: "Period")
-  expect rows[0].starts_with("Birds | Wood | 6 | ")
-    and rows[2].starts_with("Bat transects | Wood | 1 | ")
-}
-
-test "a backup keeps the types in order, with their plans and their visits" {
-  set_time_limit(120s)
-  tab = open_split_site()
-  set_up(
-    tab,
-    "Add a survey type|Survey type 3=Plants|Spring for Plants|Autumn for Plants|Winter for Plants|Target for Plants=80",
-  )
-  take_steps(tab, "Sites|Backups|Download this site")
-  other = open_tab("/", browser: "phone")
-  open_backup(other, tab.downloads()[0].body)
-  expect outings(other)[0] == "Plants in Wood in summer"
-  other.click("Report")
-  expect other.texts(css(".effort td[data-label=Visits]")) == ["5", "5", "2", "2", "0", "0", "7"]
-  expect other.has_text(
-    css(".method"),
-    "Birds had a target of 90%, and was planned for spring, summer, autumn and winter. The survey for Bats had a target of 90%, and was planned for summer and autumn. The survey for Plants had a target of 80%, and was planned for summer.",
-  )
-  take_steps(other, "Bats|Download Table of visits as CSV")
-  expect cells_under(other, "Name") == ["Noctule", "Serotine"]
-  expect cells_under(other, "Date") == ["2026-06-15", "2026-08-15"]
-  expect other.downloads()[0].text().lines()[1..].map(line => Text(line))
-    == ["06", "08"].map(month => "2026-{month}-15,Bats,Wood,60,\"Sunny, calm\",")
 }

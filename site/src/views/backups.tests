@@ -1,7 +1,10 @@
 import test_tabs { BrowserTab, css, open_tab }
 import ../rules/helpers { visit_to }
 import ../rules/survey { Plan, Survey }
-import ../steps { log_visit, open_backup, open_site }
+import ../steps {
+  cells_under, effort_rows, limit_in_form, log_visit, open_backup, open_limited_pond, open_site,
+  open_split_site, outings, set_up, take_steps,
+}
 
 with test_tabs
 
@@ -97,4 +100,38 @@ test "a second copy of the example that can't be read is kept too" {
   log_visit(tab, "Reedbed", "2027-01-06", "")
   expect tab.texts(css(".figure")).last() == "33"
   expect tab.stored_file("sites/example-2")?.text() == "also damaged"
+}
+
+test "a backup keeps the types in order, with their plans and their visits" {
+  set_time_limit(120s)
+  tab = open_split_site()
+  set_up(
+    tab,
+    "Add a survey type|Survey type 3=Plants|Spring for Plants|Autumn for Plants|Winter for Plants|Target for Plants=80",
+  )
+  take_steps(tab, "Sites|Backups|Download this site")
+  other = open_tab("/", browser: "phone")
+  open_backup(other, tab.downloads()[0].body)
+  expect outings(other)[0] == "Plants in Wood in summer"
+  other.click("Report")
+  expect other.texts(css(".effort td[data-label=Visits]")) == ["5", "5", "2", "2", "0", "0", "7"]
+  expect other.has_text(
+    css(".method"),
+    "Birds had a target of 90%, and was planned for spring, summer, autumn and winter. The survey for Bats had a target of 90%, and was planned for summer and autumn. The survey for Plants had a target of 80%, and was planned for summer.",
+  )
+  take_steps(other, "Bats|Download Table of visits as CSV")
+  expect cells_under(other, "Name") == ["Noctule", "Serotine"]
+  expect cells_under(other, "Date") == ["2026-06-15", "2026-08-15"]
+  expect other.downloads()[0].text().lines()[1..].map(line => Text(line))
+    == ["06", "08"].map(month => "2026-{month}-15,Bats,Wood,60,\"Sunny, calm\",")
+}
+
+test "a backup keeps the limit" {
+  tab = open_limited_pond()
+  take_steps(tab, "Sites|Backups|Download this site")
+  other = open_tab("/", browser: "phone")
+  open_backup(other, tab.downloads()[0].body)
+  expect effort_rows(other, from: "Species seen")
+      == ["6 | 3 | 0 | 7 | 6 to 7 | 85% | Still finding species"; 2]
+    and limit_in_form(other) == "7"
 }

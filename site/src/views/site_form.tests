@@ -1,7 +1,10 @@
 import test_tabs { BrowserTab, css, open_tab }
 import ../rules/helpers { bats, birds, for_bats, visit_to }
 import ../rules/survey_types { SurveyType }
-import ../steps { alerts, open_birds_and_bats, open_site, set_up, stored_site, take_steps }
+import ../steps {
+  alerts, limit_in_form, open_birds_and_bats, open_limited_pond, open_site, open_split_site, set_up,
+  stored_site, take_steps,
+}
 
 with test_tabs
 
@@ -125,4 +128,37 @@ test "the form keeps a limit that another tab set or cleared meanwhile" {
   set_up(other, "Most species possible for Birds=600|Most species possible for Bats=")
   tab.click("Save site")
   expect limits(other) == [600, none, 3]
+}
+
+test "a limit that isn't a whole number from 1 to 9999 is refused with the reason" {
+  set_time_limit(120s)
+  tab = open_limited_pond()
+  set_up(tab, "Most species possible={each("0", "-3", "7.5", "seven", "10000")}")
+  expect alerts(tab)
+    == ["Give the most species possible as a whole number from 1 to 9999, or leave it blank."]
+  tab.click("Cancel")
+  expect limit_in_form(tab) == "7"
+}
+
+test "each mistake in setting up is refused with its reason, and changes nothing" {
+  set_time_limit(180s)
+  (steps, reason) = each(
+    ("Remove survey type 2", "Bats has visits, so it can't be removed."),
+    (
+      "Add a survey type|Survey type 3=bats|Save site",
+      "Two survey types can't have the same name, “Bats”.",
+    ),
+    ("Summer for Bats|Autumn for Bats|Save site", "Choose at least one season for Bats."),
+    ("Wood for Bats|Save site", "Wood can't be taken out of Bats, which has visits there."),
+    (
+      "Add a habitat|Habitat 2=Pond|Pond for Birds|Pond for Bats|Save site",
+      "Pond has to be in at least one survey type.",
+    ),
+  )
+  tab = open_split_site()
+  before = stored_site(tab)
+  take_steps(tab, "Sites|Habitats and surveys|{steps}")
+  expect alerts(tab) == [reason]
+  tab.click("Save site")
+  expect stored_site(tab) == before
 }

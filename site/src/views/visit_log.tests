@@ -4,8 +4,9 @@ import ../rules/helpers { for_bats, survey_of, visit_to }
 import ../rules/survey { Survey }
 import ../rules/visit { Conditions, Visit }
 import ../steps {
-  cells_under, column, enter_species, move_visits, open_birds_and_bats, open_saved, open_site,
-  set_up, stored_site, take_steps,
+  cells_under, column, effort_rows, enter_species, limit_in_form, log_visit, move_visits,
+  open_birds_and_bats, open_limited_pond, open_saved, open_site, open_split_site, set_up,
+  stored_site, take_steps,
 }
 
 with test_tabs
@@ -246,4 +247,37 @@ test "Undo brings back a type that went when the example was reset" {
   )
   take_steps(tab, "Sites|Reset the example|Reset|Undo|Bats")
   expect cells_under(tab, "Survey") == ["Bats"]
+}
+
+test "Undo follows a renamed type, and brings back a removed one" {
+  set_time_limit(120s)
+  tab = open_split_site()
+  take_steps(tab, "Visits|Delete Bats in Wood, Aug 15, 2026")
+  set_up(tab, "Survey type 2=Bat transects")
+  tab.click("Undo")
+  expect cells_under(tab, "Survey").filter(it => it != "Birds") == ["Bat transects"; 2]
+  expect tab.texts(css(".type-picker button")) == ["All surveys", "Birds", "Bat transects"]
+  move_visits(tab, ["Jun 15, 2026"], "Birds")
+  tab.click("Delete Bat transects in Wood, Aug 15, 2026")
+  set_up(tab, "Remove survey type 2")
+  expect tab.count(css(".type-picker")) == 0
+  tab.click("Undo")
+  expect stored_site(tab).types[1].seasons == [:summer, :autumn]
+  rows = effort_rows(tab, without: "Period")
+  expect rows[0].starts_with("Birds | Wood | 6 | ")
+    and rows[2].starts_with("Bat transects | Wood | 1 | ")
+}
+
+test "Undo brings back a type with its limit" {
+  set_time_limit(120s)
+  tab = open_limited_pond()
+  set_up(tab, "Add a survey type|Survey type 2=Reptiles|Most species possible for Reptiles=6")
+  log_visit(tab, "Pond", "2026-05-01", "Grass snake", survey: "Reptiles")
+  expect effort_rows(tab, from: "Species seen")[2]
+    == "1 | 1 | 0 | n/a | n/a | n/a | Too early to say"
+  take_steps(tab, "Visits|Delete Reptiles in Pond, May 1, 2026")
+  set_up(tab, "Remove survey type 2")
+  expect stored_site(tab).types.size == 1
+  tab.click("Undo")
+  expect limit_in_form(tab, whose: " for Reptiles") == "6"
 }
