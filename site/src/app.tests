@@ -2,9 +2,26 @@ import json
 import test_tabs { css, open_tab }
 import ./rules/helpers { day, six_types, visit_to }
 import ./rules/visit { Visit }
-import ./steps { log_visit, open_saved, open_site }
+import ./steps { effort_rows, figures, log_visit, open_saved, open_site, outings, take_steps }
 
 with test_tabs
+
+// This is the example in README.md.
+test "a new site with five visits has its answer, its next visit and its row in the report" {
+  set_time_limit(180s)
+  tab = open_tab("/")
+  take_steps(tab, "Start your own|Site name=Mill Wood|Save site")
+  log_visit(tab, "Wood", "2026-01-10", "Wren,Robin,Gull sp.")
+  log_visit(tab, "Wood", "2026-04-10", "Wren,Robin,Jay")
+  log_visit(tab, "Wood", "2026-07-10", "Wren,Herring gull")
+  log_visit(tab, "Wood", "2026-10-10", "")
+  log_visit(tab, "Wood", "2026-11-10", "Wren,Robin,Treecreeper")
+  expect tab.texts(css(".answer h1")) == ["Not yet."] and figures(tab) == ["5", "8", "62%", "5"]
+  expect tab.texts(css(".figures .note")) == ["likely 5–27", "target 90%", "5 h"]
+  expect outings(tab) == ["Wood in spring"]
+  expect effort_rows(tab, without: "Period")[0]
+    == "Wood | 5 | 1 | 5.00 | 5 | 3 | 0 | 8 | 5 to 27 | 62% | Still finding species"
+}
 
 test "every screen fits a phone, even with long names" {
   set_time_limit(120s)

@@ -1,7 +1,7 @@
 // Spellings that differ only in a space or a hyphen are one species, even if it's left out.
-import test_tabs { css, role }
+import test_tabs { BrowserTab, css, role }
 import ./rules/helpers { visit_to }
-import ./steps { column, figures, log_visit, open_site, take_steps }
+import ./steps { column, figures, log_visit, open_site, stored_site, take_steps }
 
 with test_tabs
 
@@ -33,4 +33,28 @@ test "saving a name as it stands keeps its other spellings, and the groups that 
   tab = open_site([visit_to("Wood", "2026-05-01", "Hoverfly, Hover fly, Fly sp.")])
   take_steps(tab, "Species|Edit Hoverfly|Save")
   expect tab.has_text(css(".summary"), "2 names count as 1 species.")
+}
+
+fn open_hoverflies() -> BrowserTab {
+  open_site([
+    visit_to("Wood", "2026-05-01", "Hoverfly, Fly sp."),
+    visit_to("Wood", "2026-05-02", "Hover fly"),
+  ])
+}
+
+test "the group that a spelling gives goes with its visit, and comes back with Undo" {
+  tab = open_hoverflies()
+  expect figures(tab)[0] == "1"
+  take_steps(tab, "Visits|Delete Wood, May 2, 2026|Overview")
+  expect figures(tab)[0] == "2"
+  tab.click("Undo")
+  expect figures(tab)[0] == "1"
+}
+
+test "respelling a name rewrites each of its spellings, and loses the groups that they gave" {
+  tab = open_hoverflies()
+  take_steps(tab, "Species|Edit Hoverfly|Name=Marmalade hoverfly|Save|Overview")
+  expect stored_site(tab).visits.map(one => one.found)
+    == [["Marmalade hoverfly", "Fly sp."], ["Marmalade hoverfly"]]
+  expect figures(tab)[0] == "2"
 }

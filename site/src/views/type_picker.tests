@@ -2,7 +2,7 @@
 import test_tabs { BrowserTab, css, open_tab, role }
 import ../rules/helpers { bats, for_bats, visit_to }
 import ../steps {
-  alerts, enter_species, figures, open_birds_and_bats, set_up, stored_site, take_steps,
+  alerts, enter_species, figures, open_birds_and_bats, set_up, start_visit, stored_site, take_steps,
 }
 
 with test_tabs
@@ -97,4 +97,18 @@ test "with one type, no screen mentions types" {
 
   tab.click("Log a visit")
   expect tab.is_visible("Save visit") and not tab.is_visible("Survey type")
+}
+
+test "the advice names a type only in all surveys, but the question and the form always do" {
+  set_time_limit(120s)
+  tab = open_birds_and_bats([visit_to("Wood", "2026-04-01", "Wren")])
+  set_up(tab, "Autumn for Bats")
+  expect tab.texts(css(".next h2, .why"))
+    == ["Bats in Wood in summer", "It hasn't been visited for Bats at all."]
+  tab.click("Bats")
+  expect tab.texts(css(".next h2, .why")) == ["Wood in summer", "It hasn't been visited at all."]
+  expect tab.texts(css(".answer .eyebrow")) == ["Have we surveyed Test site enough for Bats?"]
+  start_visit(tab, "Wood")
+  enter_species(tab, "Bat sp.")
+  expect tab.texts(css(".effect")) == ["1 record, adding 1 species to this habitat for Bats."]
 }
