@@ -35,23 +35,26 @@ pub fn Preview.of(
   scope = Scope { type_id: Text(type_id), habitat: site.habitat_named(habitat) }
   records = visit.distinct_names(found)
   new = Set.of(records.filter_map(record => Reading.of(record)))
-  elsewhere = recorded(site, catalog, id, Scope {})
+
+  // Every spelling on the other visits, in this habitat too, since any of them may give a group.
+  on_site = recorded(site, catalog, id, Scope {})
   in_habitat = names_recorded(site, catalog, id, scope)
   proof if catalog.is_of(site) {
-    sets_give_gain(in_habitat, elsewhere, new, records, site, id, scope)
+    sets_give_gain(in_habitat, on_site, new, records, site, id, scope)
     others_are_on_the_site(site, id)
   }
 
+  // An only type has every visit, so the log needn't be gone through a third time.
   in_type = if site.types.size == 1 {
-    names_of(elsewhere)
+    names_of(on_site)
   } else {
     names_recorded(site, catalog, id, Scope { type_id: Text(type_id) })
   }
 
-  after = Saved.of(in_habitat, elsewhere, new, site.rulings)
+  after = Saved.of(in_habitat, on_site, new, site.rulings)
   Preview {
     standings: standings_of(found, labels_with(records, catalog), in_habitat, in_type, after),
-    gained: after.seen - seen_without(in_habitat, elsewhere, site, catalog),
+    gained: after.seen - seen_without(in_habitat, on_site, site, catalog),
   }
 }
 
@@ -159,26 +162,26 @@ data Saved { taxa: Map<Name, Taxon>, here: List<Taxon>, seen: Int }
 
 fn Saved.of(
   in_habitat: Set<Name>,
-  elsewhere: Set<Reading>,
+  on_site: Set<Reading>,
   new: Set<Reading>,
   rulings: [Ruling],
 ) -> Saved {
-  proved require every name in in_habitat { is_listed(name, elsewhere.keys()) }
+  proved require every name in in_habitat { is_listed(name, on_site.keys()) }
   claim result.seen
     == species_in(
       in_habitat.keys() + names_of(new).keys(),
-      elsewhere.keys() + new.keys(),
+      on_site.keys() + new.keys(),
       rulings,
     ).size
 
-  listed = elsewhere.union(new).keys()
+  listed = on_site.union(new).keys()
   here = in_habitat.union(names_of(new)).keys()
   proof {
     keys_are_members(in_habitat)
-    keys_are_members(elsewhere)
+    keys_are_members(on_site)
     keys_are_members(new)
     keys_are_members(names_of(new))
-    keys_are_members(elsewhere.union(new))
+    keys_are_members(on_site.union(new))
     keys_are_members(in_habitat.union(names_of(new)))
   }
 
@@ -187,7 +190,7 @@ fn Saved.of(
     here,
     listed,
     in_habitat.keys() + names_of(new).keys(),
-    elsewhere.keys() + new.keys(),
+    on_site.keys() + new.keys(),
     rulings,
   )
 
@@ -199,20 +202,20 @@ fn Saved.of(
 // what puts another record in a group, and then the names have to be placed again.
 fn seen_without(
   in_habitat: Set<Name>,
-  elsewhere: Set<Reading>,
+  on_site: Set<Reading>,
   site: Survey,
   catalog: Catalog,
 ) -> Int {
-  proved require every name in in_habitat { is_listed(name, elsewhere.keys()) }
+  proved require every name in in_habitat { is_listed(name, on_site.keys()) }
   claim if catalog.is_of(site)
-      and every reading in elsewhere { readings_on(site.visits).has(reading) } {
-    result == species_in(in_habitat.keys(), elsewhere.keys(), site.rulings).size
+      and every reading in on_site { readings_on(site.visits).has(reading) } {
+    result == species_in(in_habitat.keys(), on_site.keys(), site.rulings).size
   }
 
-  (here, listed) = (in_habitat.keys(), elsewhere.keys())
-  proof { keys_are_members(elsewhere) }
+  (here, listed) = (in_habitat.keys(), on_site.keys())
+  proof { keys_are_members(on_site) }
 
-  left_out = catalog.readings.values().filter(reading => not elsewhere.has(reading))
+  left_out = catalog.readings.values().filter(reading => not on_site.has(reading))
   if left_out.any(reading => reading.name.is_vague or in_habitat.has(reading.name)) {
     return count_species(
       here,
@@ -223,7 +226,7 @@ fn seen_without(
   }
 
   proof if catalog.is_of(site)
-      and every reading in elsewhere { readings_on(site.visits).has(reading) } {
+      and every reading in on_site { readings_on(site.visits).has(reading) } {
     samples.has_every_reading(catalog.readings, site)
     counting.same_names_same_species(here, readings_on(site.visits), here, listed, site.rulings)
   }
@@ -272,21 +275,26 @@ fn standings_of(
   filled = in_type.keys()
     .flat_map(name => after.taxa[name].groups)
     .map(key => Name { key, is_vague: true })
-  on_site = Set.of(in_type.keys() + filled)
+  known_to_type = Set.of(in_type.keys() + filled)
 
   readings = found.filter_map(written => Name.read(written).map(name => (written, name)))
   Map.of(readings, ((written, name)) => {
     member: read Taxon? =
       after.here.first_where(other => name.is_vague and other.groups.has(name.key))
-    (written, standing_of(name, member.map(it => labels[it.name]), in_habitat, on_site))
+    (written, standing_of(name, member.map(it => labels[it.name]), in_habitat, known_to_type))
   })
 }
 
-fn standing_of(name: Name, member: Text?, in_habitat: Set<Name>, on_site: Set<Name>) -> Standing {
+fn standing_of(
+  name: Name,
+  member: Text?,
+  in_habitat: Set<Name>,
+  known_to_type: Set<Name>,
+) -> Standing {
   if member is some(label) { return :covered(label) }
   if in_habitat.has(name) {
     :known
-  } else if on_site.has(name) {
+  } else if known_to_type.has(name) {
     :new_to_habitat
   } else {
     :new_to_site
@@ -308,7 +316,7 @@ pub fn Preview.vague_that_count(self) -> List<Text> {
 
 proof fn sets_give_gain(
   in_habitat: Set<Name>,
-  elsewhere: Set<Reading>,
+  on_site: Set<Reading>,
   new: Set<Reading>,
   records: [Text],
   site: Survey,
@@ -320,27 +328,27 @@ proof fn sets_give_gain(
   }
 
   require every reading: Reading {
-    elsewhere.has(reading) == readings_on(other_visits(site, id, Scope {})).has(reading)
+    on_site.has(reading) == readings_on(other_visits(site, id, Scope {})).has(reading)
   }
 
   require every reading: Reading { new.has(reading) == readings_in(records).has(reading) }
   claim gain_of(records, site, id, scope)
     == species_in(
       in_habitat.keys() + names_of(new).keys(),
-      elsewhere.keys() + new.keys(),
+      on_site.keys() + new.keys(),
       site.rulings,
-    ).size - species_in(in_habitat.keys(), elsewhere.keys(), site.rulings).size
+    ).size - species_in(in_habitat.keys(), on_site.keys(), site.rulings).size
 
   here = names_on(other_visits(site, id, scope))
   listed = readings_on(other_visits(site, id, Scope {}))
   keys_are_members(in_habitat)
-  keys_are_members(elsewhere)
+  keys_are_members(on_site)
   keys_are_members(new)
   keys_are_members(names_of(new))
-  counting.same_names_same_species(in_habitat.keys(), elsewhere.keys(), here, listed, site.rulings)
+  counting.same_names_same_species(in_habitat.keys(), on_site.keys(), here, listed, site.rulings)
   counting.same_names_same_species(
     in_habitat.keys() + names_of(new).keys(),
-    elsewhere.keys() + new.keys(),
+    on_site.keys() + new.keys(),
     here + names_in(records),
     listed + readings_in(records),
     site.rulings,

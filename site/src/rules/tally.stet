@@ -24,13 +24,6 @@ pub fn species_among(listed: [Taxon]) -> List<Taxon> {
   listed.filter(taxon => not (taxon.name.is_vague and filled.has(taxon.name.key)))
 }
 
-// Listing a vague identification never raises the count if a member of its group is already there.
-pub proof fn vague_adds_no_species(listed: [Taxon], vague: Taxon, longer: [Taxon]) {
-  require vague.name.is_vague and listed.any(member => member.groups.has(vague.name.key))
-  require longer == listed + [vague]
-  claim species_among(longer).size <= species_among(listed).size
-}
-
 // All that an estimate needs. `once` and `twice` are the species seen on just that many visits.
 pub data Counts { visits: Int, seen: Int, once: Int, twice: Int }
   where visits >= 0 and once >= 0 and twice >= 0 and once + twice <= seen
