@@ -197,7 +197,7 @@ rules/wording.stet views/verdict_grid.tests
 rules/checklist.stet views/report_page.tests
   has_recorded(it.site, taxon) --> has_recorded(results.types[0].site, taxon)
 
-rules/survey.stet views/visit_log.tests
+rules/survey/undo.stet views/visit_log.tests
   Deletion { visit: one, of_type: FormerType { was, renamings: @renamings.size } } --> Deletion { visit: one, of_type: FormerType { was, renamings: 0 } }
   @removed_types.last_where(it => it.was.id == known.was.id) --> @removed_types.last_where(it => it.was.id == known.was.name)
   @habitat_now(habitat, latest.renamings) --> habitat
@@ -218,7 +218,7 @@ rules/wording.stet views/report_page.tests
 views/rarity.stet views/report_page.tests
   effect_of_limit([coverage], limit) --> effect_of_limit([coverage], none)
 
-rules/survey.stet views/visit_log.tests
+rules/survey/undo.stet views/visit_log.tests
   SurveyType { ..latest.was, left_out --> SurveyType { ..latest.was, species_limit: none, left_out
 
 views/species_field.stet views/species_field.tests

@@ -61,7 +61,7 @@ fn refilled(take site: Survey, found: Survey) -> Survey? {
       every i, kept in site.visits { is_restored(kept, found.visits[i]) }
     }
 
-    site.restore_visit(one)
+    site.put_visit(one)
   }
 
   for ruling in found.rulings { site.rule(ruling) }
