@@ -56,8 +56,7 @@ views/habitats.stet views/overview.tests
 views/name_form.stet views/species_list.tests
   is_member: after.has(label) --> is_member: true
   if respelled == name { none } --> if false { none }
-  respelled == label and (name.is_vague --> (name.is_vague
-  name.is_vague or has_telling_spellings(name) --> name.is_vague
+  catalog.spellings_of(name) --> catalog.spellings_of(name).first_items(0).list()
   group, sites.open.rulings) --> group, [])
   other != group and not @members.has(other) --> not @members.has(other)
   if name.is_vague { <Members --> if true { <Members
@@ -232,7 +231,9 @@ views/visit_form.stet views/species_field.tests
   merged = @whole. --> merged = @entry.
   if @whole == initial or --> if @entry == initial or
 
-views/name_form.stet spacing.tests
+rules/survey/respelling.stet views/species_list.tests spacing.tests
+  written == label and survives_saving --> survives_saving
+  name.is_vague or spellings.size > 1 or spellings.any(it => not it.parts.is_empty()) --> name.is_vague or spellings.size < 0
   spellings.size > 1 or --> spellings.size > 2 or
 
 rules/checklist.stet views/species_list.tests

@@ -21,11 +21,6 @@ fn rulings_for(group: Name, before: [Text], after: [Text]) -> List<Ruling> {
   })
 }
 
-fn has_telling_spellings(name: Name) -> Bool {
-  spellings = sites.results.catalog.spellings_of(name)
-  spellings.size > 1 or spellings.any(it => not it.parts.is_empty())
-}
-
 // Another recorded name that this new spelling would be the same as.
 fn twin_of(name: Name, written: Str) -> Text? {
   respelled = try Name.read(written)
@@ -41,13 +36,10 @@ pub view NameForm(name: Name, label: Str, on.close) {
   fn save() {
     rulings = rulings_for(name, @first_members, @members)
     respelled = copy @written
-
-    // Choosing a group's members leaves its records as she wrote them. So does saving a name as it
-    // stands, if that could take away the brackets or the space that put it in a group.
-    keeps_records = respelled == label and (name.is_vague or has_telling_spellings(name))
+    spellings = sites.results.catalog.spellings_of(name)
     sites.change(sites.open_id, site => {
       for ruling in rulings { site.rule(ruling) }
-      if not keeps_records { site.rename_species(name, respelled) }
+      site.save_name(name, respelled, label, spellings)
     }) catch _ {
       panic("the button is disabled until the text is a name")
     }

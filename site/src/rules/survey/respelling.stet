@@ -1,5 +1,33 @@
-// Respells a name on every visit.
+// Respells a name on every visit. A spelling may be what puts its name in a group, as "Hover fly"
+// is a fly and "Hoverfly" isn't, so the first two functions here say which spellings are left
+// alone.
 part of survey
+
+// Whether saving a name just as it's listed leaves its records as she wrote them. A group's always
+// stay, since she may only be choosing its members. An exact name's stay if rewriting them could
+// take away a space or some brackets.
+fn survives_saving(name: Name, spellings: [Reading]) -> Bool {
+  name.is_vague or spellings.size > 1 or spellings.any(it => not it.parts.is_empty())
+}
+
+// Whether a record stays as she wrote it when another name is merged into its own, which it does if
+// it may give groups that the new spelling doesn't.
+fn survives_merging(record: Str, spelling: Str) -> Bool {
+  reading = Reading.of(record) else return false
+  respelled = Reading.of(spelling)
+  reading.words != respelled?.words or (not reading.parts.is_empty() and reading != respelled)
+}
+
+// Saves what's written in the form for a name. `label` is how the name was listed, and `spellings`
+// are all that it has on the site.
+pub fn Survey.save_name(edit self, name: Name, written: Str, label: Str, spellings: [Reading]) {
+  claim identical(self, Survey { ..old self, visits: @visits, rulings: @rulings })
+  claim @visits.size == old @visits.size
+  claim every i, was in old @visits { is_respelled(@visits[i], was, name, Name.read(written)) }
+
+  if written == label and survives_saving(name, spellings) { return }
+  @rename_species(name, written)
+}
 
 // Respells a name on every visit. If the new name is already recorded, the two become one.
 pub fn Survey.rename_species(edit self, name: Name, written: Str) {
@@ -59,7 +87,7 @@ fn respell(logged: Visit, name: Name, renamed: Name, written: Str) -> Visit {
     }
 
     reading = Name.read(record)
-    if reading != name and (reading != renamed or may_give_other_groups(record, written)) {
+    if reading != name and (reading != renamed or survives_merging(record, written)) {
       found.push(record)
       continue
     }
@@ -75,11 +103,4 @@ fn respell(logged: Visit, name: Name, renamed: Name, written: Str) -> Visit {
   }
 
   Visit { ..logged, found: visit.distinct_names(found), notes }
-}
-
-// Such a record may be what puts its name in a group, so merging another name into it leaves it be.
-fn may_give_other_groups(record: Str, spelling: Str) -> Bool {
-  reading = Reading.of(record) else return false
-  respelled = Reading.of(spelling)
-  reading.words != respelled?.words or (not reading.parts.is_empty() and reading != respelled)
 }
