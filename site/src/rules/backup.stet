@@ -1,9 +1,9 @@
 // A site as a file, which can be kept safe or moved to another device.
 import json
-import ./names
 import ./survey { Plan, Survey }
 import ./survey_types { SurveyType }
 import ./visit { Visit }
+import ./plain_text
 
 pub fn write(site: Survey) -> Text { json.encode(site) }
 
@@ -22,7 +22,7 @@ fn emptied(found: Survey) -> Survey? {
   // So it's never a site from before there were types that's refused here.
   claim if found.types is [only]
       and only.left_out.is_empty()
-      and not names.tidy(only.name).is_empty() {
+      and not plain_text.tidy(only.name).is_empty() {
     result is not none
   }
 

@@ -3,7 +3,8 @@ import json
 import ./analysis { Analysis }
 import ./helpers { analysis_of, survey_of, visit_to }
 import ./results { Results }
-import ./names { Name, Reading, cut_remark }
+import ./names { Name, Reading }
+import ./names/remarks { cut_remark }
 import ./report { Sheet }
 import ./survey { Survey }
 import ./visit { Visit }

@@ -1,10 +1,10 @@
 // A visit as it stands in the form, where any field may still be blank or wrong.
 import time
 import ./edits
-import ./names
 import ./survey_types { SurveyType }
 import ./tally { Minutes }
 import ./visit { Celsius, Conditions, Sky, Visit, Wind }
+import ./plain_text
 
 // `type_id` is empty until she has chosen.
 pub data Draft {
@@ -72,7 +72,7 @@ pub fn Draft.caught_up(self, opened: Draft, visits: [Visit]) -> Draft {
 
 pub fn Draft.finish(self, today: time.Date, types: [SurveyType]) -> Visit {
   spec is_complete = types.any(it => it.id == @type_id)
-    and not names.tidy(@habitat).is_empty()
+    and not plain_text.tidy(@habitat).is_empty()
     and @date is some(given)
     and given <= today
     and 1 <= (@minutes else 0) <= 1440
@@ -87,7 +87,7 @@ pub fn Draft.finish(self, today: time.Date, types: [SurveyType]) -> Visit {
       and @date == result.date
       and @minutes == result.minutes
       and result.found == @found
-      and result.habitat == names.tidy(@habitat)
+      and result.habitat == plain_text.tidy(@habitat)
       and result.conditions.sky == @sky
       and result.conditions.wind == @wind
       and result.notes == @notes.trim()
@@ -104,7 +104,7 @@ pub fn Draft.finish(self, today: time.Date, types: [SurveyType]) -> Visit {
     fail if @type_id.is_empty() { Problem.no_type } else { Problem.type_removed }
   }
 
-  habitat = names.tidy(@habitat)
+  habitat = plain_text.tidy(@habitat)
   if habitat.is_empty() { fail Problem.no_habitat }
   date = @date else fail Problem.no_date
   if date > today { fail Problem.future_date }

@@ -1,7 +1,9 @@
 // Finds the records in a list that's typed or pasted, and puts them among those that a visit has. A
 // separator ends a record, unless it's in brackets.
-import ./names { open_brackets }
+import ./names
+import ./names/brackets { open_brackets }
 import ./visit { is_kept }
+import ./plain_text
 
 const separators = ascii_set(",;\t\r\n")
 
@@ -35,7 +37,8 @@ pub fn with_entered(found: [Text], corrected: Text?, entered: [Text]) -> List<Te
   // No other record is lost or changed, and none is there that she didn't enter.
   claim every record in found { record == corrected or result.has(record) }
   claim every record in result {
-    (found.has(record) and record != corrected) or entered.any(text => names.tidy(text) == record)
+    (found.has(record) and record != corrected)
+      or entered.any(text => plain_text.tidy(text) == record)
   }
 
   claim every text in entered { is_kept(text, result) }
@@ -49,7 +52,10 @@ pub fn with_entered(found: [Text], corrected: Text?, entered: [Text]) -> List<Te
 
 // Cuts a list at every separator, even in "Gull sp. (adult, winter)".
 fn pieces_of(list: Str) -> List<Text> {
-  list.split_in(separators).list().map(piece => names.tidy(piece)).filter(it => not it.is_empty())
+  list.split_in(separators)
+    .list()
+    .map(piece => plain_text.tidy(piece))
+    .filter(it => not it.is_empty())
 }
 
 // Puts pieces together again once their bracket is closed, so one that's left open takes in none of

@@ -1,3 +1,6 @@
+import ./names/phrases { doubts, words_of }
+import ./names/remarks { is_numbering }
+
 fn exact(words: Str) -> Name? { Name { key: words.replace(" ", ""), is_vague: false } }
 fn vague(words: Str) -> Name? { Name { key: words.replace(" ", ""), is_vague: true } }
 
@@ -227,9 +230,6 @@ test "tidying never changes which name it is" (written: Text) {
   expect Name.read(tidy(written)) == Name.read(written)
   expect Reading.of(tidy(written)) == Reading.of(written)
 }
-
-expect tidy("  Reed   bunting ") == "Reed bunting"
-expect are_alike("Mill pond", " mill  POND") and not are_alike("Mill pond", "Mill ponds")
 
 test "a name reads the same whatever brackets, spaces or unseen marks it's written with" {
   plain = each(

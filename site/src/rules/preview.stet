@@ -5,6 +5,7 @@ import ./fidelity
 import ./groups { Ruling, Taxon, is_classified }
 import ./membership { is_listed }
 import ./names { Name, Reading }
+import ./names/remarks
 import ./samples { Catalog }
 import ./survey { Survey }
 import ./tally
@@ -258,7 +259,7 @@ fn labels_with(records: [Text], catalog: Catalog) -> Map<Name, Text> {
   var labels = copy catalog.labels
   for record in records {
     name = Name.read(record) else continue
-    if not labels.has(name) { labels[name] = names.cut_remark(record).0 }
+    if not labels.has(name) { labels[name] = remarks.cut_remark(record).0 }
   }
 
   labels

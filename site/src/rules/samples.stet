@@ -2,6 +2,7 @@
 import ./counting { names_in, readings_in, readings_on }
 import ./groups { Ruling, Taxon, is_classified }
 import ./names { Name, Reading }
+import ./names/remarks
 import ./seasons { Season }
 import ./survey { Survey }
 import ./visit { Visit }
@@ -85,7 +86,7 @@ fn read_all(records: [Text]) -> (Map<Name, Text>, Map<Text, Reading>) {
 
     reading = Reading.of(written) else continue
     readings[written] = reading
-    if not labels.has(reading.name) { labels[reading.name] = names.cut_remark(written).0 }
+    if not labels.has(reading.name) { labels[reading.name] = remarks.cut_remark(written).0 }
   }
 
   (labels, readings)

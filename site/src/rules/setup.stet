@@ -1,10 +1,10 @@
 // A site's name, habitats and survey types as they stand in the form.
 import ./edits
-import ./names
 import ./seasons { Hemisphere, Season }
 import ./survey { Survey }
 import ./survey_types { Fault, SpeciesLimit, SurveyType, Target }
 import ./visit { Visit }
+import ./plain_text
 
 // `was` is the habitat's saved name, or none if it's being added.
 pub data HabitatLine { key id: Int, was: Text?, name: Text }
@@ -131,7 +131,7 @@ pub fn Setup.remove_type(edit self, line: TypeLine, site: Survey) {
 }
 
 pub fn TypeLine.title(self) -> Text {
-  if @name.is_blank() { "This survey type" } else { names.tidy(@name) }
+  if @name.is_blank() { "This survey type" } else { plain_text.tidy(@name) }
 }
 
 pub fn TypeLine.choose_season(edit self, season: Season, is_chosen: Bool) {
@@ -182,7 +182,7 @@ pub fn Setup.applied_to(self, take site: Survey) -> Survey {
 
   claim if succeeds {
     result.types.size == @types.size and every i, line in @types {
-      line.has_plan_of(result.types[i]) and result.types[i].name == names.tidy(line.name)
+      line.has_plan_of(result.types[i]) and result.types[i].name == plain_text.tidy(line.name)
     }
   }
 
@@ -191,7 +191,7 @@ pub fn Setup.applied_to(self, take site: Survey) -> Survey {
     survey_types.are_fit_for(result.types, result.habitats, result.visits)
   }
 
-  site.title = names.tidy(@title)
+  site.title = plain_text.tidy(@title)
   if site.title.is_empty() { fail Problem.no_title }
   site.hemisphere = @hemisphere
 
@@ -211,18 +211,18 @@ pub fn Setup.applied_to(self, take site: Survey) -> Survey {
 
 fn Setup.type_for(self, line: TypeLine, site: Survey) -> SurveyType {
   claim if succeeds {
-    line.has_plan_of(result) and result.name == names.tidy(line.name)
+    line.has_plan_of(result) and result.name == plain_text.tidy(line.name)
   }
 
   spec has_fair_limit = line.species_limit.is_blank()
     or (line.species_limit.trim().to_int() is some(limit) and 1 <= limit <= 9999)
   claim succeeds
     == (has_fair_limit
-      and not names.tidy(line.name).is_empty()
+      and not plain_text.tidy(line.name).is_empty()
       and 50 <= line.target <= 99
       and not line.seasons.is_empty())
 
-  name = names.tidy(line.name)
+  name = plain_text.tidy(line.name)
   if name.is_empty() { fail Problem.unfit_types(:blank_name) }
   target = Target.of(line.target) else fail Problem.bad_target
   whose: Text? = if @types.size > 1 { name } else { none }

@@ -1,5 +1,6 @@
 // Guesses from its spelling whether a name is in a group. Both are given as a Reading's words.
-import ./names { between_sides }
+import ./names/phrases { between_sides }
+import ./names/remarks { is_numbering }
 
 const space = ascii_set(" ")
 
@@ -79,7 +80,7 @@ fn is_named_for(name: Str, group: Str) -> Bool {
 fn without_number(name: Str) -> Str? {
   (rest, tag) = name.cut_last(' ')
   own = rest.strip_suffix(" sp") else try rest.strip_suffix(" species")
-  if names.is_numbering(try tag) { own } else { none }
+  if is_numbering(try tag) { own } else { none }
 }
 
 fn is_worded_as(name: Str, group: Str) -> Bool {

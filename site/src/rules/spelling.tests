@@ -1,4 +1,5 @@
 import ./helpers { reading }
+import ./names
 
 // Every English group that the guess knows, and some that it doesn't.
 fn group_names() -> List<Text> {

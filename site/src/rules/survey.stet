@@ -3,6 +3,7 @@ import json { Json }
 import ./counting { names_on }
 import ./groups { Ruling }
 import ./names { Name, Reading }
+import ./names/remarks
 import ./old_rulings
 import ./seasons { Hemisphere, Season }
 import ./survey_types { SurveyType, Target, have_own_ids, with_place_for }

@@ -1,8 +1,8 @@
 // The kinds of survey that a site has, such as birds and bats, each of which is judged by itself.
 import json { Json }
-import ./names
 import ./seasons { Season }
 import ./visit { Visit }
+import ./plain_text
 
 // The percentage of the estimated total that she wants to have seen.
 pub type Target = Int where 50 <= it <= 99
@@ -81,9 +81,9 @@ pub fn Fault.message(self) -> Text {
 // Whether a site that has these habitats and visits can have these types.
 pub spec fn are_fit_for(types: [SurveyType], habitats: [Text], visits: [Visit]) -> Bool {
   types.size > 0
-    and types.all(it => not names.tidy(it.name).is_empty())
+    and types.all(it => not plain_text.tidy(it.name).is_empty())
     and types.all(
-      it => types.all(other => other.id == it.id or not names.are_alike(other.name, it.name))
+      it => types.all(other => other.id == it.id or not plain_text.are_alike(other.name, it.name))
     )
     and visits.all(one => types.any(it => it.takes_in(one)))
     and habitats.all(habitat => types.any(it => not it.left_out.has(habitat)))
@@ -102,14 +102,15 @@ pub fn check(types: [SurveyType], former: [SurveyType], habitats: [Text], visits
     fail Fault.has_visits(was.name)
   }
 
-  if types.any(it => names.tidy(it.name).is_empty()) { fail Fault.blank_name }
+  if types.any(it => plain_text.tidy(it.name).is_empty()) { fail Fault.blank_name }
   for done, it in types {
     invariant every earlier in types[..done] {
-      types.all(other => other.id == earlier.id or not names.are_alike(other.name, earlier.name))
-        and visits.all(one => one.type_id != earlier.id or earlier.takes_in(one))
+      types.all(
+        other => other.id == earlier.id or not plain_text.are_alike(other.name, earlier.name)
+      ) and visits.all(one => one.type_id != earlier.id or earlier.takes_in(one))
     }
 
-    if types.any(other => other.id != it.id and names.are_alike(other.name, it.name)) {
+    if types.any(other => other.id != it.id and plain_text.are_alike(other.name, it.name)) {
       fail Fault.same_name(it.name)
     }
 

@@ -3,6 +3,7 @@ import json { Json }
 import time
 import ./names { Reading }
 import ./tally { Minutes }
+import ./plain_text
 
 pub table Sky | label: Str {
   sunny       | "Sunny"
@@ -62,7 +63,7 @@ pub fn Conditions.describe(self) -> Text {
 // Whether a record is among those that are kept, or one with the same name, parts and remark is.
 // It needn't be if it names nothing.
 pub spec fn is_kept(written: Text, kept: [Text]) -> Bool {
-  key = names.record_key(names.tidy(written))
+  key = names.record_key(plain_text.tidy(written))
   key is none or kept.any(record => names.record_key(record) == key)
 }
 
@@ -70,11 +71,11 @@ pub spec fn is_kept(written: Text, kept: [Text]) -> Bool {
 // there several times, with different remarks or brackets.
 pub fn distinct_names(written: [Text]) -> List<Text> {
   claim every text in written { is_kept(text, result) }
-  claim every record in result { written.any(text => names.tidy(text) == record) }
+  claim every record in result { written.any(text => plain_text.tidy(text) == record) }
 
   // Whichever of two spellings comes first, all that either says about the name's groups is kept.
   claim every text in written {
-    if Reading.of(names.tidy(text)) is some(reading) {
+    if Reading.of(plain_text.tidy(text)) is some(reading) {
       result.any(record => Reading.of(record) == reading)
     }
   }
@@ -84,7 +85,7 @@ pub fn distinct_names(written: [Text]) -> List<Text> {
     invariant every earlier in written[..done] { is_kept(earlier, kept) }
     invariant every key in keys { kept.any(record => names.record_key(record) == key) }
 
-    record = names.tidy(text)
+    record = plain_text.tidy(text)
     key = names.record_key(record) else continue
     if keys.add(key) { kept.push(record) }
   }

@@ -5,6 +5,7 @@ import widgets/combobox
 import ../rules/lists { Typing }
 import ../rules/names
 import ../rules/preview { Preview, Standing }
+import ../rules/plain_text
 
 const most_offered = 6
 
@@ -21,7 +22,7 @@ pub view SpeciesField(edit found: List<Text>, edit typing: Typing, known: [Text]
   // In the empty field no option is active, for Enter to pick, until she presses an arrow key.
   live list = combobox.choices(
     @offered,
-    mode: if names.tidy(@typing.text).is_empty() { :suggest } else { :auto_highlight },
+    mode: if plain_text.tidy(@typing.text).is_empty() { :suggest } else { :auto_highlight },
     on.pick: pick(value),
   )
 
@@ -173,12 +174,14 @@ fn matches(known: [Text], search: Str, found: [Text]) -> List<Text> {
     .filter(name => searchable(name).contains(start))
     .first_items(most_offered + found.size)
     .list()
-  typed = similar.first_where(name => names.record_key(name) == sought) else names.tidy(search)
+  typed = similar.first_where(name => names.record_key(name) == sought) else plain_text.tidy(search)
   others = similar.filter(name => name != typed and not taken.has(names.record_key(name)))
   if typed.is_empty() { others } else { [typed] + others }
 }
 
-fn searchable(name: Str) -> Text { " {text_search.fold(names.tidy(name)).replace("-", " ")}" }
+fn searchable(name: Str) -> Text {
+  " {text_search.fold(plain_text.tidy(name)).replace("-", " ")}"
+}
 
 view Tag(standing: Standing) {
   match standing {

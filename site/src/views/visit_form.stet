@@ -6,13 +6,13 @@ import widgets/toasts
 import ../rules/analysis { Analysis }
 import ../rules/draft { Draft, Problem }
 import ../rules/lists { Typing }
-import ../rules/names
 import ../rules/preview { Preview }
 import ../rules/visit { Sky, Wind }
 import ../sites
 import ../today
 import ./species_field { SpeciesField }
 import ./unsaved { Unsaved }
+import ../rules/plain_text
 
 pub view VisitForm(title: Str, initial: Draft, on.close) {
   var entry = initial
@@ -158,7 +158,8 @@ view Weather(edit entry: Draft) {
 fn known_names(of_type: read Analysis?, habitat: Str) -> List<Text> {
   catalog = sites.results.catalog
   here = if of_type is some(results) {
-    title = results.habitats.map(it => it.title()).first_where(it => names.are_alike(it, habitat))
+    title =
+      results.habitats.map(it => it.title()).first_where(it => plain_text.are_alike(it, habitat))
     results.coverage_of(title).progress.tally
   } else {
     sites.results.pooled.tally

@@ -1,17 +1,20 @@
 // Finds, adds, renames and removes a site's habitats.
 part of survey
 
+import ../plain_text
+
 pub data HabitatRenaming { was: Text, now: Text }
 
 // The survey's own spelling of a habitat, which is a new one unless one is spelled much like it.
 pub fn Survey.habitat_named(self, written: Str) -> Text {
-  claim if @habitats.any(habitat => names.are_alike(habitat, written)) {
-    @habitats.has(result) and names.are_alike(result, written)
+  claim if @habitats.any(habitat => plain_text.are_alike(habitat, written)) {
+    @habitats.has(result) and plain_text.are_alike(result, written)
   } else {
-    result == names.tidy(written)
+    result == plain_text.tidy(written)
   }
 
-  @habitats.first_where(habitat => names.are_alike(habitat, written)) else names.tidy(written)
+  @habitats.first_where(habitat => plain_text.are_alike(habitat, written))
+    else plain_text.tidy(written)
 }
 
 // Adds the habitat if it's new, and returns the survey's own spelling.
@@ -27,10 +30,10 @@ pub fn Survey.add_habitat(edit self, written: Str) -> Text {
 }
 
 pub fn Survey.rename_habitat(edit self, habitat: Str, written: Str) {
-  spec spelling = names.tidy(written)
+  spec spelling = plain_text.tidy(written)
   claim fails
     == (spelling.is_empty()
-      or (old @habitats).any(other => other != habitat and names.are_alike(other, spelling)))
+      or (old @habitats).any(other => other != habitat and plain_text.are_alike(other, spelling)))
   claim if fails { identical(self, old self) }
   claim identical(self, Survey {
     ..old self,
@@ -66,9 +69,9 @@ pub fn Survey.rename_habitat(edit self, habitat: Str, written: Str) {
     })
   }
 
-  renamed = names.tidy(written)
+  renamed = plain_text.tidy(written)
   if renamed.is_empty() { fail Refusal.blank }
-  if @habitats.any(other => other != habitat and names.are_alike(other, renamed)) {
+  if @habitats.any(other => other != habitat and plain_text.are_alike(other, renamed)) {
     fail Refusal.name_taken
   }
 

@@ -93,8 +93,8 @@ fn respell(logged: Visit, name: Name, renamed: Name, written: Str) -> Visit {
     }
 
     // A remark that comes with the new spelling is only about the records that are being renamed.
-    spelling = if reading == name { Text(written) } else { names.cut_remark(written).0 }
-    remarked = names.with_remark(spelling, names.cut_remark(record).1)
+    spelling = if reading == name { Text(written) } else { remarks.cut_remark(written).0 }
+    remarked = remarks.with_remark(spelling, remarks.cut_remark(record).1)
     if remarked is none {
       notes = "{notes} {spelling} was logged as “{record}”.".trim()
     }

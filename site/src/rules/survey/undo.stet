@@ -1,6 +1,8 @@
 // Puts back a deleted visit, whatever has become of its habitat and its type meanwhile.
 part of survey
 
+import ../plain_text
+
 // A type as it was when the site's habitats had had this many renamings.
 pub data FormerType { was: SurveyType, renamings: Size }
 
@@ -40,7 +42,7 @@ fn Survey.restore_type(edit self, known: FormerType) -> Text {
 
   if @has_type(known.was.id) { return known.was.id }
   latest = copy (@removed_types.last_where(it => it.was.id == known.was.id) else known)
-  if @types.first_where(it => names.are_alike(it.name, latest.was.name)) is some(namesake) {
+  if @types.first_where(it => plain_text.are_alike(it.name, latest.was.name)) is some(namesake) {
     return namesake.id
   }
 
