@@ -1,7 +1,7 @@
 // Works out which vague groups each name is a member of.
 import json { Json }
 import ./membership { covers, is_directly_in, is_held_by, is_inside, is_listed, is_step }
-import ./names { Name, Reading, key_of }
+import ./names { Name, Reading, key_of, vague }
 import ./spelling
 
 // A name, with the keys of the vague groups that it's a member of.
@@ -302,5 +302,3 @@ fn groups_above(
 fn leads(name: Name, group: Str, reached: Map<Name, List<Text>>) -> Bool {
   name.is_vague and name.key <= group and reached[vague(group)].has(name.key)
 }
-
-fn vague(key: Str) -> Name { Name { key, is_vague: true } }

@@ -102,3 +102,29 @@ pub table Typed | written: Str {
   two_asides    | "Carex spp. (wet, shaded) (no fruit, 3)"
   numbered      | "Carex sp. 2 (wet, shaded)"
 }
+
+// Generated tests join these to make odd records.
+const pieces: List<Text> = [
+  "Gull",
+  " sp",
+  "p",
+  ".",
+  " ",
+  "(",
+  ")",
+  "[",
+  "?",
+  "2",
+  "é",
+  " cf",
+  "idae",
+  "-",
+  " great",
+  " possible",
+  "/",
+  "\u{a0}",
+]
+
+pub type Piece = Int where 0 <= it < pieces.size
+
+pub fn record_of(drawn: [Piece]) -> Text { drawn.map(piece => pieces[piece]).join("") }

@@ -8,10 +8,9 @@
 import fields
 import json { Json }
 import text_search
-import ./names/brackets { final_brackets }
 import ./names/parts { group_held, parts_of }
-import ./names/phrases { Phrase, is_hedged, plain_doubts }
-import ./names/remarks { cut_remark, end_of_sp }
+import ./names/phrases { Phrase, is_hedged }
+import ./names/remarks { cut_remark }
 import ./plain_text { tidy }
 
 // Spellings that differ only in case, accents, hyphens or spaces have the same key, which is their
@@ -31,7 +30,7 @@ pub data Reading {
   held: Text?,
 } where name.key == key_of(words)
 
-fn Name.of(phrase: Phrase) -> Name {
+pub fn Name.of(phrase: Phrase) -> Name {
   Name { key: key_of(phrase.words), is_vague: phrase.is_vague }
 }
 
@@ -40,32 +39,11 @@ pub fn key_of(words: Str) -> Text { words.replace(" ", "") }
 // A record that's just one of these, or a whole number, names nothing.
 const nils: List<Text> = ["nil", "none", "nothing"]
 
+// The name of the group that has this key.
+pub fn vague(key: Str) -> Name { Name { key, is_vague: true } }
+
 // Returns none if the text names nothing, as when it's blank or only says "sp.", "nil" or "3".
 pub fn Name.read(written: Str) -> Name? { naming_phrase(cut_remark(written).0).map(Name.of) }
-
-// The name that a record had before there were remarks.
-pub fn Name.read_whole(written: Str) -> Name? { Phrase.of_side(written).map(Name.of) }
-
-// A saved key may have spaces in it, or marks that were once taken for letters, such as square
-// brackets. This gives the name as it's read today.
-pub fn Name.read_again(self) -> Name {
-  current = Phrase.of_side(@key) else return self
-
-  // The key of "Small Diptera" is one word with an order's ending, but that doesn't make it vague.
-  has_new_doubt = current.is_vague and current.words != @key
-  Name { key: key_of(current.words), is_vague: @is_vague or has_new_doubt }
-}
-
-// The name that an older site's rulings have for this record, once they're read again. Then a hedge
-// was no doubt, a slash was a letter, and a remark never began with the doubt or inside brackets.
-pub fn Name.read_formerly(written: Str) -> Name? {
-  text = tidy(written)
-  head = text[..end_of_sp(text) else text.size]
-  remark = final_brackets(head)
-    .first_where(it => Phrase.doubted_by(head[..it.start], plain_doubts)?.is_vague == true)
-  was = try Phrase.doubted_by(head[..remark?.start else head.size], plain_doubts)
-  Name { key: was.words, is_vague: was.is_vague }.read_again()
-}
 
 pub fn Reading.of(written: Str) -> Reading? {
   claim result?.name == Name.read(written)

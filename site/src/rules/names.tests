@@ -1,47 +1,48 @@
+import ./helpers { Piece, record_of }
 import ./names/phrases { doubts, words_of }
 import ./names/remarks { is_numbering }
 
-fn exact(words: Str) -> Name? { Name { key: words.replace(" ", ""), is_vague: false } }
-fn vague(words: Str) -> Name? { Name { key: words.replace(" ", ""), is_vague: true } }
+fn exact_name(words: Str) -> Name? { Name { key: words.replace(" ", ""), is_vague: false } }
+fn vague_name(words: Str) -> Name? { Name { key: words.replace(" ", ""), is_vague: true } }
 
 test "case, accents, hyphens and spacing don't make a new species" {
-  expect Name.read("  Black-headed   GULL ") == exact("black headed gull")
-  expect Name.read("Isoëtes\u{a0}lacustris") == exact("isoetes lacustris")
+  expect Name.read("  Black-headed   GULL ") == exact_name("black headed gull")
+  expect Name.read("Isoëtes\u{a0}lacustris") == exact_name("isoetes lacustris")
   expect Name.read("Cetti’s warbler") == Name.read("Cettis Warbler")
-  expect Name.read("Blackheaded gull") == exact("black headed gull")
+  expect Name.read("Blackheaded gull") == exact_name("black headed gull")
   expect Reading.of("  Black-headed   GULL ")?.words == "black headed gull"
 }
 
 test "the usual ways to write a vague identification all name the same group" {
   for written in ["Gull sp.", "gull sp", "Gull spp.", "Gull species", "Unidentified gull"] {
-    expect Name.read(written) == vague("gull")
+    expect Name.read(written) == vague_name("gull")
   }
 
   for written in ["Gull indet.", "Gull?", "gull (unknown)", "Gull sp. indet."] {
-    expect Name.read(written) == vague("gull")
+    expect Name.read(written) == vague_name("gull")
   }
 }
 
 test "a doubted species, an aggregate and a family are vague" {
-  expect Name.read("Carex cf. nigra") == vague("carex nigra")
-  expect Name.read("Rubus fruticosus agg.") == vague("rubus fruticosus")
-  expect Name.read("Syrphidae") == vague("syrphidae")
+  expect Name.read("Carex cf. nigra") == vague_name("carex nigra")
+  expect Name.read("Rubus fruticosus agg.") == vague_name("rubus fruticosus")
+  expect Name.read("Syrphidae") == vague_name("syrphidae")
 }
 
 test "a slash makes a name vague, unless it's in brackets or a remark" {
   for written in ["Stoat/Weasel", "stoat / weasel?", "Stoat/possible weasel (scat)"] {
-    expect Name.read(written) == vague("stoat // weasel")
+    expect Name.read(written) == vague_name("stoat // weasel")
   }
 
-  expect Name.read("Stoat/") == vague("stoat") and Name.read("/") is none
+  expect Name.read("Stoat/") == vague_name("stoat") and Name.read("/") is none
   expect cut_remark("/ sp(") == ("/ sp(", "")
-  expect Name.read("Pipistrelle (45/55 kHz)") == exact("pipistrelle 45/55 khz")
-  expect Name.read("Carex sp. 2 (wet/dry)") == exact("carex sp 2")
-  expect Name.read("Gull sp. adult/juv") == vague("gull")
+  expect Name.read("Pipistrelle (45/55 kHz)") == exact_name("pipistrelle 45/55 khz")
+  expect Name.read("Carex sp. 2 (wet/dry)") == exact_name("carex sp 2")
+  expect Name.read("Gull sp. adult/juv") == vague_name("gull")
 }
 
 test "a numbered species is a particular one" {
-  expect Name.read("Carex sp. 2") == exact("carex sp 2")
+  expect Name.read("Carex sp. 2") == exact_name("carex sp 2")
 }
 
 test "all that follows sp. is a remark, unless it's just a bare number or letter" {
@@ -52,15 +53,15 @@ test "all that follows sp. is a remark, unless it's just a bare number or letter
   }
 
   for written in ["Gull sp: juv", "Gull sp—juv", "Gull spp. 2", "Gull (sp.) juv", "Gull-sp juv"] {
-    expect Name.read(written) == vague("gull")
+    expect Name.read(written) == vague_name("gull")
   }
 
   for written in ["Carex sp 12", "Carex sp.12", "Carex sp. 12.", "Carex sp-12"] {
-    expect Name.read(written) == exact("carex sp 12")
+    expect Name.read(written) == exact_name("carex sp 12")
   }
 
-  expect Name.read("Carex sp. A") == exact("carex sp a")
-  expect Name.read("Carex sp. α") == exact("carex sp α")
+  expect Name.read("Carex sp. A") == exact_name("carex sp a")
+  expect Name.read("Carex sp. α") == exact_name("carex sp α")
 }
 
 test "brackets at the end of a numbered or lettered species are a remark" {
@@ -74,10 +75,10 @@ test "brackets at the end of a numbered or lettered species are a remark" {
   for rest in [
     "sp. (2)", "spp. 2", "spp. 2 (wet)", "sp. 2 (wet) x3", "sp. 2? (wet)", "sp. 2 (a)?",
   ] {
-    expect Name.read("Carex {rest}") == vague("carex")
+    expect Name.read("Carex {rest}") == vague_name("carex")
   }
 
-  expect Name.read("Heath sp. orchid") == vague("heath")
+  expect Name.read("Heath sp. orchid") == vague_name("heath")
 }
 
 test "brackets at the end are a remark if the name is vague without them" {
@@ -85,9 +86,9 @@ test "brackets at the end are a remark if the name is vague without them" {
     == ("Unidentified gull", " (Larus sp.) [2].")
   expect cut_remark("Gull (unknown) (adult (wet))") == ("Gull (unknown)", " (adult (wet))")
   expect cut_remark("Syrphidae (larva") == ("Syrphidae", " (larva")
-  expect Name.read("Unidentified (large) gull") == vague("large gull")
-  expect Name.read("Unidentified (gull)") == vague("gull")
-  expect Name.read("Pipistrelle (45 kHz)?") == vague("pipistrelle 45 khz")
+  expect Name.read("Unidentified (large) gull") == vague_name("large gull")
+  expect Name.read("Unidentified (gull)") == vague_name("gull")
+  expect Name.read("Pipistrelle (45 kHz)?") == vague_name("pipistrelle 45 khz")
 }
 
 test "brackets are a remark if all of a name's doubt is a question mark or a hedge in them" {
@@ -109,14 +110,15 @@ test "a name that's cut inside its brackets keeps no space at its end" {
 }
 
 test "sp. starts no remark unless it follows a group's name" {
-  expect Name.read("Sp. flycatcher") == exact("sp flycatcher")
-  expect Name.read("Lesser sp. woodpecker") == exact("lesser sp woodpecker")
-  expect Name.read("Six-sp. burnet") == exact("six sp burnet")
-  expect Name.read("7 sp. ladybird") == exact("7 sp ladybird")
-  expect Name.read("Puccinia graminis f. sp. tritici") == exact("puccinia graminis f sp tritici")
-  expect Name.read("Carex viridula ssp. oedocarpa") == exact("carex viridula ssp oedocarpa")
-  expect Name.read("Wren (in Carex sp. tussock)") == exact("wren in carex sp tussock")
-  expect Name.read("Picea spécial") == exact("picea special")
+  expect Name.read("Sp. flycatcher") == exact_name("sp flycatcher")
+  expect Name.read("Lesser sp. woodpecker") == exact_name("lesser sp woodpecker")
+  expect Name.read("Six-sp. burnet") == exact_name("six sp burnet")
+  expect Name.read("7 sp. ladybird") == exact_name("7 sp ladybird")
+  expect Name.read("Puccinia graminis f. sp. tritici")
+    == exact_name("puccinia graminis f sp tritici")
+  expect Name.read("Carex viridula ssp. oedocarpa") == exact_name("carex viridula ssp oedocarpa")
+  expect Name.read("Wren (in Carex sp. tussock)") == exact_name("wren in carex sp tussock")
+  expect Name.read("Picea spécial") == exact_name("picea special")
 }
 
 fn parts(written: Str) -> List<Text> { Reading.of(written)?.parts else panic("that isn't a name") }
@@ -163,32 +165,9 @@ test "a name holds a group only if that's what makes it vague" {
   expect Reading.of("Nigella (cf. love-in-a-mist)")?.held == "love in a mist"
 }
 
-type Piece = Int where 0 <= it < pieces.size
-
-const pieces: List<Text> = [
-  "Gull",
-  " sp",
-  "p",
-  ".",
-  " ",
-  "(",
-  ")",
-  "[",
-  "?",
-  "2",
-  "é",
-  " cf",
-  "idae",
-  "-",
-  " great",
-  " possible",
-  "/",
-  "\u{a0}",
-]
-
 // The species list shows the first part, and the form in which a name is edited reads it back.
 test "a record's parts lose nothing, and its first part is the same name" (drawn: List<Piece>) {
-  written = drawn.map(piece => pieces[piece]).join("")
+  written = record_of(drawn)
   (name, remark) = cut_remark(written)
   expect cut_remark(name) == (name, "")
 
@@ -206,12 +185,6 @@ test "a record's parts lose nothing, and its first part is the same name" (drawn
   expect remark.is_empty() or Name.read(name)?.is_vague == true or is_numbered
 }
 
-test "a name that's read today is the same when it's read again" (drawn: List<Piece>, more: Text) {
-  for written in [drawn.map(piece => pieces[piece]).join(""), more, "Small Diptera"] {
-    expect Name.read(written)?.read_again() == Name.read(written)
-  }
-}
-
 test "text with no name in it isn't read" {
   for written in ["", "  ", "sp.", "?", "unknown species"] { expect Name.read(written) is none }
 }
@@ -221,9 +194,9 @@ test "a nil or a whole number names nothing, but a name may have one in it" {
     expect Name.read(written) is none
   }
 
-  expect Name.read("7-spot ladybird") == exact("7 spot ladybird")
-  expect Name.read("None-so-pretty") == exact("none so pretty")
-  expect Name.read("Unknown 3") == vague("3")
+  expect Name.read("7-spot ladybird") == exact_name("7 spot ladybird")
+  expect Name.read("None-so-pretty") == exact_name("none so pretty")
+  expect Name.read("Unknown 3") == vague_name("3")
 }
 
 test "tidying never changes which name it is" (written: Text) {
@@ -251,8 +224,8 @@ test "a name reads the same whatever brackets, spaces or unseen marks it's writt
 test "punctuation doesn't hide a doubt" {
   for doubt in doubts {
     for mark in [":", ",", ";"] {
-      expect Name.read("{doubt}{mark} gull") == vague("gull")
-      expect Name.read("Gull{mark} {doubt}") == vague("gull")
+      expect Name.read("{doubt}{mark} gull") == vague_name("gull")
+      expect Name.read("Gull{mark} {doubt}") == vague_name("gull")
     }
   }
 }

@@ -4,7 +4,7 @@ import ./counting { names_in, names_on, readings_in, readings_on, species_in }
 import ./fidelity
 import ./groups { Ruling, Taxon, is_classified }
 import ./membership { is_listed }
-import ./names { Name, Reading }
+import ./names { Name, Reading, vague }
 import ./names/remarks
 import ./samples { Catalog }
 import ./survey { Survey }
@@ -273,9 +273,7 @@ fn standings_of(
   after: Saved,
 ) -> Map<Text, Standing> {
   // A vague name isn't new to the site if a member of its group is in some other habitat.
-  filled = in_type.keys()
-    .flat_map(name => after.taxa[name].groups)
-    .map(key => Name { key, is_vague: true })
+  filled = in_type.keys().flat_map(name => after.taxa[name].groups).map(key => vague(key))
   known_to_type = Set.of(in_type.keys() + filled)
 
   readings = found.filter_map(written => Name.read(written).map(name => (written, name)))

@@ -6,7 +6,7 @@ import ./counting { names_in, names_on, readings_in, readings_on }
 import ./fidelity { has_species_of, species_on, visits_to }
 import ./groups
 import ./membership { is_inside }
-import ./names { Name, Reading }
+import ./names { Name, Reading, vague }
 import ./preview { Preview, other_visits }
 import ./progress { Progress }
 import ./samples { Catalog }
@@ -116,7 +116,7 @@ pub proof fn a_held_member_covers_its_holder(
   member: Name,
 ) {
   spec listed = readings_on(site.visits)
-  spec held = Name { key: names.key_of(held_words), is_vague: true }
+  spec held = vague(names.key_of(held_words))
 
   require is_drawn_from(shown, scope, site), is_recorded(member, scope, site), not member.is_vague
   require listed.has(holder), holder.name.is_vague, holder.held == held_words

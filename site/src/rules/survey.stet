@@ -1,10 +1,11 @@
 // All that's known about one site, and the ways in which it can be changed.
 import json { Json }
-import ./counting { names_on }
+import ./counting { names_in, names_on }
 import ./groups { Ruling }
-import ./names { Name, Reading }
+import ./names { Name, Reading, vague }
+import ./names/brackets { final_brackets }
+import ./names/phrases { Phrase, plain_doubts }
 import ./names/remarks
-import ./old_rulings
 import ./seasons { Hemisphere, Season }
 import ./survey_types { SurveyType, Target, have_own_ids, with_place_for }
 import ./visit { Visit, first_type_id }
@@ -30,8 +31,9 @@ pub type Survey {
   pub readonly renamings: List<HabitatRenaming> = [],
   // These are in order too, so that it can bring back its type as she last had it.
   pub readonly removed_types: List<FormerType> = [],
-  // Each of these is false in a site that was saved before it was added. See `up_to_date`.
-  pub readonly has_current_rulings: Bool = false,
+  // Each of these is false in a site that was saved before it was added. See
+  // survey/older_sites.stet.
+  pub readonly has_rulings_for_remarks: Bool = false,
   pub readonly has_rulings_for_doubts: Bool = false,
 }
   // No visit's effort goes missing from the habitats' figures.
@@ -45,7 +47,7 @@ pub type Survey {
   // allow(slow-guard): A site has only a handful of types and habitats.
   claim every it in @types { it.left_out.all(habitat => @habitats.has(habitat)) }
   // No change can have the rulings moved a second time, or spare an older site's from being moved.
-  claim every method { @has_current_rulings == old @has_current_rulings }
+  claim every method { @has_rulings_for_remarks == old @has_rulings_for_remarks }
   claim every method { @has_rulings_for_doubts == old @has_rulings_for_doubts }
   // No change can make a visit count twice, by a second copy of it or of its habitat.
   claim every method {
@@ -55,6 +57,7 @@ pub type Survey {
 pub Survey is Json {
   is_saved = true
   version = 2
+  has_rulings_for_remarks as "has_current_rulings"
   fn upgrade(take old: SurveyV1) -> Survey { old.with_first_type() }
 }
 
@@ -73,7 +76,7 @@ pub fn Survey.new(plan: Plan) -> Survey {
     title: plan.title,
     hemisphere: plan.hemisphere,
     types: [first_type(plan)],
-    has_current_rulings: true,
+    has_rulings_for_remarks: true,
     has_rulings_for_doubts: true,
   })
 
@@ -81,7 +84,7 @@ pub fn Survey.new(plan: Plan) -> Survey {
     title: plan.title,
     hemisphere: plan.hemisphere,
     types: [first_type(plan)],
-    has_current_rulings: true,
+    has_rulings_for_remarks: true,
     has_rulings_for_doubts: true,
   }
 }
