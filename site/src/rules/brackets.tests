@@ -3,6 +3,7 @@
 import ./analysis { Analysis }
 import ./backup
 import ./helpers { analysis_of, name, preview_of, ruling, survey_of, visit_to }
+import ./names { NameKey }
 import ./preview { Preview }
 import ./survey { Survey }
 import ./visit { Visit }
@@ -91,16 +92,16 @@ fn Model.covers(self, member: Kind, group: Kind) -> Bool {
     and (not @groups_of(group).has(member) or name(member.written).key > name(group.written).key)
 }
 
-fn Model.species_among(self, finds: [Find]) -> List<Text> {
+fn Model.species_among(self, finds: [Find]) -> List<NameKey> {
   here = Kind.all.filter(kind => finds.any(find => find.kind == kind))
   counted = here.filter(kind => not here.any(member => @covers(member, kind)))
   counted.map(kind => name(kind.written).key).sorted()
 }
 
-fn Model.pond(self) -> List<Text> { @species_among(@visits[0] + @visits[1]) }
+fn Model.pond(self) -> List<NameKey> { @species_among(@visits[0] + @visits[1]) }
 
 // The species of the pond, of the wood and of the whole site.
-fn species_of(site: Survey) -> List<List<Text>> {
+fn species_of(site: Survey) -> List<List<NameKey>> {
   results = analysis_of(site)
   (results.habitats + [results.site]).map(
     it => it.progress.tally.species().map(taxon => taxon.name.key).sorted()

@@ -19,7 +19,7 @@ pub data Entry {
 // The entries are in alphabetical order.
 pub fn entries(results: Results) -> List<Entry> {
   made = results.pooled
-  listed = made.tally.recorded.keys().sorted_by(taxon => results.catalog.words[taxon.name][..])
+  listed = made.tally.recorded.keys().sorted_by(taxon => Str(results.catalog.words[taxon.name]))
   listed.map(taxon => {
     first =
       made.steps.first_where(step => step.sample.found.has(taxon)) else panic("it was recorded")

@@ -1,19 +1,20 @@
 // Works out which vague groups each name is a member of.
 import json { Json }
 import ./membership { covers, is_directly_in, is_held_by, is_inside, is_listed, is_step }
-import ./names { Name, Reading, key_of, vague }
+import ./names { Name, NameKey, Reading, key_of, vague }
+import ./names/phrases { Words }
 import ./spelling
 
 // A name, with the keys of the vague groups that it's a member of.
-pub data Taxon { name: Name, groups: List<Text> = [] }
+pub data Taxon { name: Name, groups: List<NameKey> = [] }
 
 // The surveyor's own word on a membership, which overrides what the spelling suggests.
-pub data Ruling { member: Name, group: Text, is_member: Bool }
+pub data Ruling { member: Name, group: NameKey, is_member: Bool }
 pub Ruling is Json
 
 // Whether this spelling puts a name in a group itself, and not just by way of a smaller group.
 // `words` are those of one of the group's spellings.
-pub fn is_direct_member(reading: Reading, words: Str, rulings: [Ruling]) -> Bool {
+pub fn is_direct_member(reading: Reading, words: Words, rulings: [Ruling]) -> Bool {
   // Her latest word on a name stands, and its spelling only decides if she has said nothing.
   claim if reading.name == vague(key_of(words)) { not result }
   claim if reading.name != vague(key_of(words)) {
@@ -40,23 +41,23 @@ pub fn is_direct_member(reading: Reading, words: Str, rulings: [Ruling]) -> Bool
 }
 
 // Whether a name may be in a group for being a member of the one in that group's brackets.
-pub fn can_be_held(name: Name, group: Str, rulings: [Ruling]) -> Bool {
+pub fn can_be_held(name: Name, group: NameKey, rulings: [Ruling]) -> Bool {
   claim result == (not name.is_vague and not membership.is_taken_out(name, group, rulings))
 
   not name.is_vague and word_on(name, group, rulings) != false
 }
 
-fn word_on(name: Name, group: Str, rulings: [Ruling]) -> Bool? {
+fn word_on(name: Name, group: NameKey, rulings: [Ruling]) -> Bool? {
   rulings.last_where(ruling => ruling.member == name and ruling.group == group)?.is_member
 }
 
-spec fn is_on(ruling: Ruling, name: Name, group: Str) -> Bool {
+spec fn is_on(ruling: Ruling, name: Name, group: NameKey) -> Bool {
   ruling.member == name and ruling.group == group
 }
 
 // A taxon has just the groups that it stops from counting.
 pub spec fn is_placed(taxon: Taxon, listed: [Reading], rulings: [Ruling]) -> Bool {
-  every key: Text {
+  every key: NameKey {
     taxon.groups.has(key) == covers(taxon.name, vague(key), listed, rulings)
   }
 }
@@ -104,7 +105,7 @@ pub fn classify(listed: [Reading], rulings: [Ruling]) -> Map<Name, Taxon> {
 
     name = reading.name
     taxon = Taxon { name, groups: reached[name].filter(group => not leads(name, group, reached)) }
-    prove every key: Text {
+    prove every key: NameKey {
       taxon.groups.has(key)
         == (reached[name].has(key)
           and not (name.is_vague and name.key <= key and reached[vague(key)].has(name.key)))
@@ -117,18 +118,18 @@ pub fn classify(listed: [Reading], rulings: [Ruling]) -> Map<Name, Taxon> {
   taxa
 }
 
-spec fn are_above(keys: [Text], name: Name, listed: [Reading], rulings: [Ruling]) -> Bool {
-  every key: Text {
+spec fn are_above(keys: [NameKey], name: Name, listed: [Reading], rulings: [Ruling]) -> Bool {
+  every key: NameKey {
     keys.has(key) == is_inside(name, vague(key), listed, rulings)
   }
 }
 
-fn groups_reached(listed: [Reading], rulings: [Ruling]) -> Map<Name, List<Text>> {
+fn groups_reached(listed: [Reading], rulings: [Ruling]) -> Map<Name, List<NameKey>> {
   claim every reading in listed { result.has(reading.name) }
   claim every name, keys in result { are_above(keys, name, listed, rulings) }
 
   steps = steps_among(listed, rulings)
-  var reached = Map<Name, List<Text>>()
+  var reached = Map<Name, List<NameKey>>()
   for reading in listed {
     reached[reading.name] = groups_above(reading.name, steps, listed, rulings)
   }
@@ -137,7 +138,7 @@ fn groups_reached(listed: [Reading], rulings: [Ruling]) -> Map<Name, List<Text>>
 }
 
 // A way up from a name to a group. If `is_held`, it's by way of the group in that one's brackets.
-data Step { group: Text, is_held: Bool }
+data Step { group: NameKey, is_held: Bool }
 
 spec fn is_step_from(name: Name, step: Step, listed: [Reading], rulings: [Ruling]) -> Bool {
   if step.is_held { return is_held_by(name, vague(step.group), listed, rulings) }
@@ -235,15 +236,15 @@ fn groups_from(
   steps: Map<Name, List<Step>>,
   listed: [Reading],
   rulings: [Ruling],
-) -> List<Text> {
+) -> List<NameKey> {
   proved require is_listed(from, listed) and are_steps(steps, listed, rulings)
-  claim every key: Text {
+  claim every key: NameKey {
     result.has(key) == is_step(name, from, vague(key), listed, rulings)
   }
 
-  var keys = List<Text>()
+  var keys = List<NameKey>()
   for done, step in steps[from] {
-    invariant every key: Text {
+    invariant every key: NameKey {
       keys.has(key)
         == (steps[from][..done].has(Step { group: key, is_held: false })
           or (steps[from][..done].has(Step { group: key, is_held: true })
@@ -263,7 +264,7 @@ fn groups_above(
   steps: Map<Name, List<Step>>,
   listed: [Reading],
   rulings: [Ruling],
-) -> List<Text> {
+) -> List<NameKey> {
   proved require is_listed(name, listed) and are_steps(steps, listed, rulings)
   claim are_above(result, name, listed, rulings)
 
@@ -271,12 +272,12 @@ fn groups_above(
 
   while next < found.size {
     invariant every key in found { is_inside(name, vague(key), listed, rulings) }
-    invariant every key: Text {
+    invariant every key: NameKey {
       if is_step(name, name, vague(key), listed, rulings) { found.has(key) }
     }
 
     invariant every i in 0..next {
-      every key: Text {
+      every key: NameKey {
         if is_step(name, vague(found[i]), vague(key), listed, rulings) { found.has(key) }
       }
     }
@@ -299,6 +300,6 @@ fn groups_above(
 
 // Groups that are inside each other, as "Sedge sp." and "Carex sp." may be, are one group by two
 // names. If each hid the other then neither would count, so the earlier by key leads the later.
-fn leads(name: Name, group: Str, reached: Map<Name, List<Text>>) -> Bool {
+fn leads(name: Name, group: NameKey, reached: Map<Name, List<NameKey>>) -> Bool {
   name.is_vague and name.key <= group and reached[vague(group)].has(name.key)
 }

@@ -1,7 +1,7 @@
 import ./helpers { name, reading, ruling }
 
 // The words of the first name's groups, in a survey that has all of them.
-fn groups_of(written: [Str], rulings: [Ruling] = []) -> List<Text> {
+fn groups_of(written: [Str], rulings: [Ruling] = []) -> List<Words> {
   listed = written.map(reading)
   classify(listed, rulings)[name(written[0])].groups
     .filter_map(key => listed.first_where(it => it.name == vague(key))?.words)

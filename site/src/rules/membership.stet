@@ -1,18 +1,19 @@
 // What it means for a name to be in a vague group. Only claims use this, and it's kept apart from
 // the code in groups.stet that it judges. `listed` is always every spelling on the site.
 import ./groups { Ruling, is_direct_member }
-import ./names { Name, Reading }
+import ./names { Name, NameKey, Reading }
+import ./names/phrases { Words }
 
 pub spec fn is_listed(name: Name, listed: [Reading]) -> Bool {
   listed.any(reading => reading.name == name)
 }
 
-pub spec fn puts_in(reading: Reading, group: Str, rulings: [Ruling]) -> Bool {
+pub spec fn puts_in(reading: Reading, group: Words, rulings: [Ruling]) -> Bool {
   is_direct_member(reading, group, rulings) returns _ and is_direct_member(reading, group, rulings)
 }
 
 // Whether any of a name's spellings puts it in the group with these words, which needn't be listed.
-pub spec fn is_member(name: Name, group: Str, listed: [Reading], rulings: [Ruling]) -> Bool {
+pub spec fn is_member(name: Name, group: Words, listed: [Reading], rulings: [Ruling]) -> Bool {
   listed.any(reading => reading.name == name and puts_in(reading, group, rulings))
 }
 
@@ -34,7 +35,7 @@ pub spec fn is_held_by(name: Name, group: Name, listed: [Reading], rulings: [Rul
 }
 
 // Whether her latest word on a name is that it isn't in the group.
-pub spec fn is_taken_out(name: Name, group: Str, rulings: [Ruling]) -> Bool {
+pub spec fn is_taken_out(name: Name, group: NameKey, rulings: [Ruling]) -> Bool {
   rulings.last_where(said => said.member == name and said.group == group)?.is_member == false
 }
 

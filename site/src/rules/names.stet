@@ -9,38 +9,41 @@ import fields
 import json { Json }
 import text_search
 import ./names/parts { group_held, parts_of }
-import ./names/phrases { Phrase, is_hedged }
+import ./names/phrases { Phrase, Words, is_hedged }
 import ./names/remarks { cut_remark }
 import ./plain_text { tidy }
 
-// Spellings that differ only in case, accents, hyphens or spaces have the same key, which is their
-// words run together. A vague name's key is its group, so "Gull sp." and "unidentified gull" both
-// have the key "gull".
-pub data Name { key: Text, is_vague: Bool }
+// A name's words run together, so spellings that differ only in case, accents, hyphens or spaces
+// have the same key. A group is known by its key, and its members are guessed from its words.
+pub type NameKey = distinct Text
+
+// A vague name's key is its group's, so "Gull sp." and "unidentified gull" both have the key
+// "gull".
+pub data Name { key: NameKey, is_vague: Bool }
 pub Name is Json, fields.Fields
 
 // What one spelling of a name says. Another spelling of the same name may say something else.
 pub data Reading {
   name: Name,
   // Its groups are guessed from these, so "hover fly" is a fly and "hoverfly" isn't.
-  words: Text,
+  words: Words,
   // If it ends in brackets, the words before them and those inside each pair.
-  parts: List<Text>,
+  parts: List<Words>,
   // The words of the group in its brackets, if that's why it's vague, as in "Sedge (Carex sp.)".
-  held: Text?,
+  held: Words?,
 } where name.key == key_of(words)
 
 pub fn Name.of(phrase: Phrase) -> Name {
   Name { key: key_of(phrase.words), is_vague: phrase.is_vague }
 }
 
-pub fn key_of(words: Str) -> Text { words.replace(" ", "") }
+pub fn key_of(words: Words) -> NameKey { NameKey(Str(words).replace(" ", "")) }
 
 // A record that's just one of these, or a whole number, names nothing.
 const nils: List<Text> = ["nil", "none", "nothing"]
 
 // The name of the group that has this key.
-pub fn vague(key: Str) -> Name { Name { key, is_vague: true } }
+pub fn vague(key: NameKey) -> Name { Name { key, is_vague: true } }
 
 // Returns none if the text names nothing, as when it's blank or only says "sp.", "nil" or "3".
 pub fn Name.read(written: Str) -> Name? { naming_phrase(cut_remark(written).0).map(Name.of) }
@@ -65,7 +68,8 @@ fn Reading.of_bare_name(text: Str) -> Reading? {
 // has a number for its words too, but she did see something.
 fn naming_phrase(text: Str) -> Phrase? {
   phrase = try Phrase.of(text)
-  is_nothing = nils.has(phrase.words) or phrase.words.bytes.all(byte => byte.is_digit())
+  words = Str(phrase.words)
+  is_nothing = nils.has(words) or words.bytes.all(byte => byte.is_digit())
   if is_nothing and not phrase.is_vague { none } else { phrase }
 }
 

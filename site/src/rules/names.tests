@@ -2,8 +2,13 @@ import ./helpers { Piece, record_of }
 import ./names/phrases { doubts, words_of }
 import ./names/remarks { is_numbering }
 
-fn exact_name(words: Str) -> Name? { Name { key: words.replace(" ", ""), is_vague: false } }
-fn vague_name(words: Str) -> Name? { Name { key: words.replace(" ", ""), is_vague: true } }
+fn exact_name(words: Str) -> Name? {
+  Name { key: NameKey(words.replace(" ", "")), is_vague: false }
+}
+
+fn vague_name(words: Str) -> Name? {
+  Name { key: NameKey(words.replace(" ", "")), is_vague: true }
+}
 
 test "case, accents, hyphens and spacing don't make a new species" {
   expect Name.read("  Black-headed   GULL ") == exact_name("black headed gull")
@@ -121,7 +126,7 @@ test "sp. starts no remark unless it follows a group's name" {
   expect Name.read("Picea spécial") == exact_name("picea special")
 }
 
-fn parts(written: Str) -> List<Text> { Reading.of(written)?.parts else panic("that isn't a name") }
+fn parts(written: Str) -> List<Words> { Reading.of(written)?.parts else panic("that isn't a name") }
 
 test "a name's parts are the words before its last brackets, and those inside each pair" {
   expect parts("Herring gull (Larus argentatus) [adult].")

@@ -7,6 +7,7 @@ import ./fidelity { has_species_of, species_on, visits_to }
 import ./groups
 import ./membership { is_inside }
 import ./names { Name, Reading, vague }
+import ./names/phrases { Words }
 import ./preview { Preview, other_visits }
 import ./progress { Progress }
 import ./samples { Catalog }
@@ -80,7 +81,7 @@ pub proof fn a_part_of_a_name_covers_its_group(
   site: Survey,
   group: Reading,
   spelled: Reading,
-  part: Text,
+  part: Words,
 ) {
   require is_drawn_from(shown, scope, site), is_recorded(spelled.name, scope, site)
   require readings_on(site.visits).has(spelled), not spelled.name.is_vague
@@ -112,7 +113,7 @@ pub proof fn a_held_member_covers_its_holder(
   scope: Scope,
   site: Survey,
   holder: Reading,
-  held_words: Text,
+  held_words: Words,
   member: Name,
 ) {
   spec listed = readings_on(site.visits)

@@ -2,6 +2,7 @@
 import ./counting { names_in, readings_in, readings_on }
 import ./groups { Ruling, Taxon, is_classified }
 import ./names { Name, Reading }
+import ./names/phrases { Words }
 import ./names/remarks
 import ./seasons { Season }
 import ./survey { Survey }
@@ -14,7 +15,7 @@ pub data Sample { visit: Visit, season: Season, found: Set<Taxon> }
 pub data Catalog {
   taxa: Map<Name, Taxon>,
   labels: Map<Name, Text>,
-  words: Map<Name, Text>,
+  words: Map<Name, Words>,
   readings: Map<Text, Reading>,
 }
 

@@ -1,5 +1,5 @@
-// Guesses from its spelling whether a name is in a group. Both are given as a Reading's words.
-import ./names/phrases { between_sides }
+// Guesses from its spelling whether a name is in a group.
+import ./names/phrases { Words, between_sides }
 import ./names/remarks { is_numbering }
 
 const space = ascii_set(" ")
@@ -44,7 +44,9 @@ table kin_of(group: Str) -> (Str, Str) {
 
 // A group with a slash has the members of each side. A name with one is only in a group if every
 // side is, or else a frog would cover "Toad sp." by way of "Common frog/Common toad".
-pub fn suggests(name: Str, group: Str) -> Bool {
+pub fn suggests(member_words: Words, group_words: Words) -> Bool {
+  name = Str(member_words)
+  group = Str(group_words)
   if not name.contains(between_sides) and not group.contains(between_sides) {
     return is_named_for(name, group)
   }

@@ -11,8 +11,8 @@ test "a numbered species is in just the groups that it would be in without its n
   for own in group_names() {
     for tag in ["sp. 1", "sp.12", "sp A", "sp. α (wet)", "species B"] {
       numbered = reading("{own} {tag}").words
-      expect group_names().filter(group => suggests(numbered, group))
-        == group_names().filter(group => suggests(own, group))
+      expect group_names().filter(group => suggests(numbered, Words(group)))
+        == group_names().filter(group => suggests(Words(own), Words(group)))
     }
   }
 }
@@ -22,5 +22,6 @@ type Letters = List<Bool?> where it.size <= 5
 test "two names have the same letters just if they have the same key" (drawn: [Letters; 2]) {
   texts = drawn.map(it => it.map(letter => letter.map(a => if a { "a" } else { "é" }) else " "))
   (first, second) = (texts[0].join(""), texts[1].join(""))
-  expect has_same_letters(first, second) == (names.key_of(first) == names.key_of(second))
+  expect has_same_letters(first, second)
+    == (names.key_of(Words(first)) == names.key_of(Words(second)))
 }

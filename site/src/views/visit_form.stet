@@ -166,7 +166,7 @@ fn known_names(of_type: read Analysis?, habitat: Str) -> List<Text> {
   }
 
   catalog.taxa.values()
-    .sorted_by(taxon => (-here.visits_with(taxon), catalog.words[taxon.name][..]))
+    .sorted_by(taxon => (-here.visits_with(taxon), Str(catalog.words[taxon.name])))
     .map(taxon => catalog.label(taxon))
 }
 

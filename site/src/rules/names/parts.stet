@@ -1,7 +1,7 @@
 // What the brackets at the end of a name say about its groups, as in "Herring gull (Larus
 // argentatus)". The name's own remark has already been cut off.
 import ./brackets { final_brackets }
-import ./phrases { Phrase, doubts, words_of }
+import ./phrases { Phrase, Words, doubts, words_of }
 import ./remarks { cut_remark, is_place }
 
 // Brackets that end in one of these, or its plural, say what was found of it.
@@ -12,7 +12,7 @@ const states: List<Text> = [
   "vegetative", "worker", "young", "♀", "♂",
 ]
 
-pub fn parts_of(name: Phrase, text: Str) -> List<Text> {
+pub fn parts_of(name: Phrase, text: Str) -> List<Words> {
   var parts = cut_at_brackets(text), next = 0
 
   // A part may itself end in brackets.
@@ -35,7 +35,7 @@ fn cut_at_brackets(text: Str) -> List<Text> {
 }
 
 // Only the last brackets can be why a name is vague, since any that followed would be a remark.
-pub fn group_held(name: Phrase, text: Str) -> Text? {
+pub fn group_held(name: Phrase, text: Str) -> Words? {
   if not name.is_vague { return none }
   last = try final_brackets(text).last()
   bracketed = cut_remark(text[last.start + 1..last.end]).0

@@ -5,8 +5,11 @@ import unicode
 import ../plain_text { tidy }
 import ./brackets { cut_at_slashes }
 
-// The words of a name, with a space between them, less any that only say that it's vague.
-pub data Phrase { words: Text, is_vague: Bool }
+// One spelling of a name, with a space between its words, and without any that only make it vague.
+// "Large gull sp." has the words "large gull".
+pub type Words = distinct Text
+
+pub data Phrase { words: Words, is_vague: Bool }
 
 // These say what a question mark does.
 pub const hedges: List<Text> = ["possible", "probable"]
@@ -31,8 +34,12 @@ pub const between_sides = " // "
 pub fn Phrase.of(text: Str) -> Phrase? {
   sides = cut_at_slashes(text)
   if sides.size == 1 { return Phrase.of_side(text) }
-  named = sides.filter_map(side => Phrase.of_side(side)?.words)
-  if named.is_empty() { none } else { Phrase { words: named.join(between_sides), is_vague: true } }
+  named = sides.filter_map(side => Phrase.of_side(side).map(it => Text(it.words)))
+  if named.is_empty() {
+    none
+  } else {
+    Phrase { words: Words(named.join(between_sides)), is_vague: true }
+  }
 }
 
 // Takes the text as just one side, so that any slash is a letter.
@@ -47,7 +54,7 @@ pub fn Phrase.doubted_by(text: Str, doubting: [Text]) -> Phrase? {
 
   is_rank = words.size == 1 and rank_endings.any(ending => words[0].ends_with(ending))
   is_doubted = words.size < all_words.size or text.has('?')
-  Phrase { words: words.join(" "), is_vague: is_rank or is_doubted }
+  Phrase { words: Words(words.join(" ")), is_vague: is_rank or is_doubted }
 }
 
 pub fn is_hedged(text: Str) -> Bool { words_of(text).any(word => hedges.has(word)) }
