@@ -19,8 +19,8 @@ today.stet views/visit_form.tests
   await sleep(1m) --> await sleep(1000h)
 
 views/answer.stet views/overview.tests
-  note="target {results.plan.target}%" --> note="target 90%"
-  Have we surveyed {results.plan.title} enough --> Have we surveyed {results.site.title()} enough
+  note="target {analysis.plan.target}%" --> note="target 90%"
+  Have we surveyed {analysis.plan.title} enough --> Have we surveyed {analysis.site.title()} enough
   if @made.tally.visits > 0 { --> if @made.tally.visits > 1 {
 
 views/answer.stet views/report_page.tests
@@ -76,7 +76,7 @@ views/next_visit.stet views/overview.tests
 views/overview.stet views/overview.tests views/curve.tests
   Season.of(today.date, results.types[0].plan.hemisphere) --> Season.of(today.date, :northern)
   <Curve key={@charted.title()} --> <Curve
-  <Rarity coverage={@charted} --> <Rarity coverage={results.site}
+  <Rarity coverage={@charted} --> <Rarity coverage={analysis.site}
 
 views/rarity.stet views/overview.tests
   wording.reason(coverage, plan) --> wording.reason(coverage, Plan { title: "" })
@@ -84,13 +84,13 @@ views/rarity.stet views/overview.tests
 
 views/report_page.stet views/report_page.tests
   "\u{feff}{sheet.to_csv()}" --> "{sheet.to_csv()}"
-  made={results.site.progress} --> made={results.habitats.first()?.progress else results.site.progress}
+  made={analysis.site.progress} --> made={analysis.habitats.first()?.progress else analysis.site.progress}
   <h1>{@title}</h1> --> <h1>{results.title}</h1>
   max(1, @lines.size) --> 25
   if await Clipboard.write(text) { --> if not await Clipboard.write(text) {
 
 views/season_grid.stet views/overview.tests
-  results.plan.seasons.has(season) --> true
+  analysis.plan.seasons.has(season) --> true
   made.visits_in(season) --> made.tally.visits
   45 * @minutes / --> 45 * made.tally.minutes /
 
@@ -123,7 +123,7 @@ views/visit_form.stet views/visit_form.tests views/visit_log.tests
 
 views/visit_log.stet views/visit_log.tests
   sites.change(site_id, site => site.undo --> sites.change(sites.open_id, site => site.undo
-  results.habitats.flat_map(coverage => coverage.progress.steps) --> results.site.progress.steps
+  analysis.habitats.flat_map(coverage => coverage.progress.steps) --> analysis.site.progress.steps
   notes: logged.notes --> notes: ""
   if row.is_empty { --> if row.gained == 0 {
 
@@ -144,26 +144,26 @@ rules/setup.stet views/site_menu.tests
 
 rules/report.stet views/report_page.tests
   if first == last { "{first}" } --> if false { "{first}" }
-  against a target of {results.plan.target}% --> against a target of 90%
-  had a target of {results.plan.target}% --> had a target of 90%
+  against a target of {analysis.plan.target}% --> against a target of 90%
+  had a target of {analysis.plan.target}% --> had a target of 90%
   results.pooled, none, assessment --> results.pooled, results.pooled.estimate, assessment
-  results.verdict_in(habitat) is none --> results.verdict_in(habitat) is not none
+  analysis.verdict_in(habitat) is none --> analysis.verdict_in(habitat) is not none
   "{one.minutes}" --> "{step.minutes}"
   if coverage.verdict.is_settled { continue }
-  wording.places_where(places, --> wording.places_where(results.habitats,
+  wording.places_where(places, --> wording.places_where(analysis.habitats,
   found.counts.once < 2 --> found.range is none
-  wording.effect_of_limit(places, --> wording.effect_of_limit(results.habitats,
+  wording.effect_of_limit(places, --> wording.effect_of_limit(analysis.habitats,
   limit_of(it, results.names_types) --> limit_of(it, false)
   is_combined and coverage.habitat is none --> is_combined and coverage.title() == "Whole site"
-  and not results.habitats.is_empty()
-  and results.habitats.all(coverage => coverage.verdict.is_settled)
+  and not analysis.habitats.is_empty()
+  and analysis.habitats.all(coverage => coverage.verdict.is_settled)
   if not rangeless.is_empty() { --> if true {
   if poor > 0 { --> if poor >= 0 {
 
 rules/wording.stet rules/wording.tests views/overview.tests views/curve.tests
   {range.low}–{range.high} --> {range.high}–{range.low}
   if found.undiscovered() > 0 { --> if found.undiscovered() > 1 {
-  open == 0 or results.habitats.size == 1 --> results.habitats.size == 1
+  open == 0 or analysis.habitats.size == 1 --> analysis.habitats.size == 1
   made.minutes_in(suggestion.season) --> made.minutes_in(suggestion.season) / 2
   found.gain_from(1).round() --> found.gain_from(1).floor()
   "Nothing new turned up." --> "Nothing was found."
@@ -241,7 +241,7 @@ rules/checklist.stet views/species_list.tests
 
 views/answer.stet views/answer.tests
   for it in results.types { --> for it in results.types.first_items(1) {
-  <LimitWarning results={results} names_type={names_type}/> --> <LimitWarning results={results} names_type={false}/>
+  <LimitWarning analysis={analysis} names_type={names_type}/> --> <LimitWarning analysis={analysis} names_type={false}/>
 
 views/report_page.stet views/answer.tests
-  report.limitations(results, names_type) --> report.limitations(results, names_type and is_nested)
+  report.limitations(analysis, names_type) --> report.limitations(analysis, names_type and is_nested)

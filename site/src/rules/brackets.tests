@@ -102,8 +102,8 @@ fn Model.pond(self) -> List<NameKey> { @species_among(@visits[0] + @visits[1]) }
 
 // The species of the pond, of the wood and of the whole site.
 fn species_of(site: Survey) -> List<List<NameKey>> {
-  results = analysis_of(site)
-  (results.habitats + [results.site]).map(
+  analysis = analysis_of(site)
+  (analysis.habitats + [analysis.site]).map(
     it => it.progress.tally.species().map(taxon => taxon.name.key).sorted()
   )
 }

@@ -18,11 +18,11 @@ fn site_of(visits: [List<Text>]) -> Survey {
 }
 
 fn report_of(site: Survey) -> (Sheet, Sheet, List<Text>) {
-  results = analysis_of(site)
+  analysis = analysis_of(site)
   (
     report.effort_and_findings(Results.of(site)),
     report.species_recorded(Results.of(site)),
-    report.limitations(results),
+    report.limitations(analysis),
   )
 }
 

@@ -77,8 +77,8 @@ fn site_of(visits: [Records], write: fn(Record) -> Text) -> Survey {
   }))
 }
 
-fn curves(results: Analysis) -> List<List<Int>> {
-  (results.habitats + [results.site]).map(it => it.progress.steps.map(step => step.seen))
+fn curves(analysis: Analysis) -> List<List<Int>> {
+  (analysis.habitats + [analysis.site]).map(it => it.progress.steps.map(step => step.seen))
 }
 
 test "remarks change no curve, estimate, species list or report" (visits: Visits) {
@@ -99,10 +99,10 @@ test "a remark changes nothing that the form says of a name" (visits: Visits, ne
 }
 
 test "the proper species that count are just those that were written" (visits: Visits) {
-  results = analysis_of(site_of(visits, record => record.remarked()))
-  counted = results.site.progress.tally.species().filter(taxon => not taxon.name.is_vague)
+  analysis = analysis_of(site_of(visits, record => record.remarked()))
+  counted = analysis.site.progress.tally.species().filter(taxon => not taxon.name.is_vague)
   written = visits.flatten().filter(it => not it.find.is_vague).map(it => it.plain())
-  expect counted.map(taxon => results.catalog.label(taxon)).sorted()
+  expect counted.map(taxon => analysis.catalog.label(taxon)).sorted()
     == Set.of(written).keys().sorted()
 }
 

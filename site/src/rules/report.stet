@@ -184,36 +184,37 @@ fn totals(subject: Str, made: Progress) -> Text {
   "{subject} had {effort}, which recorded {made.seen()} species."
 }
 
-pub fn type_summary(results: Analysis, names_type: Bool) -> Text {
-  made = results.site.progress
-  site = results.plan.title
-  recorded = totals(if names_type { "The survey of {site} for {results.name}" } else { site }, made)
+pub fn type_summary(analysis: Analysis, names_type: Bool) -> Text {
+  made = analysis.site.progress
+  site = analysis.plan.title
+  recorded =
+    totals(if names_type { "The survey of {site} for {analysis.name}" } else { site }, made)
   found = made.estimate else return recorded
   range = found.range.map(likely => " (95% range {likely.low} to {likely.high})") else ""
-  "{recorded} That is {found.percent()}% of an estimated {found.total}{range}, against a target of {results.plan.target}%."
+  "{recorded} That is {found.percent()}% of an estimated {found.total}{range}, against a target of {analysis.plan.target}%."
 }
 
 // What a reader should know before relying on the figures.
-pub fn limitations(results: Analysis, names_type: Bool = false) -> List<Text> {
+pub fn limitations(analysis: Analysis, names_type: Bool = false) -> List<Text> {
   var notes = List<Text>()
-  for coverage in results.habitats {
+  for coverage in analysis.habitats {
     if coverage.verdict.is_settled { continue }
-    notes.push("{coverage.title()}: {shortcoming(coverage, results)}")
+    notes.push("{coverage.title()}: {shortcoming(coverage, analysis)}")
   }
 
-  is_only_site_short = not results.site.verdict.is_settled
-    and not results.habitats.is_empty()
-    and results.habitats.all(coverage => coverage.verdict.is_settled)
+  is_only_site_short = not analysis.site.verdict.is_settled
+    and not analysis.habitats.is_empty()
+    and analysis.habitats.all(coverage => coverage.verdict.is_settled)
   if is_only_site_short {
-    why = "{wording.findings(results.site)} {wording.reason(results.site, results.plan)}"
+    why = "{wording.findings(analysis.site)} {wording.reason(analysis.site, analysis.plan)}"
     notes.push(
-      "{results.site.title()}: Every habitat is finished, but the site as a whole falls short. {why}"
+      "{analysis.site.title()}: Every habitat is finished, but the site as a whole falls short. {why}"
     )
   }
 
-  places = results.habitats + [results.site]
-  type_name = if names_type { results.name } else { none }
-  if wording.effect_of_limit(places, results.species_limit, type_name) is some(note) {
+  places = analysis.habitats + [analysis.site]
+  type_name = if names_type { analysis.name } else { none }
+  if wording.effect_of_limit(places, analysis.species_limit, type_name) is some(note) {
     notes.push(note)
   }
 
@@ -224,26 +225,26 @@ pub fn limitations(results: Analysis, names_type: Bool = false) -> List<Text> {
     )
   }
 
-  steps = results.site.progress.steps
+  steps = analysis.site.progress.steps
   poor = steps.count(step => step.sample.visit.conditions.are_poor())
   if poor > 0 {
     notes.push("Rain, fog, snow or strong wind affected {poor} of {wording.visits(steps.size)}.")
   }
 
-  vague = results.site.progress.tally.species().filter(taxon => taxon.name.is_vague)
+  vague = analysis.site.progress.tally.species().filter(taxon => taxon.name.is_vague)
   if not vague.is_empty() {
     notes.push(
-      "Counted as one species, though not named exactly: {vague.map(taxon => results.catalog.label(taxon)).join(", ")}"
+      "Counted as one species, though not named exactly: {vague.map(taxon => analysis.catalog.label(taxon)).join(", ")}"
     )
   }
 
   notes
 }
 
-fn shortcoming(coverage: Coverage, results: Analysis) -> Text {
-  reason = wording.reason(coverage, results.plan)
+fn shortcoming(coverage: Coverage, analysis: Analysis) -> Text {
+  reason = wording.reason(coverage, analysis.plan)
   missing =
-    verdict.missing_seasons(coverage.progress, results.plan).map(season => Text(season.name))
+    verdict.missing_seasons(coverage.progress, analysis.plan).map(season => Text(season.name))
   if missing.is_empty() or coverage.verdict is :unvisited | :seasons_missing { return reason }
   "{reason} It was not visited in {wording.listing(missing, joiner: "or")}."
 }
@@ -285,18 +286,18 @@ pub fn method(results: Results) -> Text {
   sentences.join(" ")
 }
 
-fn planned_seasons(results: Analysis) -> Text {
-  wording.listing(results.plan.seasons.map(season => Text(season.name)))
+fn planned_seasons(analysis: Analysis) -> Text {
+  wording.listing(analysis.plan.seasons.map(season => Text(season.name)))
 }
 
-fn plan_of(results: Analysis, habitats: [Text]) -> Text {
-  plan = "The survey for {results.name} had a target of {results.plan.target}%, and was planned for {planned_seasons(results)}."
-  left_out = habitats.filter(habitat => results.verdict_in(habitat) is none)
+fn plan_of(analysis: Analysis, habitats: [Text]) -> Text {
+  plan = "The survey for {analysis.name} had a target of {analysis.plan.target}%, and was planned for {planned_seasons(analysis)}."
+  left_out = habitats.filter(habitat => analysis.verdict_in(habitat) is none)
   if left_out.is_empty() { plan } else { "{plan} It left out {wording.listing(left_out)}." }
 }
 
-fn limit_of(results: Analysis, names_type: Bool) -> Text? {
-  limit = try results.species_limit
-  whose = if names_type { " for {results.name}" } else { Text("") }
+fn limit_of(analysis: Analysis, names_type: Bool) -> Text? {
+  limit = try analysis.species_limit
+  whose = if names_type { " for {analysis.name}" } else { Text("") }
   "The most species possible{whose} was taken to be {limit}."
 }

@@ -20,14 +20,14 @@ fn site_with(habitats: Habitats, target: Target) -> Survey {
   site
 }
 
-fn expect_reasons(results: Analysis) {
-  notes = limitations(results)
-  explained = (results.habitats + [results.site]).filter(coverage => notes.any(note => {
+fn expect_reasons(analysis: Analysis) {
+  notes = limitations(analysis)
+  explained = (analysis.habitats + [analysis.site]).filter(coverage => notes.any(note => {
     note.starts_with("{coverage.title()}: ")
-      and note.contains(wording.reason(coverage, results.plan))
+      and note.contains(wording.reason(coverage, analysis.plan))
   }))
 
-  expect explained.is_empty() == results.site.verdict.is_settled
+  expect explained.is_empty() == analysis.site.verdict.is_settled
   expect explained.all(coverage => not coverage.verdict.is_settled)
 }
 

@@ -124,8 +124,8 @@ test "an older site has the groups of all its spellings, and her latest choices"
   set_time_limit(120s)
   opened = json.decode<Survey>(model.with_spaced_keys()).up_to_date()
   for site in [opened, backup.restore(model.with_spaced_keys()) else panic("it's a backup")] {
-    results = analysis_of(site)
-    expect (results.habitats + [results.site]).map(it => it.progress.seen())
+    analysis = analysis_of(site)
+    expect (analysis.habitats + [analysis.site]).map(it => it.progress.seen())
       == [model.wood, model.pond, model.wood + model.pond].map(finds => model.seen_among(finds))
   }
 

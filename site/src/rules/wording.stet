@@ -64,8 +64,8 @@ fn shortfall(found: Estimate, plan: Plan) -> Text {
 }
 
 // The answer to the page's question.
-pub fn answer(results: Analysis) -> Str {
-  match results.site.verdict {
+pub fn answer(analysis: Analysis) -> Str {
+  match analysis.site.verdict {
     :unvisited => "Not started."
     :too_early => "Too early to say."
     :still_finding => "Not yet."
@@ -149,16 +149,16 @@ pub fn effect_of_limit(places: [Coverage], limit: SpeciesLimit?, type_name: Text
 }
 
 // This goes beside the answer. A habitat can have more species than the site, and is then named.
-pub fn limit_warning(results: Analysis, names_type: Bool) -> Text? {
+pub fn limit_warning(analysis: Analysis, names_type: Bool) -> Text? {
   claim (result is not none)
-    == (results.species_limit is some(most)
-      and (results.site.progress.seen() > most
-        or results.habitats.any(it => it.progress.seen() > most)))
+    == (analysis.species_limit is some(most)
+      and (analysis.site.progress.seen() > most
+        or analysis.habitats.any(it => it.progress.seen() > most)))
 
-  most = try results.species_limit
-  type_name = if names_type { results.name } else { none }
-  if results.site.progress.seen() > most { return limit_passed(most, type_name, "") }
-  passed = results.habitats.filter(it => it.progress.seen() > most).map(it => it.title())
+  most = try analysis.species_limit
+  type_name = if names_type { analysis.name } else { none }
+  if analysis.site.progress.seen() > most { return limit_passed(most, type_name, "") }
+  passed = analysis.habitats.filter(it => it.progress.seen() > most).map(it => it.title())
   if passed.is_empty() { none } else { limit_passed(most, type_name, " in {listing(passed)}") }
 }
 
@@ -169,10 +169,10 @@ fn limit_passed(most: Int, type_name: Text?, ending: Str) -> Text {
 }
 
 // The site's own forecast pools its habitats, so this goes beside it.
-pub fn unfinished(results: Analysis) -> Text? {
-  open = results.habitats.count(coverage => not coverage.verdict.is_settled)
-  if open == 0 or results.habitats.size == 1 { return none }
-  "{open} of the {results.habitats.size} habitats {if open == 1 { "needs" } else { "need" }} more work."
+pub fn unfinished(analysis: Analysis) -> Text? {
+  open = analysis.habitats.count(coverage => not coverage.verdict.is_settled)
+  if open == 0 or analysis.habitats.size == 1 { return none }
+  "{open} of the {analysis.habitats.size} habitats {if open == 1 { "needs" } else { "need" }} more work."
 }
 
 // What a visit added to the count.

@@ -3,8 +3,8 @@ import ./survey_types { SurveyType }
 import ./visit { Visit }
 
 fn said_of(logged: [Visit]) -> Text {
-  results = analysis_of(survey_of(logged))
-  "{answer(results)} {reason(results.site, results.plan)}"
+  analysis = analysis_of(survey_of(logged))
+  "{answer(analysis)} {reason(analysis.site, analysis.plan)}"
 }
 
 expect [0, 45, 60, 135].map(duration) == ["0 min", "45 min", "1 h", "2 h 15 min"]

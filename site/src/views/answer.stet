@@ -3,18 +3,18 @@ import ../rules/analysis { Analysis }
 import ../rules/results { Results }
 import ../rules/wording
 
-pub view Answer(results: Analysis, names_type: Bool) {
-  live whose = if names_type { " for {results.name}" } else { Text("") }
-  live made = results.site.progress
+pub view Answer(analysis: Analysis, names_type: Bool) {
+  live whose = if names_type { " for {analysis.name}" } else { Text("") }
+  live made = analysis.site.progress
 
   <section class="answer" aria-label="The answer">
-    <p class="eyebrow">"Have we surveyed {results.plan.title} enough{@whose}?"</p>
-    <h1>{wording.answer(results)}</h1>
-    <LimitWarning results={results} names_type={names_type}/>
+    <p class="eyebrow">"Have we surveyed {analysis.plan.title} enough{@whose}?"</p>
+    <h1>{wording.answer(analysis)}</h1>
+    <LimitWarning analysis={analysis} names_type={names_type}/>
     <p class="because">
-      if @made.tally.visits > 0 { "{wording.findings(results.site)} " }
-      {wording.reason(results.site, results.plan)}
-      if wording.unfinished(results) is some(sentence) { " {sentence}" }
+      if @made.tally.visits > 0 { "{wording.findings(analysis.site)} " }
+      {wording.reason(analysis.site, analysis.plan)}
+      if wording.unfinished(analysis) is some(sentence) { " {sentence}" }
     </p>
     <dl class="figures">
       <Figure label="Species seen" figure="{@made.seen()}"/>
@@ -24,7 +24,7 @@ pub view Answer(results: Analysis, names_type: Bool) {
           figure="{found.total}"
           note={found.range.map(wording.likely) else ""}
         />
-        <Figure label="Complete" figure="{found.percent()}%" note="target {results.plan.target}%"/>
+        <Figure label="Complete" figure="{found.percent()}%" note="target {analysis.plan.target}%"/>
       } else {
         <Figure label="Estimated total" figure="–" note="needs 2 visits and a find"/>
       }
@@ -42,7 +42,7 @@ pub view SiteAnswer(results: Results) {
   <section class="answer" aria-label="The answer">
     <p class="eyebrow">"Have we surveyed {results.title} enough?"</p>
     <h1>{wording.site_answer(results)}</h1>
-    for it in results.types { <LimitWarning results={it} names_type={true}/> }
+    for it in results.types { <LimitWarning analysis={it} names_type={true}/> }
     <p class="because">{wording.unfinished_types(results)}</p>
     <dl class="figures">
       <Figure label="Species seen" figure="{results.pooled.seen()}"/>
@@ -52,8 +52,8 @@ pub view SiteAnswer(results: Results) {
   </section>
 }
 
-view LimitWarning(results: Analysis, names_type: Bool) {
-  if wording.limit_warning(results, names_type) is some(warning) {
+view LimitWarning(analysis: Analysis, names_type: Bool) {
+  if wording.limit_warning(analysis, names_type) is some(warning) {
     <p class="alert warning">{warning}</p>
   }
 }

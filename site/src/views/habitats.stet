@@ -7,10 +7,10 @@ import ./curve { Lines }
 
 const recent_visits = 3
 
-pub view Habitats(results: Analysis, chosen: Text?, on.choose: Text?) {
+pub view Habitats(analysis: Analysis, chosen: Text?, on.choose: Text?) {
   <div class="cards" role="group" aria-label="Habitat to chart">
-    <Card coverage={results.site} is_chosen={chosen is none} on.choose={on.choose(none)}/>
-    for coverage in results.habitats key coverage.title() {
+    <Card coverage={analysis.site} is_chosen={chosen is none} on.choose={on.choose(none)}/>
+    for coverage in analysis.habitats key coverage.title() {
       <Card
         coverage={coverage}
         is_chosen={chosen == coverage.habitat}

@@ -16,31 +16,31 @@ pub view Overview(results: Results) {
 
   <div class="pair">
     if results.only_type() is some(only) {
-      <Answer results={only} names_type={results.names_types}/>
+      <Answer analysis={only} names_type={results.names_types}/>
     } else {
       <SiteAnswer results={results}/>
     }
     <NextVisit types={results.types} current={@current}/>
   </div>
   if results.only_type() is some(only) {
-    <TypeDetails key={only.type_id} results={only}/>
+    <TypeDetails key={only.type_id} analysis={only}/>
   } else {
     <VerdictGrid results={results}/>
   }
 }
 
-view TypeDetails(results: Analysis) {
+view TypeDetails(analysis: Analysis) {
   var chosen: Text? = none
-  live charted = results.coverage_of(@chosen)
+  live charted = analysis.coverage_of(@chosen)
 
-  if not results.habitats.is_empty() {
-    <Habitats results={results} chosen={@charted.habitat} on.choose={@chosen = value}/>
+  if not analysis.habitats.is_empty() {
+    <Habitats analysis={analysis} chosen={@charted.habitat} on.choose={@chosen = value}/>
   }
   <div class="pair">
-    <Curve key={@charted.title()} coverage={@charted} catalog={results.catalog}/>
-    <Rarity coverage={@charted} plan={results.plan} limit={results.species_limit}/>
+    <Curve key={@charted.title()} coverage={@charted} catalog={analysis.catalog}/>
+    <Rarity coverage={@charted} plan={analysis.plan} limit={analysis.species_limit}/>
   </div>
-  if not results.habitats.is_empty() {
-    <SeasonGrid results={results}/>
+  if not analysis.habitats.is_empty() {
+    <SeasonGrid analysis={analysis}/>
   }
 }

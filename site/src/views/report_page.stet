@@ -46,10 +46,10 @@ pub view ReportPage(results: Results) {
         <section class="survey" aria-label={it.name}>
           <h2>{it.name}</h2>
           <p>{report.type_summary(it, true)}</p>
-          <CurveAndLimitations results={it} names_type={results.names_types} is_nested={true}/>
+          <CurveAndLimitations analysis={it} names_type={results.names_types} is_nested={true}/>
         </section>
       } else {
-        <CurveAndLimitations results={it} names_type={results.names_types} is_nested={false}/>
+        <CurveAndLimitations analysis={it} names_type={results.names_types} is_nested={false}/>
       }
     }
     <section>
@@ -71,13 +71,13 @@ pub view ReportPage(results: Results) {
   </article>
 }
 
-view CurveAndLimitations(results: Analysis, names_type: Bool, is_nested: Bool) {
-  live limitations = report.limitations(results, names_type)
+view CurveAndLimitations(analysis: Analysis, names_type: Bool, is_nested: Bool) {
+  live limitations = report.limitations(analysis, names_type)
 
   <div class="halves">
     <section>
       <Subheading text="Species accumulation" is_nested={is_nested}/>
-      <Chart made={results.site.progress} axis={:visits}/>
+      <Chart made={analysis.site.progress} axis={:visits}/>
     </section>
     if not @limitations.is_empty() {
       <section>

@@ -10,23 +10,23 @@ import ../rules/wording
 data GridRow { title: Text, position: Int? }
 GridRow is fields.Fields
 
-fn rows_of(results: Analysis) -> List<GridRow> {
-  List.filled_by(results.habitats.size, i => GridRow {
-    title: results.habitats[i].title(),
+fn rows_of(analysis: Analysis) -> List<GridRow> {
+  List.filled_by(analysis.habitats.size, i => GridRow {
+    title: analysis.habitats[i].title(),
     position: i,
-  }) + [GridRow { title: results.site.title(), position: none }]
+  }) + [GridRow { title: analysis.site.title(), position: none }]
 }
 
-pub view SeasonGrid(results: Analysis) {
+pub view SeasonGrid(analysis: Analysis) {
   live columns = [data_table.column("title", "Habitat", sortable: false, cell_class: "wrap")]
     + Season.all.map(season => data_table.column(season.name, season.label, has_data: false))
   live table = data_table.table(
-    rows_of(results),
+    rows_of(analysis),
     row => "{row.position else -1}",
     @columns,
     data_table.Query { page_size: 1000 },
   )
-  live most_minutes = results.habitats
+  live most_minutes = analysis.habitats
       .flat_map(coverage => Season.all.map(season => coverage.progress.minutes_in(season)))
       .max()
     else 0
@@ -36,15 +36,15 @@ pub view SeasonGrid(results: Analysis) {
     <data_table.Table table={@table} label="Effort by habitat and season" cards={false}>
       view cell(row, field) {
         if Season.from_name(field) is some(season) {
-          if row.position is some(position) and results.habitats.get(position) is some(coverage) {
+          if row.position is some(position) and analysis.habitats.get(position) is some(coverage) {
             <Effort
               made={coverage.progress}
               season={season}
-              is_planned={results.plan.seasons.has(season)}
+              is_planned={analysis.plan.seasons.has(season)}
               most_minutes={@most_minutes}
             />
           } else {
-            <Findings made={results.progress_in(season)}/>
+            <Findings made={analysis.progress_in(season)}/>
           }
         } else {
           <strong>{row.title}</strong>

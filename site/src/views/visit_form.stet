@@ -157,10 +157,10 @@ view Weather(edit entry: Draft) {
 // Every name on the site, with those that this type has most often recorded in this habitat first.
 fn known_names(of_type: read Analysis?, habitat: Str) -> List<Text> {
   catalog = sites.results.catalog
-  here = if of_type is some(results) {
+  here = if of_type is some(analysis) {
     title =
-      results.habitats.map(it => it.title()).first_where(it => plain_text.are_alike(it, habitat))
-    results.coverage_of(title).progress.tally
+      analysis.habitats.map(it => it.title()).first_where(it => plain_text.are_alike(it, habitat))
+    analysis.coverage_of(title).progress.tally
   } else {
     sites.results.pooled.tally
   }
@@ -181,5 +181,5 @@ fn describe(records: Int, gained: Int, of_type: read Analysis?) -> Text {
 }
 
 fn for_type(of_type: read Analysis?) -> Text {
-  if of_type is some(results) and sites.results.names_types { " for {results.name}" } else { "" }
+  if of_type is some(analysis) and sites.results.names_types { " for {analysis.name}" } else { "" }
 }

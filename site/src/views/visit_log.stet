@@ -32,13 +32,13 @@ data LogRow {
 
 LogRow is fields.Fields
 
-fn rows_of(results: Analysis) -> List<LogRow> {
-  results.habitats.flat_map(coverage => coverage.progress.steps).map(step => {
+fn rows_of(analysis: Analysis) -> List<LogRow> {
+  analysis.habitats.flat_map(coverage => coverage.progress.steps).map(step => {
     logged = step.sample.visit
     LogRow {
       id: logged.id,
       date: logged.date,
-      survey: results.name,
+      survey: analysis.name,
       habitat: logged.habitat,
       minutes: logged.minutes,
       conditions: logged.conditions.describe(),
