@@ -153,8 +153,8 @@ rules/report.stet views/report_page.tests
   wording.places_where(places, --> wording.places_where(analysis.habitats,
   found.counts.once < 2 --> found.range is none
   wording.effect_of_limit(places, --> wording.effect_of_limit(analysis.habitats,
-  limit_of(it, results.names_types) --> limit_of(it, false)
-  is_combined and coverage.habitat is none --> is_combined and coverage.title() == "Whole site"
+  possible{wording.for_type(analysis.shown_name)} --> possible
+  results.is_combined() and coverage.habitat is none --> results.is_combined() and coverage.title() == "Whole site"
   and not analysis.habitats.is_empty()
   and analysis.habitats.all(coverage => coverage.verdict.is_settled)
   if not rangeless.is_empty() { --> if true {
@@ -174,12 +174,12 @@ rules/plot.stet rules/plot.tests views/curve.tests
   100.0 * F64(value) / most_effort --> 90.0 * F64(value) / most_effort
 
 app.stet views/type_picker.tests
-  if @has_picker or not @shown.names_types { @viewed_type } --> if true { @viewed_type }
+  if @has_picker or not @shown.site_has_several_types { @viewed_type } --> if true { @viewed_type }
   <VisitLog results={@shown}/> --> <VisitLog results={sites.results}/>
 
 views/visit_form.stet views/type_picker.tests
   @entry.type_id, @entry.habitat --> sites.open.types[0].id, @entry.habitat
-  sites.results.names_types or @of_type is none --> sites.results.names_types
+  sites.results.site_has_several_types or @of_type is none --> sites.results.site_has_several_types
 
 views/visit_log.stet survey_types.tests
   site.move_visits(ids, --> site.move_visits(ids.first_items(1),
@@ -241,7 +241,13 @@ rules/checklist.stet views/species_list.tests
 
 views/answer.stet views/answer.tests
   for it in results.types { --> for it in results.types.first_items(1) {
-  <LimitWarning analysis={analysis} names_type={names_type}/> --> <LimitWarning analysis={analysis} names_type={false}/>
 
-views/report_page.stet views/answer.tests
-  report.limitations(analysis, names_type) --> report.limitations(analysis, names_type and is_nested)
+rules/analysis.stet views/type_picker.tests
+  shown_among(site.types.size, --> shown_among(1,
+  shown_among(site.types.size, --> shown_among(2,
+
+rules/wording.stet views/answer.tests
+  type_name = analysis.shown_name --> type_name: Text? = none
+
+rules/report.stet views/answer.tests
+  analysis.species_limit, analysis.shown_name) --> analysis.species_limit, none)

@@ -42,10 +42,10 @@ view Workspace() {
   var chosen_type: Text? = none
   live shown = sites.results.narrowed_to(@chosen_type)
   live viewed_type = @shown.only_type()?.type_id
-  live has_picker = @shown.names_types and @screen.follows_type
+  live has_picker = @shown.site_has_several_types and @screen.follows_type
 
   fn start_visit() {
-    type_id = if @has_picker or not @shown.names_types { @viewed_type } else { none }
+    type_id = if @has_picker or not @shown.site_has_several_types { @viewed_type } else { none }
     @new_visit = Draft { id: page.uuid(), type_id: type_id else "", date: today.date }
   }
 

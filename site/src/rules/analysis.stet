@@ -6,7 +6,7 @@ import ./progress { Progress }
 import ./samples { Catalog, Sample }
 import ./seasons { Season }
 import ./survey { Plan, Survey }
-import ./survey_types { SpeciesLimit, SurveyType }
+import ./survey_types { SpeciesLimit, SurveyType, shown_among }
 import ./verdict { Verdict }
 import ./visit { Scope }
 
@@ -17,6 +17,8 @@ pub data Coverage { habitat: Text?, progress: Progress, verdict: Verdict }
 pub data Analysis {
   key type_id: Text,
   name: Text,
+  // The name for a sentence to give, which is none if this is the site's only type.
+  shown_name: Text?,
   plan: Plan,
   species_limit: SpeciesLimit?,
   catalog: Catalog,
@@ -148,6 +150,7 @@ pub fn Analysis.of(
   Analysis {
     type_id: judged.id,
     name: judged.name,
+    shown_name: shown_among(site.types.size, judged.name),
     plan,
     species_limit: judged.species_limit,
     catalog,

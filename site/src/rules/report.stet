@@ -40,17 +40,16 @@ const no_figure = "n/a"
 // Each type has a row for each of its habitats, and then one for its whole site. If there are
 // several, the last row has their totals.
 pub fn effort_and_findings(results: Results) -> Sheet {
-  is_combined = results.types.size > 1
   var rows = List<List<Text>>(), subtotals = List<Int>()
   for it in results.types {
     for coverage in it.habitats + [it.site] {
-      if is_combined and coverage.habitat is none { subtotals.push(rows.size) }
+      if results.is_combined() and coverage.habitat is none { subtotals.push(rows.size) }
       made = coverage.progress
       rows.push(row(it.name, coverage.title(), made, made.estimate, coverage.verdict.label))
     }
   }
 
-  if is_combined {
+  if results.is_combined() {
     assessment = if results.is_finished() { "Enough" } else { "Surveys unfinished" }
     rows.push(row(all_surveys, results.types[0].site.title(), results.pooled, none, assessment))
   }
@@ -63,7 +62,7 @@ pub fn effort_and_findings(results: Results) -> Sheet {
     }),
     rows,
     subtotals,
-  }.showing(Column.survey.label, is_combined)
+  }.showing(Column.survey.label, results.is_combined())
 }
 
 fn row(
@@ -126,7 +125,7 @@ pub fn species_recorded(results: Results) -> Sheet {
         entry.counts_as(),
       ].list()
     }),
-  }.showing("Surveys", results.types.size > 1)
+  }.showing("Surveys", results.is_combined())
 }
 
 // The oldest visit comes first.
@@ -154,7 +153,7 @@ pub fn visits_made(results: Results) -> Sheet {
         one.notes,
       ].list()
     }),
-  }.showing("Survey", results.names_types)
+  }.showing("Survey", results.site_has_several_types)
 }
 
 pub fn Sheet.lines(self) -> List<List<Text>> { [@headings.map(heading => heading.label)] + @rows }
@@ -167,15 +166,12 @@ pub fn Sheet.to_csv(self) -> Text {
 
 // The site's name, and the type's if the report is on one of several.
 pub fn title(results: Results) -> Text {
-  if results.only_type() is some(only) and results.names_types {
-    return "{results.title} - {only.name}"
-  }
-
-  results.title
+  name = results.only_type()?.shown_name else return results.title
+  "{results.title} - {name}"
 }
 
 pub fn summary(results: Results) -> Text {
-  if results.only_type() is some(only) { return type_summary(only, results.names_types) }
+  if results.only_type() is some(only) { return type_summary(only) }
   "{totals(results.title, results.pooled)} {wording.unfinished_types(results)}"
 }
 
@@ -184,18 +180,19 @@ fn totals(subject: Str, made: Progress) -> Text {
   "{subject} had {effort}, which recorded {made.seen()} species."
 }
 
-pub fn type_summary(analysis: Analysis, names_type: Bool) -> Text {
+pub fn type_summary(analysis: Analysis) -> Text {
   made = analysis.site.progress
   site = analysis.plan.title
-  recorded =
-    totals(if names_type { "The survey of {site} for {analysis.name}" } else { site }, made)
+  whose = wording.for_type(analysis.shown_name)
+  subject = if whose.is_empty() { site } else { "The survey of {site}{whose}" }
+  recorded = totals(subject, made)
   found = made.estimate else return recorded
   range = found.range.map(likely => " (95% range {likely.low} to {likely.high})") else ""
   "{recorded} That is {found.percent()}% of an estimated {found.total}{range}, against a target of {analysis.plan.target}%."
 }
 
 // What a reader should know before relying on the figures.
-pub fn limitations(analysis: Analysis, names_type: Bool = false) -> List<Text> {
+pub fn limitations(analysis: Analysis) -> List<Text> {
   var notes = List<Text>()
   for coverage in analysis.habitats {
     if coverage.verdict.is_settled { continue }
@@ -213,8 +210,7 @@ pub fn limitations(analysis: Analysis, names_type: Bool = false) -> List<Text> {
   }
 
   places = analysis.habitats + [analysis.site]
-  type_name = if names_type { analysis.name } else { none }
-  if wording.effect_of_limit(places, analysis.species_limit, type_name) is some(note) {
+  if wording.effect_of_limit(places, analysis.species_limit, analysis.shown_name) is some(note) {
     notes.push(note)
   }
 
@@ -264,12 +260,12 @@ pub fn method(results: Results) -> Text {
     "A habitat was judged to have had enough once it had {fewest_visits} visits that took in {seasons}, {share} of its estimated total had been seen, and no more than half its species had been seen just once.",
     "Habitats share species, so their counts don't add up to the site's.",
   ]
-  if results.names_types {
+  if results.site_has_several_types {
     sentences.push("Each survey was counted and judged on its own visits and records alone.")
     sentences += results.types.map(it => plan_of(it, results.habitats))
   }
 
-  limits = results.types.filter_map(it => limit_of(it, results.names_types))
+  limits = results.types.filter_map(it => limit_of(it))
   if not limits.is_empty() {
     sentences += limits
     sentences.push(
@@ -277,7 +273,7 @@ pub fn method(results: Results) -> Text {
     )
   }
 
-  if results.types.size > 1 {
+  if results.is_combined() {
     sentences.push(
       "The total of species was counted over all records, and no estimate was pooled across surveys."
     )
@@ -296,8 +292,7 @@ fn plan_of(analysis: Analysis, habitats: [Text]) -> Text {
   if left_out.is_empty() { plan } else { "{plan} It left out {wording.listing(left_out)}." }
 }
 
-fn limit_of(analysis: Analysis, names_type: Bool) -> Text? {
+fn limit_of(analysis: Analysis) -> Text? {
   limit = try analysis.species_limit
-  whose = if names_type { " for {analysis.name}" } else { Text("") }
-  "The most species possible{whose} was taken to be {limit}."
+  "The most species possible{wording.for_type(analysis.shown_name)} was taken to be {limit}."
 }

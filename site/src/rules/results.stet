@@ -16,8 +16,8 @@ pub data Results {
   catalog: Catalog,
   types: List<Analysis>,
   pooled: Progress,
-  // This is about the site, so it stays true when the results are narrowed to one type.
-  names_types: Bool,
+  // Unlike `is_combined`, this stays true when the results are narrowed to one type.
+  site_has_several_types: Bool,
 }
 
 pub fn Results.of(site: Survey) -> Results {
@@ -47,7 +47,7 @@ pub fn Results.of(site: Survey) -> Results {
     catalog,
     pooled,
     types,
-    names_types: site.types.size > 1,
+    site_has_several_types: site.types.size > 1,
   }
 }
 
@@ -93,7 +93,10 @@ pub fn Results.narrowed_to(self, type_id: Text?) -> Results {
   Results { ..self, types: [only], pooled: only.site.progress }
 }
 
-// The type that these results are for, unless they're for several.
+// Whether these are the results for "All surveys".
+pub fn Results.is_combined(self) -> Bool { @types.size > 1 }
+
+// The type that these results are for, unless they're combined.
 pub fn Results.only_type(self) -> read Analysis? {
   if @types.size == 1 { @types.first() } else { none }
 }

@@ -2,8 +2,9 @@
 import ./edits
 import ./seasons { Hemisphere, Season }
 import ./survey { Survey }
-import ./survey_types { Fault, SpeciesLimit, SurveyType, Target }
+import ./survey_types { Fault, SpeciesLimit, SurveyType, Target, shown_among }
 import ./visit { Visit }
+import ./wording
 import ./plain_text
 
 // `was` is the habitat's saved name, or none if it's being added.
@@ -34,8 +35,8 @@ pub data Setup {
 pub type Problem =
   | no_title
   | bad_target
-  | no_seasons(type_name: Text?)
-  | bad_limit(type_name: Text?)
+  | no_seasons(shown_name: Text?)
+  | bad_limit(shown_name: Text?)
   | blank_habitat
   | same_habitat
   | habitat_in_use
@@ -45,12 +46,8 @@ pub fn Problem.message(self) -> Text {
   match self {
     :no_title => "Give the site a name."
     :bad_target => "Choose a target from 50% to 99%."
-    :no_seasons(none) => "Choose at least one season."
-    :no_seasons(some(name)) => "Choose at least one season for {name}."
-    :bad_limit(name) => {
-      whose = name.map(it => " for {it}") else ""
-      "Give the most species possible{whose} as a whole number from 1 to 9999, or leave it blank."
-    }
+    :no_seasons(name) => "Choose at least one season{wording.for_type(name)}."
+    :bad_limit(name) => "Give the most species possible{wording.for_type(name)} as a whole number from 1 to 9999, or leave it blank."
     :blank_habitat => "A habitat can't be left without a name."
     :same_habitat => "Two habitats can't have the same name."
     :habitat_in_use => "A habitat that has visits can't be removed."
@@ -225,13 +222,13 @@ fn Setup.type_for(self, line: TypeLine, site: Survey) -> SurveyType {
   name = plain_text.tidy(line.name)
   if name.is_empty() { fail Problem.unfit_types(:blank_name) }
   target = Target.of(line.target) else fail Problem.bad_target
-  whose: Text? = if @types.size > 1 { name } else { none }
-  if line.seasons.is_empty() { fail Problem.no_seasons(whose) }
+  shown_name = shown_among(@types.size, name)
+  if line.seasons.is_empty() { fail Problem.no_seasons(shown_name) }
 
   var species_limit: SpeciesLimit? = none
   if not line.species_limit.is_blank() {
-    number = line.species_limit.trim().to_int() else fail Problem.bad_limit(whose)
-    species_limit = SpeciesLimit.of(number) else fail Problem.bad_limit(whose)
+    number = line.species_limit.trim().to_int() else fail Problem.bad_limit(shown_name)
+    species_limit = SpeciesLimit.of(number) else fail Problem.bad_limit(shown_name)
   }
 
   SurveyType {

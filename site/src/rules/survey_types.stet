@@ -33,6 +33,12 @@ pub fn SurveyType.covering(self, habitats: [Text]) -> SurveyType {
   SurveyType { ..self, left_out: @left_out.filter(other => not habitats.has(other)) }
 }
 
+// A type's name is only shown where there are several to tell apart. Those may be the site's, the
+// ones that are being viewed, or the lines in the site's form.
+pub fn shown_among(type_count: Int, name: Str) -> Text? {
+  if type_count > 1 { Text(name) } else { none }
+}
+
 // A visit that arrives in a habitat that was taken out of its type puts it back.
 pub fn with_place_for(types: [SurveyType], type_id: Str, habitats: [Text]) -> List<SurveyType> {
   claim result.size == types.size and every i, was in types {

@@ -23,6 +23,13 @@ pub fn listing(items: [Text], joiner: Str = "and") -> Text {
   "{items[..items.size - 1].join(", ")} {joiner} {items[items.size - 1]}"
 }
 
+// These two leave the type out if its name isn't shown.
+pub fn for_type(shown_name: Text?) -> Text { shown_name.map(name => " for {name}") else "" }
+
+pub fn type_in(shown_name: Text?, habitat: Str) -> Text {
+  shown_name.map(name => "{name} in {habitat}") else habitat
+}
+
 pub fn likely(range: Interval) -> Text { "likely {range.low}–{range.high}" }
 
 // Why a habitat or the site has its verdict.
@@ -149,14 +156,14 @@ pub fn effect_of_limit(places: [Coverage], limit: SpeciesLimit?, type_name: Text
 }
 
 // This goes beside the answer. A habitat can have more species than the site, and is then named.
-pub fn limit_warning(analysis: Analysis, names_type: Bool) -> Text? {
+pub fn limit_warning(analysis: Analysis) -> Text? {
   claim (result is not none)
     == (analysis.species_limit is some(most)
       and (analysis.site.progress.seen() > most
         or analysis.habitats.any(it => it.progress.seen() > most)))
 
   most = try analysis.species_limit
-  type_name = if names_type { analysis.name } else { none }
+  type_name = analysis.shown_name
   if analysis.site.progress.seen() > most { return limit_passed(most, type_name, "") }
   passed = analysis.habitats.filter(it => it.progress.seen() > most).map(it => it.title())
   if passed.is_empty() { none } else { limit_passed(most, type_name, " in {listing(passed)}") }
@@ -190,10 +197,10 @@ pub fn news(step: Step, catalog: Catalog) -> Text {
   }
 }
 
-// Why a habitat and a season were suggested. The type is named if there are several to tell apart.
-pub fn case_for(suggestion: Suggestion, type_name: Text?) -> Text {
+// Why a habitat and a season were suggested.
+pub fn case_for(suggestion: Suggestion, shown_name: Text?) -> Text {
   made = suggestion.coverage.progress
-  whose = type_name.map(name => " for {name}") else ""
+  whose = for_type(shown_name)
   if made.tally.visits == 0 { return "It hasn't been visited{whose} at all." }
 
   minutes = made.minutes_in(suggestion.season)

@@ -60,6 +60,6 @@ test "a habitat that has passed the limit is named if the whole site hasn't" {
     visit_to("Wood", "2026-05-01", "Wood mouse (Apodemus sylvaticus)"),
   ])
   site.set_types([SurveyType { ..site.types[0], species_limit: 1 }])
-  expect limit_warning(analysis_of(site), false)
+  expect limit_warning(analysis_of(site))
     == "More species were seen than the limit of 1 allows in Pond. The limit may be too low, or a record wrong."
 }

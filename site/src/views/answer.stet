@@ -3,14 +3,14 @@ import ../rules/analysis { Analysis }
 import ../rules/results { Results }
 import ../rules/wording
 
-pub view Answer(analysis: Analysis, names_type: Bool) {
-  live whose = if names_type { " for {analysis.name}" } else { Text("") }
+pub view Answer(analysis: Analysis) {
+  live whose = wording.for_type(analysis.shown_name)
   live made = analysis.site.progress
 
   <section class="answer" aria-label="The answer">
     <p class="eyebrow">"Have we surveyed {analysis.plan.title} enough{@whose}?"</p>
     <h1>{wording.answer(analysis)}</h1>
-    <LimitWarning analysis={analysis} names_type={names_type}/>
+    <LimitWarning analysis={analysis}/>
     <p class="because">
       if @made.tally.visits > 0 { "{wording.findings(analysis.site)} " }
       {wording.reason(analysis.site, analysis.plan)}
@@ -42,7 +42,7 @@ pub view SiteAnswer(results: Results) {
   <section class="answer" aria-label="The answer">
     <p class="eyebrow">"Have we surveyed {results.title} enough?"</p>
     <h1>{wording.site_answer(results)}</h1>
-    for it in results.types { <LimitWarning analysis={it} names_type={true}/> }
+    for it in results.types { <LimitWarning analysis={it}/> }
     <p class="because">{wording.unfinished_types(results)}</p>
     <dl class="figures">
       <Figure label="Species seen" figure="{results.pooled.seen()}"/>
@@ -52,8 +52,8 @@ pub view SiteAnswer(results: Results) {
   </section>
 }
 
-view LimitWarning(analysis: Analysis, names_type: Bool) {
-  if wording.limit_warning(analysis, names_type) is some(warning) {
+view LimitWarning(analysis: Analysis) {
+  if wording.limit_warning(analysis) is some(warning) {
     <p class="alert warning">{warning}</p>
   }
 }

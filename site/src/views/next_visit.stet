@@ -3,6 +3,7 @@ import icons { Icon }
 import ../rules/advice { Suggestion }
 import ../rules/analysis { Analysis }
 import ../rules/seasons { Season }
+import ../rules/survey_types { shown_among }
 import ../rules/wording
 
 const most_runners_up = 3
@@ -10,13 +11,13 @@ const most_runners_up = 3
 pub view NextVisit(types: [Analysis], current: Season) {
   live suggested = advice.suggestions(types, current)
 
-  fn type_name(suggestion: Suggestion) -> Text? {
-    if types.size > 1 { types.get(suggestion.position)?.name } else { none }
+  // While she views one type, its name is in the question beside this, and isn't repeated.
+  fn shown_name(suggestion: Suggestion) -> Text? {
+    shown_among(types.size, try types.get(suggestion.position)?.name)
   }
 
   fn place(suggestion: Suggestion) -> Text {
-    habitat = suggestion.coverage.title()
-    type_name(suggestion).map(name => "{name} in {habitat}") else habitat
+    wording.type_in(shown_name(suggestion), suggestion.coverage.title())
   }
 
   fn outing(suggestion: Suggestion) -> Text { "{place(suggestion)} in {suggestion.season.name}" }
@@ -26,7 +27,7 @@ pub view NextVisit(types: [Analysis], current: Season) {
     if @suggested.first() is some(first) {
       <h2>{outing(first)}</h2>
       <p class="why">
-        {wording.case_for(first, type_name(first))}
+        {wording.case_for(first, shown_name(first))}
         if first.coverage.progress.estimate is some(found) { " {wording.prospect(found)}" }
       </p>
       <dl>

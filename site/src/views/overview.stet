@@ -16,7 +16,7 @@ pub view Overview(results: Results) {
 
   <div class="pair">
     if results.only_type() is some(only) {
-      <Answer analysis={only} names_type={results.names_types}/>
+      <Answer analysis={only}/>
     } else {
       <SiteAnswer results={results}/>
     }

@@ -42,14 +42,14 @@ pub view ReportPage(results: Results) {
     <p class="summary">{report.summary(results)}</p>
     <SheetSection sheet={report.effort_and_findings(results)} site={@title} class="effort"/>
     for it in results.types {
-      if results.types.size > 1 {
+      if results.is_combined() {
         <section class="survey" aria-label={it.name}>
           <h2>{it.name}</h2>
-          <p>{report.type_summary(it, true)}</p>
-          <CurveAndLimitations analysis={it} names_type={results.names_types} is_nested={true}/>
+          <p>{report.type_summary(it)}</p>
+          <CurveAndLimitations analysis={it} is_nested={true}/>
         </section>
       } else {
-        <CurveAndLimitations analysis={it} names_type={results.names_types} is_nested={false}/>
+        <CurveAndLimitations analysis={it} is_nested={false}/>
       }
     }
     <section>
@@ -71,8 +71,8 @@ pub view ReportPage(results: Results) {
   </article>
 }
 
-view CurveAndLimitations(analysis: Analysis, names_type: Bool, is_nested: Bool) {
-  live limitations = report.limitations(analysis, names_type)
+view CurveAndLimitations(analysis: Analysis, is_nested: Bool) {
+  live limitations = report.limitations(analysis)
 
   <div class="halves">
     <section>

@@ -5,7 +5,8 @@ import widgets/dialog
 import ../rules/seasons { Hemisphere, Season }
 import ../rules/setup { HabitatLine, Problem, Setup, TypeLine }
 import ../rules/survey { Survey }
-import ../rules/survey_types { Fault }
+import ../rules/survey_types { Fault, shown_among }
+import ../rules/wording
 import ./unsaved { Unsaved }
 
 pub view SiteForm(title: Str, site: Survey, on.save: Survey, on.close) {
@@ -123,7 +124,7 @@ view TypeLines(edit entry: Setup, site: Survey) {
         <TypePlan
           line={edit @entry.types[i]}
           habitats={@entry.habitats.filter(habitat => not habitat.name.is_blank())}
-          is_only={@entry.types.size == 1}
+          type_count={@entry.types.size}
         />
       </div>
     }
@@ -136,8 +137,8 @@ view TypeLines(edit entry: Setup, site: Survey) {
   </fieldset>
 }
 
-view TypePlan(edit line: TypeLine, habitats: [HabitatLine], is_only: Bool) {
-  live whose = if is_only { Text("") } else { " for {@line.title()}" }
+view TypePlan(edit line: TypeLine, habitats: [HabitatLine], type_count: Int) {
+  live whose = wording.for_type(shown_among(type_count, @line.title()))
 
   <fieldset>
     <legend>"Seasons in which each habitat needs a visit"</legend>
@@ -157,7 +158,7 @@ view TypePlan(edit line: TypeLine, habitats: [HabitatLine], is_only: Bool) {
   </fieldset>
 
   // An only type has to cover every habitat, so there's nothing to choose once it does.
-  if not habitats.is_empty() and not (is_only and @line.left_out.is_empty()) {
+  if not habitats.is_empty() and not (type_count == 1 and @line.left_out.is_empty()) {
     <fieldset>
       <legend>"Habitats that it covers"</legend>
       <div class="row">

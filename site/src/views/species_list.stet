@@ -44,7 +44,7 @@ pub view SpeciesList() {
     data_table.column("first_seen", "First seen"),
     data_table.column("counts_as", "Counts as", cell_class: "wrap"),
     data_table.actions_column("Actions"),
-  ].filter(column => column.field != "surveys" or sites.results.names_types)
+  ].filter(column => column.field != "surveys" or sites.results.site_has_several_types)
   live table = data_table.table(@rows, row => row.label, @columns, default_sort: "label")
 
   <section class="panel">
@@ -53,7 +53,7 @@ pub view SpeciesList() {
       "{@rows.size.with_noun("name counts", "names count")} as {sites.results.pooled.seen()} species. "
       <span class="muted">
         "Check those seen on one visit, since a misspelling looks like a rarity and raises the estimate."
-        if sites.results.names_types {
+        if sites.results.site_has_several_types {
           " This list is for all surveys. Within one, only its own records cover a vague name."
         }
       </span>

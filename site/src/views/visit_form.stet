@@ -8,6 +8,7 @@ import ../rules/draft { Draft, Problem }
 import ../rules/lists { Typing }
 import ../rules/preview { Preview }
 import ../rules/visit { Sky, Wind }
+import ../rules/wording { for_type }
 import ../sites
 import ../today
 import ./species_field { SpeciesField }
@@ -59,7 +60,9 @@ pub view VisitForm(title: Str, initial: Draft, on.close) {
         role="presentation"
         on.keydown.enter={if event.in_text_field { event.prevent_default() }}
       >
-        if sites.results.names_types or @of_type is none { <TypeField entry={edit @entry}/> }
+        if sites.results.site_has_several_types or @of_type is none {
+          <TypeField entry={edit @entry}/>
+        }
         <Effort entry={edit @entry}/>
         <Weather entry={edit @entry}/>
         <SpeciesField
@@ -72,7 +75,7 @@ pub view VisitForm(title: Str, initial: Draft, on.close) {
       <p class="effect" role="status">{describe(@entry.found.size, @effect.gained, @of_type)}</p>
       for written in @effect.vague_that_count() {
         <small class="muted">
-          "“{written}” counts as a species, since no member of its group is known to be in this habitat{for_type(@of_type)}. If one is, say so under Species."
+          "“{written}” counts as a species, since no member of its group is known to be in this habitat{for_type(@of_type?.shown_name)}. If one is, say so under Species."
         </small>
       }
       <label>"Notes" <textarea value={edit @entry.notes}></textarea></label>
@@ -177,9 +180,5 @@ fn describe(records: Int, gained: Int, of_type: read Analysis?) -> Text {
 
   if of_type is none { return "Choose the survey type to see what this visit adds." }
   added = if gained > 0 { "{gained}" } else { "no" }
-  "{records.with_noun("record", "records")}, adding {added} species to this habitat{for_type(of_type)}."
-}
-
-fn for_type(of_type: read Analysis?) -> Text {
-  if of_type is some(analysis) and sites.results.names_types { " for {analysis.name}" } else { "" }
+  "{records.with_noun("record", "records")}, adding {added} species to this habitat{for_type(of_type?.shown_name)}."
 }

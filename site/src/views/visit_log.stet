@@ -21,6 +21,7 @@ data LogRow {
   id: Text,
   date: time.Date,
   survey: Text,
+  shown_name: Text?,
   habitat: Text,
   minutes: Int,
   conditions: Text,
@@ -39,6 +40,7 @@ fn rows_of(analysis: Analysis) -> List<LogRow> {
       id: logged.id,
       date: logged.date,
       survey: analysis.name,
+      shown_name: analysis.shown_name,
       habitat: logged.habitat,
       minutes: logged.minutes,
       conditions: logged.conditions.describe(),
@@ -74,13 +76,13 @@ pub view VisitLog(results: Results) {
     data_table.column("found", "Found", sortable: false, cell_class: "wrap", also_shows: ["notes"]),
     data_table.column("gained", "Added to habitat"),
     data_table.actions_column("Actions", width: 96),
-  ].filter(column => column.field != "survey" or results.names_types)
+  ].filter(column => column.field != "survey" or results.site_has_several_types)
   live table = data_table.table(
     results.types.flat_map(rows_of),
     row => row.id,
     @columns,
     default_sort: "-date",
-    selectable: results.names_types,
+    selectable: results.site_has_several_types,
   )
 
   // The table leaves out any that are no longer listed, as when she views another type.
@@ -101,7 +103,7 @@ pub view VisitLog(results: Results) {
       empty="No visits yet. Press “Log a visit” after your first."
     >
       view buttons() {
-        if results.names_types {
+        if results.site_has_several_types {
           <menus.Menu class="move" disabled={@ticked.is_empty()}>
             view label() {
               if @ticked.is_empty() {
@@ -123,11 +125,7 @@ pub view VisitLog(results: Results) {
           "minutes" => "{wording.duration(row.minutes)}"
           "found" => <Found row={row}/>
           "gained" => if row.gained > 0 { <b>"+{row.gained}"</b> } else { "{row.gained}" }
-          "actions" => <Actions
-            row={row}
-            names_type={results.names_types}
-            on.edit={@edited = find_visit(row.id).map(Draft.of)}
-          />
+          "actions" => <Actions row={row} on.edit={@edited = find_visit(row.id).map(Draft.of)}/>
           else => "{@table.cell_text(row, field)}"
         }
       }
@@ -146,9 +144,8 @@ view Found(row: LogRow) {
   </span>
 }
 
-view Actions(row: LogRow, names_type: Bool, on.edit) {
-  live place = if names_type { "{row.survey} in {row.habitat}" } else { row.habitat }
-  live which = "{@place}, {locale.date(row.date)}"
+view Actions(row: LogRow, on.edit) {
+  live which = "{wording.type_in(row.shown_name, row.habitat)}, {locale.date(row.date)}"
 
   <span class="buttons">
     <button class="ghost icon small" aria-label="Edit {@which}" on.click={on.edit()}>
