@@ -152,7 +152,7 @@ rules/report.stet views/report_page.tests
   if coverage.verdict.is_settled { continue }
   wording.places_where(places, --> wording.places_where(analysis.habitats,
   found.counts.once < 2 --> found.range is none
-  wording.effect_of_limit(places, --> wording.effect_of_limit(analysis.habitats,
+  limit_wording.effect(places, --> limit_wording.effect(analysis.habitats,
   possible{wording.for_type(analysis.shown_name)} --> possible
   results.is_combined() and coverage.habitat is none --> results.is_combined() and coverage.title() == "Whole site"
   and not analysis.habitats.is_empty()
@@ -209,13 +209,15 @@ rules/setup.stet views/site_form.tests
   other.left_out.retain(id => id != line.id)
   TypeLine.of(saved).species_limit, --> entered.species_limit,
 
-rules/wording.stet views/report_page.tests
-  coverage.progress.seen() > most --> coverage.progress.seen() >= most
+rules/limit_wording.stet views/report_page.tests
+  coverage.progress.seen() > limit --> coverage.progress.seen() >= limit
   found.lowered != :nothing and found.range is none --> found.range is none
+
+rules/wording.stet views/report_page.tests
   } else if found.lowered == :nothing { --> } else if true {
 
 views/rarity.stet views/report_page.tests
-  effect_of_limit([coverage], limit) --> effect_of_limit([coverage], none)
+  limit_wording.effect([coverage], limit) --> limit_wording.effect([coverage], none)
 
 rules/survey/undo.stet views/visit_log.tests
   SurveyType { ..latest.was, left_out --> SurveyType { ..latest.was, species_limit: none, left_out
@@ -246,8 +248,8 @@ rules/analysis.stet views/type_picker.tests
   shown_among(site.types.size, --> shown_among(1,
   shown_among(site.types.size, --> shown_among(2,
 
-rules/wording.stet views/answer.tests
-  type_name = analysis.shown_name --> type_name: Text? = none
+rules/limit_wording.stet views/answer.tests
+  excess.statement(analysis.shown_name) --> excess.statement(none)
 
 rules/report.stet views/answer.tests
   analysis.species_limit, analysis.shown_name) --> analysis.species_limit, none)

@@ -4,6 +4,7 @@ import csv
 import ./analysis { Analysis, Coverage }
 import ./checklist
 import ./estimate { Estimate }
+import ./limit_wording
 import ./progress { Progress }
 import ./results { Results, all_surveys }
 import ./verdict { fewest_visits }
@@ -210,7 +211,7 @@ pub fn limitations(analysis: Analysis) -> List<Text> {
   }
 
   places = analysis.habitats + [analysis.site]
-  if wording.effect_of_limit(places, analysis.species_limit, analysis.shown_name) is some(note) {
+  if limit_wording.effect(places, analysis.species_limit, analysis.shown_name) is some(note) {
     notes.push(note)
   }
 

@@ -6,7 +6,6 @@ import ./progress { Step }
 import ./results { Results }
 import ./samples { Catalog }
 import ./survey { Plan }
-import ./survey_types { SpeciesLimit }
 import ./verdict { fewest_visits }
 
 pub fn duration(minutes: Int) -> Text {
@@ -113,66 +112,6 @@ pub fn places_where(places: [Coverage], is_wanted: fn(Estimate) -> Bool) -> List
   places
     .filter(coverage => coverage.progress.estimate is some(found) and is_wanted(found))
     .map(coverage => coverage.habitat else Text("the whole site"))
-}
-
-// What a limit did to the figures for these places, and where it couldn't be kept to.
-pub fn effect_of_limit(places: [Coverage], limit: SpeciesLimit?, type_name: Text? = none) -> Text? {
-  claim if limit is some(most) and places.any(it => it.progress.seen() > most) {
-    result is not none
-  }
-
-  most = try limit
-  var sentences = List<Text>()
-
-  lowered = places_where(places, found => found.lowered != :nothing)
-  if not lowered.is_empty() {
-    ranges_only = places_where(places, found => found.lowered == :range)
-    figures = if ranges_only.size == lowered.size {
-      "the top of the 95% range"
-    } else if ranges_only.is_empty() {
-      "the estimate and its 95% range"
-    } else {
-      "the estimate or its 95% range"
-    }
-
-    sentences.push("The limit of {most} species lowered {figures} for {listing(lowered)}.")
-  }
-
-  closed = places_where(places, found => found.lowered != :nothing and found.range is none)
-  if not closed.is_empty() {
-    sentences.push(
-      "That leaves no range for {listing(closed, joiner: "or")}, since both ends would be the same."
-    )
-  }
-
-  passed = places.filter(coverage => coverage.progress.seen() > most)
-  if not passed.is_empty() {
-    estimated = listing(places_where(passed, _ => true))
-    effect = ", so the estimate for {estimated} is the number seen"
-    sentences.push(limit_passed(most, type_name, if estimated.is_empty() { "" } else { effect }))
-  }
-
-  if sentences.is_empty() { none } else { sentences.join(" ") }
-}
-
-// This goes beside the answer. A habitat can have more species than the site, and is then named.
-pub fn limit_warning(analysis: Analysis) -> Text? {
-  claim (result is not none)
-    == (analysis.species_limit is some(most)
-      and (analysis.site.progress.seen() > most
-        or analysis.habitats.any(it => it.progress.seen() > most)))
-
-  most = try analysis.species_limit
-  type_name = analysis.shown_name
-  if analysis.site.progress.seen() > most { return limit_passed(most, type_name, "") }
-  passed = analysis.habitats.filter(it => it.progress.seen() > most).map(it => it.title())
-  if passed.is_empty() { none } else { limit_passed(most, type_name, " in {listing(passed)}") }
-}
-
-fn limit_passed(most: Int, type_name: Text?, ending: Str) -> Text {
-  start = type_name.map(name => "{name} has seen more species than its")
-    else "More species were seen than the"
-  "{start} limit of {most} allows{ending}. The limit may be too low, or a record wrong."
 }
 
 // The site's own forecast pools its habitats, so this goes beside it.

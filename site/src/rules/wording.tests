@@ -1,5 +1,4 @@
 import ./helpers { analysis_of, survey_of, visit_to, year_in }
-import ./survey_types { SurveyType }
 import ./visit { Visit }
 
 fn said_of(logged: [Visit]) -> Text {
@@ -52,14 +51,4 @@ test "the case for an outing gives the time already spent in its season" {
   wood = site_of(year_in("Wood", ["Wren"; 5]))
   expect case_for(Suggestion { position: 0, coverage: wood, season: :spring }, none)
     == "It's 100% complete, with 2 h in spring."
-}
-
-test "a habitat that has passed the limit is named if the whole site hasn't" {
-  var site = survey_of([
-    visit_to("Pond", "2026-05-01", "Mouse sp., Apodemus sp."),
-    visit_to("Wood", "2026-05-01", "Wood mouse (Apodemus sylvaticus)"),
-  ])
-  site.set_types([SurveyType { ..site.types[0], species_limit: 1 }])
-  expect limit_warning(analysis_of(site))
-    == "More species were seen than the limit of 1 allows in Pond. The limit may be too low, or a record wrong."
 }

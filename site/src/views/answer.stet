@@ -1,5 +1,6 @@
 // The answer to the page's question, with the figures behind it.
 import ../rules/analysis { Analysis }
+import ../rules/limit_wording
 import ../rules/results { Results }
 import ../rules/wording
 
@@ -53,7 +54,7 @@ pub view SiteAnswer(results: Results) {
 }
 
 view LimitWarning(analysis: Analysis) {
-  if wording.limit_warning(analysis) is some(warning) {
+  if limit_wording.warning(analysis) is some(warning) {
     <p class="alert warning">{warning}</p>
   }
 }

@@ -1,6 +1,7 @@
 // Shows where the estimate comes from, with a dot for each species, seen or not.
 import ../rules/analysis { Coverage }
 import ../rules/estimate { Estimate }
+import ../rules/limit_wording
 import ../rules/survey { Plan }
 import ../rules/survey_types { SpeciesLimit }
 import ../rules/wording
@@ -16,7 +17,8 @@ pub view Rarity(coverage: Coverage, plan: Plan, limit: SpeciesLimit?) {
       <p class="muted">
         "The more species seen just once, compared with twice, the more have probably been missed."
       </p>
-      if wording.effect_of_limit([coverage], limit) is some(note) { <p class="lowered">{note}</p> }
+      // This panel is always about the type that's being viewed, so it doesn't name it.
+      if limit_wording.effect([coverage], limit) is some(note) { <p class="lowered">{note}</p> }
     } else {
       <p class="muted">"An estimate needs at least two visits, and at least one species."</p>
     }
