@@ -149,7 +149,9 @@ fn Survey.with_rulings_for_remarks(take self) -> Survey {
   }
 
   if not @has_rulings_for_remarks and not @rulings.is_empty() {
-    successors = successors_for_remarks(distinct_records(@visits))
+    records = distinct_records(@visits)
+    prove every name in names_on(@visits) { names_in(records).has(name) }
+    successors = successors_for_remarks(records)
 
     // A group with a remark began with no members, so taking one out only undid putting it in.
     meant = @rulings.filter(ruling => ruling.is_member or not successors.has(vague(ruling.group)))
@@ -218,6 +220,9 @@ spec fn is_carried(ruling: Ruling, successors: Successors, current: [Ruling]) ->
 // A ruling that needed no change comes last, so it outranks any that were moved to the same names.
 fn carried_over(rulings: [Ruling], successors: Successors) -> List<Ruling> {
   claim every ruling in rulings { is_carried(ruling, successors, result) }
+  claim every ruling in rulings {
+    successors.has(ruling.member) or successors.has(vague(ruling.group)) or result.has(ruling)
+  }
 
   var moved = List<Ruling>(), kept = List<Ruling>()
   for done, ruling in rulings {
