@@ -244,6 +244,19 @@ give a figure that you wouldn't. Setting a group's members under Species mends m
   older site that can change which one does, as with "Sea duck sp." and "Seabird sp.".
 - Numbers are run together as words are, so "Moth 1-2" and "Moth 1.2" are the same name as "Moth 12".
 - Escape closes the site's form and a name's form without asking.
+- A guessed group can hide a real find. Blue tit covers the butterfly "Blue sp.", and Ragged-robin covers
+  "Robin?".
+- A guess can miss a member too. Herring gull doesn't cover "Unidentified gulls" or "Large gull sp.", and
+  Greylag goose doesn't cover "Geese sp.".
+- A count after an exact name makes another species, so "Wren x3" counts beside Wren.
+- A pasted list keeps its numbers and bullets, so "1. Wren" and "• Wren" count beside Wren too.
+- "Myotis sp./Plecotus sp." is read as just "Myotis sp.", so it counts beside Plecotus auritus. Write
+  "Myotis/Plecotus sp.".
+- "Unidentified sp." names nothing and is dropped, while "Nothing found" and "n/a" each count as a species.
+- A member that's typed under "Members of this group", but not picked, is dropped without a word.
+- A habitat can be called "Whole site", and the report then has two rows of that name.
+- Deleting a site discards a half-filled visit to it in another tab, without saying why.
+- When storage is full, the page says that a visit is logged as well as that it couldn't be saved.
 
 ## What's proved
 
