@@ -1,35 +1,71 @@
 # Have We Surveyed Enough?
 
-A field survey log that answers that question. It charts how fast new species are still turning up in
-each habitat, estimates how many are left, says where the next visit should go, and writes the table
-for the report. It runs in the browser with no server, and keeps its data there.
+This page helps an environmental consultant to judge when a site has been surveyed well enough. You log
+each visit and the species that it found. The page charts how fast new species are still turning up in
+each habitat, estimates how many are left, says where the next visit should go, and writes the table for
+your report. It runs in the browser with no server, and keeps its data there.
 
 It's written in Stet, whose web pages are experimental. It has only been tried in Chromium.
 
-    stet run --watch    # serves it at http://127.0.0.1:8080, and needs Node 22.15 or later
-    stet test           # runs the tests
-    stet prove          # proves the claims
-    stet release        # writes the site to site/dist
+## Getting started
 
-## Using it
+You need Stet, and Node 22.15 or later. Run this in the project's folder, and open http://127.0.0.1:8080.
 
-The page opens on an invented site. Try things there, or choose **Start your own**.
+    stet run --watch
 
-- **Log a visit** takes the habitat, date, minutes, weather and species. Type the names or paste a
-  list, and each says whether it's new. Write "Gull sp." or "Carex sp." for one you couldn't name.
-  The browser asks before you reload or close a page whose form has unsaved changes.
-- **Overview** has the answer, the next visit, each habitat's curve, and the effort by season.
-- **Visits** is the log, where a visit is corrected or deleted.
-- **Species** merges misspellings, and sets which names belong to a vague group.
-- **Report** has the table of effort and findings, with limitations, a method, the species and the
-  visits. Print it, copy it or download it as CSV.
-- **The site's menu** has other sites and backups. Its "Habitats and surveys" has the habitats and the
-  **survey types**, such as birds and bats, each with its own target, seasons and habitats, and the most
-  species that there could be.
-- **With several types,** choose one or "All surveys" above the overview, the log or the report. In the
-  log, tick visits to move them to another type.
+The page opens on an invented site, where you can try things. Here is how to survey one of your own.
 
-## The rules that it keeps
+1. Choose **Start your own**, name the site Mill Wood, and press **Save site**.
+2. For each row below, press **Log a visit**, type Wood as the habitat, and enter the date and the species.
+   Leave the time at 60 minutes, and press **Save visit**.
+
+   | Date             | Species found            |
+   |------------------|--------------------------|
+   | 10 January 2026  | Wren, Robin, Gull sp.    |
+   | 10 April 2026    | Wren, Robin, Jay         |
+   | 10 July 2026     | Wren, Herring gull       |
+   | 10 October 2026  |                          |
+   | 10 November 2026 | Wren, Robin, Treecreeper |
+
+3. Read the answer under **Overview**, which is "Not yet". You have seen 5 species of an estimated 8
+   ("likely 5–27"), which is 62% against a target of 90%. "Gull sp." isn't a sixth, since it may have been
+   the Herring gull.
+4. See where to go next. If today is in spring, that's "Wood in spring". Three seasons have had just an
+   hour each, and the page suggests whichever comes soonest.
+5. Open **Report**. The row for Wood has 5 visits, 1 of them empty, and 5.00 hours. It has 3 species that
+   were seen once and none that were seen twice, and is "Still finding species". You can print the report,
+   copy its tables or download them as CSV.
+
+Under **Visits** you can correct or delete a visit. Under **Species** you can merge misspellings, and say
+which names belong to a group such as "Gull sp.". The menu with the site's name has your other sites and
+backups. Its **Habitats and surveys** is where you list the habitats, and add *survey types* such as birds
+and bats, each with its own target, seasons and habitats, and the most species that there could be. With
+several types, you choose one or "All surveys" above the overview, the log or the report, and can tick
+visits in the log to move them to another type.
+
+## What you can rely on
+
+Stet's compiler has proved the counting and the judging, for every log on which the code gives an answer.
+
+- Every properly named species that's saved is counted, and none is counted that wasn't recorded. A vague
+  name such as "Gull sp." adds nothing where a member of its group is recorded.
+- Every visit is in the effort of just one survey type, even if it found nothing.
+- The estimate follows its formula and any limit that you set, and is never below the number seen.
+- Nothing is called finished with under five visits, or with a planned season left out.
+- Saving or deleting a visit changes no other visit.
+
+The jobs on either side of that are only tested. They are cutting what you type into names, reading what
+each name means, telling which spellings are the same, combining a form with what another tab has saved,
+and storing, showing and exporting the results. So a name can be lost or misread before any proved rule
+sees it. [Limits](#limits) has the known cases, and [What's proved](#whats-proved) has the detail.
+
+## The rules
+
+A *record* is one entry in a visit's list of species, such as "Gull sp. (adult)". It has a *name*, "Gull
+sp.", and may have a *remark*, "(adult)". A name is *exact* if it's that of one species, and *vague* if it
+only gives a group. A member of that group *covers* the vague name, and stops it from counting.
+
+### These always hold
 
 1. **A vague identification adds no species when a member of its group is listed.** Until then it
    counts as one. This is judged for each habitat and for the site separately, and a covered record
@@ -41,11 +77,38 @@ The page opens on an invented site. Try things there, or choose **Start your own
 4. **A site is finished only when every survey type is,** on its own visits.
 5. **Every visit is in exactly one type's effort,** whatever is moved, renamed, removed or undone.
 6. **An older site or backup opens with the same figures, verdicts and advice,** except where two of
-   its spellings are now one name. One from before survey types has a single type, "General", with the
-   site's target and seasons, as a new site does.
+   its spellings are now one name.
 7. **A limit on a type's species only lowers that type's estimates.** It changes no count of visits,
    time or species seen, and excuses no habitat from its five visits or its planned seasons. A type with
    no limit has the same figures, verdicts and advice whatever limits the others have.
+
+### Estimates, verdicts and advice
+
+- **The estimate** is bias-corrected Chao2, from the species seen on just one or two visits, with a
+  log-normal 95% range. It's rounded up, and the percentage complete is rounded down. It needs two
+  visits and one species. Chao2 is a lower bound, and treats long and short visits alike.
+- **With under two species seen once there's no range,** since it would have no width. The table says
+  "n/a", the summary, overview and charts leave it out, and one limitation names each such place.
+  That and the overview both say that species may still have been missed.
+- **A habitat has had enough** after five visits that take in every planned season, if the target
+  (90% unless you change it) is met and at most half its species were seen just once. With that
+  effort and no finds at all, it's marked "Nothing found" and needs no more. The site has had enough
+  when its pooled visits pass the same test and no habitat needs more. The report's limitations say
+  why each unfinished habitat falls short, or why the site does if every habitat is finished.
+- **The next visit** goes to a habitat with under five visits, or else to the least complete
+  unfinished one, in the planned season that has had the least time there. Of seasons that tie, it takes
+  the one that comes soonest.
+
+### Visits
+
+- **Seasons** are three whole months, in either hemisphere. A visit lasts from a minute to a day,
+  and can't be dated in the future.
+- **The form says what a visit adds** to its habitat's count without that visit. The log and the curve
+  go by date, and by the groups that the site has now, so their figure for it can differ.
+- **Undo** puts a deleted visit back as it was written, in its habitat under whatever name that has
+  now. For that a site keeps a list of its habitats' renamings. If the habitat was removed meanwhile
+  it comes back too, and a species that was respelled meanwhile has its old spelling on that visit.
+- **The browser asks** before you reload or close a page whose form has unsaved changes.
 
 ### Entering species
 
@@ -59,12 +122,96 @@ The page opens on an invented site. Try things there, or choose **Start your own
 - **To correct a record,** click it, or press Backspace in the empty field for the last one. Only that
   record changes. Clearing its text removes it, and Escape puts it back as it was.
 
+### Names
+
+- **A name is vague** if it has sp., spp., indet., agg., cf., "unidentified", "possible", "probable"
+  or a question mark, or is one word with the ending of a family or an order, such as Syrphidae or
+  Diptera. So "Possible otter" is the same name as "Otter?". A bare "Carex" or "Odonata" isn't vague,
+  and nor is "Syrphidae larva", so write "Carex sp." and "Syrphidae (larva)".
+- **A slash makes a name vague,** unless it's in brackets or a remark, as in "Pipistrelle (45/55 kHz)".
+  Its members are those that each side would have with a question mark. It's only in another group if
+  every side is.
+  - A side of just one word borrows the rest of its name, from the end of the last side or the start
+    of the first. So "Common/Soprano pipistrelle" offers Common pipistrelle, and "Carex nigra/acuta"
+    offers Carex acuta. In "Stoat/Weasel" there's nothing to borrow.
+  - A longer side stands as it's written. The page can't tell that one word is a whole name, so
+    Chiffchaff doesn't cover "Chiffchaff/Willow warbler" until you make it a member.
+- **A record names nothing** if it's only a whole number, "nil", "none" or "nothing", in any case and
+  with any punctuation that a spelling ignores. The form leaves it out. On a visit that's already
+  saved it counts for nothing, and stays in the log until that visit is changed. "x3", "3?" and "Nil
+  (rain)" are still read as names.
+- **Spellings are one name** if they differ only in case, accents, spaces, hyphens, apostrophes, full
+  stops, commas, colons, semicolons or the shape of their brackets. That includes leaving a space or a
+  hyphen out, so Woodpigeon is Wood pigeon, and Cocksfoot is Cock's-foot. The log and backups keep
+  each spelling, and the species list shows the earliest. Whether a record is vague, and what its remark
+  is, are read from the record as it's written.
+- **Any other difference makes another name.** The page doesn't know that an English and a Latin name
+  are one species. "Herring gull" and "Herring gull (Larus argentatus)" are two until you merge them.
+- **A numbered species is exact.** If "sp." is followed by just a bare number or a single letter, as in
+  "Carex sp. 2" or "Carex sp. A", it's one particular species that has no name yet. "Carex sp. (2)" and
+  "Carex spp. 2" are vague.
+
+### Remarks and brackets
+
+**A remark changes nothing in the counting,** or in a group's members. The visit log and backups keep each
+remark. The species list and the report have the name once, without it.
+
+**Whatever follows "sp." or "spp." is a remark,** as in "Newt sp. eggs", apart from the number or letter of
+a numbered species. But "sp." starts no remark after a number or one of a few words that aren't groups, as
+in "Great sp. woodpecker" and "f. sp.", or inside brackets that aren't at the end.
+
+**Brackets at the end of a record** are read by the first of these that fits.
+
+1. **After a vague name or a numbered species, they're a remark.** So "Unidentified gull (juvenile)" is
+   "Unidentified gull", and "Carex sp. 2 (vegetative?)" is "Carex sp. 2". A question mark after the
+   brackets is about the name, so "Carex sp. 2 (vegetative)?" is vague.
+2. **If the record's only doubt is a question mark, "possible" or "probable" in them, they're a remark,**
+   whatever else they say, and the name takes the doubt. So "Pine marten (scat?)" counts, and is listed,
+   as "Pine marten?", and "Mallard (female?)" isn't exact.
+3. **If they have any other doubt, they're part of the name, and make it vague,** as in "Sedge (Carex
+   sp.)" or "Mallard (cf. female)". What follows "sp." in them is still a remark, so "Sedge (Carex sp.
+   vegetative)" is "Sedge (Carex sp.)".
+4. **Otherwise they're part of an exact name.** So "Pipistrelle (45 kHz)" and "Pipistrelle (55 kHz)" are
+   two species, and so are Mallard and "Mallard (female)". It's no doubt if they hold a numbered species,
+   as in "Sedge (Carex sp. 2)", or if "sp." is in the middle of a note that has a word such as "in" or
+   "on" before it, as in "Wren (in Carex sp. tussock)".
+
+### Groups
+
+- **A group's members are guessed from their spelling,** by the genus or the last word, and from a short
+  list of common British groups such as bats and ducks. The page has no taxonomy, so it doesn't know that
+  a wren is a bird. The form warns when a vague name will count.
+- **You can set a group's members** under Species, which overrides the guess either way. What you set is
+  for every spelling of the name and of the group, and says nothing about any other name.
+- **A member of a smaller group is in the wider one too,** even if you took it out of that. A pipistrelle
+  that's taken out of "Bat sp." still covers it once "Pipistrelle sp." is recorded anywhere on the site.
+- **Of two groups that are inside each other,** the later in the alphabet counts, ignoring spaces.
+- **A name has the groups, and a group the members, that any of its spellings on the site gives.** So
+  Hoverfly covers "Fly sp." only if it's also recorded as "Hover fly", and "Herring gull Larus argentatus"
+  covers "Gull sp." only if it's also recorded with its brackets. A visit keeps both spellings.
+- **A name always covers itself with a doubt,** however either is spaced, as Woodpigeon does "Wood
+  pigeon?". A numbered species is in the group that it's named after, so "Moss sp. 1" covers "Moss sp.".
+- **A name that ends in brackets is also in the groups of its parts.** Those are the words before the
+  brackets, and the words inside each pair, both whole and up to any comma. A remark is no part. So "Herring
+  gull (Larus argentatus)" covers both "Gull sp." and "Larus sp.", and "Mallard (female)" covers "Duck sp.".
+- **A name that's vague because of a group in its brackets has that group's exact members.** So Carex
+  nigra covers "Sedge (Carex sp.)". That includes any members that you set, and those of a smaller group.
+  The brackets aren't taken for a group if they have a word such as "on" or "in", or end in a common word
+  for a sex, an age or a sign. So "Teal (female)" doesn't cover "Mallard (cf. female)".
+
+### Respelling
+
+- **Respelling a name under Species keeps its remarks.** If the new name can't have one, each record that
+  had a remark is quoted in its visit's notes.
+- **A spelling that may give a name its groups** is only rewritten if you respell that name itself, and
+  not if you save it as it stands or merge another name into it.
+
 ### Survey types
 
-- **Each type is counted and judged by itself,** so in the rules further down "the site" is one type's
+- **Each type is counted and judged by itself,** so in the rules above "the site" is one type's
   whole site. Spellings and groups' members are shared, even where a name is only in a group by way of
   another type's record. But only a type's own records cover a vague name in it.
-- **With just one type,** only the site's form mentions types.
+- **With just one type,** only the site's form mentions types. A new site has one, called "General".
 - **Names** are compared as habitats' are, and can't be blank or repeated. A new type starts at 90%, in
   every season. The last type, or one with visits, can't be removed.
 - **A type covers every habitat** but those that you take out. The form refuses to take one out where
@@ -106,173 +253,83 @@ The page opens on an invented site. Try things there, or choose **Start your own
 - **The report's method** gives each limit. One limitation for the type names each row whose estimate or
   range was lowered. The overview says so under "What's still out there", for the place that's charted.
 
-### Counting and judging
+### Older sites
 
-The brief left these open, so they're choices.
-
-- **The estimate** is bias-corrected Chao2, from the species seen on just one or two visits, with a
-  log-normal 95% range. It's rounded up, and the percentage complete is rounded down. It needs two
-  visits and one species. Chao2 is a lower bound, and treats long and short visits alike.
-- **With under two species seen once there's no range,** since it would have no width. The table says
-  "n/a", the summary, overview and charts leave it out, and one limitation names each such place.
-  That and the overview both say that species may still have been missed.
-- **A habitat has had enough** after five visits that take in every planned season, if the target
-  (90% unless you change it) is met and at most half its species were seen just once. With that
-  effort and no finds at all, it's marked "Nothing found" and needs no more. The site has had enough
-  when its pooled visits pass the same test and no habitat needs more. The report's limitations say
-  why each unfinished habitat falls short, or why the site does if every habitat is finished.
-- **The next visit** goes to a habitat with under five visits, or else to the least complete
-  unfinished one, in the planned season that has had the least time there.
-- **A name is vague** if it has sp., spp., indet., agg., cf., "unidentified", "possible", "probable"
-  or a question mark, or is one word with the ending of a family or an order, such as Syrphidae or
-  Diptera. So "Possible otter" is the same name as "Otter?". A bare "Carex" or "Odonata" isn't vague,
-  and nor is "Syrphidae larva", so write "Carex sp." and "Syrphidae (larva)".
-- **A slash makes a name vague,** unless it's in brackets or a remark, as in "Pipistrelle (45/55 kHz)".
-  Its members are those that each side would have with a question mark. It's only in another group if
-  every side is.
-  - A side of just one word borrows the rest of its name, from the end of the last side or the start
-    of the first. So "Common/Soprano pipistrelle" offers Common pipistrelle, and "Carex nigra/acuta"
-    offers Carex acuta. In "Stoat/Weasel" there's nothing to borrow.
-  - A longer side stands as it's written. The page can't tell that one word is a whole name, so
-    Chiffchaff doesn't cover "Chiffchaff/Willow warbler" until you make it a member.
-- **A record names nothing** if it's only a whole number, "nil", "none" or "nothing", in any case and
-  with any punctuation that a spelling ignores. The form leaves it out. On a visit that's already
-  saved it counts for nothing, and stays in the log until that visit is changed. "x3", "3?" and "Nil
-  (rain)" are still read as names.
-- **Spellings are one name** if they differ only in case, accents, spaces, hyphens, apostrophes, full
-  stops, commas, colons, semicolons or the shape of their brackets. That includes leaving a space or a
-  hyphen out, so Woodpigeon is Wood pigeon, and Cocksfoot is Cock's-foot.
-  - The log and backups keep each spelling, and the species list shows the earliest. Whether a record is
-    vague, and what its remark is, are read from the record as it's written.
-  - A name has the groups, and a group the members, that any of its spellings on the site gives. So
-    Hoverfly covers "Fly sp." only if it's also recorded as "Hover fly". A name always covers itself with
-    a doubt, however either is spaced, as Woodpigeon does "Wood pigeon?".
-  - The members that you set are for every spelling. If an older site has choices for two spellings that
-    disagree, the one that you made later stands.
-- **A remark changes nothing in the counting.** It's whatever follows "sp." or "spp." after a group's
-  name, as in "Newt sp. eggs", or anything in brackets at the end of a name that's vague without it,
-  as in "Unidentified gull (juvenile)". The visit log and backups keep each remark. The species list
-  and the report have the name once, without it.
-  - The exception is "sp." followed by just a bare number or a single letter. "Carex sp. 2" and
-    "Carex sp. A" are each one particular species that has no name yet. Brackets at the end of one
-    are a remark, so "Carex sp. 2 (vegetative)" is the species "Carex sp. 2". "Carex sp. (2)",
-    "Carex spp. 2" and "Carex sp. 2 (vegetative)?" are all vague. Such a species is a member of the
-    group that it's named after, so "Moss sp. 1" covers "Moss sp.".
-  - If a name's only doubt is a question mark, "possible" or "probable" in its last brackets, they're a
-    remark too, whatever else they say. "Pine marten (scat?)" counts, and is listed, as "Pine marten?",
-    and so "Mallard (female?)" isn't named exactly. "Carex sp. 2 (vegetative?)" is still "Carex sp. 2".
-  - "sp." starts a remark inside the last brackets too, so "Sedge (Carex sp. vegetative)" is "Sedge
-    (Carex sp.)". "Sedge (Carex sp. 2)" is exact, and so is a name with a word such as "in" or "on"
-    before that group, as in "Wren (in Carex sp. tussock)". Without that word, Carex nigra covers it.
-  - Any other name that isn't vague is read whole, so "Pipistrelle (45 kHz)" and "Pipistrelle
-    (55 kHz)" are two species. "sp." starts no remark in the middle of other brackets, or after a
-    number or one of a few words that aren't groups, as in "Great sp. woodpecker" and "f. sp.". The
-    page can't tell every such abbreviation from a group, so write "Heath spotted-orchid" in full.
-  - Respelling a name under Species keeps its remarks. If the new name can't have one, each record
-    that had a remark is quoted in its visit's notes.
-  - A group's members are the same whatever the remark. If an older site has members that were set for
-    a name with a remark, they now belong to the group, unless you said otherwise for the group itself.
-    What you set for "Carex sp." stays with it, even if its record is now read as "Carex sp. 2". What
-    you set for "Pine marten (scat?)", "Possible otter" or "Stoat/Weasel" follows the record.
-- **A group's members are guessed from their spelling,** by the genus or the last word, and from a
-  short list of common British groups such as bats and ducks. The page has no taxonomy, so it
-  doesn't know that a wren is a bird, or that an English and a Latin name are one species. It warns
-  when a vague name will count, and you can set its members under Species, which overrides the guess
-  either way. A name that you take out is still in by way of any smaller group that it's in. What you
-  set for "Mallard" says nothing about "Mallard (female)", which is another name.
-- **A name that ends in brackets is also in the groups of its parts.** Those are the words before the
-  brackets, and the words inside each pair, both whole and up to any comma. So "Herring gull (Larus
-  argentatus)" covers both "Gull sp." and "Larus sp.", and "Mallard (female)" covers "Duck sp.". A
-  remark is no part.
-  - If a name is vague because its brackets hold a vague name, as in "Sedge (Carex sp.)", each properly
-    identified member of "Carex sp." is a member of it too. That includes any that you set, and those
-    of a smaller group.
-  - This merges and splits no species. "Herring gull" and "Herring gull (Larus argentatus)" are two
-    until you merge them. "Herring gull Larus argentatus" is the same name as the second, and a name is
-    in the groups that any of its spellings on the site gives. So a visit keeps both spellings, and
-    they're only rewritten if you respell that name itself.
-  - The page can't tell a second name from a note, so "Mistletoe (on oak)" is taken for an oak until
-    you take it out.
-  - Any other doubt in a note makes the whole name vague, as in "Mallard (cf. female)". The note isn't
-    taken for a group if it has a word such as "on" or "in", or ends in a common word for a sex, an age
-    or a sign, so "Teal (female)" doesn't cover that one. Any other is, so Carex nigra covers "Wren
-    (Carex sp.)", and "Fox (scat)" covers "Badger (cf. scat)".
-  - Nor can it find a Latin name that has no brackets round it, so "Herring gull Larus argentatus" alone
-    covers neither "Gull sp." nor "Larus sp.".
-- **The form says what a visit adds** to its habitat's count without that visit. The log and the curve
-  go by date, and by the groups that the site has now, so their figure for it can differ.
-- **Undo** puts a deleted visit back as it was written, in its habitat under whatever name that has
-  now. For that a site keeps a list of its habitats' renamings. If the habitat was removed meanwhile
-  it comes back too, and a species that was respelled meanwhile has its old spelling on that visit.
-- **Seasons** are three whole months, in either hemisphere. A visit lasts from a minute to a day,
-  and can't be dated in the future.
+- **A site from before survey types** has the single type "General", with the site's target and seasons.
+- **The members that you set follow their records,** where those are now read as other names, as "Pine
+  marten (scat?)", "Possible otter" and "Stoat/Weasel" are. What you set for "Carex sp." stays with it, even
+  if its record is now read as "Carex sp. 2".
+- **Members that were set for a name with a remark** now belong to the group, unless you said otherwise
+  for the group itself.
+- **If you made choices for two spellings that are now one name,** and they disagree, the later stands.
+- **Which of two groups counts can change,** if they're inside each other and a space used to decide their
+  order, as with "Sea duck sp." and "Seabird sp.".
+- **Don't go back to an older build** once this one has saved a site. One from before survey types can't
+  read the site or its backup, says so, and leaves it as it is. One from before limits ignores a type's
+  limit, and drops it if it saves. One that took Woodpigeon and Wood pigeon for two names ignores any
+  choice of members that's about a name of several words.
 
 ## Limits
 
-The text can't always settle what you meant, so the page keeps to the rules above, even where they
-give a figure that you wouldn't. Setting a group's members under Species mends most of those.
+The text can't always settle what you meant, so the page keeps to the rules above, even where they give a
+figure that you wouldn't. Respelling a name or setting a group's members mends most of those.
 
-- **A visit that's logged twice can finish a survey early,** since its species no longer look rare. So
-  can **a misspelling that brings the count up to a type's limit.** Nothing warns of either.
-- **"poss.", "possibly", "probably" and "or" don't make a name vague,** so "Possibly otter" counts beside
+**Figures**
+
+- A visit that's logged twice can finish a survey early, since its species no longer look rare. So
+  can a misspelling that brings the count up to a type's limit. Nothing warns of either.
+- A habitat can show more species than the site, if one species elsewhere covers two of its vague names.
+
+**Names**
+
+- "poss.", "possibly", "probably" and "or" don't make a name vague, so "Possibly otter" counts beside
   Otter. Write "Otter?" or "Smooth/Palmate newt".
-- **An open form doesn't always keep what another tab did to its habitat or its visit.** It saves only
+- A count after an exact name makes another species, so "Wren x3" counts beside Wren.
+- A pasted list keeps its numbers and bullets, so "1. Wren" and "• Wren" count beside Wren too.
+- "Myotis sp./Plecotus sp." is read as just "Myotis sp.", so it counts beside Plecotus auritus. Write
+  "Myotis/Plecotus sp.".
+- "Unidentified sp." names nothing and is dropped, while "Nothing found" and "n/a" each count as a species.
+- Numbers are run together as words are, so "Moth 1-2" and "Moth 1.2" are the same name as "Moth 12".
+- The page can't tell every "sp." that's short for another word from a group's, so write "Heath
+  spotted-orchid" in full.
+- In one pasted or typed list, a bracket that's left open takes in the names up to any stray one that
+  closes it.
+
+**Groups**
+
+- A guessed group can hide a real find. Blue tit covers the butterfly "Blue sp.", and Ragged-robin covers
+  "Robin?".
+- A guess can miss a member too. Herring gull doesn't cover "Unidentified gulls" or "Large gull sp.", and
+  Greylag goose doesn't cover "Geese sp.".
+- The page can't tell a second name in brackets from a note. So "Mistletoe (on oak)" covers "Oak sp.", "Fox
+  (scat)" covers "Badger (cf. scat)", and Carex nigra covers "Wren (Carex sp. tussock)".
+- A respelled group's members are guessed afresh. Changing "Gull sp." to "Laridae" loses Herring gull,
+  though the form showed it, and the count goes up until you put it back.
+
+**Forms and tabs**
+
+- A member that's typed under "Members of this group", but not picked, is dropped without a word.
+- Escape closes the site's form and a name's form without asking.
+- A habitat can be called "Whole site", and the report then has two rows of that name.
+- Habitats can't swap names, or be renumbered, in one save. Changing Pond 1 to Pond 2 and Pond 2 to
+  Pond 3 is refused with "Two habitats can't have the same name." Rename them one at a time, by way of a
+  spare name for a swap.
+- An open form doesn't always keep what another tab did to its habitat or its visit. It saves only
   what you changed in it, and if both tabs changed the same field, or save at the very same moment, the
   later save usually wins. But:
   - If both rename a habitat, the earlier name stays, and the later form closes as if it had saved.
   - A visit that's saved to a habitat which the other tab has renamed brings the old name back, and the
     effort is split between the two.
   - Saving the form of a visit that the other tab has deleted brings it back, without a word.
-  - If the other tab changed just the case of a habitat's name, the site's form is refused with "Two
-    habitats can't have the same name."
-- **Habitats can't swap names, or be renumbered, in one save.** Changing Pond 1 to Pond 2 and Pond 2 to
-  Pond 3 is refused with that same message. Rename them one at a time, by way of a spare name for a swap.
-- In one pasted or typed list, a bracket that's left open takes in the names up to any stray one that
-  closes it.
-- Carex nigra covers "Wren (Carex sp. tussock)", since that has no word such as "in".
-- Taking a name out of a group doesn't beat a smaller group. A pipistrelle that's taken out of "Bat
-  sp." still covers it once "Pipistrelle sp." is recorded anywhere on the site.
-- A respelled group's members are guessed afresh. Changing "Gull sp." to "Laridae" loses Herring gull,
-  though the form showed it, and the count goes up until you put it back.
-- A habitat can show more species than the site, if one species elsewhere covers two of its vague names.
-- A build from before survey types can't read a site that this one has saved, or its backup. It says so,
-  and leaves the site as it is.
-- A build from before the most species possible ignores a type's limit, and drops it if it saves the site.
-- A build from when Woodpigeon and Wood pigeon were two names can misread the members that you set, once
-  this one has saved the site. It ignores any choice about a name of several words.
-- Of two groups that are inside each other, the later in the alphabet counts, now ignoring spaces. On an
-  older site that can change which one does, as with "Sea duck sp." and "Seabird sp.".
-- Numbers are run together as words are, so "Moth 1-2" and "Moth 1.2" are the same name as "Moth 12".
-- Escape closes the site's form and a name's form without asking.
-- A guessed group can hide a real find. Blue tit covers the butterfly "Blue sp.", and Ragged-robin covers
-  "Robin?".
-- A guess can miss a member too. Herring gull doesn't cover "Unidentified gulls" or "Large gull sp.", and
-  Greylag goose doesn't cover "Geese sp.".
-- A count after an exact name makes another species, so "Wren x3" counts beside Wren.
-- A pasted list keeps its numbers and bullets, so "1. Wren" and "• Wren" count beside Wren too.
-- "Myotis sp./Plecotus sp." is read as just "Myotis sp.", so it counts beside Plecotus auritus. Write
-  "Myotis/Plecotus sp.".
-- "Unidentified sp." names nothing and is dropped, while "Nothing found" and "n/a" each count as a species.
-- A member that's typed under "Members of this group", but not picked, is dropped without a word.
-- A habitat can be called "Whole site", and the report then has two rows of that name.
+  - If the other tab changed just the case of a habitat's name, the site's form is refused as having two
+    habitats of the same name.
 - Deleting a site discards a half-filled visit to it in another tab, without saying why.
 - When storage is full, the page says that a visit is logged as well as that it couldn't be saved.
 
 ## What's proved
 
-The claims are in site/src/rules/, and hold for every input on which the code returns. A *record* is one
-entry in a visit's list of species, such as "Gull sp. (adult)". The rules below rely on these jobs,
-which are only tested. Limits, above, has the known bugs in them.
-
-- **Cutting what you type, paste or correct into records,** and what each key or click does in that
-  field. A species can be lost there, before any proved rule sees it.
-- **Reading a record:** which name it is, if any, whether it's vague, what its remark and its brackets
-  say, and which groups its spelling suggests.
-- **Telling which spellings are the same** species, habitat or survey type, as Woodpigeon and Wood
-  pigeon are.
-- **Combining a form with what another tab has saved,** which every save of a visit's form or the site's
-  goes through.
-- **Storing a site, and showing, wording and exporting its figures.**
+The claims are in site/src/rules/, and `stet prove` proves them. They start from the records as they were
+cut and read, so each relies on the jobs that are [only tested](#what-you-can-rely-on).
 
 **Survey types**
 
@@ -376,11 +433,10 @@ which are only tested. Limits, above, has the known bugs in them.
   members and its habitats, including which one each visit is in and which each type covers.
 - A backup is refused if two visits have the same id. If it can be read, and has a single named type that
   covers every habitat, it's refused for nothing else. Refusing faulty types is only tested.
-- Earlier builds read some names differently, so an older site's choices of members are carried over to
-  today's names. That happens just once, never to a new site, and changes no visit. A choice is carried
-  over if its member and its group are both recorded. Working out the old names and the new is only
-  tested. So are a choice that was made for a name with its remark, any other choice, and which wins if
-  two then disagree.
+- An older site's choices of members are carried over to today's names just once. That never happens to a
+  new site, and changes no visit. A choice is carried over if its member and its group are both recorded.
+  Working out the old names and the new is only tested. So are a choice that was made for a name with its
+  remark, any other choice, and which wins if two then disagree.
 - The page's code for deleting a site runs only after a confirmation. This one relies on Stet's
   experimental model of a page.
 
@@ -393,18 +449,24 @@ starts afresh and is saved beside it.
 
 ## What's only tested
 
-All that's drawn, worded, saved or exported, and that each screen passes the right values to the rules.
+`stet test` runs the tests. They alone check all that's drawn, worded, saved or exported, what each key or
+click does, and that each screen passes the right values to the rules.
+
 Page tests read back the figures, curves, tables and files, and compare them with answers that were
-worked out separately. Generated runs of saves, edits, deletions, respellings, choices of members and
-backups are compared with a plain model, and so are generated surveys whose names have brackets.
-Those runs have two types and move visits between them. Others add, rename and remove types and habitats,
-some from a form that's out of date, and check where each visit is counted after every step.
+worked out separately.
+
+Generated runs of saves, edits, deletions, respellings, choices of members and backups are compared with
+a plain model, and so are generated surveys whose names have brackets. Those runs have two types and move
+visits between them. Others add, rename and remove types and habitats, some from a form that's out of date,
+and check where each visit is counted after every step.
+
 Generated surveys are also counted with and without remarks, counts and nils, with a question mark for
 their doubted brackets, and in another order. The report on each unfinished one has to give a reason.
 Others are worked out with and without a limit, which has to lower just that type's estimates, and the
 report has to name just the rows that changed. Others have names that are spaced in every way, or are
 opened in the page to see which limits it warns of. Six drawn runs of typing, pasting, correcting and
 choosing in the species field are compared with a plain list.
+
 Other tests cover mistakes in forms, two tabs, full or damaged storage, a phone's width, printing,
 random clicking, and a site with 300 visits, in one type and in six.
 
@@ -418,15 +480,28 @@ window in the middle of a name, were only tried by hand.
 
 ## The code
 
-- site/src/rules/ has plain functions and their claims. A `survey` becomes `samples`, which are
-  counted by `tally` and `progress`, and lead to an `estimate`, a `verdict` and `advice`. An
-  `analysis` has those for one of the `survey_types`, and `results` has them all.
-- Five files there are only for the proofs. `membership` and `counting` say what a group and a species
-  are, `fidelity` ties the figures to the log, and `promises` and `type_promises` state the rules for a
-  whole site.
-- `old_rulings` carries an older site's choices of members over to the names of today.
-- site/src/sites.stet has the saved state, and site/src/views/ has the screens.
-- saved/ records the layout of what's stored, and proofs/ has proofs that took a long search.
+Paths here are under site/src. `stet release` writes the finished site to site/dist.
+
+- **rules/** has plain functions and their claims. A `survey` becomes `samples`, which are counted by
+  `tally` and `progress`, and lead to an `estimate`, a `verdict` and `advice`. An `analysis` has those for
+  one of the `survey_types`, and `results` has them all. `wording`, `limit_wording` and `report` put them
+  into words.
+- **rules/survey.stet** is the saved site. Its parts in rules/survey/ have its `habitats`, `undo`,
+  `respelling` and `older_sites`. The last lists each older form, and the order in which they're brought up
+  to date. A *ruling* is one of the user's choices of a group's members.
+- **rules/names.stet** reads a record, in the layers that are in rules/names/. `spelling` guesses a name's
+  groups from its `Words`, and `groups` places it among them, each by its `NameKey`.
+- **Five files in rules/ are only for the proofs.** `membership` and `counting` say what a group and a
+  species are, `fidelity` ties the figures to the log, and `promises` and `type_promises` state the rules
+  for a whole site. They and the tests' plain models look like copies of the code on purpose, so that one
+  slip can't change both. Keep them apart from it.
+- **sites.stet** has the saved state, and **views/** has the screens.
+- **The tests** of a module or a view are beside it. Those at the top of site/src each follow one subject
+  through the whole page. The page tests share steps.tests, all tests share rules/helpers.tests, and
+  rules/saved_sites.tests has older sites, written out as they were saved.
+
+At the top of the project, saved/ records the layout of what's stored, and proofs/ has the proofs that took
+a long search.
 
 It uses Stet's look, data_table, combobox, dialog, toasts, tabs, menus, uploads and icons. The charts
 are drawn by hand, since there's no part for them. These parts were left:
