@@ -1,11 +1,11 @@
 // A name that ends in brackets, as in "Herring gull (Larus argentatus)", followed through the page.
 import test_tabs { BrowserTab, css }
 import ./rules/helpers { visit_to }
+import ./rules/saved_sites { pond_before_parts }
 import ./steps {
   column, effort_rows, enter_species, expect_four_species_in_pond, figures, log_visit,
   open_one_visit, open_saved, open_saved_or_backup, open_site, start_visit,
 }
-import ./rules/saved_sites { pond_before_parts }
 
 with test_tabs
 

@@ -2,14 +2,14 @@
 import json
 import test_tabs { BrowserTab, css, open_tab, role }
 import ./rules/helpers { name }
+import ./rules/saved_sites {
+  pond_before_limits, pond_before_remarks, saved_ruling, site_before_doubts,
+  site_before_joined_spellings, wood_before_types,
+}
 import ./rules/survey { Survey }
 import ./steps {
   cells_under, column, effort_rows, figures, limit_in_form, log_visit, open_backup, open_saved,
   open_saved_or_backup, reported_names,
-}
-import ./rules/saved_sites {
-  pond_before_limits, pond_before_remarks, saved_ruling, site_before_doubts,
-  site_before_joined_spellings, wood_before_types,
 }
 
 with test_tabs

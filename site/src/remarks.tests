@@ -1,11 +1,11 @@
 // A remark after a vague name, as in "Gull sp. (juvenile)", followed through the whole page.
 import test_tabs { css, open_tab, role }
 import ./rules/helpers { visit_to }
+import ./rules/saved_sites { pond_before_remarks }
 import ./steps {
   column, effort_rows, enter_species, expect_four_species_in_pond, figures, log_visit, open_backup,
   open_saved, open_saved_or_backup, open_site, start_visit,
 }
-import ./rules/saved_sites { pond_before_remarks }
 
 with test_tabs
 

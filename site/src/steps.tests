@@ -2,9 +2,9 @@
 import json
 import test_tabs { BrowserTab, css, in_row, open_tab, role }
 import ./rules/helpers { birds_and_bats, survey_of, visit_to }
+import ./rules/saved_sites { pond_before_limits, wood_before_types }
 import ./rules/survey { Plan, Survey }
 import ./rules/visit { Visit }
-import ./rules/saved_sites { pond_before_limits, wood_before_types }
 
 // Opens the page on a site called "Test site" that has these visits. The day is 1 March 2027.
 pub fn open_site(visits: [Visit], plan: Plan = Plan { title: "Test site" }) -> BrowserTab {

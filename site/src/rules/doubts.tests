@@ -2,10 +2,10 @@
 import json
 import ./analysis { Analysis }
 import ./helpers { analysis_of, survey_of, visit_to }
-import ./results { Results }
 import ./names { Name, Reading }
 import ./names/remarks { cut_remark }
 import ./report { Sheet }
+import ./results { Results }
 import ./survey { Survey }
 import ./visit { Visit }
 

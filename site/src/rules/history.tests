@@ -2,9 +2,9 @@
 import ./backup
 import ./checklist
 import ./helpers { bats, birds, birds_and_bats, name, ruling, visit_to }
+import ./preview { Preview }
 import ./progress { Progress }
 import ./results { Results }
-import ./preview { Preview }
 import ./survey { Survey }
 import ./tally { Counts }
 import ./visit { Visit }

@@ -2,9 +2,9 @@
 import ./analysis { Analysis }
 import ./backup
 import ./helpers { analysis_of, name, preview_of, survey_of, visit_to }
-import ./results { Results }
 import ./preview { Preview }
 import ./report
+import ./results { Results }
 import ./survey { Survey }
 import ./visit { Visit }
 

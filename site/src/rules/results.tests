@@ -72,7 +72,7 @@ fn figures_of(estimate: Estimate?) -> List<Int> {
   [found.total, likely.low, likely.high]
 }
 
-// The ticket's rule, on today's figures, with the README's third rule on top.
+// Each figure comes down to the limit, but never below the number seen.
 fn plainly_lowered(made: Progress, limit: Int) -> List<Int> {
   figures = figures_of(made.estimate)
     .map(figure => if figure > limit { limit } else { figure })

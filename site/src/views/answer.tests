@@ -4,10 +4,10 @@ import test_tabs { BrowserTab, css }
 import ../rules/analysis { Analysis }
 import ../rules/helpers { survey_of, visit_to }
 import ../rules/results { Results }
+import ../rules/saved_sites { pond_before_limits }
 import ../rules/survey { Survey }
 import ../rules/survey_types { SpeciesLimit, SurveyType }
 import ../rules/visit { Visit }
-import ../rules/saved_sites { pond_before_limits }
 import ../steps {
   effort_rows, figures, limitations_on_limit, log_visit, open_saved, open_site, set_up,
 }

@@ -1,6 +1,6 @@
 import test_tabs { BrowserTab, css, open_tab }
-import ../steps { open_site }
 import ../rules/helpers { visit_to }
+import ../steps { open_site }
 
 with test_tabs
 

@@ -2,12 +2,12 @@
 import random
 import test_tabs { BrowserTab, css, role }
 import ../rules/helpers { Typed, visit_to }
+import ../rules/saved_sites { pond_before_remarks }
 import ../rules/visit { Visit }
 import ../steps {
   column, effort_rows, enter_species, figures, open_one_visit, open_saved, open_site, saved_records,
   start_visit, take_steps,
 }
-import ../rules/saved_sites { pond_before_remarks }
 
 with test_tabs
 

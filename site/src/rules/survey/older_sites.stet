@@ -45,6 +45,9 @@ fn SurveyV1.with_first_type(self) -> Survey {
   }
 }
 
+// The names that records have today, by the name that they used to have.
+type Successors = Map<Name, List<Name>>
+
 // A site that has come from storage or a backup, made ready for use.
 pub fn Survey.up_to_date(take self) -> Survey {
   claim identical(result, Survey {
@@ -102,7 +105,8 @@ fn Survey.with_rulings_for_doubts(take self) -> Survey {
   self
 }
 
-// A name may have several, since "Mallard (female?)" and "Mallard female?" used to be one.
+// A name may have several successors, since "Mallard (female?)" and "Mallard female?" used to be
+// one.
 fn successors_for_doubts(records: [Text]) -> Successors {
   claim every record in records {
     if name_before_doubts(record) is some(was) and Name.read(record) is some(now) {
@@ -120,8 +124,8 @@ fn successors_for_doubts(records: [Text]) -> Successors {
   successors
 }
 
-// Then a hedge was no doubt, a slash was a letter, and a remark never began with the doubt or
-// inside brackets.
+// Before doubts, a hedge was no doubt, a slash was a letter, and a remark never began with the
+// doubt or inside brackets.
 fn name_before_doubts(record: Str) -> Name? {
   text = plain_text.tidy(record)
   head = text[..remarks.end_of_sp(text) else text.size]
@@ -166,7 +170,7 @@ spec fn is_about(ruling: Ruling, recorded: [Name]) -> Bool {
   recorded.has(ruling.member) and recorded.has(vague(ruling.group))
 }
 
-// A name that some record still has today keeps its own rulings, and so has none.
+// A name that some record still has today keeps its own rulings, and so has no successors.
 fn successors_for_remarks(records: [Text]) -> Successors {
   claim every name in names_in(records) { not result.has(name) }
 
@@ -182,6 +186,7 @@ fn successors_for_remarks(records: [Text]) -> Successors {
   successors
 }
 
+// Every word was part of the name.
 fn name_before_remarks(record: Str) -> Name? { Phrase.of_side(record).map(Name.of) }
 
 fn distinct_records(visits: [Visit]) -> List<Text> {
@@ -196,9 +201,6 @@ fn distinct_records(visits: [Visit]) -> List<Text> {
 
   Set.of(records).keys()
 }
-
-// The names that records have today, by the name that they used to have.
-type Successors = Map<Name, List<Name>>
 
 // A name that has no successors stays as it is.
 spec fn becomes(was: Name, now: Name, successors: Successors) -> Bool {
