@@ -239,7 +239,7 @@ rules/survey/respelling.stet views/species_list.tests spacing.tests
   spellings.size > 1 or --> spellings.size > 2 or
 
 rules/checklist.stet views/species_list.tests
-  Str(results.catalog.words[taxon.name]) --> Str(taxon.name.key)
+  Str(results.catalog.words[taxon.name]) --> taxon.name.key[..]
 
 views/answer.stet views/answer.tests
   for it in results.types { --> for it in results.types.first_items(1) {

@@ -15,7 +15,9 @@ import ./plain_text { tidy }
 
 // A name's words run together, so spellings that differ only in case, accents, hyphens or spaces
 // have the same key. A group is known by its key, and its members are guessed from its words.
-pub type NameKey = distinct Text
+// Since Words are distinct, neither can be passed for the other. Making keys distinct as well would
+// slow a large site, since they're compared so often.
+pub type NameKey = Text
 
 // A vague name's key is its group's, so "Gull sp." and "unidentified gull" both have the key
 // "gull".
@@ -37,7 +39,7 @@ pub fn Name.of(phrase: Phrase) -> Name {
   Name { key: key_of(phrase.words), is_vague: phrase.is_vague }
 }
 
-pub fn key_of(words: Words) -> NameKey { NameKey(Str(words).replace(" ", "")) }
+pub fn key_of(words: Words) -> NameKey { Str(words).replace(" ", "") }
 
 // A record that's just one of these, or a whole number, names nothing.
 const nils: List<Text> = ["nil", "none", "nothing"]

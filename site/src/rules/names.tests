@@ -2,13 +2,9 @@ import ./helpers { Piece, record_of }
 import ./names/phrases { doubts, words_of }
 import ./names/remarks { is_numbering }
 
-fn exact_name(words: Str) -> Name? {
-  Name { key: NameKey(words.replace(" ", "")), is_vague: false }
-}
+fn exact_name(words: Str) -> Name? { Name { key: words.replace(" ", ""), is_vague: false } }
 
-fn vague_name(words: Str) -> Name? {
-  Name { key: NameKey(words.replace(" ", "")), is_vague: true }
-}
+fn vague_name(words: Str) -> Name? { Name { key: words.replace(" ", ""), is_vague: true } }
 
 test "case, accents, hyphens and spacing don't make a new species" {
   expect Name.read("  Black-headed   GULL ") == exact_name("black headed gull")

@@ -3,7 +3,7 @@
 import json
 import ./groups { Ruling }
 import ./helpers { visit_to }
-import ./names { Name, NameKey }
+import ./names { Name }
 
 // A remark was still read as part of the name.
 pub const pond_before_remarks: [u8] = embed "saved_sites/before_remarks.json"
@@ -43,5 +43,5 @@ pub fn site_before_joined_spellings(member: Str) -> Text {
 
 // A ruling with its keys as they were saved, which may not be any name's today.
 pub fn saved_ruling(member: Str, group: Str, is_member: Bool, is_vague: Bool = false) -> Ruling {
-  Ruling { member: Name { key: NameKey(member), is_vague }, group: NameKey(group), is_member }
+  Ruling { member: Name { key: member, is_vague }, group, is_member }
 }

@@ -2,7 +2,7 @@
 import json { Json }
 import ./counting { names_in, names_on }
 import ./groups { Ruling }
-import ./names { Name, NameKey, Reading, vague }
+import ./names { Name, Reading, vague }
 import ./names/brackets { final_brackets }
 import ./names/phrases { Phrase, plain_doubts }
 import ./names/remarks

@@ -79,10 +79,10 @@ fn Survey.with_joined_keys(take self) -> Survey {
 // A saved key may have spaces in it, or marks that were once taken for letters, such as square
 // brackets.
 fn with_joined_key(saved: Name) -> Name {
-  phrase = Phrase.of_side(Str(saved.key)) else return saved
+  phrase = Phrase.of_side(saved.key) else return saved
 
   // The key of "Small Diptera" is one word with an order's ending, but that doesn't make it vague.
-  has_new_doubt = phrase.is_vague and Str(phrase.words) != Str(saved.key)
+  has_new_doubt = phrase.is_vague and Str(phrase.words) != saved.key
   Name { key: names.key_of(phrase.words), is_vague: saved.is_vague or has_new_doubt }
 }
 
@@ -134,7 +134,7 @@ fn name_before_doubts(record: Str) -> Name? {
   was = try Phrase.doubted_by(head[..remark?.start else head.size], plain_doubts)
 
   // Its key was just its words, spaces and all.
-  with_joined_key(Name { key: NameKey(Str(was.words)), is_vague: was.is_vague })
+  with_joined_key(Name { key: Text(was.words), is_vague: was.is_vague })
 }
 
 fn Survey.with_rulings_for_remarks(take self) -> Survey {

@@ -45,7 +45,7 @@ test "an older site has each choice of members that it had, for the same records
   expect opened(json.encode(site)) == site
 }
 
-fn latest_words(rulings: [Ruling]) -> Map<(Name, NameKey), Bool> {
+fn latest_words(rulings: [Ruling]) -> Map<(Name, names.NameKey), Bool> {
   Map.of(rulings, it => ((it.member, it.group), it.is_member))
 }
 
